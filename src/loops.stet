@@ -1,0 +1,94 @@
+// Where every loop is. Only this module can move one, so its claims cover the whole program.
+import ./needles { Needle }
+
+// Loops are numbered from 0 in the order that they're made.
+pub type LoopId = Size
+
+pub type Place = on(Needle) | held_by(LoopId)
+
+pub type Loops {
+  pub readonly places: List<Place> = [],
+  // For each loop, the loops that it was drawn through.
+  pub readonly below: List<List<LoopId>> = [],
+  // The loops in each needle's hook. An empty needle may have no entry.
+  pub readonly hooks: Map<Needle, List<LoopId>> = Map(),
+}
+  claim @below.size == @places.size
+  // A loop that's on a needle is in that needle's hook exactly once.
+  claim every id, place in @places {
+    if place is :on(needle) {
+      @hooks.has(needle) and @hooks[needle].count(each => each == id) == 1
+    }
+  }
+  // A hook has no other loops.
+  claim every needle, hook in @hooks {
+    every id in hook { id < @places.size and @places[id] == :on(needle) }
+  }
+  // A held loop is held by a later one, which was drawn through it.
+  claim every id, place in @places {
+    if place is :held_by(later) { id < later < @places.size and @below[later].has(id) }
+  }
+
+pub fn Loops.new() -> Loops {
+  claim result.places.is_empty()
+
+  Loops {}
+}
+
+pub fn Loops.on(self, needle: Needle) -> [LoopId] {
+  if @hooks.get(needle) is some(hook) { hook } else { [] }
+}
+
+// Draws a new loop through all that the needle holds, and releases those.
+pub fn Loops.knit(edit self, needle: Needle) -> LoopId {
+  claim result == (old @places).size and @places.size == result + 1
+  claim @places[result] == :on(needle)
+  claim every id, was in old @places {
+    @places[id] == if was == :on(needle) { :held_by(result) } else { was }
+  }
+
+  new = @places.size
+  released = empty_hook(edit @hooks, needle)
+  move_all(edit @places, released, :held_by(new))
+  @places.push(:on(needle))
+  @below.push(released)
+  @hooks[needle] = [new]
+  new
+}
+
+// Adds a new loop to those that the needle holds.
+pub fn Loops.tuck(edit self, needle: Needle) -> LoopId {
+  claim result == (old @places).size and @places == old @places + [:on(needle)]
+
+  new = @places.size
+  @places.push(:on(needle))
+  @below.push([])
+  @hooks.get_or_insert(needle, []).push(new)
+  new
+}
+
+// Adds all of one needle's loops to another's.
+pub fn Loops.hand_over(edit self, from: Needle, to: Needle) {
+  claim @places.size == (old @places).size
+  claim every id, was in old @places {
+    @places[id] == if was == :on(from) { :on(to) } else { was }
+  }
+
+  moved = empty_hook(edit @hooks, from)
+  move_all(edit @places, moved, :on(to))
+  @hooks.get_or_insert(to, []).extend(moved)
+}
+
+fn empty_hook(edit hooks: Map<Needle, List<LoopId>>, needle: Needle) -> List<LoopId> {
+  edit hook = hooks.get(needle) else return []
+  replace(edit hook, [])
+}
+
+fn move_all(edit places: List<Place>, ids: [LoopId], place: Place) {
+  claim places.size == (old places).size
+  claim every id, was in old places {
+    places[id] == if ids.has(id) { place } else { was }
+  }
+
+  for id in ids { places[id] = place }
+}
