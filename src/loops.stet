@@ -4,7 +4,7 @@ import ./needles { Needle }
 // Loops are numbered from 0 in the order that they're made.
 pub type LoopId = Size
 
-pub type Place = on(Needle) | held_by(LoopId)
+pub type Place = on(Needle) | held_by(LoopId) | dropped
 
 pub type Loops {
   pub readonly places: List<Place> = [],
@@ -24,9 +24,17 @@ pub type Loops {
   claim every needle, hook in @hooks {
     every id in hook { id < @places.size and @places[id] == :on(needle) }
   }
-  // A held loop is held by a later one, which was drawn through it.
+  // A held loop is held by a later one, which was drawn through it and hasn't been dropped.
   claim every id, place in @places {
-    if place is :held_by(later) { id < later < @places.size and @below[later].has(id) }
+    if place is :held_by(later) {
+      id < later < @places.size and @below[later].has(id) and @places[later] != :dropped
+    }
+  }
+  // A loop keeps hold of those that it was drawn through, until it's dropped.
+  claim every later, held in @below {
+    every id in held {
+      id < later and (@places[id] == :held_by(later) or @places[later] == :dropped)
+    }
   }
 
 pub fn Loops.new() -> Loops {
@@ -77,6 +85,42 @@ pub fn Loops.hand_over(edit self, from: Needle, to: Needle) {
   moved = empty_hook(edit @hooks, from)
   move_all(edit @places, moved, :on(to))
   @hooks.get_or_insert(to, []).extend(moved)
+}
+
+// Lets a needle's loops fall. Nothing then holds the loops below them, so those run too, all the
+// way down. Returns every loop that fell or ran, beginning with those from the needle.
+pub fn Loops.drop(edit self, needle: Needle) -> List<LoopId> {
+  claim @places.size == (old @places).size
+  claim every id, was in old @places {
+    @places[id] == if result.has(id) { :dropped } else { was }
+  }
+
+  claim every id, was in old @places {
+    result.has(id) == (was == :on(needle) or (was is :held_by(later) and result.has(later)))
+  }
+
+  var fallen = empty_hook(edit @hooks, needle), done = 0
+  while done < fallen.size {
+    invariant done <= fallen.size
+    invariant every id in fallen {
+      id < @places.size
+        and (@places[id] == :on(needle) or (@places[id] is :held_by(later) and fallen.has(later)))
+    }
+
+    invariant every id, place in @places {
+      if place == :on(needle) { fallen.has(id) }
+    }
+
+    invariant every later in fallen[..done] {
+      every id in @below[later] { fallen.has(id) }
+    }
+
+    fallen.extend(@below[fallen[done]])
+    done += 1
+  }
+
+  move_all(edit @places, fallen, :dropped)
+  fallen
 }
 
 fn empty_hook(edit hooks: Map<Needle, List<LoopId>>, needle: Needle) -> List<LoopId> {
