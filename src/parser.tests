@@ -1,0 +1,76 @@
+import ./needles { back, front }
+import ./program { Pass }
+
+fn actions_of(passes: Str) -> List<Action> {
+  parse("needles 9\n{passes}").steps.map(step => step.action)
+}
+
+fn order_of(passes: Str) -> Text {
+  actions_of(passes).filter_map(action => action.needle()).map(needle => needle.name()).join(" ")
+}
+
+fn complaint(text: Str) -> Text {
+  _ = parse(text) catch e { return "{e.line_number else 0}: {e.message}" }
+  "accepted"
+}
+
+test "each kind of pass is read" {
+  expect actions_of("> B tuck f2 knit f1") == [:knit(front(1), :b), :tuck(front(2), :b)]
+  expect actions_of("transfer b2 f3>b4") == [:transfer(back(2), none), :transfer(front(3), back(4))]
+  expect actions_of("transfer f1-3/2>b1-2")
+    == [:transfer(front(1), back(1)), :transfer(front(3), back(2))]
+  expect actions_of("rack -9\nrack +2\ndrop b9\ncut A H")
+    == [:rack(-9), :rack(2), :drop(back(9)), :cut(:a), :cut(:h)]
+}
+
+test "the carriage meets needles in its direction of travel, at the current offset" {
+  expect order_of("> A knit b1-2 f1-2") == "f1 b1 f2 b2"
+  expect order_of("< A knit b1-2 f1-2") == "b2 f2 b1 f1"
+  expect order_of("rack -2\n> A knit f1-2 b1-3") == "b1 b2 f1 b3 f2"
+  expect order_of("> A knit f1-8/3") == "f1 f4 f7"
+}
+
+test "comments, blank lines and a Windows editor's marks are skipped" {
+  read = parse("\u{feff}# A swatch\r\nneedles 4\r\n\r\n>  A\tknit f1-4 # cast on\r\nrack 1")
+  expect read.width == 4 and read.steps.map(step => step.pass) == [0, 0, 0, 0, 1]
+  expect read.passes == [
+    Pass { line_number: 4, text: "> A knit f1-4", start: 0, end: 4 },
+    Pass { line_number: 5, text: "rack 1", start: 4, end: 5 },
+  ]
+}
+
+test "a program needs a bed and a pass" {
+  expect complaint(each("", "needles 4")) == "0: the program has no passes"
+  expect complaint("\nrack 1") == "2: begin with the size of a bed, as in: needles 12"
+  expect complaint("needles {each(0, 10000)}") == "1: a bed has from 1 to 9999 needles"
+}
+
+test "a pass that can't be read is refused with its line and a reason" {
+  (line, reason) = each(
+    ("purl f1", "a pass begins with >, <, transfer, rack, drop or cut, not purl"),
+    (">", "name a yarn, as in: > A knit f1-8"),
+    ("> Z knit f1", "a yarn is a letter from A to H, not Z"),
+    ("> A f1", "expected knit or tuck, not f1"),
+    ("> A knit tuck f1", "knit needs needles"),
+    ("> A knit f1 tuck", "tuck needs needles"),
+    ("> A", "this pass does nothing"),
+    ("transfer", "this pass does nothing"),
+    ("> A knit f1-4 tuck f3", "f3 is used twice in one pass"),
+    ("drop f0", "f0 is off the bed, which has 1 to 9"),
+    ("drop b8-10", "b8-10 is off the bed, which has 1 to 9"),
+    ("drop f5-2", "write f5-2 with its lower number first"),
+    ("drop f1-4/0", "expected needles such as f3, b1-8 or f1-9/2, not f1-4/0"),
+    ("transfer f1-2>b1", "f1-2>b1 needs as many needles on each side"),
+    ("rack 10", "rack takes one offset from -9 to 9"),
+  )
+  expect complaint("needles 9\n{line}") == "2: {reason}"
+}
+
+test "any numbers are refused or name needles on the bed" (first: Int, last: Int, stride: Int) {
+  actions = actions_of("drop f{first}-{last}/{stride}") catch _ { return }
+  expect actions.all(action => action is :drop(needle) and first <= needle.number <= min(last, 9))
+}
+
+test "no text makes the parser panic" (words: List<Text>) {
+  _ = complaint("needles 9\n{each("", "> A knit ", "transfer ", "rack ")}{words.join(" ")}")
+}

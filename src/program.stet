@@ -1,0 +1,40 @@
+// A knitting program: passes, each made of steps that the machine takes one at a time.
+import ./needles { Needle, Number, Offset }
+
+// The machine's yarn carriers.
+pub type Yarn = a | b | c | d | e | f | g | h
+
+pub fn Yarn.letter(self) -> Text { @name.upper_ascii() }
+
+pub type Action =
+  | knit(Needle, Yarn)
+  | tuck(Needle, Yarn)
+  // `expected` is the needle that the program says should receive the loops, if it names one.
+  | transfer(Needle, expected: Needle?)
+  | drop(Needle)
+  | rack(Offset)
+  | cut(Yarn)
+
+pub fn Action.needle(self) -> Needle? {
+  match self {
+    :knit(needle, _) | :tuck(needle, _) | :transfer(needle, _) | :drop(needle) => needle
+    :rack(_) | :cut(_) => none
+  }
+}
+
+// `pass` is a position in the program's passes, so it counts from 0.
+pub data Step { pass: Size, action: Action }
+
+// A pass has the program's steps from `start` up to `end`, and always at least one.
+pub data Pass { line_number: Size, text: Text, start: Size, end: Size }
+
+// Each bed has `width` needles.
+pub data Program { width: Number, passes: List<Pass> = [], steps: List<Step> = [] }
+
+pub fn Program.add_pass(edit self, line_number: Size, text: Str, actions: [Action]) {
+  require not actions.is_empty()
+
+  start = @steps.size
+  for action in actions { @steps.push(Step { pass: @passes.size, action }) }
+  @passes.push(Pass { line_number, text, start, end: @steps.size })
+}
