@@ -1,0 +1,37 @@
+import ./needles { back, front }
+import ./parser
+import ./warnings { Problem }
+
+fn after(passes: Str) -> Machine { run(parser.parse("needles 9\n{passes}")) }
+
+fn problems(passes: Str) -> List<Problem> { after(passes).warnings.map(warning => warning.problem) }
+
+test "a loop is moved along its bed by two transfers and a rack" {
+  machine = after("> A knit f3\ntransfer f3\nrack 1\ntransfer b3>f4\n< A knit f4")
+  expect machine.warnings.is_empty() and machine.loops.places == [:held_by(1), :on(front(4))]
+  expect machine.stitches[0].moves
+    == [Move { step: 1, to: back(3) }, Move { step: 3, to: front(4) }]
+  expect machine.stitches[0].holder == 1
+}
+
+test "a transfer that names the wrong needle is refused, and its loops stay" {
+  machine = after("> A knit f3\nrack 1\ntransfer f3>b3")
+  expect machine.loops.places == [:on(front(3))]
+  expect machine.warnings
+    == [Warning { step: 2, subject: 0, problem: :not_opposite(front(3), back(3), back(2)) }]
+  expect problems("transfer f3>f3") == [:not_opposite(front(3), front(3), back(3))]
+  expect problems("> A knit f1\nrack 1\ntransfer f1>b1") == [:not_opposite(front(1), back(1), none)]
+}
+
+test "loops that are handed past the end of the other bed fall, and their stitch runs" {
+  machine = after("> A knit f1\n< A knit f1\n> A tuck f1\nrack 1\ntransfer f1")
+  expect machine.warnings == [
+    Warning { step: 4, subject: 1, problem: :dropped(front(1), :nothing_opposite, 2, [1, 2, 0]) },
+  ]
+  expect machine.stitches.all(stitch => stitch.dropped_at == 4)
+}
+
+test "a drop is reported only if the needle held something" {
+  expect problems("> A knit f1\ndrop f1-2") == [:dropped(front(1), :let_go, 1, [0])]
+  expect problems("rack 1\ntransfer f1-9").is_empty()
+}
