@@ -2,7 +2,7 @@
 import ./loops { LoopId, Loops }
 import ./needles { Needle, Number, Offset, are_facing }
 import ./program { Action, Program, Step, Yarn }
-import ./warnings { DropCause, Warning, reports_drop }
+import ./warnings { DropCause, Limits, Warning, reports_drop, reports_overload }
 
 pub data Move { step: Size, to: Needle }
 
@@ -22,6 +22,7 @@ pub data Stitch {
 
 pub type Machine {
   pub readonly width: Number,
+  pub readonly limits: Limits,
   pub readonly steps_taken: Size = 0,
   pub readonly offset: Offset = 0,
   pub readonly loops: Loops = Loops.new(),
@@ -37,12 +38,16 @@ pub type Machine {
       every id in lost { id < @stitches.size }
     }
   }
+  // A needle that holds too many loops has been flagged, with the number that it holds now.
+  claim every needle, hook in @loops.hooks {
+    if hook.size > @limits.loops { reports_overload(@warnings, needle, hook.size) }
+  }
 
-pub fn Machine.new(width: Number) -> Machine { Machine { width } }
+pub fn Machine.new(width: Number, limits: Limits) -> Machine { Machine { width, limits } }
 
 // Returns a new machine that has taken all of the program's steps.
-pub fn run(program: Program) -> Machine {
-  var machine = Machine.new(program.width)
+pub fn run(program: Program, limits: Limits) -> Machine {
+  var machine = Machine.new(program.width, limits)
   for step in program.steps { machine.apply(step) }
   machine
 }
@@ -85,6 +90,7 @@ fn Machine.make_loop(edit self, needle: Needle, yarn: Yarn, is_tuck: Bool) {
   position = needle.position(@offset)
   @stitches.push(Stitch { made_at: @steps_taken, needle, position, yarn, is_tuck })
   for held in @loops.below[id] { @stitches[held].holder = id }
+  if overload(@loops, needle, @limits, @steps_taken) is some(warning) { @warnings.push(warning) }
 }
 
 fn Machine.transfer(edit self, from: Needle, expected: Needle?) {
@@ -100,8 +106,10 @@ fn Machine.transfer(edit self, from: Needle, expected: Needle?) {
   }
 
   to = opposite else return @drop(from, :nothing_opposite)
+  if @loops.on(from).is_empty() { return }
   for id in @loops.on(from) { @stitches[id].moves.push(Move { step: @steps_taken, to }) }
   @loops.hand_over(from, to)
+  if overload(@loops, to, @limits, @steps_taken) is some(warning) { @warnings.push(warning) }
 }
 
 fn Machine.drop(edit self, needle: Needle, cause: DropCause) {
@@ -114,4 +122,10 @@ fn Machine.drop(edit self, needle: Needle, cause: DropCause) {
     subject,
     problem: :dropped(needle, cause, held, lost),
   })
+}
+
+fn overload(loops: Loops, needle: Needle, limits: Limits, step: Size) -> Warning? {
+  hook = loops.on(needle)
+  if hook.size <= limits.loops { return none }
+  Warning { step, subject: hook.last(), problem: :overloaded(needle, hook.size) }
 }

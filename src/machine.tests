@@ -2,7 +2,7 @@ import ./needles { back, front }
 import ./parser
 import ./warnings { Problem }
 
-fn after(passes: Str) -> Machine { run(parser.parse("needles 9\n{passes}")) }
+fn after(passes: Str) -> Machine { run(parser.parse("needles 9\n{passes}"), Limits {}) }
 
 fn problems(passes: Str) -> List<Problem> { after(passes).warnings.map(warning => warning.problem) }
 
@@ -34,4 +34,16 @@ test "loops that are handed past the end of the other bed fall, and their stitch
 test "a drop is reported only if the needle held something" {
   expect problems("> A knit f1\ndrop f1-2") == [:dropped(front(1), :let_go, 1, [0])]
   expect problems("rack 1\ntransfer f1-9").is_empty()
+}
+
+test "a needle is flagged each time that it gains a loop over the limit" {
+  three = "> A knit f1\n< A tuck f1\n> A tuck f1\n"
+  expect problems(three).is_empty()
+  expect problems("{three}< A tuck f1\n> A tuck f1\n< A knit f1")
+    == [:overloaded(front(1), 4), :overloaded(front(1), 5)]
+}
+
+test "a transfer can overload the needle that receives it" {
+  expect problems("> A knit f1 b1\n< A tuck f1 b1\ntransfer f1\ntransfer f1")
+    == [:overloaded(back(1), 4)]
 }

@@ -2,16 +2,29 @@
 import ./loops { LoopId }
 import ./needles { Needle }
 
+// The user's limits. Anything over one is flagged.
+pub data Limits {
+  // Loops on one needle.
+  loops: Size = 3,
+}
+
 pub type DropCause = let_go | nothing_opposite
 
 pub type Problem =
   // `lost` has the `held` loops that were on the needle, and then those that ran below them.
   | dropped(Needle, cause: DropCause, held: Size, lost: List<LoopId>)
   | not_opposite(from: Needle, expected: Needle, opposite: Needle?)
+  | overloaded(Needle, count: Size)
 
 // `step` is a position in the program's steps. `subject` is the loop to look at, if there is one.
 pub data Warning { step: Size, subject: LoopId?, problem: Problem }
 
 pub spec fn reports_drop(warnings: [Warning], id: Int) -> Bool {
   any warning in warnings { warning.problem is :dropped(_, _, _, lost) and lost.has(id) }
+}
+
+pub spec fn reports_overload(warnings: [Warning], needle: Needle, count: Int) -> Bool {
+  any warning in warnings {
+    warning.problem is :overloaded(at, n) and at == needle and n == count
+  }
 }
