@@ -47,6 +47,21 @@ pub fn Loops.on(self, needle: Needle) -> [LoopId] {
   if @hooks.get(needle) is some(hook) { hook } else { [] }
 }
 
+// Whether each earlier loop is where it was or has left the needles.
+pub spec fn Loops.stay_or_leave(self, earlier: Loops) -> Bool {
+  @places.size >= earlier.places.size
+    and every id, was in earlier.places { @places[id] == was or @places[id] is not :on(_) }
+}
+
+// Returns the loops that are on any needle, oldest first.
+pub fn Loops.on_needles(self) -> List<LoopId> {
+  claim every id, place in @places {
+    if place is :on(_) { result.has(id) }
+  }
+
+  @hooks.values().flat_map(hook => hook).sorted()
+}
+
 // Draws a new loop through all that the needle holds, and releases those.
 pub fn Loops.knit(edit self, needle: Needle) -> LoopId {
   claim result == (old @places).size and @places.size == result + 1

@@ -2,7 +2,8 @@
 import ./loops { LoopId, Loops }
 import ./needles { Needle, Number, Offset, are_facing }
 import ./program { Action, Program, Step, Yarn }
-import ./warnings { DropCause, Limits, Warning, reports_drop, reports_overload }
+import ./spans { Span }
+import ./warnings { DropCause, Limits, Warning, reports_drop, reports_overload, reports_span }
 
 pub data Move { step: Size, to: Needle }
 
@@ -20,6 +21,8 @@ pub data Stitch {
   dropped_at: Size? = none,
 }
 
+pub fn Stitch.last_needle(self) -> Needle { @moves.last()?.to else @needle }
+
 pub type Machine {
   pub readonly width: Number,
   pub readonly limits: Limits,
@@ -27,10 +30,15 @@ pub type Machine {
   pub readonly offset: Offset = 0,
   pub readonly loops: Loops = Loops.new(),
   pub readonly stitches: List<Stitch> = [],
+  // For each loop, the yarn that leads to it. The first loop of a length of yarn has none.
+  pub readonly spans: List<Span?> = [],
+  // The latest loop of each yarn that has been used and not cut.
+  pub readonly yarn_ends: Map<Yarn, LoopId> = Map(),
   // In the order that they arose.
   pub readonly warnings: List<Warning> = [],
 }
-  claim @stitches.size == @loops.places.size
+  claim @stitches.size == @loops.places.size == @spans.size
+  claim every _, end in @yarn_ends { end < @spans.size }
   // Every loop that's dropped is reported, and no other loop is.
   claim every id, place in @loops.places { (place == :dropped) == reports_drop(@warnings, id) }
   claim every warning in @warnings {
@@ -41,6 +49,16 @@ pub type Machine {
   // A needle that holds too many loops has been flagged, with the number that it holds now.
   claim every needle, hook in @loops.hooks {
     if hook.size > @limits.loops { reports_overload(@warnings, needle, hook.size) }
+  }
+  // A span between two needles is on record as at least as long as they are apart now.
+  claim every id, span in @spans {
+    if span is some(yarn) { yarn.from < id and yarn.reaches(id, @loops.places, @offset) }
+  }
+  // A span that's over the limit has been flagged, with its full length.
+  claim every id, span in @spans {
+    if span is some(yarn) and yarn.length > @limits.span {
+      reports_span(@warnings, id, yarn.length)
+    }
   }
 
 pub fn Machine.new(width: Number, limits: Limits) -> Machine { Machine { width, limits } }
@@ -73,24 +91,86 @@ pub fn Machine.apply(edit self, step: Step) {
 
   claim @offset == if step.action is :rack(to) { to } else { old @offset }
 
+  // A new loop is joined by a span to the last loop of the same yarn.
+  claim if step.action is :knit(_, yarn) | :tuck(_, yarn) {
+    @yarn_ends.get(yarn) == (old @spans).size
+      and @spans[(old @spans).size]?.from == (old @yarn_ends).get(yarn)
+  }
+
   match step.action {
     :knit(needle, yarn) => @make_loop(needle, yarn, is_tuck: false)
     :tuck(needle, yarn) => @make_loop(needle, yarn, is_tuck: true)
     :transfer(from, expected) => @transfer(from, expected)
     :drop(needle) => @drop(needle, :let_go)
-    :rack(offset) => @offset = offset
-    :cut(_) => {}
+    :rack(offset) => @rack(offset)
+    :cut(yarn) => @yarn_ends.swap_remove(yarn)
   }
 
   @steps_taken += 1
 }
 
 fn Machine.make_loop(edit self, needle: Needle, yarn: Yarn, is_tuck: Bool) {
+  claim @loops.stay_or_leave(old @loops)
+  claim @yarn_ends.get(yarn) == (old @spans).size
+  claim @spans[(old @spans).size]?.from == (old @yarn_ends).get(yarn)
+
+  span = @span_to(needle, yarn)
   id = if is_tuck { @loops.tuck(needle) } else { @loops.knit(needle) }
   position = needle.position(@offset)
   @stitches.push(Stitch { made_at: @steps_taken, needle, position, yarn, is_tuck })
   for held in @loops.below[id] { @stitches[held].holder = id }
+  @spans.push(span)
+  @yarn_ends[yarn] = id
+
+  if span is some(laid) and laid.length > @limits.span {
+    @warnings.push(Warning {
+      step: @steps_taken,
+      subject: id,
+      problem: :long_span(id, laid.length, is_racked: false),
+    })
+  }
+
   if overload(@loops, needle, @limits, @steps_taken) is some(warning) { @warnings.push(warning) }
+}
+
+// Measures the yarn from its latest loop to this needle, before the needle takes it. If that loop
+// has been knitted off, it hangs some rows below the needle that holds the top of its wale.
+fn Machine.span_to(self, needle: Needle, yarn: Yarn) -> Span? {
+  claim result?.from == @yarn_ends.get(yarn)
+  claim if result is some(span) and @loops.places[span.from] is :on(start) {
+    span.length >= start.distance(needle, @offset)
+  }
+
+  from = try @yarn_ends.get(yarn)
+  var top = from, rows = 0
+  while @loops.places[top] is not :on(_) and @stitches[top].holder is some(later) {
+    invariant top == from or @loops.places[from] is not :on(_)
+
+    top = later
+    rows += 1
+  }
+
+  start = if @loops.places[top] is :on(now) { now } else { @stitches[top].last_needle() }
+  Span { from, length: spans.length(start.distance(needle, @offset), rows) }
+}
+
+// A transfer leaves a loop at the same position, so racking is all that can stretch a span.
+fn Machine.rack(edit self, offset: Offset) {
+  @offset = offset
+  for id in @loops.on_needles() {
+    span = @spans[id] else continue
+    length = span.gap(id, @loops.places, offset) else continue
+    if length <= span.length { continue }
+
+    @spans[id] = Span { ..span, length }
+    if length > @limits.span {
+      @warnings.push(Warning {
+        step: @steps_taken,
+        subject: id,
+        problem: :long_span(id, length, is_racked: true),
+      })
+    }
+  }
 }
 
 fn Machine.transfer(edit self, from: Needle, expected: Needle?) {
@@ -113,6 +193,8 @@ fn Machine.transfer(edit self, from: Needle, expected: Needle?) {
 }
 
 fn Machine.drop(edit self, needle: Needle, cause: DropCause) {
+  claim @loops.stay_or_leave(old @loops)
+
   held = @loops.on(needle).size
   lost = @loops.drop(needle)
   subject = lost.first() else return

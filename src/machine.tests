@@ -47,3 +47,42 @@ test "a transfer can overload the needle that receives it" {
   expect problems("> A knit f1 b1\n< A tuck f1 b1\ntransfer f1\ntransfer f1")
     == [:overloaded(back(1), 4)]
 }
+
+fn span_lengths(passes: Str) -> List<Size> {
+  problems(passes).filter_map(problem => {
+    if problem is :long_span(_, length, _) { length } else { none }
+  })
+}
+
+test "a float is flagged once it's longer than the limit" {
+  expect problems("> A knit f1 f5").is_empty()
+  expect problems("> A knit f1 f6") == [:long_span(1, 5, false)]
+  expect span_lengths("rack 3\n> A knit f1 b3") == [5]
+}
+
+test "a span can lead from one pass to the next, unless the yarn is cut" {
+  expect span_lengths("> A knit f1-9\n> A knit f1-9") == [8]
+  expect span_lengths("> A knit f1-9\ncut A\n> A knit f1-9").is_empty()
+  expect span_lengths("> A knit f1-9\n> B knit f1-9").is_empty()
+}
+
+test "a span is measured from where its loop has been moved to" {
+  expect span_lengths("> A knit f1\ntransfer f1\nrack 6\ntransfer b1\n> A knit f1") == [6]
+}
+
+test "yarn that's carried up past rows is a span too" {
+  stripe = "> B knit f1\n"
+  expect span_lengths("> A knit f1\n{stripe.repeat(4)}> A knit f1").is_empty()
+  expect span_lengths("> A knit f1\n{stripe.repeat(5)}> A knit f1") == [5]
+  expect span_lengths("> A knit f1\n{stripe.repeat(3)}> A knit f4") == [5]
+}
+
+test "racking flags a span between the beds each time that it's stretched further" {
+  expect problems("> A knit f1 b2\nrack 3\nrack 4\nrack 0\nrack 4\nrack -7")
+    == [:long_span(1, 5, true), :long_span(1, 6, true)]
+  expect span_lengths("> A knit f1-2\ntransfer f2\nrack 4") == [5]
+}
+
+test "racking doesn't stretch a fabric that's all on the back bed" {
+  expect problems("> A knit b1-3\n< A knit b1-3\nrack 9\n> A knit b1-3").is_empty()
+}

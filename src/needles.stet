@@ -26,6 +26,10 @@ pub fn Needle.position(self, offset: Offset) -> Int {
   }
 }
 
+pub fn Needle.distance(self, other: Needle, offset: Offset) -> Size {
+  (@position(offset) - other.position(offset)).abs()
+}
+
 pub spec fn are_facing(one: Needle, other: Needle, offset: Int) -> Bool {
   (one.bed is :front and other.bed is :back and one.number == other.number + offset)
     or (one.bed is :back and other.bed is :front and other.number == one.number + offset)

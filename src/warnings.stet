@@ -4,6 +4,8 @@ import ./needles { Needle }
 
 // The user's limits. Anything over one is flagged.
 pub data Limits {
+  // Needle spaces of yarn between one loop and the next.
+  span: Size = 4,
   // Loops on one needle.
   loops: Size = 3,
 }
@@ -15,6 +17,8 @@ pub type Problem =
   | dropped(Needle, cause: DropCause, held: Size, lost: List<LoopId>)
   | not_opposite(from: Needle, expected: Needle, opposite: Needle?)
   | overloaded(Needle, count: Size)
+  // The span that ends at the loop `to`. If `is_racked`, a move of the bed stretched it this far.
+  | long_span(to: LoopId, length: Size, is_racked: Bool)
 
 // `step` is a position in the program's steps. `subject` is the loop to look at, if there is one.
 pub data Warning { step: Size, subject: LoopId?, problem: Problem }
@@ -26,5 +30,11 @@ pub spec fn reports_drop(warnings: [Warning], id: Int) -> Bool {
 pub spec fn reports_overload(warnings: [Warning], needle: Needle, count: Int) -> Bool {
   any warning in warnings {
     warning.problem is :overloaded(at, n) and at == needle and n == count
+  }
+}
+
+pub spec fn reports_span(warnings: [Warning], id: Int, length: Int) -> Bool {
+  any warning in warnings {
+    warning.problem is :long_span(to, n, _) and to == id and n == length
   }
 }

@@ -1,0 +1,33 @@
+// A span is the yarn between one loop and the next. Its length is in needle spaces.
+import ./loops { LoopId, Place }
+import ./needles { Needle, Offset }
+
+// `length` is the longest that the span has been.
+pub data Span { from: LoopId, length: Size }
+
+// The straight distance, rounded up, if a row is as tall as a needle space is wide.
+pub fn length(across: Size, rows: Size) -> Size {
+  claim result >= across
+
+  if rows == 0 { return across }
+  (across * across + rows * rows - 1).isqrt() + 1
+}
+
+// How far apart the span's two loops are, if both are on needles. `to` is the later one.
+pub fn Span.gap(self, to: LoopId, places: [Place], offset: Offset) -> Size? {
+  (:on(start), :on(end)) = (places[@from], places[to]) else return none
+  start.distance(end, offset)
+}
+
+// Whether the span is long enough to join its two loops, if both are on needles.
+pub spec fn Span.reaches(self, to: Int, places: [Place], offset: Int) -> Bool {
+  if places[@from] is :on(start) and places[to] is :on(end) {
+    -@length <= along(start, offset) - along(end, offset) <= @length
+  }
+}
+
+spec fn along(needle: Needle, offset: Int) -> Int {
+  if needle.bed is :back { needle.number + offset } else { needle.number }
+}
+
+expect length(7, 0) == 7 and length(0, 7) == 7 and length(3, 4) == 5 and length(4, 1) == 5
