@@ -1,4 +1,5 @@
 // The machine takes a program's steps, remembers what became of each loop, and warns of mistakes.
+import ./holes { Edges }
 import ./loops { LoopId, Loops }
 import ./needles { Needle, Number, Offset, are_facing }
 import ./program { Action, Program, Step, Yarn }
@@ -15,6 +16,8 @@ pub data Stitch {
   position: Int,
   yarn: Yarn,
   is_tuck: Bool,
+  // If there's a hole under the loop, the step where that began.
+  hole_began_at: Size? = none,
   moves: List<Move> = [],
   // The loop that was drawn through this one. It stays set if both are dropped later.
   holder: LoopId? = none,
@@ -36,6 +39,11 @@ pub type Machine {
   pub readonly yarn_ends: Map<Yarn, LoopId> = Map(),
   // In the order that they arose.
   pub readonly warnings: List<Warning> = [],
+  // The pass of the latest step, and where the fabric was as that pass began.
+  pass: Size? = none,
+  edges: Edges? = none,
+  // When each needle last gave up its loops.
+  emptied_at: Map<Needle, Size> = Map(),
 }
   claim @stitches.size == @loops.places.size == @spans.size
   claim every _, end in @yarn_ends { end < @spans.size }
@@ -97,6 +105,11 @@ pub fn Machine.apply(edit self, step: Step) {
       and @spans[(old @spans).size]?.from == (old @yarn_ends).get(yarn)
   }
 
+  if @pass != step.pass {
+    @pass = step.pass
+    @edges = holes.fabric_edges(@loops, @offset)
+  }
+
   match step.action {
     :knit(needle, yarn) => @make_loop(needle, yarn, is_tuck: false)
     :tuck(needle, yarn) => @make_loop(needle, yarn, is_tuck: true)
@@ -115,12 +128,20 @@ fn Machine.make_loop(edit self, needle: Needle, yarn: Yarn, is_tuck: Bool) {
   claim @spans[(old @spans).size]?.from == (old @yarn_ends).get(yarn)
 
   span = @span_to(needle, yarn)
-  id = if is_tuck { @loops.tuck(needle) } else { @loops.knit(needle) }
   position = needle.position(@offset)
+  is_hole = @loops.on(needle).is_empty() and @edges is some(edges) and edges.surround(position)
+
+  id = if is_tuck { @loops.tuck(needle) } else { @loops.knit(needle) }
   @stitches.push(Stitch { made_at: @steps_taken, needle, position, yarn, is_tuck })
   for held in @loops.below[id] { @stitches[held].holder = id }
   @spans.push(span)
   @yarn_ends[yarn] = id
+
+  if is_hole {
+    emptied_at = @emptied_at.get(needle)
+    @stitches[id].hole_began_at = emptied_at else @steps_taken
+    @warnings.push(Warning { step: @steps_taken, subject: id, problem: :hole(needle, emptied_at) })
+  }
 
   if span is some(laid) and laid.length > @limits.span {
     @warnings.push(Warning {
@@ -189,6 +210,7 @@ fn Machine.transfer(edit self, from: Needle, expected: Needle?) {
   if @loops.on(from).is_empty() { return }
   for id in @loops.on(from) { @stitches[id].moves.push(Move { step: @steps_taken, to }) }
   @loops.hand_over(from, to)
+  @emptied_at[from] = @steps_taken
   if overload(@loops, to, @limits, @steps_taken) is some(warning) { @warnings.push(warning) }
 }
 
@@ -198,6 +220,7 @@ fn Machine.drop(edit self, needle: Needle, cause: DropCause) {
   held = @loops.on(needle).size
   lost = @loops.drop(needle)
   subject = lost.first() else return
+  @emptied_at[needle] = @steps_taken
   for id in lost { @stitches[id].dropped_at = @steps_taken }
   @warnings.push(Warning {
     step: @steps_taken,

@@ -86,3 +86,26 @@ test "racking flags a span between the beds each time that it's stretched furthe
 test "racking doesn't stretch a fabric that's all on the back bed" {
   expect problems("> A knit b1-3\n< A knit b1-3\nrack 9\n> A knit b1-3").is_empty()
 }
+
+// Two rows on five needles, which take ten steps.
+const swatch = "> A knit f1-5\n< A knit f1-5\n"
+
+test "a hole begins at the step that emptied its needle" {
+  machine = after("{swatch}transfer f3\ntransfer f3\n> A {each("knit", "tuck")} f1-5")
+  expect machine.warnings == [Warning { step: 14, subject: 12, problem: :hole(front(3), 10) }]
+  expect machine.stitches[12].hole_began_at == 10
+  expect problems("{swatch}drop f3\n> A knit f1-5").last() == :hole(front(3), 10)
+}
+
+test "a needle that starts inside the fabric makes a hole there and then" {
+  machine = after("{swatch}> A knit f1-5 b3")
+  expect machine.warnings == [Warning { step: 13, subject: 13, problem: :hole(back(3), none) }]
+  expect machine.stitches[13].hole_began_at == 13
+}
+
+test "casting on, widening and bringing a loop back make no hole" {
+  expect problems("> A tuck f1-5/2\n< A tuck f2-4/2\n> A knit f1-5").is_empty()
+  expect problems("> A tuck f1-5/2\n< A knit f1-5").is_empty()
+  expect problems("{swatch}> A knit f1-7").is_empty()
+  expect problems("{swatch}transfer f3\ntransfer b3\n> A knit f1-5").is_empty()
+}

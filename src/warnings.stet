@@ -17,6 +17,8 @@ pub type Problem =
   | dropped(Needle, cause: DropCause, held: Size, lost: List<LoopId>)
   | not_opposite(from: Needle, expected: Needle, opposite: Needle?)
   | overloaded(Needle, count: Size)
+  // `emptied_at` is the step that took the needle's last loops, or none if it never had any.
+  | hole(Needle, emptied_at: Size?)
   // The span that ends at the loop `to`. If `is_racked`, a move of the bed stretched it this far.
   | long_span(to: LoopId, length: Size, is_racked: Bool)
 
