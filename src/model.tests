@@ -1,0 +1,171 @@
+// A slow, plain machine, written from the rules in README.md and NOTES.md. It has one list of
+// loops, and searches all of it for everything.
+import ./generated { Line, program_of }
+import ./machine
+import ./needles { Needle }
+import ./program { Step, Yarn }
+import ./warnings { Limits, Warning }
+
+type Loop {
+  needle: Needle,
+  holder: Size? = none,
+  is_dropped: Bool = false,
+  yarn: Yarn,
+  is_cut_after: Bool = false,
+  previous: Size?,
+  span: Int = 0,
+  left_needles: List<(Needle, Size)> = [],
+}
+
+type Model {
+  limits: Limits,
+  loops: List<Loop> = [],
+  offset: Int = 0,
+  time: Size = 0,
+  pass: Size? = none,
+  fabric: List<Int> = [],
+  log: List<Text> = [],
+}
+
+fn Loop.is_live(self) -> Bool { @holder is none and not @is_dropped }
+
+fn Model.ids(self) -> List<Size> { List.filled_by(@loops.size, id => id) }
+
+fn Model.on(self, needle: Needle) -> List<Size> {
+  @ids().filter(id => @loops[id].is_live() and @loops[id].needle == needle)
+}
+
+fn Model.x(self, needle: Needle) -> Int {
+  needle.number + (if needle.bed == :back { @offset } else { 0 })
+}
+
+fn Model.note(edit self, text: Str) { @log.push("{@time} {text}") }
+
+fn Model.take_step(edit self, step: Step) {
+  if @pass != step.pass {
+    @pass = step.pass
+    knitted = @loops.filter_map(held => held.holder).filter(id => @loops[id].is_live())
+    @fabric = knitted.map(id => @x(@loops[id].needle))
+  }
+
+  match step.action {
+    :knit(needle, yarn) => @lay(needle, yarn, releases: true)
+    :tuck(needle, yarn) => @lay(needle, yarn, releases: false)
+    :transfer(from, expected) => @transfer(from, expected)
+    :drop(needle) => @drop(needle)
+    :rack(offset) => @offset = offset
+    :cut(yarn) => for edit each in @loops {
+      if each.yarn == yarn { each.is_cut_after = true }
+    }
+  }
+
+  // Any kind of step is checked for stretching a span.
+  for id in @ids() {
+    previous = @loops[id].previous else continue
+    if @loops[id].is_live() and @loops[previous].is_live() {
+      @stretch(id, (@x(@loops[id].needle) - @x(@loops[previous].needle)).abs())
+    }
+  }
+
+  @time += 1
+}
+
+fn Model.stretch(edit self, id: Size, length: Int) {
+  if length > @loops[id].span and length > @limits.span { @note("span {id} {length}") }
+  @loops[id].span = max(@loops[id].span, length)
+}
+
+fn Model.lay(edit self, needle: Needle, yarn: Yarn, releases: Bool) {
+  x = @x(needle)
+  if @on(needle).is_empty() and @fabric.any(at => at < x) and @fabric.any(at => at > x) {
+    departures = @loops.flat_map(each => each.left_needles).filter(((from, _)) => from == needle)
+    @note("hole {needle.name()} {departures.map(((_, time)) => time).max() else -1}")
+  }
+
+  previous = @loops.find_last_where(each => each.yarn == yarn and not each.is_cut_after)
+  var length = 0
+  if previous is some(start) {
+    var top = start, rows = 0
+    while @loops[top].holder is some(later) { (top, rows) = (later, rows + 1) }
+    across = x - @x(@loops[top].needle)
+    while length * length < across * across + rows * rows { length += 1 }
+  }
+
+  new = @loops.size
+  if releases {
+    for id in @on(needle) { @loops[id].holder = new }
+  }
+
+  @loops.push(Loop { needle, yarn, previous })
+  @stretch(new, length)
+  @check_load(needle)
+}
+
+fn Model.check_load(edit self, needle: Needle) {
+  count = @on(needle).size
+  if count > @limits.loops { @note("overload {needle.name()} {count}") }
+}
+
+fn Model.transfer(edit self, from: Needle, expected: Needle?) {
+  all = List.filled_by(10, i => Needle {
+    bed: if i < 5 { :front } else { :back },
+    number: i % 5 + 1,
+  })
+
+  facing = all.filter(other => other.bed != from.bed and @x(other) == @x(from))
+  if expected is some(named) and not facing.has(named) { return @note("refused {from.name()}") }
+  [to] = facing else return @drop(from)
+
+  moved = @on(from)
+  for id in moved {
+    @loops[id].needle = to
+    @loops[id].left_needles.push((from, @time))
+  }
+
+  if not moved.is_empty() { @check_load(to) }
+}
+
+fn Model.drop(edit self, needle: Needle) {
+  var lost = @on(needle)
+  for id in lost { @loops[id].left_needles.push((needle, @time)) }
+  for id in reverse 0..@loops.size {
+    if @loops[id].holder is some(later) and lost.has(later) { lost.push(id) }
+  }
+
+  for id in lost { @loops[id].is_dropped = true }
+  if not lost.is_empty() { @note("drop {needle.name()} {lost.sorted()}") }
+}
+
+fn logged(warning: Warning) -> Text {
+  text = match warning.problem {
+    :dropped(needle, _, _, lost) => "drop {needle.name()} {lost.sorted()}"
+    :not_opposite(from, _, _) => "refused {from.name()}"
+    :overloaded(needle, count) => "overload {needle.name()} {count}"
+    :hole(needle, emptied_at) => "hole {needle.name()} {emptied_at else -1}"
+    :long_span(id, length, _) => "span {id} {length}"
+  }
+
+  "{warning.step} {text}"
+}
+
+type Small = Int where 0 <= it <= 4
+
+test "the machine agrees with the model" (lines: List<Line>, span: Small, loops: Small) {
+  whole = program_of(lines.first_items(30))
+  limits = Limits { span, loops }
+  real = machine.run(whole, limits)
+  var model = Model { limits }
+  for step in whole.steps { model.take_step(step) }
+
+  expect real.warnings.map(warning => logged(warning)) == model.log
+  expect real.stitches.size == model.loops.size
+  for id, plain in model.loops {
+    expect real.stitches[id].holder == plain.holder
+    expect (real.stitches[id].dropped_at is not none) == plain.is_dropped
+    expect match real.loops.places[id] {
+      :on(needle) => plain.is_live() and needle == plain.needle
+      :held_by(later) => plain.holder == later and not plain.is_dropped
+      :dropped => plain.is_dropped
+    }
+  }
+}
