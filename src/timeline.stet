@@ -1,0 +1,54 @@
+// A program, and how far through it the machine is.
+import ./machine { Machine }
+import ./program { Program, Step }
+import ./warnings { Limits }
+
+pub type Timeline {
+  pub readonly program: Program,
+  pub readonly now: Machine,
+  // The machine as it will be at the end, so that warnings can be shown before they're reached.
+  pub readonly finished: Machine,
+}
+
+pub fn Timeline.new(take whole: Program, limits: Limits) -> Timeline {
+  Timeline {
+    now: Machine.new(whole.width, limits),
+    finished: machine.run(whole, limits),
+    program: whole,
+  }
+}
+
+pub fn Timeline.latest_step(self) -> Step? { @program.steps.get(@now.steps_taken - 1) }
+
+// The pass that's under way or has just ended. It's none before the first step.
+pub fn Timeline.pass(self) -> Size? { @latest_step()?.pass }
+
+// The number that the user knows a step's pass by.
+pub fn Timeline.pass_number(self, step: Size) -> Size { @program.steps[step].pass + 1 }
+
+// Puts the machine where it is after `count` steps. It can't unknit, so to go back it starts again.
+pub fn Timeline.seek(edit self, count: Size) {
+  require count <= @program.steps.size
+  claim @now.steps_taken == count
+
+  if count < @now.steps_taken { @now = Machine.new(@program.width, @now.limits) }
+  while @now.steps_taken < count { @now.apply(@program.steps[@now.steps_taken]) }
+}
+
+pub fn Timeline.next_step(edit self) {
+  if @now.steps_taken < @program.steps.size { @seek(@now.steps_taken + 1) }
+}
+
+pub fn Timeline.previous_step(edit self) {
+  if @now.steps_taken > 0 { @seek(@now.steps_taken - 1) }
+}
+
+// Finishes the pass that's under way, or else takes all of the next.
+pub fn Timeline.next_pass(edit self) {
+  if @program.steps.get(@now.steps_taken) is some(step) { @seek(@program.passes[step.pass].end) }
+}
+
+// Takes back the pass that's under way or has just ended.
+pub fn Timeline.previous_pass(edit self) {
+  if @pass() is some(pass) { @seek(@program.passes[pass].start) }
+}

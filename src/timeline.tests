@@ -1,0 +1,40 @@
+import ./generated { Line, program_of }
+import ./parser
+
+fn two_passes() -> Timeline {
+  Timeline.new(parser.parse("needles 3\n> A knit f1-3\n< A knit f1-3"), Limits {})
+}
+
+test "a pass that's under way is finished or taken back" {
+  var timeline = two_passes()
+  timeline.next_step()
+  timeline.next_pass()
+  expect timeline.now.steps_taken == 3 and timeline.pass() == 0
+
+  timeline.next_step()
+  expect timeline.pass() == 1
+  timeline.previous_pass()
+  expect timeline.now.steps_taken == 3
+}
+
+test "stepping stops at both ends" {
+  var timeline = two_passes()
+  timeline.previous_step()
+  timeline.previous_pass()
+  expect timeline.now.steps_taken == 0 and timeline.pass() is none
+
+  for _ in 0..3 { timeline.next_pass() }
+  timeline.next_step()
+  expect timeline.now == timeline.finished
+}
+
+test "a step looks the same however it was reached" (lines: List<Line>, stops: List<u8>) {
+  whole = program_of(lines.first_items(20))
+  limits = Limits { span: 2, loops: 1 }
+  var timeline = Timeline.new(whole, limits)
+  for stop in stops.first_items(10) {
+    count = Int(stop) % (whole.steps.size + 1)
+    timeline.seek(count)
+    expect timeline.now == machine.run(Program { ..whole, steps: whole.steps[..count] }, limits)
+  }
+}
