@@ -2,9 +2,10 @@
 import ./program { Program }
 import ./timeline { Timeline }
 import ./warnings { Limits }
+import ./window { Reach }
 
-pub type App { pub readonly file_name: Text, pub timeline: Timeline }
+pub type App { pub readonly file_name: Text, pub timeline: Timeline, pub readonly reach: Reach }
 
 pub fn App.new(file_name: Str, take whole: Program, limits: Limits) -> App {
-  App { file_name, timeline: Timeline.new(whole, limits) }
+  App { file_name, reach: Reach.of(whole), timeline: Timeline.new(whole, limits) }
 }

@@ -41,11 +41,12 @@ pub fn Needle.opposite(self, offset: Offset, width: Number) -> Needle? {
     (result == other) == (are_facing(self, other, offset) and other.number <= width)
   }
 
-  (bed, number) = match @bed {
-    :front => (Bed.back, @number - offset)
-    :back => (Bed.front, @number + offset)
-  }
+  at(if @bed is :front { :back } else { :front }, @position(offset), offset, width)
+}
 
+// The needle that a bed has at this position, if it reaches there.
+pub fn at(bed: Bed, position: Int, offset: Offset, width: Number) -> Needle? {
+  number = if bed is :back { position - offset } else { position }
   if 1 <= number <= width { Needle { bed, number } } else { none }
 }
 

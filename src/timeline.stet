@@ -23,6 +23,15 @@ pub fn Timeline.latest_step(self) -> Step? { @program.steps.get(@now.steps_taken
 // The pass that's under way or has just ended. It's none before the first step.
 pub fn Timeline.pass(self) -> Size? { @latest_step()?.pass }
 
+// Where the carriage last did something.
+pub fn Timeline.carriage_position(self) -> Int {
+  for step in reverse @program.steps[..@now.steps_taken] {
+    if step.action.needle() is some(needle) { return needle.position(@now.offset) }
+  }
+
+  1
+}
+
 // The number that the user knows a step's pass by.
 pub fn Timeline.pass_number(self, step: Size) -> Size { @program.steps[step].pass + 1 }
 

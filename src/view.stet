@@ -2,6 +2,8 @@
 import extra/term_ui as ui
 import extra/tui { Style }
 import ./app { App }
+import ./beds
+import ./window { Window }
 import ./wording
 
 // This runs again after every key, so the state changes only inside a handler.
@@ -11,7 +13,11 @@ pub fn show(edit app: App) {
     ui.label(app.file_name, style: Style { dim: true }, align: :right, width: :fill)
   })
 
-  ui.panel("Passes", height: :fill, () => pass_list(edit app))
+  ui.row(height: :fill, () => {
+    ui.panel("Passes", width: :percent(38), () => pass_list(edit app))
+    machine_panel(app)
+  })
+
   ui.key_help()
 
   stepping_keys(edit app)
@@ -35,14 +41,9 @@ fn stepping_keys(edit app: App) {
 // Shows as many of `count` one-line items as fit, around the one at `focus`.
 fn scrolled_lines(count: Size, focus: Size, line: fn(Size)) {
   ui.with_size((_, rows) => {
-    first = window_start(count, rows, focus)
+    first = window.start(count, rows, focus)
     for at in first..min(first + rows, count) { ui.row(() => line(at)) }
   })
-}
-
-// The first of `count` items to show, so that `focus` is as near the middle of `room` as it can be.
-fn window_start(count: Size, room: Size, focus: Int) -> Size {
-  (focus - room / 2).clamp(0, max(count - room, 0))
 }
 
 fn pass_list(edit app: App) {
@@ -54,5 +55,18 @@ fn pass_list(edit app: App) {
     style = Style { reverse: current == at, dim: is_ahead }
     ui.label("{number} {app.timeline.program.passes[at].text}", style: style, width: :fill)
     if ui.is_clicked() { app.timeline.seek(app.timeline.program.passes[at].end) }
+  })
+}
+
+fn machine_panel(app: App) {
+  timeline = app.timeline
+  ui.panel("Needles: bed offset {wording.signed(timeline.now.offset)}", width: :fill, () => {
+    ui.with_size((columns, _) => {
+      shown = Window.around(timeline.carriage_position(), app.reach, "front ".size, columns)
+      active = timeline.latest_step()?.action.needle()
+      ui.canvas(height: :fixed(beds.rows), (edit frame) => {
+        beds.draw(edit frame, shown, timeline.now, active)
+      })
+    })
   })
 }

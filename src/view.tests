@@ -45,3 +45,33 @@ test "a click on a pass goes to its end" {
   expect bench.click("2 < A tuck").contains("Pass 2 of 23 (line 6), step 6 of 6")
   expect ui.highlighted_text(bench.frame()).contains("2 < A tuck f2-12/2")
 }
+
+// Returns the first rows inside the machine's panel.
+fn picture(screen: Str, rows: Size) -> Text {
+  lines = screen.lines()[2..2 + rows]
+  lines.map(line => (line.cut_text("││").1 else "").trim_suffix("│").trim_end()).join("\n")
+}
+
+test "the beds show what each needle holds, and the back bed slides" {
+  var bench = Bench.new("needles 4\n> A knit f1-3 b2\n< A tuck f2-3\n> A tuck f3\nrack 1")
+  expect picture(bench.press("G"), 4) == """
+             1  2  3  4
+    back     ·  ●  ·  ·
+    front ●  ●○ 3  ·
+          1  2  3  4
+    """
+}
+
+test "an overloaded needle is marked" {
+  var bench = Bench.new("needles 4\n{"> A tuck f1\n".repeat(4)}")
+  _ = bench.press("nnn")
+  expect not bench.frame().runs().any(row => row.any(run => run.style.color == :red))
+  _ = bench.press("n")
+  expect bench.frame().runs()[4].any(run => run.text == "4" and run.style.color == :red)
+}
+
+test "the window follows the carriage along a wide bed" {
+  var bench = Bench.new("needles 400\n> A knit f1-301")
+  expect bench.press("n").contains("299   301   303")
+  expect bench.press(",").contains("298   300   302")
+}

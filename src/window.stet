@@ -1,0 +1,44 @@
+// Which part of the machine fits on the screen. The beds and the fabric share one window, so that
+// each wale hangs below its needle.
+import ./program { Program }
+
+// Each position has a cell for a front stitch, one for a back stitch, and a gap.
+pub const cells_per_position = 3
+
+// `gutter` is the room for labels on the left. Then come `count` positions, from `first`.
+pub data Window { gutter: Size, first: Int, count: Size }
+
+// The positions that any needle reaches during a program.
+pub data Reach { left: Int, right: Int }
+
+pub fn Reach.of(whole: Program) -> Reach {
+  var reach = Reach { left: 1, right: whole.width }
+  for step in whole.steps {
+    :rack(offset) = step.action else continue
+    reach = Reach {
+      left: min(reach.left, 1 + offset),
+      right: max(reach.right, whole.width + offset),
+    }
+  }
+
+  reach
+}
+
+pub fn Window.around(focus: Int, reach: Reach, gutter: Size, columns: Size) -> Window {
+  positions = reach.right - reach.left + 1
+  count = min(max(columns - gutter, 0) / cells_per_position, positions)
+  Window { gutter, first: reach.left + start(positions, count, focus - reach.left), count }
+}
+
+pub fn Window.end(self) -> Int { @first + @count }
+
+pub fn Window.column(self, position: Int) -> Int {
+  @gutter + (position - @first) * cells_per_position
+}
+
+// The first of `count` items to show, so that `focus` is as near the middle of `room` as it can be.
+pub fn start(count: Size, room: Size, focus: Int) -> Size {
+  claim if 0 <= focus < count and room > 0 { result <= focus < result + room }
+
+  (focus - room / 2).clamp(0, max(count - room, 0))
+}
