@@ -6,7 +6,7 @@ import ./program { Action, Program, Step, Yarn }
 import ./spans { Span }
 import ./warnings { DropCause, Limits, Warning, reports_drop, reports_overload, reports_span }
 
-pub data Move { step: Size, to: Needle }
+pub data Move { step: Size, to: Needle, position: Int }
 
 // The history of one loop. Times are positions in the program's steps.
 pub data Stitch {
@@ -76,6 +76,14 @@ pub fn run(program: Program, limits: Limits) -> Machine {
   var machine = Machine.new(program.width, limits)
   for step in program.steps { machine.apply(step) }
   machine
+}
+
+// The needle that a loop was on just after a step, if it was on any.
+pub fn Machine.needle_after(self, id: LoopId, step: Size) -> Needle? {
+  stitch = @stitches[id]
+  left_at = if stitch.holder is some(later) { @stitches[later].made_at } else { stitch.dropped_at }
+  if step < stitch.made_at or (left_at is some(end) and end <= step) { return none }
+  stitch.moves.last_where(move => move.step <= step)?.to else stitch.needle
 }
 
 pub fn Machine.apply(edit self, step: Step) {
@@ -208,7 +216,8 @@ fn Machine.transfer(edit self, from: Needle, expected: Needle?) {
 
   to = opposite else return @drop(from, :nothing_opposite)
   if @loops.on(from).is_empty() { return }
-  for id in @loops.on(from) { @stitches[id].moves.push(Move { step: @steps_taken, to }) }
+  move = Move { step: @steps_taken, to, position: to.position(@offset) }
+  for id in @loops.on(from) { @stitches[id].moves.push(move) }
   @loops.hand_over(from, to)
   @emptied_at[from] = @steps_taken
   if overload(@loops, to, @limits, @steps_taken) is some(warning) { @warnings.push(warning) }

@@ -1,4 +1,5 @@
 // A program, and how far through it the machine is.
+import ./chart { Chart }
 import ./machine { Machine }
 import ./program { Program, Step }
 import ./warnings { Limits }
@@ -8,12 +9,15 @@ pub type Timeline {
   pub readonly now: Machine,
   // The machine as it will be at the end, so that warnings can be shown before they're reached.
   pub readonly finished: Machine,
+  pub readonly chart: Chart,
 }
 
 pub fn Timeline.new(take whole: Program, limits: Limits) -> Timeline {
+  finished = machine.run(whole, limits)
   Timeline {
     now: Machine.new(whole.width, limits),
-    finished: machine.run(whole, limits),
+    chart: Chart.new(whole, finished),
+    finished,
     program: whole,
   }
 }

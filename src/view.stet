@@ -3,6 +3,8 @@ import extra/term_ui as ui
 import extra/tui { Style }
 import ./app { App }
 import ./beds
+import ./fabric
+import ./styles { muted }
 import ./window { Window }
 import ./wording
 
@@ -10,7 +12,7 @@ import ./wording
 pub fn show(edit app: App) {
   ui.row(gap: 2, () => {
     ui.label(wording.progress(app.timeline), style: Style { bold: true })
-    ui.label(app.file_name, style: Style { dim: true }, align: :right, width: :fill)
+    ui.label(app.file_name, style: muted, align: :right, width: :fill)
   })
 
   ui.row(height: :fill, () => {
@@ -62,11 +64,24 @@ fn machine_panel(app: App) {
   timeline = app.timeline
   ui.panel("Needles: bed offset {wording.signed(timeline.now.offset)}", width: :fill, () => {
     ui.with_size((columns, _) => {
-      shown = Window.around(timeline.carriage_position(), app.reach, "front ".size, columns)
+      gutter = max("front ".size, fabric.label_width(timeline.program.passes.size))
+      shown = Window.around(timeline.carriage_position(), app.reach, gutter, columns)
       active = timeline.latest_step()?.action.needle()
       ui.canvas(height: :fixed(beds.rows), (edit frame) => {
         beds.draw(edit frame, shown, timeline.now, active)
       })
+
+      fabric_area(app, shown)
     })
   })
+}
+
+fn fabric_area(app: App, shown: Window) {
+  (layout, now) = (app.timeline.chart, app.timeline.now)
+  height = layout.height(now)
+  if height == 0 {
+    return ui.text("\nPress n to knit a pass, or G to knit them all.", style: muted)
+  }
+
+  ui.canvas((edit frame) => fabric.draw(edit frame, shown, layout, now, height))
 }

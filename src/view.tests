@@ -75,3 +75,36 @@ test "the window follows the carriage along a wide bed" {
   expect bench.press("n").contains("299   301   303")
   expect bench.press(",").contains("298   300   302")
 }
+
+test "the fabric shows each kind of stitch and mistake" {
+  var bench = Bench.new(mistakes, (80, 40))
+  expect picture(bench.press("G"), 19) == """
+          1  2  3  4  5  6  7  8  9  10 11 12
+    back  ·  ·  ·  ·  ·  ·  ·  ·  ·  ·  ·  ·
+    front ●  ●  ●  ●  ●  ●  ●  ●  ●  ●  ●  ●
+          1  2  3  4  5  6  7  8  9  10 11 12
+    23 B  V──V──V──V──V──V──V──V──V──V──V──V
+    22 B  V──V──V──V──V──V──V──V──V──V──V──V
+    18 B  X──V──V──V──V──V──V──V──V──V──V──V
+    17 B  =──V──V──V──V──V──V──U──V──V──V──V
+    16 B  =──V──V──V──V──V──V──U──V──V──V──V
+    15 B  =──V──V──V──V──V──V──U──V──V──V──V
+    13 B  =──V──V──V──V──V──V──V──V──V──V──V
+    12 A  │  │  V──V──V──V──V──V  │  │  │  │
+    11 B! =──V━━│━━│━━│━━│━━│━━│━━V──V──V──V
+    10 A  =──V──V──V──V──V──V──V──V──V──V──V
+     9 A  =──V──V──O──V──V──V──V──V──V──V──V
+     4 A  =──V──V──/──V──V──V──V──V──V──V──V
+     3 A  =──V──V──V──V──V──V──V──V──V──V──V
+     2 A  │  U──│──U──│──U──│──U──│──U──│──U
+     1 A  =─────U─────U─────U─────U─────U
+    """
+}
+
+test "a back stitch is drawn where its needle was, and a row grows a stitch at a time" {
+  var bench = Bench.new("needles 3\n> A knit f1 b2\nrack 1\n< A knit f1 b2")
+  expect picture(bench.press("nn."), 6).ends_with("""
+     3 A  │      ∩
+     1 A  V───∩
+    """)
+}

@@ -1,0 +1,67 @@
+// Arranges the loops as a chart, with a row for each pass that lays yarn. It's built once from the
+// finished machine, and each question takes the machine as it is now.
+import ./loops { LoopId }
+import ./machine { Machine }
+import ./needles { Needle, Offset }
+import ./program { Program }
+
+// A row has the loops from `start` up to `end`, which were made at this bed offset.
+pub data Row { pass: Size, offset: Offset, start: LoopId, end: LoopId }
+
+// A loop was made on a needle, or handed to it.
+type Arrival { step: Size, id: LoopId }
+
+pub type Chart {
+  // The oldest row is first.
+  rows: List<Row>,
+  arrivals: Map<Needle, List<Arrival>>,
+}
+
+pub fn Chart.new(whole: Program, finished: Machine) -> Chart {
+  var rows = List<Row>(), offset: Offset = 0, made = 0
+  for number, pass in whole.passes {
+    match whole.steps[pass.start].action {
+      :knit(_, _) | :tuck(_, _) => {
+        end = made + pass.end - pass.start
+        rows.push(Row { pass: number, offset, start: made, end })
+        made = end
+      }
+      :rack(to) => offset = to
+      :transfer(_, _) | :drop(_) | :cut(_) => {}
+    }
+  }
+
+  var arrivals = Map<Needle, List<Arrival>>()
+  for id, stitch in finished.stitches {
+    arrivals.get_or_insert(stitch.needle, []).push(Arrival { step: stitch.made_at, id })
+    for move in stitch.moves {
+      arrivals.get_or_insert(move.to, []).push(Arrival { step: move.step, id })
+    }
+  }
+
+  for _, edit list in arrivals { list.sort_by_int(arrival => arrival.step) }
+  Chart { rows, arrivals }
+}
+
+// How many rows have been begun.
+pub fn Chart.height(self, now: Machine) -> Size {
+  @rows.partition_point(row => row.start < now.stitches.size)
+}
+
+// As much of a row as has been knitted.
+pub fn Chart.row(self, index: Size, now: Machine) -> Row {
+  require index < @height(now)
+
+  Row { ..@rows[index], end: min(@rows[index].end, now.stitches.size) }
+}
+
+pub fn Chart.row_of(self, id: LoopId) -> Size { @rows.partition_point(row => row.end <= id) }
+
+// The last loop to have reached this needle when the row ended, if it was still there. That's the
+// row's own stitch, or else an older loop that the row passed by.
+pub fn Chart.loop_at(self, row: Row, needle: Needle, now: Machine) -> LoopId? {
+  step = now.stitches[row.end - 1].made_at
+  arrivals = try @arrivals.get(needle)
+  latest = try arrivals.get(arrivals.partition_point(arrival => arrival.step <= step) - 1)
+  if now.needle_after(latest.id, step) == needle { latest.id } else { none }
+}

@@ -1,0 +1,116 @@
+// Draws the fabric as it hangs from the needles, with the newest row at the top.
+import extra/tui { Frame, Style }
+import ./chart { Chart, Row }
+import ./loops { LoopId }
+import ./machine { Machine, Stitch }
+import ./needles { Bed }
+import ./styles { alarm, muted, yarn_color }
+import ./window { Window }
+
+pub table Symbol | glyph: Str | meaning: Str {
+  front_knit     | "V"        | "front knit"
+  back_knit      | "∩"        | "back knit"
+  tuck           | "U"        | "tuck"
+  moved_left     | "\\"       | "moved left"
+  moved_right    | "/"        | "moved right"
+  waiting        | "│"        | "missed"
+  hole           | "O"        | "hole"
+  fell           | "X"        | "dropped"
+  ran            | "="        | "ladder"
+  long_span      | "━"        | "long span"
+}
+
+fn symbol(stitch: Stitch) -> Symbol {
+  if stitch.dropped_at is not none {
+    return if stitch.holder is none { :fell } else { :ran }
+  }
+
+  if stitch.hole_began_at is not none { return :hole }
+
+  lean = (stitch.moves.last()?.position else stitch.position) - stitch.position
+  if lean != 0 {
+    return if lean < 0 { :moved_left } else { :moved_right }
+  }
+
+  if stitch.is_tuck { return :tuck }
+  if stitch.needle.bed is :front { :front_knit } else { :back_knit }
+}
+
+// The room that a row's label needs: its pass, its yarn, a mark for a long span, and a gap.
+pub fn label_width(pass_count: Size) -> Size { "{pass_count} A! ".size }
+
+// Draws the rows below `height`, from the top of the frame down.
+pub fn draw(edit frame: Frame, shown: Window, layout: Chart, now: Machine, height: Size) {
+  for line in 0..min(frame.rows, height) {
+    row = layout.row(height - 1 - line, now)
+    draw_yarn(edit frame, line, shown, row, now)
+    draw_loops(edit frame, line, shown, layout, row, now)
+    draw_label(edit frame, line, shown, row, now)
+  }
+}
+
+fn cell(shown: Window, position: Int, bed: Bed) -> Int { shown.column(position) + Int(bed) }
+
+fn is_long(id: LoopId, now: Machine) -> Bool {
+  now.spans[id] is some(span) and span.length > now.limits.span
+}
+
+fn draw_yarn(edit frame: Frame, line: Int, shown: Window, row: Row, now: Machine) {
+  (first, last) = (now.stitches[row.start], now.stitches[row.end - 1])
+  draw_between(edit frame, line, shown, first, last, "─", Style {
+    color: yarn_color(first.yarn),
+    dim: true,
+  })
+
+  for id in row.start..row.end {
+    if is_long(id, now) and now.spans[id] is some(span) {
+      (from, to) = (now.stitches[span.from], now.stitches[id])
+      draw_between(edit frame, line, shown, from, to, Symbol.long_span.glyph, alarm)
+    }
+  }
+}
+
+fn draw_between(
+  edit frame: Frame,
+  line: Int,
+  shown: Window,
+  one: Stitch,
+  other: Stitch,
+  glyph: Str,
+  style: Style,
+) {
+  (a, b) =
+    (cell(shown, one.position, one.needle.bed), cell(shown, other.position, other.needle.bed))
+  left = max(min(a, b), shown.gutter)
+  right = min(max(a, b), shown.column(shown.end()))
+  if left < right { frame.put(left, line, glyph.repeat(right - left), style) }
+}
+
+fn draw_loops(edit frame: Frame, line: Int, shown: Window, layout: Chart, row: Row, now: Machine) {
+  for position in shown.first..shown.end() {
+    for bed in Bed.all {
+      needle = needles.at(bed, position, row.offset, now.width) else continue
+      id = layout.loop_at(row, needle, now) else continue
+      stitch = now.stitches[id]
+      drawn = if id < row.start { Symbol.waiting } else { symbol(stitch) }
+      frame.put(cell(shown, position, bed), line, drawn.glyph, style_of(drawn, stitch))
+    }
+  }
+}
+
+fn style_of(drawn: Symbol, stitch: Stitch) -> Style {
+  if stitch.dropped_at is not none { return alarm }
+  if drawn is :hole { return Style { color: :yellow, bold: true } }
+  Style { color: yarn_color(stitch.yarn), dim: drawn is :waiting }
+}
+
+fn draw_label(edit frame: Frame, line: Int, shown: Window, row: Row, now: Machine) {
+  yarn = now.stitches[row.start].yarn
+  frame.put(0, line, "{row.pass + 1}".pad_start(shown.gutter - 4), muted)
+  frame.put(shown.gutter - 3, line, yarn.letter(), Style { color: yarn_color(yarn) })
+
+  // A span that runs straight up, or lies outside the window, has no other mark.
+  for id in row.start..row.end {
+    if is_long(id, now) { return frame.put(shown.gutter - 2, line, "!", alarm) }
+  }
+}
