@@ -1,11 +1,89 @@
 // The state of the interface, and what the user can do to it.
+import ./loops { LoopId }
 import ./program { Program }
 import ./timeline { Timeline }
 import ./warnings { Limits }
 import ./window { Reach }
+import ./chart
 
-pub type App { pub readonly file_name: Text, pub timeline: Timeline, pub readonly reach: Reach }
+// Where the user was before a jump.
+type Bookmark { steps_taken: Size, cursor: LoopId? }
+
+pub type App {
+  pub readonly file_name: Text,
+  pub timeline: Timeline,
+  pub readonly reach: Reach,
+  // This outlasts a step back to before its loop was made, so read it through `pointed`.
+  cursor: LoopId? = none,
+  // Moves up and down aim for this slot, so that a short row doesn't pull the cursor aside.
+  aim: Int = 0,
+  bookmarks: List<Bookmark> = [],
+}
 
 pub fn App.new(file_name: Str, take whole: Program, limits: Limits) -> App {
   App { file_name, reach: Reach.of(whole), timeline: Timeline.new(whole, limits) }
+}
+
+// The stitch under the cursor, if it has been made yet.
+pub fn App.pointed(self) -> LoopId? {
+  if @cursor is some(id) and id < @timeline.now.stitches.size { id } else { none }
+}
+
+// The position that has to stay on the screen.
+pub fn App.focus(self) -> Int {
+  id = @pointed() else return @timeline.carriage_position()
+  @timeline.now.stitches[id].position
+}
+
+pub fn App.point_at(edit self, id: LoopId?) {
+  @cursor = id
+  if id is some(chosen) { @aim = chart.slot(@timeline.finished.stitches[chosen]) }
+}
+
+// The first move of any kind puts the cursor on the newest stitch.
+fn App.start_cursor(edit self) { @point_at(Size.of(@timeline.now.stitches.size - 1)) }
+
+// Moves this many stitches to the right, and stops at the end of the row.
+pub fn App.move_across(edit self, stitches: Int) {
+  id = @pointed() else return @start_cursor()
+  @point_at(@timeline.chart.beside(id, stitches, @timeline.now))
+}
+
+// Moves this many rows toward the needles, and stops at the top or the bottom.
+pub fn App.move_up(edit self, rows: Int) {
+  id = @pointed() else return @start_cursor()
+  (layout, now) = (@timeline.chart, @timeline.now)
+  row = layout.row((layout.row_of(id) + rows).clamp(0, layout.height(now) - 1), now)
+  @cursor = row.nearest(@aim, now)
+}
+
+// Moves to the loop that holds this one.
+pub fn App.follow_up(edit self) {
+  id = @pointed() else return @start_cursor()
+  if @timeline.now.stitches[id].holder is some(later) { @point_at(later) }
+}
+
+// Moves to the loop that this one holds, or the one that had been on its needle longest.
+pub fn App.follow_down(edit self) {
+  id = @pointed() else return @start_cursor()
+  if @timeline.now.loops.below[id].first() is some(held) { @point_at(held) }
+}
+
+// Jumps to the pass that made a stitch, and stops there just as it has been made.
+pub fn App.select(edit self, id: LoopId) { @jump(@timeline.finished.stitches[id].made_at, id) }
+
+// Goes to just after a step, with the cursor on `subject`.
+fn App.jump(edit self, step: Size, subject: LoopId?) {
+  if @timeline.now.steps_taken != step + 1 {
+    @bookmarks.push(Bookmark { steps_taken: @timeline.now.steps_taken, cursor: @cursor })
+  }
+
+  @timeline.seek(step + 1)
+  @point_at(subject)
+}
+
+pub fn App.go_back(edit self) {
+  bookmark = @bookmarks.pop() else return
+  @timeline.seek(bookmark.steps_taken)
+  @point_at(bookmark.cursor)
 }

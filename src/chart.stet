@@ -1,7 +1,7 @@
 // Arranges the loops as a chart, with a row for each pass that lays yarn. It's built once from the
 // finished machine, and each question takes the machine as it is now.
 import ./loops { LoopId }
-import ./machine { Machine }
+import ./machine { Machine, Stitch }
 import ./needles { Needle, Offset }
 import ./program { Program }
 
@@ -64,4 +64,19 @@ pub fn Chart.loop_at(self, row: Row, needle: Needle, now: Machine) -> LoopId? {
   arrivals = try @arrivals.get(needle)
   latest = try arrivals.get(arrivals.partition_point(arrival => arrival.step <= step) - 1)
   if now.needle_after(latest.id, step) == needle { latest.id } else { none }
+}
+
+// Orders the stitches of a row from left to right.
+pub fn slot(stitch: Stitch) -> Int { stitch.position * 2 + Int(stitch.needle.bed) }
+
+pub fn Row.nearest(self, aim: Int, now: Machine) -> LoopId {
+  at = now.stitches[@start..@end].find_min_by(stitch => (slot(stitch) - aim).abs())
+  @start + (at else panic("a row has a stitch"))
+}
+
+// The loop that's this many stitches to the right, or else the last one in that direction.
+pub fn Chart.beside(self, id: LoopId, stitches: Int, now: Machine) -> LoopId {
+  row = @row(@row_of(id), now)
+  is_rightward = slot(now.stitches[row.start]) < slot(now.stitches[row.end - 1])
+  (if is_rightward { id + stitches } else { id - stitches }).clamp(row.start, row.end - 1)
 }

@@ -1,0 +1,68 @@
+import ./generated { Line, program_of }
+import ./parser
+
+fn knitted(take whole: Program) -> App {
+  var app = App.new("test.knit", whole, Limits {})
+  app.timeline.seek(app.timeline.program.steps.size)
+  app
+}
+
+fn after(passes: Str) -> App { knitted(parser.parse("needles 9\n{passes}")) }
+
+// The pass and the needle that made the stitch under the cursor.
+fn App.spot(self) -> Text {
+  stitch = @timeline.now.stitches[@pointed() else return "nowhere"]
+  "{@timeline.pass_number(stitch.made_at)} {stitch.needle.name()}"
+}
+
+test "left and right don't depend on the way that the row was knitted" {
+  var app = after("{each("<", ">")} A knit f1-3 b2")
+  app.move_across(1)
+  app.move_across(-10)
+  expect app.spot() == "1 f1"
+  app.move_across(2)
+  expect app.spot() == "1 b2"
+  app.move_across(10)
+  expect app.spot() == "1 f3"
+}
+
+test "the cursor comes back to its wale after a short row" {
+  var app = after("> A knit f1-4\n< B knit f1\n> A knit f1-4")
+  app.move_up(1)
+  app.move_up(-1)
+  expect app.spot() == "2 f1"
+  app.move_up(-10)
+  expect app.spot() == "1 f4"
+}
+
+test "a loop can be followed through a transfer" {
+  var app = after("> A knit f1\ntransfer f1\nrack 1\ntransfer b1\n> A knit f2")
+  app.move_up(1)
+  for _ in 0..2 { app.follow_down() }
+  expect app.spot() == "1 f1"
+  for _ in 0..2 { app.follow_up() }
+  expect app.spot() == "5 f2"
+}
+
+test "there's no cursor on a stitch that hasn't been made" {
+  var app = after("> A knit f1")
+  app.move_up(1)
+  app.timeline.seek(0)
+  expect app.spot() == "nowhere"
+  app.move_across(1)
+  expect app.spot() == "nowhere"
+}
+
+test "selecting a stitch jumps to the pass that made it" (lines: List<Line>, choice: u16) {
+  whole = program_of(lines.first_items(20))
+  makers = whole.steps.filter(step => step.action is :knit(_, _) | :tuck(_, _))
+  id = Int(choice) % makers.size
+
+  var app = knitted(whole)
+  app.select(id)
+  expect app.timeline.latest_step() == makers[id] and app.pointed() == id
+  expect app.timeline.now.stitches.size == id + 1
+
+  app.go_back()
+  expect app.timeline.now == app.timeline.finished
+}
