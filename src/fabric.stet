@@ -40,13 +40,41 @@ fn symbol(stitch: Stitch) -> Symbol {
 pub fn label_width(pass_count: Size) -> Size { "{pass_count} A! ".size }
 
 // Draws the rows below `height`, from the top of the frame down.
-pub fn draw(edit frame: Frame, shown: Window, layout: Chart, now: Machine, height: Size) {
+pub fn draw(
+  edit frame: Frame,
+  shown: Window,
+  layout: Chart,
+  now: Machine,
+  height: Size,
+  cursor: LoopId?,
+) {
   for line in 0..min(frame.rows, height) {
     row = layout.row(height - 1 - line, now)
     draw_yarn(edit frame, line, shown, row, now)
     draw_loops(edit frame, line, shown, layout, row, now)
     draw_label(edit frame, line, shown, row, now)
   }
+
+  id = cursor else return
+  stitch = now.stitches[id]
+  drawn = symbol(stitch)
+  frame.put(
+    cell(shown, stitch.position, stitch.needle.bed),
+    height - 1 - layout.row_of(id),
+    drawn.glyph,
+    Style { ..style_of(drawn, stitch), reverse: true },
+  )
+}
+
+// The loop that's drawn at a column of a row, or else the one on the needle opposite.
+pub fn loop_under(column: Int, shown: Window, layout: Chart, row: Row, now: Machine) -> LoopId? {
+  position = try shown.position_at(column)
+  beds = Bed.all.sorted_by(bed => (cell(shown, position, bed) - column).abs())
+  beds
+    .filter_map(bed => {
+      layout.loop_at(row, try needles.at(bed, position, row.offset, now.width), now)
+    })
+    .first()
 }
 
 fn cell(shown: Window, position: Int, bed: Bed) -> Int { shown.column(position) + Int(bed) }

@@ -1,12 +1,16 @@
 // What the screen shows, and what each key does.
 import extra/term_ui as ui
-import extra/tui { Style }
+import extra/tui { MouseEvent, Style }
 import ./app { App }
 import ./beds
-import ./fabric
+import ./fabric { Symbol }
+import ./loops { LoopId }
 import ./styles { muted }
 import ./window { Window }
 import ./wording
+
+// How many stitches or rows the cursor's fast keys move.
+const long_move = 10
 
 // This runs again after every key, so the state changes only inside a handler.
 pub fn show(edit app: App) {
@@ -16,13 +20,18 @@ pub fn show(edit app: App) {
   })
 
   ui.row(height: :fill, () => {
-    ui.panel("Passes", width: :percent(38), () => pass_list(edit app))
-    machine_panel(app)
+    ui.column(width: :percent(38), () => {
+      ui.panel("Passes", height: :fill, () => pass_list(edit app))
+      stitch_panel(app)
+    })
+
+    machine_panel(edit app)
   })
 
   ui.key_help()
 
   stepping_keys(edit app)
+  cursor_keys(edit app)
   if ui.is_pressed(:char('q'), help: "quit") { ui.quit() }
 }
 
@@ -40,6 +49,27 @@ fn stepping_keys(edit app: App) {
   }
 }
 
+fn cursor_keys(edit app: App) {
+  if ui.is_pressed(:left) or ui.is_pressed(:char('h')) { app.move_across(-1) }
+  if ui.is_pressed(:right) or ui.is_pressed(:char('l')) { app.move_across(1) }
+  if ui.is_pressed(:up) or ui.is_pressed(:char('k')) { app.move_up(1) }
+  if ui.is_pressed(:down) or ui.is_pressed(:char('j')) { app.move_up(-1) }
+  if ui.is_pressed(:char('H')) { app.move_across(-long_move) }
+  if ui.is_pressed(:char('L')) { app.move_across(long_move) }
+  if ui.is_pressed(:page_up) or ui.is_pressed(:char('K')) { app.move_up(long_move) }
+  if ui.is_pressed(:page_down) or ui.is_pressed(:char('J')) { app.move_up(-long_move) }
+  if ui.is_pressed(:char('u')) { app.follow_up() }
+  if ui.is_pressed(:char('d')) { app.follow_down() }
+  if ui.is_pressed(:escape) { app.point_at(none) }
+  if app.pointed() is some(id) and ui.is_pressed(:enter, help: "its pass") { app.select(id) }
+  if ui.is_pressed(:char('b'), help: "back") { app.go_back() }
+}
+
+// Pads a pass's number, so that a column of them lines up.
+fn pass_label(app: App, number: Size) -> Text {
+  "{number}".pad_start("{app.timeline.program.passes.size}".size)
+}
+
 // Shows as many of `count` one-line items as fit, around the one at `focus`.
 fn scrolled_lines(count: Size, focus: Size, line: fn(Size)) {
   ui.with_size((_, rows) => {
@@ -52,7 +82,7 @@ fn pass_list(edit app: App) {
   count = app.timeline.program.passes.size
   current = app.timeline.pass()
   scrolled_lines(count, current else 0, at => {
-    number = "{at + 1}".pad_start("{count}".size)
+    number = pass_label(app, at + 1)
     is_ahead = current is none or (current is some(pass) and at > pass)
     style = Style { reverse: current == at, dim: is_ahead }
     ui.label("{number} {app.timeline.program.passes[at].text}", style: style, width: :fill)
@@ -60,28 +90,66 @@ fn pass_list(edit app: App) {
   })
 }
 
-fn machine_panel(app: App) {
-  timeline = app.timeline
-  ui.panel("Needles: bed offset {wording.signed(timeline.now.offset)}", width: :fill, () => {
-    ui.with_size((columns, _) => {
-      gutter = max("front ".size, fabric.label_width(timeline.program.passes.size))
-      shown = Window.around(timeline.carriage_position(), app.reach, gutter, columns)
-      active = timeline.latest_step()?.action.needle()
-      ui.canvas(height: :fixed(beds.rows), (edit frame) => {
-        beds.draw(edit frame, shown, timeline.now, active)
-      })
-
-      fabric_area(app, shown)
+// The life of the loop under the cursor, or else the key to the fabric's symbols.
+fn stitch_panel(app: App) {
+  height: ui.Length = :fixed(7)
+  id = app.pointed() else return ui.panel("Symbols", height: height, () => legend())
+  now = app.timeline.now.steps_taken
+  events = wording.story(id, app.timeline.finished)
+  ui.panel("Loop: {wording.place(app.timeline.now.loops.places[id])}", height: height, () => {
+    scrolled_lines(events.size, events.count(event => event.step < now), at => {
+      event = events[at]
+      style = Style { dim: event.step >= now }
+      ui.label("{pass_label(app, app.timeline.pass_number(event.step))} {event.text}", style: style)
     })
   })
 }
 
-fn fabric_area(app: App, shown: Window) {
-  (layout, now) = (app.timeline.chart, app.timeline.now)
-  height = layout.height(now)
-  if height == 0 {
-    return ui.text("\nPress n to knit a pass, or G to knit them all.", style: muted)
+fn legend() {
+  for pair in Symbol.all.chunks(2) {
+    ui.row(() => {
+      for symbol in pair { ui.label("{symbol.glyph} {symbol.meaning}", width: :fill) }
+    })
   }
+}
 
-  ui.canvas((edit frame) => fabric.draw(edit frame, shown, layout, now, height))
+fn machine_panel(edit app: App) {
+  ui.panel("Needles: bed offset {wording.signed(app.timeline.now.offset)}", width: :fill, () => {
+    ui.with_size((columns, _) => {
+      gutter = max("front ".size, fabric.label_width(app.timeline.program.passes.size))
+      shown = Window.around(app.focus(), app.reach, gutter, columns)
+      active = app.timeline.latest_step()?.action.needle()
+      ui.canvas(height: :fixed(beds.rows), (edit frame) => {
+        beds.draw(edit frame, shown, app.timeline.now, active, app.pointed())
+      })
+
+      if app.timeline.now.stitches.is_empty() {
+        ui.text("\nPress n to knit a pass, or G to knit them all.", style: muted)
+      } else {
+        fabric_area(edit app, shown)
+      }
+    })
+  })
+}
+
+fn fabric_area(edit app: App, shown: Window) {
+  var clicked: LoopId? = none
+  ui.with_size((_, rows) => {
+    (layout, now) = (app.timeline.chart, app.timeline.now)
+    total = layout.height(now)
+    cursor_line = if app.pointed() is some(id) { total - 1 - layout.row_of(id) } else { 0 }
+    height = total - window.start(total, rows, cursor_line)
+    ui.canvas((edit frame) => fabric.draw(edit frame, shown, layout, now, height, app.pointed()))
+
+    ui.on_event(event => {
+      :mouse(MouseEvent { act: :press(:left), column, row, .. }) = event else return false
+      if 0 <= row < height {
+        clicked = fabric.loop_under(column, shown, layout, layout.row(height - 1 - row, now), now)
+      }
+
+      true
+    })
+  })
+
+  if clicked is some(id) { app.select(id) }
 }

@@ -108,3 +108,37 @@ test "a back stitch is drawn where its needle was, and a row grows a stitch at a
      1 A  V───∩
     """)
 }
+
+test "the arrows point at a stitch, Enter jumps to its pass, and b comes back" {
+  var bench = Bench.new(mistakes)
+  screen = bench.press("G\x1b[AJ\x1b[B\x1b[Clll\x1b[D")
+  expect screen.contains("Pass 23 of 23") and screen.contains("Loop: in the fabric")
+  for line in [
+    "4 knitted on f4 in A",
+    "5 handed to b4",
+    "7 handed to f5",
+    "9 held by a loop on f5",
+  ] {
+    expect screen.contains(line)
+  }
+
+  jumped = bench.press("\r")
+  expect jumped.contains("Pass 4 of 23 (line 8), step 9 of 12: knit f4 in A")
+  expect jumped.contains("Loop: on f4") and jumped.contains("7 handed to f5")
+  expect bench.press("b") == screen
+}
+
+test "a click on a stitch jumps to its pass" {
+  var bench = Bench.new(mistakes)
+  _ = bench.press("G")
+  expect bench.click("O──V").contains("Pass 9 of 23 (line 15), step 4 of 12: knit f4 in A")
+}
+
+test "the fabric scrolls both ways to the cursor, and clicks follow it" {
+  rows = "< A knit f1-60\n> A knit f1-60\n".repeat(30)
+  var bench = Bench.new("needles 60\n> A knit f2-60 tuck f1\n{rows}")
+  expect not bench.press("G").contains("U──V")
+  _ = bench.press("kJJJJJJHHHHHH")
+  expect ui.highlighted_text(bench.frame()).contains("U")
+  expect bench.click("U──V").contains("Pass 1 of 61 (line 2), step 1 of 60: tuck f1 in A")
+}

@@ -36,6 +36,11 @@ pub fn Window.column(self, position: Int) -> Int {
   @gutter + (position - @first) * cells_per_position
 }
 
+pub fn Window.position_at(self, column: Int) -> Int? {
+  position = @first + (column - @gutter).floor_div(cells_per_position)
+  if @first <= position < @end() { position } else { none }
+}
+
 // The first of `count` items to show, so that `focus` is as near the middle of `room` as it can be.
 pub fn start(count: Size, room: Size, focus: Int) -> Size {
   claim if 0 <= focus < count and room > 0 { result <= focus < result + room }

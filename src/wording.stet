@@ -1,4 +1,6 @@
 // The machine's doings in the user's words.
+import ./loops { LoopId, Place }
+import ./machine { Machine }
 import ./needles { Offset }
 import ./program { Action }
 import ./timeline { Timeline }
@@ -25,5 +27,43 @@ fn action(taken: Action) -> Text {
     :drop(needle) => "drop {needle.name()}"
     :rack(offset) => "rack to {signed(offset)}"
     :cut(yarn) => "cut {yarn.letter()}"
+  }
+}
+
+pub data Event { step: Size, text: Text }
+
+// All that happens to a loop in the whole program, in order.
+pub fn story(id: LoopId, finished: Machine) -> List<Event> {
+  stitch = finished.stitches[id]
+  var events = List<Event>()
+  if stitch.hole_began_at is some(step) {
+    events.push(Event { step, text: "hole below it begins" })
+  }
+
+  verb = if stitch.is_tuck { "tucked" } else { "knitted" }
+  made = "{verb} on {stitch.needle.name()} in {stitch.yarn.letter()}"
+  events.push(Event { step: stitch.made_at, text: made })
+  for move in stitch.moves {
+    events.push(Event { step: move.step, text: "handed to {move.to.name()}" })
+  }
+
+  if stitch.holder is some(later) {
+    holder = finished.stitches[later]
+    events.push(Event { step: holder.made_at, text: "held by a loop on {holder.needle.name()}" })
+  }
+
+  if stitch.dropped_at is some(step) {
+    text: Text = if stitch.holder is none { "dropped" } else { "runs in a ladder" }
+    events.push(Event { step, text })
+  }
+
+  events
+}
+
+pub fn place(at: Place) -> Text {
+  match at {
+    :on(needle) => "on {needle.name()}"
+    :held_by(_) => "in the fabric"
+    :dropped => "dropped"
   }
 }
