@@ -18,6 +18,8 @@ pub type App {
   // Moves up and down aim for this slot, so that a short row doesn't pull the cursor aside.
   aim: Int = 0,
   bookmarks: List<Bookmark> = [],
+  // The warning that was last jumped to. A step can have several.
+  visited_warning: Size? = none,
 }
 
 pub fn App.new(file_name: Str, take whole: Program, limits: Limits) -> App {
@@ -71,6 +73,35 @@ pub fn App.follow_down(edit self) {
 
 // Jumps to the pass that made a stitch, and stops there just as it has been made.
 pub fn App.select(edit self, id: LoopId) { @jump(@timeline.finished.stitches[id].made_at, id) }
+
+// The warning that the user jumped to, as long as the machine is still there.
+pub fn App.current_warning(self) -> Size? {
+  index = try @visited_warning
+  if @timeline.finished.warnings[index].step + 1 == @timeline.now.steps_taken {
+    index
+  } else {
+    none
+  }
+}
+
+pub fn App.visit_warning(edit self, index: Size) {
+  warning = @timeline.finished.warnings[index]
+  @jump(warning.step, warning.subject)
+  @visited_warning = index
+}
+
+// After the last warning comes the first again.
+pub fn App.next_warning(edit self) {
+  count = @timeline.finished.warnings.size
+  next = if @current_warning() is some(index) { index + 1 } else { @timeline.now.warnings.size }
+  if count > 0 { @visit_warning(next % count) }
+}
+
+pub fn App.previous_warning(edit self) {
+  count = @timeline.finished.warnings.size
+  previous = (@current_warning() else @timeline.now.warnings.size) - 1
+  if count > 0 { @visit_warning(previous.floor_mod(count)) }
+}
 
 // Goes to just after a step, with the cursor on `subject`.
 fn App.jump(edit self, step: Size, subject: LoopId?) {

@@ -66,3 +66,12 @@ test "selecting a stitch jumps to the pass that made it" (lines: List<Line>, cho
   app.go_back()
   expect app.timeline.now == app.timeline.finished
 }
+
+test "each warning of one step is visited in turn" {
+  var app = after("> A knit f1-2 b1-2\nrack 7")
+  expect app.timeline.finished.warnings.size == 3
+  for index in [0, 1, 2, 0] {
+    app.next_warning()
+    expect app.current_warning() == index and app.pointed() == index + 1
+  }
+}

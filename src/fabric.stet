@@ -4,7 +4,7 @@ import ./chart { Chart, Row }
 import ./loops { LoopId }
 import ./machine { Machine, Stitch }
 import ./needles { Bed }
-import ./styles { alarm, muted, yarn_color }
+import ./styles { alarm, caution, muted, yarn_color }
 import ./window { Window }
 
 pub table Symbol | glyph: Str | meaning: Str {
@@ -128,7 +128,7 @@ fn draw_loops(edit frame: Frame, line: Int, shown: Window, layout: Chart, row: R
 
 fn style_of(drawn: Symbol, stitch: Stitch) -> Style {
   if stitch.dropped_at is not none { return alarm }
-  if drawn is :hole { return Style { color: :yellow, bold: true } }
+  if drawn is :hole { return caution }
   Style { color: yarn_color(stitch.yarn), dim: drawn is :waiting }
 }
 

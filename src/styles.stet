@@ -4,6 +4,7 @@ import ./program { Yarn }
 
 pub const muted = Style { dim: true }
 pub const alarm = Style { color: :red, bold: true }
+pub const caution = Style { color: :yellow, bold: true }
 
 pub table yarn_color(yarn: Yarn) -> Color {
   :a => :cyan

@@ -39,6 +39,12 @@ pub fn Timeline.carriage_position(self) -> Int {
 // The number that the user knows a step's pass by.
 pub fn Timeline.pass_number(self, step: Size) -> Size { @program.steps[step].pass + 1 }
 
+pub fn Timeline.has_warning(self, pass: Size) -> Bool {
+  steps = @program.passes[pass]
+  first = @finished.warnings.partition_point(warning => warning.step < steps.start)
+  @finished.warnings.get(first) is some(warning) and warning.step < steps.end
+}
+
 // Puts the machine where it is after `count` steps. It can't unknit, so to go back it starts again.
 pub fn Timeline.seek(edit self, count: Size) {
   require count <= @program.steps.size

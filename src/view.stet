@@ -1,11 +1,11 @@
 // What the screen shows, and what each key does.
 import extra/term_ui as ui
-import extra/tui { MouseEvent, Style }
+import extra/tui { MouseEvent, Run, Style }
 import ./app { App }
 import ./beds
 import ./fabric { Symbol }
 import ./loops { LoopId }
-import ./styles { muted }
+import ./styles { alarm, caution, muted }
 import ./window { Window }
 import ./wording
 
@@ -28,10 +28,12 @@ pub fn show(edit app: App) {
     machine_panel(edit app)
   })
 
+  warnings_panel(edit app)
   ui.key_help()
 
   stepping_keys(edit app)
   cursor_keys(edit app)
+  warning_keys(edit app)
   if ui.is_pressed(:char('q'), help: "quit") { ui.quit() }
 }
 
@@ -65,6 +67,11 @@ fn cursor_keys(edit app: App) {
   if ui.is_pressed(:char('b'), help: "back") { app.go_back() }
 }
 
+fn warning_keys(edit app: App) {
+  if ui.is_pressed(:char('w'), help: "warning") { app.next_warning() }
+  if ui.is_pressed(:char('W')) { app.previous_warning() }
+}
+
 // Pads a pass's number, so that a column of them lines up.
 fn pass_label(app: App, number: Size) -> Text {
   "{number}".pad_start("{app.timeline.program.passes.size}".size)
@@ -85,7 +92,16 @@ fn pass_list(edit app: App) {
     number = pass_label(app, at + 1)
     is_ahead = current is none or (current is some(pass) and at > pass)
     style = Style { reverse: current == at, dim: is_ahead }
-    ui.label("{number} {app.timeline.program.passes[at].text}", style: style, width: :fill)
+    mark = if app.timeline.has_warning(at) { "!" } else { " " }
+    ui.styled_text(
+      [
+        Run { text: number, style },
+        Run { text: mark, style: Style { ..alarm, reverse: style.reverse } },
+        Run { text: app.timeline.program.passes[at].text, style },
+      ],
+      wraps: false,
+      width: :fill,
+    )
     if ui.is_clicked() { app.timeline.seek(app.timeline.program.passes[at].end) }
   })
 }
@@ -152,4 +168,24 @@ fn fabric_area(edit app: App, shown: Window) {
   })
 
   if clicked is some(id) { app.select(id) }
+}
+
+// Lists the whole program's warnings. Those that the machine hasn't reached are dim.
+fn warnings_panel(edit app: App) {
+  count = app.timeline.finished.warnings.size
+  reached = app.timeline.now.warnings.size
+  current = app.current_warning()
+  limits = app.timeline.now.limits
+  title = "Warnings: {reached} of {count} so far (limits: span {limits.span}, loops {limits.loops})"
+  ui.panel(title, height: :percent(25), () => {
+    if count == 0 { return ui.label("This program has none.", style: muted) }
+    scrolled_lines(count, current else max(reached - 1, 0), at => {
+      raised = app.timeline.finished.warnings[at]
+      color = if raised.problem is :hole(_, _) { caution.color } else { alarm.color }
+      style = Style { color, dim: at >= reached, reverse: current == at }
+      number = pass_label(app, app.timeline.pass_number(raised.step))
+      ui.label("{number} {wording.warning(raised, app.timeline)}", style: style, width: :fill)
+      if ui.is_clicked() { app.visit_warning(at) }
+    })
+  })
 }

@@ -65,7 +65,7 @@ test "the beds show what each needle holds, and the back bed slides" {
 test "an overloaded needle is marked" {
   var bench = Bench.new("needles 4\n{"> A tuck f1\n".repeat(4)}")
   _ = bench.press("nnn")
-  expect not bench.frame().runs().any(row => row.any(run => run.style.color == :red))
+  expect not bench.frame().runs()[4].any(run => run.text == "3" and run.style.color == :red)
   _ = bench.press("n")
   expect bench.frame().runs()[4].any(run => run.text == "4" and run.style.color == :red)
 }
@@ -129,7 +129,7 @@ test "the arrows point at a stitch, Enter jumps to its pass, and b comes back" {
 }
 
 test "a click on a stitch jumps to its pass" {
-  var bench = Bench.new(mistakes)
+  var bench = Bench.new(mistakes, (80, 30))
   _ = bench.press("G")
   expect bench.click("O──V").contains("Pass 9 of 23 (line 15), step 4 of 12: knit f4 in A")
 }
@@ -141,4 +141,41 @@ test "the fabric scrolls both ways to the cursor, and clicks follow it" {
   _ = bench.press("kJJJJJJHHHHHH")
   expect ui.highlighted_text(bench.frame()).contains("U")
   expect bench.click("U──V").contains("Pass 1 of 61 (line 2), step 1 of 60: tuck f1 in A")
+}
+
+test "every warning is listed before it's reached, and its pass is marked" {
+  var bench = Bench.new(mistakes, (80, 40))
+  screen = bench.press("")
+  expect screen.contains("Warnings: 0 of 5 so far (limits: span 4, loops 3)")
+  expect screen.contains(" 9!> A knit") and screen.contains("10 < A knit")
+  for line in [
+    " 9 Hole at f4: it begins in pass 5, which emptied the needle",
+    "11 Long span of B from f2 to f9: 7 needle spaces",
+    "17 Overloaded needle: f8 holds 4 loops",
+    "20 Transfer f10>b10 refused: b9 is opposite f10",
+    "20 Dropped stitch at f1: 1 loop handed to no needle, and a ladder of 10",
+  ] {
+    expect screen.contains(line)
+  }
+}
+
+test "the other warnings have words too" {
+  (passes, line) = each(
+    ("> A knit f1 b2\nrack 4", "Long span of A from f1 to b2: racked to 5 needle spaces"),
+    ("> A knit f1\n< A tuck f1\ndrop f1", "Dropped stitch at f1: 2 loops let go  "),
+    ("rack 1\ntransfer f1>b1", "Transfer f1>b1 refused: no needle is opposite f1"),
+    ("> A knit f1 f3\n< A knit f1 f3\n> A knit f1-3", "Hole at f2: it begins here"),
+    ("> A knit f1", "This program has none."),
+  )
+  var bench = Bench.new("needles 9\n{passes}")
+  expect bench.press("wW").contains(line)
+}
+
+test "w and W go round the warnings, and a click goes to one" {
+  var bench = Bench.new(mistakes)
+  expect bench.press("w").contains("step 4 of 12: knit f4 in A")
+  expect bench.press("W").contains("step 2 of 2: transfer f1")
+  expect bench.press("W").contains("step 1 of 2: transfer f10")
+  expect bench.press("Gw").contains("Warnings: 1 of 5")
+  expect bench.click("Overloaded").contains("Pass 17 of 23 (line 27), step 8 of 12: tuck f8 in B")
 }

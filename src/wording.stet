@@ -1,9 +1,11 @@
 // The machine's doings in the user's words.
+import arrays
 import ./loops { LoopId, Place }
 import ./machine { Machine }
 import ./needles { Offset }
 import ./program { Action }
 import ./timeline { Timeline }
+import ./warnings { Warning }
 
 pub fn signed(offset: Offset) -> Text {
   if offset > 0 { "+{offset}" } else { "{offset}" }
@@ -66,4 +68,41 @@ pub fn place(at: Place) -> Text {
     :held_by(_) => "in the fabric"
     :dropped => "dropped"
   }
+}
+
+pub fn warning(raised: Warning, timeline: Timeline) -> Text {
+  match raised.problem {
+    :dropped(needle, cause, held, lost) => {
+      why = match cause {
+        :let_go => "let go"
+        :nothing_opposite => "handed to no needle"
+      }
+
+      ladder = if lost.size > held { ", and a ladder of {lost.size - held}" } else { "" }
+      "Dropped stitch at {needle.name()}: {held.with_noun("loop", "loops")} {why}{ladder}"
+    }
+    :not_opposite(from, expected, opposite) => {
+      "Transfer {from.name()}>{expected.name()} refused: "
+        + "{opposite?.name() else "no needle"} is opposite {from.name()}"
+    }
+    :overloaded(needle, count) =>
+      "Overloaded needle: {needle.name()} holds {count.with_noun("loop", "loops")}"
+    :hole(needle, some(step)) => "Hole at {needle.name()}: it begins in pass {timeline.pass_number(step)}, which emptied the needle"
+    :hole(needle, none) => "Hole at {needle.name()}: it begins here, on a needle that was unused"
+    :long_span(to, length, is_racked) => {
+      spaces = length.with_noun("needle space", "needle spaces")
+      ends = span_ends(to, raised.step, timeline.finished)
+      "Long span of {ends}: {if is_racked { "racked to " } else { "" }}{spaces}"
+    }
+  }
+}
+
+// Names the yarn of the span that leads to a loop, and the needles at its ends as of a step.
+fn span_ends(to: LoopId, step: Size, finished: Machine) -> Text {
+  span = finished.spans[to] else panic("a flagged loop has a span")
+  [start, end] = arrays.map([span.from, to], id => {
+    finished.needle_after(id, step) else finished.stitches[id].last_needle()
+  })
+
+  "{finished.stitches[to].yarn.letter()} from {start.name()} to {end.name()}"
 }
