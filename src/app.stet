@@ -1,7 +1,7 @@
 // The state of the interface, and what the user can do to it.
 import ./loops { LoopId }
 import ./program { Program }
-import ./timeline { Timeline }
+import ./timeline { Origin, Timeline }
 import ./warnings { Limits }
 import ./window { Reach }
 import ./chart
@@ -73,6 +73,13 @@ pub fn App.follow_down(edit self) {
 
 // Jumps to the pass that made a stitch, and stops there just as it has been made.
 pub fn App.select(edit self, id: LoopId) { @jump(@timeline.finished.stitches[id].made_at, id) }
+
+// Where the hole or the ladder under the cursor begins.
+pub fn App.origin(self) -> Origin? { @timeline.origin(try @pointed()) }
+
+pub fn App.visit_origin(edit self) {
+  if @origin() is some(found) { @jump(found.step, found.subject) }
+}
 
 // The warning that the user jumped to, as long as the machine is still there.
 pub fn App.current_warning(self) -> Size? {

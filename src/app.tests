@@ -75,3 +75,22 @@ test "each warning of one step is visited in turn" {
     expect app.current_warning() == index and app.pointed() == index + 1
   }
 }
+
+test "a fault begins where its needle was emptied" (lines: List<Line>) {
+  whole = program_of(lines.first_items(15))
+  finished = knitted(whole)
+  for id, stitch in finished.timeline.now.stitches {
+    var app = copy finished
+    app.point_at(id)
+    is_faulty = stitch.dropped_at is not none or stitch.hole_began_at is not none
+    expect (app.origin() is not none) == is_faulty
+    found = app.origin() else continue
+    if found.step == stitch.made_at { continue }
+
+    app.visit_origin()
+    needle = whole.steps[found.step].action.needle() else panic("a fault begins at a needle")
+    expect app.timeline.now.loops.on(needle).is_empty() and app.pointed() == found.subject
+    app.timeline.previous_step()
+    expect app.timeline.now.loops.on(needle).has(found.subject)
+  }
+}

@@ -57,10 +57,13 @@ pub fn Chart.row(self, index: Size, now: Machine) -> Row {
 
 pub fn Chart.row_of(self, id: LoopId) -> Size { @rows.partition_point(row => row.end <= id) }
 
-// The last loop to have reached this needle when the row ended, if it was still there. That's the
-// row's own stitch, or else an older loop that the row passed by.
+// The row's own stitch on this needle, or else an older loop there that the row passed by.
 pub fn Chart.loop_at(self, row: Row, needle: Needle, now: Machine) -> LoopId? {
-  step = now.stitches[row.end - 1].made_at
+  @loop_after(now.stitches[row.end - 1].made_at, needle, now)
+}
+
+// The last loop to have reached this needle, if it was still there just after a step.
+pub fn Chart.loop_after(self, step: Size, needle: Needle, now: Machine) -> LoopId? {
   arrivals = try @arrivals.get(needle)
   latest = try arrivals.get(arrivals.partition_point(arrival => arrival.step <= step) - 1)
   if now.needle_after(latest.id, step) == needle { latest.id } else { none }

@@ -1,5 +1,6 @@
 // A program, and how far through it the machine is.
 import ./chart { Chart }
+import ./loops { LoopId }
 import ./machine { Machine }
 import ./program { Program, Step }
 import ./warnings { Limits }
@@ -43,6 +44,24 @@ pub fn Timeline.has_warning(self, pass: Size) -> Bool {
   steps = @program.passes[pass]
   first = @finished.warnings.partition_point(warning => warning.step < steps.start)
   @finished.warnings.get(first) is some(warning) and warning.step < steps.end
+}
+
+// The step where a fault began, and the loop that it happened to.
+pub data Origin { step: Size, subject: LoopId }
+
+// Traces a ladder up to the loop that fell, or a hole back to the loop that left its needle.
+pub fn Timeline.origin(self, id: LoopId) -> Origin? {
+  stitch = @now.stitches[id]
+  if stitch.dropped_at is some(step) {
+    var top = id
+    while @now.stitches[top].holder is some(later) { top = later }
+    return Origin { step, subject: top }
+  }
+
+  step = try stitch.hole_began_at
+  if step == stitch.made_at { return Origin { step, subject: id } }
+  left = @chart.loop_after(step - 1, stitch.needle, @now) else panic("that step emptied the needle")
+  Origin { step, subject: left }
 }
 
 // Puts the machine where it is after `count` steps. It can't unknit, so to go back it starts again.

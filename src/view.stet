@@ -64,6 +64,7 @@ fn cursor_keys(edit app: App) {
   if ui.is_pressed(:char('d')) { app.follow_down() }
   if ui.is_pressed(:escape) { app.point_at(none) }
   if app.pointed() is some(id) and ui.is_pressed(:enter, help: "its pass") { app.select(id) }
+  if app.origin() is not none and ui.is_pressed(:char('o'), help: "origin") { app.visit_origin() }
   if ui.is_pressed(:char('b'), help: "back") { app.go_back() }
 }
 

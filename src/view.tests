@@ -179,3 +179,11 @@ test "w and W go round the warnings, and a click goes to one" {
   expect bench.press("Gw").contains("Warnings: 1 of 5")
   expect bench.click("Overloaded").contains("Pass 17 of 23 (line 27), step 8 of 12: tuck f8 in B")
 }
+
+test "o goes to where a hole or a ladder begins" {
+  var bench = Bench.new(mistakes)
+  hole = bench.press("wo")
+  expect hole.contains("Pass 5 of 23") and hole.contains("Loop: on b4")
+  ladder = bench.press("GJJHHo")
+  expect ladder.contains("step 2 of 2: transfer f1") and ladder.contains("18 knitted on f1 in B")
+}
