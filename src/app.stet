@@ -26,6 +26,14 @@ pub fn App.new(file_name: Str, take whole: Program, limits: Limits) -> App {
   App { file_name, reach: Reach.of(whole), timeline: Timeline.new(whole, limits) }
 }
 
+// Checks the program again. The same loops are made, so the user keeps her place.
+pub fn App.set_limits(edit self, limits: Limits) {
+  steps_taken = @timeline.now.steps_taken
+  @timeline = Timeline.new(@timeline.program, limits)
+  @timeline.seek(steps_taken)
+  @visited_warning = none
+}
+
 // The stitch under the cursor, if it has been made yet.
 pub fn App.pointed(self) -> LoopId? {
   if @cursor is some(id) and id < @timeline.now.stitches.size { id } else { none }

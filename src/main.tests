@@ -56,3 +56,10 @@ test "a missing file is reported" {
   Fs.files.clear()
   expect main() == 1 and Log.lines == ["needles: swatch.knit: no such file or folder"]
 }
+
+test "the limits can be given as options" {
+  run_as_written()
+  Env.arguments = ["swatch.knit", "--max-span", "2", "--max-loops", "1"]
+  Stdin.after(1s, "q")
+  expect main() == 0 and Stdout.out.contains("0 of 4 so far (limits: span 2, loops 1)")
+}

@@ -6,6 +6,7 @@ import ./beds
 import ./fabric { Symbol }
 import ./loops { LoopId }
 import ./styles { alarm, caution, muted }
+import ./warnings { Limits }
 import ./window { Window }
 import ./wording
 
@@ -34,6 +35,7 @@ pub fn show(edit app: App) {
   stepping_keys(edit app)
   cursor_keys(edit app)
   warning_keys(edit app)
+  limit_keys(edit app)
   if ui.is_pressed(:char('q'), help: "quit") { ui.quit() }
 }
 
@@ -71,6 +73,22 @@ fn cursor_keys(edit app: App) {
 fn warning_keys(edit app: App) {
   if ui.is_pressed(:char('w'), help: "warning") { app.next_warning() }
   if ui.is_pressed(:char('W')) { app.previous_warning() }
+}
+
+// A key does nothing if it would take its limit out of range.
+fn limit_keys(edit app: App) {
+  limits = app.timeline.now.limits
+  for (key, change) in [('+', 1), ('=', 1), ('-', -1)] {
+    if ui.is_pressed(:char(key)) and Size.of(limits.span + change) is some(span) {
+      app.set_limits(Limits { ..limits, span })
+    }
+  }
+
+  for (key, change) in [(']', 1), ('[', -1)] {
+    if ui.is_pressed(:char(key)) and Size.of(limits.loops + change) is some(loops) {
+      app.set_limits(Limits { ..limits, loops })
+    }
+  }
 }
 
 // Pads a pass's number, so that a column of them lines up.

@@ -187,3 +187,14 @@ test "o goes to where a hole or a ladder begins" {
   ladder = bench.press("GJJHHo")
   expect ladder.contains("step 2 of 2: transfer f1") and ladder.contains("18 knitted on f1 in B")
 }
+
+test "a new limit takes effect at once, and the machine stays where it is" {
+  var bench = Bench.new(mistakes)
+  screen = bench.press("ww++")
+  expect screen.contains("of 5 so far (limits: span 6, loops 3)") and screen.contains("V━━│")
+  relaxed = bench.press("+]")
+  expect relaxed.contains("1 of 3 so far (limits: span 7, loops 4)")
+    and not relaxed.contains("V━━│")
+  expect relaxed.contains("Pass 11 of 23") and relaxed.contains("11 knitted on f9 in B")
+  expect bench.press("--------[[[[[").contains("(limits: span 0, loops 0)")
+}
