@@ -20,6 +20,8 @@ pub type App {
   bookmarks: List<Bookmark> = [],
   // The warning that was last jumped to. A step can have several.
   visited_warning: Size? = none,
+  // This is shown until the next key.
+  pub notice: Text? = none,
 }
 
 pub fn App.new(file_name: Str, take whole: Program, limits: Limits) -> App {
@@ -32,6 +34,18 @@ pub fn App.set_limits(edit self, limits: Limits) {
   @timeline = Timeline.new(@timeline.program, limits)
   @timeline.seek(steps_taken)
   @visited_warning = none
+}
+
+// Changes to an edited program, at the end of the same pass or else of its last.
+pub fn App.reload(edit self, take whole: Program) {
+  steps_taken = if @timeline.pass() is some(pass) {
+    whole.passes.get(pass)?.end else whole.steps.size
+  } else {
+    0
+  }
+
+  self = App.new(@file_name, whole, @timeline.now.limits)
+  @timeline.seek(steps_taken)
 }
 
 // The stitch under the cursor, if it has been made yet.

@@ -94,3 +94,15 @@ test "a fault begins where its needle was emptied" (lines: List<Line>) {
     expect app.timeline.now.loops.on(needle).has(found.subject)
   }
 }
+
+test "a reload keeps the limits, and the pass if it's still there" {
+  var app = after("> A knit f1\n< A knit f1")
+  app.set_limits(Limits { span: 8 })
+  app.move_up(1)
+  app.reload(parser.parse("needles 9\n> A knit f1-9\n< A knit f1-9\n> A knit f1-9"))
+  expect app.timeline.now.steps_taken == 18 and app.timeline.now.limits.span == 8
+  expect app.spot() == "nowhere"
+
+  app.reload(parser.parse("needles 2\nrack 1"))
+  expect app.timeline.now == app.timeline.finished
+}

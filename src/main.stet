@@ -35,12 +35,24 @@ fn load(path: Path) -> Program {
   }
 }
 
+// If the file can't be read now, the program that was loaded before stays on the screen.
+fn reload(edit app: App, path: Path) {
+  whole = load(path) catch e {
+    app.notice = "Not reloaded: {e.message}"
+    return
+  }
+
+  app.reload(whole)
+  app.notice = "Reloaded"
+}
+
 // Takes over the terminal, runs the view until it ends, and then puts the terminal back.
-fn run_on_screen(edit app: App) -> ui.Ending {
+fn run_on_screen(edit app: App, path: Path) -> ui.Ending {
   // `ui.run` would copy every loop at each key, and there's no unsaved work for it to protect.
   (ending, received) = terminal.full_screen(time_to_stop, screen => with ScreenIo = screen.io() {
     ui.run_without_undo(view: (edit provider) => with ui.View = edit provider {
       view.show(edit app)
+      if ui.is_pressed(:char('r')) { reload(edit app, path) }
     })
   })
 
@@ -57,7 +69,7 @@ fn main() -> u8 {
   }
 
   var app = App.new("{path.display()}", whole, Limits { span: options.span, loops: options.loops })
-  ending = run_on_screen(edit app) catch e {
+  ending = run_on_screen(edit app, path) catch e {
     return io.report(1, "needles: can't use the terminal: {e}")
   }
 

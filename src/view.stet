@@ -30,13 +30,26 @@ pub fn show(edit app: App) {
   })
 
   warnings_panel(edit app)
-  ui.key_help()
+  status_line(edit app)
 
   stepping_keys(edit app)
   cursor_keys(edit app)
   warning_keys(edit app)
   limit_keys(edit app)
   if ui.is_pressed(:char('q'), help: "quit") { ui.quit() }
+}
+
+fn status_line(edit app: App) {
+  if app.notice is some(text) {
+    ui.label(text, style: Style { reverse: true })
+  } else {
+    ui.key_help()
+  }
+
+  ui.intercept_keys(_ => {
+    app.notice = none
+    false
+  })
 }
 
 fn stepping_keys(edit app: App) {

@@ -198,3 +198,11 @@ test "a new limit takes effect at once, and the machine stays where it is" {
   expect relaxed.contains("Pass 11 of 23") and relaxed.contains("11 knitted on f9 in B")
   expect bench.press("--------[[[[[").contains("(limits: span 0, loops 0)")
 }
+
+test "a notice stays until the next key" {
+  var bench = Bench.new(mistakes)
+  bench.app.notice = "Reloaded"
+  expect bench.press("").contains("Reloaded")
+  screen = bench.press("n")
+  expect screen.contains("Pass 1 of") and not screen.contains("Reloaded")
+}

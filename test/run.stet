@@ -33,6 +33,16 @@ fn main() {
   wait_for(terminal, edit screen, "Ready to knit 1 pass")
   terminal.add("n".bytes)
   wait_for(terminal, edit screen, "knit f4 in A")
+
+  // A broken file leaves the old program in place, and a mended one replaces it.
+  io.save("swatch.knit", "needles 4\n> A knit f1-5\n")
+  terminal.add("r".bytes)
+  wait_for(terminal, edit screen, "Not reloaded: swatch.knit:2: f1-5 is off the bed")
+  wait_for(terminal, edit screen, "knit f4 in A")
+  io.save("swatch.knit", "needles 5\n> B knit f1-5\n")
+  terminal.add("r".bytes)
+  wait_for(terminal, edit screen, "knit f5 in B")
+  wait_for(terminal, edit screen, "Reloaded")
   terminal.add("q".bytes)
 
   // Read to the end, since it can't end while the terminal's buffer is full.
