@@ -22,6 +22,7 @@ pub type App {
   visited_warning: Size? = none,
   // This is shown until the next key.
   pub notice: Text? = none,
+  pub is_showing_keys: Bool = false,
 }
 
 pub fn App.new(file_name: Str, take whole: Program, limits: Limits) -> App {

@@ -37,6 +37,8 @@ pub fn show(edit app: App) {
   warning_keys(edit app)
   limit_keys(edit app)
   if ui.is_pressed(:char('q'), help: "quit") { ui.quit() }
+  if ui.is_pressed(:char('?'), help: "keys") { app.is_showing_keys = true }
+  if app.is_showing_keys { keys_dialog(edit app) }
 }
 
 fn status_line(edit app: App) {
@@ -49,6 +51,32 @@ fn status_line(edit app: App) {
   ui.intercept_keys(_ => {
     app.notice = none
     false
+  })
+}
+
+const key_list: List<(Text, Text)> = [
+  ("n or Space, p", "next pass, previous pass"),
+  (". ,", "next needle, previous needle"),
+  ("g G, Home End", "the start, the end"),
+  ("arrows, h j k l", "move over the stitches"),
+  ("H J K L", "move ten at a time"),
+  ("u d", "follow a loop up or down its wale"),
+  ("Esc", "put the cursor away"),
+  ("Enter, a click", "jump to the pass that made a stitch"),
+  ("o", "jump to where a hole or a ladder begins"),
+  ("w W", "jump to the next or previous warning"),
+  ("b", "go back from a jump"),
+  ("+ -", "raise or lower the limit on spans"),
+  ("] [", "raise or lower the limit on loops"),
+  ("r", "reload the file"),
+  ("q", "quit"),
+]
+
+fn keys_dialog(edit app: App) {
+  ui.dialog("keys", "Keys (Esc closes this)", width: :fixed(62), () => {
+    for (keys, meaning) in key_list { ui.label("{keys.pad_end(17)}{meaning}") }
+    if ui.is_pressed(:escape) or ui.is_pressed(:char('?')) { app.is_showing_keys = false }
+    if ui.is_pressed(:char('q')) { ui.quit() }
   })
 }
 

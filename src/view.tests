@@ -1,6 +1,9 @@
 // A Session runs the view with no terminal.
 import extra/tui { Frame }
+import ./generated { Line, program_of }
+import ./machine
 import ./parser
+import ./program { Program }
 import ./warnings { Limits }
 
 const mistakes: Str = embed "../examples/mistakes.knit"
@@ -205,4 +208,45 @@ test "a notice stays until the next key" {
   expect bench.press("").contains("Reloaded")
   screen = bench.press("n")
   expect screen.contains("Pass 1 of") and not screen.contains("Reloaded")
+}
+
+test "? lists the keys" {
+  var bench = Bench.new(mistakes)
+  expect bench.press("?").contains("reload the file")
+  expect not bench.press("?").contains("reload the file")
+}
+
+type Input = key(u8) | click(column: u8, row: u8)
+type Columns = Int where 0 <= it <= 100
+type Rows = Int where 0 <= it <= 40
+
+test "any keys and clicks, on any screen, leave the machine at one of the program's steps" (
+  lines: List<Line>,
+  inputs: List<Input>,
+  size: (Columns, Rows),
+) {
+  whole = program_of(lines.first_items(15))
+  var bench = Bench { app: App.new("test.knit", whole, Limits {}), session: ui.Session.new(size) }
+  _ = bench.press("G")
+  keys = "np.,gGhjklHJKLud\rowWb+-[]?"
+  for input in inputs.first_items(20) {
+    match input {
+      :key(choice) => bench.session.send_keys("{Char(keys[Int(choice) % keys.size])}")
+      :click(column, row) => {
+        at = MouseEvent {
+          act: :press(:left),
+          column: Int(column) % 100,
+          row: Int(row) % 40,
+          mods: :plain,
+        }
+
+        bench.session.send_event(:mouse(at))
+      }
+    }
+
+    _ = bench.frame()
+  }
+
+  now = bench.app.timeline.now
+  expect now == machine.run(Program { ..whole, steps: whole.steps[..now.steps_taken] }, now.limits)
 }
