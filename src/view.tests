@@ -166,6 +166,7 @@ test "the other warnings have words too" {
   (passes, line) = each(
     ("> A knit f1 b2\nrack 4", "Long span of A from f1 to b2: racked to 5 needle spaces"),
     ("> A knit f1\n< A tuck f1\ndrop f1", "Dropped stitch at f1: 2 loops let go  "),
+    ("> A knit f1-9\n> A knit f1", "Long span of A from f9 (pass 1) to f1: 8 needle spaces"),
     ("rack 1\ntransfer f1>b1", "Transfer f1>b1 refused: no needle is opposite f1"),
     ("> A knit f1 f3\n< A knit f1 f3\n> A knit f1-3", "Hole at f2: it begins here"),
     ("> A knit f1", "This program has none."),

@@ -91,18 +91,23 @@ pub fn warning(raised: Warning, timeline: Timeline) -> Text {
     :hole(needle, none) => "Hole at {needle.name()}: it begins here, on a needle that was unused"
     :long_span(to, length, is_racked) => {
       spaces = length.with_noun("needle space", "needle spaces")
-      ends = span_ends(to, raised.step, timeline.finished)
+      ends = span_ends(to, raised.step, timeline)
       "Long span of {ends}: {if is_racked { "racked to " } else { "" }}{spaces}"
     }
   }
 }
 
 // Names the yarn of the span that leads to a loop, and the needles at its ends as of a step.
-fn span_ends(to: LoopId, step: Size, finished: Machine) -> Text {
+fn span_ends(to: LoopId, step: Size, timeline: Timeline) -> Text {
+  finished = timeline.finished
   span = finished.spans[to] else panic("a flagged loop has a span")
   [start, end] = arrays.map([span.from, to], id => {
     finished.needle_after(id, step) else finished.stitches[id].last_needle()
   })
 
-  "{finished.stitches[to].yarn.letter()} from {start.name()} to {end.name()}"
+  // Without its pass, yarn that's carried straight up would seem to go nowhere.
+  start_pass = timeline.pass_number(finished.stitches[span.from].made_at)
+  is_one_pass = start_pass == timeline.pass_number(finished.stitches[to].made_at)
+  since = if is_one_pass { "" } else { " (pass {start_pass})" }
+  "{finished.stitches[to].yarn.letter()} from {start.name()}{since} to {end.name()}"
 }
