@@ -87,7 +87,7 @@ pub fn Machine.needle_after(self, id: LoopId, step: Size) -> Needle? {
 }
 
 pub fn Machine.apply(edit self, step: Step) {
-  claim @steps_taken == old @steps_taken + 1
+  claim @steps_taken == old @steps_taken + 1 and @limits == old @limits
 
   // A loop only ever changes needle by a transfer, to the needle opposite at the current offset.
   claim every id, was in old @loops.places {
@@ -111,6 +111,12 @@ pub fn Machine.apply(edit self, step: Step) {
   claim if step.action is :knit(_, yarn) | :tuck(_, yarn) {
     @yarn_ends.get(yarn) == (old @spans).size
       and @spans[(old @spans).size]?.from == (old @yarn_ends).get(yarn)
+  }
+
+  // No span is forgotten, and a yarn's end stays where it is until that yarn is used or cut.
+  claim every id, was in old @spans { @spans[id]?.from == was?.from }
+  claim every yarn: Yarn {
+    step.action.yarn() == yarn or @yarn_ends.get(yarn) == (old @yarn_ends).get(yarn)
   }
 
   if @pass != step.pass {
@@ -185,6 +191,8 @@ fn Machine.span_to(self, needle: Needle, yarn: Yarn) -> Span? {
 
 // A transfer leaves a loop at the same position, so racking is all that can stretch a span.
 fn Machine.rack(edit self, offset: Offset) {
+  claim every id, was in old @spans { @spans[id]?.from == was?.from }
+
   @offset = offset
   for id in @loops.on_needles() {
     span = @spans[id] else continue

@@ -22,6 +22,13 @@ pub fn Action.needle(self) -> Needle? {
   }
 }
 
+pub spec fn Action.yarn(self) -> Yarn? {
+  match self {
+    :knit(_, yarn) | :tuck(_, yarn) | :cut(yarn) => yarn
+    :transfer(_, _) | :drop(_) | :rack(_) => none
+  }
+}
+
 // `pass` is a position in the program's passes, so it counts from 0.
 pub data Step { pass: Size, action: Action }
 
