@@ -20,3 +20,22 @@
 4. Any needle with more loops than my limit is flagged.
 5. Selecting a stitch takes me to the pass that made it.
 6. A step looks the same however I got there: forward, backward or by a jump.
+
+## Other rules
+- The carriage meets needles in its direction of travel, whatever order they're written in. Of two
+  that face each other, the front one is to the left. Transfers and drops go in the written order.
+- A pass can't use a needle twice, and a rack can't exceed the bed's width. A file with such a line,
+  or with no passes, is refused with exit code 1. On a reload, the old program stays instead.
+- Transferring or dropping an empty needle does nothing. Naming a wrong target is always flagged.
+- Loops that are still on the needles at the end aren't a fault. Dropping them runs the whole
+  fabric, even the last loop of a bind-off.
+- Holes are judged by where the knitted stitches were, on either bed, as the pass began. So a
+  cast-on, or an empty needle at the fabric's edge, isn't a hole.
+- A span is measured as the yarn reaches a needle, in a straight line and rounded up. A row counts
+  as one needle space, and the gap between the beds as none.
+- Racking stretches a span only while both of its loops are on needles. It's flagged again each time
+  that it reaches a new greatest length, as a needle is each time that it gains loops over the limit.
+- The whole program's warnings, and a loop's whole story, are shown from the start. What the machine
+  hasn't reached is dim.
+- A jump to a stitch stops partway through its pass, just as that stitch is made.
+- A reload keeps the limits and the pass number, and forgets the cursor and earlier jumps.

@@ -251,3 +251,13 @@ test "any keys and clicks, on any screen, leave the machine at one of the progra
   now = bench.app.timeline.now
   expect now == machine.run(Program { ..whole, steps: whole.steps[..now.steps_taken] }, now.limits)
 }
+
+const cable: Str = embed "../examples/cable.knit"
+
+test "a cable's stitches lean across each other, and the crossing stretches a span" {
+  var bench = Bench.new(cable)
+  expect bench.press("G").contains("Long span of C from b4 to f7: racked to 5 needle spaces")
+  screen = bench.press("+")
+  expect screen.contains("Warnings: 0 of 0")
+  expect screen.contains(` 5 C        V──V───∩──∩─/──/──\──\───∩──∩─V──V`)
+}

@@ -1,51 +1,19 @@
-// Types into the built program, PROGRAM, on a terminal of its own, and checks what it draws.
-//
-// Keep this to starting, a key or two and quitting. Test whole screens with a ui.Session.
-import exec
+// Steps through a small program in the built program, PROGRAM, and reloads it after edits.
 import io
-import net
-import settings
-import tasks
-import extra/tui
-
-// Plays the program's output on `screen`, which is a terminal emulator, until that shows `text`.
-fn wait_for(terminal: net.Conn, edit screen: tui.Pane, text: Str) {
-  while not screen.frame(0).text().contains(text) {
-    output = tasks.limit_waits(10s, () => terminal.next()) catch _ { none }
-    _ = screen.push(output else panic("it didn't show {text}, but {screen.frame(0).text()}"))
-  }
-}
+import ./terminal_driver { Driver }
 
 fn main() {
-  program = settings.program("PROGRAM") else panic("PROGRAM isn't set")
-  options = exec.Start {
-    input: :terminal,
-    output: :terminal,
-    rows: 24,
-    columns: 80,
-    input_permit: exec.any_input(),
-  }
-
   io.save("swatch.knit", "needles 4\n> A knit f1-4\n")
-  :started(child) = exec.start("{program} swatch.knit", options) else panic("it didn't start")
-  terminal = Exec.stream(child, :input) else panic("it has no terminal")
-  var screen = tui.Pane.new(80, 24, 0)
-  wait_for(terminal, edit screen, "Ready to knit 1 pass")
-  terminal.add("n".bytes)
-  wait_for(terminal, edit screen, "knit f4 in A")
+  var driver = Driver.start()
+  driver.wait_for("Ready to knit 1 pass")
+  driver.press("n", "knit f4 in A")
 
   // A broken file leaves the old program in place, and a mended one replaces it.
   io.save("swatch.knit", "needles 4\n> A knit f1-5\n")
-  terminal.add("r".bytes)
-  wait_for(terminal, edit screen, "Not reloaded: swatch.knit:2: f1-5 is off the bed")
-  wait_for(terminal, edit screen, "knit f4 in A")
+  driver.press("r", "Not reloaded: swatch.knit:2: f1-5 is off the bed")
+  driver.wait_for("knit f4 in A")
   io.save("swatch.knit", "needles 5\n> B knit f1-5\n")
-  terminal.add("r".bytes)
-  wait_for(terminal, edit screen, "knit f5 in B")
-  wait_for(terminal, edit screen, "Reloaded")
-  terminal.add("q".bytes)
-
-  // Read to the end, since it can't end while the terminal's buffer is full.
-  while tasks.limit_waits(10s, () => terminal.next()) is not none {}
-  if not exec.wait_for_end(child) is :exited(0) { panic("it didn't end cleanly") }
+  driver.press("r", "knit f5 in B")
+  driver.wait_for("Reloaded")
+  driver.quit()
 }
