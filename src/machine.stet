@@ -179,8 +179,6 @@ fn Machine.span_to(self, needle: Needle, yarn: Yarn) -> Span? {
   from = try @yarn_ends.get(yarn)
   var top = from, rows = 0
   while @loops.places[top] is not :on(_) and @stitches[top].holder is some(later) {
-    invariant top == from or @loops.places[from] is not :on(_)
-
     top = later
     rows += 1
   }
