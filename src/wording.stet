@@ -1,5 +1,4 @@
 // The machine's doings in the user's words.
-import arrays
 import ./loops { LoopId, Place }
 import ./machine { Machine }
 import ./needles { Offset }
@@ -101,9 +100,9 @@ pub fn warning(raised: Warning, timeline: Timeline) -> Text {
 fn span_ends(to: LoopId, step: Size, timeline: Timeline) -> Text {
   finished = timeline.finished
   span = finished.spans[to] else panic("a flagged loop has a span")
-  [start, end] = arrays.map([span.from, to], id => {
-    finished.needle_after(id, step) else finished.stitches[id].last_needle()
-  })
+  start = finished.needle_after(span.from, step) else finished.stitches[span.from].last_needle()
+  end = finished.needle_after(to, step)
+    else panic("a span is flagged while its loop is on a needle")
 
   // Without its pass, yarn that's carried straight up would seem to go nowhere.
   start_pass = timeline.pass_number(finished.stitches[span.from].made_at)
