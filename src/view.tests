@@ -184,6 +184,21 @@ test "w and W go round the warnings, and a click goes to one" {
   expect bench.click("Overloaded").contains("Pass 17 of 23 (line 27), step 8 of 12: tuck f8 in B")
 }
 
+test "w goes to the rack that overstretches a held stitch, and its row is marked from then on" {
+  rows = "> A knit f1-12\n< A knit f1-12\ntransfer f5\n> A knit f1-4 f6-12\n< A knit f1-4 f6-12"
+  var bench = Bench.new("needles 12\n{rows}\nrack 6\ntransfer b5>f11")
+  racked = bench.press("w")
+  expect racked.contains("Pass 6 of 7 (line 7), step 1 of 1: rack to +6")
+  expect racked.contains("6!rack 6") and racked.contains("2 A!") and racked.count("A!") == 1
+  expect racked.contains("Loop: on b5")
+
+  // The cursor goes to the span's later loop, even if that's the one that was knitted off.
+  second = bench.press("w")
+  expect second.contains("Loop: in the fabric") and second.contains("2 knitted on f4 in A")
+  expect not bench.press("p").contains("A!")
+  expect bench.press("G").contains("2 A!")
+}
+
 test "o goes to where a hole or a ladder begins" {
   var bench = Bench.new(mistakes)
   hole = bench.press("wo")

@@ -1,0 +1,69 @@
+import ./parser
+import ./warnings { Limits }
+
+// All of a program's warnings, as the screen lists them. Semicolons separate its lines.
+fn listed(lines: Str, limits: Limits = Limits {}) -> List<Text> {
+  timeline = Timeline.new(parser.parse(lines.replace(";", "\n")), limits)
+  timeline.finished.warnings.map(raised => {
+    "{timeline.pass_number(raised.step)} {warning(raised, timeline)}"
+  })
+}
+
+// A stitch waits on b5, and the two loops beside it in the yarn are knitted off by `rows_past`.
+const parked = "needles 12; > A knit f1-12; < A knit f1-12; transfer f5;"
+const rows_past = "> A knit f1-4 f6-12; < A knit f1-4 f6-12;"
+
+test "racking stretches the yarn on both sides of a held stitch" {
+  carried = "{parked}{rows_past} rack 6; transfer b5>f11"
+  expect listed(carried) == [
+    "6 Long span of A from f6 to b5: racked to 5 needle spaces",
+    "6 Long span of A from b5 to f4: racked to 7 needle spaces",
+  ]
+  expect listed(carried, Limits { span: 7 }).is_empty()
+}
+
+test "a held stitch's span is flagged again only at a new greatest length" {
+  expect listed("{parked}{rows_past} rack 3; rack 4; rack 0; rack 4; rack 6") == [
+    "7 Long span of A from b5 to f4: racked to 5 needle spaces",
+    "10 Long span of A from f6 to b5: racked to 5 needle spaces",
+    "10 Long span of A from b5 to f4: racked to 7 needle spaces",
+  ]
+}
+
+test "rows that are knitted past a held stitch add nothing to its spans" {
+  expect listed("{parked}{rows_past.repeat(15)} rack 1").is_empty()
+}
+
+test "racking a half Milano rib stretches each span of its last rib row" {
+  rows = "> A knit f1-41/2 b2-40/2; < A knit f1-41/2;"
+  expect listed("needles 41; {rows.repeat(4)} rack 8")
+    == List.filled_by(20, i => 2 * i + 2).flat_map(held => [
+      "9 Long span of A from f{held - 1} to b{held}: racked to 9 needle spaces",
+      "9 Long span of A from b{held} to f{held + 1}: racked to 7 needle spaces",
+    ])
+}
+
+test "a loop that's been knitted off hangs from the needle that its wale has moved to" {
+  moved = "needles 9; > A knit f3 b4; > B knit f3; transfer f3; rack -1; transfer b3>f2; rack 3"
+  expected: List<Text> = ["6 Long span of A from f2 to b4: racked to 5 needle spaces"]
+  expect listed(moved) == expected
+
+  // The warning names the needles as they were at the rack, wherever the wales go afterward.
+  expect listed("{moved}; transfer b4; > B knit f2; rack 0; transfer f2") == expected
+}
+
+test "racking doesn't stretch a span once both of its loops are knitted off" {
+  expect listed("needles 9; > A knit f1 b2; > B knit f1; > C knit b2; rack 9").is_empty()
+}
+
+test "racking doesn't stretch a span whose other end has run in a ladder" {
+  expect listed("needles 9; > A knit f1 b2; > B knit f1; drop f1; rack 9")
+    == ["3 Dropped stitch at f1: 1 loop let go, and a ladder of 1"]
+  expect listed("needles 9; > A knit f1 b2; > B knit b2; drop b2; rack 9")
+    == ["3 Dropped stitch at b2: 1 loop let go, and a ladder of 1"]
+}
+
+test "a racked span that leads from an earlier pass names that pass" {
+  expect listed("needles 9; > A knit f1; > B knit f1; > A knit b2; rack 4")
+    == ["4 Long span of A from f1 (pass 1) to b2: racked to 5 needle spaces"]
+}
