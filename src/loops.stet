@@ -6,6 +6,17 @@ pub type LoopId = Size
 
 pub type Place = on(Needle) | held_by(LoopId) | dropped
 
+// The needle that a loop is on, or else the one that holds the top of its wale.
+pub spec fn hangs_from(places: [Place], id: Int) -> Needle? {
+  decreases places.size - id
+
+  match try places.get(id) {
+    :on(needle) => needle
+    :held_by(later) if later > id => hangs_from(places, later)
+    else => none
+  }
+}
+
 pub type Loops {
   pub readonly places: List<Place> = [],
   // For each loop, the loops that it was drawn through.
@@ -36,6 +47,12 @@ pub type Loops {
       id < later and (@places[id] == :held_by(later) or @places[later] == :dropped)
     }
   }
+
+// So a claim about the loops that hang from needles leaves out only those that were dropped.
+pub proof fn only_dropped_loops_hang_from_nothing(loops: Loops, id: LoopId) {
+  require id < loops.places.size
+  claim (hangs_from(loops.places, id) is none) == (loops.places[id] == :dropped)
+}
 
 pub fn Loops.new() -> Loops {
   claim result.places.is_empty()

@@ -3,7 +3,7 @@ import ./holes { Edges }
 import ./loops { LoopId, Loops }
 import ./needles { Needle, Number, Offset, are_facing }
 import ./program { Action, Program, Step, Yarn }
-import ./spans { Span }
+import ./spans { Span, pull }
 import ./warnings { DropCause, Limits, Warning, reports_drop, reports_overload, reports_span }
 
 pub data Move { step: Size, to: Needle, position: Int }
@@ -58,14 +58,22 @@ pub type Machine {
   claim every needle, hook in @loops.hooks {
     if hook.size > @limits.loops { reports_overload(@warnings, needle, hook.size) }
   }
-  // A span between two needles is on record as at least as long as they are apart now.
+  // A span is on record as at least as long as the needles are pulling it now.
   claim every id, span in @spans {
-    if span is some(yarn) { yarn.from < id and yarn.reaches(id, @loops.places, @offset) }
+    if span is some(yarn) {
+      yarn.from < id and yarn.length >= pull(yarn.from, id, @loops.places, @offset)
+    }
   }
   // A span that's over the limit has been flagged, with its full length.
   claim every id, span in @spans {
     if span is some(yarn) and yarn.length > @limits.span {
       reports_span(@warnings, id, yarn.length)
+    }
+  }
+  // No span is flagged unless it has been over the limit.
+  claim every warning in @warnings {
+    if warning.problem is :long_span(id, length, _) {
+      id < @spans.size and @spans[id] is some(yarn) and @limits.span < length <= yarn.length
     }
   }
 
@@ -117,6 +125,13 @@ pub fn Machine.apply(edit self, step: Step) {
   claim every id, was in old @spans { @spans[id]?.from == was?.from }
   claim every yarn: Yarn {
     step.action.yarn() == yarn or @yarn_ends.get(yarn) == (old @yarn_ends).get(yarn)
+  }
+
+  // Once a span is laid, it gets longer only by being pulled further than it has been.
+  claim every id, was in old @spans {
+    if was is some(yarn) {
+      @spans[id]?.length == max(yarn.length, pull(yarn.from, id, @loops.places, @offset))
+    }
   }
 
   if @pass != step.pass {

@@ -39,6 +39,10 @@ fn Model.x(self, needle: Needle) -> Int {
   needle.number + (if needle.bed == :back { @offset } else { 0 })
 }
 
+fn Model.needle_above(self, id: Size) -> Needle {
+  if @loops[id].holder is some(later) { @needle_above(later) } else { @loops[id].needle }
+}
+
 fn Model.note(edit self, text: Str) { @log.push("{@time} {text}") }
 
 fn Model.take_step(edit self, step: Step) {
@@ -62,8 +66,9 @@ fn Model.take_step(edit self, step: Step) {
   // Any kind of step is checked for stretching a span.
   for id in @ids() {
     previous = @loops[id].previous else continue
-    if @loops[id].is_live() and @loops[previous].is_live() {
-      @stretch(id, (@x(@loops[id].needle) - @x(@loops[previous].needle)).abs())
+    ends = [@loops[previous], @loops[id]]
+    if ends.any(end => end.is_live()) and not ends.any(end => end.is_dropped) {
+      @stretch(id, (@x(@needle_above(id)) - @x(@needle_above(previous))).abs())
     }
   }
 

@@ -1,5 +1,5 @@
 // A span is the yarn between one loop and the next. Its length is in needle spaces.
-import ./loops { LoopId, Place }
+import ./loops { LoopId, Place, hangs_from }
 import ./needles { Needle, Offset }
 
 // `length` is the longest that the span has been.
@@ -19,10 +19,15 @@ pub fn Span.gap(self, to: LoopId, places: [Place], offset: Offset) -> Size? {
   start.distance(end, offset)
 }
 
-// Whether the span is long enough to join its two loops, if both are on needles.
-pub spec fn Span.reaches(self, to: Int, places: [Place], offset: Int) -> Bool {
-  if places[@from] is :on(start) and places[to] is :on(end) {
-    -@length <= along(start, offset) - along(end, offset) <= @length
+// How far apart the needles pull a span's ends. `to` is its later loop. Nothing pulls on a span
+// that has no loop on a needle, or that has a dropped one.
+pub spec fn pull(from: Int, to: Int, places: [Place], offset: Int) -> Int {
+  if (places.get(from) is some(:on(_)) or places.get(to) is some(:on(_)))
+      and hangs_from(places, from) is some(start)
+      and hangs_from(places, to) is some(end) {
+    (along(start, offset) - along(end, offset)).abs()
+  } else {
+    0
   }
 }
 
