@@ -23,8 +23,13 @@ pub type Loops {
   pub readonly below: List<List<LoopId>> = [],
   // The loops in each needle's hook. An empty needle may have no entry.
   pub readonly hooks: Map<Needle, List<LoopId>> = Map(),
+  // For each loop, itself or one higher in its wale, so that a search for the top can skip rows.
+  shortcuts: List<LoopId> = [],
 }
-  claim @below.size == @places.size
+  claim @below.size == @shortcuts.size == @places.size
+  claim every id, higher in @shortcuts {
+    id <= higher < @places.size and hangs_from(@places, higher) == hangs_from(@places, id)
+  }
   // A loop that's on a needle is in that needle's hook exactly once.
   claim every id, place in @places {
     if place is :on(needle) {
@@ -70,13 +75,30 @@ pub spec fn Loops.stay_or_leave(self, earlier: Loops) -> Bool {
     and every id, was in earlier.places { @places[id] == was or @places[id] is not :on(_) }
 }
 
-// Returns the loops that are on any needle, oldest first.
+// Returns the loops that are on any needle.
 pub fn Loops.on_needles(self) -> List<LoopId> {
   claim every id, place in @places {
     if place is :on(_) { result.has(id) }
   }
 
-  @hooks.values().flat_map(hook => hook).sorted()
+  claim every id in result { id < @places.size and @places[id] is :on(_) }
+
+  @hooks.values().flat_map(hook => hook)
+}
+
+// The needle that a loop is on or hangs from, unless it was dropped. A stitch may be held for
+// thousands of rows and racks, so each search lengthens the shortcuts that it takes.
+pub fn Loops.find_needle(edit self, id: LoopId) -> Needle? {
+  claim result == hangs_from(@places, id)
+
+  var top = id
+  while @places[top] is :held_by(later) {
+    higher = max(later, @shortcuts[top])
+    @shortcuts[top] = @shortcuts[higher]
+    top = higher
+  }
+
+  if @places[top] is :on(needle) { needle } else { none }
 }
 
 // Draws a new loop through all that the needle holds, and releases those.
@@ -87,11 +109,14 @@ pub fn Loops.knit(edit self, needle: Needle) -> LoopId {
     @places[id] == if was == :on(needle) { :held_by(result) } else { was }
   }
 
+  claim every id, _ in old @places { hangs_from(@places, id) == hangs_from(old @places, id) }
+
   new = @places.size
   released = empty_hook(edit @hooks, needle)
   move_all(edit @places, released, :held_by(new))
   @places.push(:on(needle))
   @below.push(released)
+  @shortcuts.push(new)
   @hooks[needle] = [new]
   new
 }
@@ -99,10 +124,12 @@ pub fn Loops.knit(edit self, needle: Needle) -> LoopId {
 // Adds a new loop to those that the needle holds.
 pub fn Loops.tuck(edit self, needle: Needle) -> LoopId {
   claim result == (old @places).size and @places == old @places + [:on(needle)]
+  claim every id, _ in old @places { hangs_from(@places, id) == hangs_from(old @places, id) }
 
   new = @places.size
   @places.push(:on(needle))
   @below.push([])
+  @shortcuts.push(new)
   @hooks.get_or_insert(needle, []).push(new)
   new
 }
@@ -112,6 +139,11 @@ pub fn Loops.hand_over(edit self, from: Needle, to: Needle) {
   claim @places.size == (old @places).size
   claim every id, was in old @places {
     @places[id] == if was == :on(from) { :on(to) } else { was }
+  }
+
+  claim every id, _ in old @places {
+    hangs_from(@places, id)
+      == if hangs_from(old @places, id) == from { to } else { hangs_from(old @places, id) }
   }
 
   moved = empty_hook(edit @hooks, from)
@@ -129,6 +161,11 @@ pub fn Loops.drop(edit self, needle: Needle) -> List<LoopId> {
 
   claim every id, was in old @places {
     result.has(id) == (was == :on(needle) or (was is :held_by(later) and result.has(later)))
+  }
+
+  claim every id, _ in old @places {
+    hangs_from(@places, id)
+      == if hangs_from(old @places, id) == needle { none } else { hangs_from(old @places, id) }
   }
 
   var fallen = empty_hook(edit @hooks, needle), done = 0
@@ -152,7 +189,35 @@ pub fn Loops.drop(edit self, needle: Needle) -> List<LoopId> {
   }
 
   move_all(edit @places, fallen, :dropped)
+  prove every id, _ in old @places {
+    hangs_from(@places, id)
+      == if hangs_from(old @places, id) == needle { none } else { hangs_from(old @places, id) }
+  } by {
+    whole_wales_fall(old @places, @places, fallen, needle, id)
+  }
+
   fallen
+}
+
+proof fn whole_wales_fall(
+  before: [Place],
+  after: [Place],
+  fallen: [LoopId],
+  needle: Needle,
+  id: Int,
+) {
+  require 0 <= id < before.size and before.size == after.size
+  require every each, was in before {
+    after[each] == (if fallen.has(each) { :dropped } else { was })
+      and fallen.has(each) == (was == :on(needle) or (was is :held_by(later) and fallen.has(later)))
+      and if was is :held_by(later) { each < later < before.size }
+  }
+
+  claim fallen.has(id) == (hangs_from(before, id) == needle)
+  claim hangs_from(after, id) == if fallen.has(id) { none } else { hangs_from(before, id) }
+  decreases before.size - id
+
+  if before[id] is :held_by(later) { whole_wales_fall(before, after, fallen, needle, later) }
 }
 
 fn empty_hook(edit hooks: Map<Needle, List<LoopId>>, needle: Needle) -> List<LoopId> {

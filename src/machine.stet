@@ -1,6 +1,6 @@
 // The machine takes a program's steps, remembers what became of each loop, and warns of mistakes.
 import ./holes { Edges }
-import ./loops { LoopId, Loops }
+import ./loops { LoopId, Loops, hangs_from }
 import ./needles { Needle, Number, Offset, are_facing }
 import ./program { Action, Program, Step, Yarn }
 import ./spans { Span, pull }
@@ -21,6 +21,8 @@ pub data Stitch {
   moves: List<Move> = [],
   // The loop that was drawn through this one. It stays set if both are dropped later.
   holder: LoopId? = none,
+  // The loop that its yarn goes on to.
+  next: LoopId? = none,
   dropped_at: Size? = none,
 }
 
@@ -46,7 +48,19 @@ pub type Machine {
   emptied_at: Map<Needle, Size> = Map(),
 }
   claim @stitches.size == @loops.places.size == @spans.size
-  claim every _, end in @yarn_ends { end < @spans.size }
+  // A loop's history agrees with where it is, and with the span that leads on from it.
+  claim every id, place in @loops.places {
+    if place is :held_by(later) { @stitches[id].holder == later }
+  }
+  claim every id, span in @spans {
+    if span is some(yarn) { yarn.from < id and @stitches[yarn.from].next == id }
+  }
+  claim every id, stitch in @stitches {
+    if stitch.next is some(later) { later < @spans.size and @spans[later]?.from == id }
+  }
+  claim every yarn, end in @yarn_ends {
+    end < @spans.size and @stitches[end].yarn == yarn and @stitches[end].next is none
+  }
   // Every loop that's dropped is reported, and no other loop is.
   claim every id, place in @loops.places { (place == :dropped) == reports_drop(@warnings, id) }
   claim every warning in @warnings {
@@ -60,9 +74,7 @@ pub type Machine {
   }
   // A span is on record as at least as long as the needles are pulling it now.
   claim every id, span in @spans {
-    if span is some(yarn) {
-      yarn.from < id and yarn.length >= pull(yarn.from, id, @loops.places, @offset)
-    }
+    if span is some(yarn) { yarn.length >= pull(yarn.from, id, @loops.places, @offset) }
   }
   // A span that's over the limit has been flagged, with its full length.
   claim every id, span in @spans {
@@ -162,7 +174,17 @@ fn Machine.make_loop(edit self, needle: Needle, yarn: Yarn, is_tuck: Bool) {
 
   id = if is_tuck { @loops.tuck(needle) } else { @loops.knit(needle) }
   @stitches.push(Stitch { made_at: @steps_taken, needle, position, yarn, is_tuck })
-  for held in @loops.below[id] { @stitches[held].holder = id }
+  for done, held in @loops.below[id] {
+    invariant every each, place in @loops.places {
+      if place is :held_by(later) and (later != id or @loops.below[id][..done].has(each)) {
+        @stitches[each].holder == later
+      }
+    }
+
+    @stitches[held].holder = id
+  }
+
+  if span is some(laid) { @stitches[laid.from].next = id }
   @spans.push(span)
   @yarn_ends[yarn] = id
 
@@ -176,7 +198,7 @@ fn Machine.make_loop(edit self, needle: Needle, yarn: Yarn, is_tuck: Bool) {
     @warnings.push(Warning {
       step: @steps_taken,
       subject: id,
-      problem: :long_span(id, laid.length, is_racked: false),
+      problem: :long_span(id, laid.length, racked: none),
     })
   }
 
@@ -187,7 +209,7 @@ fn Machine.make_loop(edit self, needle: Needle, yarn: Yarn, is_tuck: Bool) {
 // has been knitted off, it hangs some rows below the needle that holds the top of its wale.
 fn Machine.span_to(self, needle: Needle, yarn: Yarn) -> Span? {
   claim result?.from == @yarn_ends.get(yarn)
-  claim if result is some(span) and @loops.places[span.from] is :on(start) {
+  claim if result is some(span) and hangs_from(@loops.places, span.from) is some(start) {
     span.length >= start.distance(needle, @offset)
   }
 
@@ -202,14 +224,54 @@ fn Machine.span_to(self, needle: Needle, yarn: Yarn) -> Span? {
   Span { from, length: spans.length(start.distance(needle, @offset), rows) }
 }
 
-// A transfer leaves a loop at the same position, so racking is all that can stretch a span.
+// The spans that lead to or from a loop on a needle, each named by its later loop, oldest first.
+fn Machine.spans_at_needles(self) -> List<LoopId> {
+  claim every id, span in @spans {
+    if span is some(yarn) and (@loops.places[yarn.from] is :on(_) or @loops.places[id] is :on(_)) {
+      result.has(id)
+    }
+  }
+
+  claim every id in result {
+    id < @spans.size
+      and (@loops.places[id] is :on(_)
+        or (@spans[id] is some(yarn) and @loops.places[yarn.from] is :on(_)))
+  }
+
+  on_needles = @loops.on_needles()
+  followers = on_needles.filter_map(id => @stitches[id].next)
+  (on_needles + followers.filter(id => @loops.places[id] is not :on(_))).sorted()
+}
+
+// A transfer leaves a wale at the same position, so racking is all that can stretch a span.
 fn Machine.rack(edit self, offset: Offset) {
   claim every id, was in old @spans { @spans[id]?.from == was?.from }
+  claim every id, was in old @spans {
+    if was is some(yarn) {
+      @spans[id]?.length == max(yarn.length, pull(yarn.from, id, @loops.places, offset))
+    }
+  }
 
+  pulled = @spans_at_needles()
   @offset = offset
-  for id in @loops.on_needles() {
+  for done, id in pulled {
+    invariant @loops.places == old @loops.places and @spans.size == (old @spans).size
+    invariant every each, was in old @spans { @spans[each]?.from == was?.from }
+    invariant every each, was in old @spans {
+      if was is some(yarn) {
+        @spans[each]?.length
+          == if pulled[..done].has(each) {
+            max(yarn.length, pull(yarn.from, each, @loops.places, offset))
+          } else {
+            yarn.length
+          }
+      }
+    }
+
     span = @spans[id] else continue
-    length = span.gap(id, @loops.places, offset) else continue
+    start = @loops.find_needle(span.from) else continue
+    end = @loops.find_needle(id) else continue
+    length = start.distance(end, offset)
     if length <= span.length { continue }
 
     @spans[id] = Span { ..span, length }
@@ -217,7 +279,7 @@ fn Machine.rack(edit self, offset: Offset) {
       @warnings.push(Warning {
         step: @steps_taken,
         subject: id,
-        problem: :long_span(id, length, is_racked: true),
+        problem: :long_span(id, length, racked: (start, end)),
       })
     }
   }

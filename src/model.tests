@@ -68,15 +68,16 @@ fn Model.take_step(edit self, step: Step) {
     previous = @loops[id].previous else continue
     ends = [@loops[previous], @loops[id]]
     if ends.any(end => end.is_live()) and not ends.any(end => end.is_dropped) {
-      @stretch(id, (@x(@needle_above(id)) - @x(@needle_above(previous))).abs())
+      (from, to) = (@needle_above(previous), @needle_above(id))
+      @stretch(id, (@x(to) - @x(from)).abs(), "racked {from.name()} {to.name()}")
     }
   }
 
   @time += 1
 }
 
-fn Model.stretch(edit self, id: Size, length: Int) {
-  if length > @loops[id].span and length > @limits.span { @note("span {id} {length}") }
+fn Model.stretch(edit self, id: Size, length: Int, how: Str) {
+  if length > @loops[id].span and length > @limits.span { @note("span {id} {length} {how}") }
   @loops[id].span = max(@loops[id].span, length)
 }
 
@@ -102,7 +103,7 @@ fn Model.lay(edit self, needle: Needle, yarn: Yarn, releases: Bool) {
   }
 
   @loops.push(Loop { needle, yarn, previous })
-  @stretch(new, length)
+  @stretch(new, length, "laid")
   @check_load(needle)
 }
 
@@ -147,7 +148,9 @@ fn logged(warning: Warning) -> Text {
     :not_opposite(from, _, _) => "refused {from.name()}"
     :overloaded(needle, count) => "overload {needle.name()} {count}"
     :hole(needle, emptied_at) => "hole {needle.name()} {emptied_at else -1}"
-    :long_span(id, length, _) => "span {id} {length}"
+    :long_span(id, length, none) => "span {id} {length} laid"
+    :long_span(id, length, some((from, to))) =>
+      "span {id} {length} racked {from.name()} {to.name()}"
   }
 
   "{warning.step} {text}"

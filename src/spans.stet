@@ -1,6 +1,6 @@
 // A span is the yarn between one loop and the next. Its length is in needle spaces.
 import ./loops { LoopId, Place, hangs_from }
-import ./needles { Needle, Offset }
+import ./needles { Needle }
 
 // `length` is the longest that the span has been.
 pub data Span { from: LoopId, length: Size }
@@ -11,12 +11,6 @@ pub fn length(across: Size, rows: Size) -> Size {
 
   if rows == 0 { return across }
   (across * across + rows * rows - 1).isqrt() + 1
-}
-
-// How far apart the span's two loops are, if both are on needles. `to` is the later one.
-pub fn Span.gap(self, to: LoopId, places: [Place], offset: Offset) -> Size? {
-  (:on(start), :on(end)) = (places[@from], places[to]) else return none
-  start.distance(end, offset)
 }
 
 // How far apart the needles pull a span's ends. `to` is its later loop. Nothing pulls on a span

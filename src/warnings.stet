@@ -19,8 +19,9 @@ pub type Problem =
   | overloaded(Needle, count: Size)
   // `emptied_at` is the step that took the needle's last loops, or none if it never had any.
   | hole(Needle, emptied_at: Size?)
-  // The span that ends at the loop `to`. If `is_racked`, a move of the bed stretched it this far.
-  | long_span(to: LoopId, length: Size, is_racked: Bool)
+  // The span that ends at the loop `to`. If a move of the bed stretched it this far, `racked` has
+  // the needles that its earlier and later loops were on or hung from.
+  | long_span(to: LoopId, length: Size, racked: (Needle, Needle)?)
 
 // `step` is a position in the program's steps. `subject` is the loop to look at, if there is one.
 pub data Warning { step: Size, subject: LoopId?, problem: Problem }
