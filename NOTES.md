@@ -1,17 +1,7 @@
 # Notes
 
 ## Open questions about the spec
-- **How does a loop get dropped?** SPEC.md names only knits, tucks and transfers. Here a loop falls
-  when it's handed across where there's no needle opposite, or when a `drop` pass lets it go.
-- **How far does a dropped stitch run?** Real yarn may cling. Here it always runs all the way down,
-  which is the worst case.
-- **What is a hole?** Here it's yarn laid in an empty needle with knitted stitches on both sides.
-  The program can't tell a lace eyelet from a mistake, so it flags both.
-- **What is a span, and in what unit?** Here it's the yarn between one loop and the next, in needle
-  spaces. It includes yarn that's carried up past rows, and yarn that racking stretches.
-- **When is a needle overloaded?** Here it's above three loops, and the user can change that.
-- **Does moving over a stitch count as selecting it?** Here it doesn't, since each move would unknit
-  the fabric above. Enter or a click selects it, and jumps.
+None.
 
 ## Rules that must always hold
 1. No loop goes missing. Each is on one needle, held by a later loop, or reported as dropped.
@@ -20,8 +10,19 @@
 4. Any needle with more loops than my limit is flagged.
 5. Selecting a stitch takes me to the pass that made it.
 6. A step looks the same however I got there: forward, backward or by a jump.
+7. No rack pulls the yarn to or from a loop on a needle over my limit without a warning, unless its
+   other end has been dropped.
+8. A span that has never been over my limit has no warning.
 
 ## Other rules
+- A loop is dropped when it's handed across where there's no needle opposite, or when a `drop` pass
+  lets it go. Its ladder always runs all the way down.
+- A hole is yarn laid in an empty needle with knitted stitches on both sides. A lace eyelet is
+  flagged too.
+- A span is the yarn between one loop and the next, in needle spaces. It includes yarn that's
+  carried up past rows, and yarn that racking stretches.
+- A needle is overloaded above three loops, and the user can change that.
+- Enter or a click selects a stitch, and jumps. Moving over one doesn't select it.
 - The carriage meets needles in its direction of travel, whatever order they're written in. Of two
   that face each other, the front one is to the left. Transfers and drops go in the written order.
 - A pass can't use a needle twice, and a rack can't exceed the bed's width. A file with such a line,
@@ -33,8 +34,10 @@
   cast-on, or an empty needle at the fabric's edge, isn't a hole.
 - A span is measured as the yarn reaches a needle, in a straight line and rounded up. A row counts
   as one needle space, and the gap between the beds as none.
-- Racking stretches a span only while both of its loops are on needles. It's flagged again each time
-  that it reaches a new greatest length, as a needle is each time that it gains loops over the limit.
+- A racked span is flagged again each time that it reaches a new greatest length, as a needle is
+  each time that it gains loops over the limit.
+- A rack's warnings come in the order that their spans were laid. Each puts the cursor on its span's
+  later loop, and marks that loop's row from the rack on, even if the loop has been knitted off.
 - The whole program's warnings, and a loop's whole story, are shown from the start. What the machine
   hasn't reached is dim.
 - A jump to a stitch stops partway through its pass, just as that stitch is made.

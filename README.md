@@ -63,6 +63,14 @@ The first line gives the needles in each bed, up to 9,999. Each line after it is
 - **Overloaded needle:** it holds more loops than the limit.
 - **Transfer refused:** it named a needle that isn't opposite, so its loops stayed where they were.
 
+Racking stretches a span while at least one of its loops is on a needle, and neither is dropped. A
+loop that's been knitted off hangs from the needle that now holds the top of its wale, through any
+transfers. The racked length is the distance along the machine between the needles that the two ends
+are on or hang from, and the warning names those needles. Rows knitted since add nothing.
+
+Once both of its loops are knitted off, a span is in the fabric. Racking no longer stretches it, so
+no rack is flagged for it, however far the beds move.
+
 ## What's proved, and what's tested
 
 These are proved of the machine, after every step of any program:
@@ -71,12 +79,15 @@ These are proved of the machine, after every step of any program:
   in a dropped-stitch warning. No other loop is named in one.
 - A loop changes needle only by a transfer, and only to the needle opposite at the current offset.
   A transfer that has a needle opposite, and doesn't name another, moves all of its loops.
-- If two loops that follow each other in a yarn are both on needles, and are further apart than the
-  limit, that span has a warning. So does any other span that was measured as over the limit.
-  Measuring a span from a loop that has left its needle is only tested.
+- If the yarn to or from a loop on a needle is pulled over the limit, that span has a warning,
+  unless its other end has been dropped. So does any span that was measured as over the limit when
+  it was laid.
+- A span has a warning only if it was measured as over the limit when it was laid, or has been
+  pulled over it since. The length that it's given as it's laid is only tested, and so are the
+  needles that a warning names.
 - A needle that holds more loops than the limit has a warning.
 
-The rest is only tested. Holes, span lengths and the exact list of warnings are compared with a
+The rest is only tested. Holes, laid lengths and the exact list of warnings are compared with a
 separate, plain machine on generated programs. Tests also cover reading the file, stepping back,
 jumping to a stitch's pass or a fault's origin, and all that's drawn, including the warnings.
 
