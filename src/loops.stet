@@ -199,6 +199,7 @@ pub fn Loops.drop(edit self, needle: Needle) -> List<LoopId> {
   fallen
 }
 
+// A drop takes just the loops that hang from its needle, and the rest hang where they did.
 proof fn whole_wales_fall(
   before: [Place],
   after: [Place],
