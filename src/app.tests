@@ -1,4 +1,4 @@
-import ./generated { Line, program_of }
+import ./generated { Draft }
 import ./parser
 
 fn knitted(take whole: Program) -> App {
@@ -53,8 +53,8 @@ test "there's no cursor on a stitch that hasn't been made" {
   expect app.spot() == "nowhere"
 }
 
-test "selecting a stitch jumps to the pass that made it" (lines: List<Line>, choice: u16) {
-  whole = program_of(lines.first_items(20))
+test "selecting a stitch jumps to the pass that made it" (draft: Draft, choice: u16) {
+  whole = draft.program(20)
   makers = whole.steps.filter(step => step.action is :knit(_, _) | :tuck(_, _))
   id = Int(choice) % makers.size
 
@@ -76,8 +76,8 @@ test "each warning of one step is visited in turn" {
   }
 }
 
-test "a fault begins where its needle was emptied" (lines: List<Line>) {
-  whole = program_of(lines.first_items(15))
+test "a fault begins where its needle was emptied" (draft: Draft) {
+  whole = draft.program(15)
   finished = knitted(whole)
   for id, stitch in finished.timeline.now.stitches {
     var app = copy finished

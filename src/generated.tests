@@ -1,50 +1,184 @@
-// Generated programs for a machine of five needles, which is small enough that passes collide.
+// Generated programs. A Draft becomes a list of plain passes, which are written out as text for the
+// real program, and which the model takes as they are. So the two don't share the parser.
+import ./needles { Bed, Needle }
 import ./parser
-import ./program { Program }
+import ./program { Program, Yarn }
 
-pub type Number = Int where 1 <= it <= 5
-pub type Offset = Int where -3 <= it <= 3
+// `count` needles of one bed, from `first` upward, as in f1-9/2.
+pub data Range { bed: Bed, first: Int, count: Int = 1, stride: Int = 1 }
+
+pub fn Range.needles(self) -> List<Needle> {
+  List.filled_by(@count, i => Needle { bed: @bed, number: @first + i * @stride })
+}
+
+fn Range.written(self) -> Text {
+  last = if @count > 1 { "-{@first + (@count - 1) * @stride}" } else { "" }
+  stride = if @stride > 1 { "/{@stride}" } else { "" }
+  "{if @bed == :back { "b" } else { "f" }}{@first}{last}{stride}"
+}
+
 pub type Work = miss | knit | tuck
 
-pub type Line =
-  | plain_row(is_leftward: Bool, is_second_yarn: Bool)
-  | mixed_row(is_leftward: Bool, is_second_yarn: Bool, work: [Work; 10])
-  | transfer(is_back: Bool, Number, expected: Number?)
-  | rack(Offset)
-  | drop(is_back: Bool, Number)
-  | cut(is_second_yarn: Bool)
+pub type PlainPass =
+  | row(is_leftward: Bool, Yarn, List<(Work, Range)>)
+  // Each range may have the one that it's expected to go to.
+  | transfer(List<(Range, Range?)>)
+  | rack(Int)
+  | drop(List<Range>)
+  | cut(List<Yarn>)
 
-fn bed(is_back: Bool) -> Str {
-  if is_back { "b" } else { "f" }
-}
-
-fn yarn(is_second: Bool) -> Str {
-  if is_second { "B" } else { "A" }
-}
-
-fn arrow(is_leftward: Bool) -> Str {
-  if is_leftward { "<" } else { ">" }
-}
-
-fn Line.written(self) -> Text {
+fn PlainPass.written(self) -> Text {
   match self {
-    :plain_row(is_leftward, is_second) => "{arrow(is_leftward)} {yarn(is_second)} knit f1-5"
-    :mixed_row(is_leftward, is_second, work) => {
-      var stitches = ""
-      for at, kind in work {
-        if kind != :miss { stitches.add(" {kind.name} {bed(at >= 5)}{at % 5 + 1}") }
-      }
-
-      if stitches.is_empty() { "" } else { "{arrow(is_leftward)} {yarn(is_second)}{stitches}" }
+    :row(is_leftward, yarn, parts) => {
+      stitches = parts.map(((work, range)) => "{work.name} {range.written()}").join(" ")
+      "{if is_leftward { "<" } else { ">" }} {yarn.name.upper_ascii()} {stitches}"
     }
-    :transfer(is_back, from, none) => "transfer {bed(is_back)}{from}"
-    :transfer(is_back, from, some(to)) => "transfer {bed(is_back)}{from}>{bed(not is_back)}{to}"
+    :transfer(parts) => {
+      words = parts.map(((from, named)) => {
+        if named is some(to) { "{from.written()}>{to.written()}" } else { from.written() }
+      })
+
+      "transfer {words.join(" ")}"
+    }
     :rack(offset) => "rack {offset}"
-    :drop(is_back, number) => "drop {bed(is_back)}{number}"
-    :cut(is_second) => "cut {yarn(is_second)}"
+    :drop(ranges) => "drop {ranges.map(range => range.written()).join(" ")}"
+    :cut(yarns) => "cut {yarns.map(yarn => yarn.name.upper_ascii()).join(" ")}"
   }
 }
 
-pub fn program_of(lines: [Line]) -> Program {
-  parser.parse("needles 5\n> A knit f1-5\n{lines.map(line => line.written()).join("\n")}")
+// Five needles are few enough that passes collide. A wider bed than twelve is worked only near its
+// two ends, which the longest racks bring together.
+pub type Width = five | narrow(Narrow) | wide(Wide)
+pub type Narrow = Int where 1 <= it <= 12
+pub type Wide = Int where 13 <= it <= 9999
+
+pub type Slot = Int where 0 <= it < 12
+pub type Few = Int where 1 <= it <= 4
+pub type Nudge = Int where -3 <= it <= 3
+pub type Needles = one(Bed, Slot) | several(Bed, Slot, count: Few, stride: Few)
+
+// Most passes use the first two yarns, so that one often carries on from another.
+pub type Carrier = first | second | other(Yarn)
+
+// What a transfer names: nothing, a needle near the one opposite, or any needle.
+pub type Target = unnamed | near_opposite(Nudge) | named(Bed, Slot)
+
+pub type Line =
+  | plain_row(is_leftward: Bool, Carrier)
+  | mixed_row(is_leftward: Bool, Carrier, front: [Work; 12], back: [Work; 12])
+  | ranged_row(is_leftward: Bool, Carrier, List<(Work, Needles)>)
+  | transfer((Needles, Target), more: List<(Needles, Target)>)
+  | rack(Nudge)
+  | long_rack(is_leftward: Bool, short_by: Slot)
+  | drop(Needles, more: List<Needles>)
+  | cut(Carrier, more: Carrier?)
+
+pub data Draft { size: Width, lines: List<Line> }
+
+pub fn Draft.width(self) -> Int {
+  match @size {
+    :five => 5
+    :narrow(width) => width
+    :wide(width) => width
+  }
+}
+
+// A cast-on, and then the passes of at most `most` lines.
+pub fn Draft.passes(self, most: Size) -> List<PlainPass> {
+  var passes = [Line.plain_row(false, :first).fitted(@width(), 0)].filter_map(pass => pass)
+  var offset = 0
+  for line in @lines.first_items(most) {
+    pass = line.fitted(@width(), offset) else continue
+    if pass is :rack(to) { offset = to }
+    passes.push(pass)
+  }
+
+  passes
+}
+
+pub fn Draft.program(self, most: Size) -> Program {
+  parser.parse("needles {@width()}\n{@passes(most).map(pass => pass.written()).join("\n")}")
+}
+
+fn Carrier.yarn(self) -> Yarn {
+  match self {
+    :first => :a
+    :second => :b
+    :other(yarn) => yarn
+  }
+}
+
+fn number_at(slot: Int, width: Int) -> Int {
+  if width <= 12 or slot < 6 { slot % width + 1 } else { width - 11 + slot }
+}
+
+fn Needles.fitted(self, width: Int) -> Range {
+  match self {
+    :one(bed, slot) => Range { bed, first: number_at(slot, width) }
+    :several(bed, slot, count, stride) => {
+      first = number_at(slot, width)
+      Range { bed, first, count: min(count + 1, (width - first) / stride + 1), stride }
+    }
+  }
+}
+
+fn Target.fitted(self, from: Range, width: Int, offset: Int) -> Range? {
+  (bed, first) = match self {
+    :unnamed => return none
+    :near_opposite(by) if from.bed == :front => (Bed.back, from.first - offset + by)
+    :near_opposite(by) => (Bed.front, from.first + offset + by)
+    :named(bed, slot) => (bed, number_at(slot, width))
+  }
+
+  Range { ..from, bed, first: first.clamp(1, width - (from.count - 1) * from.stride) }
+}
+
+// A pass can't use a needle twice, so this leaves out each part that would.
+fn without_repeats<T: Copy>(parts: [T], range: fn(T) -> Range) -> List<T> {
+  var kept = List<T>()
+  for part in parts {
+    used = kept.flat_map(earlier => range(earlier).needles())
+    if not range(part).needles().any(needle => used.has(needle)) { kept.push(part) }
+  }
+
+  kept
+}
+
+fn row(is_leftward: Bool, carrier: Carrier, parts: [(Work, Range)]) -> PlainPass? {
+  worked = without_repeats(parts.filter(((work, _)) => work != :miss), ((_, range)) => range)
+  if worked.is_empty() { none } else { :row(is_leftward, carrier.yarn(), worked) }
+}
+
+fn one_by_one(bed: Bed, works: [Work], width: Int) -> List<(Work, Range)> {
+  List.filled_by(min(width, 12), slot => (works[slot], Needles.one(bed, slot).fitted(width)))
+}
+
+// Returns none for a pass that would do nothing.
+fn Line.fitted(self, width: Int, offset: Int) -> PlainPass? {
+  match self {
+    :plain_row(is_leftward, carrier) if width <= 12 =>
+      row(is_leftward, carrier, [(:knit, Range { bed: :front, first: 1, count: width })])
+    :plain_row(is_leftward, carrier) =>
+      row(is_leftward, carrier, one_by_one(:front, [Work.knit; 12], width))
+    :mixed_row(is_leftward, carrier, front, back) =>
+      row(is_leftward, carrier, one_by_one(:back, back, width) + one_by_one(:front, front, width))
+    :ranged_row(is_leftward, carrier, parts) =>
+      row(is_leftward, carrier, parts.first_items(4).map(((work, at)) => (work, at.fitted(width))))
+    :transfer(first, more) => {
+      parts = ([first] + more.first_items(2)).map(((from, target)) => {
+        (from.fitted(width), target.fitted(from.fitted(width), width, offset))
+      })
+
+      :transfer(without_repeats(parts, ((from, _)) => from))
+    }
+    :rack(to) => :rack(Int(to).clamp(-width, width))
+    :long_rack(is_leftward, short_by) =>
+      :rack(max(width - short_by, 0) * if is_leftward { -1 } else { 1 })
+    :drop(first, more) => {
+      ranges = ([first] + more.first_items(1)).map(at => at.fitted(width))
+      :drop(without_repeats(ranges, range => range))
+    }
+    :cut(one, none) => :cut([one.yarn()])
+    :cut(one, some(another)) => :cut([one.yarn(), another.yarn()])
+  }
 }

@@ -1,9 +1,9 @@
 // A slow, plain machine, written from the rules in README.md and NOTES.md. It has one list of
-// loops, and searches all of it for everything.
-import ./generated { Line, program_of }
+// loops, and searches all of it for everything. It takes a draft's passes, and not the parser's.
+import ./generated { Draft, PlainPass }
 import ./machine
-import ./needles { Needle }
-import ./program { Step, Yarn }
+import ./needles { Bed, Needle }
+import ./program { Action, Step, Yarn }
 import ./warnings { Limits, Warning }
 
 type Loop {
@@ -18,11 +18,12 @@ type Loop {
 }
 
 type Model {
+  width: Int,
   limits: Limits,
   loops: List<Loop> = [],
   offset: Int = 0,
   time: Size = 0,
-  pass: Size? = none,
+  steps: List<Step> = [],
   fabric: List<Int> = [],
   log: List<Text> = [],
 }
@@ -45,14 +46,49 @@ fn Model.needle_above(self, id: Size) -> Needle {
 
 fn Model.note(edit self, text: Str) { @log.push("{@time} {text}") }
 
-fn Model.take_step(edit self, step: Step) {
-  if @pass != step.pass {
-    @pass = step.pass
-    knitted = @loops.filter_map(held => held.holder).filter(id => @loops[id].is_live())
-    @fabric = knitted.map(id => @x(@loops[id].needle))
+fn Model.take_pass(edit self, number: Size, pass: PlainPass) {
+  knitted = @loops.filter_map(held => held.holder).filter(id => @loops[id].is_live())
+  @fabric = knitted.map(id => @x(@loops[id].needle))
+  for action in @actions_of(pass) {
+    @steps.push(Step { pass: number, action })
+    @take_step(action)
+  }
+}
+
+fn Model.actions_of(self, pass: PlainPass) -> List<Action> {
+  var actions = List<Action>()
+  match pass {
+    :row(is_leftward, yarn, parts) => {
+      // The carriage goes to the nearest needle that it hasn't yet passed.
+      var ahead = parts.flat_map(((work, range)) => range.needles().map(needle => (work, needle)))
+      direction = if is_leftward { -1 } else { 1 }
+      while ahead.find_min_by(((_, needle)) => direction * @half_spaces(needle)) is some(nearest) {
+        (work, needle) = ahead.remove(nearest)
+        actions.push(if work == :knit { :knit(needle, yarn) } else { :tuck(needle, yarn) })
+      }
+    }
+    :transfer(parts) => for (sources, targets) in parts {
+      for at, from in sources.needles() {
+        actions.push(:transfer(from, targets.map(range => range.needles()[at])))
+      }
+    }
+    :rack(offset) => actions.push(:rack(offset))
+    :drop(ranges) => for range in ranges {
+      for needle in range.needles() { actions.push(:drop(needle)) }
+    }
+    :cut(yarns) => for yarn in yarns { actions.push(:cut(yarn)) }
   }
 
-  match step.action {
+  actions
+}
+
+// A back needle is a little to the right of the front one that it faces.
+fn Model.half_spaces(self, needle: Needle) -> Int {
+  2 * @x(needle) + (if needle.bed == :back { 1 } else { 0 })
+}
+
+fn Model.take_step(edit self, action: Action) {
+  match action {
     :knit(needle, yarn) => @lay(needle, yarn, releases: true)
     :tuck(needle, yarn) => @lay(needle, yarn, releases: false)
     :transfer(from, expected) => @transfer(from, expected)
@@ -113,14 +149,11 @@ fn Model.check_load(edit self, needle: Needle) {
 }
 
 fn Model.transfer(edit self, from: Needle, expected: Needle?) {
-  all = List.filled_by(10, i => Needle {
-    bed: if i < 5 { :front } else { :back },
-    number: i % 5 + 1,
-  })
-
-  facing = all.filter(other => other.bed != from.bed and @x(other) == @x(from))
-  if expected is some(named) and not facing.has(named) { return @note("refused {from.name()}") }
-  [to] = facing else return @drop(from)
+  bed: Bed = if from.bed == :front { :back } else { :front }
+  numbers = [from.number - @offset, from.number + @offset].filter(number => 1 <= number <= @width)
+  facing = numbers.map(number => Needle { bed, number }).first_where(other => @x(other) == @x(from))
+  if expected is some(named) and facing != named { return @note("refused {from.name()}") }
+  to = facing else return @drop(from)
 
   moved = @on(from)
   for id in moved {
@@ -158,13 +191,14 @@ fn logged(warning: Warning) -> Text {
 
 type Small = Int where 0 <= it <= 4
 
-test "the machine agrees with the model" (lines: List<Line>, span: Small, loops: Small) {
-  whole = program_of(lines.first_items(30))
+test "the machine agrees with the model" (draft: Draft, span: Small, loops: Small) {
+  whole = draft.program(30)
   limits = Limits { span, loops }
   real = machine.run(whole, limits)
-  var model = Model { limits }
-  for step in whole.steps { model.take_step(step) }
+  var model = Model { width: draft.width(), limits }
+  for number, pass in draft.passes(30) { model.take_pass(number, pass) }
 
+  expect whole.width == model.width and whole.steps == model.steps
   expect real.warnings.map(warning => logged(warning)) == model.log
   expect real.stitches.size == model.loops.size
   for id, plain in model.loops {

@@ -1,4 +1,4 @@
-import ./generated { Line, program_of }
+import ./generated { Draft }
 import ./parser
 
 fn two_passes() -> Timeline {
@@ -28,8 +28,8 @@ test "stepping stops at both ends" {
   expect timeline.now == timeline.finished
 }
 
-test "a step looks the same however it was reached" (lines: List<Line>, stops: List<u8>) {
-  whole = program_of(lines.first_items(20))
+test "a step looks the same however it was reached" (draft: Draft, stops: List<u8>) {
+  whole = draft.program(20)
   limits = Limits { span: 2, loops: 1 }
   var timeline = Timeline.new(whole, limits)
   for stop in stops.first_items(10) {

@@ -1,6 +1,6 @@
 // A Session runs the view with no terminal.
 import extra/tui { Frame }
-import ./generated { Line, program_of }
+import ./generated { Draft }
 import ./machine
 import ./parser
 import ./program { Program }
@@ -237,11 +237,11 @@ type Columns = Int where 0 <= it <= 100
 type Rows = Int where 0 <= it <= 40
 
 test "any keys and clicks, on any screen, leave the machine at one of the program's steps" (
-  lines: List<Line>,
+  draft: Draft,
   inputs: List<Input>,
   size: (Columns, Rows),
 ) {
-  whole = program_of(lines.first_items(15))
+  whole = draft.program(15)
   var bench = Bench { app: App.new("test.knit", whole, Limits {}), session: ui.Session.new(size) }
   _ = bench.press("G")
   keys = "np.,gGhjklHJKLud\rowWb+-[]?"
