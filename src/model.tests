@@ -9,7 +9,10 @@ import ./warnings { Limits, Warning }
 type Loop {
   needle: Needle,
   holder: Size? = none,
-  is_dropped: Bool = false,
+  dropped_at: Size? = none,
+  hole_began_at: Size? = none,
+  // When it came to the needle that it's on, and how many loops came ahead of it in that step.
+  arrived_at: (Size, Size),
   yarn: Yarn,
   is_cut_after: Bool = false,
   previous: Size?,
@@ -28,12 +31,15 @@ type Model {
   log: List<Text> = [],
 }
 
-fn Loop.is_live(self) -> Bool { @holder is none and not @is_dropped }
+fn Loop.is_live(self) -> Bool { @holder is none and @dropped_at is none }
 
 fn Model.ids(self) -> List<Size> { List.filled_by(@loops.size, id => id) }
 
+// Those that have been on the needle longest come first.
 fn Model.on(self, needle: Needle) -> List<Size> {
-  @ids().filter(id => @loops[id].is_live() and @loops[id].needle == needle)
+  @ids()
+    .filter(id => @loops[id].is_live() and @loops[id].needle == needle)
+    .sorted_by(id => @loops[id].arrived_at)
 }
 
 fn Model.x(self, needle: Needle) -> Int {
@@ -44,7 +50,9 @@ fn Model.needle_above(self, id: Size) -> Needle {
   if @loops[id].holder is some(later) { @needle_above(later) } else { @loops[id].needle }
 }
 
-fn Model.note(edit self, text: Str) { @log.push("{@time} {text}") }
+fn Model.note(edit self, subject: Size?, text: Str) {
+  @log.push("{@time} {subject else -1} {text}")
+}
 
 fn Model.take_pass(edit self, number: Size, pass: PlainPass) {
   knitted = @loops.filter_map(held => held.holder).filter(id => @loops[id].is_live())
@@ -92,7 +100,7 @@ fn Model.take_step(edit self, action: Action) {
     :knit(needle, yarn) => @lay(needle, yarn, releases: true)
     :tuck(needle, yarn) => @lay(needle, yarn, releases: false)
     :transfer(from, expected) => @transfer(from, expected)
-    :drop(needle) => @drop(needle)
+    :drop(needle) => @drop(needle, "let_go")
     :rack(offset) => @offset = offset
     :cut(yarn) => for edit each in @loops {
       if each.yarn == yarn { each.is_cut_after = true }
@@ -103,7 +111,7 @@ fn Model.take_step(edit self, action: Action) {
   for id in @ids() {
     previous = @loops[id].previous else continue
     ends = [@loops[previous], @loops[id]]
-    if ends.any(end => end.is_live()) and not ends.any(end => end.is_dropped) {
+    if ends.any(end => end.is_live()) and ends.all(end => end.dropped_at is none) {
       (from, to) = (@needle_above(previous), @needle_above(id))
       @stretch(id, (@x(to) - @x(from)).abs(), "racked {from.name()} {to.name()}")
     }
@@ -113,15 +121,18 @@ fn Model.take_step(edit self, action: Action) {
 }
 
 fn Model.stretch(edit self, id: Size, length: Int, how: Str) {
-  if length > @loops[id].span and length > @limits.span { @note("span {id} {length} {how}") }
+  if length > @loops[id].span and length > @limits.span { @note(id, "span {id} {length} {how}") }
   @loops[id].span = max(@loops[id].span, length)
 }
 
 fn Model.lay(edit self, needle: Needle, yarn: Yarn, releases: Bool) {
-  x = @x(needle)
+  (x, new) = (@x(needle), @loops.size)
+  var hole_began_at: Size? = none
   if @on(needle).is_empty() and @fabric.any(at => at < x) and @fabric.any(at => at > x) {
     departures = @loops.flat_map(each => each.left_needles).filter(((from, _)) => from == needle)
-    @note("hole {needle.name()} {departures.map(((_, time)) => time).max() else -1}")
+    emptied_at = departures.map(((_, time)) => time).max()
+    hole_began_at = emptied_at else @time
+    @note(new, "hole {needle.name()} {emptied_at else -1}")
   }
 
   previous = @loops.find_last_where(each => each.yarn == yarn and not each.is_cut_after)
@@ -133,52 +144,65 @@ fn Model.lay(edit self, needle: Needle, yarn: Yarn, releases: Bool) {
     while length * length < across * across + rows * rows { length += 1 }
   }
 
-  new = @loops.size
   if releases {
     for id in @on(needle) { @loops[id].holder = new }
   }
 
-  @loops.push(Loop { needle, yarn, previous })
+  @loops.push(Loop { needle, yarn, previous, hole_began_at, arrived_at: (@time, 0) })
   @stretch(new, length, "laid")
   @check_load(needle)
 }
 
 fn Model.check_load(edit self, needle: Needle) {
   count = @on(needle).size
-  if count > @limits.loops { @note("overload {needle.name()} {count}") }
+  if count > @limits.loops {
+    @note(@on(needle).last(), "overload {needle.name()} {count}")
+  }
 }
 
 fn Model.transfer(edit self, from: Needle, expected: Needle?) {
   bed: Bed = if from.bed == :front { :back } else { :front }
   numbers = [from.number - @offset, from.number + @offset].filter(number => 1 <= number <= @width)
   facing = numbers.map(number => Needle { bed, number }).first_where(other => @x(other) == @x(from))
-  if expected is some(named) and facing != named { return @note("refused {from.name()}") }
-  to = facing else return @drop(from)
+  if expected is some(named) and facing != named {
+    return @note(@on(from).last(), refusal(from, named, facing))
+  }
+
+  to = facing else return @drop(from, "nothing_opposite")
 
   moved = @on(from)
-  for id in moved {
+  for at, id in moved {
     @loops[id].needle = to
+    @loops[id].arrived_at = (@time, at)
     @loops[id].left_needles.push((from, @time))
   }
 
   if not moved.is_empty() { @check_load(to) }
 }
 
-fn Model.drop(edit self, needle: Needle) {
+fn Model.drop(edit self, needle: Needle, cause: Str) {
   var lost = @on(needle)
+  held = lost.size
   for id in lost { @loops[id].left_needles.push((needle, @time)) }
   for id in reverse 0..@loops.size {
     if @loops[id].holder is some(later) and lost.has(later) { lost.push(id) }
   }
 
-  for id in lost { @loops[id].is_dropped = true }
-  if not lost.is_empty() { @note("drop {needle.name()} {lost.sorted()}") }
+  for id in lost { @loops[id].dropped_at = @time }
+  if not lost.is_empty() {
+    @note(lost[0], "drop {needle.name()} {cause} {held} {lost.sorted()}")
+  }
+}
+
+fn refusal(from: Needle, named: Needle, opposite: Needle?) -> Text {
+  "refused {from.name()} {named.name()} {opposite?.name() else "nothing"}"
 }
 
 fn logged(warning: Warning) -> Text {
   text = match warning.problem {
-    :dropped(needle, _, _, lost) => "drop {needle.name()} {lost.sorted()}"
-    :not_opposite(from, _, _) => "refused {from.name()}"
+    :dropped(needle, cause, held, lost) =>
+      "drop {needle.name()} {cause.name} {held} {lost.sorted()}"
+    :not_opposite(from, named, opposite) => refusal(from, named, opposite)
     :overloaded(needle, count) => "overload {needle.name()} {count}"
     :hole(needle, emptied_at) => "hole {needle.name()} {emptied_at else -1}"
     :long_span(id, length, none) => "span {id} {length} laid"
@@ -186,7 +210,7 @@ fn logged(warning: Warning) -> Text {
       "span {id} {length} racked {from.name()} {to.name()}"
   }
 
-  "{warning.step} {text}"
+  "{warning.step} {warning.subject else -1} {text}"
 }
 
 type Small = Int where 0 <= it <= 4
@@ -203,11 +227,13 @@ test "the machine agrees with the model" (draft: Draft, span: Small, loops: Smal
   expect real.stitches.size == model.loops.size
   for id, plain in model.loops {
     expect real.stitches[id].holder == plain.holder
-    expect (real.stitches[id].dropped_at is not none) == plain.is_dropped
+    expect real.stitches[id].dropped_at == plain.dropped_at
+    expect real.stitches[id].hole_began_at == plain.hole_began_at
+    expect real.spans[id]?.from == plain.previous and (real.spans[id]?.length else 0) == plain.span
     expect match real.loops.places[id] {
       :on(needle) => plain.is_live() and needle == plain.needle
-      :held_by(later) => plain.holder == later and not plain.is_dropped
-      :dropped => plain.is_dropped
+      :held_by(later) => plain.holder == later and plain.dropped_at is none
+      :dropped => plain.dropped_at is not none
     }
   }
 }
