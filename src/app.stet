@@ -26,11 +26,16 @@ pub type App {
 }
 
 pub fn App.new(file_name: Str, take whole: Program, limits: Limits) -> App {
+  claim result.timeline.program == old whole and result.timeline.now.limits == limits
+
   App { file_name, reach: Reach.of(whole), timeline: Timeline.new(whole, limits) }
 }
 
 // Checks the program again. The same loops are made, so the user keeps her place.
 pub fn App.set_limits(edit self, limits: Limits) {
+  claim @timeline.program == old @timeline.program and @timeline.now.limits == limits
+  claim @timeline.now.steps_taken == old @timeline.now.steps_taken
+
   steps_taken = @timeline.now.steps_taken
   @timeline = Timeline.new(@timeline.program, limits)
   @timeline.seek(steps_taken)
@@ -39,6 +44,8 @@ pub fn App.set_limits(edit self, limits: Limits) {
 
 // Changes to an edited program, at the end of the same pass or else of its last.
 pub fn App.reload(edit self, take whole: Program) {
+  claim @timeline.program == old whole and @timeline.now.limits == old @timeline.now.limits
+
   steps_taken = if @timeline.pass() is some(pass) {
     whole.passes.get(pass)?.end else whole.steps.size
   } else {

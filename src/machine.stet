@@ -89,10 +89,19 @@ pub type Machine {
     }
   }
 
-pub fn Machine.new(width: Number, limits: Limits) -> Machine { Machine { width, limits } }
+pub fn Machine.new(width: Number, limits: Limits) -> Machine {
+  claim result.width == width and result.limits == limits
+  claim result.steps_taken == 0 and result.offset == 0
+  claim result.stitches.is_empty() and result.warnings.is_empty()
+
+  Machine { width, limits }
+}
 
 // Returns a new machine that has taken all of the program's steps.
 pub fn run(program: Program, limits: Limits) -> Machine {
+  claim result.width == program.width and result.limits == limits
+  claim result.steps_taken == program.steps.size
+
   var machine = Machine.new(program.width, limits)
   for step in program.steps { machine.apply(step) }
   machine
@@ -107,7 +116,8 @@ pub fn Machine.needle_after(self, id: LoopId, step: Size) -> Needle? {
 }
 
 pub fn Machine.apply(edit self, step: Step) {
-  claim @steps_taken == old @steps_taken + 1 and @limits == old @limits
+  claim @steps_taken == old @steps_taken + 1
+  claim @width == old @width and @limits == old @limits
 
   // A loop only ever changes needle by a transfer, to the needle opposite at the current offset.
   claim every id, was in old @loops.places {

@@ -12,8 +12,13 @@ pub type Timeline {
   pub readonly finished: Machine,
   pub readonly chart: Chart,
 }
+  claim @now.width == @finished.width == @program.width and @now.limits == @finished.limits
+  claim @now.steps_taken <= @finished.steps_taken == @program.steps.size
+  claim every method { @program == old @program and @now.limits == old @now.limits }
 
 pub fn Timeline.new(take whole: Program, limits: Limits) -> Timeline {
+  claim result.program == old whole and result.now.limits == limits and result.now.steps_taken == 0
+
   finished = machine.run(whole, limits)
   Timeline {
     now: Machine.new(whole.width, limits),

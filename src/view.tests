@@ -236,6 +236,16 @@ type Input = key(u8) | click(column: u8, row: u8)
 type Columns = Int where 0 <= it <= 100
 type Rows = Int where 0 <= it <= 40
 
+fn limits_after(limits: Limits, key: Char) -> Limits {
+  match key {
+    '+' => Limits { ..limits, span: limits.span + 1 }
+    '-' => Limits { ..limits, span: max(limits.span - 1, 0) }
+    ']' => Limits { ..limits, loops: limits.loops + 1 }
+    '[' => Limits { ..limits, loops: max(limits.loops - 1, 0) }
+    else => limits
+  }
+}
+
 test "any keys and clicks, on any screen, leave the machine at one of the program's steps" (
   draft: Draft,
   inputs: List<Input>,
@@ -244,10 +254,15 @@ test "any keys and clicks, on any screen, leave the machine at one of the progra
   whole = draft.program(15)
   var bench = Bench { app: App.new("test.knit", whole, Limits {}), session: ui.Session.new(size) }
   _ = bench.press("G")
+  var limits = Limits {}
   keys = "np.,gGhjklHJKLud\rowWb+-[]?"
   for input in inputs.first_items(20) {
     match input {
-      :key(choice) => bench.session.send_keys("{Char(keys[Int(choice) % keys.size])}")
+      :key(choice) => {
+        key = Char(keys[Int(choice) % keys.size])
+        if not bench.app.is_showing_keys { limits = limits_after(limits, key) }
+        bench.session.send_keys("{key}")
+      }
       :click(column, row) => {
         at = MouseEvent {
           act: :press(:left),
@@ -264,7 +279,7 @@ test "any keys and clicks, on any screen, leave the machine at one of the progra
   }
 
   now = bench.app.timeline.now
-  expect now == machine.run(Program { ..whole, steps: whole.steps[..now.steps_taken] }, now.limits)
+  expect now == machine.run(Program { ..whole, steps: whole.steps[..now.steps_taken] }, limits)
 }
 
 const cable: Str = embed "../examples/cable.knit"
