@@ -1,4 +1,6 @@
 // The machine takes a program's steps, remembers what became of each loop, and warns of mistakes.
+part runs
+
 import ./holes { Edges }
 import ./loops { LoopId, Loops, hangs_from }
 import ./needles { Needle, Number, Offset, are_facing }
@@ -100,10 +102,15 @@ pub fn Machine.new(width: Number, limits: Limits) -> Machine {
 // Returns a new machine that has taken all of the program's steps.
 pub fn run(program: Program, limits: Limits) -> Machine {
   claim result.width == program.width and result.limits == limits
-  claim result.steps_taken == program.steps.size
+  claim result.steps_taken == program.steps.size and result.has_taken(program.steps)
 
   var machine = Machine.new(program.width, limits)
-  for step in program.steps { machine.apply(step) }
+  for done, step in program.steps {
+    invariant machine.has_taken(program.steps[..done])
+
+    machine.apply(step)
+  }
+
   machine
 }
 

@@ -14,6 +14,9 @@ pub type Timeline {
 }
   claim @now.width == @finished.width == @program.width and @now.limits == @finished.limits
   claim @now.steps_taken <= @finished.steps_taken == @program.steps.size
+  // A step is the same however it was reached: as if the program had been knitted straight to it.
+  claim @now.has_taken(@program.steps[..@now.steps_taken])
+  claim @finished.has_taken(@program.steps)
   claim every method { @program == old @program and @now.limits == old @now.limits }
 
 pub fn Timeline.new(take whole: Program, limits: Limits) -> Timeline {

@@ -280,6 +280,14 @@ test "any keys and clicks, on any screen, leave the machine at one of the progra
 
   now = bench.app.timeline.now
   expect now == machine.run(Program { ..whole, steps: whole.steps[..now.steps_taken] }, limits)
+
+  // It looks as it would if she had gone straight there, and chosen the same warning and stitch.
+  var direct = Bench { app: App.new("test.knit", whole, limits), session: ui.Session.new(size) }
+  direct.app.timeline.seek(now.steps_taken)
+  if bench.app.current_warning() is some(index) { direct.app.visit_warning(index) }
+  direct.app.point_at(bench.app.pointed())
+  direct.app.is_showing_keys = bench.app.is_showing_keys
+  expect bench.frame().runs() == direct.frame().runs()
 }
 
 const cable: Str = embed "../examples/cable.knit"
