@@ -1,5 +1,6 @@
 // The state of the interface, and what the user can do to it.
 import ./loops { LoopId }
+import ./machine { loops_know_their_steps, makes }
 import ./program { Program }
 import ./timeline { Origin, Timeline }
 import ./warnings { Limits }
@@ -102,7 +103,15 @@ pub fn App.follow_down(edit self) {
 }
 
 // Jumps to the pass that made a stitch, and stops there just as it has been made.
-pub fn App.select(edit self, id: LoopId) { @jump(@timeline.finished.stitches[id].made_at, id) }
+pub fn App.select(edit self, id: LoopId) {
+  claim @timeline.program == old @timeline.program
+  claim makes(@timeline.program.steps, @timeline.now.steps_taken - 1, id)
+  claim @pointed() == id and @timeline.now.stitches.size == id + 1
+
+  proof loops_know_their_steps(@timeline.finished, @timeline.program.steps)
+  @jump(@timeline.finished.stitches[id].made_at, id)
+  proof loops_know_their_steps(@timeline.now, @timeline.program.steps[..@timeline.now.steps_taken])
+}
 
 // Where the hole or the ladder under the cursor begins.
 pub fn App.origin(self) -> Origin? { @timeline.origin(try @pointed()) }

@@ -4,7 +4,7 @@ part runs
 import ./holes { Edges }
 import ./loops { LoopId, Loops, hangs_from }
 import ./needles { Needle, Number, Offset, are_facing }
-import ./program { Action, Program, Step, Yarn }
+import ./program { Action, Program, Step, Yarn, loops_made }
 import ./spans { Span, pull }
 import ./warnings { DropCause, Limits, Warning, reports_drop, reports_overload, reports_span }
 
@@ -29,6 +29,10 @@ pub data Stitch {
 }
 
 pub fn Stitch.last_needle(self) -> Needle { @moves.last()?.to else @needle }
+
+pub spec fn Stitch.action(self) -> Action {
+  if @is_tuck { :tuck(@needle, @yarn) } else { :knit(@needle, @yarn) }
+}
 
 pub type Machine {
   pub readonly width: Number,
@@ -126,6 +130,19 @@ pub fn Machine.apply(edit self, step: Step) {
   claim @steps_taken == old @steps_taken + 1
   claim @width == old @width and @limits == old @limits
 
+  // A knit or a tuck makes one loop, which remembers that step. No other step makes any.
+  claim if step.action is :knit(_, _) | :tuck(_, _) {
+    @stitches.size == (old @stitches).size + 1
+      and @stitches[(old @stitches).size].made_at == old @steps_taken
+      and @stitches[(old @stitches).size].action() == step.action
+  } else {
+    @stitches.size == (old @stitches).size
+  }
+
+  claim every id, was in old @stitches {
+    @stitches[id].made_at == was.made_at and @stitches[id].action() == was.action()
+  }
+
   // A loop only ever changes needle by a transfer, to the needle opposite at the current offset.
   claim every id, was in old @loops.places {
     if @loops.places[id] is :on(now) and was != :on(now) {
@@ -184,6 +201,10 @@ fn Machine.make_loop(edit self, needle: Needle, yarn: Yarn, is_tuck: Bool) {
   claim @loops.stay_or_leave(old @loops)
   claim @yarn_ends.get(yarn) == (old @spans).size
   claim @spans[(old @spans).size]?.from == (old @yarn_ends).get(yarn)
+  claim @stitches.size == (old @stitches).size + 1
+  claim @stitches.last() is some(new)
+    and new.made_at == @steps_taken
+    and (new.needle, new.yarn, new.is_tuck) == (needle, yarn, is_tuck)
 
   span = @span_to(needle, yarn)
   position = needle.position(@offset)

@@ -32,6 +32,11 @@ pub spec fn Action.yarn(self) -> Yarn? {
 // `pass` is a position in the program's passes, so it counts from 0.
 pub data Step { pass: Size, action: Action }
 
+// Each knit and each tuck makes one loop.
+pub spec fn loops_made(steps: [Step]) -> Int {
+  steps.count(step => step.action is :knit(_, _) | :tuck(_, _))
+}
+
 // A pass has the program's steps from `start` up to `end`, and always at least one.
 pub data Pass { line_number: Size, text: Text, start: Size, end: Size }
 

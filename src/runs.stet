@@ -17,3 +17,27 @@ pub fn stepped(take machine: Machine, step: Step) -> Machine? {
 pub spec fn Machine.has_taken(self, steps: [Step]) -> Bool {
   state_after(@width, @limits, steps) is some(expected) and identical(self, expected)
 }
+
+// Whether the step at `at` is the one that makes this loop: it's a knit or a tuck, and the steps
+// before it make just the earlier loops.
+pub spec fn makes(steps: [Step], at: Int, id: Int) -> Bool {
+  0 <= at < steps.size
+    and steps[at].action is :knit(_, _) | :tuck(_, _)
+    and loops_made(steps[..at]) == id
+}
+
+// The machine has a loop for each knit and tuck, and each loop knows the step that made it.
+pub proof fn loops_know_their_steps(machine: Machine, steps: [Step]) {
+  require machine.has_taken(steps)
+  claim machine.steps_taken == steps.size and machine.stitches.size == loops_made(steps)
+  claim every id, stitch in machine.stitches {
+    makes(steps, stitch.made_at, id) and steps[stitch.made_at].action == stitch.action()
+  }
+
+  decreases steps.size
+
+  if steps.size > 0
+      and state_after(machine.width, machine.limits, steps[..steps.size - 1]) is some(before) {
+    loops_know_their_steps(before, steps[..steps.size - 1])
+  }
+}

@@ -137,6 +137,37 @@ test "a click on a stitch jumps to its pass" {
   expect bench.click("O──V").contains("Pass 9 of 23 (line 15), step 4 of 12: knit f4 in A")
 }
 
+test "a click on any stitch jumps to the pass that its row is labeled with" (
+  draft: Draft,
+  choice: (u8, u8),
+) {
+  whole = draft.program(15)
+  session = ui.Session.new((200, 40))
+  var bench = Bench { app: App.new("test.knit", whole, Limits {}), session }
+  lines = bench.press("G").lines().map(line => "{line}")
+
+  // The fabric starts on the seventh line, and has one for each pass that lays yarn.
+  row = 6 + Int(choice.0) % whole.passes.count(pass => pass.text[0] is '<' | '>')
+  (left, some(drawn)) = lines[row].cut_text("││") else panic("the panels meet on this line")
+  pass = drawn.words().first()?.to_int() else panic("a row has a label")
+  cells = drawn.char_list()
+  stitches = List.filled_by(cells.size, at => at).filter(at => `V∩U\/OX=`.contains("{cells[at]}"))
+  if whole.width > 12 and stitches.is_empty() { return }  // They're all outside the window.
+
+  from_left = Int(choice.1) % stitches.size
+  column = left.char_count() + 2 + stitches[from_left]
+  bench.session.send_event(:mouse(MouseEvent { act: :press(:left), column, row, mods: :plain }))
+  screen = bench.frame().text()
+  expect screen.contains("Pass {pass} of {whole.passes.size} ")
+
+  // If the whole row is in sight, the stitch's place in it says which step made it.
+  if whole.width <= 12 {
+    is_leftward = whole.passes[pass - 1].text[0] == '<'
+    step = if is_leftward { stitches.size - from_left } else { from_left + 1 }
+    expect screen.contains("step {step} of {stitches.size}:")
+  }
+}
+
 test "the fabric scrolls both ways to the cursor, and clicks follow it" {
   rows = "< A knit f1-60\n> A knit f1-60\n".repeat(30)
   var bench = Bench.new("needles 60\n> A knit f2-60 tuck f1\n{rows}")
