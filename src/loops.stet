@@ -66,6 +66,9 @@ pub fn Loops.new() -> Loops {
 }
 
 pub fn Loops.on(self, needle: Needle) -> [LoopId] {
+  claim every id in result { id < @places.size and result.count(each => each == id) == 1 }
+  claim every id, place in @places { result.has(id) == (place == :on(needle)) }
+
   if @hooks.get(needle) is some(hook) { hook } else { [] }
 }
 

@@ -1,5 +1,5 @@
 // The machine takes a program's steps, remembers what became of each loop, and warns of mistakes.
-part runs
+part runs, step_rules
 
 import ./holes { Edges }
 import ./loops { LoopId, Loops, hangs_from }
@@ -180,6 +180,11 @@ pub fn Machine.apply(edit self, step: Step) {
     }
   }
 
+  claim only_adds_warnings(old self, self)
+  claim overloads_are_real(raised(old self, self), old @loops, @loops, @limits.loops)
+  claim overloads_are_flagged(raised(old self, self), old @loops, @loops, @limits.loops)
+  claim refuses_just_wrong_targets(old self, step.action, self)
+
   if @pass != step.pass {
     @pass = step.pass
     @edges = holes.fabric_edges(@loops, @offset)
@@ -205,6 +210,10 @@ fn Machine.make_loop(edit self, needle: Needle, yarn: Yarn, is_tuck: Bool) {
   claim @stitches.last() is some(new)
     and new.made_at == @steps_taken
     and (new.needle, new.yarn, new.is_tuck) == (needle, yarn, is_tuck)
+
+  claim only_adds_warnings(old self, self)
+  claim overloads_are_real(raised(old self, self), old @loops, @loops, @limits.loops)
+  claim overloads_are_flagged(raised(old self, self), old @loops, @loops, @limits.loops)
 
   span = @span_to(needle, yarn)
   position = needle.position(@offset)
@@ -283,6 +292,8 @@ fn Machine.spans_at_needles(self) -> List<LoopId> {
 
 // A transfer leaves a wale at the same position, so racking is all that can stretch a span.
 fn Machine.rack(edit self, offset: Offset) {
+  claim only_adds_warnings(old self, self)
+  claim every warning in raised(old self, self) { warning.problem is :long_span(_, _, some(_)) }
   claim every id, was in old @spans { @spans[id]?.from == was?.from }
   claim every id, was in old @spans {
     if was is some(yarn) {
@@ -324,6 +335,10 @@ fn Machine.rack(edit self, offset: Offset) {
 }
 
 fn Machine.transfer(edit self, from: Needle, expected: Needle?) {
+  claim only_adds_warnings(old self, self)
+  claim overloads_are_real(raised(old self, self), old @loops, @loops, @limits.loops)
+  claim overloads_are_flagged(raised(old self, self), old @loops, @loops, @limits.loops)
+
   opposite = from.opposite(@offset, @width)
   if expected is some(named) and opposite != named {
     @warnings.push(Warning {
@@ -346,6 +361,8 @@ fn Machine.transfer(edit self, from: Needle, expected: Needle?) {
 
 fn Machine.drop(edit self, needle: Needle, cause: DropCause) {
   claim @loops.stay_or_leave(old @loops)
+  claim only_adds_warnings(old self, self)
+  claim every warning in raised(old self, self) { warning.problem is :dropped(_, _, _, _) }
 
   held = @loops.on(needle).size
   lost = @loops.drop(needle)
