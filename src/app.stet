@@ -1,6 +1,6 @@
 // The state of the interface, and what the user can do to it.
 import ./loops { LoopId }
-import ./machine { loops_know_their_steps, makes }
+import ./machine { ladder_begins_at, ladders_know_where_they_began, loops_know_their_steps, makes }
 import ./program { Program }
 import ./timeline { Origin, Timeline }
 import ./warnings { Limits }
@@ -117,6 +117,13 @@ pub fn App.select(edit self, id: LoopId) {
 pub fn App.origin(self) -> Origin? { @timeline.origin(try @pointed()) }
 
 pub fn App.visit_origin(edit self) {
+  spec was = old @timeline.now
+  spec steps = (old @timeline.program.steps)[..was.steps_taken]
+  claim if (old self).pointed() is some(id) and was.loops.places[id] == :dropped {
+    ladder_begins_at(@timeline.now.steps_taken - 1, id, was, steps)
+  }
+
+  proof if @pointed() is some(id) { ladders_know_where_they_began(was, steps, id) }
   if @origin() is some(found) { @jump(found.step, found.subject) }
 }
 

@@ -166,6 +166,7 @@ pub fn Loops.drop(edit self, needle: Needle) -> List<LoopId> {
     result.has(id) == (was == :on(needle) or (was is :held_by(later) and result.has(later)))
   }
 
+  claim every id, _ in old @places { result.has(id) == (hangs_from(old @places, id) == needle) }
   claim every id, _ in old @places {
     hangs_from(@places, id)
       == if hangs_from(old @places, id) == needle { none } else { hangs_from(old @places, id) }
@@ -193,8 +194,8 @@ pub fn Loops.drop(edit self, needle: Needle) -> List<LoopId> {
 
   move_all(edit @places, fallen, :dropped)
   prove every id, _ in old @places {
-    hangs_from(@places, id)
-      == if hangs_from(old @places, id) == needle { none } else { hangs_from(old @places, id) }
+    fallen.has(id) == (hangs_from(old @places, id) == needle)
+      and hangs_from(@places, id) == if fallen.has(id) { none } else { hangs_from(old @places, id) }
   } by {
     whole_wales_fall(old @places, @places, fallen, needle, id)
   }

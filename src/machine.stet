@@ -58,6 +58,9 @@ pub type Machine {
   claim every id, place in @loops.places {
     if place is :held_by(later) { @stitches[id].holder == later }
   }
+  claim every id, place in @loops.places {
+    (place == :dropped) == (@stitches[id].dropped_at is not none)
+  }
   claim every id, span in @spans {
     if span is some(yarn) { yarn.from < id and @stitches[yarn.from].next == id }
   }
@@ -184,6 +187,7 @@ pub fn Machine.apply(edit self, step: Step) {
   claim overloads_are_real(raised(old self, self), old @loops, @loops, @limits.loops)
   claim overloads_are_flagged(raised(old self, self), old @loops, @loops, @limits.loops)
   claim refuses_just_wrong_targets(old self, step.action, self)
+  claim drops_just_what_falls(old self, step.action, self)
 
   if @pass != step.pass {
     @pass = step.pass
@@ -211,6 +215,7 @@ fn Machine.make_loop(edit self, needle: Needle, yarn: Yarn, is_tuck: Bool) {
     and new.made_at == @steps_taken
     and (new.needle, new.yarn, new.is_tuck) == (needle, yarn, is_tuck)
 
+  claim every id, stitch in @stitches { stitch.dropped_at == (old @stitches).get(id)?.dropped_at }
   claim only_adds_warnings(old self, self)
   claim overloads_are_real(raised(old self, self), old @loops, @loops, @limits.loops)
   claim overloads_are_flagged(raised(old self, self), old @loops, @loops, @limits.loops)
@@ -335,6 +340,7 @@ fn Machine.rack(edit self, offset: Offset) {
 }
 
 fn Machine.transfer(edit self, from: Needle, expected: Needle?) {
+  claim drops_just_what_falls(old self, :transfer(from, expected), self)
   claim only_adds_warnings(old self, self)
   claim overloads_are_real(raised(old self, self), old @loops, @loops, @limits.loops)
   claim overloads_are_flagged(raised(old self, self), old @loops, @loops, @limits.loops)
@@ -363,12 +369,21 @@ fn Machine.drop(edit self, needle: Needle, cause: DropCause) {
   claim @loops.stay_or_leave(old @loops)
   claim only_adds_warnings(old self, self)
   claim every warning in raised(old self, self) { warning.problem is :dropped(_, _, _, _) }
+  claim drops_just_what_falls(old self, :drop(needle), self)
 
   held = @loops.on(needle).size
   lost = @loops.drop(needle)
   subject = lost.first() else return
   @emptied_at[needle] = @steps_taken
-  for id in lost { @stitches[id].dropped_at = @steps_taken }
+  for done, id in lost {
+    invariant every each, was in old @stitches {
+      @stitches[each].dropped_at
+        == if lost[..done].has(each) { @steps_taken } else { was.dropped_at }
+    }
+
+    @stitches[id].dropped_at = @steps_taken
+  }
+
   @warnings.push(Warning {
     step: @steps_taken,
     subject,

@@ -41,3 +41,23 @@ pub proof fn loops_know_their_steps(machine: Machine, steps: [Step]) {
     loops_know_their_steps(before, steps[..steps.size - 1])
   }
 }
+
+// Whether this loop was on or below a needle until the step at `at`, which let that needle's fall.
+pub spec fn ladder_begins_at(at: Int, id: Int, machine: Machine, steps: [Step]) -> Bool {
+  0 <= at < steps.size
+    and state_after(machine.width, machine.limits, steps[..at]) is some(before)
+    and loses(steps[at].action, id, before)
+}
+
+pub proof fn ladders_know_where_they_began(machine: Machine, steps: [Step], id: LoopId) {
+  require machine.has_taken(steps), id < machine.stitches.size
+  claim if machine.stitches[id].dropped_at is some(at) { ladder_begins_at(at, id, machine, steps) }
+  decreases steps.size
+
+  loops_know_their_steps(machine, steps)
+  if steps.size > 0
+      and state_after(machine.width, machine.limits, steps[..steps.size - 1]) is some(before)
+      and id < before.stitches.size {
+    ladders_know_where_they_began(before, steps[..steps.size - 1], id)
+  }
+}

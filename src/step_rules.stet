@@ -51,3 +51,26 @@ spec fn refuses_just_wrong_targets(before: Machine, action: Action, after: Machi
 spec fn can_receive(to: Needle, from: Needle, machine: Machine) -> Bool {
   are_facing(from, to, machine.offset) and to.number <= machine.width
 }
+
+// Whether a step lets this needle's loops fall: it drops them, or hands them to no needle.
+pub spec fn lets_fall(action: Action, needle: Needle, machine: Machine) -> Bool {
+  action == :drop(needle)
+    or (action == :transfer(needle, none)
+      and needle.opposite(machine.offset, machine.width) is none)
+}
+
+// Whether a step lets this loop fall, or the one at the top of its wale.
+pub spec fn loses(action: Action, id: Int, machine: Machine) -> Bool {
+  hangs_from(machine.loops.places, id) is some(needle) and lets_fall(action, needle, machine)
+}
+
+// A step drops all the loops that it loses and no others, and each remembers that step.
+spec fn drops_just_what_falls(before: Machine, action: Action, after: Machine) -> Bool {
+  every id, stitch in after.stitches {
+    if loses(action, id, before) {
+      stitch.dropped_at == before.steps_taken
+    } else {
+      stitch.dropped_at == before.stitches.get(id)?.dropped_at
+    }
+  }
+}
