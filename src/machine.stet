@@ -5,7 +5,7 @@ import ./holes { Edges }
 import ./loops { LoopId, Loops, hangs_from }
 import ./needles { Needle, Number, Offset, are_facing }
 import ./program { Action, Program, Step, Yarn, loops_made }
-import ./spans { Span, pull }
+import ./spans { Span, along, is_rounded_distance, pull, reaches }
 import ./warnings { DropCause, Limits, Warning, reports_drop, reports_overload, reports_span }
 
 pub data Move { step: Size, to: Needle, position: Int }
@@ -57,6 +57,14 @@ pub type Machine {
   // A loop's history agrees with where it is, and with the span that leads on from it.
   claim every id, place in @loops.places {
     if place is :held_by(later) { @stitches[id].holder == later }
+  }
+  claim every id, place in @loops.places {
+    if place is :on(needle) {
+      @stitches[id].holder is none and @stitches[id].last_needle() == needle
+    }
+  }
+  claim every id, stitch in @stitches {
+    if stitch.holder is some(later) { id < later < @stitches.size }
   }
   claim every id, place in @loops.places {
     (place == :dropped) == (@stitches[id].dropped_at is not none)
@@ -176,6 +184,8 @@ pub fn Machine.apply(edit self, step: Step) {
     step.action.yarn() == yarn or @yarn_ends.get(yarn) == (old @yarn_ends).get(yarn)
   }
 
+  claim if step.action is :cut(yarn) { not @yarn_ends.has(yarn) }
+
   // Once a span is laid, it gets longer only by being pulled further than it has been.
   claim every id, was in old @spans {
     if was is some(yarn) {
@@ -188,6 +198,9 @@ pub fn Machine.apply(edit self, step: Step) {
   claim overloads_are_flagged(raised(old self, self), old @loops, @loops, @limits.loops)
   claim refuses_just_wrong_targets(old self, step.action, self)
   claim drops_just_what_falls(old self, step.action, self)
+  claim keeps_wales(old self, step.action, self)
+  claim measures_laid_span(old self, step.action, self)
+  claim flags_just_long_laid_spans(old self, step.action, self)
 
   if @pass != step.pass {
     @pass = step.pass
@@ -216,6 +229,10 @@ fn Machine.make_loop(edit self, needle: Needle, yarn: Yarn, is_tuck: Bool) {
     and (new.needle, new.yarn, new.is_tuck) == (needle, yarn, is_tuck)
 
   claim every id, stitch in @stitches { stitch.dropped_at == (old @stitches).get(id)?.dropped_at }
+  spec action = if is_tuck { Action.tuck(needle, yarn) } else { Action.knit(needle, yarn) }
+  claim keeps_wales(old self, action, self)
+  claim measures_laid_span(old self, action, self)
+  claim flags_just_long_laid_spans(old self, action, self)
   claim only_adds_warnings(old self, self)
   claim overloads_are_real(raised(old self, self), old @loops, @loops, @limits.loops)
   claim overloads_are_flagged(raised(old self, self), old @loops, @loops, @limits.loops)
@@ -231,6 +248,10 @@ fn Machine.make_loop(edit self, needle: Needle, yarn: Yarn, is_tuck: Bool) {
       if place is :held_by(later) and (later != id or @loops.below[id][..done].has(each)) {
         @stitches[each].holder == later
       }
+    }
+
+    invariant every each, was in old @stitches {
+      @stitches[each].holder == if @loops.below[id][..done].has(each) { id } else { was.holder }
     }
 
     @stitches[held].holder = id
@@ -265,9 +286,20 @@ fn Machine.span_to(self, needle: Needle, yarn: Yarn) -> Span? {
     span.length >= start.distance(needle, @offset)
   }
 
+  claim if result is some(span) {
+    is_rounded_distance(
+      span.length,
+      across_from(span.from, needle, self),
+      rows_above(@stitches, span.from),
+    )
+  }
+
   from = try @yarn_ends.get(yarn)
   var top = from, rows = 0
   while @loops.places[top] is not :on(_) and @stitches[top].holder is some(later) {
+    invariant wale_top(@stitches, top) == wale_top(@stitches, from)
+    invariant rows + rows_above(@stitches, top) == rows_above(@stitches, from)
+
     top = later
     rows += 1
   }
@@ -340,6 +372,7 @@ fn Machine.rack(edit self, offset: Offset) {
 }
 
 fn Machine.transfer(edit self, from: Needle, expected: Needle?) {
+  claim keeps_wales(old self, :transfer(from, expected), self)
   claim drops_just_what_falls(old self, :transfer(from, expected), self)
   claim only_adds_warnings(old self, self)
   claim overloads_are_real(raised(old self, self), old @loops, @loops, @limits.loops)
@@ -359,7 +392,15 @@ fn Machine.transfer(edit self, from: Needle, expected: Needle?) {
   to = opposite else return @drop(from, :nothing_opposite)
   if @loops.on(from).is_empty() { return }
   move = Move { step: @steps_taken, to, position: to.position(@offset) }
-  for id in @loops.on(from) { @stitches[id].moves.push(move) }
+  for done, id in @loops.on(from) {
+    invariant every each, was in old @stitches {
+      @stitches[each].last_needle()
+        == if @loops.on(from)[..done].has(each) { to } else { was.last_needle() }
+    }
+
+    @stitches[id].moves.push(move)
+  }
+
   @loops.hand_over(from, to)
   @emptied_at[from] = @steps_taken
   if overload(@loops, to, @limits, @steps_taken) is some(warning) { @warnings.push(warning) }
@@ -370,6 +411,7 @@ fn Machine.drop(edit self, needle: Needle, cause: DropCause) {
   claim only_adds_warnings(old self, self)
   claim every warning in raised(old self, self) { warning.problem is :dropped(_, _, _, _) }
   claim drops_just_what_falls(old self, :drop(needle), self)
+  claim keeps_wales(old self, :drop(needle), self)
 
   held = @loops.on(needle).size
   lost = @loops.drop(needle)

@@ -7,10 +7,19 @@ pub data Span { from: LoopId, length: Size }
 
 // The straight distance, rounded up, if a row is as tall as a needle space is wide.
 pub fn length(across: Size, rows: Size) -> Size {
-  claim result >= across
+  claim result >= across and is_rounded_distance(result, across, rows)
 
   if rows == 0 { return across }
   (across * across + rows * rows - 1).isqrt() + 1
+}
+
+// Whether this is the least whole length that reaches so far across and so many rows up.
+pub spec fn is_rounded_distance(spaces: Int, across: Int, rows: Int) -> Bool {
+  reaches(spaces, across, rows) and not reaches(spaces - 1, across, rows)
+}
+
+pub spec fn reaches(spaces: Int, across: Int, rows: Int) -> Bool {
+  spaces >= 0 and spaces * spaces >= across * across + rows * rows
 }
 
 // How far apart the needles pull a span's ends. `to` is its later loop. Nothing pulls on a span
@@ -25,7 +34,7 @@ pub spec fn pull(from: Int, to: Int, places: [Place], offset: Int) -> Int {
   }
 }
 
-spec fn along(needle: Needle, offset: Int) -> Int {
+pub spec fn along(needle: Needle, offset: Int) -> Int {
   if needle.bed is :back { needle.number + offset } else { needle.number }
 }
 

@@ -74,3 +74,84 @@ spec fn drops_just_what_falls(before: Machine, action: Action, after: Machine) -
     }
   }
 }
+
+// A knit holds all the loops that were on its needle. No other step changes what holds a loop, and
+// one that's off the needles remembers the last that it was on.
+spec fn keeps_wales(before: Machine, action: Action, after: Machine) -> Bool {
+  every id, was in before.stitches {
+    after.stitches.get(id) is some(now)
+      and (now.last_needle() == was.last_needle() or after.loops.places.get(id) is some(:on(_)))
+      and if action is :knit(needle, _) and before.loops.places[id] == :on(needle) {
+        now.holder == before.stitches.size
+      } else {
+        now.holder == was.holder
+      }
+  }
+}
+
+// The highest loop of a wale, whether or not it has been dropped.
+pub spec fn wale_top(stitches: [Stitch], id: Int) -> Int {
+  claim if 0 <= id < stitches.size { id <= result < stitches.size }
+  decreases stitches.size - id
+
+  if stitches.get(id)?.holder is some(later) and id < later < stitches.size {
+    wale_top(stitches, later)
+  } else {
+    id
+  }
+}
+
+spec fn rows_above(stitches: [Stitch], id: Int) -> Int {
+  claim result >= 0
+  decreases stitches.size - id
+
+  if stitches.get(id)?.holder is some(later) and id < later < stitches.size {
+    rows_above(stitches, later) + 1
+  } else {
+    0
+  }
+}
+
+// How far along the machine it is from the top of a loop's wale to a needle.
+spec fn across_from(id: LoopId, needle: Needle, machine: Machine) -> Int {
+  top = machine.stitches.get(wale_top(machine.stitches, id)) else return 0
+  (along(top.last_needle(), machine.offset) - along(needle, machine.offset)).abs()
+}
+
+// So unless a loop was dropped, its yarn is measured from the needle that it's on or hangs from.
+pub proof fn wales_lead_to_their_needles(machine: Machine, id: LoopId) {
+  require id < machine.stitches.size
+  claim if hangs_from(machine.loops.places, id) is some(needle) {
+    machine.stitches[wale_top(machine.stitches, id)].last_needle() == needle
+  }
+
+  decreases machine.stitches.size - id
+
+  if machine.loops.places[id] is :held_by(later) { wales_lead_to_their_needles(machine, later) }
+}
+
+// A new span is as long as the straight line from the yarn's last loop to the needle, rounded up.
+spec fn measures_laid_span(before: Machine, action: Action, after: Machine) -> Bool {
+  if action is :knit(needle, yarn) | :tuck(needle, yarn)
+      and before.yarn_ends.get(yarn) is some(from) {
+    after.spans.get(before.spans.size) is some(some(span))
+      and is_rounded_distance(
+        span.length,
+        across_from(from, needle, before),
+        rows_above(before.stitches, from),
+      )
+  }
+}
+
+// A new span is flagged if as much yarn as the limit wouldn't reach the needle, and only then.
+spec fn flags_just_long_laid_spans(before: Machine, action: Action, after: Machine) -> Bool {
+  if action is :knit(needle, yarn) | :tuck(needle, yarn) {
+    is_too_far = before.yarn_ends.get(yarn) is some(from)
+      and not reaches(
+        before.limits.span,
+        across_from(from, needle, before),
+        rows_above(before.stitches, from),
+      )
+    is_too_far == any warning in raised(before, after) { warning.problem is :long_span(_, _, _) }
+  }
+}
