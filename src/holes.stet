@@ -1,19 +1,61 @@
 // Yarn that's laid in an empty needle has nothing below it. Inside the fabric that leaves a hole,
 // but when casting on or widening it doesn't.
-import ./loops { Loops }
+import ./loops { Loops, Place }
 import ./needles { Offset }
+import ./spans { along }
 
 // The positions of the outermost knitted stitches on the needles.
 pub data Edges { left: Int, right: Int }
 
 pub fn Edges.surround(self, position: Int) -> Bool { @left < position < @right }
 
+pub spec fn is_between(edges: Edges?, position: Int) -> Bool {
+  edges is some(both) and both.left < position < both.right
+}
+
+// Whether the needles, on either bed, have a knitted stitch on each side of this position. That's
+// a loop which holds another.
+pub spec fn is_inside_fabric(places: [Place], offset: Int, position: Int) -> Bool {
+  (any place in places {
+    holder_position(place, places, offset) is some(at) and at < position
+  })
+    and any place in places {
+      holder_position(place, places, offset) is some(at) and at > position
+    }
+}
+
+spec fn holder_position(place: Place, places: [Place], offset: Int) -> Int? {
+  :held_by(later) = place else return none
+  if places.get(later) is some(:on(needle)) { along(needle, offset) } else { none }
+}
+
 // Loops that have only been cast on don't count, since a cast-on often takes two passes, and the
 // second fills the gaps in the first.
 pub fn fabric_edges(loops: Loops, offset: Offset) -> Edges? {
+  claim every position: Int {
+    is_between(result, position) == is_inside_fabric(loops.places, offset, position)
+  }
+
   positions = loops.hooks.filter_map((needle, hook) => {
     if hook.any(id => not loops.below[id].is_empty()) { needle.position(offset) } else { none }
   })
+
+  prove every at in positions {
+    any place in loops.places { holder_position(place, loops.places, offset) == at }
+  } by {
+    prove every needle, hook in loops.hooks {
+      every id in hook {
+        if not loops.below[id].is_empty() {
+          holder_position(loops.places[loops.below[id][0]], loops.places, offset)
+            == along(needle, offset)
+        }
+      }
+    }
+  }
+
+  prove every place in loops.places {
+    if holder_position(place, loops.places, offset) is some(at) { positions.has(at) }
+  }
 
   Edges { left: try positions.min(), right: try positions.max() }
 }

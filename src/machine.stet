@@ -1,12 +1,14 @@
 // The machine takes a program's steps, remembers what became of each loop, and warns of mistakes.
 part runs, step_rules
 
-import ./holes { Edges }
+import ./holes { Edges, is_between, is_inside_fabric }
 import ./loops { LoopId, Loops, hangs_from }
 import ./needles { Needle, Number, Offset, are_facing }
 import ./program { Action, Program, Step, Yarn, loops_made }
 import ./spans { Span, along, is_rounded_distance, pull, reaches }
-import ./warnings { DropCause, Limits, Warning, reports_drop, reports_overload, reports_span }
+import ./warnings {
+  DropCause, Limits, Warning, reports_drop, reports_hole, reports_overload, reports_span,
+}
 
 pub data Move { step: Size, to: Needle, position: Int }
 
@@ -154,6 +156,8 @@ pub fn Machine.apply(edit self, step: Step) {
     @stitches[id].made_at == was.made_at and @stitches[id].action() == was.action()
   }
 
+  claim every id, was in old @stitches { @stitches[id].hole_began_at == was.hole_began_at }
+
   // A loop only ever changes needle by a transfer, to the needle opposite at the current offset.
   claim every id, was in old @loops.places {
     if @loops.places[id] is :on(now) and was != :on(now) {
@@ -201,6 +205,9 @@ pub fn Machine.apply(edit self, step: Step) {
   claim keeps_wales(old self, step.action, self)
   claim measures_laid_span(old self, step.action, self)
   claim flags_just_long_laid_spans(old self, step.action, self)
+  claim notes_fabric(old self, step, self)
+  claim notes_emptied_needles(old self, self)
+  claim flags_just_holes(old self, step.action, self)
 
   if @pass != step.pass {
     @pass = step.pass
@@ -233,6 +240,8 @@ fn Machine.make_loop(edit self, needle: Needle, yarn: Yarn, is_tuck: Bool) {
   claim keeps_wales(old self, action, self)
   claim measures_laid_span(old self, action, self)
   claim flags_just_long_laid_spans(old self, action, self)
+  claim notes_emptied_needles(old self, self)
+  claim flags_just_holes(old self, action, self)
   claim only_adds_warnings(old self, self)
   claim overloads_are_real(raised(old self, self), old @loops, @loops, @limits.loops)
   claim overloads_are_flagged(raised(old self, self), old @loops, @loops, @limits.loops)
@@ -372,6 +381,8 @@ fn Machine.rack(edit self, offset: Offset) {
 }
 
 fn Machine.transfer(edit self, from: Needle, expected: Needle?) {
+  claim notes_emptied_needles(old self, self)
+  claim not reports_hole(raised(old self, self))
   claim keeps_wales(old self, :transfer(from, expected), self)
   claim drops_just_what_falls(old self, :transfer(from, expected), self)
   claim only_adds_warnings(old self, self)
@@ -412,6 +423,7 @@ fn Machine.drop(edit self, needle: Needle, cause: DropCause) {
   claim every warning in raised(old self, self) { warning.problem is :dropped(_, _, _, _) }
   claim drops_just_what_falls(old self, :drop(needle), self)
   claim keeps_wales(old self, :drop(needle), self)
+  claim notes_emptied_needles(old self, self)
 
   held = @loops.on(needle).size
   lost = @loops.drop(needle)

@@ -155,3 +155,47 @@ spec fn flags_just_long_laid_spans(before: Machine, action: Action, after: Machi
     is_too_far == any warning in raised(before, after) { warning.problem is :long_span(_, _, _) }
   }
 }
+
+// The first step of a pass notes where the fabric is, and the rest of the pass goes by that.
+spec fn notes_fabric(before: Machine, step: Step, after: Machine) -> Bool {
+  after.pass == step.pass
+    and if before.pass == step.pass {
+      after.edges == before.edges
+    } else {
+      every position: Int {
+        is_between(after.edges, position)
+          == is_inside_fabric(before.loops.places, before.offset, position)
+      }
+    }
+}
+
+// A needle remembers the latest step that took its last loops.
+spec fn notes_emptied_needles(before: Machine, after: Machine) -> Bool {
+  every needle: Needle {
+    if after.is_empty(needle) and not before.is_empty(needle) {
+      after.emptied_at.get(needle) == before.steps_taken
+    } else {
+      after.emptied_at.get(needle) == before.emptied_at.get(needle)
+    }
+  }
+}
+
+spec fn Machine.is_empty(self, needle: Needle) -> Bool { @loops.on(needle).is_empty() }
+
+// Yarn that's laid in an empty needle between the fabric's edges makes a hole, which is flagged and
+// noted on its loop. Nothing else makes one.
+spec fn flags_just_holes(before: Machine, action: Action, after: Machine) -> Bool {
+  if action is :knit(needle, _) | :tuck(needle, _)
+      and before.is_empty(needle)
+      and is_between(after.edges, along(needle, before.offset)) {
+    raised(before, after).first() is some(warning)
+      and warning.subject == before.stitches.size
+      and warning.problem == :hole(needle, before.emptied_at.get(needle))
+      and not reports_hole(raised(before, after)[1..])
+      and after.stitches.get(before.stitches.size)?.hole_began_at
+        == (before.emptied_at.get(needle) else before.steps_taken)
+  } else {
+    not reports_hole(raised(before, after))
+      and after.stitches.get(before.stitches.size)?.hole_began_at is none
+  }
+}

@@ -41,3 +41,7 @@ pub spec fn reports_span(warnings: [Warning], id: Int, length: Int) -> Bool {
     warning.problem is :long_span(to, n, _) and to == id and n == length
   }
 }
+
+pub spec fn reports_hole(warnings: [Warning]) -> Bool {
+  any warning in warnings { warning.problem is :hole(_, _) }
+}
