@@ -1,6 +1,9 @@
 // The state of the interface, and what the user can do to it.
 import ./loops { LoopId }
-import ./machine { ladder_begins_at, ladders_know_where_they_began, loops_know_their_steps, makes }
+import ./machine {
+  hole_begins_at, holes_know_where_they_began, ladder_begins_at, ladders_know_where_they_began,
+  loops_know_their_steps, makes,
+}
 import ./program { Program }
 import ./timeline { Origin, Timeline }
 import ./warnings { Limits }
@@ -119,11 +122,20 @@ pub fn App.origin(self) -> Origin? { @timeline.origin(try @pointed()) }
 pub fn App.visit_origin(edit self) {
   spec was = old @timeline.now
   spec steps = (old @timeline.program.steps)[..was.steps_taken]
-  claim if (old self).pointed() is some(id) and was.loops.places[id] == :dropped {
-    ladder_begins_at(@timeline.now.steps_taken - 1, id, was, steps)
+  claim if (old self).pointed() is some(id) {
+    latest = @timeline.now.steps_taken - 1
+    if was.loops.places[id] == :dropped {
+      ladder_begins_at(latest, id, was, steps)
+    } else if was.stitches[id].hole_began_at is not none {
+      latest >= 0 and hole_begins_at(latest, was.stitches[id], was, steps)
+    }
   }
 
-  proof if @pointed() is some(id) { ladders_know_where_they_began(was, steps, id) }
+  proof if @pointed() is some(id) {
+    ladders_know_where_they_began(was, steps, id)
+    holes_know_where_they_began(was, steps, id)
+  }
+
   if @origin() is some(found) { @jump(found.step, found.subject) }
 }
 

@@ -112,6 +112,7 @@ pub fn Machine.new(width: Number, limits: Limits) -> Machine {
   claim result.width == width and result.limits == limits
   claim result.steps_taken == 0 and result.offset == 0
   claim result.stitches.is_empty() and result.warnings.is_empty()
+  claim result.pass is none and result.emptied_at.is_empty()
 
   Machine { width, limits }
 }

@@ -61,3 +61,98 @@ pub proof fn ladders_know_where_they_began(machine: Machine, steps: [Step], id: 
     ladders_know_where_they_began(before, steps[..steps.size - 1], id)
   }
 }
+
+// How many of these steps come before the pass of the last one.
+spec fn before_last_pass(steps: [Step]) -> Int {
+  claim if steps.size > 0 { 0 <= result < steps.size }
+
+  if steps is [.., earlier, last] and earlier.pass == last.pass {
+    before_last_pass(steps[..steps.size - 1])
+  } else {
+    steps.size - 1
+  }
+}
+
+// The edges that holes are judged by are those of the fabric as the pass began.
+pub proof fn edges_are_from_the_start_of_the_pass(machine: Machine, steps: [Step]) {
+  require machine.has_taken(steps), steps.size > 0
+  claim machine.pass == steps[steps.size - 1].pass
+  claim state_after(machine.width, machine.limits, steps[..before_last_pass(steps)]) is some(began)
+    and every position: Int {
+      is_between(machine.edges, position)
+        == is_inside_fabric(began.loops.places, began.offset, position)
+    }
+
+  decreases steps.size
+
+  if steps.size > 1
+      and state_after(machine.width, machine.limits, steps[..steps.size - 1]) is some(before) {
+    edges_are_from_the_start_of_the_pass(before, steps[..steps.size - 1])
+  }
+}
+
+// Whether a needle held nothing after the first `count` steps.
+spec fn was_empty(needle: Needle, count: Int, machine: Machine, steps: [Step]) -> Bool {
+  0 <= count <= steps.size
+    and state_after(machine.width, machine.limits, steps[..count]) is some(then)
+    and then.is_empty(needle)
+}
+
+// Whether the step at `at` took a needle's last loops, and the needle then stayed empty until the
+// step at `until`. If `at` is none, the needle was empty from the start.
+spec fn is_empty_since(
+  at: Size?,
+  until: Int,
+  needle: Needle,
+  machine: Machine,
+  steps: [Step],
+) -> Bool {
+  if at is some(step) {
+    step < until
+      and not was_empty(needle, step, machine, steps)
+      and every count in step + 1..=until { was_empty(needle, count, machine, steps) }
+  } else {
+    every count in 0..=until { was_empty(needle, count, machine, steps) }
+  }
+}
+
+pub proof fn needles_know_when_they_were_emptied(machine: Machine, steps: [Step], needle: Needle) {
+  require machine.has_taken(steps), machine.is_empty(needle)
+  claim is_empty_since(machine.emptied_at.get(needle), steps.size, needle, machine, steps)
+  decreases steps.size
+
+  if steps.size > 0
+      and state_after(machine.width, machine.limits, steps[..steps.size - 1]) is some(before) {
+    loops_know_their_steps(before, steps[..steps.size - 1])
+    if before.is_empty(needle) {
+      needles_know_when_they_were_emptied(before, steps[..steps.size - 1], needle)
+    }
+  }
+}
+
+// Whether the step at `at` is the last that emptied a loop's needle before the loop was made. If
+// that needle had never held a loop, the hole begins at the loop's own step.
+pub spec fn hole_begins_at(at: Size, stitch: Stitch, machine: Machine, steps: [Step]) -> Bool {
+  emptied_at = if at == stitch.made_at { none } else { at }
+  is_empty_since(emptied_at, stitch.made_at, stitch.needle, machine, steps)
+}
+
+pub proof fn holes_know_where_they_began(machine: Machine, steps: [Step], id: LoopId) {
+  require machine.has_taken(steps), id < machine.stitches.size
+  claim if machine.stitches[id].hole_began_at is some(at) {
+    hole_begins_at(at, machine.stitches[id], machine, steps)
+  }
+
+  decreases steps.size
+
+  if steps.size > 0
+      and state_after(machine.width, machine.limits, steps[..steps.size - 1]) is some(before) {
+    loops_know_their_steps(before, steps[..steps.size - 1])
+    needle = machine.stitches[id].needle
+    if id < before.stitches.size {
+      holes_know_where_they_began(before, steps[..steps.size - 1], id)
+    } else if before.is_empty(needle) {
+      needles_know_when_they_were_emptied(before, steps[..steps.size - 1], needle)
+    }
+  }
+}

@@ -1,7 +1,7 @@
 // A program, and how far through it the machine is.
 import ./chart { Chart }
 import ./loops { LoopId }
-import ./machine { Machine }
+import ./machine { Machine, wale_top }
 import ./program { Program, Step }
 import ./warnings { Limits }
 
@@ -59,6 +59,9 @@ pub data Origin { step: Size, subject: LoopId }
 
 // Traces a ladder up to the loop that fell, or a hole back to the loop that left its needle.
 pub fn Timeline.origin(self, id: LoopId) -> Origin? {
+  claim result?.step == (@now.stitches[id].dropped_at else @now.stitches[id].hole_began_at)
+  claim if @now.loops.places[id] == :dropped { result?.subject == wale_top(@now.stitches, id) }
+
   stitch = @now.stitches[id]
   if stitch.dropped_at is some(step) {
     var top = id
