@@ -153,6 +153,11 @@ pub fn Machine.apply(edit self, step: Step) {
     @stitches.size == (old @stitches).size
   }
 
+  claim if step.action is :knit(needle, _) | :tuck(needle, _) {
+    @loops.places.last() == :on(needle)
+  }
+
+  // A loop never forgets how it was made.
   claim every id, was in old @stitches {
     @stitches[id].made_at == was.made_at and @stitches[id].action() == was.action()
   }
@@ -198,6 +203,7 @@ pub fn Machine.apply(edit self, step: Step) {
     }
   }
 
+  // These say exactly which faults a step finds. They're defined in step_rules.stet.
   claim only_adds_warnings(old self, self)
   claim overloads_are_real(raised(old self, self), old @loops, @loops, @limits.loops)
   claim overloads_are_flagged(raised(old self, self), old @loops, @loops, @limits.loops)
@@ -237,6 +243,7 @@ fn Machine.make_loop(edit self, needle: Needle, yarn: Yarn, is_tuck: Bool) {
     and (new.needle, new.yarn, new.is_tuck) == (needle, yarn, is_tuck)
 
   claim every id, stitch in @stitches { stitch.dropped_at == (old @stitches).get(id)?.dropped_at }
+
   spec action = if is_tuck { Action.tuck(needle, yarn) } else { Action.knit(needle, yarn) }
   claim keeps_wales(old self, action, self)
   claim measures_laid_span(old self, action, self)

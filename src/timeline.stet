@@ -18,6 +18,7 @@ pub type Timeline {
   claim @now.has_taken(@program.steps[..@now.steps_taken])
   claim @finished.has_taken(@program.steps)
   claim every method { @program == old @program and @now.limits == old @now.limits }
+  claim every method { identical(@chart, old @chart) }
 
 pub fn Timeline.new(take whole: Program, limits: Limits) -> Timeline {
   claim result.program == old whole and result.now.limits == limits and result.now.steps_taken == 0
