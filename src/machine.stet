@@ -274,6 +274,12 @@ fn Machine.make_loop(edit self, needle: Needle, yarn: Yarn, is_tuck: Bool) {
     @stitches[held].holder = id
   }
 
+  // This step only shortens the search for a proof.
+  prove every each, was in old @stitches {
+    @loops.below[id].has(each) == (not is_tuck and (old @loops.places)[each] == :on(needle))
+      and @stitches[each].last_needle() == was.last_needle()
+  }
+
   if span is some(laid) { @stitches[laid.from].next = id }
   @spans.push(span)
   @yarn_ends[yarn] = id
@@ -435,6 +441,10 @@ fn Machine.drop(edit self, needle: Needle, cause: DropCause) {
 
   held = @loops.on(needle).size
   lost = @loops.drop(needle)
+
+  // This step only shortens the search for a proof.
+  prove every id, _ in @stitches { lost.has(id) == loses(:drop(needle), id, old self) }
+
   subject = lost.first() else return
   @emptied_at[needle] = @steps_taken
   for done, id in lost {
