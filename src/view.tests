@@ -137,6 +137,12 @@ test "a click on a stitch jumps to its pass" {
   expect bench.click("O──V").contains("Pass 9 of 23 (line 15), step 4 of 12: knit f4 in A")
 }
 
+test "a back stitch is clicked where it's drawn, though its bed has moved since" {
+  var bench = Bench.new("needles 4\nrack 1\n> A tuck b2 knit b1 b3\nrack -1")
+  _ = bench.press("G")
+  expect bench.click("U──∩").contains("Pass 2 of 3 (line 3), step 2 of 3: tuck b2 in A")
+}
+
 test "a click on any stitch jumps to the pass that its row is labeled with" (
   draft: Draft,
   choice: (u8, u8),
