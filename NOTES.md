@@ -1,7 +1,10 @@
 # Notes
 
 ## Open questions about the spec
-None.
+- Which needle should a warning name when yarn is laid from a loop whose wale has since been moved?
+  Today the length is measured from the needle that holds the top of the wale, but the warning names
+  the needle that the loop itself was last on. So it can read "from f1 (pass 1) to f1: 7 needle
+  spaces". A racked span's warning names the top of the wale.
 
 ## Rules that must always hold
 1. No loop goes missing. Each is on one needle, held by a later loop, or reported as dropped.
@@ -13,6 +16,11 @@ None.
 7. No rack pulls the yarn to or from a loop on a needle over my limit without a warning, unless its
    other end has been dropped.
 8. A span that has never been over my limit has no warning.
+9. A needle that has never held more loops than my limit has no overload warning.
+10. A transfer that names the wrong needle is flagged, and moves nothing.
+11. Every hole is flagged, and nothing else is called one. A hole or a ladder is traced to the step
+    where it begins.
+12. The limits and the bed's width stay as I gave them, until I change them.
 
 ## Other rules
 - A loop is dropped when it's handed across where there's no needle opposite, or when a `drop` pass
@@ -30,10 +38,13 @@ None.
 - Transferring or dropping an empty needle does nothing. Naming a wrong target is always flagged.
 - Loops that are still on the needles at the end aren't a fault. Dropping them runs the whole
   fabric, even the last loop of a bind-off.
+- A hole whose loop has since been dropped is drawn, and traced, as part of the ladder.
 - Holes are judged by where the knitted stitches were, on either bed, as the pass began. So a
   cast-on, or an empty needle at the fabric's edge, isn't a hole.
 - A span is measured as the yarn reaches a needle, in a straight line and rounded up. A row counts
   as one needle space, and the gap between the beds as none.
+- The rows that yarn is carried past are those knitted on its last loop's wale. If that loop was
+  dropped, the yarn is still measured, from the needle that the top of its wale fell from.
 - A racked span is flagged again each time that it reaches a new greatest length, as a needle is
   each time that it gains loops over the limit.
 - A rack's warnings come in the order that their spans were laid. Each puts the cursor on its span's

@@ -73,23 +73,55 @@ no rack is flagged for it, however far the beds move.
 
 ## What's proved, and what's tested
 
+The proofs start from a program's steps, once its file has been read, and stop short of the screen.
 These are proved of the machine, after every step of any program:
 
-- Every loop is on exactly one needle, or held by a later loop that hasn't been dropped, or named
-  in a dropped-stitch warning. No other loop is named in one.
-- A loop changes needle only by a transfer, and only to the needle opposite at the current offset.
-  A transfer that has a needle opposite, and doesn't name another, moves all of its loops.
-- If the yarn to or from a loop on a needle is pulled over the limit, that span has a warning,
-  unless its other end has been dropped. So does any span that was measured as over the limit when
-  it was laid.
-- A span has a warning only if it was measured as over the limit when it was laid, or has been
-  pulled over it since. The length that it's given as it's laid is only tested, and so are the
-  needles that a warning names.
-- A needle that holds more loops than the limit has a warning.
+- **Loops.** Every loop is on exactly one needle, or held by a later loop that hasn't been dropped,
+  or named in a dropped-stitch warning. No other loop is named in one. A step drops just the loops
+  that are on, or hang from, a needle that it drops or hands to no needle.
+- **Transfers.** A loop changes needle only by a transfer, and only to the needle opposite at the
+  current offset. A transfer that has a needle opposite, and doesn't name another, moves all of its
+  loops. One that names any other needle is flagged, and moves nothing. No other step is refused.
+- **Laying a span.** Its length is the straight line from the yarn's last loop to the needle,
+  counting the rows that the yarn is carried past, and rounded up. It's flagged then if that's over
+  the limit, and only if it is. A cut yarn starts a new end.
+- **Racking a span.** If the yarn to or from a loop on a needle is pulled over the limit, that span
+  has a warning, unless its other end has been dropped. A span has a warning only if it was over the
+  limit when it was laid, or has been pulled over it since.
+- **Overloads.** A needle is flagged, with the number that it holds, at each step that gives it a
+  loop and leaves it over the limit, and at no other.
+- **Holes.** A step flags a hole just when it lays yarn in an empty needle that had knitted stitches
+  on both sides as the pass began. The warning names the step that last emptied that needle, if any
+  did.
 
-The rest is only tested. Holes, laid lengths and the exact list of warnings are compared with a
-separate, plain machine on generated programs. Tests also cover reading the file, stepping back,
-jumping to a stitch's pass or a fault's origin, and all that's drawn, including the warnings.
+These are proved of moving through a program:
+
+- **Stepping.** However a step is reached, the machine and its warnings are exactly as if the
+  program had been knitted straight to it. The list of all its warnings is that of one whole run.
+- **Selecting a stitch** stops just after the knit or tuck that made it, with the cursor on it.
+- **Origins.** The jump from a ladder stops just after the step that let its wale fall. The jump
+  from a hole stops just after the step that last emptied its needle, or at the hole itself if that
+  needle had never held a loop. A hole that has since been dropped counts as a ladder.
+- **Limits.** A new machine, a whole run and any stepping keep the program's width and the limits
+  that they were given. A reload keeps the limits. Changing them checks the whole program again
+  with the new ones, and stays at the same step.
+
+The rest is only tested:
+
+- **Reading the file,** and so which pass each step belongs to. Generated programs are written out
+  and read back, and compared with steps that were worked out without the parser. They have beds of
+  up to 9,999 needles, racks as long as the bed, all eight yarns, and ranges. Their passes number at
+  most 31, and keep near the ends of a wide bed.
+- **The other details of warnings:** their order within a step, the loop that they point at, the
+  needles that a racked span names, and a drop's needle, cause and count. Each warning is compared
+  in full with a separate, plain machine's, on those programs. Their wording has only examples.
+- **The options, keys and clicks:** which limits they ask for, which step a key goes to, which
+  stitch is under a click, and where the cursor lands at an origin.
+- **All that's drawn.** After random keys and clicks, the screen is compared with one that went
+  straight to the same step.
+
+The proofs are about calls that return, so nothing proves that the program can't crash. The indexes
+and sums that the compiler can't show to be safe are checked as it runs.
 
 Stepping back knits again from the start. For a panel of 300,000 loops that took about 50 ms, and
 the program used 190 MB.
