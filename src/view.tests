@@ -154,14 +154,15 @@ test "a click on any stitch jumps to the pass that its row is labeled with" (
 
   // The fabric starts on the seventh line, and has one for each pass that lays yarn.
   row = 6 + Int(choice.0) % whole.passes.count(pass => pass.text[0] is '<' | '>')
-  (left, some(drawn)) = lines[row].cut_text("││") else panic("the panels meet on this line")
-  pass = drawn.words().first()?.to_int() else panic("a row has a label")
-  cells = drawn.char_list()
+  left = lines[1].cut_text("╭ Needles").0.char_count() + 1
+  cells = lines[row].char_list()[left..]
+  label = cells.first_items(2).map(cell => "{cell}").join("")
+  pass = label.trim().to_int() else panic("a row has a label")
   stitches = List.filled_by(cells.size, at => at).filter(at => `V∩U\/OX=`.contains("{cells[at]}"))
   if whole.width > 12 and stitches.is_empty() { return }  // They're all outside the window.
 
   from_left = Int(choice.1) % stitches.size
-  column = left.char_count() + 2 + stitches[from_left]
+  column = left + stitches[from_left]
   bench.session.send_event(:mouse(MouseEvent { act: :press(:left), column, row, mods: :plain }))
   screen = bench.frame().text()
   expect screen.contains("Pass {pass} of {whole.passes.size} ")
