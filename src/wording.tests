@@ -67,3 +67,13 @@ test "a racked span that leads from an earlier pass names that pass" {
   expect listed("needles 9; > A knit f1; > B knit f1; > A knit b2; rack 4")
     == ["4 Long span of A from f1 (pass 1) to b2: racked to 5 needle spaces"]
 }
+
+test "yarn that's laid from a knitted-off loop is named by the needle that its wale has moved to" {
+  moved = "needles 9; > A knit f1; > B knit f1; transfer f1; rack 6; transfer b1;"
+  expect listed("{moved} > A knit f1")
+    == ["6 Long span of A from f7 (pass 1) to f1: 7 needle spaces"]
+
+  // If the wale was dropped, that's the needle that it fell from.
+  expect listed("{moved} drop f7; > A knit f1").last()
+    == "7 Long span of A from f7 (pass 1) to f1: 7 needle spaces"
+}
