@@ -103,7 +103,7 @@ pub type Machine {
   }
   // No span is flagged unless it has been over the limit.
   claim every warning in @warnings {
-    if warning.problem is :long_span(id, length, _) {
+    if warning.problem is :long_span(id, length, _, _) {
       id < @spans.size and @spans[id] is some(yarn) and @limits.span < length <= yarn.length
     }
   }
@@ -212,6 +212,7 @@ pub fn Machine.apply(edit self, step: Step) {
   claim keeps_wales(old self, step.action, self)
   claim measures_laid_span(old self, step.action, self)
   claim flags_just_long_laid_spans(old self, step.action, self)
+  claim span_warnings_are_real(old self, step.action, self)
   claim notes_fabric(old self, step, self)
   claim notes_emptied_needles(old self, self)
   claim flags_just_holes(old self, step.action, self)
@@ -248,6 +249,7 @@ fn Machine.make_loop(edit self, needle: Needle, yarn: Yarn, is_tuck: Bool) {
   claim keeps_wales(old self, action, self)
   claim measures_laid_span(old self, action, self)
   claim flags_just_long_laid_spans(old self, action, self)
+  claim span_warnings_are_real(old self, action, self)
   claim notes_emptied_needles(old self, self)
   claim flags_just_holes(old self, action, self)
   claim only_adds_warnings(old self, self)
@@ -294,7 +296,7 @@ fn Machine.make_loop(edit self, needle: Needle, yarn: Yarn, is_tuck: Bool) {
     @warnings.push(Warning {
       step: @steps_taken,
       subject: id,
-      problem: :long_span(id, laid.length, racked: none),
+      problem: :long_span(id, laid.length, :laid, (@stitches[laid.from].last_needle(), needle)),
     })
   }
 
@@ -353,7 +355,8 @@ fn Machine.spans_at_needles(self) -> List<LoopId> {
 // A transfer leaves a wale at the same position, so racking is all that can stretch a span.
 fn Machine.rack(edit self, offset: Offset) {
   claim only_adds_warnings(old self, self)
-  claim every warning in raised(old self, self) { warning.problem is :long_span(_, _, some(_)) }
+  claim every warning in raised(old self, self) { warning.problem is :long_span(_, _, _, _) }
+  claim span_warnings_are_real(old self, :rack(offset), self)
   claim every id, was in old @spans { @spans[id]?.from == was?.from }
   claim every id, was in old @spans {
     if was is some(yarn) {
@@ -388,7 +391,7 @@ fn Machine.rack(edit self, offset: Offset) {
       @warnings.push(Warning {
         step: @steps_taken,
         subject: id,
-        problem: :long_span(id, length, racked: (start, end)),
+        problem: :long_span(id, length, :racked, (start, end)),
       })
     }
   }

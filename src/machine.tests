@@ -50,13 +50,13 @@ test "a transfer can overload the needle that receives it" {
 
 fn span_lengths(passes: Str) -> List<Size> {
   problems(passes).filter_map(problem => {
-    if problem is :long_span(_, length, _) { length } else { none }
+    if problem is :long_span(_, length, _, _) { length } else { none }
   })
 }
 
 test "a float is flagged once it's longer than the limit" {
   expect problems("> A knit f1 f5").is_empty()
-  expect problems("> A knit f1 f6") == [:long_span(1, 5, none)]
+  expect problems("> A knit f1 f6") == [:long_span(1, 5, :laid, (front(1), front(6)))]
   expect span_lengths("rack 3\n> A knit f1 b3") == [5]
 }
 
@@ -78,8 +78,10 @@ test "yarn that's carried up past rows is a span too" {
 }
 
 test "racking flags a span between the beds each time that it's stretched further" {
-  expect problems("> A knit f1 b2\nrack 3\nrack 4\nrack 0\nrack 4\nrack -7")
-    == [:long_span(1, 5, (front(1), back(2))), :long_span(1, 6, (front(1), back(2)))]
+  expect problems("> A knit f1 b2\nrack 3\nrack 4\nrack 0\nrack 4\nrack -7") == [
+    :long_span(1, 5, :racked, (front(1), back(2))),
+    :long_span(1, 6, :racked, (front(1), back(2))),
+  ]
   expect span_lengths("> A knit f1-2\ntransfer f2\nrack 4") == [5]
 }
 

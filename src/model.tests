@@ -136,11 +136,12 @@ fn Model.lay(edit self, needle: Needle, yarn: Yarn, releases: Bool) {
   }
 
   previous = @loops.find_last_where(each => each.yarn == yarn and not each.is_cut_after)
-  var length = 0
+  var length = 0, from = needle
   if previous is some(start) {
     var top = start, rows = 0
     while @loops[top].holder is some(later) { (top, rows) = (later, rows + 1) }
-    across = x - @x(@loops[top].needle)
+    from = @loops[top].needle
+    across = x - @x(from)
     while length * length < across * across + rows * rows { length += 1 }
   }
 
@@ -149,7 +150,7 @@ fn Model.lay(edit self, needle: Needle, yarn: Yarn, releases: Bool) {
   }
 
   @loops.push(Loop { needle, yarn, previous, hole_began_at, arrived_at: (@time, 0) })
-  @stretch(new, length, "laid")
+  @stretch(new, length, "laid {from.name()} {needle.name()}")
   @check_load(needle)
 }
 
@@ -205,9 +206,8 @@ fn logged(warning: Warning) -> Text {
     :not_opposite(from, named, opposite) => refusal(from, named, opposite)
     :overloaded(needle, count) => "overload {needle.name()} {count}"
     :hole(needle, emptied_at) => "hole {needle.name()} {emptied_at else -1}"
-    :long_span(id, length, none) => "span {id} {length} laid"
-    :long_span(id, length, some((from, to))) =>
-      "span {id} {length} racked {from.name()} {to.name()}"
+    :long_span(id, length, cause, (from, to)) =>
+      "span {id} {length} {cause.name} {from.name()} {to.name()}"
   }
 
   "{warning.step} {warning.subject else -1} {text}"

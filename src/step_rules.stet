@@ -152,7 +152,30 @@ spec fn flags_just_long_laid_spans(before: Machine, action: Action, after: Machi
         across_from(from, needle, before),
         rows_above(before.stitches, from),
       )
-    is_too_far == any warning in raised(before, after) { warning.problem is :long_span(_, _, _) }
+    is_too_far == any warning in raised(before, after) { warning.problem is :long_span(_, _, _, _) }
+  }
+}
+
+// A span's warning is of one that this step laid, or racked to a new greatest length. It names the
+// needles at that span's ends, and the length that it gives is the one between those needles.
+spec fn span_warnings_are_real(before: Machine, action: Action, after: Machine) -> Bool {
+  every warning in raised(before, after) {
+    if warning.problem is :long_span(to, length, cause, (start, end)) {
+      across = (along(start, after.offset) - along(end, after.offset)).abs()
+      warning.subject == to and match cause {
+        :laid => action is :knit(needle, yarn) | :tuck(needle, yarn)
+          and before.yarn_ends.get(yarn) is some(from)
+          and to == before.spans.size
+          and before.stitches.get(wale_top(before.stitches, from))?.last_needle() == start
+          and needle == end
+          and is_rounded_distance(length, across, rows_above(before.stitches, from))
+        :racked => action is :rack(_)
+          and before.spans.get(to) is some(some(span))
+          and hangs_from(before.loops.places, span.from) == start
+          and hangs_from(before.loops.places, to) == end
+          and span.length < length == across
+      }
+    }
   }
 }
 

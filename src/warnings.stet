@@ -11,6 +11,7 @@ pub data Limits {
 }
 
 pub type DropCause = let_go | nothing_opposite
+pub type SpanCause = laid | racked
 
 pub type Problem =
   // `lost` has the `held` loops that were on the needle, and then those that ran below them.
@@ -19,9 +20,9 @@ pub type Problem =
   | overloaded(Needle, count: Size)
   // `emptied_at` is the step that took the needle's last loops, or none if it never had any.
   | hole(Needle, emptied_at: Size?)
-  // The span that ends at the loop `to`. If a move of the bed stretched it this far, `racked` has
-  // the needles that its earlier and later loops were on or hung from.
-  | long_span(to: LoopId, length: Size, racked: (Needle, Needle)?)
+  // The span that ends at the loop `to`. `ends` are the needles that it was measured between, with
+  // its earlier loop's first.
+  | long_span(to: LoopId, length: Size, cause: SpanCause, ends: (Needle, Needle))
 
 // `step` is a position in the program's steps. `subject` is the loop to look at, if there is one.
 pub data Warning { step: Size, subject: LoopId?, problem: Problem }
@@ -38,7 +39,7 @@ pub spec fn reports_overload(warnings: [Warning], needle: Needle, count: Int) ->
 
 pub spec fn reports_span(warnings: [Warning], id: Int, length: Int) -> Bool {
   any warning in warnings {
-    warning.problem is :long_span(to, n, _) and to == id and n == length
+    warning.problem is :long_span(to, n, _, _) and to == id and n == length
   }
 }
 

@@ -88,24 +88,19 @@ pub fn warning(raised: Warning, timeline: Timeline) -> Text {
       "Overloaded needle: {needle.name()} holds {count.with_noun("loop", "loops")}"
     :hole(needle, some(step)) => "Hole at {needle.name()}: it begins in pass {timeline.pass_number(step)}, which emptied the needle"
     :hole(needle, none) => "Hole at {needle.name()}: it begins here, on a needle that was unused"
-    :long_span(to, length, racked) => {
+    :long_span(to, length, cause, ends) => {
       spaces = length.with_noun("needle space", "needle spaces")
-      ends = span_ends(to, raised.step, racked, timeline)
-      "Long span of {ends}: {if racked is none { "" } else { "racked to " }}{spaces}"
+      how = if cause is :racked { "racked to " } else { "" }
+      "Long span of {span_ends(to, ends, timeline)}: {how}{spaces}"
     }
   }
 }
 
-// Names the yarn of the span that leads to a loop, and the needles at its ends as of the step that
-// racked or laid it.
-fn span_ends(to: LoopId, step: Size, racked: (Needle, Needle)?, timeline: Timeline) -> Text {
+// Names the yarn of the span that leads to a loop, and the needles at its ends.
+fn span_ends(to: LoopId, ends: (Needle, Needle), timeline: Timeline) -> Text {
   finished = timeline.finished
   span = finished.spans[to] else panic("a flagged loop has a span")
-  (start, end) = racked
-    else (
-      finished.needle_after(span.from, step) else finished.stitches[span.from].last_needle(),
-      finished.stitches[to].needle,
-    )
+  (start, end) = ends
 
   // Without its pass, yarn that's carried straight up would seem to go nowhere.
   start_pass = timeline.pass_number(finished.stitches[span.from].made_at)
