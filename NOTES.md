@@ -1,10 +1,7 @@
 # Notes
 
 ## Open questions about the spec
-- Which needle should a warning name when yarn is laid from a loop whose wale has since been moved?
-  Today the length is measured from the needle that holds the top of the wale, but the warning names
-  the needle that the loop itself was last on. So it can read "from f1 (pass 1) to f1: 7 needle
-  spaces". A racked span's warning names the top of the wale.
+None.
 
 ## Rules that must always hold
 1. No loop goes missing. Each is on one needle, held by a later loop, or reported as dropped.
@@ -45,6 +42,7 @@
   as one needle space, and the gap between the beds as none.
 - The rows that yarn is carried past are those knitted on its last loop's wale. If that loop was
   dropped, the yarn is still measured, from the needle that the top of its wale fell from.
+- A laid span's warning, like a racked one's, names the needles that it was measured between.
 - A racked span is flagged again each time that it reaches a new greatest length, as a needle is
   each time that it gains loops over the limit.
 - A rack's warnings come in the order that their spans were laid. Each puts the cursor on its span's

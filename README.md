@@ -88,6 +88,7 @@ These are proved of the machine, after every step of any program:
 - **Racking a span.** If the yarn to or from a loop on a needle is pulled over the limit, that span
   has a warning, unless its other end has been dropped. A span has a warning only if it was over the
   limit when it was laid, or has been pulled over it since.
+- **A span's warning** holds the two needles that its length was measured between.
 - **Overloads.** A needle is flagged, with the number that it holds, at each step that gives it a
   loop and leaves it over the limit, and at no other.
 - **Holes.** A step flags a hole just when it lays yarn in an empty needle that had knitted stitches
@@ -112,9 +113,9 @@ The rest is only tested:
   and read back, and compared with steps that were worked out without the parser. They have beds of
   up to 9,999 needles, racks as long as the bed, all eight yarns, and ranges. Their passes number at
   most 31, and keep near the ends of a wide bed.
-- **The other details of warnings:** their order within a step, the loop that they point at, the
-  needles that a racked span names, and a drop's needle, cause and count. Each warning is compared
-  in full with a separate, plain machine's, on those programs. Their wording has only examples.
+- **The other details of warnings:** their order within a step, the loop that they point at, and a
+  drop's needle, cause and count. Each warning is compared in full with a separate, plain machine's,
+  on those programs. Their wording has only examples.
 - **The options, keys and clicks:** which limits they ask for, which step a key goes to, which
   stitch is under a click, and where the cursor lands at an origin.
 - **All that's drawn.** After random keys and clicks, the screen is compared with one that went
