@@ -112,6 +112,14 @@ test "a back stitch is drawn where its needle was, and a row grows a stitch at a
     """)
 }
 
+test "a long float is drawn from the needle that its wale has moved to" {
+  moved = "> A knit f9\n> B knit f9\ntransfer f9\nrack -8\ntransfer b9>f1\nrack 0"
+  var bench = Bench.new("needles 9\n{moved}\n> A knit f7", (100, 24))
+  screen = bench.press("G")
+  expect screen.contains("Long span of A from f1 (pass 1) to f7")
+  expect picture(screen, 5).ends_with(" │━━━━━━━━━━━━━━━━━V")
+}
+
 test "the arrows point at a stitch, Enter jumps to its pass, and b comes back" {
   var bench = Bench.new(mistakes)
   screen = bench.press("G\x1b[AJ\x1b[B\x1b[Clll\x1b[D")
