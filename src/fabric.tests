@@ -1,0 +1,37 @@
+import ./generated { Draft }
+import ./timeline { Timeline }
+import ./warnings { Limits }
+import ./window { Reach }
+
+// The fabric as it's drawn now, newest row first. All of a narrow bed is in sight.
+type Picture { shown: Window, lines: List<List<Char>> }
+
+fn Picture.of(timeline: Timeline) -> Picture {
+  (columns, height) = (120, timeline.chart.height(timeline.now))
+  gutter = label_width(timeline.program.passes.size)
+  shown = Window.around(1, Reach.of(timeline.program), gutter, columns)
+  var frame = Frame.new((columns, height))
+  draw(edit frame, shown, timeline.chart, timeline.now, height, none)
+  Picture { shown, lines: frame.text().lines().map(line => line.pad_end(columns).char_list()) }
+}
+
+test "a new row has a heavy line just where its warnings say that the yarn floats" (draft: Draft) {
+  whole = draft.program(15)
+  var timeline = Timeline.new(whole, Limits { span: 2 })
+  for pass in whole.passes {
+    earlier = timeline.now.warnings.size
+    timeline.seek(pass.end)
+    if pass.text[0] is not '<' | '>' { continue }
+
+    (picture, now) = (Picture.of(timeline), timeline.now)
+    for position in picture.shown.first + 1..picture.shown.end() {
+      is_crossed = now.warnings[earlier..].any(warning => {
+        warning.problem is :long_span(_, _, _, (start, end))
+          and (start.position(now.offset) < position) != (end.position(now.offset) < position)
+      })
+
+      gap_on_left = picture.lines[0][picture.shown.column(position) - 1]
+      expect (gap_on_left == '━') == is_crossed
+    }
+  }
+}
