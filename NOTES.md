@@ -43,6 +43,7 @@ None.
 - The rows that yarn is carried past are those knitted on its last loop's wale. If that loop was
   dropped, the yarn is still measured, from the needle that the top of its wale fell from.
 - A laid span's warning, like a racked one's, names the needles that it was measured between.
+- A long span is drawn on its later loop's row, between the needles that it was laid between.
 - A racked span is flagged again each time that it reaches a new greatest length, as a needle is
   each time that it gains loops over the limit.
 - A rack's warnings come in the order that their spans were laid. Each puts the cursor on its span's

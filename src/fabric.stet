@@ -3,7 +3,7 @@ import extra/tui { Frame, Style }
 import ./chart { Chart, Row }
 import ./loops { LoopId }
 import ./machine { Machine, Stitch }
-import ./needles { Bed }
+import ./needles { Bed, Needle }
 import ./styles { alarm, caution, muted, yarn_color }
 import ./window { Window }
 
@@ -85,30 +85,29 @@ fn is_long(id: LoopId, now: Machine) -> Bool {
 
 fn draw_yarn(edit frame: Frame, line: Int, shown: Window, row: Row, now: Machine) {
   (first, last) = (now.stitches[row.start], now.stitches[row.end - 1])
-  draw_between(edit frame, line, shown, first, last, "─", Style {
-    color: yarn_color(first.yarn),
-    dim: true,
-  })
+  plain = Style { color: yarn_color(first.yarn), dim: true }
+  draw_between(edit frame, line, shown, row, (first.needle, last.needle), "─", plain)
 
   for id in row.start..row.end {
     if is_long(id, now) and now.spans[id] is some(span) {
-      (from, to) = (now.stitches[span.from], now.stitches[id])
-      draw_between(edit frame, line, shown, from, to, Symbol.long_span.glyph, alarm)
+      ends = (span.start, now.stitches[id].needle)
+      draw_between(edit frame, line, shown, row, ends, Symbol.long_span.glyph, alarm)
     }
   }
 }
 
+// Draws a line between two needles, where they were as the row was knitted.
 fn draw_between(
   edit frame: Frame,
   line: Int,
   shown: Window,
-  one: Stitch,
-  other: Stitch,
+  row: Row,
+  ends: (Needle, Needle),
   glyph: Str,
   style: Style,
 ) {
-  (a, b) =
-    (cell(shown, one.position, one.needle.bed), cell(shown, other.position, other.needle.bed))
+  a = cell(shown, ends.0.position(row.offset), ends.0.bed)
+  b = cell(shown, ends.1.position(row.offset), ends.1.bed)
   left = max(min(a, b), shown.gutter)
   right = min(max(a, b), shown.column(shown.end()))
   if left < right { frame.put(left, line, glyph.repeat(right - left), style) }

@@ -256,7 +256,7 @@ fn Machine.make_loop(edit self, needle: Needle, yarn: Yarn, is_tuck: Bool) {
   claim overloads_are_real(raised(old self, self), old @loops, @loops, @limits.loops)
   claim overloads_are_flagged(raised(old self, self), old @loops, @loops, @limits.loops)
 
-  laid = @span_to(needle, yarn)
+  span = @span_to(needle, yarn)
   position = needle.position(@offset)
   is_hole = @loops.on(needle).is_empty() and @edges is some(edges) and edges.surround(position)
 
@@ -282,8 +282,8 @@ fn Machine.make_loop(edit self, needle: Needle, yarn: Yarn, is_tuck: Bool) {
       and @stitches[each].last_needle() == was.last_needle()
   }
 
-  if laid is some(new) { @stitches[new.span.from].next = id }
-  @spans.push(laid?.span)
+  if span is some(laid) { @stitches[laid.from].next = id }
+  @spans.push(span)
   @yarn_ends[yarn] = id
 
   if is_hole {
@@ -292,35 +292,35 @@ fn Machine.make_loop(edit self, needle: Needle, yarn: Yarn, is_tuck: Bool) {
     @warnings.push(Warning { step: @steps_taken, subject: id, problem: :hole(needle, emptied_at) })
   }
 
-  if laid is some(new) and new.span.length > @limits.span {
+  if span is some(laid) and laid.length > @limits.span {
     @warnings.push(Warning {
       step: @steps_taken,
       subject: id,
-      problem: :long_span(id, new.span.length, :laid, (new.start, needle)),
+      problem: :long_span(id, laid.length, :laid, (laid.start, needle)),
     })
   }
 
   if overload(@loops, needle, @limits, @steps_taken) is some(warning) { @warnings.push(warning) }
 }
 
-// A new span, and the needle that it's measured from.
-type Laid { span: Span, start: Needle }
-
 // Measures the yarn from its latest loop to this needle, before the needle takes it. If that loop
 // has been knitted off, it hangs some rows below the needle that holds the top of its wale.
-fn Machine.span_to(self, needle: Needle, yarn: Yarn) -> Laid? {
-  claim result?.span.from == @yarn_ends.get(yarn)
-  claim if result?.span is some(span) and hangs_from(@loops.places, span.from) is some(start) {
+fn Machine.span_to(self, needle: Needle, yarn: Yarn) -> Span? {
+  claim result?.from == @yarn_ends.get(yarn)
+  claim if result is some(span) and hangs_from(@loops.places, span.from) is some(start) {
     span.length >= start.distance(needle, @offset)
   }
 
-  claim if result is some(Laid { span, start }) {
-    start == @stitches[wale_top(@stitches, span.from)].last_needle()
-      and is_rounded_distance(
-        span.length,
-        across_from(span.from, needle, self),
-        rows_above(@stitches, span.from),
-      )
+  claim if result is some(span) {
+    span.start == @stitches[wale_top(@stitches, span.from)].last_needle()
+  }
+
+  claim if result is some(span) {
+    is_rounded_distance(
+      span.length,
+      across_from(span.from, needle, self),
+      rows_above(@stitches, span.from),
+    )
   }
 
   from = try @yarn_ends.get(yarn)
@@ -334,7 +334,7 @@ fn Machine.span_to(self, needle: Needle, yarn: Yarn) -> Laid? {
   }
 
   start = if @loops.places[top] is :on(now) { now } else { @stitches[top].last_needle() }
-  Laid { span: Span { from, length: spans.length(start.distance(needle, @offset), rows) }, start }
+  Span { from, start, length: spans.length(start.distance(needle, @offset), rows) }
 }
 
 // The spans that lead to or from a loop on a needle, each named by its later loop, oldest first.

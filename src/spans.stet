@@ -2,8 +2,13 @@
 import ./loops { LoopId, Place, hangs_from }
 import ./needles { Needle }
 
-// `length` is the longest that the span has been.
-pub data Span { from: LoopId, length: Size }
+pub data Span {
+  from: LoopId,
+  // The needle that it was laid from, which had the top of that loop's wale.
+  start: Needle,
+  // The longest that it has been.
+  length: Size,
+}
 
 // The straight distance, rounded up, if a row is as tall as a needle space is wide.
 pub fn length(across: Size, rows: Size) -> Size {
