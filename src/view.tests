@@ -345,3 +345,17 @@ test "a cable's stitches lean across each other, and the crossing stretches a sp
   expect screen.contains("Warnings: 0 of 0")
   expect screen.contains(` 5 C        V──V───∩──∩─/──/──\──\───∩──∩─V──V`)
 }
+
+test "a stitch that ends on the back bed leans the way that it went" {
+  (passes, row) = each(
+    ("knit b1-4; transfer b3; rack 1; transfer f3>b2", `∩──∩──\──∩`),
+    ("knit b1-4; rack 1; transfer b3>f4; rack 2; transfer f4>b2", `∩──∩──\──∩`),
+    ("knit b1-4; rack 1; transfer b3>f4; transfer f4>b3", "∩──∩──∩──∩"),
+    ("knit f1-4; rack -1; transfer f3>b4", "V──V──/──V"),
+    // Racking alone doesn't move a stitch along its own bed, or one that's been knitted off.
+    ("knit b1-4; transfer b3; transfer f3; rack 1; > B knit b3", "∩──∩──∩──∩"),
+    ("knit f1-4; rack 1; transfer f3>b2; > B knit b2", "V──V──V──V"),
+  )
+  var bench = Bench.new("needles 4\n> A {passes.replace(";", "\n")}\nrack 0")
+  expect bench.press("G").contains(row)
+}
