@@ -35,3 +35,33 @@ test "a new row has a heavy line just where its warnings say that the yarn float
     }
   }
 }
+
+test "a stitch leans toward where its wale goes on, if the bed is where it was" (draft: Draft) {
+  whole = draft.program(15)
+  var timeline = Timeline.new(whole, Limits {})
+  for pass in whole.passes {
+    timeline.seek(pass.end)
+    (picture, layout, now) = (Picture.of(timeline), timeline.chart, timeline.now)
+    for id, stitch in now.stitches {
+      (above, offset) = match now.loops.places[id] {
+        :on(needle) => (needle, now.offset)
+        :held_by(later) =>
+          (now.stitches[later].needle, layout.row(layout.row_of(later), now).offset)
+        :dropped => continue
+      }
+
+      row = layout.row_of(id)
+      if offset != layout.row(row, now).offset { continue }
+      if not (picture.shown.first <= stitch.position < picture.shown.end()) { continue }
+
+      line = picture.lines[layout.height(now) - 1 - row]
+      expect match line[cell(picture.shown, stitch.position, stitch.needle.bed)] {
+        'O' => stitch.hole_began_at is not none
+        '\\' => above.position(offset) < stitch.position
+        '/' => above.position(offset) > stitch.position
+        'V' | '∩' | 'U' => above.position(offset) == stitch.position
+        else => false
+      }
+    }
+  }
+}
