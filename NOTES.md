@@ -35,6 +35,8 @@ None.
 - Transferring or dropping an empty needle does nothing. Naming a wrong target is always flagged.
 - Loops that are still on the needles at the end aren't a fault. Dropping them runs the whole
   fabric, even the last loop of a bind-off.
+- A stitch that ends on its own bed is drawn as moved if it's on another needle. On the other bed,
+  it leans toward where it was knitted off, or until then toward where its needle is now.
 - A hole whose loop has since been dropped is drawn, and traced, as part of the ladder.
 - Holes are judged by where the knitted stitches were, on either bed, as the pass began. So a
   cast-on, or an empty needle at the fabric's edge, isn't a hole.

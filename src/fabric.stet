@@ -20,20 +20,29 @@ pub table Symbol | glyph: Str | meaning: Str {
   long_span      | "━"        | "long span"
 }
 
-fn symbol(stitch: Stitch) -> Symbol {
+fn symbol(stitch: Stitch, now: Machine) -> Symbol {
   if stitch.dropped_at is not none {
     return if stitch.holder is none { :fell } else { :ran }
   }
 
   if stitch.hole_began_at is not none { return :hole }
 
-  lean = (stitch.moves.last()?.position else stitch.position) - stitch.position
+  lean = lean_of(stitch, now)
   if lean != 0 {
     return if lean < 0 { :moved_left } else { :moved_right }
   }
 
   if stitch.is_tuck { return :tuck }
   if stitch.needle.bed is :front { :front_knit } else { :back_knit }
+}
+
+// How many needle spaces a loop has been moved to the right. Along its own bed that's a count of
+// needles. On the other bed, it goes by where the loop was knitted off, or else where it is now.
+fn lean_of(stitch: Stitch, now: Machine) -> Int {
+  last = stitch.last_needle()
+  if last.bed == stitch.needle.bed { return last.number - stitch.needle.number }
+  if stitch.holder is some(later) { return now.stitches[later].position - stitch.position }
+  last.position(now.offset) - stitch.position
 }
 
 // The room that a row's label needs: its pass, its yarn, a mark for a long span, and a gap.
@@ -57,7 +66,7 @@ pub fn draw(
 
   id = cursor else return
   stitch = now.stitches[id]
-  drawn = symbol(stitch)
+  drawn = symbol(stitch, now)
   frame.put(
     cell(shown, stitch.position, stitch.needle.bed),
     height - 1 - layout.row_of(id),
@@ -119,7 +128,7 @@ fn draw_loops(edit frame: Frame, line: Int, shown: Window, layout: Chart, row: R
       needle = needles.at(bed, position, row.offset, now.width) else continue
       id = layout.loop_at(row, needle, now) else continue
       stitch = now.stitches[id]
-      drawn = if id < row.start { Symbol.waiting } else { symbol(stitch) }
+      drawn = if id < row.start { Symbol.waiting } else { symbol(stitch, now) }
       frame.put(cell(shown, position, bed), line, drawn.glyph, style_of(drawn, stitch))
     }
   }

@@ -10,7 +10,7 @@ import ./warnings {
   DropCause, Limits, Warning, reports_drop, reports_hole, reports_overload, reports_span,
 }
 
-pub data Move { step: Size, to: Needle, position: Int }
+pub data Move { step: Size, to: Needle }
 
 // The history of one loop. Times are positions in the program's steps.
 pub data Stitch {
@@ -423,7 +423,7 @@ fn Machine.transfer(edit self, from: Needle, expected: Needle?) {
 
   to = opposite else return @drop(from, :nothing_opposite)
   if @loops.on(from).is_empty() { return }
-  move = Move { step: @steps_taken, to, position: to.position(@offset) }
+  move = Move { step: @steps_taken, to }
   for done, id in @loops.on(from) {
     invariant every each, was in old @stitches {
       @stitches[each].last_needle()

@@ -10,7 +10,7 @@ test "a loop is moved along its bed by two transfers and a rack" {
   machine = after("> A knit f3\ntransfer f3\nrack 1\ntransfer b3>f4\n< A knit f4")
   expect machine.warnings.is_empty() and machine.loops.places == [:held_by(1), :on(front(4))]
   expect machine.stitches[0].moves
-    == [Move { step: 1, to: back(3), position: 3 }, Move { step: 3, to: front(4), position: 4 }]
+    == [Move { step: 1, to: back(3) }, Move { step: 3, to: front(4) }]
   expect machine.stitches[0].holder == 1
 }
 
