@@ -79,6 +79,11 @@ test "the window follows the carriage along a wide bed" {
   expect bench.press(",").contains("298   300   302")
 }
 
+test "a four-digit needle at the window's edge has its whole number" {
+  var bench = Bench.new("needles 1200\n> A knit f1200")
+  expect picture(bench.press("n"), 4).ends_with(" 1200")
+}
+
 test "the fabric shows each kind of stitch and mistake" {
   var bench = Bench.new(mistakes, (80, 40))
   expect picture(bench.press("G"), 19) == """
