@@ -19,7 +19,10 @@ pub fn draw(edit frame: Frame, shown: Window, now: Machine, active: Needle?, cur
       draw_hook(edit frame, column, hook_row, now, needle, cursor)
       if has_label(needle, active) {
         style = if needle == active { Style { reverse: true } } else { muted }
-        frame.put(column, number_row, "{needle.number}", style)
+        label = "{needle.number}"
+
+        // If the edge cut a number short, it would read as another needle's.
+        frame.put(min(column, frame.columns - label.size), number_row, label, style)
       }
     }
   }
