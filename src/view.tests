@@ -277,6 +277,12 @@ test "a notice stays until the next key" {
   expect screen.contains("Pass 1 of") and not screen.contains("Reloaded")
 }
 
+test "a notice that's wider than the screen is shown in full" {
+  var bench = Bench.new(mistakes)
+  bench.app.notice = "Not reloaded: {"winter/".repeat(9)}cable.knit:36: f13 is off the bed"
+  expect bench.press("").words().list().join("").contains("cable.knit:36:f13isoffthebed")
+}
+
 test "? lists the keys" {
   var bench = Bench.new(mistakes)
   expect bench.press("?").contains("reload the file")
