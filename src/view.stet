@@ -43,7 +43,7 @@ pub fn show(edit app: App) {
 
 fn status_line(edit app: App) {
   if app.notice is some(text) {
-    ui.label(text, style: Style { reverse: true })
+    ui.text(text, style: Style { reverse: true })
   } else {
     ui.key_help()
   }
