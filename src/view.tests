@@ -33,6 +33,12 @@ fn Bench.click(edit self, text: Str) -> Text {
   @frame().text()
 }
 
+fn Bench.is_dim(edit self, text: Str) -> Bool {
+  runs = @frame().runs().flat_map(line => line)
+  run = runs.first_where(each => each.text.contains(text)) else panic("{text} isn't on the screen")
+  run.style.dim
+}
+
 test "the keys step by passes and by needles" {
   var bench = Bench.new(mistakes)
   expect bench.press("").contains("Ready to knit 23 passes")
@@ -71,6 +77,12 @@ test "an overloaded needle is marked" {
   expect not bench.frame().runs()[4].any(run => run.text == "3" and run.style.color == :red)
   _ = bench.press("n")
   expect bench.frame().runs()[4].any(run => run.text == "4" and run.style.color == :red)
+
+  // The mark goes by the user's limit.
+  _ = bench.press("]")
+  expect bench.frame().runs()[4].any(run => run.text == "4" and run.style.color != :red)
+  _ = bench.press("[[[pp")
+  expect bench.frame().runs()[4].any(run => run.text == "2" and run.style.color == :red)
 }
 
 test "the window follows the carriage along a wide bed" {
@@ -213,6 +225,28 @@ test "every warning is listed before it's reached, and its pass is marked" {
   }
 }
 
+test "just the passes that raise a warning are marked" (draft: Draft) {
+  whole = draft.program(15)
+  session = ui.Session.new((80, 40))
+  var bench = Bench { app: App.new("test.knit", whole, Limits {}), session }
+  screen = bench.press("")
+  flagged = machine.run(whole, Limits {}).warnings.map(raised => whole.steps[raised.step].pass)
+  for pass in 0..whole.passes.size {
+    entry = screen.lines()[2 + pass].trim_prefix("│").cut_text("│").0
+    expect entry.contains("!") == flagged.has(pass)
+  }
+}
+
+test "a warning, and each line of a loop's story, is dim until its step has been taken" {
+  var bench = Bench.new("needles 2\n> A knit f1\ntransfer f1\ndrop b1")
+  _ = bench.press("nk")
+  expect not bench.is_dim("knitted on f1") and bench.is_dim("handed to b1")
+  _ = bench.press("n")
+  expect not bench.is_dim("handed to b1") and bench.is_dim("Dropped stitch")
+  _ = bench.press("n")
+  expect not bench.is_dim("Dropped stitch")
+}
+
 test "the other warnings have words too" {
   (passes, line) = each(
     ("> A knit f1 b2\nrack 4", "Long span of A from f1 to b2: racked to 5 needle spaces"),
@@ -233,6 +267,15 @@ test "w and W go round the warnings, and a click goes to one" {
   expect bench.press("W").contains("step 1 of 2: transfer f10")
   expect bench.press("Gw").contains("Warnings: 1 of 5")
   expect bench.click("Overloaded").contains("Pass 17 of 23 (line 27), step 8 of 12: tuck f8 in B")
+}
+
+test "w goes on from where the machine is, and the list scrolls to that warning" {
+  var bench = Bench.new(mistakes)
+  expect not bench.press("n".repeat(12)).contains("Dropped stitch")
+  for words in ["Overloaded needle", "Transfer f10>b10 refused", "Dropped stitch", "Hole at f4"] {
+    _ = bench.press("w")
+    expect ui.highlighted_text(bench.frame()).contains(words)
+  }
 }
 
 test "w goes to the rack that overstretches a held stitch, and its row is marked from then on" {
@@ -267,6 +310,11 @@ test "a new limit takes effect at once, and the machine stays where it is" {
     and not relaxed.contains("V━━│")
   expect relaxed.contains("Pass 11 of 23") and relaxed.contains("11 knitted on f9 in B")
   expect bench.press("--------[[[[[").contains("(limits: span 0, loops 0)")
+}
+
+test "a new limit can clear the warning that was jumped to" {
+  var bench = Bench.new("needles 9\n> A knit f1 f6")
+  expect bench.press("w+").contains("This program has none.")
 }
 
 test "a notice stays until the next key" {

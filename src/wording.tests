@@ -77,3 +77,12 @@ test "yarn that's laid from a knitted-off loop is named by the needle that its w
   expect listed("{moved} drop f7; > A knit f1").last()
     == "7 Long span of A from f7 (pass 1) to f1: 7 needle spaces"
 }
+
+test "a loop's story says whether it fell or ran" {
+  whole = parser.parse("needles 1\n> A tuck f1\n< A knit f1\ndrop f1")
+  finished = machine.run(whole, Limits {})
+  expect story(0, finished).map(event => "{event.step} {event.text}")
+    == ["0 tucked on f1 in A", "1 held by a loop on f1", "2 runs in a ladder"]
+  expect story(1, finished).map(event => "{event.step} {event.text}")
+    == ["1 knitted on f1 in A", "2 dropped"]
+}
