@@ -1,7 +1,19 @@
 # Notes
 
 ## Open questions about the spec
-None.
+Semicolons separate a program's lines.
+- **Is an eyelet straight after the cast-on a hole?** Today it isn't, since loops that have only been
+  cast on aren't knitted stitches. So this has no warning:
+  `> A knit f1-5; transfer f3; rack 1; transfer b3; rack 0; < A knit f1-5`.
+  The alternative is to count them as fabric around a needle that has been emptied.
+- **Should a dropped loop's two spans become one?** Today they stay two. So
+  `> A knit f1 f9 tuck f5; drop f5` is flagged as a dropped stitch, but not for the float of eight
+  that it leaves. The alternative is to measure again between the loops that are left.
+- **Should a bind-off come off the needles cleanly?** Today, dropping its last loop runs the whole
+  fabric, even after a `cut`. The alternative is that a cut fastens the yarn's last loop.
+- **Should a jump to a warning show its stitch or its needle, if both don't fit?** Today it shows
+  where the stitch was made. So on 80 columns an overloaded needle can be out of sight, if its loop
+  came from seven or more needles away, until Esc is pressed. The alternative hides the cursor.
 
 ## Rules that must always hold
 1. No loop goes missing. Each is on one needle, held by a later loop, or reported as dropped.
@@ -53,4 +65,5 @@ None.
 - The whole program's warnings, and a loop's whole story, are shown from the start. What the machine
   hasn't reached is dim.
 - A jump to a stitch stops partway through its pass, just as that stitch is made.
+- A jump that stays on the same step only moves the cursor, and `b` doesn't undo it.
 - A reload keeps the limits and the pass number, and forgets the cursor and earlier jumps.

@@ -92,8 +92,9 @@ These are proved of the machine, after every step of any program:
 - **Overloads.** A needle is flagged, with the number that it holds, at each step that gives it a
   loop and leaves it over the limit, and at no other.
 - **Holes.** A step flags a hole just when it lays yarn in an empty needle that had knitted stitches
-  on both sides as the pass began. The warning names the step that last emptied that needle, if any
-  did.
+  on both sides as the pass began. A knitted stitch is a loop that was drawn through another, so a
+  first row doesn't count, even one made with `knit`. The warning names the step that last emptied
+  that needle, if any did.
 
 These are proved of moving through a program:
 
@@ -119,7 +120,9 @@ The rest is only tested:
 - **The options, keys and clicks:** which limits they ask for, which step a key goes to, which
   stitch is under a click, and where the cursor lands at an origin.
 - **All that's drawn.** After random keys and clicks, the screen is compared with one that went
-  straight to the same step.
+  straight to the same step. On generated programs, long floats are drawn where their warnings say,
+  stitches lean toward where their wales go on, and just the passes with warnings are marked. Needle
+  numbers are checked on beds of any width. The rest of the screen has only examples.
 
 The proofs are about calls that return, so nothing proves that the program can't crash. The indexes
 and sums that the compiler can't show to be safe are checked as it runs.
