@@ -418,3 +418,59 @@ test "a stitch that ends on the back bed leans the way that it went" {
   var bench = Bench.new("needles 4\n> A {passes.replace(";", "\n")}\nrack 0")
   expect bench.press("G").contains(row)
 }
+
+// A swatch with an eyelet, bound off as far as its last loop, which is on f4.
+fn bound_off(ending: Str) -> Bench {
+  eyelet = "transfer f2; rack 1; transfer b2; rack 0;"
+  rows = "> A knit f1-4; < A knit f1-4;"
+  chain = [1, 2, 3].map(n => "> A knit f{n}; transfer f{n}; rack 1; transfer b{n}; rack 0;")
+  Bench.new("needles 4;{rows}{eyelet}{rows}{chain.join("")}> A knit f4;{ending}".replace(";", "\n"))
+}
+
+test "a bound-off piece can still be read once it's off the needles" {
+  var bench = bound_off("cut A; drop f4")
+  screen = bench.press("G")
+  expect screen.contains("Warnings: 2 of 2")
+  expect screen.contains(" 7 Hole at f2: it begins in pass 3, which emptied the needle")
+  expect screen.contains("26 Fastened off at f4: 1 loop dropped after a cut, with no ladder")
+  expect picture(screen, 12) == """
+          1  2  3  4
+    back  ·  ·  ·  ·
+    front ·  ·  ·  ·
+          1  2  3  4
+    24 A           *
+    19 A        /  │
+    14 A     /  │  │
+     9 A  /  │  │  │
+     8 A  V──V──V──V
+     7 A  V──O──V──V
+     2 A  V──/──V──V
+     1 A  V──V──V──V
+    """
+
+  hole = bench.press("kjjjjjhh")
+  expect hole.contains("Loop: in the fabric") and hole.contains(" 8 held by a loop on f2")
+  expect not hole.contains("runs in a ladder")
+  expect bench.press("o").contains("Pass 3 of 26")
+}
+
+test "a fastened loop has its own symbol and story, from the drop on" {
+  var bench = bound_off("cut A; drop f4")
+  screen = bench.press("W")
+  expect screen.contains("Pass 26 of 26") and screen.contains("26!drop f4")
+  expect screen.contains("Loop: fastened off") and screen.contains("26 fastened off")
+  expect bench.frame().runs()[6].any(run => run.text == "*" and run.style.color == :cyan)
+  expect bench.press("o") == screen
+
+  before = bench.press("p")
+  expect before.contains("Loop: on f4") and before.contains("24 A           V")
+  expect bench.is_dim("26 fastened off")
+}
+
+test "a bind-off that's dropped before its yarn is cut runs" {
+  var bench = bound_off("drop f4; cut A")
+  screen = bench.press("G")
+  expect screen.contains("Warnings: 2 of 2") and screen.contains(" 7 Hole at f2")
+  expect screen.contains("25 Dropped stitch at f4: 1 loop let go, and a ladder of 19")
+  expect screen.contains(" 7 A  =──=──=──=")
+}
