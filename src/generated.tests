@@ -72,6 +72,10 @@ pub type Line =
   | long_rack(is_leftward: Bool, short_by: Slot)
   | drop(Needles, more: List<Needles>)
   | cut(Carrier, more: Carrier?)
+  // Cuts the latest row's yarn, or drops the needle where that row ended and the one opposite. It
+  // takes both to fasten a loop off, which lines that are drawn blindly hardly ever do.
+  | cut_latest
+  | drop_latest
 
 pub data Draft { size: Width, lines: List<Line> }
 
@@ -85,16 +89,23 @@ pub fn Draft.width(self) -> Int {
 
 // A cast-on, and then the passes of at most `most` lines.
 pub fn Draft.passes(self, most: Size) -> List<PlainPass> {
-  var passes = [Line.plain_row(false, :first).fitted(@width(), 0)].filter_map(pass => pass)
-  var offset = 0
-  for line in @lines.first_items(most) {
-    pass = line.fitted(@width(), offset) else continue
+  var passes = List<PlainPass>(), offset = 0, latest: RowEnd? = none
+  for line in [Line.plain_row(false, :first)] + @lines.first_items(most) {
+    pass = line.fitted(@width(), offset, latest) else continue
     if pass is :rack(to) { offset = to }
+    if pass is :row(is_leftward, yarn, parts) {
+      worked = parts.flat_map(((_, range)) => range.needles())
+      ordered = worked.sorted_by(needle => (needle.position(offset), needle.bed == :back))
+      latest = RowEnd { yarn, needle: ordered[if is_leftward { 0 } else { ordered.size - 1 }] }
+    }
+
     passes.push(pass)
   }
 
   passes
 }
+
+type RowEnd { yarn: Yarn, needle: Needle }
 
 pub fn Draft.program(self, most: Size) -> Program {
   parser.parse("needles {@width()}\n{@passes(most).map(pass => pass.written()).join("\n")}")
@@ -154,7 +165,7 @@ fn one_by_one(bed: Bed, works: [Work], width: Int) -> List<(Work, Range)> {
 }
 
 // Returns none for a pass that would do nothing.
-fn Line.fitted(self, width: Int, offset: Int) -> PlainPass? {
+fn Line.fitted(self, width: Int, offset: Int, latest: RowEnd?) -> PlainPass? {
   match self {
     :plain_row(is_leftward, carrier) if width <= 12 =>
       row(is_leftward, carrier, [(:knit, Range { bed: :front, first: 1, count: width })])
@@ -180,5 +191,11 @@ fn Line.fitted(self, width: Int, offset: Int) -> PlainPass? {
     }
     :cut(one, none) => :cut([one.yarn()])
     :cut(one, some(another)) => :cut([one.yarn(), another.yarn()])
+    :cut_latest => :cut([(try latest).yarn])
+    :drop_latest => {
+      end = (try latest).needle
+      both = [some(end), end.opposite(offset, width)].filter_map(needle => needle)
+      :drop(both.map(needle => Range { bed: needle.bed, first: needle.number }))
+    }
   }
 }

@@ -10,11 +10,14 @@ type Loop {
   needle: Needle,
   holder: Size? = none,
   dropped_at: Size? = none,
+  fastened_at: Size? = none,
   hole_began_at: Size? = none,
   // When it came to the needle that it's on, and how many loops came ahead of it in that step.
   arrived_at: (Size, Size),
   yarn: Yarn,
+  is_knitted: Bool,
   is_cut_after: Bool = false,
+  is_last_before_cut: Bool = false,
   previous: Size?,
   span: Int = 0,
   left_needles: List<(Needle, Size)> = [],
@@ -23,6 +26,8 @@ type Loop {
 type Model {
   width: Int,
   limits: Limits,
+  // Without this, every drop runs.
+  can_fasten: Bool = true,
   loops: List<Loop> = [],
   offset: Int = 0,
   time: Size = 0,
@@ -31,7 +36,9 @@ type Model {
   log: List<Text> = [],
 }
 
-fn Loop.is_live(self) -> Bool { @holder is none and @dropped_at is none }
+fn Loop.is_live(self) -> Bool {
+  @holder is none and @dropped_at is none and @fastened_at is none
+}
 
 fn Model.ids(self) -> List<Size> { List.filled_by(@loops.size, id => id) }
 
@@ -46,8 +53,8 @@ fn Model.x(self, needle: Needle) -> Int {
   needle.number + (if needle.bed == :back { @offset } else { 0 })
 }
 
-fn Model.needle_above(self, id: Size) -> Needle {
-  if @loops[id].holder is some(later) { @needle_above(later) } else { @loops[id].needle }
+fn Model.top_above(self, id: Size) -> Loop {
+  if @loops[id].holder is some(later) { @top_above(later) } else { @loops[id] }
 }
 
 fn Model.note(edit self, subject: Size?, text: Str) {
@@ -100,24 +107,31 @@ fn Model.take_step(edit self, action: Action) {
     :knit(needle, yarn) => @lay(needle, yarn, releases: true)
     :tuck(needle, yarn) => @lay(needle, yarn, releases: false)
     :transfer(from, expected) => @transfer(from, expected)
-    :drop(needle) => @drop(needle, "let_go")
+    :drop(needle) => @let_go(needle)
     :rack(offset) => @offset = offset
-    :cut(yarn) => for edit each in @loops {
-      if each.yarn == yarn { each.is_cut_after = true }
-    }
+    :cut(yarn) => @cut(yarn)
   }
 
   // Any kind of step is checked for stretching a span.
   for id in @ids() {
     previous = @loops[id].previous else continue
     ends = [@loops[previous], @loops[id]]
-    if ends.any(end => end.is_live()) and ends.all(end => end.dropped_at is none) {
-      (from, to) = (@needle_above(previous), @needle_above(id))
+    tops = [@top_above(previous), @top_above(id)]
+    if ends.any(end => end.is_live()) and tops.all(top => top.is_live()) {
+      (from, to) = (tops[0].needle, tops[1].needle)
       @stretch(id, (@x(to) - @x(from)).abs(), "racked {from.name()} {to.name()}")
     }
   }
 
   @time += 1
+}
+
+fn Model.cut(edit self, yarn: Yarn) {
+  last = @loops.find_last_where(each => each.yarn == yarn) else return
+  @loops[last].is_last_before_cut = true
+  for edit each in @loops {
+    if each.yarn == yarn { each.is_cut_after = true }
+  }
 }
 
 fn Model.stretch(edit self, id: Size, length: Int, how: Str) {
@@ -149,7 +163,15 @@ fn Model.lay(edit self, needle: Needle, yarn: Yarn, releases: Bool) {
     for id in @on(needle) { @loops[id].holder = new }
   }
 
-  @loops.push(Loop { needle, yarn, previous, hole_began_at, arrived_at: (@time, 0) })
+  @loops.push(Loop {
+    needle,
+    yarn,
+    is_knitted: releases,
+    previous,
+    hole_began_at,
+    arrived_at: (@time, 0),
+  })
+
   @stretch(new, length, "laid {from.name()} {needle.name()}")
   @check_load(needle)
 }
@@ -179,6 +201,19 @@ fn Model.transfer(edit self, from: Needle, expected: Needle?) {
   }
 
   if not moved.is_empty() { @check_load(to) }
+}
+
+fn Model.let_go(edit self, needle: Needle) {
+  if @can_fasten
+      and @on(needle) is [id]
+      and @loops[id].is_knitted
+      and @loops[id].is_last_before_cut {
+    @loops[id].fastened_at = @time
+    @loops[id].left_needles.push((needle, @time))
+    return @note(id, "fastened {needle.name()}")
+  }
+
+  @drop(needle, "let_go")
 }
 
 fn Model.drop(edit self, needle: Needle, cause: Str) {
@@ -213,14 +248,18 @@ fn logged(warning: Warning) -> Text {
   "{warning.step} {warning.subject else -1} {text}"
 }
 
+fn Model.after(take self, draft: Draft) -> Model {
+  for number, pass in draft.passes(30) { @take_pass(number, pass) }
+  self
+}
+
 type Small = Int where 0 <= it <= 4
 
 test "the machine agrees with the model" (draft: Draft, span: Small, loops: Small) {
   whole = draft.program(30)
   limits = Limits { span, loops }
   real = machine.run(whole, limits)
-  var model = Model { width: draft.width(), limits }
-  for number, pass in draft.passes(30) { model.take_pass(number, pass) }
+  model = Model { width: draft.width(), limits }.after(draft)
 
   expect whole.width == model.width and whole.steps == model.steps
   expect real.warnings.map(warning => logged(warning)) == model.log
@@ -234,6 +273,25 @@ test "the machine agrees with the model" (draft: Draft, span: Small, loops: Smal
       :on(needle) => plain.is_live() and needle == plain.needle
       :held_by(later) => plain.holder == later and plain.dropped_at is none
       :dropped => plain.dropped_at is not none
+    }
+  }
+}
+
+test "fastening off takes the place of a drop's warning, and changes no other" (
+  draft: Draft,
+  span: Small,
+  loops: Small,
+) {
+  limits = Limits { span, loops }
+  real = machine.run(draft.program(30), limits).warnings.map(warning => logged(warning))
+  if_all_ran = Model { width: draft.width(), limits, can_fasten: false }.after(draft).log
+  expect real.size == if_all_ran.size
+  for at, line in real {
+    (when, fastened) = line.cut_text(" fastened ")
+    if fastened is some(needle) {
+      expect if_all_ran[at].starts_with("{when} drop {needle} let_go 1 ")
+    } else {
+      expect line == if_all_ran[at]
     }
   }
 }
