@@ -9,31 +9,34 @@ Semicolons separate a program's lines.
 - **Should a dropped loop's two spans become one?** Today they stay two. So
   `> A knit f1 f9 tuck f5; drop f5` is flagged as a dropped stitch, but not for the float of eight
   that it leaves. The alternative is to measure again between the loops that are left.
-- **Should a bind-off come off the needles cleanly?** Today, dropping its last loop runs the whole
-  fabric, even after a `cut`. The alternative is that a cut fastens the yarn's last loop.
 - **Should a jump to a warning show its stitch or its needle, if both don't fit?** Today it shows
   where the stitch was made. So on 80 columns an overloaded needle can be out of sight, if its loop
   came from seven or more needles away, until Esc is pressed. The alternative hides the cursor.
 
 ## Rules that must always hold
-1. No loop goes missing. Each is on one needle, held by a later loop, or reported as dropped.
+1. No loop goes missing. Each is on one needle, held by a later loop, or reported as dropped or
+   fastened off.
 2. A transfer goes only to the needle opposite at the current bed offset.
 3. Any span of yarn longer than my limit is flagged.
 4. Any needle with more loops than my limit is flagged.
 5. Selecting a stitch takes me to the pass that made it.
 6. A step looks the same however I got there: forward, backward or by a jump.
 7. No rack pulls the yarn to or from a loop on a needle over my limit without a warning, unless its
-   other end has been dropped.
+   other end is in a wale that has been dropped or fastened off.
 8. A span that has never been over my limit has no warning.
 9. A needle that has never held more loops than my limit has no overload warning.
 10. A transfer that names the wrong needle is flagged, and moves nothing.
 11. Every hole is flagged, and nothing else is called one. A hole or a ladder is traced to the step
     where it begins.
 12. The limits and the bed's width stay as I gave them, until I change them.
+13. Every drop runs all of the loops below it, unless it's a fastening off. That's a `drop` of a loop
+    that's alone on its needle, was made by `knit`, and is the last that its yarn made before an
+    earlier `cut`.
+14. Fastening off harms no stitch below it, and changes no other warning.
 
 ## Other rules
 - A loop is dropped when it's handed across where there's no needle opposite, or when a `drop` pass
-  lets it go. Its ladder always runs all the way down.
+  lets it go without fastening it off.
 - A hole is yarn laid in an empty needle with knitted stitches on both sides. A lace eyelet is
   flagged too.
 - A span is the yarn between one loop and the next, in needle spaces. It includes yarn that's
@@ -45,8 +48,9 @@ Semicolons separate a program's lines.
 - A pass can't use a needle twice, and a rack can't exceed the bed's width. A file with such a line,
   or with no passes, is refused with exit code 1. On a reload, the old program stays instead.
 - Transferring or dropping an empty needle does nothing. Naming a wrong target is always flagged.
-- Loops that are still on the needles at the end aren't a fault. Dropping them runs the whole
-  fabric, even the last loop of a bind-off.
+- Loops that are still on the needles at the end aren't a fault.
+- A hole whose own loop is fastened off is drawn as `*`, and is still traced to where it begins. On
+  any other `*`, `o` does nothing.
 - A stitch that ends on its own bed is drawn as moved if it's on another needle. On the other bed,
   it leans toward where it was knitted off, or until then toward where its needle is now.
 - A hole whose loop has since been dropped is drawn, and traced, as part of the ladder.
@@ -54,8 +58,8 @@ Semicolons separate a program's lines.
   cast-on, or an empty needle at the fabric's edge, isn't a hole.
 - A span is measured as the yarn reaches a needle, in a straight line and rounded up. A row counts
   as one needle space, and the gap between the beds as none.
-- The rows that yarn is carried past are those knitted on its last loop's wale. If that loop was
-  dropped, the yarn is still measured, from the needle that the top of its wale fell from.
+- The rows that yarn is carried past are those knitted on its last loop's wale. If that wale was
+  dropped or fastened off, the yarn is still measured, from the needle that its top loop left.
 - A laid span's warning, like a racked one's, names the needles that it was measured between.
 - A long span is drawn on its later loop's row, between the needles that it was laid between.
 - A racked span is flagged again each time that it reaches a new greatest length, as a needle is

@@ -52,10 +52,24 @@ The first line gives the needles in each bed, up to 9,999. Each line after it is
     drop f8                    # let a needle's loops fall
     cut A                      # the next use of A starts a new end
 
+To finish a piece, bind it off until one loop is left. Then cut the yarn, and drop that loop:
+
+    > A knit f7                # knit each stitch in turn,
+    transfer f7                # and move it onto the next
+    rack 1
+    transfer b7
+    rack 0
+    > A knit f8                # the last loop
+    cut A                      # the cut has to come before the drop
+    drop f8                    # the loop is fastened off, and nothing runs
+
 ## Warnings
 
 - **Dropped stitch:** loops were let go, or handed past the end of the other bed. All the loops
   below them run too, in a ladder.
+- **Fastened off:** a `drop` let go of a loop that was alone on its needle, was made by `knit`, and
+  was the last that its yarn made before an earlier `cut`. Other passes may come between. No ladder
+  runs, and the loop is drawn as `*`.
 - **Hole:** yarn went into an empty needle between knitted stitches. It begins at the pass that
   emptied the needle.
 - **Long span:** the yarn from one loop to the next is over the limit. From f1 to f6 is five needle
@@ -63,13 +77,19 @@ The first line gives the needles in each bed, up to 9,999. Each line after it is
 - **Overloaded needle:** it holds more loops than the limit.
 - **Transfer refused:** it named a needle that isn't opposite, so its loops stayed where they were.
 
-Racking stretches a span while at least one of its loops is on a needle, and neither is dropped. A
-loop that's been knitted off hangs from the needle that now holds the top of its wale, through any
-transfers. The racked length is the distance along the machine between the needles that the two ends
-are on or hang from, and the warning names those needles. Rows knitted since add nothing.
+Racking stretches a span while at least one of its loops is on a needle, and neither is in a wale
+that's been dropped or fastened off. A loop that's been knitted off hangs from the needle that now
+holds the top of its wale, through any transfers. The racked length is the distance along the
+machine between the needles that the two ends are on or hang from, and the warning names those
+needles. Rows knitted since add nothing.
 
 Once both of its loops are knitted off, a span is in the fabric. Racking no longer stretches it, so
 no rack is flagged for it, however far the beds move.
+
+### What the warnings can't tell you
+
+- A file can't tell a bind-off from a slip. So a cut yarn's last loop is fastened off even in the
+  middle of a row, and no ladder is shown below it.
 
 ## What's proved, and what's tested
 
@@ -77,8 +97,13 @@ The proofs start from a program's steps, once its file has been read, and stop s
 These are proved of the machine, after every step of any program:
 
 - **Loops.** Every loop is on exactly one needle, or held by a later loop that hasn't been dropped,
-  or named in a dropped-stitch warning. No other loop is named in one. A step drops just the loops
-  that are on, or hang from, a needle that it drops or hands to no needle.
+  or named in a warning that it was dropped or fastened off. No other loop is named in one. A step
+  drops just the loops that are on, or hang from, a needle that it drops or hands to no needle,
+  unless it fastens off.
+- **Fastening off.** A step fastens a loop off just when it's a `drop` of a needle that has only
+  that loop, a knit made the loop, and the next thing that was done with its yarn was to cut it. The
+  step raises that one warning. Every other loop keeps its place and its history, and every span its
+  length.
 - **Transfers.** A loop changes needle only by a transfer, and only to the needle opposite at the
   current offset. A transfer that has a needle opposite, and doesn't name another, moves all of its
   loops. One that names any other needle is flagged, and moves nothing. No other step is refused.
@@ -86,8 +111,8 @@ These are proved of the machine, after every step of any program:
   counting the rows that the yarn is carried past, and rounded up. It's flagged then if that's over
   the limit, and only if it is. A cut yarn starts a new end.
 - **Racking a span.** If the yarn to or from a loop on a needle is pulled over the limit, that span
-  has a warning, unless its other end has been dropped. A span has a warning only if it was over the
-  limit when it was laid, or has been pulled over it since.
+  has a warning, unless its other end is in a wale that's been dropped or fastened off. A span has a
+  warning only if it was over the limit when it was laid, or has been pulled over it since.
 - **A span's warning** holds the two needles that its length was measured between.
 - **Overloads.** A needle is flagged, with the number that it holds, at each step that gives it a
   loop and leaves it over the limit, and at no other.
@@ -116,13 +141,15 @@ The rest is only tested:
   most 31, and keep near the ends of a wide bed.
 - **The other details of warnings:** their order within a step, the loop that they point at, and a
   drop's needle, cause and count. Each warning is compared in full with a separate, plain machine's,
-  on those programs. Their wording has only examples.
+  on those programs. Apart from a fastening's own, they're also compared with those of a machine in
+  which every drop runs. Their wording has only examples.
 - **The options, keys and clicks:** which limits they ask for, which step a key goes to, which
   stitch is under a click, and where the cursor lands at an origin.
 - **All that's drawn.** After random keys and clicks, the screen is compared with one that went
   straight to the same step. On generated programs, long floats are drawn where their warnings say,
-  stitches lean toward where their wales go on, and just the passes with warnings are marked. Needle
-  numbers are checked on beds of any width. The rest of the screen has only examples.
+  stitches lean toward where their wales go on, and just the passes with warnings are marked.
+  Fastening off changes only its own loop in the picture. Needle numbers are checked on beds of any
+  width. The rest of the screen has only examples.
 
 The proofs are about calls that return, so nothing proves that the program can't crash. The indexes
 and sums that the compiler can't show to be safe are checked as it runs.

@@ -18,6 +18,7 @@ pub table Symbol | glyph: Str | meaning: Str {
   fell           | "X"        | "dropped"
   ran            | "="        | "ladder"
   long_span      | "━"        | "long span"
+  fastened_off   | "*"        | "fastened off"
 }
 
 fn symbol(stitch: Stitch, now: Machine) -> Symbol {
@@ -25,6 +26,7 @@ fn symbol(stitch: Stitch, now: Machine) -> Symbol {
     return if stitch.holder is none { :fell } else { :ran }
   }
 
+  if stitch.fastened_at is not none { return :fastened_off }
   if stitch.hole_began_at is not none { return :hole }
 
   lean = lean_of(stitch, now)

@@ -4,7 +4,7 @@ import ./warnings { Limits }
 import ./window { Reach }
 
 // The fabric as it's drawn now, newest row first. All of a narrow bed is in sight.
-type Picture { shown: Window, lines: List<List<Char>> }
+type Picture { shown: Window, frame: Frame, lines: List<List<Char>> }
 
 fn Picture.of(timeline: Timeline) -> Picture {
   (columns, height) = (120, timeline.chart.height(timeline.now))
@@ -12,7 +12,11 @@ fn Picture.of(timeline: Timeline) -> Picture {
   shown = Window.around(1, Reach.of(timeline.program), gutter, columns)
   var frame = Frame.new((columns, height))
   draw(edit frame, shown, timeline.chart, timeline.now, height, none)
-  Picture { shown, lines: frame.text().lines().map(line => line.pad_end(columns).char_list()) }
+  Picture {
+    shown,
+    frame,
+    lines: frame.text().lines().map(line => line.pad_end(columns).char_list()),
+  }
 }
 
 test "a new row has a heavy line just where its warnings say that the yarn floats" (draft: Draft) {
@@ -47,7 +51,7 @@ test "a stitch leans toward where its wale goes on, if the bed is where it was" 
         :on(needle) => (needle, now.offset)
         :held_by(later) =>
           (now.stitches[later].needle, layout.row(layout.row_of(later), now).offset)
-        :dropped => continue
+        :dropped | :fastened_off => continue
       }
 
       row = layout.row_of(id)
@@ -63,5 +67,26 @@ test "a stitch leans toward where its wale goes on, if the bed is where it was" 
         else => false
       }
     }
+  }
+}
+
+test "fastening off turns that loop into a star, and leaves the rest as it was" (draft: Draft) {
+  var timeline = Timeline.new(draft.program(15), Limits {})
+  for warning in copy timeline.finished.warnings {
+    if warning.problem is not :fastened_off(_) { continue }
+    id = warning.subject else panic("a loop was fastened off")
+    (layout, stitch) = (timeline.chart, timeline.finished.stitches[id])
+
+    timeline.seek(warning.step)
+    var expected = Picture.of(timeline).frame
+    shown = Picture.of(timeline).shown
+    if shown.first <= stitch.position < shown.end() {
+      line = layout.height(timeline.now) - 1 - layout.row_of(id)
+      style = Style { color: yarn_color(stitch.yarn) }
+      expected.put(cell(shown, stitch.position, stitch.needle.bed), line, "*", style)
+    }
+
+    timeline.next_step()
+    expect Picture.of(timeline).frame.runs() == expected.runs()
   }
 }

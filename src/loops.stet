@@ -4,7 +4,7 @@ import ./needles { Needle }
 // Loops are numbered from 0 in the order that they're made.
 pub type LoopId = Size
 
-pub type Place = on(Needle) | held_by(LoopId) | dropped
+pub type Place = on(Needle) | held_by(LoopId) | dropped | fastened_off
 
 // The needle that a loop is on, or else the one that holds the top of its wale.
 pub spec fn hangs_from(places: [Place], id: Int) -> Needle? {
@@ -14,6 +14,17 @@ pub spec fn hangs_from(places: [Place], id: Int) -> Needle? {
     :on(needle) => needle
     :held_by(later) if later > id => hangs_from(places, later)
     else => none
+  }
+}
+
+// Whether a loop has been fastened off, or else the one at the top of its wale has.
+pub spec fn is_in_fastened_wale(places: [Place], id: Int) -> Bool {
+  decreases places.size - id
+
+  match places.get(id) {
+    some(:held_by(later)) if later > id => is_in_fastened_wale(places, later)
+    some(:fastened_off) => true
+    else => false
   }
 }
 
@@ -53,10 +64,11 @@ pub type Loops {
     }
   }
 
-// So a claim about the loops that hang from needles leaves out only those that were dropped.
-pub proof fn only_dropped_loops_hang_from_nothing(loops: Loops, id: LoopId) {
+// So a claim about the loops that hang from needles leaves out only dropped and fastened wales.
+pub proof fn only_dropped_and_fastened_wales_hang_from_nothing(loops: Loops, id: LoopId) {
   require id < loops.places.size
-  claim (hangs_from(loops.places, id) is none) == (loops.places[id] == :dropped)
+  claim (hangs_from(loops.places, id) is none)
+    == (loops.places[id] == :dropped or is_in_fastened_wale(loops.places, id))
 }
 
 pub fn Loops.new() -> Loops {
@@ -89,7 +101,7 @@ pub fn Loops.on_needles(self) -> List<LoopId> {
   @hooks.values().flat_map(hook => hook)
 }
 
-// The needle that a loop is on or hangs from, unless it was dropped. A stitch may be held for
+// The needle that a loop is on or hangs from, if there still is one. A stitch may be held for
 // thousands of rows and racks, so each search lengthens the shortcuts that it takes.
 pub fn Loops.find_needle(edit self, id: LoopId) -> Needle? {
   claim result == hangs_from(@places, id)
@@ -152,6 +164,22 @@ pub fn Loops.hand_over(edit self, from: Needle, to: Needle) {
   moved = empty_hook(edit @hooks, from)
   move_all(edit @places, moved, :on(to))
   @hooks.get_or_insert(to, []).extend(moved)
+}
+
+// Takes a needle's only loop off it. That loop keeps hold of those below it, so none of them runs.
+pub fn Loops.fasten_off(edit self, needle: Needle) {
+  require @on(needle).size == 1
+  claim @places.size == (old @places).size
+  claim every id, was in old @places {
+    @places[id] == if was == :on(needle) { :fastened_off } else { was }
+  }
+
+  claim every id, _ in old @places {
+    hangs_from(@places, id)
+      == if hangs_from(old @places, id) == needle { none } else { hangs_from(old @places, id) }
+  }
+
+  move_all(edit @places, empty_hook(edit @hooks, needle), :fastened_off)
 }
 
 // Lets a needle's loops fall. Nothing then holds the loops below them, so those run too, all the

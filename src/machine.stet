@@ -7,7 +7,8 @@ import ./needles { Needle, Number, Offset, are_facing }
 import ./program { Action, Program, Step, Yarn, loops_made }
 import ./spans { Span, along, is_rounded_distance, pull, reaches }
 import ./warnings {
-  DropCause, Limits, Warning, reports_drop, reports_hole, reports_overload, reports_span,
+  DropCause, Limits, Warning, reports_drop, reports_fastening, reports_hole, reports_overload,
+  reports_span,
 }
 
 pub data Move { step: Size, to: Needle }
@@ -28,6 +29,7 @@ pub data Stitch {
   // The loop that its yarn goes on to.
   next: LoopId? = none,
   dropped_at: Size? = none,
+  fastened_at: Size? = none,
 }
 
 pub fn Stitch.last_needle(self) -> Needle { @moves.last()?.to else @needle }
@@ -71,6 +73,9 @@ pub type Machine {
   claim every id, place in @loops.places {
     (place == :dropped) == (@stitches[id].dropped_at is not none)
   }
+  claim every id, place in @loops.places {
+    (place == :fastened_off) == (@stitches[id].fastened_at is not none)
+  }
   claim every id, span in @spans {
     if span is some(yarn) { yarn.from < id and @stitches[yarn.from].next == id }
   }
@@ -86,6 +91,13 @@ pub type Machine {
     if warning.problem is :dropped(_, _, _, lost) {
       every id in lost { id < @stitches.size }
     }
+  }
+  // The same goes for those that are fastened off.
+  claim every id, place in @loops.places {
+    (place == :fastened_off) == reports_fastening(@warnings, id)
+  }
+  claim every warning in @warnings {
+    if warning.problem is :fastened_off(_) { warning.subject is some(id) and id < @stitches.size }
   }
   // A needle that holds too many loops has been flagged, with the number that it holds now.
   claim every needle, hook in @loops.hooks {
@@ -135,7 +147,12 @@ pub fn run(program: Program, limits: Limits) -> Machine {
 // The needle that a loop was on just after a step, if it was on any.
 pub fn Machine.needle_after(self, id: LoopId, step: Size) -> Needle? {
   stitch = @stitches[id]
-  left_at = if stitch.holder is some(later) { @stitches[later].made_at } else { stitch.dropped_at }
+  left_at = if stitch.holder is some(later) {
+    @stitches[later].made_at
+  } else {
+    stitch.dropped_at else stitch.fastened_at
+  }
+
   if step < stitch.made_at or (left_at is some(end) and end <= step) { return none }
   stitch.moves.last_where(move => move.step <= step)?.to else stitch.needle
 }
@@ -196,6 +213,16 @@ pub fn Machine.apply(edit self, step: Step) {
 
   claim if step.action is :cut(yarn) { not @yarn_ends.has(yarn) }
 
+  // A loop's yarn goes on only to the next loop that's made with it before any cut.
+  claim every id, was in old @stitches {
+    @stitches[id].next
+      == if step.action is :knit(_, yarn) | :tuck(_, yarn) and (old @yarn_ends).get(yarn) == id {
+        (old @stitches).size
+      } else {
+        was.next
+      }
+  }
+
   // Once a span is laid, it gets longer only by being pulled further than it has been.
   claim every id, was in old @spans {
     if was is some(yarn) {
@@ -209,6 +236,8 @@ pub fn Machine.apply(edit self, step: Step) {
   claim overloads_are_flagged(raised(old self, self), old @loops, @loops, @limits.loops)
   claim refuses_just_wrong_targets(old self, step.action, self)
   claim drops_just_what_falls(old self, step.action, self)
+  claim fastens_just_cut_ends(old self, step.action, self)
+  claim fastening_harms_nothing(old self, step.action, self)
   claim keeps_wales(old self, step.action, self)
   claim measures_laid_span(old self, step.action, self)
   claim flags_just_long_laid_spans(old self, step.action, self)
@@ -226,6 +255,7 @@ pub fn Machine.apply(edit self, step: Step) {
     :knit(needle, yarn) => @make_loop(needle, yarn, is_tuck: false)
     :tuck(needle, yarn) => @make_loop(needle, yarn, is_tuck: true)
     :transfer(from, expected) => @transfer(from, expected)
+    :drop(needle) if @loops.on(needle) is [id] and @is_knitted_end(id) => @fasten_off(needle, id)
     :drop(needle) => @drop(needle, :let_go)
     :rack(offset) => @rack(offset)
     :cut(yarn) => @yarn_ends.swap_remove(yarn)
@@ -244,6 +274,7 @@ fn Machine.make_loop(edit self, needle: Needle, yarn: Yarn, is_tuck: Bool) {
     and (new.needle, new.yarn, new.is_tuck) == (needle, yarn, is_tuck)
 
   claim every id, stitch in @stitches { stitch.dropped_at == (old @stitches).get(id)?.dropped_at }
+  claim fastens_nothing(old self, self)
 
   spec action = if is_tuck { Action.tuck(needle, yarn) } else { Action.knit(needle, yarn) }
   claim keeps_wales(old self, action, self)
@@ -406,6 +437,7 @@ fn Machine.transfer(edit self, from: Needle, expected: Needle?) {
   claim not reports_hole(raised(old self, self))
   claim keeps_wales(old self, :transfer(from, expected), self)
   claim drops_just_what_falls(old self, :transfer(from, expected), self)
+  claim fastens_nothing(old self, self)
   claim only_adds_warnings(old self, self)
   claim overloads_are_real(raised(old self, self), old @loops, @loops, @limits.loops)
   claim overloads_are_flagged(raised(old self, self), old @loops, @loops, @limits.loops)
@@ -442,7 +474,16 @@ fn Machine.drop(edit self, needle: Needle, cause: DropCause) {
   claim @loops.stay_or_leave(old @loops)
   claim only_adds_warnings(old self, self)
   claim every warning in raised(old self, self) { warning.problem is :dropped(_, _, _, _) }
-  claim drops_just_what_falls(old self, :drop(needle), self)
+  claim every id, stitch in @stitches {
+    stitch.dropped_at
+      == if hangs_from(old @loops.places, id) == needle {
+        @steps_taken
+      } else {
+        (old @stitches)[id].dropped_at
+      }
+  }
+
+  claim fastens_nothing(old self, self)
   claim keeps_wales(old self, :drop(needle), self)
   claim notes_emptied_needles(old self, self)
 
@@ -450,7 +491,9 @@ fn Machine.drop(edit self, needle: Needle, cause: DropCause) {
   lost = @loops.drop(needle)
 
   // This step only shortens the search for a proof.
-  prove every id, _ in @stitches { lost.has(id) == loses(:drop(needle), id, old self) }
+  prove every id, _ in @stitches {
+    lost.has(id) == (hangs_from(old @loops.places, id) == needle)
+  }
 
   subject = lost.first() else return
   @emptied_at[needle] = @steps_taken
@@ -468,6 +511,22 @@ fn Machine.drop(edit self, needle: Needle, cause: DropCause) {
     subject,
     problem: :dropped(needle, cause, held, lost),
   })
+}
+
+// Whether a loop was made by a knit, and is the last that its yarn made before a cut.
+fn Machine.is_knitted_end(self, id: LoopId) -> Bool {
+  stitch = @stitches[id]
+  not stitch.is_tuck and stitch.next is none and @yarn_ends.get(stitch.yarn) != id
+}
+
+fn Machine.fasten_off(edit self, needle: Needle, id: LoopId) {
+  require @loops.on(needle) == [id]
+  claim @loops.stay_or_leave(old @loops)
+
+  @loops.fasten_off(needle)
+  @emptied_at[needle] = @steps_taken
+  @stitches[id].fastened_at = @steps_taken
+  @warnings.push(Warning { step: @steps_taken, subject: id, problem: :fastened_off(needle) })
 }
 
 fn overload(loops: Loops, needle: Needle, limits: Limits, step: Size) -> Warning? {

@@ -238,6 +238,7 @@ fn logged(warning: Warning) -> Text {
   text = match warning.problem {
     :dropped(needle, cause, held, lost) =>
       "drop {needle.name()} {cause.name} {held} {lost.sorted()}"
+    :fastened_off(needle) => "fastened {needle.name()}"
     :not_opposite(from, named, opposite) => refusal(from, named, opposite)
     :overloaded(needle, count) => "overload {needle.name()} {count}"
     :hole(needle, emptied_at) => "hole {needle.name()} {emptied_at else -1}"
@@ -267,12 +268,14 @@ test "the machine agrees with the model" (draft: Draft, span: Small, loops: Smal
   for id, plain in model.loops {
     expect real.stitches[id].holder == plain.holder
     expect real.stitches[id].dropped_at == plain.dropped_at
+    expect real.stitches[id].fastened_at == plain.fastened_at
     expect real.stitches[id].hole_began_at == plain.hole_began_at
     expect real.spans[id]?.from == plain.previous and (real.spans[id]?.length else 0) == plain.span
     expect match real.loops.places[id] {
       :on(needle) => plain.is_live() and needle == plain.needle
       :held_by(later) => plain.holder == later and plain.dropped_at is none
       :dropped => plain.dropped_at is not none
+      :fastened_off => plain.fastened_at is not none
     }
   }
 }

@@ -62,6 +62,35 @@ pub proof fn ladders_know_where_they_began(machine: Machine, steps: [Step], id: 
   }
 }
 
+// The first thing that these steps do with a yarn, from the step at `start` on.
+spec fn next_use(yarn: Yarn, start: Int, steps: [Step]) -> Action? {
+  if steps.size <= max(start, 0) { return none }
+  action = steps[steps.size - 1].action
+  earlier = next_use(yarn, start, steps[..steps.size - 1])
+  if earlier is none and action.yarn() == yarn { action } else { earlier }
+}
+
+// A loop is at a cut end just if the next thing that the program did with its yarn was to cut it.
+pub proof fn cut_ends_follow_the_program(machine: Machine, steps: [Step], id: LoopId) {
+  require machine.has_taken(steps), id < machine.stitches.size
+
+  spec stitch = machine.stitches[id]
+  spec later_use = next_use(stitch.yarn, stitch.made_at + 1, steps)
+  claim is_cut_end(id, machine) == (later_use is some(:cut(_)))
+  claim (machine.yarn_ends.get(stitch.yarn) == id) == (later_use is none)
+
+  decreases steps.size
+
+  loops_know_their_steps(machine, steps)
+  if steps.size > 0
+      and state_after(machine.width, machine.limits, steps[..steps.size - 1]) is some(before) {
+    loops_know_their_steps(before, steps[..steps.size - 1])
+    if id < before.stitches.size {
+      cut_ends_follow_the_program(before, steps[..steps.size - 1], id)
+    }
+  }
+}
+
 // How many of these steps come before the pass of the last one.
 spec fn before_last_pass(steps: [Step]) -> Int {
   claim if steps.size > 0 { 0 <= result < steps.size }

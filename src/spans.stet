@@ -28,7 +28,7 @@ pub spec fn reaches(spaces: Int, across: Int, rows: Int) -> Bool {
 }
 
 // How far apart the needles pull a span's ends. `to` is its later loop. Nothing pulls on a span
-// that has no loop on a needle, or that has a dropped one.
+// that has no loop on a needle, or that has one in a dropped or fastened wale.
 pub spec fn pull(from: Int, to: Int, places: [Place], offset: Int) -> Int {
   if (places.get(from) is some(:on(_)) or places.get(to) is some(:on(_)))
       and hangs_from(places, from) is some(start)

@@ -52,9 +52,65 @@ spec fn can_receive(to: Needle, from: Needle, machine: Machine) -> Bool {
   are_facing(from, to, machine.offset) and to.number <= machine.width
 }
 
-// Whether a step lets this needle's loops fall: it drops them, or hands them to no needle.
+// Whether a step fastens this loop off: it drops a needle that has only this loop, which was made
+// by a knit and is at a cut end of its yarn.
+spec fn fastens(action: Action, id: Int, machine: Machine) -> Bool {
+  action is :drop(needle)
+    and machine.loops.on(needle) is [only]
+    and only == id
+    and machine.stitches.get(id)?.action() is some(:knit(_, _))
+    and is_cut_end(id, machine)
+}
+
+// Whether a loop's yarn leads neither to another loop nor to a carrier.
+// `cut_ends_follow_the_program` says what that means in terms of the steps.
+spec fn is_cut_end(id: Int, machine: Machine) -> Bool {
+  machine.stitches.get(id) is some(stitch)
+    and stitch.next is none
+    and every _, end in machine.yarn_ends { end != id }
+}
+
+// A step fastens off that loop and no other, and the loop remembers that step.
+spec fn fastens_just_cut_ends(before: Machine, action: Action, after: Machine) -> Bool {
+  every id, stitch in after.stitches {
+    if fastens(action, id, before) {
+      stitch.fastened_at == before.steps_taken
+    } else {
+      stitch.fastened_at == before.stitches.get(id)?.fastened_at
+    }
+  }
+}
+
+spec fn fastens_nothing(before: Machine, after: Machine) -> Bool {
+  (every warning in raised(before, after) { warning.problem is not :fastened_off(_) })
+    and every id, stitch in after.stitches {
+      stitch.fastened_at == before.stitches.get(id)?.fastened_at
+    }
+}
+
+// Fastening off raises its own warning alone. Every other loop stays where it was, with the same
+// history, and so does every span.
+spec fn fastening_harms_nothing(before: Machine, action: Action, after: Machine) -> Bool {
+  if action is :drop(needle) and before.loops.on(needle) is [end] and fastens(action, end, before) {
+    raised(before, after) is [warning]
+      and warning.problem == :fastened_off(needle)
+      and warning.subject == end
+      and after.spans == before.spans
+      and every id, was in before.stitches {
+        id == end
+          or (after.stitches.get(id) == was
+            and after.loops.places.get(id) == before.loops.places.get(id))
+      }
+  } else {
+    every warning in raised(before, after) { warning.problem is not :fastened_off(_) }
+  }
+}
+
+// Whether a step lets this needle's loops fall: it drops them without fastening one off, or hands
+// them to no needle.
 pub spec fn lets_fall(action: Action, needle: Needle, machine: Machine) -> Bool {
-  action == :drop(needle)
+  (action == :drop(needle)
+      and not (machine.loops.on(needle) is [id] and fastens(action, id, machine)))
     or (action == :transfer(needle, none)
       and needle.opposite(machine.offset, machine.width) is none)
 }
@@ -89,7 +145,7 @@ spec fn keeps_wales(before: Machine, action: Action, after: Machine) -> Bool {
   }
 }
 
-// The highest loop of a wale, whether or not it has been dropped.
+// The highest loop of a wale, even if it has been dropped or fastened off.
 pub spec fn wale_top(stitches: [Stitch], id: Int) -> Int {
   claim if 0 <= id < stitches.size { id <= result < stitches.size }
   decreases stitches.size - id
@@ -118,7 +174,7 @@ spec fn across_from(id: LoopId, needle: Needle, machine: Machine) -> Int {
   (along(top.last_needle(), machine.offset) - along(needle, machine.offset)).abs()
 }
 
-// So unless a loop was dropped, its yarn is measured from the needle that it's on or hangs from.
+// So if a loop is on a needle or hangs from one, its yarn is measured from there.
 pub proof fn wales_lead_to_their_needles(machine: Machine, id: LoopId) {
   require id < machine.stitches.size
   claim if hangs_from(machine.loops.places, id) is some(needle) {

@@ -168,7 +168,8 @@ fn pass_list(edit app: App) {
 
 // The life of the loop under the cursor, or else the key to the fabric's symbols.
 fn stitch_panel(app: App) {
-  height: ui.Length = :fixed(7)
+  // The key has two symbols to a line, inside a border.
+  height: ui.Length = :fixed(Symbol.all.size.ceil_div(2) + 2)
   id = app.pointed() else return ui.panel("Symbols", height: height, () => legend())
   now = app.timeline.now.steps_taken
   events = wording.story(id, app.timeline.finished)

@@ -57,8 +57,10 @@ test "a click on a pass goes to its end" {
 
 // Returns the first rows inside the machine's panel.
 fn picture(screen: Str, rows: Size) -> Text {
-  lines = screen.lines()[2..2 + rows]
-  lines.map(line => (line.cut_text("││").1 else "").trim_suffix("│").trim_end()).join("\n")
+  left = screen.lines()[1].cut_text("╭ Needles").0.char_count() + 1
+  lines =
+    screen.lines()[2..2 + rows].map(line => line.char_list()[left..].map(cell => "{cell}").join(""))
+  lines.map(line => line.trim_suffix("│").trim_end()).join("\n")
 }
 
 test "the beds show what each needle holds, and the back bed slides" {
@@ -183,7 +185,7 @@ test "a click on any stitch jumps to the pass that its row is labeled with" (
   cells = lines[row].char_list()[left..]
   label = cells.first_items(2).map(cell => "{cell}").join("")
   pass = label.trim().to_int() else panic("a row has a label")
-  stitches = List.filled_by(cells.size, at => at).filter(at => `V∩U\/OX=`.contains("{cells[at]}"))
+  stitches = List.filled_by(cells.size, at => at).filter(at => `V∩U\/OX=*`.contains("{cells[at]}"))
   if whole.width > 12 and stitches.is_empty() { return }  // They're all outside the window.
 
   from_left = Int(choice.1) % stitches.size
@@ -473,4 +475,18 @@ test "a bind-off that's dropped before its yarn is cut runs" {
   expect screen.contains("Warnings: 2 of 2") and screen.contains(" 7 Hole at f2")
   expect screen.contains("25 Dropped stitch at f4: 1 loop let go, and a ladder of 19")
   expect screen.contains(" 7 A  =──=──=──=")
+}
+
+test "a hole's own loop can be fastened off, and is still traced to where the hole begins" {
+  passes = "> A knit f1-3; < A knit f1-3; transfer f2; > B knit f2; cut B; drop f2"
+  var bench = Bench.new("needles 3; {passes}".replace(";", "\n"))
+  expect bench.press("Gk").contains(" 4 B  │  *│ │")
+  expect bench.press("o").contains("Pass 3 of 6")
+}
+
+test "the key shows every symbol in full on a small screen" {
+  var bench = Bench.new(mistakes, (80, 24))
+  screen = bench.press("")
+  expect screen.contains("* fastened off")
+  for symbol in Symbol.all { expect screen.contains("{symbol.glyph} {symbol.meaning}") }
 }

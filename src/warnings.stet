@@ -16,6 +16,8 @@ pub type SpanCause = laid | racked
 pub type Problem =
   // `lost` has the `held` loops that were on the needle, and then those that ran below them.
   | dropped(Needle, cause: DropCause, held: Size, lost: List<LoopId>)
+  // The loop is the warning's subject.
+  | fastened_off(Needle)
   | not_opposite(from: Needle, expected: Needle, opposite: Needle?)
   | overloaded(Needle, count: Size)
   // `emptied_at` is the step that took the needle's last loops, or none if it never had any.
@@ -29,6 +31,12 @@ pub data Warning { step: Size, subject: LoopId?, problem: Problem }
 
 pub spec fn reports_drop(warnings: [Warning], id: Int) -> Bool {
   any warning in warnings { warning.problem is :dropped(_, _, _, lost) and lost.has(id) }
+}
+
+pub spec fn reports_fastening(warnings: [Warning], id: Int) -> Bool {
+  any warning in warnings {
+    warning.problem is :fastened_off(_) and warning.subject == id
+  }
 }
 
 pub spec fn reports_overload(warnings: [Warning], needle: Needle, count: Int) -> Bool {

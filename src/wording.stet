@@ -58,6 +58,8 @@ pub fn story(id: LoopId, finished: Machine) -> List<Event> {
     events.push(Event { step, text })
   }
 
+  if stitch.fastened_at is some(step) { events.push(Event { step, text: "fastened off" }) }
+
   events
 }
 
@@ -66,6 +68,7 @@ pub fn place(at: Place) -> Text {
     :on(needle) => "on {needle.name()}"
     :held_by(_) => "in the fabric"
     :dropped => "dropped"
+    :fastened_off => "fastened off"
   }
 }
 
@@ -80,6 +83,8 @@ pub fn warning(raised: Warning, timeline: Timeline) -> Text {
       ladder = if lost.size > held { ", and a ladder of {lost.size - held}" } else { "" }
       "Dropped stitch at {needle.name()}: {held.with_noun("loop", "loops")} {why}{ladder}"
     }
+    :fastened_off(needle) =>
+      "Fastened off at {needle.name()}: 1 loop dropped after a cut, with no ladder"
     :not_opposite(from, expected, opposite) => {
       "Transfer {from.name()}>{expected.name()} refused: "
         + "{opposite?.name() else "no needle"} is opposite {from.name()}"
