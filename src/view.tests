@@ -10,8 +10,8 @@ const mistakes: Str = embed "../examples/mistakes.knit"
 
 type Bench { app: App, session: ui.Session }
 
-fn Bench.new(text: Str, size: (Int, Int) = (80, 24)) -> Bench {
-  Bench { app: App.new("test.knit", parser.parse(text), Limits {}), session: ui.Session.new(size) }
+fn Bench.new(text: Str, size: (Int, Int) = (80, 24), limits: Limits = Limits {}) -> Bench {
+  Bench { app: App.new("test.knit", parser.parse(text), limits), session: ui.Session.new(size) }
 }
 
 fn Bench.frame(edit self) -> Frame {
@@ -489,4 +489,52 @@ test "the key shows every symbol in full on a small screen" {
   screen = bench.press("")
   expect screen.contains("* fastened off")
   for symbol in Symbol.all { expect screen.contains("{symbol.glyph} {symbol.meaning}") }
+}
+
+// The loop that was made on f2 is handed to the needle that's `racked` to the right, and overloads
+// it.
+fn overloaded_from_afar(racked: Int) -> Bench {
+  rows = "> A knit f1-30\n< A knit f1-30"
+  text = "needles 30\n{rows}\ntransfer f2\nrack {racked}\ntransfer b2"
+  Bench.new(text, limits: Limits { span: 30, loops: 1 })
+}
+
+fn Bench.shows_overload(edit self) -> Bool {
+  @frame().runs()[4].any(run => run.text == "2" and run.style.color == :red)
+}
+
+// The stitches that are drawn with the cursor on them.
+fn Bench.cursors(edit self) -> List<Text> {
+  runs = @frame().runs()[6..].flat_map(line => line)
+  runs
+    .filter(run => run.style.reverse and Symbol.all.any(symbol => symbol.glyph == run.text))
+    .map(run => run.text)
+}
+
+test "a jump to an overload shows its needle, until the cursor is moved" {
+  var bench = overloaded_from_afar(18)
+  screen = bench.press(each("w", "W"))
+  expect screen.contains("1 of 1 so far")
+    and screen.contains("5 Overloaded needle: f20 holds 2 loops")
+  expect bench.shows_overload() and bench.cursors().is_empty()
+  expect screen.contains("Loop: on f20") and screen.contains("│2 knitted on f2 in A")
+
+  moved = bench.press("j")
+  expect moved.contains("│1 knitted on f2 in A") and bench.cursors() == ["V"]
+  expect picture(moved, 1).starts_with("      1  2  3")
+
+  // It stays in view when it comes back to the same loop.
+  expect bench.press("k").contains("Loop: on f20") and bench.cursors() == ["/"]
+}
+
+test "a cursor key brings the cursor back into view, even if it has nowhere to go" {
+  var bench = overloaded_from_afar(18)
+  expect bench.press("w{each("k", "K", "u")}").contains("Loop: on f20") and bench.cursors() == ["/"]
+}
+
+test "a jump to an overload shows its loop's stitch too, if both fit" {
+  racked = each(1..=14)
+  var bench = overloaded_from_afar(racked)
+  _ = bench.press("w")
+  expect bench.shows_overload() and bench.cursors().size == if racked < 14 { 1 } else { 0 }
 }
