@@ -2,6 +2,7 @@
 import extra/tui { Frame }
 import ./generated { Draft }
 import ./machine
+import ./needles { Bed, Needle, Number }
 import ./parser
 import ./program { Program }
 import ./warnings { Limits }
@@ -537,4 +538,84 @@ test "a jump to an overload shows its loop's stitch too, if both fit" {
   var bench = overloaded_from_afar(racked)
   _ = bench.press("w")
   expect bench.shows_overload() and bench.cursors().size == if racked < 14 { 1 } else { 0 }
+}
+
+// The positions that the screen has room for, and what's drawn for each of them on one bed. They're
+// read from the needles' numbers.
+fn hooks_on_screen(screen: Str, bed: Bed, offset: Int) -> Map<Int, Text> {
+  drawn = picture(screen, 4)
+  lines = drawn.lines()
+  labels = [(lines[0], offset), (lines[3], 0)].filter_map(((line, shift)) => {
+    number = try (try line.words().first()).to_int()
+    (line.size - line.trim_start().size, number + shift)
+  })
+
+  (label_column, label_position) = labels.min() else panic("no needle has a number")
+  border = screen.lines()[1].cut_text("╭ Needles").1 else panic("there's no panel")
+  room = "╭ Needles".char_count() + border.char_count() - 2
+  cells = lines[if bed is :back { 1 } else { 2 }].pad_end(room).char_list()
+  var hooks = Map<Int, Text>()
+  for column in "front ".size..=room - 3 by 3 {
+    hooks[label_position + (column - label_column) / 3] =
+      cells[column..column + 3].map(cell => "{cell}").join("")
+  }
+
+  hooks
+}
+
+type Roomy = Int where 40 <= it <= 100
+type Near = Int where -25 <= it <= 25
+type Hop = by(Near) | to(Number)
+
+// The needles that a loop is on in turn, as it's handed from bed to bed.
+fn journey(start: Needle, hops: [Hop], width: Number) -> List<Needle> {
+  var stops: List<Needle> = [start]
+  for hop in hops {
+    last = stops[stops.size - 1]
+    number = match hop {
+      :by(spaces) => last.number + spaces
+      :to(number) => number
+    }
+
+    stops.push(Needle {
+      bed: if last.bed is :front { :back } else { :front },
+      number: number.clamp(1, width),
+    })
+  }
+
+  stops
+}
+
+test "on any screen, a jump shows any overloaded needle, and a cursor key then shows the cursor" (
+  start: Needle,
+  hops: List<Hop>,
+  spare: u8,
+  columns: Roomy,
+  choice: u8,
+) {
+  width = min(start.number + Int(spare), needles.max_needles)
+  stops = journey(start, hops.first_items(4), width)
+  var text = "needles {width}\n> A knit {start.name()}"
+  for at in 1..stops.size {
+    (from, to) = (stops[at - 1], stops[at])
+    offset = (from.number - to.number) * if from.bed is :front { 1 } else { -1 }
+    text.add("\nrack {offset}\ntransfer {from.name()}>{to.name()}")
+  }
+
+  // At this limit, the loop overloads each needle that it comes to.
+  var bench = Bench.new(text, (columns, 24), Limits { loops: 0 })
+  for at, needle in stops {
+    screen = bench.press("w")
+    offset = bench.app.timeline.now.offset
+    hooks = hooks_on_screen(screen, needle.bed, offset)
+    expect hooks.get(needle.position(offset))?.trim() == "1" and bench.app.pointed() == 0
+
+    // The cursor is drawn if there's room for both, and it doesn't stray into the margins if not.
+    do_both_fit = (needle.position(offset) - start.number).abs() < hooks.size
+    expect bench.cursors().size == if do_both_fit { 1 } else { 0 }
+
+    keys = "hjklHJKLud"
+    _ = bench.press("{Char(keys[(Int(choice) + at) % keys.size])}")
+    expect bench.cursors().size == 1
+  }
 }
