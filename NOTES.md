@@ -9,9 +9,8 @@ Semicolons separate a program's lines.
 - **Should a dropped loop's two spans become one?** Today they stay two. So
   `> A knit f1 f9 tuck f5; drop f5` is flagged as a dropped stitch, but not for the float of eight
   that it leaves. The alternative is to measure again between the loops that are left.
-- **Should a jump to a warning show its stitch or its needle, if both don't fit?** Today it shows
-  where the stitch was made. So on 80 columns an overloaded needle can be out of sight, if its loop
-  came from seven or more needles away, until Esc is pressed. The alternative hides the cursor.
+- **Should a click on an overload's warning show its needle, as `w` does?** Today it does, since it's
+  the same jump. The alternative is to count it among the other jumps, which show their stitch.
 
 ## Rules that must always hold
 1. No loop goes missing. Each is on one needle, held by a later loop, or reported as dropped or
@@ -69,5 +68,8 @@ Semicolons separate a program's lines.
 - The whole program's warnings, and a loop's whole story, are shown from the start. What the machine
   hasn't reached is dim.
 - A jump to a stitch stops partway through its pass, just as that stitch is made.
+- A jump to an overload slides the view just far enough to show its needle. That lasts while the
+  machine is at that step, until another jump, a new limit, Esc or a cursor key, even one that has
+  nowhere to go.
 - A jump that stays on the same step only moves the cursor, and `b` doesn't undo it.
 - A reload keeps the limits and the pass number, and forgets the cursor and earlier jumps.

@@ -37,6 +37,9 @@ too many. The screen has a key to the fabric's symbols.
 | `r` | Reload the file after you've edited it |
 | Esc, `?`, `q` | Put the cursor away, list the keys, quit |
 
+A jump to an overload shows that needle, even if its loop was made too far away for the cursor to be
+in view as well. Moving the cursor brings it back.
+
 ## Writing a program
 
 The first line gives the needles in each bed, up to 9,999. Each line after it is one pass.
@@ -149,7 +152,7 @@ The rest is only tested:
   straight to the same step. On generated programs, long floats are drawn where their warnings say,
   stitches lean toward where their wales go on, and just the passes with warnings are marked.
   Fastening off changes only its own loop in the picture. Needle numbers are checked on beds of any
-  width. The rest of the screen has only examples.
+  width, and so is what a jump to an overload shows. The rest of the screen has only examples.
 
 The proofs are about calls that return, so nothing proves that the program can't crash. The indexes
 and sums that the compiler can't show to be safe are checked as it runs.

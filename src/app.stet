@@ -4,6 +4,7 @@ import ./machine {
   hole_begins_at, holes_know_where_they_began, ladder_begins_at, ladders_know_where_they_began,
   loops_know_their_steps, makes,
 }
+import ./needles { Needle }
 import ./program { Program }
 import ./timeline { Origin, Timeline }
 import ./warnings { Limits }
@@ -24,6 +25,8 @@ pub type App {
   bookmarks: List<Bookmark> = [],
   // The warning that was last jumped to. A step can have several.
   visited_warning: Size? = none,
+  // Whether the cursor has been left alone since that jump.
+  is_cursor_at_warning: Bool = false,
   // This is shown until the next key.
   pub notice: Text? = none,
   pub is_showing_keys: Bool = false,
@@ -65,29 +68,42 @@ pub fn App.pointed(self) -> LoopId? {
   if @cursor is some(id) and id < @timeline.now.stitches.size { id } else { none }
 }
 
-// The position that has to stay on the screen.
+// The position that the screen is centered on.
 pub fn App.focus(self) -> Int {
   id = @pointed() else return @timeline.carriage_position()
   @timeline.now.stitches[id].position
 }
 
+// The overloaded needle that the user jumped to. It has to be in view, even if the cursor can't be.
+pub fn App.watched_needle(self) -> Needle? {
+  problem = @timeline.finished.warnings[try @current_warning()].problem
+  if @is_cursor_at_warning and problem is :overloaded(needle, _) { needle } else { none }
+}
+
 pub fn App.point_at(edit self, id: LoopId?) {
   @cursor = id
+  @is_cursor_at_warning = false
   if id is some(chosen) { @aim = chart.slot(@timeline.finished.stitches[chosen]) }
 }
 
-// The first move of any kind puts the cursor on the newest stitch.
-fn App.start_cursor(edit self) { @point_at(Size.of(@timeline.now.stitches.size - 1)) }
+// Brings the cursor back into view, and returns the stitch to move from. The first move of any kind
+// has none, and only puts the cursor on the newest stitch.
+fn App.begin_move(edit self) -> LoopId? {
+  @is_cursor_at_warning = false
+  from = @pointed()
+  if from is none { @point_at(Size.of(@timeline.now.stitches.size - 1)) }
+  from
+}
 
 // Moves this many stitches to the right, and stops at the end of the row.
 pub fn App.move_across(edit self, stitches: Int) {
-  id = @pointed() else return @start_cursor()
+  id = @begin_move() else return
   @point_at(@timeline.chart.beside(id, stitches, @timeline.now))
 }
 
 // Moves this many rows toward the needles, and stops at the top or the bottom.
 pub fn App.move_up(edit self, rows: Int) {
-  id = @pointed() else return @start_cursor()
+  id = @begin_move() else return
   (layout, now) = (@timeline.chart, @timeline.now)
   row = layout.row((layout.row_of(id) + rows).clamp(0, layout.height(now) - 1), now)
   @cursor = row.nearest(@aim, now)
@@ -95,13 +111,13 @@ pub fn App.move_up(edit self, rows: Int) {
 
 // Moves to the loop that holds this one.
 pub fn App.follow_up(edit self) {
-  id = @pointed() else return @start_cursor()
+  id = @begin_move() else return
   if @timeline.now.stitches[id].holder is some(later) { @point_at(later) }
 }
 
 // Moves to the loop that this one holds, or the one that had been on its needle longest.
 pub fn App.follow_down(edit self) {
-  id = @pointed() else return @start_cursor()
+  id = @begin_move() else return
   if @timeline.now.loops.below[id].first() is some(held) { @point_at(held) }
 }
 
@@ -153,6 +169,7 @@ pub fn App.visit_warning(edit self, index: Size) {
   warning = @timeline.finished.warnings[index]
   @jump(warning.step, warning.subject)
   @visited_warning = index
+  @is_cursor_at_warning = true
 }
 
 // After the last warning comes the first again.

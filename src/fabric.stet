@@ -68,6 +68,8 @@ pub fn draw(
 
   id = cursor else return
   stitch = now.stitches[id]
+  if not shown.shows(stitch.position) { return }
+
   drawn = symbol(stitch, now)
   frame.put(
     cell(shown, stitch.position, stitch.needle.bed),

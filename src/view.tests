@@ -393,7 +393,8 @@ test "any keys and clicks, on any screen, leave the machine at one of the progra
   var direct = Bench { app: App.new("test.knit", whole, limits), session: ui.Session.new(size) }
   direct.app.timeline.seek(now.steps_taken)
   if bench.app.current_warning() is some(index) { direct.app.visit_warning(index) }
-  direct.app.point_at(bench.app.pointed())
+  if bench.app.watched_needle() is none { direct.app.point_at(bench.app.pointed()) }
+  expect direct.app.pointed() == bench.app.pointed()
   direct.app.is_showing_keys = bench.app.is_showing_keys
   expect bench.frame().runs() == direct.frame().runs()
 }
@@ -522,7 +523,7 @@ test "a jump to an overload shows its needle, until the cursor is moved" {
 
   moved = bench.press("j")
   expect moved.contains("│1 knitted on f2 in A") and bench.cursors() == ["V"]
-  expect picture(moved, 1).starts_with("      1  2  3")
+  expect picture(moved, 4).lines()[3].starts_with("      1  2  3")
 
   // It stays in view when it comes back to the same loop.
   expect bench.press("k").contains("Loop: on f20") and bench.cursors() == ["/"]
@@ -618,4 +619,16 @@ test "on any screen, a jump shows any overloaded needle, and a cursor key then s
     _ = bench.press("{Char(keys[(Int(choice) + at) % keys.size])}")
     expect bench.cursors().size == 1
   }
+}
+
+test "a click on an overload shows its needle too, and the other jumps show their stitch" {
+  var bench = overloaded_from_afar(18)
+  _ = bench.click("Overloaded")
+  expect bench.shows_overload()
+  expect bench.press("\r").contains("knit f2 in A") and bench.cursors() == ["V"]
+  expect bench.press("b").contains("transfer b2") and bench.cursors() == ["/"]
+
+  moved = "needles 30\n> A knit f2\ntransfer f2\nrack 18\ntransfer b2"
+  var other = Bench.new("{moved}\n{each("drop f20", "cut A\ndrop f20")}")
+  expect other.press("w").contains("1 of 1 so far") and other.cursors().size == 1
 }

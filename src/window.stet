@@ -32,13 +32,26 @@ pub fn Window.around(focus: Int, reach: Reach, gutter: Size, columns: Size) -> W
 
 pub fn Window.end(self) -> Int { @first + @count }
 
+pub fn Window.shows(self, position: Int) -> Bool { @first <= position < @end() }
+
+// Slides just far enough to show a position, so that whatever fits beside it stays in view.
+pub fn Window.slid_to(self, position: Int) -> Window {
+  claim result.gutter == @gutter and result.count == @count
+  claim if @count > 0 { result.first <= position < result.first + @count }
+  claim every other in @first..@first + @count {
+    if (other - position).abs() < @count { result.first <= other < result.first + @count }
+  }
+
+  Window { ..self, first: min(max(@first, position - @count + 1), position) }
+}
+
 pub fn Window.column(self, position: Int) -> Int {
   @gutter + (position - @first) * cells_per_position
 }
 
 pub fn Window.position_at(self, column: Int) -> Int? {
   position = @first + (column - @gutter).floor_div(cells_per_position)
-  if @first <= position < @end() { position } else { none }
+  if @shows(position) { position } else { none }
 }
 
 // The first of `count` items to show, so that `focus` is as near the middle of `room` as it can be.
