@@ -1,14 +1,6 @@
 # Notes
 
 ## Open questions about the spec
-Semicolons separate a program's lines.
-- **Is an eyelet straight after the cast-on a hole?** Today it isn't, since loops that have only been
-  cast on aren't knitted stitches. So this has no warning:
-  `> A knit f1-5; transfer f3; rack 1; transfer b3; rack 0; < A knit f1-5`.
-  The alternative is to count them as fabric around a needle that has been emptied.
-- **Should a dropped loop's two spans become one?** Today they stay two. So
-  `> A knit f1 f9 tuck f5; drop f5` is flagged as a dropped stitch, but not for the float of eight
-  that it leaves. The alternative is to measure again between the loops that are left.
 - **Should a click on an overload's warning show its needle, as `w` does?** Today it does, since it's
   the same jump. The alternative is to count it among the other jumps, which show their stitch.
 
@@ -54,7 +46,9 @@ Semicolons separate a program's lines.
   it leans toward where it was knitted off, or until then toward where its needle is now.
 - A hole whose loop has since been dropped is drawn, and traced, as part of the ladder.
 - Holes are judged by where the knitted stitches were, on either bed, as the pass began. So a
-  cast-on, or an empty needle at the fabric's edge, isn't a hole.
+  cast-on, or an empty needle at the fabric's edge, isn't a hole. Nor is an eyelet straight after
+  the cast-on.
+- A dropped loop's two spans stay two. The drop's own warning covers that place.
 - A span is measured as the yarn reaches a needle, in a straight line and rounded up. A row counts
   as one needle space, and the gap between the beds as none.
 - The rows that yarn is carried past are those knitted on its last loop's wale. If that wale was

@@ -93,6 +93,10 @@ no rack is flagged for it, however far the beds move.
 
 - A file can't tell a bind-off from a slip. So a cut yarn's last loop is fastened off even in the
   middle of a row, and no ladder is shown below it.
+- An eyelet straight after the cast-on isn't a hole, since the loops beside it aren't yet knitted
+  stitches.
+- A dropped loop's two spans stay two, so the longer float that it leaves isn't measured. The drop's
+  own warning covers that place.
 
 ## What's proved, and what's tested
 

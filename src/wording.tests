@@ -122,3 +122,13 @@ test "racking doesn't stretch a span whose other end is in a fastened wale" {
   expect listed("needles 9; > A knit f1 b2; > B knit f1; cut B; drop f1; rack 9")
     == ["4 Fastened off at f1: {fastened}"]
 }
+
+test "an eyelet straight after the cast-on isn't a hole" {
+  eyelet = "transfer f3; rack 1; transfer b3; rack 0; < A knit f1-5"
+  expect listed("needles 5; > A knit f1-5; {eyelet}").is_empty()
+}
+
+test "a dropped loop's two spans stay two" {
+  expect listed("needles 9; > A knit f1 f9 tuck f5; drop f5")
+    == ["2 Dropped stitch at f5: 1 loop let go"]
+}
