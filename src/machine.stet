@@ -275,6 +275,10 @@ fn Machine.make_loop(edit self, needle: Needle, yarn: Yarn, is_tuck: Bool) {
 
   claim every id, stitch in @stitches { stitch.dropped_at == (old @stitches).get(id)?.dropped_at }
   claim fastens_nothing(old self, self)
+  claim every id, was in old @stitches {
+    @stitches[id].next
+      == if (old @yarn_ends).get(yarn) == id { (old @stitches).size } else { was.next }
+  }
 
   spec action = if is_tuck { Action.tuck(needle, yarn) } else { Action.knit(needle, yarn) }
   claim keeps_wales(old self, action, self)
@@ -474,13 +478,9 @@ fn Machine.drop(edit self, needle: Needle, cause: DropCause) {
   claim @loops.stay_or_leave(old @loops)
   claim only_adds_warnings(old self, self)
   claim every warning in raised(old self, self) { warning.problem is :dropped(_, _, _, _) }
-  claim every id, stitch in @stitches {
-    stitch.dropped_at
-      == if hangs_from(old @loops.places, id) == needle {
-        @steps_taken
-      } else {
-        (old @stitches)[id].dropped_at
-      }
+  claim every id, was in old @stitches {
+    @stitches[id].dropped_at
+      == if hangs_from(old @loops.places, id) == needle { @steps_taken } else { was.dropped_at }
   }
 
   claim fastens_nothing(old self, self)
@@ -522,6 +522,7 @@ fn Machine.is_knitted_end(self, id: LoopId) -> Bool {
 fn Machine.fasten_off(edit self, needle: Needle, id: LoopId) {
   require @loops.on(needle) == [id]
   claim @loops.stay_or_leave(old @loops)
+  claim notes_emptied_needles(old self, self)
 
   @loops.fasten_off(needle)
   @emptied_at[needle] = @steps_taken
