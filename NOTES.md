@@ -1,8 +1,7 @@
 # Notes
 
 ## Open questions about the spec
-- **Should a click on an overload's warning show its needle, as `w` does?** Today it does, since it's
-  the same jump. The alternative is to count it among the other jumps, which show their stitch.
+None.
 
 ## Rules that must always hold
 1. No loop goes missing. Each is on one needle, held by a later loop, or reported as dropped or
@@ -17,19 +16,36 @@
 8. A span that has never been over my limit has no warning.
 9. A needle that has never held more loops than my limit has no overload warning.
 10. A transfer that names the wrong needle is flagged, and moves nothing.
-11. Every hole is flagged, and nothing else is called one. A hole or a ladder is traced to the step
+11. Every hole is flagged unless it's an eyelet. Nothing else is called a hole, but for an
+    unfinished eyelet at the fabric's edge. A hole, an eyelet or a ladder is traced to the step
     where it begins.
 12. The limits and the bed's width stay as I gave them, until I change them.
 13. Every drop runs all of the loops below it, unless it's a fastening off. That's a `drop` of a loop
     that's alone on its needle, was made by `knit`, and is the last that its yarn made before an
     earlier `cut`.
 14. Fastening off harms no stitch below it, and changes no other warning.
+15. Every mark is flagged if its needle holds loops, or was last emptied by a transfer to an empty
+    needle where those loops have stayed ever since. A mark changes nothing if its needle was last
+    emptied by a drop, a fastening off or a transfer to no needle. Any other mark makes an eyelet.
+16. Marks never change where a loop goes, or any warning but those about holes and eyelets.
+17. A needle is flagged for a held loop just when one of its loops first goes over my limit on
+    misses. A yarn pass misses the loops on each needle that it doesn't knit or tuck, on either bed,
+    that's level with or between its outermost needles. A loop keeps its count for life.
 
 ## Other rules
 - A loop is dropped when it's handed across where there's no needle opposite, or when a `drop` pass
   lets it go without fastening it off.
 - A hole is yarn laid in an empty needle with knitted stitches on both sides. A lace eyelet is
-  flagged too.
+  flagged too, unless it's marked.
+- A stitch that was handed to an empty needle has stayed there even if other loops have joined it.
+  It hasn't if it was knitted off or dropped there, or handed away and back.
+- An eyelet whose loop is dropped or fastened off is drawn and traced as such a hole is.
+- Warnings about eyelets are yellow, like a hole's. They come first in their step, and point at the
+  new loop.
+- A held loop's warning belongs to its pass's last step, after the others. They go from left to
+  right whichever way the carriage went, and front before back.
+- If several loops on a needle go over the limit on misses together, one warning names the earliest
+  made. A loop there that goes over later has its own.
 - A span is the yarn between one loop and the next, in needle spaces. It includes yarn that's
   carried up past rows, and yarn that racking stretches.
 - A needle is overloaded above three loops, and the user can change that.
@@ -46,8 +62,8 @@
   it leans toward where it was knitted off, or until then toward where its needle is now.
 - A hole whose loop has since been dropped is drawn, and traced, as part of the ladder.
 - Holes are judged by where the knitted stitches were, on either bed, as the pass began. So a
-  cast-on, or an empty needle at the fabric's edge, isn't a hole. Nor is an eyelet straight after
-  the cast-on.
+  cast-on, or an empty needle at the fabric's edge, isn't a hole. Nor is an unmarked eyelet
+  straight after the cast-on.
 - A dropped loop's two spans stay two. The drop's own warning covers that place.
 - A span is measured as the yarn reaches a needle, in a straight line and rounded up. A row counts
   as one needle space, and the gap between the beds as none.
@@ -62,8 +78,8 @@
 - The whole program's warnings, and a loop's whole story, are shown from the start. What the machine
   hasn't reached is dim.
 - A jump to a stitch stops partway through its pass, just as that stitch is made.
-- A jump to an overload slides the view just far enough to show its needle. That lasts while the
-  machine is at that step, until another jump, a new limit, Esc or a cursor key, even one that has
-  nowhere to go.
+- A jump to an overload or a held loop, by a key or a click, slides the view just far enough to show
+  its needle. That lasts while the machine is at that step, until another jump, a new limit, Esc or
+  a cursor key, even one that has nowhere to go.
 - A jump that stays on the same step only moves the cursor, and `b` doesn't undo it.
 - A reload keeps the limits and the pass number, and forgets the cursor and earlier jumps.
