@@ -51,6 +51,18 @@ test "a mistake in the file is reported with its line" {
   expect Log.lines == ["needles: swatch.knit:3: f5 is off the bed, which has 1 to 4"]
 }
 
+test "a bad eyelet mark is refused with its line" {
+  run_as_written()
+  (line, reason) = each(
+    ("> A knit f1-4 eyelet f5", "eyelet f5 isn't knitted or tucked in this pass"),
+    ("> A knit f1-5 eyelet f3 f2-3", "eyelet f3 is marked twice"),
+    ("> A knit f1-5 eyelet", "eyelet needs needles"),
+    ("> A eyelet f3", "eyelet f3 isn't knitted or tucked in this pass"),
+  )
+  Fs.files["swatch.knit"] = copy "needles 5\n> A knit f1-5\n< A knit f1-5\n{line}".bytes
+  expect main() == 1 and Log.lines == ["needles: swatch.knit:4: {reason}"]
+}
+
 test "a missing file is reported" {
   run_as_written()
   Fs.files.clear()

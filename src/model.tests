@@ -65,7 +65,7 @@ fn Model.take_pass(edit self, number: Size, pass: PlainPass) {
   knitted = @loops.filter_map(held => held.holder).filter(id => @loops[id].is_live())
   @fabric = knitted.map(id => @x(@loops[id].needle))
   for action in @actions_of(pass) {
-    @steps.push(Step { pass: number, action })
+    @steps.push(Step { pass: number, action, is_marked: false })
     @take_step(action)
   }
 }

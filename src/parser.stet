@@ -7,6 +7,9 @@ pub data Unreadable { line_number: Size?, message: Text }
 
 type BadLine { message: Text }
 
+// `marks` has the needles where the pass is meant to make eyelets.
+type ParsedPass { actions: List<Action>, marks: Set<Needle> }
+
 pub fn parse(text: Str) -> Program {
   var started: Program? = none, offset: Offset = 0
   for index, line in text.trim_prefix("\u{feff}").lines() {
@@ -15,9 +18,9 @@ pub fn parse(text: Str) -> Program {
 
     {
       if edit started is some(so_far) {
-        actions = parse_pass(words, so_far.width, offset)
+        ParsedPass { actions, marks } = parse_pass(words, so_far.width, offset)
         if actions is [:rack(to)] { offset = to }
-        so_far.add_pass(index + 1, words.join(" "), actions)
+        so_far.add_pass(index + 1, words.join(" "), actions, marks)
       } else {
         started = Program { width: parse_width(words) }
       }
@@ -38,11 +41,12 @@ fn parse_width(words: [Str]) -> Number {
   fail refusal("a bed has from 1 to {max_needles} needles")
 }
 
-fn parse_pass(words: [Str], width: Number, offset: Offset) -> List<Action> {
+fn parse_pass(words: [Str], width: Number, offset: Offset) -> ParsedPass {
   rest = words[1..]
+  var marks = Set<Needle>()
   actions: List<Action> = match words[0] {
-    ">" => parse_yarn_pass(rest, width, offset)
-    "<" => parse_yarn_pass(rest, width, offset).reversed()
+    ">" => parse_yarn_pass(rest, width, offset, edit marks)
+    "<" => parse_yarn_pass(rest, width, offset, edit marks).reversed()
     "transfer" => rest.flat_map(word => parse_transfers(word, width))
     "drop" => rest.flat_map(word => parse_needles(word, width)).map(needle => Action.drop(needle))
     "rack" => [:rack(parse_offset(rest, width))]
@@ -50,20 +54,30 @@ fn parse_pass(words: [Str], width: Number, offset: Offset) -> List<Action> {
     else => fail refusal("a pass begins with >, <, transfer, rack, drop or cut, not {words[0]}")
   }
 
-  if actions.is_empty() { fail refusal("this pass does nothing") }
-
   var used = Set<Needle>()
   for needle in actions.filter_map(action => action.needle()) {
     if used.has(needle) { fail refusal("{needle.name()} is used twice in one pass") }
     used.add(needle)
   }
 
-  actions
+  for needle in marks {
+    if not used.has(needle) {
+      fail refusal("eyelet {needle.name()} isn't knitted or tucked in this pass")
+    }
+  }
+
+  if actions.is_empty() { fail refusal("this pass does nothing") }
+  ParsedPass { actions, marks }
 }
 
 // Returns the knits and tucks from left to right. Of two needles that face each other, the front
-// one is a little to the left.
-fn parse_yarn_pass(words: [Str], width: Number, offset: Offset) -> List<Action> {
+// one is a little to the left. The needles that follow `eyelet` are added to `marks`.
+fn parse_yarn_pass(
+  words: [Str],
+  width: Number,
+  offset: Offset,
+  edit marks: Set<Needle>,
+) -> List<Action> {
   yarn = parse_yarn(words.first() else fail refusal("name a yarn, as in: > A knit f1-8"))
   var stitches = List<(Needle, Action)>(), verb: Str? = none
   for at in 1..words.size {
@@ -76,8 +90,13 @@ fn parse_yarn_pass(words: [Str], width: Number, offset: Offset) -> List<Action> 
 
     if verb is none { fail refusal("expected knit or tuck, not {word}") }
     for needle in parse_needles(word, width) {
-      action: Action = if verb == "knit" { :knit(needle, yarn) } else { :tuck(needle, yarn) }
-      stitches.push((needle, action))
+      if verb == "eyelet" {
+        if marks.has(needle) { fail refusal("eyelet {needle.name()} is marked twice") }
+        marks.add(needle)
+      } else {
+        action: Action = if verb == "knit" { :knit(needle, yarn) } else { :tuck(needle, yarn) }
+        stitches.push((needle, action))
+      }
     }
   }
 
@@ -85,7 +104,7 @@ fn parse_yarn_pass(words: [Str], width: Number, offset: Offset) -> List<Action> 
   stitches.map(((_, action)) => action)
 }
 
-fn is_verb(word: Str) -> Bool { word == "knit" or word == "tuck" }
+fn is_verb(word: Str) -> Bool { word == "knit" or word == "tuck" or word == "eyelet" }
 
 fn parse_yarn(word: Str) -> Yarn {
   Yarn.all.first_where(yarn => yarn.letter() == word)

@@ -30,6 +30,19 @@ test "the carriage meets needles in its direction of travel, at the current offs
   expect order_of("> A knit f1-8/3") == "f1 f4 f7"
 }
 
+test "eyelet goes wherever knit may, and marks steps without adding any" {
+  line = each(
+    "< A knit f1-4 b2 tuck f5 eyelet f2-5/3",
+    "< A eyelet f5 f2 knit f1-4 b2 tuck f5",
+    "< A eyelet f5 knit f1-4 b2 eyelet f2 tuck f5",
+  )
+  expect actions_of(line) == actions_of("< A knit f1-4 b2 tuck f5")
+
+  steps = parse("needles 9\n{line}\n> A knit f1-5").steps
+  expect steps.filter(step => step.is_marked).map(step => step.action)
+    == [:tuck(front(5), :a), :knit(front(2), :a)]
+}
+
 test "comments, blank lines and a Windows editor's marks are skipped" {
   read = parse("\u{feff}# A swatch\r\nneedles 4\r\n\r\n>  A\tknit f1-4 # cast on\r\nrack 1")
   expect read.width == 4 and read.steps.map(step => step.pass) == [0, 0, 0, 0, 1]
@@ -53,6 +66,11 @@ test "a pass that can't be read is refused with its line and a reason" {
     ("> A f1", "expected knit or tuck, not f1"),
     ("> A knit tuck f1", "knit needs needles"),
     ("> A knit f1 tuck", "tuck needs needles"),
+    ("> A eyelet knit f1", "eyelet needs needles"),
+    ("> A knit eyelet f1", "knit needs needles"),
+    ("> A knit f1 eyelet b1", "eyelet b1 isn't knitted or tucked in this pass"),
+    ("> A eyelet f1 knit f1 eyelet f1", "eyelet f1 is marked twice"),
+    ("drop f1 eyelet f1", "expected needles such as f3, b1-8 or f1-9/2, not eyelet"),
     ("> A", "this pass does nothing"),
     ("transfer", "this pass does nothing"),
     ("> A knit f1-4 tuck f3", "f3 is used twice in one pass"),
@@ -72,5 +90,7 @@ test "any numbers are refused or name needles on the bed" (first: Int, last: Int
 }
 
 test "no text makes the parser panic" (words: List<Text>) {
-  _ = complaint("needles 9\n{each("", "> A knit ", "transfer ", "rack ")}{words.join(" ")}")
+  _ = complaint(
+    "needles 9\n{each("", "> A knit ", "> A eyelet ", "transfer ", "rack ")}{words.join(" ")}"
+  )
 }

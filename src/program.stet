@@ -29,8 +29,13 @@ pub spec fn Action.yarn(self) -> Yarn? {
   }
 }
 
-// `pass` is a position in the program's passes, so it counts from 0.
-pub data Step { pass: Size, action: Action }
+pub data Step {
+  // A position in the program's passes, so it counts from 0.
+  pass: Size,
+  action: Action,
+  // Whether the pass marks this step's needle as an eyelet.
+  is_marked: Bool,
+}
 
 // Each knit and each tuck makes one loop.
 pub spec fn loops_made(steps: [Step]) -> Int {
@@ -43,10 +48,20 @@ pub data Pass { line_number: Size, text: Text, start: Size, end: Size }
 // Each bed has `width` needles.
 pub data Program { width: Number, passes: List<Pass> = [], steps: List<Step> = [] }
 
-pub fn Program.add_pass(edit self, line_number: Size, text: Str, actions: [Action]) {
+pub fn Program.add_pass(
+  edit self,
+  line_number: Size,
+  text: Str,
+  actions: [Action],
+  marks: Set<Needle>,
+) {
   require not actions.is_empty()
 
   start = @steps.size
-  for action in actions { @steps.push(Step { pass: @passes.size, action }) }
+  for action in actions {
+    is_marked = action.needle() is some(needle) and marks.has(needle)
+    @steps.push(Step { pass: @passes.size, action, is_marked })
+  }
+
   @passes.push(Pass { line_number, text, start, end: @steps.size })
 }
