@@ -1,8 +1,19 @@
 // Yarn that's laid in an empty needle has nothing below it. Inside the fabric that leaves a hole,
-// but when casting on or widening it doesn't.
-import ./loops { Loops, Place }
+// but when casting on or widening it doesn't. A hole that's meant to be there is an eyelet.
+import ./loops { LoopId, Loops, Place }
 import ./needles { Offset }
 import ./spans { along }
+
+// What became of the loops that a needle gave up.
+pub type Fate =
+  // They were dropped, fastened off or handed to no needle.
+  | off_needles
+  // They were handed to an empty needle. They stay or leave there together, so this is just one.
+  | parked(LoopId)
+  // They were handed to a needle that had loops of its own.
+  | joined
+
+pub data Emptying { step: Size, fate: Fate }
 
 // The positions of the outermost knitted stitches on the needles.
 pub data Edges { left: Int, right: Int }

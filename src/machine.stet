@@ -1,14 +1,14 @@
 // The machine takes a program's steps, remembers what became of each loop, and warns of mistakes.
 part runs, step_rules
 
-import ./holes { Edges, is_between, is_inside_fabric }
+import ./holes { Edges, Emptying, Fate, is_between, is_inside_fabric }
 import ./loops { LoopId, Loops, hangs_from }
 import ./needles { Needle, Number, Offset, are_facing }
 import ./program { Action, Program, Step, Yarn, loops_made }
 import ./spans { Span, along, is_rounded_distance, pull, reaches }
 import ./warnings {
-  DropCause, Limits, Warning, reports_drop, reports_fastening, reports_hole, reports_overload,
-  reports_span,
+  DropCause, Limits, Problem, Warning, reports_drop, reports_fastening, reports_hole,
+  reports_overload, reports_span,
 }
 
 pub data Move { step: Size, to: Needle }
@@ -23,6 +23,8 @@ pub data Stitch {
   is_tuck: Bool,
   // If there's a hole under the loop, the step where that began.
   hole_began_at: Size? = none,
+  // Whether that hole was meant, and has formed as it should.
+  is_eyelet: Bool = false,
   moves: List<Move> = [],
   // The loop that was drawn through this one. It stays set if both are dropped later.
   holder: LoopId? = none,
@@ -33,6 +35,9 @@ pub data Stitch {
 }
 
 pub fn Stitch.last_needle(self) -> Needle { @moves.last()?.to else @needle }
+
+// The step that last handed the loop over, or else made it.
+pub fn Stitch.arrived_at(self) -> Size { @moves.last()?.step else @made_at }
 
 pub spec fn Stitch.action(self) -> Action {
   if @is_tuck { :tuck(@needle, @yarn) } else { :knit(@needle, @yarn) }
@@ -54,8 +59,8 @@ pub type Machine {
   // The pass of the latest step, and where the fabric was as that pass began.
   pass: Size? = none,
   edges: Edges? = none,
-  // When each needle last gave up its loops.
-  emptied_at: Map<Needle, Size> = Map(),
+  // When and how each needle last gave up its loops.
+  emptied: Map<Needle, Emptying> = Map(),
 }
   claim @stitches.size == @loops.places.size == @spans.size
   // A loop's history agrees with where it is, and with the span that leads on from it.
@@ -124,7 +129,7 @@ pub fn Machine.new(width: Number, limits: Limits) -> Machine {
   claim result.width == width and result.limits == limits
   claim result.steps_taken == 0 and result.offset == 0
   claim result.stitches.is_empty() and result.warnings.is_empty()
-  claim result.pass is none and result.emptied_at.is_empty()
+  claim result.pass is none and result.emptied.is_empty()
 
   Machine { width, limits }
 }
@@ -252,8 +257,8 @@ pub fn Machine.apply(edit self, step: Step) {
   }
 
   match step.action {
-    :knit(needle, yarn) => @make_loop(needle, yarn, is_tuck: false)
-    :tuck(needle, yarn) => @make_loop(needle, yarn, is_tuck: true)
+    :knit(needle, yarn) => @make_loop(needle, yarn, is_tuck: false, is_marked: step.is_marked)
+    :tuck(needle, yarn) => @make_loop(needle, yarn, is_tuck: true, is_marked: step.is_marked)
     :transfer(from, expected) => @transfer(from, expected)
     :drop(needle) if @loops.on(needle) is [id] and @is_knitted_end(id) => @fasten_off(needle, id)
     :drop(needle) => @drop(needle, :let_go)
@@ -264,7 +269,7 @@ pub fn Machine.apply(edit self, step: Step) {
   @steps_taken += 1
 }
 
-fn Machine.make_loop(edit self, needle: Needle, yarn: Yarn, is_tuck: Bool) {
+fn Machine.make_loop(edit self, needle: Needle, yarn: Yarn, is_tuck: Bool, is_marked: Bool) {
   claim @loops.stay_or_leave(old @loops)
   claim @yarn_ends.get(yarn) == (old @spans).size
   claim @spans[(old @spans).size]?.from == (old @yarn_ends).get(yarn)
@@ -293,10 +298,23 @@ fn Machine.make_loop(edit self, needle: Needle, yarn: Yarn, is_tuck: Bool) {
 
   span = @span_to(needle, yarn)
   position = needle.position(@offset)
-  is_hole = @loops.on(needle).is_empty() and @edges is some(edges) and edges.surround(position)
+  expects_eyelet = is_marked and not @has_lost_its_loops(needle)
+  fault = if expects_eyelet { @eyelet_fault(needle) } else { @hole_fault(needle) }
+  is_eyelet = expects_eyelet and fault is none
+  is_open = is_eyelet or fault is some(:hole(_, _) | :unfinished_eyelet(_, _, _))
+  hole_began_at = if is_open { @emptied.get(needle)?.step else @steps_taken } else { none }
 
   id = if is_tuck { @loops.tuck(needle) } else { @loops.knit(needle) }
-  @stitches.push(Stitch { made_at: @steps_taken, needle, position, yarn, is_tuck })
+  @stitches.push(Stitch {
+    made_at: @steps_taken,
+    needle,
+    position,
+    yarn,
+    is_tuck,
+    hole_began_at,
+    is_eyelet,
+  })
+
   for done, held in @loops.below[id] {
     invariant every each, place in @loops.places {
       if place is :held_by(later) and (later != id or @loops.below[id][..done].has(each)) {
@@ -321,10 +339,8 @@ fn Machine.make_loop(edit self, needle: Needle, yarn: Yarn, is_tuck: Bool) {
   @spans.push(span)
   @yarn_ends[yarn] = id
 
-  if is_hole {
-    emptied_at = @emptied_at.get(needle)
-    @stitches[id].hole_began_at = emptied_at else @steps_taken
-    @warnings.push(Warning { step: @steps_taken, subject: id, problem: :hole(needle, emptied_at) })
+  if fault is some(problem) {
+    @warnings.push(Warning { step: @steps_taken, subject: id, problem })
   }
 
   if span is some(laid) and laid.length > @limits.span {
@@ -336,6 +352,28 @@ fn Machine.make_loop(edit self, needle: Needle, yarn: Yarn, is_tuck: Bool) {
   }
 
   if overload(@loops, needle, @limits, @steps_taken) is some(warning) { @warnings.push(warning) }
+}
+
+// Whether a needle is empty because its loops left the machine, which no mark makes an eyelet of.
+fn Machine.has_lost_its_loops(self, needle: Needle) -> Bool {
+  @loops.on(needle).is_empty() and @emptied.get(needle)?.fate == :off_needles
+}
+
+// What would be wrong with laying yarn in this needle, if no eyelet is expected there.
+fn Machine.hole_fault(self, needle: Needle) -> Problem? {
+  is_inside = @edges is some(edges) and edges.surround(needle.position(@offset))
+  if not is_inside or not @loops.on(needle).is_empty() { return none }
+  :hole(needle, @emptied.get(needle)?.step)
+}
+
+// What would keep an eyelet from forming at this needle.
+fn Machine.eyelet_fault(self, needle: Needle) -> Problem? {
+  held = @loops.on(needle).size
+  if held > 0 { return :no_eyelet(needle, held) }
+
+  Emptying { step, fate: :parked(id) } = (try @emptied.get(needle)) else return none
+  :on(now) = @loops.places[id] else return none
+  if @stitches[id].arrived_at() == step { :unfinished_eyelet(needle, step, now) } else { none }
 }
 
 // Measures the yarn from its latest loop to this needle, before the needle takes it. If that loop
@@ -458,7 +496,8 @@ fn Machine.transfer(edit self, from: Needle, expected: Needle?) {
   }
 
   to = opposite else return @drop(from, :nothing_opposite)
-  if @loops.on(from).is_empty() { return }
+  first = @loops.on(from).first() else return
+  fate: Fate = if @loops.on(to).is_empty() { :parked(first) } else { :joined }
   move = Move { step: @steps_taken, to }
   for done, id in @loops.on(from) {
     invariant every each, was in old @stitches {
@@ -470,7 +509,7 @@ fn Machine.transfer(edit self, from: Needle, expected: Needle?) {
   }
 
   @loops.hand_over(from, to)
-  @emptied_at[from] = @steps_taken
+  @emptied[from] = Emptying { step: @steps_taken, fate }
   if overload(@loops, to, @limits, @steps_taken) is some(warning) { @warnings.push(warning) }
 }
 
@@ -496,7 +535,7 @@ fn Machine.drop(edit self, needle: Needle, cause: DropCause) {
   }
 
   subject = lost.first() else return
-  @emptied_at[needle] = @steps_taken
+  @emptied[needle] = Emptying { step: @steps_taken, fate: :off_needles }
   for done, id in lost {
     invariant every each, was in old @stitches {
       @stitches[each].dropped_at
@@ -525,7 +564,7 @@ fn Machine.fasten_off(edit self, needle: Needle, id: LoopId) {
   claim notes_emptied_needles(old self, self)
 
   @loops.fasten_off(needle)
-  @emptied_at[needle] = @steps_taken
+  @emptied[needle] = Emptying { step: @steps_taken, fate: :off_needles }
   @stitches[id].fastened_at = @steps_taken
   @warnings.push(Warning { step: @steps_taken, subject: id, problem: :fastened_off(needle) })
 }

@@ -242,6 +242,9 @@ fn logged(warning: Warning) -> Text {
     :not_opposite(from, named, opposite) => refusal(from, named, opposite)
     :overloaded(needle, count) => "overload {needle.name()} {count}"
     :hole(needle, emptied_at) => "hole {needle.name()} {emptied_at else -1}"
+    :no_eyelet(needle, held) => "no eyelet {needle.name()} {held}"
+    :unfinished_eyelet(needle, emptied_at, left_on) =>
+      "unfinished {needle.name()} {emptied_at} {left_on.name()}"
     :long_span(id, length, cause, (from, to)) =>
       "span {id} {length} {cause.name} {from.name()} {to.name()}"
   }

@@ -147,7 +147,7 @@ spec fn is_empty_since(
 
 pub proof fn needles_know_when_they_were_emptied(machine: Machine, steps: [Step], needle: Needle) {
   require machine.has_taken(steps), machine.is_empty(needle)
-  claim is_empty_since(machine.emptied_at.get(needle), steps.size, needle, machine, steps)
+  claim is_empty_since(machine.emptied.get(needle)?.step, steps.size, needle, machine, steps)
   decreases steps.size
 
   if steps.size > 0

@@ -252,9 +252,9 @@ spec fn notes_fabric(before: Machine, step: Step, after: Machine) -> Bool {
 spec fn notes_emptied_needles(before: Machine, after: Machine) -> Bool {
   every needle: Needle {
     if after.is_empty(needle) and not before.is_empty(needle) {
-      after.emptied_at.get(needle) == before.steps_taken
+      after.emptied.get(needle)?.step == before.steps_taken
     } else {
-      after.emptied_at.get(needle) == before.emptied_at.get(needle)
+      after.emptied.get(needle)?.step == before.emptied.get(needle)?.step
     }
   }
 }
@@ -269,10 +269,10 @@ spec fn flags_just_holes(before: Machine, action: Action, after: Machine) -> Boo
       and is_between(after.edges, along(needle, before.offset)) {
     raised(before, after).first() is some(warning)
       and warning.subject == before.stitches.size
-      and warning.problem == :hole(needle, before.emptied_at.get(needle))
+      and warning.problem == :hole(needle, before.emptied.get(needle)?.step)
       and not reports_hole(raised(before, after)[1..])
       and after.stitches.get(before.stitches.size)?.hole_began_at
-        == (before.emptied_at.get(needle) else before.steps_taken)
+        == (before.emptied.get(needle)?.step else before.steps_taken)
   } else {
     not reports_hole(raised(before, after))
       and after.stitches.get(before.stitches.size)?.hole_began_at is none

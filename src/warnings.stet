@@ -22,6 +22,11 @@ pub type Problem =
   | overloaded(Needle, count: Size)
   // `emptied_at` is the step that took the needle's last loops, or none if it never had any.
   | hole(Needle, emptied_at: Size?)
+  // A needle that's marked as an eyelet already held loops.
+  | no_eyelet(Needle, held: Size)
+  // The step that emptied a marked needle handed its loops to an empty one, and they're still
+  // there.
+  | unfinished_eyelet(Needle, emptied_at: Size, left_on: Needle)
   // The span that ends at the loop `to`. `ends` are the needles that it was measured between, with
   // its earlier loop's first.
   | long_span(to: LoopId, length: Size, cause: SpanCause, ends: (Needle, Needle))

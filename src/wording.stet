@@ -93,6 +93,12 @@ pub fn warning(raised: Warning, timeline: Timeline) -> Text {
       "Overloaded needle: {needle.name()} holds {count.with_noun("loop", "loops")}"
     :hole(needle, some(step)) => "Hole at {needle.name()}: it begins in pass {timeline.pass_number(step)}, which emptied the needle"
     :hole(needle, none) => "Hole at {needle.name()}: it begins here, on a needle that was unused"
+    :no_eyelet(needle, held) =>
+      "No eyelet at {needle.name()}: the needle already held {held.with_noun("loop", "loops")}"
+    :unfinished_eyelet(needle, step, left_on) => {
+      "Unfinished eyelet at {needle.name()}: "
+        + "pass {timeline.pass_number(step)} left its stitch on {left_on.name()}"
+    }
     :long_span(to, length, cause, ends) => {
       spaces = length.with_noun("needle space", "needle spaces")
       how = if cause is :racked { "racked to " } else { "" }

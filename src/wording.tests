@@ -132,3 +132,63 @@ test "a dropped loop's two spans stay two" {
   expect listed("needles 9; > A knit f1 f9 tuck f5; drop f5")
     == ["2 Dropped stitch at f5: 1 loop let go"]
 }
+
+const start = "needles 5; > A knit f1-5; < A knit f1-5;"
+const move = "transfer f3; rack 1; transfer b3; rack 0;"
+const marked_row = "> A knit f1-5 eyelet f3;"
+
+test "an eyelet that forms has no warning" {
+  lines = each(
+    "{start}{move}{marked_row} < A knit f1-5",
+    "needles 5; > A knit f1-5 b3; < A knit f1-5 b3; transfer f3; > A knit f1-5 b3 eyelet f3",
+    "needles 5; > A knit f1-5; {move} < A eyelet f3 knit f1-2 f4-5 tuck f3",
+    "{start} > A knit f1-5 b3 eyelet b3",
+  )
+  expect listed(lines).is_empty()
+}
+
+test "a mark on a needle that holds loops is flagged, and so is the hole beside it" {
+  expect listed("{start}{move} > A knit f1-5 eyelet f4") == [
+    "7 Hole at f3: it begins in pass 3, which emptied the needle",
+    "7 No eyelet at f4: the needle already held 2 loops",
+  ]
+  expect listed("{start}{marked_row}") == ["3 No eyelet at f3: the needle already held 1 loop"]
+
+  // An old drop is no excuse once the needle has been filled again.
+  expect listed("{start} drop f3; > A knit f1-5; {marked_row}").last()
+    == "5 No eyelet at f3: the needle already held 1 loop"
+}
+
+test "an eyelet is unfinished while its stitch stays where it was handed, even at the edge" {
+  unfinished = "Unfinished eyelet at f3: pass 3 left its stitch on b3"
+  expect listed("{start} transfer f3; {marked_row}") == ["4 {unfinished}"]
+  expect listed("{start} transfer f1; > A knit f1-5 eyelet f1")
+    == ["4 Unfinished eyelet at f1: pass 3 left its stitch on b1"]
+
+  between = each("> B tuck b3", "rack 1", "transfer f3", "drop f3")
+  expect listed("{start} transfer f3; {between}; {marked_row}") == ["5 {unfinished}"]
+}
+
+test "an eyelet is finished once its stitch has left the needle that it was handed to" {
+  expect listed("{start} transfer f3; > B knit b3; {marked_row}").is_empty()
+  expect listed("{start} transfer f3; drop b3; {marked_row}")
+    == ["4 Dropped stitch at b3: 1 loop let go, and a ladder of 1"]
+
+  // The stitch from f3 is back on b3, but only because f4 has now left it there.
+  back_again = "transfer f3; rack 1; transfer b3; transfer f4; rack 0;"
+  expect listed("{start}{back_again} > A knit f1-5 eyelet f3-4")
+    == ["8 Unfinished eyelet at f4: pass 6 left its stitch on b3"]
+}
+
+test "a mark changes nothing where the needle's loops left the machine" {
+  expect listed("{start} drop f3; {marked_row}") == [
+    "3 Dropped stitch at f3: 1 loop let go, and a ladder of 1",
+    "4 Hole at f3: it begins in pass 3, which emptied the needle",
+  ]
+
+  needle = each("f1", "f3")
+  loss =
+    each("drop {needle}", "> B knit {needle}; cut B; drop {needle}", "rack 3; transfer {needle}")
+  unmarked = "{start}{loss}; > A knit f1-5"
+  expect listed("{unmarked} eyelet {needle}") == listed(unmarked)
+}
