@@ -20,7 +20,7 @@ fn Range.written(self) -> Text {
 pub type Work = miss | knit | tuck
 
 pub type PlainPass =
-  | row(is_leftward: Bool, Yarn, List<(Work, Range)>)
+  | row(is_leftward: Bool, Yarn, List<(Work, Range)>, marks: List<Range>)
   // Each range may have the one that it's expected to go to.
   | transfer(List<(Range, Range?)>)
   | rack(Int)
@@ -29,9 +29,15 @@ pub type PlainPass =
 
 fn PlainPass.written(self) -> Text {
   match self {
-    :row(is_leftward, yarn, parts) => {
-      stitches = parts.map(((work, range)) => "{work.name} {range.written()}").join(" ")
-      "{if is_leftward { "<" } else { ">" }} {yarn.name.upper_ascii()} {stitches}"
+    :row(is_leftward, yarn, parts, marks) => {
+      var groups = parts.map(((work, range)) => "{work.name} {range.written()}")
+
+      // A mark may come before, between or after the stitches.
+      for mark in marks {
+        groups.insert(mark.first % (groups.size + 1), "eyelet {mark.written()}")
+      }
+
+      "{if is_leftward { "<" } else { ">" }} {yarn.name.upper_ascii()} {groups.join(" ")}"
     }
     :transfer(parts) => {
       words = parts.map(((from, named)) => {
@@ -63,10 +69,13 @@ pub type Carrier = first | second | other(Yarn)
 // What a transfer names: nothing, a needle near the one opposite, or any needle.
 pub type Target = unnamed | near_opposite(Nudge) | named(Bed, Slot)
 
+// Which of a row's needles are marked as eyelets.
+pub type Marks = unmarked | all | chosen([Bool; 12])
+
 pub type Line =
-  | plain_row(is_leftward: Bool, Carrier)
-  | mixed_row(is_leftward: Bool, Carrier, front: [Work; 12], back: [Work; 12])
-  | ranged_row(is_leftward: Bool, Carrier, List<(Work, Needles)>)
+  | plain_row(is_leftward: Bool, Carrier, Marks)
+  | mixed_row(is_leftward: Bool, Carrier, front: [Work; 12], back: [Work; 12], Marks)
+  | ranged_row(is_leftward: Bool, Carrier, List<(Work, Needles)>, Marks)
   | transfer((Needles, Target), more: List<(Needles, Target)>)
   | rack(Nudge)
   | long_rack(is_leftward: Bool, short_by: Slot)
@@ -76,6 +85,10 @@ pub type Line =
   // takes both to fasten a loop off, which lines that are drawn blindly hardly ever do.
   | cut_latest
   | drop_latest
+  // Hands the latest row's last stitch across, or hands back all that the latest transfer moved.
+  // Eyelets are made that way.
+  | park_latest
+  | hand_back
 
 pub data Draft { size: Width, lines: List<Line> }
 
@@ -90,10 +103,16 @@ pub fn Draft.width(self) -> Int {
 // A cast-on, and then the passes of at most `most` lines.
 pub fn Draft.passes(self, most: Size) -> List<PlainPass> {
   var passes = List<PlainPass>(), offset = 0, latest: RowEnd? = none
-  for line in [Line.plain_row(false, :first)] + @lines.first_items(most) {
-    pass = line.fitted(@width(), offset, latest) else continue
+  var receivers = List<Needle>()
+  for line in [Line.plain_row(false, :first, :unmarked)] + @lines.first_items(most) {
+    pass = line.fitted(@width(), offset, latest, receivers) else continue
     if pass is :rack(to) { offset = to }
-    if pass is :row(is_leftward, yarn, parts) {
+    if pass is :transfer(parts) {
+      sources = parts.flat_map(((range, _)) => range.needles())
+      receivers = sources.filter_map(needle => needle.opposite(offset, @width()))
+    }
+
+    if pass is :row(is_leftward, yarn, parts, _) {
       worked = parts.flat_map(((_, range)) => range.needles())
       ordered = worked.sorted_by(needle => (needle.position(offset), needle.bed == :back))
       latest = RowEnd { yarn, needle: ordered[if is_leftward { 0 } else { ordered.size - 1 }] }
@@ -155,9 +174,23 @@ fn without_repeats<T: Copy>(parts: [T], range: fn(T) -> Range) -> List<T> {
   kept
 }
 
-fn row(is_leftward: Bool, carrier: Carrier, parts: [(Work, Range)]) -> PlainPass? {
+fn only(needle: Needle) -> Range { Range { bed: needle.bed, first: needle.number } }
+
+fn Marks.fitted(self, worked: [Range]) -> List<Range> {
+  match self {
+    :unmarked => []
+    :all => worked
+    :chosen(flags) => worked
+      .flat_map(range => range.needles())
+      .filter(needle => flags[(needle.number + 6 * Int(needle.bed)) % 12])
+      .map(needle => only(needle))
+  }
+}
+
+fn row(is_leftward: Bool, carrier: Carrier, parts: [(Work, Range)], marks: Marks) -> PlainPass? {
   worked = without_repeats(parts.filter(((work, _)) => work != :miss), ((_, range)) => range)
-  if worked.is_empty() { none } else { :row(is_leftward, carrier.yarn(), worked) }
+  if worked.is_empty() { return none }
+  :row(is_leftward, carrier.yarn(), worked, marks.fitted(worked.map(((_, range)) => range)))
 }
 
 fn one_by_one(bed: Bed, works: [Work], width: Int) -> List<(Work, Range)> {
@@ -165,16 +198,24 @@ fn one_by_one(bed: Bed, works: [Work], width: Int) -> List<(Work, Range)> {
 }
 
 // Returns none for a pass that would do nothing.
-fn Line.fitted(self, width: Int, offset: Int, latest: RowEnd?) -> PlainPass? {
+fn Line.fitted(self, width: Int, offset: Int, latest: RowEnd?, receivers: [Needle]) -> PlainPass? {
   match self {
-    :plain_row(is_leftward, carrier) if width <= 12 =>
-      row(is_leftward, carrier, [(:knit, Range { bed: :front, first: 1, count: width })])
-    :plain_row(is_leftward, carrier) =>
-      row(is_leftward, carrier, one_by_one(:front, [Work.knit; 12], width))
-    :mixed_row(is_leftward, carrier, front, back) =>
-      row(is_leftward, carrier, one_by_one(:back, back, width) + one_by_one(:front, front, width))
-    :ranged_row(is_leftward, carrier, parts) =>
-      row(is_leftward, carrier, parts.first_items(4).map(((work, at)) => (work, at.fitted(width))))
+    :plain_row(is_leftward, carrier, marks) if width <= 12 =>
+      row(is_leftward, carrier, [(:knit, Range { bed: :front, first: 1, count: width })], marks)
+    :plain_row(is_leftward, carrier, marks) =>
+      row(is_leftward, carrier, one_by_one(:front, [Work.knit; 12], width), marks)
+    :mixed_row(is_leftward, carrier, front, back, marks) => row(
+      is_leftward,
+      carrier,
+      one_by_one(:back, back, width) + one_by_one(:front, front, width),
+      marks,
+    )
+    :ranged_row(is_leftward, carrier, parts, marks) => row(
+      is_leftward,
+      carrier,
+      parts.first_items(4).map(((work, at)) => (work, at.fitted(width))),
+      marks,
+    )
     :transfer(first, more) => {
       parts = ([first] + more.first_items(2)).map(((from, target)) => {
         (from.fitted(width), target.fitted(from.fitted(width), width, offset))
@@ -195,7 +236,10 @@ fn Line.fitted(self, width: Int, offset: Int, latest: RowEnd?) -> PlainPass? {
     :drop_latest => {
       end = (try latest).needle
       both = [some(end), end.opposite(offset, width)].filter_map(needle => needle)
-      :drop(both.map(needle => Range { bed: needle.bed, first: needle.number }))
+      :drop(both.map(needle => only(needle)))
     }
+    :park_latest => :transfer([(only((try latest).needle), none)])
+    :hand_back if receivers.is_empty() => none
+    :hand_back => :transfer(receivers.map(needle => (only(needle), none)))
   }
 }

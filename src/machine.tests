@@ -1,6 +1,6 @@
+import ./generated { Draft }
 import ./needles { back, front }
 import ./parser
-import ./warnings { Problem }
 
 fn after(passes: Str) -> Machine { run(parser.parse("needles 9\n{passes}"), Limits {}) }
 
@@ -110,4 +110,33 @@ test "casting on, widening and bringing a loop back make no hole" {
   expect problems("> A tuck f1-5/2\n< A knit f1-5").is_empty()
   expect problems("{swatch}> A knit f1-7").is_empty()
   expect problems("{swatch}transfer f3\ntransfer b3\n> A knit f1-5").is_empty()
+}
+
+fn Machine.other_warnings(self) -> List<Warning> {
+  @warnings.filter(warning => {
+    warning.problem is not :hole(_, _) | :no_eyelet(_, _) | :unfinished_eyelet(_, _, _)
+  })
+}
+
+test "marks move no loop, and hide no warning but an eyelet's own hole" (draft: Draft) {
+  whole = draft.program(30)
+  limits = Limits { span: 2, loops: 1 }
+  marked = run(whole, limits)
+  steps = whole.steps.map(step => Step { ..step, is_marked: false })
+  plain = run(Program { ..whole, steps }, limits)
+
+  expect marked.loops == plain.loops and marked.spans == plain.spans
+  expect marked.other_warnings() == plain.other_warnings()
+  for id, was in plain.stitches {
+    stitch = marked.stitches[id]
+    expect Stitch { ..stitch, hole_began_at: was.hole_began_at, is_eyelet: false } == was
+    if was.hole_began_at is none { continue }
+
+    is_flagged = marked.warnings.any(warning => {
+      warning.subject == id and warning.problem is :hole(_, _) | :unfinished_eyelet(_, _, _)
+    })
+
+    expect stitch.hole_began_at == was.hole_began_at and is_flagged != stitch.is_eyelet
+    expect is_flagged or whole.steps[stitch.made_at].is_marked
+  }
 }

@@ -12,6 +12,7 @@ type Loop {
   dropped_at: Size? = none,
   fastened_at: Size? = none,
   hole_began_at: Size? = none,
+  is_eyelet: Bool = false,
   // When it came to the needle that it's on, and how many loops came ahead of it in that step.
   arrived_at: (Size, Size),
   yarn: Yarn,
@@ -33,6 +34,8 @@ type Model {
   time: Size = 0,
   steps: List<Step> = [],
   fabric: List<Int> = [],
+  // The times of the transfers that went to an empty needle.
+  handed_to_empty: List<Size> = [],
   log: List<Text> = [],
 }
 
@@ -65,15 +68,17 @@ fn Model.take_pass(edit self, number: Size, pass: PlainPass) {
   knitted = @loops.filter_map(held => held.holder).filter(id => @loops[id].is_live())
   @fabric = knitted.map(id => @x(@loops[id].needle))
   for action in @actions_of(pass) {
-    @steps.push(Step { pass: number, action, is_marked: false })
-    @take_step(action)
+    is_marked = pass is :row(_, _, _, marks)
+      and marks.flat_map(range => range.needles()).any(needle => needle == action.needle())
+    @steps.push(Step { pass: number, action, is_marked })
+    @take_step(action, is_marked)
   }
 }
 
 fn Model.actions_of(self, pass: PlainPass) -> List<Action> {
   var actions = List<Action>()
   match pass {
-    :row(is_leftward, yarn, parts) => {
+    :row(is_leftward, yarn, parts, _) => {
       // The carriage goes to the nearest needle that it hasn't yet passed.
       var ahead = parts.flat_map(((work, range)) => range.needles().map(needle => (work, needle)))
       direction = if is_leftward { -1 } else { 1 }
@@ -102,10 +107,10 @@ fn Model.half_spaces(self, needle: Needle) -> Int {
   2 * @x(needle) + (if needle.bed == :back { 1 } else { 0 })
 }
 
-fn Model.take_step(edit self, action: Action) {
+fn Model.take_step(edit self, action: Action, is_marked: Bool) {
   match action {
-    :knit(needle, yarn) => @lay(needle, yarn, releases: true)
-    :tuck(needle, yarn) => @lay(needle, yarn, releases: false)
+    :knit(needle, yarn) => @lay(needle, yarn, is_marked, releases: true)
+    :tuck(needle, yarn) => @lay(needle, yarn, is_marked, releases: false)
     :transfer(from, expected) => @transfer(from, expected)
     :drop(needle) => @let_go(needle)
     :rack(offset) => @offset = offset
@@ -139,14 +144,29 @@ fn Model.stretch(edit self, id: Size, length: Int, how: Str) {
   @loops[id].span = max(@loops[id].span, length)
 }
 
-fn Model.lay(edit self, needle: Needle, yarn: Yarn, releases: Bool) {
+fn Model.lay(edit self, needle: Needle, yarn: Yarn, is_marked: Bool, releases: Bool) {
   (x, new) = (@x(needle), @loops.size)
-  var hole_began_at: Size? = none
-  if @on(needle).is_empty() and @fabric.any(at => at < x) and @fabric.any(at => at > x) {
-    departures = @loops.flat_map(each => each.left_needles).filter(((from, _)) => from == needle)
-    emptied_at = departures.map(((_, time)) => time).max()
+  departures = @loops.flat_map(each => each.left_needles).filter(((from, _)) => from == needle)
+  emptied_at = departures.map(((_, time)) => time).max()
+  gone = @loops.filter(each => each.left_needles.any(((_, time)) => time == emptied_at))
+
+  var hole_began_at: Size? = none, is_eyelet = false
+  if not @on(needle).is_empty() {
+    if is_marked { @note(new, "no eyelet {needle.name()} {@on(needle).size}") }
+  } else if not is_marked
+      or gone.any(each => each.dropped_at == emptied_at or each.fastened_at == emptied_at) {
+    if @fabric.any(at => at < x) and @fabric.any(at => at > x) {
+      hole_began_at = emptied_at else @time
+      @note(new, "hole {needle.name()} {emptied_at else -1}")
+    }
+  } else if emptied_at is some(time)
+      and @handed_to_empty.has(time)
+      and gone.all(each => each.is_live() and each.left_needles.last() == (needle, time)) {
+    hole_began_at = time
+    @note(new, "unfinished {needle.name()} {time} {gone[0].needle.name()}")
+  } else {
     hole_began_at = emptied_at else @time
-    @note(new, "hole {needle.name()} {emptied_at else -1}")
+    is_eyelet = true
   }
 
   previous = @loops.find_last_where(each => each.yarn == yarn and not each.is_cut_after)
@@ -169,6 +189,7 @@ fn Model.lay(edit self, needle: Needle, yarn: Yarn, releases: Bool) {
     is_knitted: releases,
     previous,
     hole_began_at,
+    is_eyelet,
     arrived_at: (@time, 0),
   })
 
@@ -194,6 +215,7 @@ fn Model.transfer(edit self, from: Needle, expected: Needle?) {
   to = facing else return @drop(from, "nothing_opposite")
 
   moved = @on(from)
+  if @on(to).is_empty() { @handed_to_empty.push(@time) }
   for at, id in moved {
     @loops[id].needle = to
     @loops[id].arrived_at = (@time, at)
@@ -273,6 +295,7 @@ test "the machine agrees with the model" (draft: Draft, span: Small, loops: Smal
     expect real.stitches[id].dropped_at == plain.dropped_at
     expect real.stitches[id].fastened_at == plain.fastened_at
     expect real.stitches[id].hole_began_at == plain.hole_began_at
+    expect real.stitches[id].is_eyelet == plain.is_eyelet
     expect real.spans[id]?.from == plain.previous and (real.spans[id]?.length else 0) == plain.span
     expect match real.loops.places[id] {
       :on(needle) => plain.is_live() and needle == plain.needle
