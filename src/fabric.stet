@@ -15,6 +15,7 @@ pub table Symbol | glyph: Str | meaning: Str {
   moved_right    | "/"        | "moved right"
   waiting        | "│"        | "missed"
   hole           | "O"        | "hole"
+  eyelet         | "o"        | "eyelet"
   fell           | "X"        | "dropped"
   ran            | "="        | "ladder"
   long_span      | "━"        | "long span"
@@ -27,6 +28,7 @@ fn symbol(stitch: Stitch, now: Machine) -> Symbol {
   }
 
   if stitch.fastened_at is not none { return :fastened_off }
+  if stitch.is_eyelet { return :eyelet }
   if stitch.hole_began_at is not none { return :hole }
 
   lean = lean_of(stitch, now)

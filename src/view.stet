@@ -63,7 +63,7 @@ const key_list: List<(Text, Text)> = [
   ("u d", "follow a loop up or down its wale"),
   ("Esc", "put the cursor away"),
   ("Enter, a click", "jump to the pass that made a stitch"),
-  ("o", "jump to where a hole or a ladder begins"),
+  ("o", "jump to where a hole, eyelet or ladder begins"),
   ("w W", "jump to the next or previous warning"),
   ("b", "go back from a jump"),
   ("+ -", "raise or lower the limit on spans"),
@@ -73,7 +73,7 @@ const key_list: List<(Text, Text)> = [
 ]
 
 fn keys_dialog(edit app: App) {
-  ui.dialog("keys", "Keys (Esc closes this)", width: :fixed(62), () => {
+  ui.dialog("keys", "Keys (Esc closes this)", width: :fixed(66), () => {
     for (keys, meaning) in key_list { ui.label("{keys.pad_end(17)}{meaning}") }
     if ui.is_pressed(:escape) or ui.is_pressed(:char('?')) { app.is_showing_keys = false }
     if ui.is_pressed(:char('q')) { ui.quit() }
@@ -246,7 +246,7 @@ fn warnings_panel(edit app: App) {
     if count == 0 { return ui.label("This program has none.", style: muted) }
     scrolled_lines(count, current else max(reached - 1, 0), at => {
       raised = app.timeline.finished.warnings[at]
-      color = if raised.problem is :hole(_, _) { caution.color } else { alarm.color }
+      color = if raised.problem.is_about_hole() { caution.color } else { alarm.color }
       style = Style { color, dim: at >= reached, reverse: current == at }
       number = pass_label(app, app.timeline.pass_number(raised.step))
       ui.label("{number} {wording.warning(raised, app.timeline)}", style: style, width: :fill)

@@ -186,7 +186,7 @@ test "a click on any stitch jumps to the pass that its row is labeled with" (
   cells = lines[row].char_list()[left..]
   label = cells.first_items(2).map(cell => "{cell}").join("")
   pass = label.trim().to_int() else panic("a row has a label")
-  stitches = List.filled_by(cells.size, at => at).filter(at => `V∩U\/OX=*`.contains("{cells[at]}"))
+  stitches = List.filled_by(cells.size, at => at).filter(at => `V∩U\/OoX=*`.contains("{cells[at]}"))
   if whole.width > 12 and stitches.is_empty() { return }  // They're all outside the window.
 
   from_left = Int(choice.1) % stitches.size
@@ -490,7 +490,16 @@ test "the key shows every symbol in full on a small screen" {
   var bench = Bench.new(mistakes, (80, 24))
   screen = bench.press("")
   expect screen.contains("* fastened off")
+  expect screen.contains(" o eyelet ")
   for symbol in Symbol.all { expect screen.contains("{symbol.glyph} {symbol.meaning}") }
+}
+
+test "the list of keys shows in full on a small screen" {
+  var bench = Bench.new(mistakes, (80, 24))
+  screen = bench.press("?")
+  for (keys, meaning) in key_list {
+    expect screen.lines().any(line => line.contains("{keys} ") and line.contains(meaning))
+  }
 }
 
 // The loop that was made on f2 is handed to the needle that's `racked` to the right, and overloads
@@ -631,4 +640,62 @@ test "a click on an overload shows its needle too, and the other jumps show thei
   moved = "needles 30\n> A knit f2\ntransfer f2\nrack 18\ntransfer b2"
   var other = Bench.new("{moved}\n{each("drop f20", "cut A\ndrop f20")}")
   expect other.press("w").contains("1 of 1 so far") and other.cursors().size == 1
+}
+
+const two_rows = "needles 5; > A knit f1-5; < A knit f1-5;"
+const move = "transfer f3; rack 1; transfer b3; rack 0;"
+
+// Semicolons separate the program's lines.
+fn Bench.of(lines: Str) -> Bench { Bench.new(lines.replace(";", "\n")) }
+
+fn Bench.top_row_has(edit self, glyph: Str, color: tui.Color) -> Bool {
+  @frame().runs()[6].any(run => run.text == glyph and run.style.color == color)
+}
+
+test "an eyelet is an o in its yarn's color, and is traced like a hole" {
+  var bench = Bench.of("{two_rows}{move} > A knit f1-5 eyelet f3; < A knit f1-5")
+  screen = bench.press("G")
+  expect screen.contains("This program has none.") and not screen.contains("!")
+  expect picture(screen, 8).ends_with("""
+     8 A  V──V──V──V──V
+     7 A  V──V──o──V──V
+     2 A  V──V──/──V──V
+     1 A  V──V──V──V──V
+    """)
+  expect bench.press("p").contains("Pass 7 of 8 (line 8), step 5 of 5")
+  expect bench.top_row_has("o", :cyan)
+
+  story = bench.press("khh").cut_text("Loop: on f3").1 else panic("there's no story")
+  expect story.lines()[1].starts_with("│3 eyelet below it begins")
+  expect bench.press("o").contains("Pass 3 of 8")
+}
+
+test "an eyelet may be made by joining a back stitch, or straight after the cast-on" {
+  lines = each(
+    "needles 5; > A knit f1-5 b3; < A knit f1-5 b3; transfer f3; > A knit f1-5 b3 eyelet f3",
+    "needles 5; > A knit f1-5; {move} < A eyelet f3 knit f1-2 f4-5 tuck f3",
+  )
+  var bench = Bench.of(lines)
+  expect picture(bench.press("G"), 5).contains(" A  V──V──o")
+}
+
+test "an eyelet that fails is drawn and traced as a hole" {
+  (passes, row) = each(
+    ("transfer f3; > A knit f1-5 eyelet f3", "4 A  V──V──O"),
+    ("transfer f1; > A knit f1-5 eyelet f1", "4 A  O"),
+    ("drop f3; > A knit f1-5 eyelet f3", "4 A  V──V──O"),
+  )
+  var bench = Bench.of("{two_rows}{passes}")
+  expect bench.press("G").contains(row) and bench.top_row_has("O", :yellow)
+  screen = bench.press("W")
+  expect screen.contains("4!> A knit") and screen.contains("3 hole below it begins")
+  expect bench.press("o").contains("Pass 3 of 4")
+}
+
+test "a jump to a missing eyelet goes to the new loop, which is a plain stitch" {
+  var bench = Bench.of("{two_rows}{move} > A knit f1-5 eyelet f4")
+  screen = bench.click("No eyelet")
+  expect screen.contains("step 4 of 5: knit f4 in A") and screen.contains("Warnings: 2 of 2")
+  expect screen.contains("7 knitted on f4 in A") and bench.cursors() == ["V"]
+  expect bench.press("o") == screen
 }

@@ -31,6 +31,10 @@ pub type Problem =
   // its earlier loop's first.
   | long_span(to: LoopId, length: Size, cause: SpanCause, ends: (Needle, Needle))
 
+pub fn Problem.is_about_hole(self) -> Bool {
+  self is :hole(_, _) | :no_eyelet(_, _) | :unfinished_eyelet(_, _, _)
+}
+
 // `step` is a position in the program's steps. `subject` is the loop to look at, if there is one.
 pub data Warning { step: Size, subject: LoopId?, problem: Problem }
 

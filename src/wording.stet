@@ -38,7 +38,8 @@ pub fn story(id: LoopId, finished: Machine) -> List<Event> {
   stitch = finished.stitches[id]
   var events = List<Event>()
   if stitch.hole_began_at is some(step) {
-    events.push(Event { step, text: "hole below it begins" })
+    opening = if stitch.is_eyelet { "eyelet" } else { "hole" }
+    events.push(Event { step, text: "{opening} below it begins" })
   }
 
   verb = if stitch.is_tuck { "tucked" } else { "knitted" }
