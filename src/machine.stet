@@ -3,6 +3,7 @@ part runs, step_rules
 
 import ./holes { Edges, Emptying, Fate, is_between, is_inside_fabric }
 import ./loops { LoopId, Loops, hangs_from }
+import ./misses { Misses }
 import ./needles { Needle, Number, Offset, are_facing }
 import ./program { Action, Program, Step, Yarn, loops_made }
 import ./spans { Span, along, is_rounded_distance, pull, reaches }
@@ -54,6 +55,7 @@ pub type Machine {
   pub readonly spans: List<Span?> = [],
   // The latest loop of each yarn that has been used and not cut.
   pub readonly yarn_ends: Map<Yarn, LoopId> = Map(),
+  pub readonly misses: Misses = Misses.new(),
   // In the order that they arose.
   pub readonly warnings: List<Warning> = [],
   // The pass of the latest step, and where the fabric was as that pass began.
@@ -62,7 +64,7 @@ pub type Machine {
   // When and how each needle last gave up its loops.
   emptied: Map<Needle, Emptying> = Map(),
 }
-  claim @stitches.size == @loops.places.size == @spans.size
+  claim @stitches.size == @loops.places.size == @spans.size == @misses.counts.size
   // A loop's history agrees with where it is, and with the span that leads on from it.
   claim every id, place in @loops.places {
     if place is :held_by(later) { @stitches[id].holder == later }
@@ -254,6 +256,7 @@ pub fn Machine.apply(edit self, step: Step) {
   if @pass != step.pass {
     @pass = step.pass
     @edges = holes.fabric_edges(@loops, @offset)
+    @misses.begin_pass()
   }
 
   match step.action {
@@ -266,6 +269,7 @@ pub fn Machine.apply(edit self, step: Step) {
     :cut(yarn) => @yarn_ends.swap_remove(yarn)
   }
 
+  if step.ends_pass and step.action is :knit(_, _) | :tuck(_, _) { @flag_held_loops() }
   @steps_taken += 1
 }
 
@@ -338,6 +342,7 @@ fn Machine.make_loop(edit self, needle: Needle, yarn: Yarn, is_tuck: Bool, is_ma
   if span is some(laid) { @stitches[laid.from].next = id }
   @spans.push(span)
   @yarn_ends[yarn] = id
+  @misses.add_loop(needle)
 
   if fault is some(problem) {
     @warnings.push(Warning { step: @steps_taken, subject: id, problem })
@@ -408,6 +413,15 @@ fn Machine.span_to(self, needle: Needle, yarn: Yarn) -> Span? {
 
   start = if @loops.places[top] is :on(now) { now } else { @stitches[top].last_needle() }
   Span { from, start, length: spans.length(start.distance(needle, @offset), rows) }
+}
+
+fn Machine.flag_held_loops(edit self) {
+  found = @misses.end_pass(@loops, @offset, @limits.misses)
+  @warnings.append(found.map(held => Warning {
+    step: @steps_taken,
+    subject: held.id,
+    problem: :held_loop(held.needle, @misses.counts[held.id], @stitches[held.id].arrived_at()),
+  }))
 }
 
 // The spans that lead to or from a loop on a needle, each named by its later loop, oldest first.

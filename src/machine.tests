@@ -120,7 +120,7 @@ fn Machine.other_warnings(self) -> List<Warning> {
 
 test "marks move no loop, and hide no warning but an eyelet's own hole" (draft: Draft) {
   whole = draft.program(30)
-  limits = Limits { span: 2, loops: 1 }
+  limits = Limits { span: 2, loops: 1, misses: 1 }
   marked = run(whole, limits)
   steps = whole.steps.map(step => Step { ..step, is_marked: false })
   plain = run(Program { ..whole, steps }, limits)

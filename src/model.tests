@@ -21,6 +21,8 @@ type Loop {
   is_last_before_cut: Bool = false,
   previous: Size?,
   span: Int = 0,
+  misses: Int = 0,
+  has_gone_over: Bool = false,
   left_needles: List<(Needle, Size)> = [],
 }
 
@@ -67,11 +69,38 @@ fn Model.note(edit self, subject: Size?, text: Str) {
 fn Model.take_pass(edit self, number: Size, pass: PlainPass) {
   knitted = @loops.filter_map(held => held.holder).filter(id => @loops[id].is_live())
   @fabric = knitted.map(id => @x(@loops[id].needle))
-  for action in @actions_of(pass) {
+  actions = @actions_of(pass)
+  for at, action in actions {
     is_marked = pass is :row(_, _, _, marks)
       and marks.flat_map(range => range.needles()).any(needle => needle == action.needle())
-    @steps.push(Step { pass: number, action, is_marked })
+    @steps.push(Step { pass: number, action, is_marked, ends_pass: at == actions.size - 1 })
     @take_step(action, is_marked)
+    if at == actions.size - 1 and pass is :row(_, _, parts, _) {
+      @miss_all_but(parts.flat_map(((_, range)) => range.needles()))
+    }
+
+    @time += 1
+  }
+}
+
+fn Model.miss_all_but(edit self, worked: [Needle]) {
+  var over = List<Size>()
+  for id in @ids() {
+    needle = @loops[id].needle
+    if not @loops[id].is_live() or worked.has(needle) { continue }
+    if worked.all(other => @x(other) < @x(needle)) { continue }
+    if worked.all(other => @x(other) > @x(needle)) { continue }
+
+    @loops[id].misses += 1
+    if @loops[id].misses > @limits.misses and not @loops[id].has_gone_over {
+      @loops[id].has_gone_over = true
+      if over.all(earlier => @loops[earlier].needle != needle) { over.push(id) }
+    }
+  }
+
+  for id in over.sorted_by(each => @half_spaces(@loops[each].needle)) {
+    held = @loops[id]
+    @note(id, "held {held.needle.name()} {held.misses} {held.arrived_at.0}")
   }
 }
 
@@ -127,8 +156,6 @@ fn Model.take_step(edit self, action: Action, is_marked: Bool) {
       @stretch(id, (@x(to) - @x(from)).abs(), "racked {from.name()} {to.name()}")
     }
   }
-
-  @time += 1
 }
 
 fn Model.cut(edit self, yarn: Yarn) {
@@ -267,6 +294,7 @@ fn logged(warning: Warning) -> Text {
     :no_eyelet(needle, held) => "no eyelet {needle.name()} {held}"
     :unfinished_eyelet(needle, emptied_at, left_on) =>
       "unfinished {needle.name()} {emptied_at} {left_on.name()}"
+    :held_loop(needle, misses, since) => "held {needle.name()} {misses} {since}"
     :long_span(id, length, cause, (from, to)) =>
       "span {id} {length} {cause.name} {from.name()} {to.name()}"
   }
@@ -281,9 +309,9 @@ fn Model.after(take self, draft: Draft) -> Model {
 
 type Small = Int where 0 <= it <= 4
 
-test "the machine agrees with the model" (draft: Draft, span: Small, loops: Small) {
+test "the machine agrees with the model" (draft: Draft, span: Small, loops: Small, misses: Small) {
   whole = draft.program(30)
-  limits = Limits { span, loops }
+  limits = Limits { span, loops, misses }
   real = machine.run(whole, limits)
   model = Model { width: draft.width(), limits }.after(draft)
 
@@ -296,6 +324,7 @@ test "the machine agrees with the model" (draft: Draft, span: Small, loops: Smal
     expect real.stitches[id].fastened_at == plain.fastened_at
     expect real.stitches[id].hole_began_at == plain.hole_began_at
     expect real.stitches[id].is_eyelet == plain.is_eyelet
+    expect real.misses.counts[id] == plain.misses
     expect real.spans[id]?.from == plain.previous and (real.spans[id]?.length else 0) == plain.span
     expect match real.loops.places[id] {
       :on(needle) => plain.is_live() and needle == plain.needle
@@ -310,8 +339,9 @@ test "fastening off takes the place of a drop's warning, and changes no other" (
   draft: Draft,
   span: Small,
   loops: Small,
+  misses: Small,
 ) {
-  limits = Limits { span, loops }
+  limits = Limits { span, loops, misses }
   real = machine.run(draft.program(30), limits).warnings.map(warning => logged(warning))
   if_all_ran = Model { width: draft.width(), limits, can_fasten: false }.after(draft).log
   expect real.size == if_all_ran.size

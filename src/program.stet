@@ -35,6 +35,7 @@ pub data Step {
   action: Action,
   // Whether the pass marks this step's needle as an eyelet.
   is_marked: Bool,
+  ends_pass: Bool,
 }
 
 // Each knit and each tuck makes one loop.
@@ -58,9 +59,9 @@ pub fn Program.add_pass(
   require not actions.is_empty()
 
   start = @steps.size
-  for action in actions {
+  for at, action in actions {
     is_marked = action.needle() is some(needle) and marks.has(needle)
-    @steps.push(Step { pass: @passes.size, action, is_marked })
+    @steps.push(Step { pass: @passes.size, action, is_marked, ends_pass: at + 1 == actions.size })
   }
 
   @passes.push(Pass { line_number, text, start, end: @steps.size })

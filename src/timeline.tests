@@ -30,7 +30,7 @@ test "stepping stops at both ends" {
 
 test "a step looks the same however it was reached" (draft: Draft, stops: List<u8>) {
   whole = draft.program(20)
-  limits = Limits { span: 2, loops: 1 }
+  limits = Limits { span: 2, loops: 1, misses: 1 }
   var timeline = Timeline.new(whole, limits)
   for stop in stops.first_items(10) {
     count = Int(stop) % (whole.steps.size + 1)

@@ -8,6 +8,8 @@ pub data Limits {
   span: Size = 4,
   // Loops on one needle.
   loops: Size = 3,
+  // Passes that miss one loop.
+  misses: Size = 6,
 }
 
 pub type DropCause = let_go | nothing_opposite
@@ -27,6 +29,8 @@ pub type Problem =
   // The step that emptied a marked needle handed its loops to an empty one, and they're still
   // there.
   | unfinished_eyelet(Needle, emptied_at: Size, left_on: Needle)
+  // The loop is the warning's subject, and `since` is the step that put it on this needle.
+  | held_loop(Needle, misses: Size, since: Size)
   // The span that ends at the loop `to`. `ends` are the needles that it was measured between, with
   // its earlier loop's first.
   | long_span(to: LoopId, length: Size, cause: SpanCause, ends: (Needle, Needle))

@@ -100,6 +100,10 @@ pub fn warning(raised: Warning, timeline: Timeline) -> Text {
       "Unfinished eyelet at {needle.name()}: "
         + "pass {timeline.pass_number(step)} left its stitch on {left_on.name()}"
     }
+    :held_loop(needle, misses, since) => {
+      "Held loop on {needle.name()}: missed by {misses.with_noun("pass", "passes")}, "
+        + "and there since pass {timeline.pass_number(since)}"
+    }
     :long_span(to, length, cause, ends) => {
       spaces = length.with_noun("needle space", "needle spaces")
       how = if cause is :racked { "racked to " } else { "" }

@@ -31,7 +31,8 @@ test "a held stitch's span is flagged again only at a new greatest length" {
 }
 
 test "rows that are knitted past a held stitch add nothing to its spans" {
-  expect listed("{parked}{rows_past.repeat(15)} rack 1").is_empty()
+  expect listed("{parked}{rows_past.repeat(15)} rack 1")
+    == ["10 Held loop on b5: missed by 7 passes, and there since pass 3"]
 }
 
 test "racking a half Milano rib stretches each span of its last rib row" {
@@ -191,4 +192,46 @@ test "a mark changes nothing where the needle's loops left the machine" {
     each("drop {needle}", "> B knit {needle}; cut B; drop {needle}", "rack 3; transfer {needle}")
   unmarked = "{start}{loss}; > A knit f1-5"
   expect listed("{unmarked} eyelet {needle}") == listed(unmarked)
+}
+
+test "a loop that's left behind is flagged once, by the pass that takes it over the limit" {
+  left = "{start} transfer f1; {"> A knit f1-5; < A knit f1-5;".repeat(4)}"
+  expect listed(left) == ["10 Held loop on b1: missed by 7 passes, and there since pass 3"]
+  expect listed(left, Limits { misses: 0 })
+    == ["4 Held loop on b1: missed by 1 pass, and there since pass 3"]
+}
+
+test "each loop keeps its own count of misses, through transfers and tucks" {
+  passes = "> A knit f1 f4-5; transfer f3; < A knit f1 f4-5 tuck f2; > A knit f1 f4-5;"
+  expect listed("{start}{passes} < A knit f1 f4-5", Limits { misses: 1 }) == [
+    "5 Held loop on b3: missed by 2 passes, and there since pass 4",
+    "6 Held loop on f2: missed by 2 passes, and there since pass 2",
+    "7 Held loop on f2: missed by 2 passes, and there since pass 5",
+  ]
+}
+
+test "a short row doesn't miss the stitches that wait beside it" {
+  expect listed("{start} > A knit f1-3; < A knit f1-3; > A knit f1-5", Limits { misses: 0 })
+    .is_empty()
+}
+
+test "a back needle is missed by where it is at the current offset" {
+  expect listed("needles 5; > A knit b1-5; rack 2; > B knit f4-5", Limits { misses: 0 }) == [
+    "3 Held loop on b2: missed by 1 pass, and there since pass 1",
+    "3 Held loop on b3: missed by 1 pass, and there since pass 1",
+  ]
+}
+
+test "loops that go over together have one warning, for the earliest made, though it came last" {
+  expect listed("needles 1; > A knit f1 b1; transfer f1; > A knit f1", Limits { misses: 0 })
+    == ["3 Held loop on b1: missed by 1 pass, and there since pass 2"]
+}
+
+test "held loops come after their step's other warnings, from left to right and front first" {
+  passes = "< A knit f2-3 b1-2; {each("<", ">")} B knit f1 f6"
+  found = listed("needles 6; {passes}", Limits { misses: 0 })
+  expect found[0].starts_with("2 Long span")
+  expect found[1..] == ["b1", "f2", "b2", "f3"].map(needle => {
+    "2 Held loop on {needle}: missed by 1 pass, and there since pass 1"
+  })
 }
