@@ -16,11 +16,14 @@ import ./warnings { Limits }
 // Steps a knitting program across two needle beds, and finds holes and dropped stitches.
 data Options {
   file: cli.File,
-  span: Size = Limits {}.span,    // flag spans of yarn longer than N needle spaces
-  loops: Size = Limits {}.loops,  // flag needles that hold more than N loops
+  span: Size = Limits {}.span,      // flag spans of yarn longer than N needle spaces
+  loops: Size = Limits {}.loops,    // flag needles that hold more than N loops
+  misses: Size = Limits {}.misses,  // flag loops that more than N passes miss
 }
 
-Options is cli.Cli { file as "FILE", span as "--max-span", loops as "--max-loops" }
+Options is cli.Cli {
+  file as "FILE", span as "--max-span", loops as "--max-loops", misses as "--max-misses"
+}
 
 // How long the program has to finish after a signal such as SIGTERM.
 const time_to_stop = 5s
@@ -68,7 +71,8 @@ fn main() -> u8 {
     return io.report(1, "needles: {system.unquoted_line(e.message)}")
   }
 
-  var app = App.new("{path.display()}", whole, Limits { span: options.span, loops: options.loops })
+  limits = Limits { span: options.span, loops: options.loops, misses: options.misses }
+  var app = App.new("{path.display()}", whole, limits)
   ending = run_on_screen(edit app, path) catch e {
     return io.report(1, "needles: can't use the terminal: {e}")
   }

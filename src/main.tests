@@ -2,6 +2,7 @@
 import sockets { FakeSignals }
 import system { FakeDisk, FakeEnv, FakeLog, FakeStdin, FakeStdout }
 import unix { FakeTerminal }
+import extra/tui
 
 fn disk_with_swatch() -> FakeDisk {
   var disk = FakeDisk.new()
@@ -71,7 +72,22 @@ test "a missing file is reported" {
 
 test "the limits can be given as options" {
   run_as_written()
-  Env.arguments = ["swatch.knit", "--max-span", "2", "--max-loops", "1"]
+  Env.arguments = ["swatch.knit", "--max-span", "2", "--max-loops", "1", "--max-misses", "0"]
   Stdin.after(1s, "q")
-  expect main() == 0 and Stdout.out.contains("0 of 4 so far (limits: span 2, loops 1)")
+  expect main() == 0 and Stdout.out.contains("0 of 4 so far (limits: span 2, loops 1, misses 0)")
+}
+
+test "a reload keeps the limit on misses" {
+  run_as_written()
+  rows = "> A knit f1-5\n< A knit f1-5\n"
+  Fs.files["swatch.knit"] = copy "needles 5\n{rows}transfer f1\n{rows.repeat(4)}".bytes
+  Stdin.after(1s, "}}r")
+  Stdin.after(2s, "q")
+  expect main() == 0
+
+  // Only the cells that change are written, so the output is played on a screen.
+  var screen = tui.Pane.new(80, 24, 0)
+  (drawn, some(_)) = Stdout.out.cut_bytes("Reloaded") else panic("it didn't reload")
+  _ = screen.push(drawn)
+  expect screen.frame(0).text().contains("0 of 0 so far (limits: span 4, loops 3, misses 8)")
 }

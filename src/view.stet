@@ -68,6 +68,7 @@ const key_list: List<(Text, Text)> = [
   ("b", "go back from a jump"),
   ("+ -", "raise or lower the limit on spans"),
   ("] [", "raise or lower the limit on loops"),
+  (`} {`, "raise or lower the limit on misses"),
   ("r", "reload the file"),
   ("q", "quit"),
 ]
@@ -128,6 +129,12 @@ fn limit_keys(edit app: App) {
   for (key, change) in [(']', 1), ('[', -1)] {
     if ui.is_pressed(:char(key)) and Size.of(limits.loops + change) is some(loops) {
       app.set_limits(Limits { ..limits, loops })
+    }
+  }
+
+  for (key, change) in [('}', 1), ('{', -1)] {
+    if ui.is_pressed(:char(key)) and Size.of(limits.misses + change) is some(misses) {
+      app.set_limits(Limits { ..limits, misses })
     }
   }
 }
@@ -241,7 +248,8 @@ fn warnings_panel(edit app: App) {
   reached = app.timeline.now.warnings.size
   current = app.current_warning()
   limits = app.timeline.now.limits
-  title = "Warnings: {reached} of {count} so far (limits: span {limits.span}, loops {limits.loops})"
+  title = "Warnings: {reached} of {count} so far "
+    + "(limits: span {limits.span}, loops {limits.loops}, misses {limits.misses})"
   ui.panel(title, height: :percent(25), () => {
     if count == 0 { return ui.label("This program has none.", style: muted) }
     scrolled_lines(count, current else max(reached - 1, 0), at => {

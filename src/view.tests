@@ -215,7 +215,7 @@ test "the fabric scrolls both ways to the cursor, and clicks follow it" {
 test "every warning is listed before it's reached, and its pass is marked" {
   var bench = Bench.new(mistakes, (80, 40))
   screen = bench.press("")
-  expect screen.contains("Warnings: 0 of 5 so far (limits: span 4, loops 3)")
+  expect screen.contains("Warnings: 0 of 5 so far (limits: span 4, loops 3, misses 6)")
   expect screen.contains(" 9!> A knit") and screen.contains("10 < A knit")
   for line in [
     " 9 Hole at f4: it begins in pass 5, which emptied the needle",
@@ -307,12 +307,13 @@ test "o goes to where a hole or a ladder begins" {
 test "a new limit takes effect at once, and the machine stays where it is" {
   var bench = Bench.new(mistakes)
   screen = bench.press("ww++")
-  expect screen.contains("of 5 so far (limits: span 6, loops 3)") and screen.contains("V━━│")
+  expect screen.contains("of 5 so far (limits: span 6, loops 3, misses 6)")
+    and screen.contains("V━━│")
   relaxed = bench.press("+]")
-  expect relaxed.contains("1 of 3 so far (limits: span 7, loops 4)")
+  expect relaxed.contains("1 of 3 so far (limits: span 7, loops 4, misses 6)")
     and not relaxed.contains("V━━│")
   expect relaxed.contains("Pass 11 of 23") and relaxed.contains("11 knitted on f9 in B")
-  expect bench.press("--------[[[[[").contains("(limits: span 0, loops 0)")
+  expect bench.press("--------[[[[[").contains("(limits: span 0, loops 0, misses 6)")
 }
 
 test "a new limit can clear the warning that was jumped to" {
@@ -350,6 +351,8 @@ fn limits_after(limits: Limits, key: Char) -> Limits {
     '-' => Limits { ..limits, span: max(limits.span - 1, 0) }
     ']' => Limits { ..limits, loops: limits.loops + 1 }
     '[' => Limits { ..limits, loops: max(limits.loops - 1, 0) }
+    '}' => Limits { ..limits, misses: limits.misses + 1 }
+    '{' => Limits { ..limits, misses: max(limits.misses - 1, 0) }
     else => limits
   }
 }
@@ -360,10 +363,10 @@ test "any keys and clicks, on any screen, leave the machine at one of the progra
   size: (Columns, Rows),
 ) {
   whole = draft.program(15)
-  var bench = Bench { app: App.new("test.knit", whole, Limits {}), session: ui.Session.new(size) }
+  var limits = Limits { misses: 1 }  // Few loops in so short a program are missed seven times.
+  var bench = Bench { app: App.new("test.knit", whole, limits), session: ui.Session.new(size) }
   _ = bench.press("G")
-  var limits = Limits {}
-  keys = "np.,gGhjklHJKLud\rowWb+-[]?"
+  keys = "np.,gGhjklHJKLud\rowWb+-[]\{}?"
   for input in inputs.first_items(20) {
     match input {
       :key(choice) => {
@@ -646,7 +649,9 @@ const two_rows = "needles 5; > A knit f1-5; < A knit f1-5;"
 const move = "transfer f3; rack 1; transfer b3; rack 0;"
 
 // Semicolons separate the program's lines.
-fn Bench.of(lines: Str) -> Bench { Bench.new(lines.replace(";", "\n")) }
+fn Bench.of(lines: Str, limits: Limits = Limits {}) -> Bench {
+  Bench.new(lines.replace(";", "\n"), limits: limits)
+}
 
 fn Bench.top_row_has(edit self, glyph: Str, color: tui.Color) -> Bool {
   @frame().runs()[6].any(run => run.text == glyph and run.style.color == color)
@@ -698,4 +703,34 @@ test "a jump to a missing eyelet goes to the new loop, which is a plain stitch" 
   expect screen.contains("step 4 of 5: knit f4 in A") and screen.contains("Warnings: 2 of 2")
   expect screen.contains("7 knitted on f4 in A") and bench.cursors() == ["V"]
   expect bench.press("o") == screen
+}
+
+test "w goes to a held loop at the end of its pass, and a new limit checks it again" {
+  var bench = Bench.of("{two_rows} transfer f1; {"> A knit f1-5; < A knit f1-5;".repeat(4)}")
+  screen = bench.press("w")
+  expect screen.contains("Pass 10 of 11 (line 11), step 5 of 5") and screen.contains("10!> A knit")
+  expect screen.contains("2 knitted on f1 in A") and screen.contains("3 handed to b1")
+  expect screen.contains("Warnings: 1 of 1 so far (limits: span 4, loops 3, misses 6)")
+
+  raised = bench.press("}")
+  expect raised.contains("Warnings: 0 of 1 so far") and raised.contains("Pass 10 of 11")
+  expect raised.contains("11 Held loop on b1: missed by 8 passes, and there since pass 3")
+  expect bench.press("}").contains("This program has none.")
+}
+
+test "the limit on misses stops at 0" {
+  passes = "> A knit f1-3; < A knit f1-3; > A knit f1-5"
+  var bench = Bench.of("{two_rows}{passes}", Limits { misses: 0 })
+  expect bench.press(`{`).contains("0 of 0 so far (limits: span 4, loops 3, misses 0)")
+}
+
+test "a jump to a held loop shows its needle, until the cursor is moved" {
+  passes = "> A knit f2; transfer f2; rack 18; transfer b2; > B knit f19 f21"
+  var bench = Bench.of("needles 30; {passes}", Limits { misses: 0 })
+  screen = if each(true, false) { bench.press("w") } else { bench.click("Held loop on f20") }
+  expect screen.contains("Loop: on f20") and bench.cursors().is_empty()
+  expect hooks_on_screen(screen, :front, 18).get(20)?.trim() == "●"
+
+  _ = bench.press("h")
+  expect bench.cursors() == ["/"]
 }
