@@ -342,7 +342,7 @@ fn Machine.make_loop(edit self, needle: Needle, yarn: Yarn, is_tuck: Bool, is_ma
   if span is some(laid) { @stitches[laid.from].next = id }
   @spans.push(span)
   @yarn_ends[yarn] = id
-  @misses.add_loop(needle)
+  @misses.add_loop(position)
 
   if fault is some(problem) {
     @warnings.push(Warning { step: @steps_taken, subject: id, problem })
