@@ -6,6 +6,7 @@ dropped stitch begins, before any yarn is spent on a sample.
     stet build
     tmp/main examples/mistakes.knit
     tmp/main examples/cable.knit --max-span 5 --max-loops 2
+    tmp/main examples/lace.knit --max-misses 4
 
 Press `w` to jump to the first warning, which is a hole, and then `o` to see where it begins. The
 screen needs about 80 columns and 24 rows. The fabric hangs below the needles, newest row first:
@@ -30,15 +31,16 @@ too many. The screen has a key to the fabric's symbols.
 | Arrows, `h` `j` `k` `l` | Move over the stitches, and show each loop's story. Capitals move by ten |
 | `u` `d` | Follow a loop up or down its wale, through any transfers |
 | Enter, or a click | Jump to the pass that made a stitch |
-| `o` | Jump to where the hole or ladder under the cursor begins |
+| `o` | Jump to where the hole, eyelet or ladder under the cursor begins |
 | `w` `W` | Jump to the next or previous warning |
 | `b` | Go back from a jump |
 | `+` `-`, `]` `[` | Change the limit on spans (4 at first), or on a needle's loops (3) |
+| `}` `{` | Change the limit on how many passes may miss a loop (6) |
 | `r` | Reload the file after you've edited it |
 | Esc, `?`, `q` | Put the cursor away, list the keys, quit |
 
-A jump to an overload shows that needle, even if its loop was made too far away for the cursor to be
-in view as well. Moving the cursor brings it back.
+A jump to an overload or a held loop shows that needle, even if its loop was made too far away for
+the cursor to be in view as well. Moving the cursor brings it back.
 
 ## Writing a program
 
@@ -66,6 +68,39 @@ To finish a piece, bind it off until one loop is left. Then cut the yarn, and dr
     cut A                      # the cut has to come before the drop
     drop f8                    # the loop is fastened off, and nothing runs
 
+### Lace
+
+Mark the holes that you mean with `eyelet`, which goes wherever `knit` may. A mark makes no loop, so
+the pass has to knit or tuck that needle too, and may mark it only once. This is from
+examples/lace.knit:
+
+    transfer f3-11/4              # move every fourth stitch onto the next,
+    rack 1
+    transfer b3-11/4
+    rack 0
+    > A knit f1-12 eyelet f3-11/4 # and knit the empty needles
+    < A knit f1-12
+    transfer f2-10/4              # the same to the left,
+    rack -1
+    transfer b2-6/4               # but b10 is forgotten
+    rack 0
+    > A knit f1-12 eyelet f2-10/4
+
+An eyelet is drawn as `o`, and has no warning. So just the slip is listed, at once and again six
+rows later:
+
+    13 A  V──o──V──V──V──o──V──V──V──O│─V──V
+     8 A  V──\──V──V──V──\──V──V──V──V──V──V
+     7 A  V──V──o──V──V──V──o──V──V──V──o──V
+     2 A  V──V──/──V──V──V──/──V──V──V──/──V
+
+    13 Unfinished eyelet at f10: pass 9 left its stitch on b10
+    19 Held loop on b10: missed by 7 passes, and there since pass 9
+
+If a marked needle is empty because of a drop, a fastening off or a transfer to no needle, the mark
+changes nothing. Any other mark makes an eyelet, even at the edge or straight after the cast-on,
+unless it has one of the two warnings about eyelets below.
+
 ## Warnings
 
 - **Dropped stitch:** loops were let go, or handed past the end of the other bed. All the loops
@@ -73,8 +108,15 @@ To finish a piece, bind it off until one loop is left. Then cut the yarn, and dr
 - **Fastened off:** a `drop` let go of a loop that was alone on its needle, was made by `knit`, and
   was the last that its yarn made before an earlier `cut`. Other passes may come between. No ladder
   runs, and the loop is drawn as `*`.
-- **Hole:** yarn went into an empty needle between knitted stitches. It begins at the pass that
-  emptied the needle.
+- **Hole:** yarn went into an empty needle between knitted stitches, and didn't make an eyelet. It
+  begins at the pass that emptied the needle.
+- **No eyelet:** a marked needle already held loops.
+- **Unfinished eyelet:** a marked needle was last emptied by a transfer to an empty needle, and those
+  loops have stayed there ever since. It's drawn and traced as a hole, even at the fabric's edge.
+- **Held loop:** more passes have missed a loop than the limit. A yarn pass misses the loops on each
+  needle that it doesn't use, on either bed, that's level with or between its outermost needles. So
+  short rows don't miss the stitches beside them. A loop keeps its count through transfers and
+  tucks, and goes over only once.
 - **Long span:** the yarn from one loop to the next is over the limit. From f1 to f6 is five needle
   spaces. Rows that the yarn is carried past count too, and so does stretching by a rack.
 - **Overloaded needle:** it holds more loops than the limit.
@@ -93,8 +135,9 @@ no rack is flagged for it, however far the beds move.
 
 - A file can't tell a bind-off from a slip. So a cut yarn's last loop is fastened off even in the
   middle of a row, and no ladder is shown below it.
-- An eyelet straight after the cast-on isn't a hole, since the loops beside it aren't yet knitted
-  stitches.
+- An unmarked eyelet straight after the cast-on isn't a hole, since the loops beside it aren't yet
+  knitted stitches.
+- A mark on a needle that has never held a loop makes an eyelet, even in the cast-on.
 - A dropped loop's two spans stay two, so the longer float that it leaves isn't measured. The drop's
   own warning covers that place.
 

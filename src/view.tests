@@ -734,3 +734,16 @@ test "a jump to a held loop shows its needle, until the cursor is moved" {
   _ = bench.press("h")
   expect bench.cursors() == ["/"]
 }
+
+const lace: Str = embed "../examples/lace.knit"
+
+test "the lace example lists just its slip" {
+  var bench = Bench.new(lace)
+  screen = bench.press("n".repeat(14))
+  expect screen.contains("Warnings: 1 of 2")
+  expect screen.contains("13 Unfinished eyelet at f10: pass 9 left its stitch on b10")
+  expect screen.contains("19 Held loop on b10: missed by 7 passes, and there since pass 9")
+
+  var mended = Bench.new(lace.replace("b2-6/4", "b2-10/4"))
+  expect mended.press("").contains("This program has none.")
+}
