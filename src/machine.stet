@@ -187,6 +187,7 @@ pub fn Machine.apply(edit self, step: Step) {
   }
 
   claim every id, was in old @stitches { @stitches[id].hole_began_at == was.hole_began_at }
+  claim every id, was in old @stitches { @stitches[id].is_eyelet == was.is_eyelet }
 
   // A loop only ever changes needle by a transfer, to the needle opposite at the current offset.
   claim every id, was in old @loops.places {
@@ -251,7 +252,8 @@ pub fn Machine.apply(edit self, step: Step) {
   claim span_warnings_are_real(old self, step.action, self)
   claim notes_fabric(old self, step, self)
   claim notes_emptied_needles(old self, self)
-  claim flags_just_holes(old self, step.action, self)
+  claim notes_arrivals(old self, self)
+  claim flags_just_holes(old self, step.action, step.is_marked, self)
 
   if @pass != step.pass {
     @pass = step.pass
@@ -295,7 +297,8 @@ fn Machine.make_loop(edit self, needle: Needle, yarn: Yarn, is_tuck: Bool, is_ma
   claim flags_just_long_laid_spans(old self, action, self)
   claim span_warnings_are_real(old self, action, self)
   claim notes_emptied_needles(old self, self)
-  claim flags_just_holes(old self, action, self)
+  claim notes_arrivals(old self, self)
+  claim flags_just_holes(old self, action, is_marked, self)
   claim only_adds_warnings(old self, self)
   claim overloads_are_real(raised(old self, self), old @loops, @loops, @limits.loops)
   claim overloads_are_flagged(raised(old self, self), old @loops, @loops, @limits.loops)
@@ -416,6 +419,9 @@ fn Machine.span_to(self, needle: Needle, yarn: Yarn) -> Span? {
 }
 
 fn Machine.flag_held_loops(edit self) {
+  claim only_adds_warnings(old self, self)
+  claim every warning in raised(old self, self) { warning.problem is :held_loop(_, _, _) }
+
   found = @misses.end_pass(@loops, @offset, @limits.misses)
   @warnings.append(found.map(held => Warning {
     step: @steps_taken,
@@ -490,6 +496,7 @@ fn Machine.rack(edit self, offset: Offset) {
 
 fn Machine.transfer(edit self, from: Needle, expected: Needle?) {
   claim notes_emptied_needles(old self, self)
+  claim notes_arrivals(old self, self)
   claim not reports_hole(raised(old self, self))
   claim keeps_wales(old self, :transfer(from, expected), self)
   claim drops_just_what_falls(old self, :transfer(from, expected), self)
@@ -517,6 +524,11 @@ fn Machine.transfer(edit self, from: Needle, expected: Needle?) {
     invariant every each, was in old @stitches {
       @stitches[each].last_needle()
         == if @loops.on(from)[..done].has(each) { to } else { was.last_needle() }
+    }
+
+    invariant every each, was in old @stitches {
+      @stitches[each].arrived_at()
+        == if @loops.on(from)[..done].has(each) { @steps_taken } else { was.arrived_at() }
     }
 
     @stitches[id].moves.push(move)

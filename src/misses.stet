@@ -28,6 +28,8 @@ pub fn Misses.add_loop(edit self, position: Int) {
 
 // Counts the pass's misses, and returns those that took a loop over the limit, from left to right.
 pub fn Misses.end_pass(edit self, loops: Loops, offset: Offset, limit: Size) -> List<Held> {
+  claim @counts.size == (old @counts).size
+
   sweep = @sweep else return []
   var found = List<Held>()
   for needle, hook in loops.hooks {

@@ -185,3 +185,57 @@ pub proof fn holes_know_where_they_began(machine: Machine, steps: [Step], id: Lo
     }
   }
 }
+
+// What a needle remembers of its loops is what became of them at the step that emptied it.
+pub proof fn needles_know_where_their_loops_went(machine: Machine, steps: [Step], needle: Needle) {
+  require machine.has_taken(steps)
+  claim if machine.emptied.get(needle) is some(last) {
+    last.step < steps.size
+      and state_after(machine.width, machine.limits, steps[..last.step]) is some(full)
+      and state_after(machine.width, machine.limits, steps[..last.step + 1]) is some(empty)
+      and last.fate == fate_of(needle, full, empty)
+  }
+
+  decreases steps.size
+
+  if steps.size > 0
+      and state_after(machine.width, machine.limits, steps[..steps.size - 1]) is some(before) {
+    loops_know_their_steps(before, steps[..steps.size - 1])
+    needles_know_where_their_loops_went(before, steps[..steps.size - 1], needle)
+  }
+}
+
+// Whether a loop was on a needle after the first `count` steps.
+spec fn was_on(id: Int, needle: Needle, count: Int, machine: Machine, steps: [Step]) -> Bool {
+  0 <= count <= steps.size
+    and state_after(machine.width, machine.limits, steps[..count]) is some(then)
+    and then.loops.places.get(id) == :on(needle)
+}
+
+// A loop came to its needle at the step that it remembers, and has stayed there ever since.
+pub proof fn loops_know_when_they_arrived(
+  machine: Machine,
+  steps: [Step],
+  id: LoopId,
+  needle: Needle,
+) {
+  require machine.has_taken(steps), machine.loops.places.get(id) == :on(needle)
+
+  spec at = machine.stitches[id].arrived_at()
+  claim at < steps.size and not was_on(id, needle, at, machine, steps)
+  claim every count in at + 1..=steps.size { was_on(id, needle, count, machine, steps) }
+
+  decreases steps.size
+
+  if steps.size > 0
+      and state_after(machine.width, machine.limits, steps[..steps.size - 1]) is some(before) {
+    loops_know_their_steps(before, steps[..steps.size - 1])
+    prove notes_arrivals(before, machine)
+    prove id < machine.stitches.size and machine.loops.places[id] == :on(needle)
+    if before.loops.places.get(id) == :on(needle) {
+      prove before.stitches.get(id)?.arrived_at() == machine.stitches.get(id)?.arrived_at()
+      prove before.stitches[id].arrived_at() == at
+      loops_know_when_they_arrived(before, steps[..steps.size - 1], id, needle)
+    }
+  }
+}

@@ -248,33 +248,83 @@ spec fn notes_fabric(before: Machine, step: Step, after: Machine) -> Bool {
     }
 }
 
-// A needle remembers the latest step that took its last loops.
+// A needle remembers the latest step that took its last loops, and what became of them.
 spec fn notes_emptied_needles(before: Machine, after: Machine) -> Bool {
   every needle: Needle {
     if after.is_empty(needle) and not before.is_empty(needle) {
-      after.emptied.get(needle)?.step == before.steps_taken
+      after.emptied.get(needle) is some(last)
+        and last.step == before.steps_taken
+        and last.fate == fate_of(needle, before, after)
     } else {
-      after.emptied.get(needle)?.step == before.emptied.get(needle)?.step
+      after.emptied.get(needle) == before.emptied.get(needle)
+    }
+  }
+}
+
+// A needle's loops all leave it together, so this follows the first.
+spec fn fate_of(needle: Needle, before: Machine, after: Machine) -> Fate {
+  if before.loops.on(needle).first() is some(id) and after.loops.places.get(id) is some(:on(to)) {
+    if before.is_empty(to) { :parked(id) } else { :joined }
+  } else {
+    :off_needles
+  }
+}
+
+// A loop remembers the step that put it on its needle.
+spec fn notes_arrivals(before: Machine, after: Machine) -> Bool {
+  every id, place in after.loops.places {
+    if place is :on(_) {
+      after.stitches.get(id)?.arrived_at()
+        == if before.loops.places.get(id) == place {
+          before.stitches.get(id)?.arrived_at()
+        } else {
+          before.steps_taken
+        }
     }
   }
 }
 
 spec fn Machine.is_empty(self, needle: Needle) -> Bool { @loops.on(needle).is_empty() }
 
-// Yarn that's laid in an empty needle between the fabric's edges makes a hole, which is flagged and
-// noted on its loop. Nothing else makes one.
-spec fn flags_just_holes(before: Machine, action: Action, after: Machine) -> Bool {
-  if action is :knit(needle, _) | :tuck(needle, _)
-      and before.is_empty(needle)
-      and is_between(after.edges, along(needle, before.offset)) {
-    raised(before, after).first() is some(warning)
-      and warning.subject == before.stitches.size
-      and warning.problem == :hole(needle, before.emptied.get(needle)?.step)
-      and not reports_hole(raised(before, after)[1..])
-      and after.stitches.get(before.stitches.size)?.hole_began_at
-        == (before.emptied.get(needle)?.step else before.steps_taken)
+type Verdict = plain | eyelet | fault(Problem)
+
+// What comes of laying yarn in a needle. An empty one between the fabric's edges makes a hole,
+// unless it's marked and its loops didn't leave the machine.
+spec fn verdict(needle: Needle, is_marked: Bool, machine: Machine, edges: Edges?) -> Verdict {
+  last = machine.emptied.get(needle)
+  if not machine.is_empty(needle) {
+    if is_marked { :fault(:no_eyelet(needle, machine.loops.on(needle).size)) } else { :plain }
+  } else if not is_marked or last?.fate == :off_needles {
+    is_inside = is_between(edges, along(needle, machine.offset))
+    if is_inside { :fault(:hole(needle, last?.step)) } else { :plain }
+  } else if last is some(Emptying { step, fate: :parked(id) })
+      and machine.loops.places.get(id) is some(:on(there))
+      and machine.stitches.get(id)?.arrived_at() == step {
+    :fault(:unfinished_eyelet(needle, step, there))
+  } else {
+    :eyelet
+  }
+}
+
+// A new loop's fault is flagged once, and a hole or an eyelet is noted on its loop. Nothing else is
+// flagged or noted as either.
+spec fn flags_just_holes(before: Machine, action: Action, is_marked: Bool, after: Machine) -> Bool {
+  if action is :knit(needle, _) | :tuck(needle, _) {
+    found = verdict(needle, is_marked, before, after.edges)
+    is_open = before.is_empty(needle) and found is not :plain
+    began_at = before.emptied.get(needle)?.step else before.steps_taken
+    after.stitches.get(before.stitches.size) is some(new)
+      and new.is_eyelet == (found is :eyelet)
+      and new.hole_began_at == (if is_open { began_at } else { none })
+      and if found is :fault(problem) {
+        raised(before, after).first() is some(warning)
+          and warning.subject == before.stitches.size
+          and warning.problem == problem
+          and not reports_hole(raised(before, after)[1..])
+      } else {
+        not reports_hole(raised(before, after))
+      }
   } else {
     not reports_hole(raised(before, after))
-      and after.stitches.get(before.stitches.size)?.hole_began_at is none
   }
 }

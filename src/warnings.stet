@@ -64,6 +64,9 @@ pub spec fn reports_span(warnings: [Warning], id: Int, length: Int) -> Bool {
   }
 }
 
+// A warning about an eyelet counts too.
 pub spec fn reports_hole(warnings: [Warning]) -> Bool {
-  any warning in warnings { warning.problem is :hole(_, _) }
+  any warning in warnings {
+    warning.problem is :hole(_, _) | :no_eyelet(_, _) | :unfinished_eyelet(_, _, _)
+  }
 }
