@@ -3,13 +3,13 @@ part runs, step_rules
 
 import ./holes { Edges, Emptying, Fate, is_between, is_inside_fabric }
 import ./loops { LoopId, Loops, hangs_from }
-import ./misses { Misses }
+import ./misses { Held, Misses, goes_over, has_loop_from, is_first_over, is_missed }
 import ./needles { Needle, Number, Offset, are_facing }
 import ./program { Action, Program, Step, Yarn, loops_made }
 import ./spans { Span, along, is_rounded_distance, pull, reaches }
 import ./warnings {
-  DropCause, Limits, Problem, Warning, reports_drop, reports_fastening, reports_hole,
-  reports_overload, reports_span,
+  DropCause, Limits, Problem, Warning, reports_drop, reports_fastening, reports_held_loop,
+  reports_hole, reports_overload, reports_span,
 }
 
 pub data Move { step: Size, to: Needle }
@@ -181,6 +181,11 @@ pub fn Machine.apply(edit self, step: Step) {
     @loops.places.last() == :on(needle)
   }
 
+  // It leaves the loops on other needles where they are.
+  claim if step.action is :knit(needle, _) | :tuck(needle, _) {
+    every id, was in old @loops.places { was == :on(needle) or @loops.places[id] == was }
+  }
+
   // A loop never forgets how it was made.
   claim every id, was in old @stitches {
     @stitches[id].made_at == was.made_at and @stitches[id].action() == was.action()
@@ -254,6 +259,10 @@ pub fn Machine.apply(edit self, step: Step) {
   claim notes_emptied_needles(old self, self)
   claim notes_arrivals(old self, self)
   claim flags_just_holes(old self, step.action, step.is_marked, self)
+  claim notes_sweep(old self, step, self)
+  claim counts_just_misses(old self, step, self)
+  claim held_loops_are_real(old self, self)
+  claim held_loops_are_flagged(old self, self)
 
   if @pass != step.pass {
     @pass = step.pass
@@ -277,6 +286,13 @@ pub fn Machine.apply(edit self, step: Step) {
 
 fn Machine.make_loop(edit self, needle: Needle, yarn: Yarn, is_tuck: Bool, is_marked: Bool) {
   claim @loops.stay_or_leave(old @loops)
+  claim @loops.places.last() == :on(needle)
+  claim every id, was in old @loops.places { was == :on(needle) or @loops.places[id] == was }
+  claim @misses.counts == old @misses.counts + [0]
+  claim every warning in raised(old self, self) {
+    warning.problem is not :held_loop(_, _, _) | :not_opposite(_, _, _)
+  }
+
   claim @yarn_ends.get(yarn) == (old @spans).size
   claim @spans[(old @spans).size]?.from == (old @yarn_ends).get(yarn)
   claim @stitches.size == (old @stitches).size + 1
@@ -421,6 +437,16 @@ fn Machine.span_to(self, needle: Needle, yarn: Yarn) -> Span? {
 fn Machine.flag_held_loops(edit self) {
   claim only_adds_warnings(old self, self)
   claim every warning in raised(old self, self) { warning.problem is :held_loop(_, _, _) }
+  claim held_loops_are_real(old self, self)
+  claim held_loops_are_flagged(old self, self)
+  claim every id, was in old @misses.counts {
+    @misses.counts[id]
+      == if @misses.sweep is some(sweep) and is_missed(id, sweep, @loops.places, @offset) {
+        was + 1
+      } else {
+        was
+      }
+  }
 
   found = @misses.end_pass(@loops, @offset, @limits.misses)
   @warnings.append(found.map(held => Warning {
@@ -497,7 +523,10 @@ fn Machine.rack(edit self, offset: Offset) {
 fn Machine.transfer(edit self, from: Needle, expected: Needle?) {
   claim notes_emptied_needles(old self, self)
   claim notes_arrivals(old self, self)
-  claim not reports_hole(raised(old self, self))
+  claim every warning in raised(old self, self) {
+    warning.problem is :not_opposite(_, _, _) | :dropped(_, _, _, _) | :overloaded(_, _)
+  }
+
   claim keeps_wales(old self, :transfer(from, expected), self)
   claim drops_just_what_falls(old self, :transfer(from, expected), self)
   claim fastens_nothing(old self, self)

@@ -1,7 +1,8 @@
 // A yarn pass misses the loops that it goes past without using their needle. A loop that's missed
 // too often has probably been left behind.
-import ./loops { LoopId, Loops }
+import ./loops { LoopId, Loops, Place }
 import ./needles { Needle, Offset }
+import ./spans { along }
 
 // The first loop that a yarn pass made, and the positions of its outermost needles.
 pub data Sweep { first: LoopId, left: Int, right: Int }
@@ -26,13 +27,87 @@ pub fn Misses.add_loop(edit self, position: Int) {
   @counts.push(0)
 }
 
+// Whether a loop is on a needle that a sweep covers and didn't use. `sweeps_follow_the_program`
+// says what that means in terms of the pass's steps.
+pub spec fn is_missed(id: Int, sweep: Sweep, places: [Place], offset: Int) -> Bool {
+  places.get(id) is some(:on(needle))
+    and sweep.left <= along(needle, offset) <= sweep.right
+    and not has_loop_from(sweep.first, needle, places)
+}
+
+pub spec fn has_loop_from(first: Int, needle: Needle, places: [Place]) -> Bool {
+  any id, place in places { id >= first and place == :on(needle) }
+}
+
+// `before` and `after` have each loop's count of misses.
+pub spec fn goes_over(id: Int, before: [Size], after: [Size], limit: Int) -> Bool {
+  (before.get(id) else 0) <= limit < (after.get(id) else 0)
+}
+
+// Whether this loop goes over the limit on this needle, and no earlier one does.
+pub spec fn is_first_over(
+  held: Held,
+  places: [Place],
+  before: [Size],
+  after: [Size],
+  limit: Int,
+) -> Bool {
+  places.get(held.id) == :on(held.needle)
+    and goes_over(held.id, before, after, limit)
+    and every id, place in places {
+      if place == :on(held.needle) and goes_over(id, before, after, limit) { held.id <= id }
+    }
+}
+
 // Counts the pass's misses, and returns those that took a loop over the limit, from left to right.
 pub fn Misses.end_pass(edit self, loops: Loops, offset: Offset, limit: Size) -> List<Held> {
+  require @counts.size == loops.places.size
   claim @counts.size == (old @counts).size
+  claim every id, was in old @counts {
+    @counts[id]
+      == if @sweep is some(whole) and is_missed(id, whole, loops.places, offset) {
+        was + 1
+      } else {
+        was
+      }
+  }
+
+  claim every held in result {
+    is_first_over(held, loops.places, old @counts, @counts, limit)
+  }
+
+  claim every id, place in loops.places {
+    if goes_over(id, old @counts, @counts, limit) {
+      any held in result { place == :on(held.needle) }
+    }
+  }
 
   sweep = @sweep else return []
   var found = List<Held>()
   for needle, hook in loops.hooks {
+    invariant @counts.size == (old @counts).size
+    invariant every id, was in old @counts {
+      is_done = loops.places[id] is :on(each) and not _rest.has(each)
+      @counts[id]
+        == if is_done and is_missed(id, sweep, loops.places, offset) { was + 1 } else { was }
+    }
+
+    invariant every held in found {
+      not _rest.has(held.needle) and is_first_over(held, loops.places, old @counts, @counts, limit)
+    }
+
+    invariant every id, place in loops.places {
+      if goes_over(id, old @counts, @counts, limit) {
+        any held in found { place == :on(held.needle) }
+      }
+    }
+
+    prove every id, place in loops.places { hook.has(id) == (place == :on(needle)) }
+    prove every id, place in loops.places {
+      hook.count(each => each == id) == if place == :on(needle) { 1 } else { 0 }
+    }
+
+    prove has_loop_from(sweep.first, needle, loops.places) == any id in hook { id >= sweep.first }
     if not sweep.goes_past(needle.position(offset), hook) { continue }
 
     earliest = add_miss(edit @counts, hook, limit) else continue
@@ -49,7 +124,21 @@ fn Sweep.goes_past(self, position: Int, hook: [LoopId]) -> Bool {
 
 // Returns the earliest of these loops that this miss takes over the limit.
 fn add_miss(edit counts: List<Size>, hook: [LoopId], limit: Size) -> LoopId? {
+  claim counts.size == (old counts).size
+  claim every id, was in old counts { counts[id] == was + hook.count(each => each == id) }
+  claim if result is some(id) { hook.has(id) and (old counts).get(id) == limit }
+  claim every id, was in old counts {
+    if hook.has(id) and was == limit { result is some(first) and first <= id }
+  }
+
   earliest = hook.filter(id => counts[id] == limit).min()
-  for id in hook { counts[id] += 1 }
+  for done, id in hook {
+    invariant every other, was in old counts {
+      counts[other] == was + hook[..done].count(each => each == other)
+    }
+
+    counts[id] += 1
+  }
+
   earliest
 }

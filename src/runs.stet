@@ -239,3 +239,39 @@ pub proof fn loops_know_when_they_arrived(
     }
   }
 }
+
+// A yarn pass's sweep reaches to its outermost needles, and has a loop on just those that it used.
+pub proof fn sweeps_follow_the_program(machine: Machine, steps: [Step], needle: Needle) {
+  require machine.has_taken(steps), steps.size > 0
+  require every at in before_last_pass(steps)..steps.size {
+    steps[at].action is :knit(_, _) | :tuck(_, _)
+  }
+
+  spec start = before_last_pass(steps)
+  spec position = along(needle, machine.offset)
+  claim machine.misses.sweep is some(sweep)
+    and has_loop_from(sweep.first, needle, machine.loops.places)
+      == any at in start..steps.size { steps[at].action.needle() == needle }
+  claim machine.misses.sweep is some(sweep)
+    and (sweep.left <= position) == any at in start..steps.size {
+      steps[at].action.needle() is some(used) and along(used, machine.offset) <= position
+    }
+
+  claim machine.misses.sweep is some(sweep)
+    and (sweep.right >= position) == any at in start..steps.size {
+      steps[at].action.needle() is some(used) and along(used, machine.offset) >= position
+    }
+
+  claim machine.misses.sweep is some(sweep) and sweep.first < machine.stitches.size
+
+  decreases steps.size
+
+  if steps.size > 1
+      and state_after(machine.width, machine.limits, steps[..steps.size - 1]) is some(before) {
+    edges_are_from_the_start_of_the_pass(before, steps[..steps.size - 1])
+    prove notes_sweep(before, steps[steps.size - 1], machine)
+    if start < steps.size - 1 {
+      sweeps_follow_the_program(before, steps[..steps.size - 1], needle)
+    }
+  }
+}

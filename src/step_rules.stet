@@ -328,3 +328,60 @@ spec fn flags_just_holes(before: Machine, action: Action, is_marked: Bool, after
     not reports_hole(raised(before, after))
   }
 }
+
+// A pass's sweep begins at its first loop, and widens to take in each needle that it lays yarn in.
+spec fn notes_sweep(before: Machine, step: Step, after: Machine) -> Bool {
+  if step.action is :knit(needle, _) | :tuck(needle, _) {
+    at = along(needle, before.offset)
+    after.misses.sweep is some(now)
+      and if before.pass == step.pass and before.misses.sweep is some(was) {
+        now.first == was.first and now.left == min(was.left, at) and now.right == max(was.right, at)
+      } else {
+        now.first == before.stitches.size and now.left == now.right == at
+      }
+  }
+}
+
+// The last step of a yarn pass adds one to the count of each loop that the pass missed. Nothing
+// else changes a count, and a new loop's is 0.
+spec fn counts_just_misses(before: Machine, step: Step, after: Machine) -> Bool {
+  every id, count in after.misses.counts {
+    was = before.misses.counts.get(id) else 0
+    if step.ends_pass
+        and step.action is :knit(_, _) | :tuck(_, _)
+        and after.misses.sweep is some(sweep)
+        and is_missed(id, sweep, after.loops.places, after.offset) {
+      count == was + 1
+    } else {
+      count == was
+    }
+  }
+}
+
+// A held loop's warning points at the earliest loop on its needle that this step took over the
+// limit, and gives that loop's count and the step that put it there.
+spec fn held_loops_are_real(before: Machine, after: Machine) -> Bool {
+  every warning in raised(before, after) {
+    if warning.problem is :held_loop(needle, count, since) {
+      warning.subject is some(id)
+        and is_first_over(
+          Held { needle, id },
+          after.loops.places,
+          before.misses.counts,
+          after.misses.counts,
+          after.limits.misses,
+        )
+        and after.misses.counts.get(id) == count
+        and after.stitches.get(id)?.arrived_at() == since
+    }
+  }
+}
+
+// A needle is flagged whenever one of its loops goes over the limit on misses.
+spec fn held_loops_are_flagged(before: Machine, after: Machine) -> Bool {
+  every id, place in after.loops.places {
+    if goes_over(id, before.misses.counts, after.misses.counts, after.limits.misses) {
+      place is :on(needle) and reports_held_loop(raised(before, after), needle)
+    }
+  }
+}

@@ -70,3 +70,7 @@ pub spec fn reports_hole(warnings: [Warning]) -> Bool {
     warning.problem is :hole(_, _) | :no_eyelet(_, _) | :unfinished_eyelet(_, _, _)
   }
 }
+
+pub spec fn reports_held_loop(warnings: [Warning], needle: Needle) -> Bool {
+  any warning in warnings { warning.problem is :held_loop(at, _, _) and at == needle }
+}
