@@ -521,6 +521,12 @@ fn Machine.rack(edit self, offset: Offset) {
 }
 
 fn Machine.transfer(edit self, from: Needle, expected: Needle?) {
+  claim every id, was in old @loops.places {
+    if @loops.places[id] is :on(now) and was != :on(now) {
+      was == :on(from) and are_facing(from, now, @offset)
+    }
+  }
+
   claim notes_emptied_needles(old self, self)
   claim notes_arrivals(old self, self)
   claim every warning in raised(old self, self) {

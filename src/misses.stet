@@ -132,13 +132,6 @@ fn add_miss(edit counts: List<Size>, hook: [LoopId], limit: Size) -> LoopId? {
   }
 
   earliest = hook.filter(id => counts[id] == limit).min()
-  for done, id in hook {
-    invariant every other, was in old counts {
-      counts[other] == was + hook[..done].count(each => each == other)
-    }
-
-    counts[id] += 1
-  }
-
+  for id in hook { counts[id] += 1 }
   earliest
 }

@@ -231,9 +231,7 @@ pub proof fn loops_know_when_they_arrived(
       and state_after(machine.width, machine.limits, steps[..steps.size - 1]) is some(before) {
     loops_know_their_steps(before, steps[..steps.size - 1])
     prove notes_arrivals(before, machine)
-    prove id < machine.stitches.size and machine.loops.places[id] == :on(needle)
     if before.loops.places.get(id) == :on(needle) {
-      prove before.stitches.get(id)?.arrived_at() == machine.stitches.get(id)?.arrived_at()
       prove before.stitches[id].arrived_at() == at
       loops_know_when_they_arrived(before, steps[..steps.size - 1], id, needle)
     }
