@@ -169,7 +169,16 @@ These are proved of the machine, after every step of any program:
 - **Holes.** A step flags a hole just when it lays yarn in an empty needle that had knitted stitches
   on both sides as the pass began. A knitted stitch is a loop that was drawn through another, so a
   first row doesn't count, even one made with `knit`. The warning names the step that last emptied
-  that needle, if any did.
+  that needle, if any did. A mark changes this only as the next rule says.
+- **Eyelets.** A marked needle that holds loops is flagged, with their number. If it's empty because
+  its loops left the machine, it's judged as if it had no mark. If they went to an empty needle, and
+  the first of them has stayed there ever since, it's flagged as unfinished in place of any hole,
+  with that step and that needle. Any other mark makes an eyelet, which has no hole warning. Nothing
+  else makes an eyelet, or has a warning about one.
+- **Held loops.** A loop's count of misses starts at 0, and goes up by one at the last step of each
+  yarn pass that misses it. Nothing else changes it. A step flags a needle just when it takes one of
+  that needle's loops over the limit. The warning points at the earliest such loop, and gives its
+  count and the step that put it on that needle.
 
 These are proved of moving through a program:
 
@@ -177,22 +186,26 @@ These are proved of moving through a program:
   program had been knitted straight to it. The list of all its warnings is that of one whole run.
 - **Selecting a stitch** stops just after the knit or tuck that made it, with the cursor on it.
 - **Origins.** The jump from a ladder stops just after the step that let its wale fall. The jump
-  from a hole stops just after the step that last emptied its needle, or at the hole itself if that
-  needle had never held a loop. A hole that has since been dropped counts as a ladder.
+  from a hole or an eyelet stops just after the step that last emptied its needle, or at its own
+  loop if that needle had never held one. One that has since been dropped counts as a ladder.
 - **Limits.** A new machine, a whole run and any stepping keep the program's width and the limits
   that they were given. A reload keeps the limits. Changing them checks the whole program again
   with the new ones, and stays at the same step.
 
 The rest is only tested:
 
-- **Reading the file,** and so which pass each step belongs to. Generated programs are written out
-  and read back, and compared with steps that were worked out without the parser. They have beds of
-  up to 9,999 needles, racks as long as the bed, all eight yarns, and ranges. Their passes number at
-  most 31, and keep near the ends of a wide bed.
-- **The other details of warnings:** their order within a step, the loop that they point at, and a
-  drop's needle, cause and count. Each warning is compared in full with a separate, plain machine's,
-  on those programs. Apart from a fastening's own, they're also compared with those of a machine in
-  which every drop runs. Their wording has only examples.
+- **Reading the file,** and so which pass each step belongs to, which step ends it, and which are
+  marked. Generated programs are written out and read back, and compared with steps that were worked
+  out without the parser. They have beds of up to 9,999 needles, racks as long as the bed, all eight
+  yarns, ranges and marks. Their passes number at most 31, and keep near the ends of a wide bed.
+- **The other details of warnings:** their order within a step, the loop that they point at, a
+  drop's needle, cause and count, and that a step flags a needle's held loops only once. Each
+  warning is compared in full with a separate, plain machine's, on those programs. Apart from a
+  fastening's own, they're also compared with those of a machine in which every drop runs. Their
+  wording has only examples.
+- **That marks change nothing else.** The proofs above hold whatever is marked, but don't compare
+  two runs. Those programs are run with and without their marks, and have the same loops, spans and
+  warnings, but for those about holes and eyelets.
 - **The options, keys and clicks:** which limits they ask for, which step a key goes to, which
   stitch is under a click, and where the cursor lands at an origin.
 - **All that's drawn.** After random keys and clicks, the screen is compared with one that went
@@ -204,5 +217,5 @@ The rest is only tested:
 The proofs are about calls that return, so nothing proves that the program can't crash. The indexes
 and sums that the compiler can't show to be safe are checked as it runs.
 
-Stepping back knits again from the start. For a panel of 300,000 loops that took about 50 ms, and
-the program used 190 MB.
+Stepping back knits again from the start. For a panel of 300,000 loops that took about 35 ms, and
+the program used about 190 MB.

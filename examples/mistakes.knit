@@ -1,4 +1,4 @@
-# A swatch with one of each mistake.
+# A swatch with five kinds of mistake.
 needles 12
 
 # Cast on, and knit a few rows.
@@ -7,7 +7,7 @@ needles 12
 > A knit f1-12
 < A knit f1-12
 
-# An eyelet: move f4 onto f5, and knit the empty needle.
+# An unmarked eyelet: move f4 onto f5, and knit the empty needle.
 transfer f4
 rack 1
 transfer b4>f5

@@ -26,8 +26,7 @@ pub type Problem =
   | hole(Needle, emptied_at: Size?)
   // A needle that's marked as an eyelet already held loops.
   | no_eyelet(Needle, held: Size)
-  // The step that emptied a marked needle handed its loops to an empty one, and they're still
-  // there.
+  // The step that emptied a marked needle handed its loops to an empty one, where they've stayed.
   | unfinished_eyelet(Needle, emptied_at: Size, left_on: Needle)
   // The loop is the warning's subject, and `since` is the step that put it on this needle.
   | held_loop(Needle, misses: Size, since: Size)
