@@ -521,6 +521,13 @@ fn Machine.rack(edit self, offset: Offset) {
 }
 
 fn Machine.transfer(edit self, from: Needle, expected: Needle?) {
+  claim if from.opposite(@offset, @width) is some(target)
+      and (expected is none or expected == target) {
+    every id, was in old @loops.places {
+      if was == :on(from) { @loops.places[id] == :on(target) }
+    }
+  }
+
   claim every id, was in old @loops.places {
     if @loops.places[id] is :on(now) and was != :on(now) {
       was == :on(from) and are_facing(from, now, @offset)
