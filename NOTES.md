@@ -1,12 +1,18 @@
 # Notes
 
 ## Open questions about the spec
-None.
+- **What should a shift do when the other bed is in the way?** The ticket has its loops always end
+  up along their own bed, but by rule 2 they can only get there by way of the other. If they joined
+  loops there, those would come back with them. So a shift racks to where they can all cross to
+  empty needles, however far that is. If no one offset has room, as in a rib on every needle, it's
+  flagged and moves nothing. Would you rather it never racked to find room, or that it tried harder,
+  by taking its stitches across a few at a time?
 
 ## Rules that must always hold
 1. No loop goes missing. Each is on one needle, held by a later loop, or reported as dropped or
    fastened off.
-2. A transfer goes only to the needle opposite at the current bed offset.
+2. A transfer goes only to the needle opposite at the current bed offset. A loop changes needle in
+   no other way, even in a shift.
 3. Any span of yarn longer than my limit is flagged.
 4. Any needle with more loops than my limit is flagged.
 5. Selecting a stitch takes me to the pass that made it.
@@ -31,6 +37,10 @@ None.
 17. A needle is flagged for a held loop just when one of its loops first goes over my limit on
     misses. A yarn pass misses the loops on each needle that it doesn't knit or tuck, on either bed,
     that's level with or between its outermost needles. A loop keeps its count for life.
+18. After a shift that has no warning, each of its loops is on the needle that I asked for, and every
+    other loop is where it was.
+19. A shift leaves the bed offset as it found it.
+20. A program with no shift behaves just as it did before there were shifts.
 
 ## Other rules
 - A loop is dropped when it's handed across where there's no needle opposite, or when a `drop` pass
@@ -55,6 +65,15 @@ None.
 - A pass can't use a needle twice, and a rack can't exceed the bed's width. A file with such a line,
   or with no passes, is refused with exit code 1. On a reload, the old program stays instead.
 - Transferring or dropping an empty needle does nothing. Naming a wrong target is always flagged.
+- A shift's steps are transfers and racks, with the same warnings and stories as if they'd been
+  written out. Its loops cross, and come back, in the written order.
+- So a needle that a shift's loops only pass through counts as emptied by a transfer in that pass. A
+  mark on it is an unfinished eyelet if they went on to an empty needle, and have stayed there.
+- Of two offsets that have room for a shift and are equally near, it takes the one from which it
+  racks back toward where the bed was.
+- A shift of only empty needles has one step, a rack to where the bed already is.
+- A refused shift has one step. Its warning names the first needle, as written, whose loops can't
+  cross at the current offset, and points at the last loop to have reached that needle.
 - Loops that are still on the needles at the end aren't a fault.
 - A hole whose own loop is fastened off is drawn as `*`, and is still traced to where it begins. On
   any other `*`, `o` does nothing.
