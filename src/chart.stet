@@ -20,14 +20,15 @@ pub type Chart {
 pub fn Chart.new(whole: Program, finished: Machine) -> Chart {
   var rows = List<Row>(), offset: Offset = 0, made = 0
   for number, pass in whole.passes {
-    match whole.steps[pass.start].action {
+    // A shift may rack several times, and only its last step says where the bed ends up.
+    match whole.steps[pass.end - 1].action {
       :knit(_, _) | :tuck(_, _) => {
         end = made + pass.end - pass.start
         rows.push(Row { pass: number, offset, start: made, end })
         made = end
       }
       :rack(to) => offset = to
-      :transfer(_, _) | :drop(_) | :cut(_) => {}
+      :transfer(_, _) | :drop(_) | :cut(_) | :refuse_shift(_) => {}
     }
   }
 

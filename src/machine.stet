@@ -278,6 +278,7 @@ pub fn Machine.apply(edit self, step: Step) {
     :drop(needle) => @drop(needle, :let_go)
     :rack(offset) => @rack(offset)
     :cut(yarn) => @yarn_ends.swap_remove(yarn)
+    :refuse_shift(needle) => @refuse_shift(needle)
   }
 
   if step.ends_pass and step.action is :knit(_, _) | :tuck(_, _) { @flag_held_loops() }
@@ -579,6 +580,14 @@ fn Machine.transfer(edit self, from: Needle, expected: Needle?) {
   @loops.hand_over(from, to)
   @emptied[from] = Emptying { step: @steps_taken, fate }
   if overload(@loops, to, @limits, @steps_taken) is some(warning) { @warnings.push(warning) }
+}
+
+fn Machine.refuse_shift(edit self, needle: Needle) {
+  @warnings.push(Warning {
+    step: @steps_taken,
+    subject: @loops.on(needle).last(),
+    problem: :shift_refused(needle, needle.opposite(@offset, @width)),
+  })
 }
 
 fn Machine.drop(edit self, needle: Needle, cause: DropCause) {

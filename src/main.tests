@@ -64,6 +64,22 @@ test "a bad eyelet mark is refused with its line" {
   expect main() == 1 and Log.lines == ["needles: swatch.knit:4: {reason}"]
 }
 
+test "a bad shift is refused with its line" {
+  run_as_written()
+  (line, reason) = each(
+    ("shift f3", "shift takes a whole number of needles, as in: shift -1 f3"),
+    ("shift 0 f3", "a shift's distance can't be 0"),
+    ("shift 1.5 f3", "shift takes a whole number of needles, as in: shift -1 f3"),
+    ("shift 1", "shift needs needles"),
+    ("shift 1 f2 f1-3", "f2 is used twice in one pass"),
+    ("shift 1 f2 b3", "a shift's needles have to be on one bed"),
+    ("shift 1 f5", "f5 would be shifted off the bed, which has 1 to 5"),
+    ("shift -1 f1", "f1 would be shifted off the bed, which has 1 to 5"),
+  )
+  Fs.files["swatch.knit"] = copy "needles 5\n> A knit f1-5\n< A knit f1-5\n{line}".bytes
+  expect main() == 1 and Log.lines == ["needles: swatch.knit:4: {reason}"]
+}
+
 test "a missing file is reported" {
   run_as_written()
   Fs.files.clear()

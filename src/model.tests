@@ -144,6 +144,7 @@ fn Model.take_step(edit self, action: Action, is_marked: Bool) {
     :drop(needle) => @let_go(needle)
     :rack(offset) => @offset = offset
     :cut(yarn) => @cut(yarn)
+    :refuse_shift(_) => panic("a draft has no shifts")
   }
 
   // Any kind of step is checked for stretching a span.
@@ -289,6 +290,7 @@ fn logged(warning: Warning) -> Text {
       "drop {needle.name()} {cause.name} {held} {lost.sorted()}"
     :fastened_off(needle) => "fastened {needle.name()}"
     :not_opposite(from, named, opposite) => refusal(from, named, opposite)
+    :shift_refused(needle, opposite) => "no shift {needle.name()} {opposite?.name() else "nothing"}"
     :overloaded(needle, count) => "overload {needle.name()} {count}"
     :hole(needle, emptied_at) => "hole {needle.name()} {emptied_at else -1}"
     :no_eyelet(needle, held) => "no eyelet {needle.name()} {held}"

@@ -1,6 +1,7 @@
 // Reads the text of a knitting program. README.md describes the format.
 import ./needles { Bed, Needle, Number, Offset, max_needles }
 import ./program { Action, Program, Yarn }
+import ./shifts { Occupancy, Shift }
 
 // `line_number` is none if no one line is at fault.
 pub data Unreadable { line_number: Size?, message: Text }
@@ -11,25 +12,26 @@ type BadLine { message: Text }
 type ParsedPass { actions: List<Action>, marks: Set<Needle> }
 
 pub fn parse(text: Str) -> Program {
-  var started: Program? = none, offset: Offset = 0
+  var started: (Program, Occupancy)? = none
   for index, line in text.trim_prefix("\u{feff}").lines() {
     words = line.cut('#').0.words().list()
     if words.is_empty() { continue }
 
     {
-      if edit started is some(so_far) {
-        ParsedPass { actions, marks } = parse_pass(words, so_far.width, offset)
-        if actions is [:rack(to)] { offset = to }
+      if edit started is some((so_far, beds)) {
+        ParsedPass { actions, marks } = parse_pass(words, beds)
+        for action in actions { beds.follow(action) }
         so_far.add_pass(index + 1, words.join(" "), actions, marks)
       } else {
-        started = Program { width: parse_width(words) }
+        width = parse_width(words)
+        started = (Program { width }, Occupancy.new(width))
       }
     } catch e {
       fail Unreadable { line_number: index + 1, message: e.message }
     }
   }
 
-  if started is some(whole) and not whole.passes.is_empty() { return whole }
+  if started is some((whole, _)) and not whole.passes.is_empty() { return whole }
   fail Unreadable { line_number: none, message: "the program has no passes" }
 }
 
@@ -41,25 +43,22 @@ fn parse_width(words: [Str]) -> Number {
   fail refusal("a bed has from 1 to {max_needles} needles")
 }
 
-fn parse_pass(words: [Str], width: Number, offset: Offset) -> ParsedPass {
-  rest = words[1..]
+fn parse_pass(words: [Str], beds: Occupancy) -> ParsedPass {
+  (rest, width, offset) = (words[1..], beds.width, beds.offset)
   var marks = Set<Needle>()
   actions: List<Action> = match words[0] {
     ">" => parse_yarn_pass(rest, width, offset, edit marks)
     "<" => parse_yarn_pass(rest, width, offset, edit marks).reversed()
     "transfer" => rest.flat_map(word => parse_transfers(word, width))
+    "shift" => return ParsedPass { actions: beds.plan(parse_shift(rest, width)), marks }
     "drop" => rest.flat_map(word => parse_needles(word, width)).map(needle => Action.drop(needle))
     "rack" => [:rack(parse_offset(rest, width))]
     "cut" => rest.map(word => Action.cut(parse_yarn(word)))
-    else => fail refusal("a pass begins with >, <, transfer, rack, drop or cut, not {words[0]}")
+    else =>
+      fail refusal("a pass begins with >, <, transfer, shift, rack, drop or cut, not {words[0]}")
   }
 
-  var used = Set<Needle>()
-  for needle in actions.filter_map(action => action.needle()) {
-    if used.has(needle) { fail refusal("{needle.name()} is used twice in one pass") }
-    used.add(needle)
-  }
-
+  used = used_once(actions.filter_map(action => action.needle()))
   for needle in marks {
     if not used.has(needle) {
       fail refusal("eyelet {needle.name()} isn't knitted or tucked in this pass")
@@ -68,6 +67,17 @@ fn parse_pass(words: [Str], width: Number, offset: Offset) -> ParsedPass {
 
   if actions.is_empty() { fail refusal("this pass does nothing") }
   ParsedPass { actions, marks }
+}
+
+// Refuses a pass that names a needle twice.
+fn used_once(named: [Needle]) -> Set<Needle> {
+  var used = Set<Needle>()
+  for needle in named {
+    if used.has(needle) { fail refusal("{needle.name()} is used twice in one pass") }
+    used.add(needle)
+  }
+
+  used
 }
 
 // Returns the knits and tucks from left to right. Of two needles that face each other, the front
@@ -117,6 +127,23 @@ fn parse_offset(words: [Str], width: Number) -> Offset {
   }
 
   fail refusal("rack takes one offset from -{width} to {width}")
+}
+
+fn parse_shift(words: [Str], width: Number) -> Shift {
+  distance = words.first()?.to_int()
+    else fail refusal("shift takes a whole number of needles, as in: shift -1 f3")
+  if distance == 0 { fail refusal("a shift's distance can't be 0") }
+
+  named = words[1..].flat_map(word => parse_needles(word, width))
+  first = named.first() else fail refusal("shift needs needles")
+  for needle in used_once(named) {
+    if needle.bed != first.bed { fail refusal("a shift's needles have to be on one bed") }
+    if not (1 - needle.number <= distance <= width - needle.number) {
+      fail refusal("{needle.name()} would be shifted off the bed, which has 1 to {width}")
+    }
+  }
+
+  Shift { bed: first.bed, numbers: named.map(needle => needle.number), distance }
 }
 
 // Reads needles such as f3-5, or needles and where they're expected to go, such as f3-5>b2-4.

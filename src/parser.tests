@@ -60,7 +60,7 @@ test "a program needs a bed and a pass" {
 
 test "a pass that can't be read is refused with its line and a reason" {
   (line, reason) = each(
-    ("purl f1", "a pass begins with >, <, transfer, rack, drop or cut, not purl"),
+    ("purl f1", "a pass begins with >, <, transfer, shift, rack, drop or cut, not purl"),
     (">", "name a yarn, as in: > A knit f1-8"),
     ("> Z knit f1", "a yarn is a letter from A to H, not Z"),
     ("> A f1", "expected knit or tuck, not f1"),
@@ -80,6 +80,12 @@ test "a pass that can't be read is refused with its line and a reason" {
     ("drop f1-4/0", "expected needles such as f3, b1-8 or f1-9/2, not f1-4/0"),
     ("transfer f1-2>b1", "f1-2>b1 needs as many needles on each side"),
     ("rack 10", "rack takes one offset from -9 to 9"),
+    ("shift", "shift takes a whole number of needles, as in: shift -1 f3"),
+    ("shift -0 f1", "a shift's distance can't be 0"),
+    ("shift 1 f1>b1", "expected needles such as f3, b1-8 or f1-9/2, not f1>b1"),
+    ("shift 2 b2-8/3", "b8 would be shifted off the bed, which has 1 to 9"),
+    ("shift {Int.max_value()} f1", "f1 would be shifted off the bed, which has 1 to 9"),
+    ("shift {Int.min_value()} b9", "b9 would be shifted off the bed, which has 1 to 9"),
   )
   expect complaint("needles 9\n{line}") == "2: {reason}"
 }
@@ -91,6 +97,6 @@ test "any numbers are refused or name needles on the bed" (first: Int, last: Int
 
 test "no text makes the parser panic" (words: List<Text>) {
   _ = complaint(
-    "needles 9\n{each("", "> A knit ", "> A eyelet ", "transfer ", "rack ")}{words.join(" ")}"
+    "needles 9\n{each("", "> A knit ", "> A eyelet ", "transfer ", "shift ", "rack ")}{words.join(" ")}"
   )
 }

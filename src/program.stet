@@ -14,10 +14,13 @@ pub type Action =
   | drop(Needle)
   | rack(Offset)
   | cut(Yarn)
+  // Stands for a whole shift that can't be made, since this needle's loops can't cross.
+  | refuse_shift(Needle)
 
 pub fn Action.needle(self) -> Needle? {
   match self {
     :knit(needle, _) | :tuck(needle, _) | :transfer(needle, _) | :drop(needle) => needle
+    :refuse_shift(needle) => needle
     :rack(_) | :cut(_) => none
   }
 }
@@ -25,7 +28,7 @@ pub fn Action.needle(self) -> Needle? {
 pub spec fn Action.yarn(self) -> Yarn? {
   match self {
     :knit(_, yarn) | :tuck(_, yarn) | :cut(yarn) => yarn
-    :transfer(_, _) | :drop(_) | :rack(_) => none
+    :transfer(_, _) | :drop(_) | :rack(_) | :refuse_shift(_) => none
   }
 }
 

@@ -747,3 +747,69 @@ test "the lace example lists just its slip" {
   var mended = Bench.new(lace.replace("b2-6/4", "b2-10/4"))
   expect mended.press("").contains("This program has none.")
 }
+
+// How many loops each needle of a bed holds.
+fn Bench.loads(self, bed: Bed) -> List<Size> {
+  now = @app.timeline.now
+  List.filled_by(now.width, at => now.loops.on(Needle { bed, number: at + 1 }).size)
+}
+
+test "a shift is one pass, and leaves a needle for an eyelet" {
+  var bench = Bench.of("{two_rows} shift 1 f3; > A knit f1-5 eyelet f3; < A knit f1-5")
+  shifted = bench.press("nnn")
+  expect shifted.contains("Pass 3 of 5") and shifted.contains("This program has none.")
+  expect shifted.count("3 shift 1 f3") == 1 and shifted.contains("bed offset 0")
+  expect bench.loads(:front) == [1, 1, 0, 2, 1] and bench.loads(:back).sum() == 0
+  expect picture(bench.press("G"), 8).ends_with("""
+     5 A  V──V──V──V──V
+     4 A  V──V──o──V──V
+     2 A  V──V──/──V──V
+     1 A  V──V──V──V──V
+    """)
+  expect bench.click("/──V").contains("3 handed to f4")
+}
+
+test "an unmarked needle that a shift emptied makes a hole, which begins in that pass" {
+  var bench = Bench.of("{two_rows} shift -1 f3; > A knit f1-5")
+  screen = bench.press("G")
+  expect screen.contains("Warnings: 1 of 1") and screen.contains(`V──V──\──V──V`)
+  expect screen.contains("4 Hole at f3: it begins in pass 3, which emptied the needle")
+  expect bench.press("wo").contains("Pass 3 of 4")
+}
+
+test "a shift's loops all leave before any arrives, and p takes it all back" {
+  var bench = Bench.of("{two_rows} shift 1 {each("f1-3", "f3 f1-2")}")
+  expect bench.press("G").contains("This program has none.")
+  expect bench.loads(:front) == [0, 1, 1, 2, 1]
+  _ = bench.press("p")
+  expect bench.loads(:front) == [1, 1, 1, 1, 1]
+}
+
+test "a shift onto an empty needle finishes its eyelet" {
+  rows = "needles 6; > A knit f1-5; < A knit f1-5;"
+  var bench = Bench.of("{rows} shift 1 f4-5; > A knit f1-6 eyelet f4")
+  screen = bench.press("G")
+  expect screen.contains("This program has none.") and screen.contains("4 A  V──V──V──o──V──V")
+}
+
+test "a shift on the back bed goes by needle numbers, and keeps the offset" {
+  var bench = Bench.of("needles 5; > A knit b1-5; < A knit b1-5; rack 1; shift -1 b3")
+  screen = bench.press("G")
+  expect screen.contains("This program has none.") and screen.contains("bed offset +1")
+  expect bench.loads(:back) == [1, 2, 0, 1, 1] and bench.loads(:front).sum() == 0
+}
+
+test "a shift misses no loop, and may name an empty needle" {
+  lines = "needles 7; > A knit f1-4; < A knit f1-4; shift 2 f4-5"
+  var bench = Bench.of(lines, Limits { misses: 0 })
+  expect bench.press("G").contains("This program has none.")
+  expect bench.loads(:front) == [1, 1, 1, 0, 0, 1, 0]
+}
+
+test "w goes to a refused shift, which has moved nothing" {
+  var bench = Bench.of("needles 3; > A knit f1-3 b1-3; shift 1 f2")
+  screen = bench.press("w")
+  expect screen.contains("step 1 of 1: can't shift f2") and screen.contains("2!shift 1 f2")
+  expect screen.contains("Loop: on f2")
+  expect bench.loads(:front) == [1, 1, 1] and bench.loads(:back) == [1, 1, 1]
+}

@@ -21,6 +21,8 @@ pub type Problem =
   // The loop is the warning's subject.
   | fastened_off(Needle)
   | not_opposite(from: Needle, expected: Needle, opposite: Needle?)
+  // A shift moved nothing. `opposite` is the needle that's in the way, if there is one.
+  | shift_refused(Needle, opposite: Needle?)
   | overloaded(Needle, count: Size)
   // `emptied_at` is the step that took the needle's last loops, or none if it never had any.
   | hole(Needle, emptied_at: Size?)

@@ -28,6 +28,7 @@ fn action(taken: Action) -> Text {
     :drop(needle) => "drop {needle.name()}"
     :rack(offset) => "rack to {signed(offset)}"
     :cut(yarn) => "cut {yarn.letter()}"
+    :refuse_shift(needle) => "can't shift {needle.name()}"
   }
 }
 
@@ -89,6 +90,10 @@ pub fn warning(raised: Warning, timeline: Timeline) -> Text {
     :not_opposite(from, expected, opposite) => {
       "Transfer {from.name()}>{expected.name()} refused: "
         + "{opposite?.name() else "no needle"} is opposite {from.name()}"
+    }
+    :shift_refused(needle, opposite) => {
+      faced = if opposite is some(other) { "loops on {other.name()}" } else { "no needle" }
+      "Shift refused: {needle.name()} faces {faced}"
     }
     :overloaded(needle, count) =>
       "Overloaded needle: {needle.name()} holds {count.with_noun("loop", "loops")}"

@@ -235,3 +235,20 @@ test "held loops come after their step's other warnings, from left to right and 
     "2 Held loop on {needle}: missed by 1 pass, and there since pass 1"
   })
 }
+
+test "a shift can overload the needle that it ends on" {
+  expect listed("{start} shift 1 f2; shift -1 f4", Limits { loops: 2 })
+    == ["4 Overloaded needle: f3 holds 3 loops"]
+}
+
+test "a shift's rack stretches the yarn between the beds, though the bed goes back" {
+  expect listed("needles 9; > A knit f1 b4; > B knit f2; shift 2 f2")
+    == ["3 Long span of A from f1 to b4: racked to 5 needle spaces"]
+}
+
+test "a shift is refused if its loops have no way across" {
+  expect listed("needles 5; > A knit f1-5 b1-5; shift 1 f3 f2")
+    == ["2 Shift refused: f3 faces loops on b3"]
+  expect listed("needles 5; > A knit f1-5 b1-5; rack 1; shift 1 f1")
+    == ["3 Shift refused: f1 faces no needle"]
+}

@@ -1,0 +1,55 @@
+// The machine can only hand loops across. So a shift hands its loops to empty needles on the other
+// bed, racks, hands them back, and racks to where it began.
+import ./needles { Bed, Needle, Number, Offset }
+import ./program { Action }
+
+// Moves the loops of some needles of one bed this far toward its higher numbers.
+pub data Shift { bed: Bed, numbers: List<Number>, distance: Int }
+
+// All that a shift's steps depend on. It follows a program as that's read.
+pub type Occupancy {
+  pub readonly width: Number,
+  pub readonly offset: Offset = 0,
+  // The needles that hold loops.
+  loaded: Set<Needle> = Set(),
+}
+
+pub fn Occupancy.new(width: Number) -> Occupancy { Occupancy { width } }
+
+pub fn Occupancy.follow(edit self, action: Action) {
+  match action {
+    :knit(needle, _) | :tuck(needle, _) => @loaded.add(needle)
+    :transfer(from, expected) => {
+      opposite = from.opposite(@offset, @width)
+      if not @loaded.has(from) or (expected is not none and expected != opposite) { return }
+      @loaded.swap_remove(from)
+      if opposite is some(to) { @loaded.add(to) }
+    }
+    :drop(needle) => @loaded.swap_remove(needle)
+    :rack(offset) => @offset = offset
+    :cut(_) | :refuse_shift(_) => {}
+  }
+}
+
+// Returns the steps of a shift's pass. There's always at least one.
+pub fn Occupancy.plan(self, shift: Shift) -> List<Action> {
+  require shift.numbers.all(number => 1 <= number + shift.distance <= @width)
+
+  named = shift.numbers.map(number => Needle { bed: shift.bed, number })
+  sources = named.filter(needle => @loaded.has(needle))
+  if sources.is_empty() { return [:rack(@offset)] }
+  if sources.first_where(needle => not @can_cross(needle, @offset)) is some(blocked) {
+    return [:refuse_shift(blocked)]
+  }
+
+  travel = if shift.bed is :front { shift.distance } else { -shift.distance }
+  stops = sources.filter_map(needle => needle.opposite(@offset, @width))
+  transfers(sources) + [:rack(@offset + travel)] + transfers(stops) + [:rack(@offset)]
+}
+
+// Loops that joined others on the far bed would bring those back with them.
+fn Occupancy.can_cross(self, from: Needle, offset: Offset) -> Bool {
+  from.opposite(offset, @width) is some(to) and not @loaded.has(to)
+}
+
+fn transfers(sources: [Needle]) -> List<Action> { sources.map(from => Action.transfer(from, none)) }
