@@ -38,13 +38,31 @@ pub fn Occupancy.plan(self, shift: Shift) -> List<Action> {
   named = shift.numbers.map(number => Needle { bed: shift.bed, number })
   sources = named.filter(needle => @loaded.has(needle))
   if sources.is_empty() { return [:rack(@offset)] }
-  if sources.first_where(needle => not @can_cross(needle, @offset)) is some(blocked) {
-    return [:refuse_shift(blocked)]
-  }
 
   travel = if shift.bed is :front { shift.distance } else { -shift.distance }
-  stops = sources.filter_map(needle => needle.opposite(@offset, @width))
-  transfers(sources) + [:rack(@offset + travel)] + transfers(stops) + [:rack(@offset)]
+  blocked = sources.first_where(needle => not @can_cross(needle, @offset))
+    else return @route(sources, @offset, travel)
+  start = @nearest_room(sources, travel) else return [:refuse_shift(blocked)]
+  [Action.rack(start)] + @route(sources, start, travel)
+}
+
+// The steps that follow once the bed is at `start`. The back bed then has to go `travel` further.
+fn Occupancy.route(self, sources: [Needle], start: Offset, travel: Int) -> List<Action> {
+  stops = sources.filter_map(needle => needle.opposite(start, @width))
+  transfers(sources) + [:rack(start + travel)] + transfers(stops) + [:rack(@offset)]
+}
+
+// The nearest other offset at which all of these needles' loops can cross. Of two, it's the one
+// from which the bed travels back toward where it is now.
+fn Occupancy.nearest_room(self, sources: [Needle], travel: Int) -> Offset? {
+  for gap in 1..2 * @width {
+    for side in [-travel.sign(), travel.sign()] {
+      offset = Offset.of(@offset + side * gap) else continue
+      if sources.all(needle => @can_cross(needle, offset)) { return offset }
+    }
+  }
+
+  none
 }
 
 // Loops that joined others on the far bed would bring those back with them.

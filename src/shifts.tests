@@ -15,3 +15,26 @@ test "a shift takes the steps that she'd have written out" {
   )
   expect actions_of("{before}; {shift}") == actions_of("{before}; {written_out}")
 }
+
+test "a shift first racks to the nearest offset that has room, if this one has none" {
+  (before, shift, written_out) = each(
+    ("> A knit f1; rack 1", "shift 1 f1", "rack 0; transfer f1; rack 1; transfer b1; rack 1"),
+    ("> A knit f1; rack 6", "shift 5 f1", "rack 0; transfer f1; rack 5; transfer b1; rack 6"),
+    ("> A knit f3 b3-4", "shift 1 f3", "rack 1; transfer f3; rack 2; transfer b2; rack 0"),
+    // Both neighbors of the needle in the way are empty.
+    ("> A knit f3 b3", "shift 1 f3", "rack -1; transfer f3; rack 0; transfer b4; rack 0"),
+    ("> A knit f3 b3", "shift -1 f3", "rack 1; transfer f3; rack 0; transfer b2; rack 0"),
+    ("> A knit f3 b3", "shift 1 b3", "rack 1; transfer b3; rack 0; transfer f4; rack 0"),
+    // The only room is at the far end of the other bed.
+    (
+      "> A knit f1 b1-5; rack 6",
+      "shift 1 f1",
+      "rack -5; transfer f1; rack -4; transfer b6; rack 6",
+    ),
+  )
+  expect actions_of("{before}; {shift}") == actions_of("{before}; {written_out}")
+}
+
+test "a shift is refused whole if no one offset has room for all of its loops" {
+  expect actions_of("> A knit f1-6 b2-6/2; shift 1 f1-2").last() == :refuse_shift(needles.front(2))
+}

@@ -813,3 +813,11 @@ test "w goes to a refused shift, which has moved nothing" {
   expect screen.contains("Loop: on f2")
   expect bench.loads(:front) == [1, 1, 1] and bench.loads(:back) == [1, 1, 1]
 }
+
+test "a row that follows a shift is drawn at the offset that the shift left" {
+  var bench = Bench.of("needles 3; > A knit f2 b2; shift 1 f2; < A knit f3 b2")
+  expect picture(bench.press("G"), 6).ends_with("""
+     3 A         ∩─V
+     1 A        /∩
+    """)
+}

@@ -248,7 +248,12 @@ test "a shift's rack stretches the yarn between the beds, though the bed goes ba
 
 test "a shift is refused if its loops have no way across" {
   expect listed("needles 5; > A knit f1-5 b1-5; shift 1 f3 f2")
-    == ["2 Shift refused: f3 faces loops on b3"]
+    == ["2 Shift refused: f3 faces loops on b3, and no other offset has room"]
   expect listed("needles 5; > A knit f1-5 b1-5; rack 1; shift 1 f1")
-    == ["3 Shift refused: f1 faces no needle"]
+    == ["3 Shift refused: f1 faces no needle, and no other offset has room"]
+}
+
+test "a shift that racks to find room is flagged for the yarn that it stretches" {
+  expect listed("needles 6; > A knit b1; > B knit b2-5; > A knit f1; shift 1 f1")
+    == ["4 Long span of A from b1 (pass 1) to f1: racked to 5 needle spaces"]
 }
