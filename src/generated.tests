@@ -23,6 +23,7 @@ pub type PlainPass =
   | row(is_leftward: Bool, Yarn, List<(Work, Range)>, marks: List<Range>)
   // Each range may have the one that it's expected to go to.
   | transfer(List<(Range, Range?)>)
+  | shift(Int, List<Range>)
   | rack(Int)
   | drop(List<Range>)
   | cut(List<Yarn>)
@@ -46,6 +47,7 @@ fn PlainPass.written(self) -> Text {
 
       "transfer {words.join(" ")}"
     }
+    :shift(distance, ranges) => "shift {distance} {ranges.map(range => range.written()).join(" ")}"
     :rack(offset) => "rack {offset}"
     :drop(ranges) => "drop {ranges.map(range => range.written()).join(" ")}"
     :cut(yarns) => "cut {yarns.map(yarn => yarn.name.upper_ascii()).join(" ")}"
@@ -69,6 +71,9 @@ pub type Carrier = first | second | other(Yarn)
 // What a transfer names: nothing, a needle near the one opposite, or any needle.
 pub type Target = unnamed | near_opposite(Nudge) | named(Bed, Slot)
 
+// How far a shift goes: to a neighbor, a few needles, or to the end of the bed.
+pub type Distance = next | few(Few) | furthest
+
 // Which of a row's needles are marked as eyelets.
 pub type Marks = unmarked | all | chosen([Bool; 12])
 
@@ -77,6 +82,8 @@ pub type Line =
   | mixed_row(is_leftward: Bool, Carrier, front: [Work; 12], back: [Work; 12], Marks)
   | ranged_row(is_leftward: Bool, Carrier, List<(Work, Needles)>, Marks)
   | transfer((Needles, Target), more: List<(Needles, Target)>)
+  // All of a shift's needles are put on the bed of the first.
+  | shift(is_leftward: Bool, Distance, Needles, more: List<Needles>)
   | rack(Nudge)
   | long_rack(is_leftward: Bool, short_by: Slot)
   | drop(Needles, more: List<Needles>)
@@ -197,6 +204,21 @@ fn one_by_one(bed: Bed, works: [Work], width: Int) -> List<(Work, Range)> {
   List.filled_by(min(width, 12), slot => (works[slot], Needles.one(bed, slot).fitted(width)))
 }
 
+fn shift(is_leftward: Bool, distance: Distance, parts: [Range], width: Int) -> PlainPass? {
+  ranges = without_repeats(parts.map(range => Range { ..range, bed: parts[0].bed }), range => range)
+  numbers = ranges.flat_map(range => range.needles()).map(needle => needle.number)
+  room = try numbers.map(number => if is_leftward { number - 1 } else { width - number }).min()
+  if room == 0 { return none }
+
+  spaces = match distance {
+    :next => 1
+    :few(count) => min(count, room)
+    :furthest => room
+  }
+
+  :shift(if is_leftward { -spaces } else { spaces }, ranges)
+}
+
 // Returns none for a pass that would do nothing.
 fn Line.fitted(self, width: Int, offset: Int, latest: RowEnd?, receivers: [Needle]) -> PlainPass? {
   match self {
@@ -222,6 +244,10 @@ fn Line.fitted(self, width: Int, offset: Int, latest: RowEnd?, receivers: [Needl
       })
 
       :transfer(without_repeats(parts, ((from, _)) => from))
+    }
+    :shift(is_leftward, distance, first, more) => {
+      parts = ([first] + more.first_items(2)).map(at => at.fitted(width))
+      shift(is_leftward, distance, parts, width)
     }
     :rack(to) => :rack(Int(to).clamp(-width, width))
     :long_rack(is_leftward, short_by) =>

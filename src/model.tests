@@ -54,9 +54,11 @@ fn Model.on(self, needle: Needle) -> List<Size> {
     .sorted_by(id => @loops[id].arrived_at)
 }
 
-fn Model.x(self, needle: Needle) -> Int {
-  needle.number + (if needle.bed == :back { @offset } else { 0 })
+fn x_at(needle: Needle, offset: Int) -> Int {
+  needle.number + (if needle.bed == :back { offset } else { 0 })
 }
+
+fn Model.x(self, needle: Needle) -> Int { x_at(needle, @offset) }
 
 fn Model.top_above(self, id: Size) -> Loop {
   if @loops[id].holder is some(later) { @top_above(later) } else { @loops[id] }
@@ -121,6 +123,8 @@ fn Model.actions_of(self, pass: PlainPass) -> List<Action> {
         actions.push(:transfer(from, targets.map(range => range.needles()[at])))
       }
     }
+    :shift(distance, ranges) =>
+      actions = @shift_actions(distance, ranges.flat_map(range => range.needles()))
     :rack(offset) => actions.push(:rack(offset))
     :drop(ranges) => for range in ranges {
       for needle in range.needles() { actions.push(:drop(needle)) }
@@ -129,6 +133,43 @@ fn Model.actions_of(self, pass: PlainPass) -> List<Action> {
   }
 
   actions
+}
+
+fn Model.shift_actions(self, distance: Int, named: [Needle]) -> List<Action> {
+  sources = named.filter(needle => not @on(needle).is_empty())
+  first = sources.first() else return [:rack(@offset)]
+
+  // For each needle of the other bed, the offsets at which the first loops would go there and back.
+  sign = if first.bed == :front { 1 } else { -1 }
+  outward = List.filled_by(@width, at => sign * (first.number - (at + 1)))
+  (there, back) = outward
+      .map(offset => (offset, offset + sign * distance))
+      .filter(((offset, _)) => @first_blocked(sources, offset) is none)
+      .min_by(((one, other)) => ((one - @offset).abs(), (other - @offset).abs()))
+    else return [:refuse_shift(@first_blocked(sources, @offset) else panic("it had room"))]
+
+  var actions = List<Action>()
+  if there != @offset { actions.push(:rack(there)) }
+  for from in sources { actions.push(:transfer(from, none)) }
+  actions.push(:rack(back))
+  for from in sources {
+    target = Needle { ..from, number: from.number + distance }
+    actions.push(:transfer(@facing(target, back) else panic("they can't come back"), none))
+  }
+
+  actions + [:rack(@offset)]
+}
+
+fn Model.first_blocked(self, sources: [Needle], offset: Int) -> Needle? {
+  sources.first_where(from => not (@facing(from, offset) is some(to) and @on(to).is_empty()))
+}
+
+fn Model.facing(self, from: Needle, offset: Int) -> Needle? {
+  bed: Bed = if from.bed == :front { :back } else { :front }
+  numbers = [from.number - offset, from.number + offset].filter(number => 1 <= number <= @width)
+  numbers
+    .map(number => Needle { bed, number })
+    .first_where(other => x_at(other, offset) == x_at(from, offset))
 }
 
 // A back needle is a little to the right of the front one that it faces.
@@ -144,7 +185,8 @@ fn Model.take_step(edit self, action: Action, is_marked: Bool) {
     :drop(needle) => @let_go(needle)
     :rack(offset) => @offset = offset
     :cut(yarn) => @cut(yarn)
-    :refuse_shift(_) => panic("a draft has no shifts")
+    :refuse_shift(needle) =>
+      @note(@on(needle).last(), shift_refusal(needle, @facing(needle, @offset)))
   }
 
   // Any kind of step is checked for stretching a span.
@@ -233,9 +275,7 @@ fn Model.check_load(edit self, needle: Needle) {
 }
 
 fn Model.transfer(edit self, from: Needle, expected: Needle?) {
-  bed: Bed = if from.bed == :front { :back } else { :front }
-  numbers = [from.number - @offset, from.number + @offset].filter(number => 1 <= number <= @width)
-  facing = numbers.map(number => Needle { bed, number }).first_where(other => @x(other) == @x(from))
+  facing = @facing(from, @offset)
   if expected is some(named) and facing != named {
     return @note(@on(from).last(), refusal(from, named, facing))
   }
@@ -284,13 +324,17 @@ fn refusal(from: Needle, named: Needle, opposite: Needle?) -> Text {
   "refused {from.name()} {named.name()} {opposite?.name() else "nothing"}"
 }
 
+fn shift_refusal(from: Needle, opposite: Needle?) -> Text {
+  "no shift {from.name()} {opposite?.name() else "nothing"}"
+}
+
 fn logged(warning: Warning) -> Text {
   text = match warning.problem {
     :dropped(needle, cause, held, lost) =>
       "drop {needle.name()} {cause.name} {held} {lost.sorted()}"
     :fastened_off(needle) => "fastened {needle.name()}"
     :not_opposite(from, named, opposite) => refusal(from, named, opposite)
-    :shift_refused(needle, opposite) => "no shift {needle.name()} {opposite?.name() else "nothing"}"
+    :shift_refused(needle, opposite) => shift_refusal(needle, opposite)
     :overloaded(needle, count) => "overload {needle.name()} {count}"
     :hole(needle, emptied_at) => "hole {needle.name()} {emptied_at else -1}"
     :no_eyelet(needle, held) => "no eyelet {needle.name()} {held}"

@@ -1,4 +1,8 @@
+import ./generated { Draft }
+import ./loops { Place }
+import ./machine { Machine }
 import ./parser
+import ./warnings { Limits }
 
 // Semicolons separate the passes.
 fn actions_of(passes: Str) -> List<Action> {
@@ -37,4 +41,32 @@ test "a shift first racks to the nearest offset that has room, if this one has n
 
 test "a shift is refused whole if no one offset has room for all of its loops" {
   expect actions_of("> A knit f1-6 b2-6/2; shift 1 f1-2").last() == :refuse_shift(needles.front(2))
+}
+
+test "a shift moves just its own loops, or is refused, and keeps the offset" (draft: Draft) {
+  whole = draft.program(30)
+  var now = Machine.new(whole.width, Limits {})
+  for at, pass in draft.passes(30) {
+    before = copy now
+    for step in whole.steps[whole.passes[at].start..whole.passes[at].end] { now.apply(step) }
+    :shift(distance, ranges) = pass else continue
+
+    named = ranges.flat_map(range => range.needles())
+    raised = now.warnings[before.warnings.size..].map(warning => warning.problem)
+    expect now.offset == before.offset and now.misses.counts == before.misses.counts
+    if raised is [:shift_refused(_, _)] {
+      expect now.loops == before.loops
+      expect now.loops.places.any(place => place is :on(needle) and needle.bed != named[0].bed)
+      continue
+    }
+
+    expect raised.all(problem => problem is :overloaded(_, _) | :long_span(_, _, :racked, _))
+    expect now.loops.places == before.loops.places.map(place => {
+      if place is :on(needle) and named.has(needle) {
+        Place.on(Needle { ..needle, number: needle.number + distance })
+      } else {
+        place
+      }
+    })
+  }
 }
