@@ -7,6 +7,7 @@ dropped stitch begins, before any yarn is spent on a sample.
     tmp/main examples/mistakes.knit
     tmp/main examples/cable.knit --max-span 5 --max-loops 2
     tmp/main examples/lace.knit --max-misses 4
+    tmp/main examples/shifts.knit
 
 Press `w` to jump to the first warning, which is a hole, and then `o` to see where it begins. The
 screen needs about 80 columns and 24 rows. The fabric hangs below the needles, newest row first:
@@ -54,19 +55,40 @@ The first line gives the needles in each bed, up to 9,999. Each line after it is
     transfer f2 f6             # hand loops to the needles opposite
     rack 1                     # set the bed offset: b2 is now opposite f3
     transfer b2>f3 b6>f7       # the same, but refused unless these are the needles opposite
+    shift -1 f4-5              # move loops along their own bed, here to f3 and f4
     drop f8                    # let a needle's loops fall
     cut A                      # the next use of A starts a new end
 
 To finish a piece, bind it off until one loop is left. Then cut the yarn, and drop that loop:
 
     > A knit f7                # knit each stitch in turn,
-    transfer f7                # and move it onto the next
-    rack 1
-    transfer b7
-    rack 0
+    shift 1 f7                 # and move it onto the next
     > A knit f8                # the last loop
     cut A                      # the cut has to come before the drop
     drop f8                    # the loop is fastened off, and nothing runs
+
+### Shifts
+
+`shift` takes a distance, and then needles of one bed, written as for `drop`. It moves their loops
+that many needles along that bed, toward higher numbers if it's positive, to join any that are there.
+They all leave before any arrives, and an empty needle is left out. This is from
+examples/shifts.knit:
+
+    shift 1 f2-5/3              # f2 goes onto f3, and f5 onto f6
+    > A knit f1-7 eyelet f2-5/3
+    < A knit f1-7
+    shift 1 f1-2                # a decrease: f1 goes to f2, and f2 onto f3
+
+A shift is one pass. It lays no yarn, and leaves the bed offset as it found it. A line is refused if
+its distance is 0, or would take any needle that it names off the bed.
+
+The machine can only hand loops across, so a shift's loops go by way of the other bed. `shift 1 f3`
+has the steps `transfer f3`, `rack 1`, `transfer b3` and `rack 0`, which `.` and `,` show one at a
+time. They have their usual warnings, so a shift can stretch the yarn between the beds.
+
+The loops need empty needles to cross to. If one of them faces loops, or no needle, the shift first
+racks to the nearest offset at which all of them face empty needles. That may be far away in a wide
+rib. If there's no such offset, the shift is flagged and moves nothing.
 
 ### Lace
 
@@ -121,6 +143,7 @@ unless it has one of the two warnings about eyelets below.
   spaces. Rows that the yarn is carried past count too, and so does stretching by a rack.
 - **Overloaded needle:** it holds more loops than the limit.
 - **Transfer refused:** it named a needle that isn't opposite, so its loops stayed where they were.
+- **Shift refused:** at no offset do all of its loops face empty needles, so none of them moved.
 
 Racking stretches a span while at least one of its loops is on a needle, and neither is in a wale
 that's been dropped or fastened off. A loop that's been knitted off hangs from the needle that now
@@ -138,6 +161,8 @@ no rack is flagged for it, however far the beds move.
 - An unmarked eyelet straight after the cast-on isn't a hole, since the loops beside it aren't yet
   knitted stitches.
 - A mark on a needle that has never held a loop makes an eyelet, even in the cast-on.
+- A needle that a shift's loops only pass through counts as emptied by it, as it would if the
+  transfers were written out. A later hole there is traced to the shift.
 - A dropped loop's two spans stay two, so the longer float that it leaves isn't measured. The drop's
   own warning covers that place.
 

@@ -821,3 +821,24 @@ test "a row that follows a shift is drawn at the offset that the shift left" {
      1 A        /∩
     """)
 }
+
+const shaped: Str = embed "../examples/shifts.knit"
+
+test "the shifts example has no fault, and ends fastened off" {
+  var bench = Bench.new(shaped, (80, 30))
+  screen = bench.press("G")
+  expect screen.contains("Warnings: 1 of 1") and screen.contains("20 Fastened off at f6")
+  expect picture(screen, 15).ends_with("""
+    18 A                    *
+    16 A                 /  │
+    14 A              /  │  │
+    12 A           /  │  │  │
+    10 A        /  │  │  │  │
+     9 A        V──V──V──V──V
+     8 A        V──V──V──V──V
+     5 A     /──/──V──V──V──\\──\\
+     4 A     V──o──V──V──o──V──V
+     2 A     V──/──V──V──/──V──V
+     1 A     V──V──V──V──V──V──V
+    """)
+}
