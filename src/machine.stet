@@ -248,6 +248,7 @@ pub fn Machine.apply(edit self, step: Step) {
   claim overloads_are_real(raised(old self, self), old @loops, @loops, @limits.loops)
   claim overloads_are_flagged(raised(old self, self), old @loops, @loops, @limits.loops)
   claim refuses_just_wrong_targets(old self, step.action, self)
+  claim flags_just_refused_shifts(old self, step.action, self)
   claim drops_just_what_falls(old self, step.action, self)
   claim fastens_just_cut_ends(old self, step.action, self)
   claim fastening_harms_nothing(old self, step.action, self)
@@ -291,7 +292,7 @@ fn Machine.make_loop(edit self, needle: Needle, yarn: Yarn, is_tuck: Bool, is_ma
   claim every id, was in old @loops.places { was == :on(needle) or @loops.places[id] == was }
   claim @misses.counts == old @misses.counts + [0]
   claim every warning in raised(old self, self) {
-    warning.problem is not :held_loop(_, _, _) | :not_opposite(_, _, _)
+    warning.problem is not :held_loop(_, _, _) | :not_opposite(_, _, _) | :shift_refused(_, _)
   }
 
   claim @yarn_ends.get(yarn) == (old @spans).size
@@ -541,6 +542,7 @@ fn Machine.transfer(edit self, from: Needle, expected: Needle?) {
     warning.problem is :not_opposite(_, _, _) | :dropped(_, _, _, _) | :overloaded(_, _)
   }
 
+  claim refuses_just_wrong_targets(old self, :transfer(from, expected), self)
   claim keeps_wales(old self, :transfer(from, expected), self)
   claim drops_just_what_falls(old self, :transfer(from, expected), self)
   claim fastens_nothing(old self, self)

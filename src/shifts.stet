@@ -1,10 +1,23 @@
 // The machine can only hand loops across. So a shift hands its loops to empty needles on the other
 // bed, racks, hands them back, and racks to where it began.
+part shift_rules
+
+import ./loops { Place, hangs_from }
+import ./machine { Machine, loses, state_after, stepped }
 import ./needles { Bed, Needle, Number, Offset }
-import ./program { Action }
+import ./program { Action, Step }
 
 // Moves the loops of some needles of one bed this far toward its higher numbers.
 pub data Shift { bed: Bed, numbers: List<Number>, distance: Int }
+
+fn Shift.fits(self, width: Number) -> Bool {
+  @numbers.all(number => number <= width and 1 <= number + @distance <= width)
+}
+
+// How far the back bed has to move while the loops are across.
+fn Shift.travel(self) -> Int {
+  if @bed is :front { @distance } else { -@distance }
+}
 
 // All that a shift's steps depend on. It follows a program as that's read.
 pub type Occupancy {
@@ -17,6 +30,9 @@ pub type Occupancy {
 pub fn Occupancy.new(width: Number) -> Occupancy { Occupancy { width } }
 
 pub fn Occupancy.follow(edit self, action: Action) {
+  claim @width == old @width and @offset == if action is :rack(to) { to } else { old @offset }
+  claim every needle: Needle { @loaded.has(needle) == holds_after(action, needle, old self) }
+
   match action {
     :knit(needle, _) | :tuck(needle, _) => @loaded.add(needle)
     :transfer(from, expected) => {
@@ -33,30 +49,67 @@ pub fn Occupancy.follow(edit self, action: Action) {
 
 // Returns the steps of a shift's pass. There's always at least one.
 pub fn Occupancy.plan(self, shift: Shift) -> List<Action> {
-  require shift.numbers.all(number => 1 <= number + shift.distance <= @width)
+  require shift.fits(@width)
+  claim not result.is_empty()
+  claim if any offset: Offset { @has_room(shift, offset) } {
+    @is_route(result, shift, @offset)
+  } else {
+    result is [:refuse_shift(_)]
+  }
 
-  named = shift.numbers.map(number => Needle { bed: shift.bed, number })
-  sources = named.filter(needle => @loaded.has(needle))
+  sources = @sources(shift)
   if sources.is_empty() { return [:rack(@offset)] }
 
-  travel = if shift.bed is :front { shift.distance } else { -shift.distance }
   blocked = sources.first_where(needle => not @can_cross(needle, @offset))
-    else return @route(sources, @offset, travel)
-  start = @nearest_room(sources, travel) else return [:refuse_shift(blocked)]
-  [Action.rack(start)] + @route(sources, start, travel)
+    else return @route(shift, @offset)
+  start = @nearest_room(shift) else return [:refuse_shift(blocked)]
+  steps = @route(shift, start)
+  proof racks_first(self, shift, start, steps)
+  [Action.rack(start)] + steps
 }
 
-// The steps that follow once the bed is at `start`. The back bed then has to go `travel` further.
-fn Occupancy.route(self, sources: [Needle], start: Offset, travel: Int) -> List<Action> {
-  stops = sources.filter_map(needle => needle.opposite(start, @width))
-  transfers(sources) + [:rack(start + travel)] + transfers(stops) + [:rack(@offset)]
+// Those of a shift's needles that hold loops.
+fn Occupancy.sources(self, shift: Shift) -> List<Needle> {
+  claim @are_sources(result, shift)
+
+  named = shift.numbers.map(number => Needle { bed: shift.bed, number })
+  named.filter(needle => @loaded.has(needle))
 }
 
-// The nearest other offset at which all of these needles' loops can cross. Of two, it's the one
-// from which the bed travels back toward where it is now.
-fn Occupancy.nearest_room(self, sources: [Needle], travel: Int) -> Offset? {
-  for gap in 1..2 * @width {
-    for side in [-travel.sign(), travel.sign()] {
+// A shift's steps, once the bed is at an offset that has room for it.
+fn Occupancy.route(self, shift: Shift, start: Offset) -> List<Action> {
+  proved require shift.fits(@width) and @has_room(shift, start)
+  claim @is_route(result, shift, start) and not result.is_empty()
+
+  sources = @sources(shift)
+  stops = sources.map(needle => needle.opposite(start, @width) else panic("there's room"))
+  end: Offset = start + shift.travel()
+  steps = transfers(sources) + [:rack(end)] + transfers(stops) + [:rack(@offset)]
+  prove every place: Place { @delivers(Spot { place, offset: start }, steps, shift) } by {
+    goes_there_and_back(self, shift, sources, stops, Spot { place, offset: start }, end)
+  }
+
+  steps
+}
+
+// The nearest other offset that has room for a shift. Of two, it's the one from which the bed
+// travels back toward where it is now.
+fn Occupancy.nearest_room(self, shift: Shift) -> Offset? {
+  claim if result is some(offset) { @has_room(shift, offset) }
+  claim if result is none {
+    every offset: Offset {
+      if offset != @offset and offset.abs() < @width { not @has_room(shift, offset) }
+    }
+  }
+
+  sources = @sources(shift)
+  forward = if shift.travel() > 0 { 1 } else { -1 }
+  for gap in 1..@offset.abs() + @width {
+    invariant every offset: Offset {
+      if 0 < (offset - @offset).abs() < gap { not @has_room(shift, offset) }
+    }
+
+    for side in [-forward, forward] {
       offset = Offset.of(@offset + side * gap) else continue
       if sources.all(needle => @can_cross(needle, offset)) { return offset }
     }

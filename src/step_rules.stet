@@ -35,7 +35,7 @@ spec fn overloads_are_flagged(new: [Warning], before: Loops, after: Loops, limit
 }
 
 // A transfer that names any needle but the one opposite is flagged, even from an empty needle, and
-// moves nothing. No other step is refused.
+// moves nothing. No other step has that warning.
 spec fn refuses_just_wrong_targets(before: Machine, action: Action, after: Machine) -> Bool {
   if action is :transfer(from, some(named)) and not can_receive(named, from, before) {
     identical(after.loops, before.loops)
@@ -45,6 +45,18 @@ spec fn refuses_just_wrong_targets(before: Machine, action: Action, after: Machi
       and every other: Needle { (opposite == other) == can_receive(other, from, before) }
   } else {
     every warning in raised(before, after) { warning.problem is not :not_opposite(_, _, _) }
+  }
+}
+
+// A refused shift is flagged, and moves nothing. No other step has that warning.
+spec fn flags_just_refused_shifts(before: Machine, action: Action, after: Machine) -> Bool {
+  if action is :refuse_shift(needle) {
+    identical(after.loops, before.loops)
+      and raised(before, after) is [warning]
+      and warning.problem is :shift_refused(named, _)
+      and named == needle
+  } else {
+    every warning in raised(before, after) { warning.problem is not :shift_refused(_, _) }
   }
 }
 
