@@ -108,9 +108,7 @@ proof fn a_needle_keeps_up(
   needle: Needle,
 ) {
   require beds.describes(before), stepped(before, step) is some(next) and identical(next, after)
-  claim holds_after(step.action, needle, beds) == not after.loops.on(needle).is_empty() by {
-    cases step.action
-  }
+  claim holds_after(step.action, needle, beds) == not after.loops.on(needle).is_empty()
 
   if before.loops.on(needle).first() is some(id) and step.action.needle() != needle {
     prove hangs_from(before.loops.places, id) == needle
@@ -127,12 +125,7 @@ proof fn a_needle_keeps_up(
     if before.loops.places[id] is :on(was) {
       prove hangs_from(before.loops.places, id) == was and beds.loaded.has(was)
       prove not loses(step.action, id, before)
-      prove step.action != :drop(was)
     }
-  }
-
-  if step.action is :knit(used, _) | :tuck(used, _) {
-    prove after.loops.on(used).has(before.loops.places.size)
   }
 }
 
