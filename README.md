@@ -181,7 +181,14 @@ These are proved of the machine, after every step of any program:
   length.
 - **Transfers.** A loop changes needle only by a transfer, and only to the needle opposite at the
   current offset. A transfer that has a needle opposite, and doesn't name another, moves all of its
-  loops. One that names any other needle is flagged, and moves nothing. No other step is refused.
+  loops. One that names any other needle is flagged, and moves nothing. No other step has that
+  warning. A shift's own transfers and racks are steps like any others, so all of these rules hold
+  of them.
+- **Shifts.** If any offset has an empty needle opposite each of a shift's loops, its steps leave
+  those loops on the needles that it asks for, and every other loop where it was. If none has, it's
+  flagged and moves nothing. Either way, the bed offset ends as it began. The steps are planned from
+  a record of which needles hold loops, which agrees with the machine if it's given every step. That
+  the file's reader gives it every step is only tested.
 - **Laying a span.** Its length is the straight line from the yarn's last loop to the needle,
   counting the rows that the yarn is carried past, and rounded up. It's flagged then if that's over
   the limit, and only if it is. A cut yarn starts a new end.
@@ -222,7 +229,10 @@ The rest is only tested:
 - **Reading the file,** and so which pass each step belongs to, which step ends it, and which are
   marked. Generated programs are written out and read back, and compared with steps that were worked
   out without the parser. They have beds of up to 9,999 needles, racks as long as the bed, all eight
-  yarns, ranges and marks. Their passes number at most 31, and keep near the ends of a wide bed.
+  yarns, ranges, marks and shifts. Their passes number at most 31, and keep near the ends of a wide
+  bed.
+- **Which way a shift goes:** that it crosses at the nearest offset with room, that its only
+  warnings on the way are of spans and overloads, and which needle a refusal names.
 - **The other details of warnings:** their order within a step, the loop that they point at, a
   drop's needle, cause and count, and that a step flags a needle's held loops only once. Each
   warning is compared in full with a separate, plain machine's, on those programs. Apart from a
