@@ -162,7 +162,8 @@ no rack is flagged for it, however far the beds move.
   knitted stitches.
 - A mark on a needle that has never held a loop makes an eyelet, even in the cast-on.
 - A needle that a shift's loops only pass through counts as emptied by it, as it would if the
-  transfers were written out. A later hole there is traced to the shift.
+  transfers were written out. A later hole there is traced to the shift, and a mark there is judged
+  by where the shift's loops went, and not by what became of the needle's own stitch.
 - A dropped loop's two spans stay two, so the longer float that it leaves isn't measured. The drop's
   own warning covers that place.
 
@@ -184,18 +185,18 @@ These are proved of the machine, after every step of any program:
   loops. One that names any other needle is flagged, and moves nothing. No other step has that
   warning. A shift's own transfers and racks are steps like any others, so all of these rules hold
   of them.
-- **Shifts.** If any offset has an empty needle opposite each of a shift's loops, its steps leave
-  those loops on the needles that it asks for, and every other loop where it was. If none has, it's
-  flagged and moves nothing. Either way, the bed offset ends as it began. The steps are planned from
-  a record of which needles hold loops, which agrees with the machine if it's given every step. That
-  the file's reader gives it every step is only tested.
+- **Shifts.** If there's an offset at which all of a shift's loops face empty needles, they end up on
+  the needles that it asks for, and every other loop stays where it was. If there isn't, it's flagged
+  and moves nothing. Either way, the bed offset ends as it began. This assumes that every earlier
+  step was taken into account when the shift's line was read, which is only tested.
 - **Laying a span.** Its length is the straight line from the yarn's last loop to the needle,
   counting the rows that the yarn is carried past, and rounded up. It's flagged then if that's over
   the limit, and only if it is. A cut yarn starts a new end.
 - **Racking a span.** If the yarn to or from a loop on a needle is pulled over the limit, that span
   has a warning, unless its other end is in a wale that's been dropped or fastened off. A span has a
-  warning only if it was over the limit when it was laid, or has been pulled over it since.
-- **A span's warning** holds the two needles that its length was measured between.
+  warning only if it was over the limit when it was laid, or has been pulled over it since. A pull is
+  measured along the machine only, so it leaves out any rows that the yarn was carried past.
+- **A span's warning** names the two needles that its length was measured between.
 - **Overloads.** A needle is flagged, with the number that it holds, at each step that gives it a
   loop and leaves it over the limit, and at no other.
 - **Holes.** A step flags a hole just when it lays yarn in an empty needle that had knitted stitches
@@ -223,6 +224,11 @@ These are proved of moving through a program:
 - **Limits.** A new machine, a whole run and any stepping keep the program's width and the limits
   that they were given. A reload keeps the limits. Changing them checks the whole program again
   with the new ones, and stays at the same step.
+
+**A gap in Holes, Eyelets and Origins.** In these rules, a shift also empties each needle of the other
+bed that its loops only pass through. So on such a needle, a hole can be traced to the wrong pass, a
+good eyelet can be flagged, and a marked hole or an unfinished eyelet can go unflagged. REVIEWS.md
+has an example of each.
 
 The rest is only tested:
 
