@@ -79,3 +79,65 @@ off in mid-row, a hole just after the cast-on, a mark on an unused needle, and a
 - Size. Lace of 300,000 loops loads, or steps back, in 0.1 s, and in about 0.5 s with each of its
   37,200 shifts on its own line. A 9,999-needle bind-off by shifts takes 2 s for either. Shifts of
   9,998 needles from the furthest racks load at once.
+
+## 2027-01-08, at 6381579
+
+A second review, of what the first left: programs without shifts, the picture, clicks and the
+terminal. I found one more bug. The code hasn't changed, so the three above still stand. Cases are
+written as above, and each was run in the built program.
+
+### Bugs
+
+**4. A hole is missed if it faces the fabric's outermost stitch,** in a rib or at the side of a tube.
+
+    needles 6; > A knit f1-6 b1-6; < A knit f1-6 b1-6
+    transfer f6; > A knit f1-6 b1-6
+
+- Right: `4 Hole at f6: it begins in pass 3, which emptied the needle`, and an `O` on f6 (rule 11).
+  The yarn goes from b5 to the empty f6, and on to b6. By NOTES.md, f6 is to the left of b6, and it's
+  drawn there, so it has knitted stitches on both sides. The same slip on f5 is flagged.
+- Got: "This program has none". Every row is drawn as `V∩─V∩─V∩─V∩─V∩─V∩`, and the new loop's story
+  has no hole. It's the same at the other end, with `transfer b1`.
+
+A tube has no edge there at all, since its yarn goes round from f5 through f6 to b6:
+
+    needles 8; > A knit f1-6; < A knit b1-6; > A knit f1-6; < A knit b1-6
+    shift -1 f6; > A knit f1-6; < A knit b1-6
+
+- Right: `6 Hole at f6: it begins in pass 5, which emptied the needle`, as `shift 1 f5` gives at f5.
+- Got: "This program has none", and a `V` on f6. Nor is there a warning with `shift -1 b6` instead,
+  or, on six needles, with a transfer of f1, b1, f6 or b6.
+
+### For the owner to decide
+
+These follow the rules as they're written.
+
+- **Should a stitch that's left behind at the edge be flagged?** `needles 5; > A knit f1-5;
+  < A knit f1-5; transfer f1`, and then 30 rows on f2-5, has no warning. That's a decrease left half
+  done, with its stitch on the back bed. No pass misses it, and there's no needle to mark.
+- **Should carried yarn count the rows of the wale that it goes to?** `needles 5; > B knit f1-5;
+  < B knit f1-5`, ten rows of A on f1-5, and `> B knit f1-5` gives a span of 10. With `drop f1` before
+  the ten rows, only the drop is flagged. And `needles 8; > B knit f1-8; < B knit f1-8;
+  > A knit f1-8`, ten short rows of A on f2-8, and `> B knit f2-8` has no warning at all.
+- **Are the inner edges of two pieces edges too,** as at a neck, or on sleeves knitted side by side?
+  `needles 12; > A knit f1-4; < A knit f1-4; > B knit f9-12; < B knit f9-12; > A knit f1-5` only
+  widens one piece, but gives `5 Hole at f5`.
+- **Should a double click count as one?** The first click's jump moves the fabric, so the second
+  selects another stitch. After 30 plain rows and `G`, a double click on row 26 ends at pass 22. `b`
+  goes back to 26.
+
+### What else I tried, with no fault found
+
+- 200 random programs without shifts, on both beds, with tucks, marks, racks, cuts and drops, and
+  limits set by options and then by keys. All 5,328 warnings had the words and the order of a model
+  of my own, and all 18,781 stitches and missed loops were drawn as it said. It follows the program's
+  rule for edges, so it shares bug 4.
+- About 2,000 clicks on those pictures, with `o`, or `u` and Enter, where they apply. Four chose
+  another loop than my model did, each on a `│` that stands for several.
+- Options before the file, repeated, negative and huge, and 24 odd or mistyped lines. A key and a
+  click under the list of keys. A long file name, and pass numbers of four digits.
+- `q`, Ctrl-C, SIGTERM, SIGHUP and SIGINT put the terminal back. It ends if its terminal is closed,
+  and says so if it has none.
+- Size. With 300,000 loops of racked rib, narrow cord, floats or whole-bed transfers, a key takes at
+  most 0.15 s. Racking over heaps of tucks is slower. With 300 back needles that only ever tuck, and
+  a rack after each of 500 rows, `p` takes 1.5 s. With 30 needles and 5,000 rows it takes 13 s.
