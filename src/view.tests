@@ -842,3 +842,28 @@ test "the shifts example has no fault, and ends fastened off" {
      1 A     V──V──V──V──V──V──V
     """)
 }
+
+const rib = "needles 6; > A knit f1-6 b1-6; < A knit f1-6 b1-6;"
+const tube = "needles 8; > A knit f1-6; < A knit b1-6; > A knit f1-6; < A knit b1-6;"
+
+test "widening both faces of a tube makes two eyelets, each traced to its own shift" {
+  rows = "> A knit f1-7 eyelet f6; < A knit b1-7 eyelet b6"
+  var bench = Bench.of("{tube} shift 1 f6; shift 1 b6; {rows}")
+  screen = bench.press("G")
+  expect screen.contains("This program has none.")
+  expect picture(screen, 6).ends_with("""
+     8 A  │∩─│∩─│∩─│∩─│∩─│o─│∩
+     7 A  V│─V│─V│─V│─V│─o──V│
+    """)
+
+  (drawn, needle, pass) = each(("o──V", "f6", 5), ("o─│∩", "b6", 6))
+  expect bench.click(drawn).contains("Loop: on {needle}")
+  expect bench.press("o").contains("Pass {pass} of 8")
+}
+
+test "o goes to the drop that began a hole, and not to a shift through its needle" {
+  marks = each("f4", "f4 b3")
+  var bench = Bench.of("{rib} drop b3; shift 1 f4; > A knit f1-6 b1-6 eyelet {marks}")
+  expect bench.press("ww").contains("knit b3 in A")
+  expect bench.press("o").contains("Pass 3 of 5 (line 4), step 1 of 1: drop b3")
+}

@@ -257,3 +257,29 @@ test "a shift that racks to find room is flagged for the yarn that it stretches"
   expect listed("needles 6; > A knit b1; > B knit b2-5; > A knit f1; shift 1 f1")
     == ["4 Long span of A from b1 (pass 1) to f1: racked to 5 needle spaces"]
 }
+
+const plain = "needles 8; > A knit f1-5; < A knit f1-5;"
+const rib = "needles 6; > A knit f1-6 b1-6; < A knit f1-6 b1-6;"
+
+test "a shift through a marked needle doesn't hide the stitch that was left behind" {
+  rows = "needles 6; > A knit f1-6 b4-5; < A knit f1-6 b4-5;"
+  expect listed("{rows} transfer f3; shift 1 b4; > A knit f1-6 b5 eyelet f3")
+    == ["5 Unfinished eyelet at f3: pass 3 left its stitch on b3"]
+}
+
+test "a shift through a dropped needle doesn't take the blame for its hole" {
+  expect listed("{rib} drop b3; shift 1 f4; > A knit f1-6 b1-6 eyelet {each("f4", "f4 b3")}") == [
+    "3 Dropped stitch at b3: 1 loop let go, and a ladder of 1",
+    "5 Hole at b3: it begins in pass 3, which emptied the needle",
+  ]
+}
+
+test "a needle is still unused after a shift through it, but not after written transfers" {
+  row = "> A knit f1-5 b3"
+  expect listed("{plain} shift 1 f3; {row} eyelet f3")
+    == ["4 Hole at b3: it begins here, on a needle that was unused"]
+  expect listed("{plain}{move}{row} eyelet f3")
+    == ["7 Hole at b3: it begins in pass 5, which emptied the needle"]
+  expect listed("{plain} transfer f3 b3; {row}")
+    == ["4 Hole at b3: it begins in pass 3, which emptied the needle"]
+}
