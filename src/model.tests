@@ -83,6 +83,14 @@ fn Model.take_pass(edit self, number: Size, pass: PlainPass) {
 
     @time += 1
   }
+
+  // A shift empties only the needles that it names.
+  :shift(_, ranges) = pass else return
+  named = ranges.flat_map(range => range.needles())
+  began_at = @time - actions.size
+  for edit each in @loops {
+    each.left_needles.retain(((needle, time)) => time < began_at or named.has(needle))
+  }
 }
 
 fn Model.miss_all_but(edit self, worked: [Needle]) {
@@ -231,7 +239,7 @@ fn Model.lay(edit self, needle: Needle, yarn: Yarn, is_marked: Bool, releases: B
     }
   } else if emptied_at is some(time)
       and @handed_to_empty.has(time)
-      and gone.all(each => each.is_live() and each.left_needles.last() == (needle, time)) {
+      and gone.all(each => each.is_live() and each.arrived_at.0 == time) {
     hole_began_at = time
     @note(new, "unfinished {needle.name()} {time} {gone[0].needle.name()}")
   } else {

@@ -70,3 +70,49 @@ test "a shift moves just its own loops, or is refused, and keeps the offset" (dr
     })
   }
 }
+
+// What she'd be told if the next pass laid yarn in a needle. `emptied_at` is the step that a hole
+// or an eyelet there is traced to, or none if the needle was unused.
+type Told { is_open: Bool, is_eyelet: Bool, emptied_at: Size?, left_on: Needle? }
+
+fn told_of(needle: Needle, is_marked: Bool, take now: Machine) -> Told {
+  (id, earlier) = (now.stitches.size, now.warnings.size)
+  now.apply(Step { pass: now.steps_taken, action: :tuck(needle, :a), is_marked, ends_pass: false })
+  new = now.stitches[id]
+  problem = now.warnings.get(earlier)?.problem
+  Told {
+    is_open: new.hole_began_at is not none,
+    is_eyelet: new.is_eyelet,
+    emptied_at: if new.hole_began_at == new.made_at { none } else { new.hole_began_at },
+    left_on: if problem is some(:unfinished_eyelet(_, _, there)) { there } else { none },
+  }
+}
+
+test "a shift doesn't change what she's told of a needle that it passes through" (draft: Draft) {
+  whole = draft.program(30)
+  var now = Machine.new(whole.width, Limits {})
+  for at, pass in draft.passes(30) {
+    before = copy now
+    steps = whole.steps[whole.passes[at].start..whole.passes[at].end]
+    for step in steps { now.apply(step) }
+    :shift(_, ranges) = pass else continue
+
+    named = ranges.flat_map(range => range.needles())
+    for needle in steps.filter_map(step => step.action.needle()) {
+      if named.has(needle) { continue }
+      for is_marked in [false, true] {
+        (was, told) = (told_of(needle, is_marked, before), told_of(needle, is_marked, now))
+
+        // The shift may have moved the fabric's edge past the needle.
+        if was.is_open and told.is_open { expect told.emptied_at == was.emptied_at }
+
+        // It finishes an eyelet if it moves the very stitch that was left behind.
+        if was.left_on is some(there) and named.has(there) {
+          expect told.is_eyelet
+        } else {
+          expect told.is_eyelet == was.is_eyelet and told.left_on == was.left_on
+        }
+      }
+    }
+  }
+}
