@@ -40,7 +40,8 @@
 18. After a shift that has no warning, each of its loops is on the needle that I asked for, and every
     other loop is where it was.
 19. A shift leaves the bed offset as it found it.
-20. A program with no shift behaves just as it did before there were shifts.
+20. A shift never changes where a hole begins, or how a mark is judged, on a needle just because its
+    loops passed through it.
 
 ## Other rules
 - A loop is dropped when it's handed across where there's no needle opposite, or when a `drop` pass
@@ -67,8 +68,6 @@
 - Transferring or dropping an empty needle does nothing. Naming a wrong target is always flagged.
 - A shift's steps are transfers and racks, with the same warnings and stories as if they'd been
   written out. Its loops cross, and come back, in the written order.
-- So a needle that a shift's loops only pass through counts as emptied by a transfer in that pass. A
-  mark on it is an unfinished eyelet if they went on to an empty needle, and have stayed there.
 - Of two offsets that have room for a shift and are equally near, it takes the one from which it
   racks back toward where the bed was.
 - A shift of only empty needles has one step, a rack to where the bed already is.

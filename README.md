@@ -86,6 +86,10 @@ The machine can only hand loops across, so a shift's loops go by way of the othe
 has the steps `transfer f3`, `rack 1`, `transfer b3` and `rack 0`, which `.` and `,` show one at a
 time. They have their usual warnings, so a shift can stretch the yarn between the beds.
 
+A needle that the loops only pass through, here b3, keeps its own history. A hole or a mark there
+goes by whatever last emptied it before, and if it was unused, it still is. A transfer that you write
+out always counts as emptying its needle.
+
 The loops need empty needles to cross to. If one of them faces loops, or no needle, the shift first
 racks to the nearest offset at which all of them face empty needles. That may be far away in a wide
 rib. If there's no such offset, the shift is flagged and moves nothing.
@@ -160,10 +164,7 @@ no rack is flagged for it, however far the beds move.
   middle of a row, and no ladder is shown below it.
 - An unmarked eyelet straight after the cast-on isn't a hole, since the loops beside it aren't yet
   knitted stitches.
-- A mark on a needle that has never held a loop makes an eyelet, even in the cast-on.
-- A needle that a shift's loops only pass through counts as emptied by it, as it would if the
-  transfers were written out. A later hole there is traced to the shift, and a mark there is judged
-  by where the shift's loops went, and not by what became of the needle's own stitch.
+- A mark on an unused needle makes an eyelet, even in the cast-on.
 - A dropped loop's two spans stay two, so the longer float that it leaves isn't measured. The drop's
   own warning covers that place.
 
@@ -202,7 +203,8 @@ These are proved of the machine, after every step of any program:
 - **Holes.** A step flags a hole just when it lays yarn in an empty needle that had knitted stitches
   on both sides as the pass began. A knitted stitch is a loop that was drawn through another, so a
   first row doesn't count, even one made with `knit`. The warning names the step that last emptied
-  that needle, if any did. A mark changes this only as the next rule says.
+  that needle, if any did, not counting a shift's steps that hand its loops back. A mark changes this
+  only as the next rule says.
 - **Eyelets.** A marked needle that holds loops is flagged, with their number. If it's empty because
   its loops left the machine, it's judged as if it had no mark. If they went to an empty needle, and
   the first of them has stayed there ever since, it's flagged as unfinished in place of any hole,
@@ -220,15 +222,10 @@ These are proved of moving through a program:
 - **Selecting a stitch** stops just after the knit or tuck that made it, with the cursor on it.
 - **Origins.** The jump from a ladder stops just after the step that let its wale fall. The jump
   from a hole or an eyelet stops just after the step that last emptied its needle, or at its own
-  loop if that needle had never held one. One that has since been dropped counts as a ladder.
+  loop if that needle was unused. One that has since been dropped counts as a ladder.
 - **Limits.** A new machine, a whole run and any stepping keep the program's width and the limits
   that they were given. A reload keeps the limits. Changing them checks the whole program again
   with the new ones, and stays at the same step.
-
-**A gap in Holes, Eyelets and Origins.** In these rules, a shift also empties each needle of the other
-bed that its loops only pass through. So on such a needle, a hole can be traced to the wrong pass, a
-good eyelet can be flagged, and a marked hole or an unfinished eyelet can go unflagged. REVIEWS.md
-has an example of each.
 
 The rest is only tested:
 

@@ -61,7 +61,8 @@ pub type Machine {
   // The pass of the latest step, and where the fabric was as that pass began.
   pass: Size? = none,
   edges: Edges? = none,
-  // When and how each needle last gave up its loops.
+  // When and how each needle last gave up its loops. Those that a shift passes through it aren't
+  // its own.
   emptied: Map<Needle, Emptying> = Map(),
 }
   claim @stitches.size == @loops.places.size == @spans.size == @misses.counts.size
@@ -257,7 +258,12 @@ pub fn Machine.apply(edit self, step: Step) {
   claim flags_just_long_laid_spans(old self, step.action, self)
   claim span_warnings_are_real(old self, step.action, self)
   claim notes_fabric(old self, step, self)
-  claim notes_emptied_needles(old self, self)
+  claim if ends_a_stopover(step, old self) {
+    identical(@emptied, old @emptied)
+  } else {
+    notes_emptied_needles(old self, self)
+  }
+
   claim notes_arrivals(old self, self)
   claim flags_just_holes(old self, step.action, step.is_marked, self)
   claim notes_sweep(old self, step, self)
@@ -274,7 +280,7 @@ pub fn Machine.apply(edit self, step: Step) {
   match step.action {
     :knit(needle, yarn) => @make_loop(needle, yarn, is_tuck: false, is_marked: step.is_marked)
     :tuck(needle, yarn) => @make_loop(needle, yarn, is_tuck: true, is_marked: step.is_marked)
-    :transfer(from, expected) => @transfer(from, expected)
+    :transfer(from, expected) => @transfer(from, expected, is_stopover: step.passes_through(from))
     :drop(needle) if @loops.on(needle) is [id] and @is_knitted_end(id) => @fasten_off(needle, id)
     :drop(needle) => @drop(needle, :let_go)
     :rack(offset) => @rack(offset)
@@ -522,7 +528,7 @@ fn Machine.rack(edit self, offset: Offset) {
   }
 }
 
-fn Machine.transfer(edit self, from: Needle, expected: Needle?) {
+fn Machine.transfer(edit self, from: Needle, expected: Needle?, is_stopover: Bool) {
   claim if from.opposite(@offset, @width) is some(target)
       and (expected is none or expected == target) {
     every id, was in old @loops.places {
@@ -536,7 +542,12 @@ fn Machine.transfer(edit self, from: Needle, expected: Needle?) {
     }
   }
 
-  claim notes_emptied_needles(old self, self)
+  claim if is_stopover and from.opposite(@offset, @width) is not none {
+    identical(@emptied, old @emptied)
+  } else {
+    notes_emptied_needles(old self, self)
+  }
+
   claim notes_arrivals(old self, self)
   claim every warning in raised(old self, self) {
     warning.problem is :not_opposite(_, _, _) | :dropped(_, _, _, _) | :overloaded(_, _)
@@ -580,7 +591,7 @@ fn Machine.transfer(edit self, from: Needle, expected: Needle?) {
   }
 
   @loops.hand_over(from, to)
-  @emptied[from] = Emptying { step: @steps_taken, fate }
+  if not is_stopover { @emptied[from] = Emptying { step: @steps_taken, fate } }
   if overload(@loops, to, @limits, @steps_taken) is some(warning) { @warnings.push(warning) }
 }
 

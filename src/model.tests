@@ -72,12 +72,14 @@ fn Model.take_pass(edit self, number: Size, pass: PlainPass) {
   knitted = @loops.filter_map(held => held.holder).filter(id => @loops[id].is_live())
   @fabric = knitted.map(id => @x(@loops[id].needle))
   actions = @actions_of(pass)
+  shifted_bed = if pass is :shift(_, ranges) { ranges[0].bed } else { none }
   for at, action in actions {
     is_marked = pass is :row(_, _, _, marks)
       and marks.flat_map(range => range.needles()).any(needle => needle == action.needle())
-    @steps.push(Step { pass: number, action, is_marked, ends_pass: at == actions.size - 1 })
+    ends_pass = at == actions.size - 1
+    @steps.push(Step { pass: number, action, is_marked, ends_pass, shifted_bed })
     @take_step(action, is_marked)
-    if at == actions.size - 1 and pass is :row(_, _, parts, _) {
+    if ends_pass and pass is :row(_, _, parts, _) {
       @miss_all_but(parts.flat_map(((_, range)) => range.needles()))
     }
 

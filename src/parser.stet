@@ -9,7 +9,7 @@ pub data Unreadable { line_number: Size?, message: Text }
 type BadLine { message: Text }
 
 // `marks` has the needles where the pass is meant to make eyelets.
-type ParsedPass { actions: List<Action>, marks: Set<Needle> }
+type ParsedPass { actions: List<Action>, marks: Set<Needle>, shifted_bed: Bed? = none }
 
 pub fn parse(text: Str) -> Program {
   var started: (Program, Occupancy)? = none
@@ -19,9 +19,9 @@ pub fn parse(text: Str) -> Program {
 
     {
       if edit started is some((so_far, beds)) {
-        ParsedPass { actions, marks } = parse_pass(words, beds)
+        ParsedPass { actions, marks, shifted_bed } = parse_pass(words, beds)
         for action in actions { beds.follow(action) }
-        so_far.add_pass(index + 1, words.join(" "), actions, marks)
+        so_far.add_pass(index + 1, words.join(" "), actions, marks, shifted_bed)
       } else {
         width = parse_width(words)
         started = (Program { width }, Occupancy.new(width))
@@ -50,7 +50,10 @@ fn parse_pass(words: [Str], beds: Occupancy) -> ParsedPass {
     ">" => parse_yarn_pass(rest, width, offset, edit marks)
     "<" => parse_yarn_pass(rest, width, offset, edit marks).reversed()
     "transfer" => rest.flat_map(word => parse_transfers(word, width))
-    "shift" => return ParsedPass { actions: beds.plan(parse_shift(rest, width)), marks }
+    "shift" => {
+      shift = parse_shift(rest, width)
+      return ParsedPass { actions: beds.plan(shift), marks, shifted_bed: shift.bed }
+    }
     "drop" => rest.flat_map(word => parse_needles(word, width)).map(needle => Action.drop(needle))
     "rack" => [:rack(parse_offset(rest, width))]
     "cut" => rest.map(word => Action.cut(parse_yarn(word)))

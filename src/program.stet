@@ -1,5 +1,5 @@
 // A knitting program: passes, each made of steps that the machine takes one at a time.
-import ./needles { Needle, Number, Offset }
+import ./needles { Bed, Needle, Number, Offset }
 
 // The machine's yarn carriers.
 pub type Yarn = a | b | c | d | e | f | g | h
@@ -39,6 +39,13 @@ pub data Step {
   // Whether the pass marks this step's needle as an eyelet.
   is_marked: Bool,
   ends_pass: Bool,
+  // If the pass is a shift, the bed that it moves loops along.
+  shifted_bed: Bed? = none,
+}
+
+// Whether any loops that this step takes from a needle are a shift's, on their way to another.
+pub fn Step.passes_through(self, needle: Needle) -> Bool {
+  @shifted_bed is some(bed) and needle.bed != bed
 }
 
 // Each knit and each tuck makes one loop.
@@ -58,13 +65,15 @@ pub fn Program.add_pass(
   text: Str,
   actions: [Action],
   marks: Set<Needle>,
+  shifted_bed: Bed?,
 ) {
   require not actions.is_empty()
 
   start = @steps.size
   for at, action in actions {
     is_marked = action.needle() is some(needle) and marks.has(needle)
-    @steps.push(Step { pass: @passes.size, action, is_marked, ends_pass: at + 1 == actions.size })
+    ends_pass = at + 1 == actions.size
+    @steps.push(Step { pass: @passes.size, action, is_marked, ends_pass, shifted_bed })
   }
 
   @passes.push(Pass { line_number, text, start, end: @steps.size })

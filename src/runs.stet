@@ -127,9 +127,19 @@ spec fn was_empty(needle: Needle, count: Int, machine: Machine, steps: [Step]) -
     and then.is_empty(needle)
 }
 
-// Whether the step at `at` took a needle's last loops, and the needle then stayed empty until the
-// step at `until`. If `at` is none, the needle was empty from the start.
-spec fn is_empty_since(
+// Whether the step at `at` took a needle's last loops, other than a shift's that were passing
+// through.
+spec fn empties(at: Int, needle: Needle, machine: Machine, steps: [Step]) -> Bool {
+  0 <= at < steps.size
+    and state_after(machine.width, machine.limits, steps[..at]) is some(before)
+    and not before.is_empty(needle)
+    and not ends_a_stopover(steps[at], before)
+    and was_empty(needle, at + 1, machine, steps)
+}
+
+// Whether the step at `at` is the last to empty a needle before the step at `until`. If `at` is
+// none, no step did.
+spec fn was_last_emptied(
   at: Size?,
   until: Int,
   needle: Needle,
@@ -138,32 +148,34 @@ spec fn is_empty_since(
 ) -> Bool {
   if at is some(step) {
     step < until
-      and not was_empty(needle, step, machine, steps)
-      and every count in step + 1..=until { was_empty(needle, count, machine, steps) }
+      and empties(step, needle, machine, steps)
+      and every later in step + 1..until { not empties(later, needle, machine, steps) }
   } else {
-    every count in 0..=until { was_empty(needle, count, machine, steps) }
+    every step in 0..until { not empties(step, needle, machine, steps) }
   }
 }
 
 pub proof fn needles_know_when_they_were_emptied(machine: Machine, steps: [Step], needle: Needle) {
-  require machine.has_taken(steps), machine.is_empty(needle)
-  claim is_empty_since(machine.emptied.get(needle)?.step, steps.size, needle, machine, steps)
+  require machine.has_taken(steps)
+  claim was_last_emptied(machine.emptied.get(needle)?.step, steps.size, needle, machine, steps)
   decreases steps.size
 
   if steps.size > 0
       and state_after(machine.width, machine.limits, steps[..steps.size - 1]) is some(before) {
     loops_know_their_steps(before, steps[..steps.size - 1])
-    if before.is_empty(needle) {
-      needles_know_when_they_were_emptied(before, steps[..steps.size - 1], needle)
+    needles_know_when_they_were_emptied(before, steps[..steps.size - 1], needle)
+    prove every at in 0..steps.size - 1 {
+      empties(at, needle, machine, steps) == empties(at, needle, before, steps[..steps.size - 1])
     }
   }
 }
 
 // Whether the step at `at` is the last that emptied a loop's needle before the loop was made. If
-// that needle had never held a loop, the hole begins at the loop's own step.
+// that needle was unused, the hole begins at the loop's own step.
 pub spec fn hole_begins_at(at: Size, stitch: Stitch, machine: Machine, steps: [Step]) -> Bool {
   emptied_at = if at == stitch.made_at { none } else { at }
-  is_empty_since(emptied_at, stitch.made_at, stitch.needle, machine, steps)
+  was_empty(stitch.needle, stitch.made_at, machine, steps)
+    and was_last_emptied(emptied_at, stitch.made_at, stitch.needle, machine, steps)
 }
 
 pub proof fn holes_know_where_they_began(machine: Machine, steps: [Step], id: LoopId) {

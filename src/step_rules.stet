@@ -260,7 +260,15 @@ spec fn notes_fabric(before: Machine, step: Step, after: Machine) -> Bool {
     }
 }
 
-// A needle remembers the latest step that took its last loops, and what became of them.
+// Whether a step hands a shift's loops back to their own bed, from a needle that they were only
+// passing through. That leaves each needle's history as it was.
+spec fn ends_a_stopover(step: Step, machine: Machine) -> Bool {
+  step.action is :transfer(from, _)
+    and from.opposite(machine.offset, machine.width) is some(to)
+    and step.shifted_bed == to.bed
+}
+
+// Otherwise, a needle remembers the latest step that took its last loops, and what became of them.
 spec fn notes_emptied_needles(before: Machine, after: Machine) -> Bool {
   every needle: Needle {
     if after.is_empty(needle) and not before.is_empty(needle) {

@@ -852,8 +852,8 @@ test "widening both faces of a tube makes two eyelets, each traced to its own sh
   screen = bench.press("G")
   expect screen.contains("This program has none.")
   expect picture(screen, 6).ends_with("""
-     8 A  │∩─│∩─│∩─│∩─│∩─│o─│∩
-     7 A  V│─V│─V│─V│─V│─o──V│
+     8 A     │∩─│∩─│∩─│∩─│∩─│o─│∩
+     7 A     V│─V│─V│─V│─V│─o──V│
     """)
 
   (drawn, needle, pass) = each(("o──V", "f6", 5), ("o─│∩", "b6", 6))
