@@ -188,8 +188,10 @@ These are proved of the machine, after every step of any program:
   of them.
 - **Shifts.** If there's an offset at which all of a shift's loops face empty needles, they end up on
   the needles that it asks for, and every other loop stays where it was. If there isn't, it's flagged
-  and moves nothing. Either way, the bed offset ends as it began. This assumes that every earlier
-  step was taken into account when the shift's line was read, which is only tested.
+  and moves nothing. Either way, the bed offset ends as it began, and each needle of the other bed
+  keeps its record of the step that last emptied it, and of where that step sent its loops. This
+  assumes that every earlier step was taken into account when the shift's line was read, and that
+  its steps are labeled with its bed. Both are only tested.
 - **Laying a span.** Its length is the straight line from the yarn's last loop to the needle,
   counting the rows that the yarn is carried past, and rounded up. It's flagged then if that's over
   the limit, and only if it is. A cut yarn starts a new end.
@@ -236,6 +238,8 @@ The rest is only tested:
   bed.
 - **Which way a shift goes:** that it crosses at the nearest offset with room, that its only
   warnings on the way are of spans and overloads, and which needle a refusal names.
+- **That a mark is judged the same after a shift through its needle,** unless the shift moves the
+  very stitch that was left behind. Yarn is laid there before and after each shift of those programs.
 - **The other details of warnings:** their order within a step, the loop that they point at, a
   drop's needle, cause and count, and that a step flags a needle's held loops only once. Each
   warning is compared in full with a separate, plain machine's, on those programs. Apart from a

@@ -63,7 +63,7 @@ pub type Machine {
   edges: Edges? = none,
   // When and how each needle last gave up its loops. Those that a shift passes through it aren't
   // its own.
-  emptied: Map<Needle, Emptying> = Map(),
+  pub readonly emptied: Map<Needle, Emptying> = Map(),
 }
   claim @stitches.size == @loops.places.size == @spans.size == @misses.counts.size
   // A loop's history agrees with where it is, and with the span that leads on from it.

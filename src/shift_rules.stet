@@ -38,6 +38,33 @@ pub proof fn shifts_do_as_asked(
   }
 }
 
+// A shift leaves each needle of the other bed with the record that it had, of the step that last
+// emptied it and of what became of those loops. An unused one still has none.
+pub proof fn shifts_keep_the_other_beds_history(
+  shift: Shift,
+  beds: Occupancy,
+  before: Machine,
+  steps: [Step],
+  start: Size,
+  after: Machine,
+  needle: Needle,
+) {
+  require start <= steps.size and after.has_taken(steps)
+  require before.has_taken(steps[..start])
+  require before.width == after.width and before.limits == after.limits
+  require beds.describes(before) and shift.fits(beds.width)
+  require steps[start..].map(step => step.action) == beds.plan(shift)
+  require every at in start..steps.size { steps[at].shifted_bed == shift.bed }
+  require needle.bed != shift.bed
+  claim after.emptied.get(needle) == before.emptied.get(needle)
+
+  actions = beds.plan(shift)
+  if beds.is_route(actions, shift, beds.offset) {
+    prove beds.delivers(Spot { place: :dropped, offset: before.offset }, actions, shift)
+    steps_keep_history(before, steps, start, actions, after, needle)
+  }
+}
+
 // Whether a loop that was at one place is now where a shift asks for it to be.
 spec fn Shift.takes(self, was: Place, now: Place) -> Bool {
   if was is :on(from) and from.bed == @bed and @numbers.has(from.number) {
@@ -306,4 +333,53 @@ proof fn a_step_carries_loops(before: Machine, step: Step, after: Machine, id: I
   claim if carried_once(spot, step.action, before.width) is some(end) {
     after.loops.places.get(id) == end.place
   }
+}
+
+// Steps that lose no loop, and only pass through a needle, don't empty it.
+proof fn steps_keep_history(
+  before: Machine,
+  steps: [Step],
+  start: Size,
+  actions: [Action],
+  after: Machine,
+  needle: Needle,
+) {
+  require start + actions.size == steps.size
+  require every at, action in actions { steps[start + at].action == action }
+  require every at in start..steps.size { steps[at].passes_through(needle) }
+  require after.has_taken(steps)
+  require state_after(after.width, after.limits, steps[..start]) is some(then)
+    and identical(then, before)
+
+  spec spot = Spot { place: :dropped, offset: before.offset }
+  claim if carried(spot, actions, after.width) is some(end) {
+    after.offset == end.offset and after.emptied.get(needle) == before.emptied.get(needle)
+  }
+
+  decreases actions.size
+
+  if actions.size > 0
+      and state_after(after.width, after.limits, steps[..steps.size - 1]) is some(latest) {
+    steps_keep_history(
+      before,
+      steps[..steps.size - 1],
+      start,
+      actions[..actions.size - 1],
+      latest,
+      needle,
+    )
+    a_step_keeps_history(latest, steps[steps.size - 1], after, needle)
+  }
+}
+
+proof fn a_step_keeps_history(before: Machine, step: Step, after: Machine, needle: Needle) {
+  require stepped(before, step) is some(next) and identical(next, after)
+  require step.passes_through(needle)
+
+  spec spot = Spot { place: :dropped, offset: before.offset }
+  claim if carried_once(spot, step.action, before.width) is not none {
+    after.emptied.get(needle) == before.emptied.get(needle)
+  }
+
+  if before.loops.on(needle).first() is some(id) { a_step_carries_loops(before, step, after, id) }
 }
