@@ -867,3 +867,15 @@ test "o goes to the drop that began a hole, and not to a shift through its needl
   expect bench.press("ww").contains("knit b3 in A")
   expect bench.press("o").contains("Pass 3 of 5 (line 4), step 1 of 1: drop b3")
 }
+
+test "a hole that faces the outermost stitch is drawn and traced like any other" {
+  (needle, row) = each(
+    ("f1", "O∩─V∩─V∩─V∩─V∩─V∩"),
+    ("b1", "VO─V∩─V∩─V∩─V∩─V∩"),
+    ("f6", "V∩─V∩─V∩─V∩─V∩─O∩"),
+    ("b6", "V∩─V∩─V∩─V∩─V∩─VO"),
+  )
+  var bench = Bench.of("{rib} transfer {needle}; > A knit f1-6 b1-6")
+  expect bench.press("G").contains("4 A  {row}") and bench.top_row_has("O", :yellow)
+  expect bench.press("wo").contains("Pass 3 of 4")
+}

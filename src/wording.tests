@@ -283,3 +283,38 @@ test "a needle is still unused after a shift through it, but not after written t
   expect listed("{plain} transfer f3 b3; {row}")
     == ["4 Hole at b3: it begins in pass 3, which emptied the needle"]
 }
+
+const tube = "needles 8; > A knit f1-6; < A knit b1-6; > A knit f1-6; < A knit b1-6;"
+
+test "an emptied needle makes a hole where it faces the outermost stitch" {
+  (needle, work) = (each("f1", "b1", "f6", "b6"), each("knit", "tuck"))
+  expect listed("{rib} transfer {needle}; > A {work} f1-6 b1-6")
+    == ["4 Hole at {needle}: it begins in pass 3, which emptied the needle"]
+  expect listed("{plain} transfer f1; > A {work} f1-5")
+    == ["4 Hole at f1: it begins in pass 3, which emptied the needle"]
+}
+
+test "an emptied needle makes a hole at the side of a tube" {
+  (needle, pass) = each(("f6", 6), ("b6", 7))
+  expect listed("{tube} shift -1 {needle}; > A knit f1-6; < A knit b1-6")
+    == ["{pass} Hole at {needle}: it begins in pass 5, which emptied the needle"]
+}
+
+test "a mark acts on a hole that faces the outermost stitch as on any other" {
+  row = "> A knit f1-6 b1-6 eyelet f6"
+  expect listed("{rib} transfer f6; {row}").is_empty()
+  expect listed("{rib} drop f6; {row}") == [
+    "3 Dropped stitch at f6: 1 loop let go, and a ladder of 1",
+    "4 Hole at f6: it begins in pass 3, which emptied the needle",
+  ]
+}
+
+test "widening isn't a hole if the needle was unused, or faced no knitted stitch" {
+  lines = each(
+    "needles 6; > A knit f1-6 b1-5; < A knit f1-6 b1-5; > A knit f1-6 b1-6",
+    "{plain} shift 1 f1-2; > A knit f1-5 b2",
+    // The loop on f6 is only drawn through another after the last pass has begun.
+    "{plain} > C tuck b6; transfer b6; > B knit f1-6 b6",
+  )
+  expect listed(lines).is_empty()
+}
