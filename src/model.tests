@@ -35,7 +35,8 @@ type Model {
   offset: Int = 0,
   time: Size = 0,
   steps: List<Step> = [],
-  fabric: List<Int> = [],
+  // The needles that held knitted stitches as the pass began.
+  fabric: List<Needle> = [],
   // The times of the transfers that went to an empty needle.
   handed_to_empty: List<Size> = [],
   log: List<Text> = [],
@@ -70,7 +71,7 @@ fn Model.note(edit self, subject: Size?, text: Str) {
 
 fn Model.take_pass(edit self, number: Size, pass: PlainPass) {
   knitted = @loops.filter_map(held => held.holder).filter(id => @loops[id].is_live())
-  @fabric = knitted.map(id => @x(@loops[id].needle))
+  @fabric = knitted.map(id => @loops[id].needle)
   actions = @actions_of(pass)
   shifted_bed = if pass is :shift(_, ranges) { ranges[0].bed } else { none }
   for at, action in actions {
@@ -235,7 +236,9 @@ fn Model.lay(edit self, needle: Needle, yarn: Yarn, is_marked: Bool, releases: B
     if is_marked { @note(new, "no eyelet {needle.name()} {@on(needle).size}") }
   } else if not is_marked
       or gone.any(each => each.dropped_at == emptied_at or each.fastened_at == emptied_at) {
-    if @fabric.any(at => at < x) and @fabric.any(at => at > x) {
+    is_between = @fabric.any(other => @x(other) < x) and @fabric.any(other => @x(other) > x)
+    faces_stitch = @facing(needle, @offset) is some(opposite) and @fabric.has(opposite)
+    if is_between or (faces_stitch and emptied_at is not none) {
       hole_began_at = emptied_at else @time
       @note(new, "hole {needle.name()} {emptied_at else -1}")
     }

@@ -120,6 +120,37 @@ pub proof fn edges_are_from_the_start_of_the_pass(machine: Machine, steps: [Step
   }
 }
 
+// Whether a needle faces one that has a loop which was drawn through another.
+spec fn faces_knitted_stitch(needle: Needle, machine: Machine) -> Bool {
+  any place in machine.loops.places {
+    place is :held_by(later)
+      and machine.loops.places.get(later) is some(:on(other))
+      and are_facing(needle, other, machine.offset)
+  }
+}
+
+// Wherever the fabric's edges are, laying yarn in an emptied, unmarked needle is flagged as a hole
+// if that needle faced a knitted stitch as the pass began. A pass that lays yarn doesn't rack.
+pub proof fn no_hole_hides_behind_a_stitch(machine: Machine, steps: [Step], needle: Needle) {
+  require machine.has_taken(steps), steps.size > 0
+
+  spec last = steps[steps.size - 1]
+  claim if last.action is :knit(used, _) | :tuck(used, _)
+      and used == needle
+      and not last.is_marked
+      and state_after(machine.width, machine.limits, steps[..steps.size - 1]) is some(before)
+      and before.is_empty(needle)
+      and before.emptied.get(needle) is some(emptying)
+      and state_after(machine.width, machine.limits, steps[..before_last_pass(steps)])
+        is some(began)
+      and began.offset == before.offset
+      and faces_knitted_stitch(needle, began) {
+    raised(before, machine).first()?.problem == :hole(needle, emptying.step)
+  }
+
+  edges_are_from_the_start_of_the_pass(machine, steps)
+}
+
 // Whether a needle held nothing after the first `count` steps.
 spec fn was_empty(needle: Needle, count: Int, machine: Machine, steps: [Step]) -> Bool {
   0 <= count <= steps.size
