@@ -42,12 +42,14 @@
 19. A shift leaves the bed offset as it found it.
 20. A shift never changes where a hole begins, or how a mark is judged, on a needle just because its
     loops passed through it.
+21. Knitting or tucking an emptied, unmarked needle is always flagged as a hole if it faced a knitted
+    stitch as the pass began.
 
 ## Other rules
 - A loop is dropped when it's handed across where there's no needle opposite, or when a `drop` pass
   lets it go without fastening it off.
-- A hole is yarn laid in an empty needle with knitted stitches on both sides. A lace eyelet is
-  flagged too, unless it's marked.
+- A hole is yarn laid in an empty needle with knitted stitches on both sides, or in an emptied one
+  that faces a knitted stitch. A lace eyelet is flagged too, unless it's marked.
 - A stitch that was handed to an empty needle has stayed there even if other loops have joined it.
   It hasn't if it was knitted off or dropped there, or handed away and back.
 - An eyelet whose loop is dropped or fastened off is drawn and traced as such a hole is.
@@ -80,8 +82,8 @@
   it leans toward where it was knitted off, or until then toward where its needle is now.
 - A hole whose loop has since been dropped is drawn, and traced, as part of the ladder.
 - Holes are judged by where the knitted stitches were, on either bed, as the pass began. So a
-  cast-on, or an empty needle at the fabric's edge, isn't a hole. Nor is an unmarked eyelet
-  straight after the cast-on.
+  cast-on isn't a hole, nor an empty needle beyond the fabric's edge, nor an unused one that faces
+  the outermost stitch. Nor is an unmarked eyelet straight after the cast-on.
 - A dropped loop's two spans stay two. The drop's own warning covers that place.
 - A span is measured as the yarn reaches a needle, in a straight line and rounded up. A row counts
   as one needle space, and the gap between the beds as none.

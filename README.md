@@ -134,8 +134,9 @@ unless it has one of the two warnings about eyelets below.
 - **Fastened off:** a `drop` let go of a loop that was alone on its needle, was made by `knit`, and
   was the last that its yarn made before an earlier `cut`. Other passes may come between. No ladder
   runs, and the loop is drawn as `*`.
-- **Hole:** yarn went into an empty needle between knitted stitches, and didn't make an eyelet. It
-  begins at the pass that emptied the needle.
+- **Hole:** yarn went into an empty needle between knitted stitches, or into one that had been
+  emptied and faced a knitted stitch, and didn't make an eyelet. It begins at the pass that emptied
+  the needle.
 - **No eyelet:** a marked needle already held loops.
 - **Unfinished eyelet:** a marked needle was last emptied by a transfer to an empty needle, and those
   loops have stayed there ever since. It's drawn and traced as a hole, even at the fabric's edge.
@@ -164,6 +165,8 @@ no rack is flagged for it, however far the beds move.
   middle of a row, and no ladder is shown below it.
 - An unmarked eyelet straight after the cast-on isn't a hole, since the loops beside it aren't yet
   knitted stitches.
+- A file can't tell a slip from widening back onto a needle that was used earlier. So that's flagged
+  as a hole if the needle faces a knitted stitch. Widening onto an unused needle isn't.
 - A mark on an unused needle makes an eyelet, even in the cast-on.
 - A dropped loop's two spans stay two, so the longer float that it leaves isn't measured. The drop's
   own warning covers that place.
@@ -203,10 +206,10 @@ These are proved of the machine, after every step of any program:
 - **Overloads.** A needle is flagged, with the number that it holds, at each step that gives it a
   loop and leaves it over the limit, and at no other.
 - **Holes.** A step flags a hole just when it lays yarn in an empty needle that had knitted stitches
-  on both sides as the pass began. A knitted stitch is a loop that was drawn through another, so a
-  first row doesn't count, even one made with `knit`. The warning names the step that last emptied
-  that needle, if any did, not counting a shift's steps that hand its loops back. A mark changes this
-  only as the next rule says.
+  on both sides as the pass began, or in an emptied one that was level with a knitted stitch at that
+  time. A knitted stitch is a loop that was drawn through another, so a first row doesn't count, even
+  one made with `knit`. The warning names the step that last emptied that needle, if any did, not
+  counting a shift's loops on their way through. A mark changes this only as the next rule says.
 - **Eyelets.** A marked needle that holds loops is flagged, with their number. If it's empty because
   its loops left the machine, it's judged as if it had no mark. If they went to an empty needle, and
   the first of them has stayed there ever since, it's flagged as unfinished in place of any hole,

@@ -20,19 +20,42 @@ pub data Edges { left: Int, right: Int }
 
 pub fn Edges.surround(self, position: Int) -> Bool { @left < position < @right }
 
+pub fn Edges.include(self, position: Int) -> Bool { @left <= position <= @right }
+
 pub spec fn is_between(edges: Edges?, position: Int) -> Bool {
   edges is some(both) and both.left < position < both.right
 }
 
+pub spec fn is_at_or_between(edges: Edges?, position: Int) -> Bool {
+  edges is some(both) and both.left <= position <= both.right
+}
+
 // Whether the needles, on either bed, have a knitted stitch on each side of this position. That's
 // a loop which holds another.
-pub spec fn is_inside_fabric(places: [Place], offset: Int, position: Int) -> Bool {
+spec fn is_inside_fabric(places: [Place], offset: Int, position: Int) -> Bool {
   (any place in places {
     holder_position(place, places, offset) is some(at) and at < position
   })
     and any place in places {
       holder_position(place, places, offset) is some(at) and at > position
     }
+}
+
+// Whether either bed has a knitted stitch at this position.
+pub spec fn has_stitch_at(places: [Place], offset: Int, position: Int) -> Bool {
+  any place in places { holder_position(place, places, offset) == position }
+}
+
+// Whether these edges have just the inside of the fabric between them, and a stitch at each.
+pub spec fn are_edges_of(edges: Edges?, places: [Place], offset: Int) -> Bool {
+  opaque
+
+  every position: Int {
+    is_inside = is_inside_fabric(places, offset, position)
+    is_between(edges, position) == is_inside
+      and is_at_or_between(edges, position)
+        == (is_inside or has_stitch_at(places, offset, position))
+  }
 }
 
 spec fn holder_position(place: Place, places: [Place], offset: Int) -> Int? {
@@ -43,9 +66,7 @@ spec fn holder_position(place: Place, places: [Place], offset: Int) -> Int? {
 // Loops that have only been cast on don't count, since a cast-on often takes two passes, and the
 // second fills the gaps in the first.
 pub fn fabric_edges(loops: Loops, offset: Offset) -> Edges? {
-  claim every position: Int {
-    is_between(result, position) == is_inside_fabric(loops.places, offset, position)
-  }
+  claim are_edges_of(result, loops.places, offset)
 
   positions = loops.hooks.filter_map((needle, hook) => {
     if hook.any(id => not loops.below[id].is_empty()) { needle.position(offset) } else { none }

@@ -1,9 +1,9 @@
 // The machine takes a program's steps, remembers what became of each loop, and warns of mistakes.
 part runs, step_rules
 
-import ./holes { Edges, Emptying, Fate, is_between, is_inside_fabric }
+import ./holes { Edges, Emptying, Fate, are_edges_of, has_stitch_at, is_at_or_between, is_between }
 import ./loops { LoopId, Loops, hangs_from }
-import ./misses { Held, Misses, goes_over, has_loop_from, is_first_over, is_missed }
+import ./misses { Held, Misses, Sweep, goes_over, has_loop_from, is_first_over, is_missed }
 import ./needles { Needle, Number, Offset, are_facing }
 import ./program { Action, Program, Step, Yarn, loops_made }
 import ./spans { Span, along, is_rounded_distance, pull, reaches }
@@ -297,11 +297,16 @@ fn Machine.make_loop(edit self, needle: Needle, yarn: Yarn, is_tuck: Bool, is_ma
   claim @loops.places.last() == :on(needle)
   claim every id, was in old @loops.places { was == :on(needle) or @loops.places[id] == was }
   claim @misses.counts == old @misses.counts + [0]
+  claim widens(old @misses.sweep, @misses.sweep, (old @stitches).size, along(needle, @offset))
   claim every warning in raised(old self, self) {
     warning.problem is not :held_loop(_, _, _) | :not_opposite(_, _, _) | :shift_refused(_, _)
   }
 
   claim @yarn_ends.get(yarn) == (old @spans).size
+  claim every other: Yarn {
+    other == yarn or @yarn_ends.get(other) == (old @yarn_ends).get(other)
+  }
+
   claim @spans[(old @spans).size]?.from == (old @yarn_ends).get(yarn)
   claim @stitches.size == (old @stitches).size + 1
   claim @stitches.last() is some(new)
@@ -393,9 +398,13 @@ fn Machine.has_lost_its_loops(self, needle: Needle) -> Bool {
 
 // What would be wrong with laying yarn in this needle, if no eyelet is expected there.
 fn Machine.hole_fault(self, needle: Needle) -> Problem? {
-  is_inside = @edges is some(edges) and edges.surround(needle.position(@offset))
-  if not is_inside or not @loops.on(needle).is_empty() { return none }
-  :hole(needle, @emptied.get(needle)?.step)
+  edges = try @edges
+  if not @loops.on(needle).is_empty() { return none }
+
+  // An empty needle at an edge faces the outermost stitch. That's only widening if it's unused.
+  (position, emptied_at) = (needle.position(@offset), @emptied.get(needle)?.step)
+  is_hole = if emptied_at is none { edges.surround(position) } else { edges.include(position) }
+  if is_hole { :hole(needle, emptied_at) } else { none }
 }
 
 // What would keep an eyelet from forming at this needle.

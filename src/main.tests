@@ -105,5 +105,6 @@ test "a reload keeps the limit on misses" {
   var screen = tui.Pane.new(80, 24, 0)
   (drawn, some(_)) = Stdout.out.cut_bytes("Reloaded") else panic("it didn't reload")
   _ = screen.push(drawn)
-  expect screen.frame(0).text().contains("0 of 0 so far (limits: span 4, loops 3, misses 8)")
+  expect screen.frame(0).text().contains("0 of 1 so far (limits: span 4, loops 3, misses 8)")
+  expect screen.frame(0).text().contains("4 Hole at f1")
 }

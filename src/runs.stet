@@ -107,10 +107,7 @@ pub proof fn edges_are_from_the_start_of_the_pass(machine: Machine, steps: [Step
   require machine.has_taken(steps), steps.size > 0
   claim machine.pass == steps[steps.size - 1].pass
   claim state_after(machine.width, machine.limits, steps[..before_last_pass(steps)]) is some(began)
-    and every position: Int {
-      is_between(machine.edges, position)
-        == is_inside_fabric(began.loops.places, began.offset, position)
-    }
+    and are_edges_of(machine.edges, began.loops.places, began.offset)
 
   decreases steps.size
 
@@ -131,24 +128,33 @@ spec fn faces_knitted_stitch(needle: Needle, machine: Machine) -> Bool {
 
 // Wherever the fabric's edges are, laying yarn in an emptied, unmarked needle is flagged as a hole
 // if that needle faced a knitted stitch as the pass began. A pass that lays yarn doesn't rack.
-pub proof fn no_hole_hides_behind_a_stitch(machine: Machine, steps: [Step], needle: Needle) {
-  require machine.has_taken(steps), steps.size > 0
+pub proof fn no_hole_hides_behind_a_stitch(
+  began: Machine,
+  before: Machine,
+  after: Machine,
+  steps: [Step],
+  needle: Needle,
+) {
+  require after.has_taken(steps), steps.size > 0
+  require state_after(after.width, after.limits, steps[..before_last_pass(steps)]) is some(first)
+    and identical(first, began)
+  require state_after(after.width, after.limits, steps[..steps.size - 1]) is some(latest)
+    and identical(latest, before)
+  require before.offset == began.offset and faces_knitted_stitch(needle, began)
 
   spec last = steps[steps.size - 1]
-  claim if last.action is :knit(used, _) | :tuck(used, _)
-      and used == needle
-      and not last.is_marked
-      and state_after(machine.width, machine.limits, steps[..steps.size - 1]) is some(before)
-      and before.is_empty(needle)
-      and before.emptied.get(needle) is some(emptying)
-      and state_after(machine.width, machine.limits, steps[..before_last_pass(steps)])
-        is some(began)
-      and began.offset == before.offset
-      and faces_knitted_stitch(needle, began) {
-    raised(before, machine).first()?.problem == :hole(needle, emptying.step)
+
+  require last.action is :knit(_, _) | :tuck(_, _) and last.action.needle() == needle
+  require before.is_empty(needle) and not last.is_marked
+
+  claim if before.emptied.get(needle) is some(emptying) {
+    raised(before, after).first()?.problem == :hole(needle, emptying.step)
   }
 
-  edges_are_from_the_start_of_the_pass(machine, steps)
+  edges_are_from_the_start_of_the_pass(after, steps)
+  prove has_stitch_at(began.loops.places, began.offset, along(needle, began.offset))
+  prove is_at_or_between(after.edges, along(needle, began.offset))
+  prove flags_just_holes(before, last.action, false, after)
 }
 
 // Whether a needle held nothing after the first `count` steps.

@@ -253,10 +253,7 @@ spec fn notes_fabric(before: Machine, step: Step, after: Machine) -> Bool {
     and if before.pass == step.pass {
       after.edges == before.edges
     } else {
-      every position: Int {
-        is_between(after.edges, position)
-          == is_inside_fabric(before.loops.places, before.offset, position)
-      }
+      are_edges_of(after.edges, before.loops.places, before.offset)
     }
 }
 
@@ -308,15 +305,16 @@ spec fn Machine.is_empty(self, needle: Needle) -> Bool { @loops.on(needle).is_em
 
 type Verdict = plain | eyelet | fault(Problem)
 
-// What comes of laying yarn in a needle. An empty one between the fabric's edges makes a hole,
-// unless it's marked and its loops didn't leave the machine.
+// What comes of laying yarn in a needle. An empty one between the fabric's edges makes a hole, and
+// so does an emptied one at an edge, unless it's marked and its loops didn't leave the machine.
 spec fn verdict(needle: Needle, is_marked: Bool, machine: Machine, edges: Edges?) -> Verdict {
   last = machine.emptied.get(needle)
   if not machine.is_empty(needle) {
     if is_marked { :fault(:no_eyelet(needle, machine.loops.on(needle).size)) } else { :plain }
   } else if not is_marked or last?.fate == :off_needles {
-    is_inside = is_between(edges, along(needle, machine.offset))
-    if is_inside { :fault(:hole(needle, last?.step)) } else { :plain }
+    at = along(needle, machine.offset)
+    is_hole = is_between(edges, at) or (last is not none and is_at_or_between(edges, at))
+    if is_hole { :fault(:hole(needle, last?.step)) } else { :plain }
   } else if last is some(Emptying { step, fate: :parked(id) })
       and machine.loops.places.get(id) is some(:on(there))
       and machine.stitches.get(id)?.arrived_at() == step {
@@ -352,14 +350,18 @@ spec fn flags_just_holes(before: Machine, action: Action, is_marked: Bool, after
 // A pass's sweep begins at its first loop, and widens to take in each needle that it lays yarn in.
 spec fn notes_sweep(before: Machine, step: Step, after: Machine) -> Bool {
   if step.action is :knit(needle, _) | :tuck(needle, _) {
-    at = along(needle, before.offset)
-    after.misses.sweep is some(now)
-      and if before.pass == step.pass and before.misses.sweep is some(was) {
-        now.first == was.first and now.left == min(was.left, at) and now.right == max(was.right, at)
-      } else {
-        now.first == before.stitches.size and now.left == now.right == at
-      }
+    so_far = if before.pass == step.pass { before.misses.sweep } else { none }
+    widens(so_far, after.misses.sweep, before.stitches.size, along(needle, before.offset))
   }
+}
+
+spec fn widens(before: Sweep?, after: Sweep?, id: Int, at: Int) -> Bool {
+  after is some(now)
+    and if before is some(was) {
+      now.first == was.first and now.left == min(was.left, at) and now.right == max(was.right, at)
+    } else {
+      now.first == id and now.left == now.right == at
+    }
 }
 
 // The last step of a yarn pass adds one to the count of each loop that the pass missed. Nothing

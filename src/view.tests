@@ -707,15 +707,16 @@ test "a jump to a missing eyelet goes to the new loop, which is a plain stitch" 
 
 test "w goes to a held loop at the end of its pass, and a new limit checks it again" {
   var bench = Bench.of("{two_rows} transfer f1; {"> A knit f1-5; < A knit f1-5;".repeat(4)}")
-  screen = bench.press("w")
+  screen = bench.press("ww")  // The hole on f1 comes first.
   expect screen.contains("Pass 10 of 11 (line 11), step 5 of 5") and screen.contains("10!> A knit")
   expect screen.contains("2 knitted on f1 in A") and screen.contains("3 handed to b1")
-  expect screen.contains("Warnings: 1 of 1 so far (limits: span 4, loops 3, misses 6)")
+  expect screen.contains("Warnings: 2 of 2 so far (limits: span 4, loops 3, misses 6)")
 
   raised = bench.press("}")
-  expect raised.contains("Warnings: 0 of 1 so far") and raised.contains("Pass 10 of 11")
+  expect raised.contains("Warnings: 1 of 2 so far") and raised.contains("Pass 10 of 11")
   expect raised.contains("11 Held loop on b1: missed by 8 passes, and there since pass 3")
-  expect bench.press("}").contains("This program has none.")
+  cleared = bench.press("}")
+  expect cleared.contains("Warnings: 1 of 1 so far") and cleared.contains("4 Hole at f1")
 }
 
 test "the limit on misses stops at 0" {

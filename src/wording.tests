@@ -196,9 +196,10 @@ test "a mark changes nothing where the needle's loops left the machine" {
 
 test "a loop that's left behind is flagged once, by the pass that takes it over the limit" {
   left = "{start} transfer f1; {"> A knit f1-5; < A knit f1-5;".repeat(4)}"
-  expect listed(left) == ["10 Held loop on b1: missed by 7 passes, and there since pass 3"]
+  hole = "4 Hole at f1: it begins in pass 3, which emptied the needle"
+  expect listed(left) == [hole, "10 Held loop on b1: missed by 7 passes, and there since pass 3"]
   expect listed(left, Limits { misses: 0 })
-    == ["4 Held loop on b1: missed by 1 pass, and there since pass 3"]
+    == [hole, "4 Held loop on b1: missed by 1 pass, and there since pass 3"]
 }
 
 test "each loop keeps its own count of misses, through transfers and tucks" {
