@@ -880,3 +880,27 @@ test "a hole that faces the outermost stitch is drawn and traced like any other"
   expect bench.press("G").contains("4 A  {row}") and bench.top_row_has("O", :yellow)
   expect bench.press("wo").contains("Pass 3 of 4")
 }
+
+const wide = "needles 60; > A knit f11-50 b11-50; < A knit f11-50 b11-50;"
+
+test "a shift with no room nearby moves neither a loop nor the bed" {
+  var bench = Bench.of("{wide} shift {each("1 f30", "-1 f15")}")
+  _ = bench.press("nn")
+  before = copy bench.app.timeline.now.loops
+  screen = bench.press("n")
+  expect screen.contains("step 1 of 1: can't shift") and screen.contains("bed offset 0")
+  expect bench.app.timeline.now.loops == before
+}
+
+test "a shift with room within 4 moves its loops, however far it goes" {
+  (lines, bed, emptied, doubled) = each(
+    ("{wide} shift -1 f14", Bed.front, 14, 13),
+    ("{wide} shift 1 f11-13; shift 1 b11-13", Bed.front, 11, 14),
+    ("{wide} shift 1 f11-13; shift 1 b11-13", Bed.back, 11, 14),
+    ("needles 8; > A knit f1-5; < A knit f1-5; rack 4; shift 1 f1", Bed.front, 1, 2),
+    ("needles 30; > A knit f1; > B knit f30; rack 4; shift 29 f1", Bed.front, 1, 30),
+  )
+  var bench = Bench.of(lines)
+  expect bench.press("G").contains("This program has none.")
+  expect bench.loads(bed)[emptied - 1] == 0 and bench.loads(bed)[doubled - 1] == 2
+}

@@ -319,3 +319,16 @@ test "widening isn't a hole if the needle was unused, or faced no knitted stitch
   )
   expect listed(lines).is_empty()
 }
+
+const wide = "needles 60; > A knit f11-50 b11-50; < A knit f11-50 b11-50;"
+
+test "a shift in a wide rib is refused, and doesn't tear the fabric to find room" {
+  (distance, number) = each((1, 30), (-1, 15))
+  expect listed("{wide} shift {distance} f{number}", Limits { span: each(4, 100) })
+    == ["3 Shift refused: f{number} faces loops on b{number}, and no nearby offset has room"]
+}
+
+test "a shift is refused if the other bed has been racked too far away" {
+  expect listed("{plain} rack 5; shift 1 f1")
+    == ["4 Shift refused: f1 faces no needle, and no nearby offset has room"]
+}
