@@ -155,6 +155,7 @@ fn Model.shift_actions(self, distance: Int, named: [Needle]) -> List<Action> {
   outward = List.filled_by(@width, at => sign * (first.number - (at + 1)))
   (there, back) = outward
       .map(offset => (offset, offset + sign * distance))
+      .filter(((offset, _)) => -4 <= offset - @offset <= 4)
       .filter(((offset, _)) => @first_blocked(sources, offset) is none)
       .min_by(((one, other)) => ((one - @offset).abs(), (other - @offset).abs()))
     else return [:refuse_shift(@first_blocked(sources, @offset) else panic("it had room"))]

@@ -2,8 +2,8 @@
 part of shifts
 
 // If the steps from `start` on are a shift's, they take its loops where it asks and leave all
-// others where they were. If no offset has room they move nothing, and are flagged. The offset is
-// kept.
+// others where they were. If no nearby offset has room they move nothing, and are flagged. The
+// offset is kept.
 pub proof fn shifts_do_as_asked(
   shift: Shift,
   beds: Occupancy,
@@ -18,7 +18,7 @@ pub proof fn shifts_do_as_asked(
   require beds.describes(before) and shift.fits(beds.width)
   require steps[start..].map(step => step.action) == beds.plan(shift)
   claim after.offset == before.offset
-  claim if any offset: Offset { beds.has_room(shift, offset) } {
+  claim if beds.has_room_nearby(shift) {
     after.loops.places.size == before.loops.places.size
       and every id, was in before.loops.places { shift.takes(was, after.loops.places[id]) }
   } else {
@@ -80,6 +80,21 @@ spec fn Occupancy.has_room(self, shift: Shift, offset: Offset) -> Bool {
     from = Needle { bed: shift.bed, number }
     if @loaded.has(from) {
       from.opposite(offset, @width) is some(to) and not @loaded.has(to)
+    }
+  }
+}
+
+spec fn is_nearby(offset: Int, other: Int) -> Bool { (offset - other).abs() <= 4 }
+
+spec fn Occupancy.has_room_nearby(self, shift: Shift) -> Bool {
+  any offset: Offset { is_nearby(offset, @offset) and @has_room(shift, offset) }
+}
+
+// Whether these steps keep the bed near where it is, but for the shift's own distance.
+spec fn Occupancy.racks_only_nearby(self, actions: [Action], shift: Shift) -> Bool {
+  every action in actions {
+    if action is :rack(to) {
+      is_nearby(to, @offset) or is_nearby(to, @offset + shift.travel())
     }
   }
 }

@@ -51,7 +51,8 @@ pub fn Occupancy.follow(edit self, action: Action) {
 pub fn Occupancy.plan(self, shift: Shift) -> List<Action> {
   require shift.fits(@width)
   claim not result.is_empty()
-  claim if any offset: Offset { @has_room(shift, offset) } {
+  claim @racks_only_nearby(result, shift)
+  claim if @has_room_nearby(shift) {
     @is_route(result, shift, @offset)
   } else {
     result is [:refuse_shift(_)]
