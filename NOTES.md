@@ -1,12 +1,7 @@
 # Notes
 
 ## Open questions about the spec
-- **What should a shift do when the other bed is in the way?** The ticket has its loops always end
-  up along their own bed, but by rule 2 they can only get there by way of the other. If they joined
-  loops there, those would come back with them. So a shift racks to where they can all cross to
-  empty needles, however far that is. If no one offset has room, as in a rib on every needle, it's
-  flagged and moves nothing. Would you rather it never racked to find room, or that it tried harder,
-  by taking its stitches across a few at a time?
+None but the reviews' own, which are in REVIEWS.md.
 
 ## Rules that must always hold
 1. No loop goes missing. Each is on one needle, held by a later loop, or reported as dropped or
@@ -44,6 +39,7 @@
     loops passed through it.
 21. Knitting or tucking an emptied, unmarked needle is always flagged as a hole if it faced a knitted
     stitch as the pass began.
+22. A shift never racks by more than 4 to find room, and is refused only if there's none that near.
 
 ## Other rules
 - A loop is dropped when it's handed across where there's no needle opposite, or when a `drop` pass

@@ -91,8 +91,9 @@ goes by whatever last emptied it before, and if it was unused, it still is. A tr
 out always counts as emptying its needle.
 
 The loops need empty needles to cross to. If one of them faces loops, or no needle, the shift first
-racks to the nearest offset at which all of them face empty needles. That may be far away in a wide
-rib. If there's no such offset, the shift is flagged and moves nothing.
+racks to the nearest offset at which all of them face empty needles. It looks only within 4 of the
+bed's offset, whatever the limit on spans. If there's no room that near, as in the middle of a wide
+rib, the shift is flagged and moves nothing.
 
 ### Lace
 
@@ -148,7 +149,8 @@ unless it has one of the two warnings about eyelets below.
   spaces. Rows that the yarn is carried past count too, and so does stretching by a rack.
 - **Overloaded needle:** it holds more loops than the limit.
 - **Transfer refused:** it named a needle that isn't opposite, so its loops stayed where they were.
-- **Shift refused:** at no offset do all of its loops face empty needles, so none of them moved.
+- **Shift refused:** at no offset within 4 of the bed's do all of its loops face empty needles, so
+  none of them moved.
 
 Racking stretches a span while at least one of its loops is on a needle, and neither is in a wale
 that's been dropped or fastened off. A loop that's been knitted off hangs from the needle that now
@@ -189,12 +191,13 @@ These are proved of the machine, after every step of any program:
   loops. One that names any other needle is flagged, and moves nothing. No other step has that
   warning. A shift's own transfers and racks are steps like any others, so all of these rules hold
   of them.
-- **Shifts.** If there's an offset at which all of a shift's loops face empty needles, they end up on
-  the needles that it asks for, and every other loop stays where it was. If there isn't, it's flagged
-  and moves nothing. Either way, the bed offset ends as it began, and each needle of the other bed
-  keeps its record of the step that last emptied it, and of where that step sent its loops. This
-  assumes that every earlier step was taken into account when the shift's line was read, and that
-  its steps are labeled with its bed. Both are only tested.
+- **Shifts.** If there's an offset within 4 of the bed's at which all of a shift's loops face empty
+  needles, they end up on the needles that it asks for, and every other loop stays where it was. It
+  racks no further than that, but for its own distance. If there isn't, it's flagged and moves
+  nothing. Either way, the bed offset ends as it began, and each needle of the other bed keeps its
+  record of the step that last emptied it, and of where that step sent its loops. This assumes that
+  every earlier step was taken into account when the shift's line was read, and that its steps are
+  labeled with its bed. Both are only tested.
 - **Laying a span.** Its length is the straight line from the yarn's last loop to the needle,
   counting the rows that the yarn is carried past, and rounded up. It's flagged then if that's over
   the limit, and only if it is. A cut yarn starts a new end.

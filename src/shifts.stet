@@ -7,6 +7,9 @@ import ./machine { Machine, loses, state_after, stepped }
 import ./needles { Bed, Needle, Number, Offset }
 import ./program { Action, Step }
 
+// How far a shift may rack to find room for its loops. Much further would tear the fabric.
+const max_detour = 4
+
 // Moves the loops of some needles of one bed this far toward its higher numbers.
 pub data Shift { bed: Bed, numbers: List<Number>, distance: Int }
 
@@ -93,19 +96,19 @@ fn Occupancy.route(self, shift: Shift, start: Offset) -> List<Action> {
   steps
 }
 
-// The nearest other offset that has room for a shift. Of two, it's the one from which the bed
-// travels back toward where it is now.
+// The nearest other offset that has room for a shift, if one is near enough. Of two, it's the one
+// from which the bed travels back toward where it is now.
 fn Occupancy.nearest_room(self, shift: Shift) -> Offset? {
-  claim if result is some(offset) { @has_room(shift, offset) }
+  claim if result is some(offset) { is_nearby(offset, @offset) and @has_room(shift, offset) }
   claim if result is none {
     every offset: Offset {
-      if offset != @offset and offset.abs() < @width { not @has_room(shift, offset) }
+      if offset != @offset and is_nearby(offset, @offset) { not @has_room(shift, offset) }
     }
   }
 
   sources = @sources(shift)
   forward = if shift.travel() > 0 { 1 } else { -1 }
-  for gap in 1..@offset.abs() + @width {
+  for gap in 1..max_detour + 1 {
     invariant every offset: Offset {
       if 0 < (offset - @offset).abs() < gap { not @has_room(shift, offset) }
     }

@@ -23,7 +23,7 @@ test "a shift takes the steps that she'd have written out" {
 test "a shift first racks to the nearest offset that has room, if this one has none" {
   (before, shift, written_out) = each(
     ("> A knit f1; rack 1", "shift 1 f1", "rack 0; transfer f1; rack 1; transfer b1; rack 1"),
-    ("> A knit f1; rack 6", "shift 5 f1", "rack 0; transfer f1; rack 5; transfer b1; rack 6"),
+    ("> A knit f1; rack 4", "shift 5 f1", "rack 0; transfer f1; rack 5; transfer b1; rack 4"),
     ("> A knit f3 b3-4", "shift 1 f3", "rack 1; transfer f3; rack 2; transfer b2; rack 0"),
     // Both neighbors of the needle in the way are empty.
     ("> A knit f3 b3", "shift 1 f3", "rack -1; transfer f3; rack 0; transfer b4; rack 0"),
@@ -31,9 +31,9 @@ test "a shift first racks to the nearest offset that has room, if this one has n
     ("> A knit f3 b3", "shift 1 b3", "rack 1; transfer b3; rack 0; transfer f4; rack 0"),
     // The only room is at the far end of the other bed.
     (
-      "> A knit f1 b1-5; rack 6",
+      "> A knit f1 b1-5; rack -1",
       "shift 1 f1",
-      "rack -5; transfer f1; rack -4; transfer b6; rack 6",
+      "rack -5; transfer f1; rack -4; transfer b6; rack -1",
     ),
   )
   expect actions_of("{before}; {shift}") == actions_of("{before}; {written_out}")
@@ -41,6 +41,15 @@ test "a shift first racks to the nearest offset that has room, if this one has n
 
 test "a shift is refused whole if no one offset has room for all of its loops" {
   expect actions_of("> A knit f1-6 b2-6/2; shift 1 f1-2").last() == :refuse_shift(needles.front(2))
+}
+
+test "a shift is refused if the only room is more than 4 away" {
+  passes = each(
+    "> A knit f1; rack 6; shift 5 f1",
+    "> A knit f1 b1-5; rack 6; shift 1 f1",
+    "> A knit f1 b1-5; shift 1 f1",
+  )
+  expect actions_of(passes).last() == :refuse_shift(needles.front(1))
 }
 
 test "a shift moves just its own loops, or is refused, and keeps the offset" (draft: Draft) {
@@ -54,9 +63,14 @@ test "a shift moves just its own loops, or is refused, and keeps the offset" (dr
     named = ranges.flat_map(range => range.needles())
     raised = now.warnings[before.warnings.size..].map(warning => warning.problem)
     expect now.offset == before.offset and now.misses.counts == before.misses.counts
-    if raised is [:shift_refused(_, _)] {
-      expect now.loops == before.loops
-      expect now.loops.places.any(place => place is :on(needle) and needle.bed != named[0].bed)
+    sources = named.filter(needle => not before.loops.on(needle).is_empty())
+    nearby = List.filled_by(9, i => before.offset - 4 + i).filter_map(offset => Offset.of(offset))
+    has_room = nearby.any(offset => sources.all(from => {
+      from.opposite(offset, whole.width) is some(to) and before.loops.on(to).is_empty()
+    }))
+
+    if not has_room {
+      expect raised is [:shift_refused(_, _)] and now.loops == before.loops
       continue
     }
 

@@ -93,7 +93,7 @@ pub fn warning(raised: Warning, timeline: Timeline) -> Text {
     }
     :shift_refused(needle, opposite) => {
       faced = if opposite is some(other) { "loops on {other.name()}" } else { "no needle" }
-      "Shift refused: {needle.name()} faces {faced}, and no other offset has room"
+      "Shift refused: {needle.name()} faces {faced}, and no nearby offset has room"
     }
     :overloaded(needle, count) =>
       "Overloaded needle: {needle.name()} holds {count.with_noun("loop", "loops")}"

@@ -249,14 +249,14 @@ test "a shift's rack stretches the yarn between the beds, though the bed goes ba
 
 test "a shift is refused if its loops have no way across" {
   expect listed("needles 5; > A knit f1-5 b1-5; shift 1 f3 f2")
-    == ["2 Shift refused: f3 faces loops on b3, and no other offset has room"]
+    == ["2 Shift refused: f3 faces loops on b3, and no nearby offset has room"]
   expect listed("needles 5; > A knit f1-5 b1-5; rack 1; shift 1 f1")
-    == ["3 Shift refused: f1 faces no needle, and no other offset has room"]
+    == ["3 Shift refused: f1 faces no needle, and no nearby offset has room"]
 }
 
 test "a shift that racks to find room is flagged for the yarn that it stretches" {
-  expect listed("needles 6; > A knit b1; > B knit b2-5; > A knit f1; shift 1 f1")
-    == ["4 Long span of A from b1 (pass 1) to f1: racked to 5 needle spaces"]
+  expect listed("needles 6; > A knit b1; > B knit f1 b2-4; > A knit f2; shift 1 f1")
+    == ["4 Long span of A from b1 (pass 1) to f2: racked to 5 needle spaces"]
 }
 
 const plain = "needles 8; > A knit f1-5; < A knit f1-5;"

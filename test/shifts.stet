@@ -9,8 +9,8 @@ fn main() {
   driver.wait_for("This program has none.")
   driver.press("Gp", "Pass 60 of 61 (line 61), step 19998 of 19998: rack to 0")
 
-  // Each of thousands of offsets fails only after thousands of needles have been tried.
+  // Half of the nearby offsets fail only after thousands of needles have been tried.
   io.save("swatch.knit", "needles 9999\n> A knit f1-9999 b5000\nshift 1 f1-5000\n")
-  driver.press("r", "2 Shift refused: f5000 faces loops on b5000, and no other offset has room")
+  driver.press("r", "2 Shift refused: f5000 faces loops on b5000, and no nearby offset has room")
   driver.quit()
 }
