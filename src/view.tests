@@ -904,3 +904,36 @@ test "a shift with room within 4 moves its loops, however far it goes" {
   expect bench.press("G").contains("This program has none.")
   expect bench.loads(bed)[emptied - 1] == 0 and bench.loads(bed)[doubled - 1] == 2
 }
+
+// The first and last numbers that are shown along the front bed.
+fn front_numbers(screen: Str) -> Text {
+  drawn = picture(screen, 4)
+  numbers = drawn.lines()[3].words().list()
+  "{numbers[0]} to {numbers[numbers.size - 1]}"
+}
+
+test "the picture slides just far enough to show a swatch that fits" {
+  var bench = Bench.of("needles 60; > A knit f21-32; < A knit f21-32")
+  expect front_numbers(bench.press("n")) == "21 to 34"
+  expect front_numbers(bench.press("G")) == "19 to 32"
+  expect bench.click("V──V").contains("Pass 2 of 2 (line 3), step 12 of 12: knit f21 in A")
+}
+
+test "the picture stays on the carriage if the swatch is a stitch too wide" {
+  (last, shown) = each((34, "21 to 34"), (35, "14 to 27"))
+  var bench = Bench.of("needles 60; > A knit f21-{last}; < A knit f21-{last}")
+  expect front_numbers(bench.press("G")) == shown
+}
+
+test "a long rack leaves the fabric in view, along with the needles that hold it" {
+  var bench = Bench.of("needles 12; > A knit f1 b2; < B knit f1; > C knit b2; rack 9")
+  expect picture(bench.press("G"), 7) == """
+                                     1  2  3  4  5
+    back                             ·  ●  ·  ·  ·
+    front ●  ·  ·  ·  ·  ·  ·  ·  ·  ·  ·  ·
+          1  2  3  4  5  6  7  8  9  10 11 12
+     3 C  │   ∩
+     2 B  V   │
+     1 A  V───∩
+    """
+}
