@@ -937,3 +937,51 @@ test "a long rack leaves the fabric in view, along with the needles that hold it
      1 A  V───∩
     """
 }
+
+// A draft's fabric reaches both ends of its bed, so these passes work near the middle of a wide
+// one.
+type Aside = Int where -9 <= it <= 9
+type SwatchPass = row(is_leftward: Bool, Bed, Aside, Aside) | transfer(Bed) | drop(Bed) | rack(Near)
+
+fn SwatchPass.written(self) -> Text {
+  match self {
+    :row(is_leftward, bed, one, other) => {
+      range = "{bed.letter}{30 + min(one, other)}-{30 + max(one, other)}"
+      "{if is_leftward { "<" } else { ">" }} A tuck {range}"
+    }
+    :transfer(bed) => "transfer {bed.letter}30-45"
+    :drop(bed) => "drop {bed.letter}30-45"
+    :rack(offset) => "rack {offset}"
+  }
+}
+
+test "the picture slides no further than it must to show all the fabric, and only if that fits" (
+  passes: List<SwatchPass>,
+  choices: List<u8>,
+  columns: Roomy,
+) {
+  lines = passes.first_items(6).map(pass => pass.written()).join("\n")
+  var bench = Bench.new("needles 60\n> A knit f29-32\n{lines}", (columns, 24), Limits { loops: 1 })
+  keys = "np.,GhjklHLw"
+  chosen = choices.first_items(8).map(choice => keys[Int(choice) % keys.size])
+  for key in concat(["nnnnnnn", chosen]) {
+    screen = bench.press("{Char(key)}")
+    now = bench.app.timeline.now
+    shown = hooks_on_screen(screen, :front, now.offset).keys()
+    wanted = now.stitches.map(stitch => stitch.position) + now.loops.places.filter_map(place => {
+      if place is :on(needle) { needle.position(now.offset) } else { none }
+    })
+
+    // Where it would be with no regard for the fabric.
+    var usual = Window.around(bench.app.focus(), bench.app.reach, 0, 3 * shown.size)
+    if bench.app.watched_needle() is some(needle) {
+      usual = usual.slid_to(needle.position(now.offset))
+    }
+
+    best = List
+      .filled_by(shown.size, back => wanted[0] - back)
+      .filter(first => wanted.all(position => first <= position < first + shown.size))
+      .min_by(first => (first - usual.first).abs())
+    expect shown[0] == (best else usual.first)
+  }
+}
