@@ -97,5 +97,7 @@ None but the reviews' own, which are in REVIEWS.md.
 - A jump to an overload or a held loop, by a key or a click, slides the view just far enough to show
   its needle. That lasts while the machine is at that step, until another jump, a new limit, Esc or
   a cursor key, even one that has nowhere to go.
+- Dropped stitches count toward whether the fabric fits the picture. Sliding to show it all can leave
+  the carriage out of view, if that's at an empty needle.
 - A jump that stays on the same step only moves the cursor, and `b` doesn't undo it.
 - A reload keeps the limits and the pass number, and forgets the cursor and earlier jumps.

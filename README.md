@@ -40,6 +40,9 @@ too many. The screen has a key to the fabric's symbols.
 | `r` | Reload the file after you've edited it |
 | Esc, `?`, `q` | Put the cursor away, list the keys, quit |
 
+The picture follows the cursor, or else the carriage. If every stitch made so far and every needle
+that holds loops fit in its width together, it slides just far enough to show them all.
+
 A jump to an overload or a held loop shows that needle, even if its loop was made too far away for
 the cursor to be in view as well. Moving the cursor brings it back.
 
@@ -234,6 +237,8 @@ These are proved of moving through a program:
 - **Limits.** A new machine, a whole run and any stepping keep the program's width and the limits
   that they were given. A reload keeps the limits. Changing them checks the whole program again
   with the new ones, and stays at the same step.
+- **Sliding the picture.** Given the fabric's two ends, the picture slides as little as it can to
+  cover both, and not at all if they don't fit. Finding those ends, and drawing, are only tested.
 
 The rest is only tested:
 
@@ -260,7 +265,8 @@ The rest is only tested:
   straight to the same step. On generated programs, long floats are drawn where their warnings say,
   stitches lean toward where their wales go on, and just the passes with warnings are marked.
   Fastening off changes only its own loop in the picture. Needle numbers are checked on beds of any
-  width, and so is what a jump to an overload shows. The rest of the screen has only examples.
+  width, and so is what a jump to an overload shows. The picture's position is checked on generated
+  swatches, after any of a dozen keys. The rest of the screen has only examples.
 
 The proofs are about calls that return, so nothing proves that the program can't crash. The indexes
 and sums that the compiler can't show to be safe are checked as it runs.

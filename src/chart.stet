@@ -4,6 +4,7 @@ import ./loops { LoopId }
 import ./machine { Machine, Stitch }
 import ./needles { Needle, Offset }
 import ./program { Program }
+import ./window { Reach }
 
 // A row has the loops from `start` up to `end`, which were made at this bed offset.
 pub data Row { pass: Size, offset: Offset, start: LoopId, end: LoopId }
@@ -11,10 +12,14 @@ pub data Row { pass: Size, offset: Offset, start: LoopId, end: LoopId }
 // A loop was made on a needle, or handed to it.
 type Arrival { step: Size, id: LoopId }
 
+// A loop was made outside all of the earlier ones, and the fabric then reached this far.
+type Widening { id: LoopId, reach: Reach }
+
 pub type Chart {
   // The oldest row is first.
   rows: List<Row>,
   arrivals: Map<Needle, List<Arrival>>,
+  widenings: List<Widening>,
 }
 
 pub fn Chart.new(whole: Program, finished: Machine) -> Chart {
@@ -41,7 +46,29 @@ pub fn Chart.new(whole: Program, finished: Machine) -> Chart {
   }
 
   for _, edit list in arrivals { list.sort_by_int(arrival => arrival.step) }
-  Chart { rows, arrivals }
+  Chart { rows, arrivals, widenings: find_widenings(finished.stitches) }
+}
+
+fn find_widenings(stitches: [Stitch]) -> List<Widening> {
+  var found = List<Widening>()
+  for id, stitch in stitches {
+    (at, so_far) = (stitch.position, found.last()?.reach)
+    reach = so_far?.including(at) else Reach { left: at, right: at }
+    if so_far != reach { found.push(Widening { id, reach }) }
+  }
+
+  found
+}
+
+// From the leftmost to the rightmost of the stitches made so far and the needles that hold loops.
+pub fn Chart.fabric_reach(self, now: Machine) -> Reach? {
+  count = @widenings.partition_point(widening => widening.id < now.stitches.size)
+  var reach = try @widenings.get(count - 1)?.reach
+  for needle, hook in now.loops.hooks {
+    if not hook.is_empty() { reach = reach.including(needle.position(now.offset)) }
+  }
+
+  reach
 }
 
 // How many rows have been begun.

@@ -206,6 +206,10 @@ fn machine_panel(edit app: App) {
         shown = shown.slid_to(needle.position(app.timeline.now.offset))
       }
 
+      if app.timeline.chart.fabric_reach(app.timeline.now) is some(reach) {
+        shown = shown.slid_over(reach)
+      }
+
       active = app.timeline.latest_step()?.action.needle()
       ui.canvas(height: :fixed(beds.rows), (edit frame) => {
         beds.draw(edit frame, shown, app.timeline.now, active, app.pointed())

@@ -557,7 +557,7 @@ test "a jump to an overload shows its loop's stitch too, if both fit" {
 // read from the needles' numbers.
 fn hooks_on_screen(screen: Str, bed: Bed, offset: Int) -> Map<Int, Text> {
   drawn = picture(screen, 4)
-  lines = drawn.lines()
+  lines = drawn.split('\n').list()
   labels = [(lines[0], offset), (lines[3], 0)].filter_map(((line, shift)) => {
     number = try (try line.words().first()).to_int()
     (line.size - line.trim_start().size, number + shift)

@@ -8,9 +8,14 @@ pub const cells_per_position = 3
 // `gutter` is the room for labels on the left. Then come `count` positions, from `first`.
 pub data Window { gutter: Size, first: Int, count: Size }
 
-// The positions that any needle reaches during a program.
+// The positions from `left` to `right`, with both included.
 pub data Reach { left: Int, right: Int }
 
+pub fn Reach.including(self, position: Int) -> Reach {
+  Reach { left: min(@left, position), right: max(@right, position) }
+}
+
+// The positions that any needle reaches during a program.
 pub fn Reach.of(whole: Program) -> Reach {
   var reach = Reach { left: 1, right: whole.width }
   for step in whole.steps {
@@ -43,6 +48,28 @@ pub fn Window.slid_to(self, position: Int) -> Window {
   }
 
   Window { ..self, first: min(max(@first, position - @count + 1), position) }
+}
+
+// Slides just far enough to show all of these positions, or stays put if they don't fit.
+pub fn Window.slid_over(self, wanted: Reach) -> Window {
+  require wanted.left <= wanted.right
+  claim result.gutter == @gutter and result.count == @count
+  claim if wanted.right - wanted.left < @count {
+    covers(result.first, @count, wanted)
+  } else {
+    result.first == @first
+  }
+
+  claim every other: Int {
+    if covers(other, @count, wanted) { (result.first - @first).abs() <= (other - @first).abs() }
+  }
+
+  if wanted.right - wanted.left >= @count { return self }
+  @slid_to(wanted.left).slid_to(wanted.right)
+}
+
+spec fn covers(first: Int, count: Int, wanted: Reach) -> Bool {
+  first <= wanted.left and wanted.right < first + count
 }
 
 pub fn Window.column(self, position: Int) -> Int {
