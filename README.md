@@ -173,6 +173,9 @@ no rack is flagged for it, however far the beds move.
 - A file can't tell a slip from widening back onto a needle that was used earlier. So that's flagged
   as a hole if the needle faces a knitted stitch. Widening onto an unused needle isn't.
 - A mark on an unused needle makes an eyelet, even in the cast-on.
+- Widening the inner edge of one of two pieces is called a hole, unless it's marked.
+- A stitch that's left behind beyond the edge of every later pass is never flagged as held.
+- Carried yarn counts only the rows of the wale that it comes from.
 - A dropped loop's two spans stay two, so the longer float that it leaves isn't measured. The drop's
   own warning covers that place.
 

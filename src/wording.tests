@@ -332,3 +332,25 @@ test "a shift is refused if the other bed has been racked too far away" {
   expect listed("{plain} rack 5; shift 1 f1")
     == ["4 Shift refused: f1 faces no needle, and no nearby offset has room"]
 }
+
+test "widening back onto a needle is a hole if that faces a knitted stitch" {
+  narrowed = "{rib} transfer b6; > A knit f1-6 b1-5; < A knit f1-6 b1-5;"
+  expect listed("{narrowed} > A knit f1-6 b1-6")
+    == ["6 Hole at b6: it begins in pass 3, which emptied the needle"]
+}
+
+test "widening the inner edge of one of two pieces is a hole, unless it's marked" {
+  pieces = "needles 12; > A knit f1-4; < A knit f1-4; > B knit f9-12; < B knit f9-12;"
+  expect listed("{pieces} > A knit f1-5")
+    == ["5 Hole at f5: it begins here, on a needle that was unused"]
+  expect listed("{pieces} > A knit f1-5 eyelet f5").is_empty()
+}
+
+test "a stitch that's left beyond the edge of every later pass isn't flagged as held" {
+  expect listed("{plain} transfer f1; {"> A knit f2-5; < A knit f2-5;".repeat(15)}").is_empty()
+}
+
+test "carried yarn counts only the rows of the wale that it comes from" {
+  rows = "needles 8; > B knit f1-8; < B knit f1-8; > A knit f1-8;"
+  expect listed("{rows}{"< A knit f2-8; > A knit f2-8;".repeat(5)} > B knit f2-8").is_empty()
+}
