@@ -153,7 +153,6 @@ pub proof fn no_hole_hides_behind_a_stitch(
 
   edges_are_from_the_start_of_the_pass(after, steps)
   prove has_stitch_at(began.loops.places, began.offset, along(needle, began.offset))
-  prove is_at_or_between(after.edges, along(needle, began.offset))
   prove flags_just_holes(before, last.action, false, after)
 }
 
