@@ -964,7 +964,7 @@ test "the picture slides no further than it must to show all the fabric, and onl
   var bench = Bench.new("needles 60\n> A knit f29-32\n{lines}", (columns, 24), Limits { loops: 1 })
   keys = "np.,GhjklHLw"
   chosen = choices.first_items(8).map(choice => keys[Int(choice) % keys.size])
-  for key in concat(["nnnnnnn", chosen]) {
+  for key in concat(["gnnnnnnn", chosen]) {
     screen = bench.press("{Char(key)}")
     now = bench.app.timeline.now
     shown = hooks_on_screen(screen, :front, now.offset).keys()
@@ -979,7 +979,7 @@ test "the picture slides no further than it must to show all the fabric, and onl
     }
 
     best = List
-      .filled_by(shown.size, back => wanted[0] - back)
+      .filled_by(shown.size, back => (wanted.first() else usual.first) - back)
       .filter(first => wanted.all(position => first <= position < first + shown.size))
       .min_by(first => (first - usual.first).abs())
     expect shown[0] == (best else usual.first)
