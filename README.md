@@ -179,6 +179,13 @@ no rack is flagged for it, however far the beds move.
 - A dropped loop's two spans stay two, so the longer float that it leaves isn't measured. The drop's
   own warning covers that place.
 
+### Other limits
+
+- A shift's loops all cross together, at the nearest offset with room, even where another way would
+  stretch the yarn less. If it's refused, shifting the stitches one at a time may still move them.
+- A double click is two jumps. The first moves the fabric, so the second may select another stitch.
+- Many racks over needles that only ever tuck make stepping slow.
+
 ## What's proved, and what's tested
 
 The proofs start from a program's steps, once its file has been read, and stop short of the screen.
