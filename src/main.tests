@@ -27,6 +27,14 @@ test "q quits, and the terminal is put back" {
   expect Stdout.out.contains("knit f4 in A")
 }
 
+test "q quits while the keys are listed, too" {
+  run_as_written()
+  Fs.files["swatch.knit"] = copy "needles 4\n> A knit f1-4\n< A knit f1-4".bytes
+  Stdin.after(1s, "?")
+  Stdin.after(2s, "q")
+  expect main() == 0 and Stdout.out.contains("reload the file")
+}
+
 test "Ctrl-C isn't a success" {
   run_as_written()
   Stdin.after(1s, "\x03")

@@ -88,6 +88,12 @@ test "an overloaded needle is marked" {
   expect bench.frame().runs()[4].any(run => run.text == "2" and run.style.color == :red)
 }
 
+test "a heap of more than 99 loops is shown as 99+" {
+  (tucks, shown) = each((99, "front 99 ·"), (100, "front  99+·"))
+  var bench = Bench.of("needles 2; {"> A tuck f1;".repeat(tucks)}")
+  expect picture(bench.press("G"), 4).lines()[2] == shown
+}
+
 test "the window follows the carriage along a wide bed" {
   var bench = Bench.new("needles 400\n> A knit f1-301")
   expect bench.press("n").contains("299   301   303")
@@ -157,6 +163,39 @@ test "the arrows point at a stitch, Enter jumps to its pass, and b comes back" {
   expect jumped.contains("Pass 4 of 23 (line 8), step 9 of 12: knit f4 in A")
   expect jumped.contains("Loop: on f4") and jumped.contains("7 handed to f5")
   expect bench.press("b") == screen
+}
+
+test "a jump that stays on the same step needs no b of its own" {
+  var bench = Bench.of("needles 4; > A knit f1-4; < A knit f1-4")
+  screen = bench.press("Gkj\r\rb")
+  expect screen.contains("Pass 2 of 2 (line 3), step 4 of 4")
+  expect screen.contains("│1 knitted on f1 in A")
+}
+
+test "Page Down and Page Up move ten rows, and Esc puts the cursor away" {
+  (page_down, page_up) = ("\x1b[6~", "\x1b[5~")
+  var bench = Bench.of("needles 4; {"> A knit f1-4; < A knit f1-4;".repeat(15)}")
+  screen = bench.press("Gk{page_down}")
+  story = screen.cut_text("Loop: in the fabric").1 else panic("there's no story")
+  expect story.lines()[1].starts_with("│20 knitted on f1 in A")
+  expect bench.press(page_down).contains("│10 knitted on f1 in A")
+  expect bench.press(page_up) == screen
+
+  cleared = bench.press("\x1b")
+  expect cleared.contains("Symbols") and not cleared.contains("knitted on")
+  expect cleared.contains("Pass 30 of 30")
+}
+
+test "a double click is two jumps" {
+  var bench = Bench.of("needles 4; {"> A knit f1-4; < A knit f1-4;".repeat(15)}")
+  _ = bench.press("G")
+  click = MouseEvent { act: :press(:left), column: 38, row: 10, mods: :plain }
+  for pass in [26, 22] {
+    bench.session.send_event(:mouse(click))
+    expect bench.press("").contains("Pass {pass} of 30")
+  }
+
+  expect bench.press("b").contains("Pass 26 of 30")
 }
 
 test "a click on a stitch jumps to its pass" {
@@ -321,6 +360,12 @@ test "a new limit can clear the warning that was jumped to" {
   expect bench.press("w+").contains("This program has none.")
 }
 
+test "= raises the limit on spans, as + does" {
+  var bench = Bench.of("needles 9; > A knit f1 f6")
+  screen = bench.press(each("=", "+"))
+  expect screen.contains("(limits: span 5,") and screen.contains("This program has none.")
+}
+
 test "a notice stays until the next key" {
   var bench = Bench.new(mistakes)
   bench.app.notice = "Reloaded"
@@ -339,6 +384,14 @@ test "? lists the keys" {
   var bench = Bench.new(mistakes)
   expect bench.press("?").contains("reload the file")
   expect not bench.press("?").contains("reload the file")
+}
+
+test "the list of keys stays up, and nothing steps, until Esc closes it" {
+  var bench = Bench.of("needles 4; > A knit f1-4; < A knit f1-4")
+  screen = bench.press("?n")
+  expect screen.contains("reload the file") and screen.starts_with("Ready to knit 2 passes")
+  closed = bench.press("\x1b")
+  expect not closed.contains("reload the file") and closed.starts_with("Ready to knit 2 passes")
 }
 
 type Input = key(u8) | click(column: u8, row: u8)
@@ -793,6 +846,27 @@ test "a shift onto an empty needle finishes its eyelet" {
   expect screen.contains("This program has none.") and screen.contains("4 A  V──V──V──o──V──V")
 }
 
+test "a shift finishes an eyelet if it takes the stitch that was left behind" {
+  var bench = Bench.of("{two_rows} transfer f3; shift 1 b3; > A knit f1-5 eyelet f3")
+  screen = bench.press("G")
+  expect screen.contains("This program has none.") and screen.contains("5 A     V──V──o──V│─V")
+  expect bench.loads(:back) == [0, 0, 0, 1, 0]
+}
+
+test "stitches that can't be shifted together may go one at a time" {
+  rows = "needles 8; > A knit f1-6 b1-6; < A knit f1-6 b1-6;"
+  var together = Bench.of("{rows} shift 1 f4-6")
+  refused = together.press("G")
+  expect refused.contains("Warnings: 1 of 1")
+  expect refused.contains("3 Shift refused: f4 faces loops on b4, and no nearby offset has room")
+
+  var in_turn = Bench.of("{rows} shift 1 f6; shift 1 f5; shift 1 f4")
+  moved = in_turn.press("G")
+  expect moved.contains("Warnings: 2 of 2") and in_turn.loads(:front) == [1, 1, 1, 0, 1, 1, 1, 0]
+  expect moved.contains("5 Long span of A from f7 to b5: racked to 5 needle spaces")
+  expect moved.contains("5 Long span of A from f6 to b4: racked to 5 needle spaces")
+}
+
 test "a shift on the back bed goes by needle numbers, and keeps the offset" {
   var bench = Bench.of("needles 5; > A knit b1-5; < A knit b1-5; rack 1; shift -1 b3")
   screen = bench.press("G")
@@ -923,6 +997,11 @@ test "the picture stays on the carriage if the swatch is a stitch too wide" {
   (last, shown) = each((34, "21 to 34"), (35, "14 to 27"))
   var bench = Bench.of("needles 60; > A knit f21-{last}; < A knit f21-{last}")
   expect front_numbers(bench.press("G")) == shown
+}
+
+test "sliding to the fabric can leave the carriage out of view" {
+  var bench = Bench.of("needles 60; > A knit f21-24; < A knit f21-24; drop f50")
+  expect front_numbers(bench.press("G")) == "21 to 34"
 }
 
 test "a long rack leaves the fabric in view, along with the needles that hold it" {

@@ -259,6 +259,13 @@ test "a shift that racks to find room is flagged for the yarn that it stretches"
     == ["4 Long span of A from b1 (pass 1) to f2: racked to 5 needle spaces"]
 }
 
+test "a shift takes the nearest room, even if another way would stretch the yarn less" {
+  row = "A knit f1-12 b1-3 b5-8 b10-12;"
+  rows = "needles 12; > {row} < {row}"
+  expect listed("{rows} shift -2 f7").count(line => line.starts_with("3 Long span")) == 8
+  expect listed("{rows} rack 3; transfer f7; rack 1; transfer b4; rack 0").is_empty()
+}
+
 const plain = "needles 8; > A knit f1-5; < A knit f1-5;"
 const rib = "needles 6; > A knit f1-6 b1-6; < A knit f1-6 b1-6;"
 
