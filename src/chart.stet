@@ -1,9 +1,10 @@
 // Arranges the loops as a chart, with a row for each pass that lays yarn. It's built once from the
 // finished machine, and each question takes the machine as it is now.
 import ./loops { LoopId }
-import ./machine { Machine, Stitch }
+import ./machine { Machine }
 import ./needles { Needle, Offset }
 import ./program { Program }
+import ./stitches { Stitch }
 import ./window { Reach }
 
 // A row has the loops from `start` up to `end`, which were made at this bed offset.

@@ -2,8 +2,9 @@
 import extra/tui { Frame, Style }
 import ./chart { Chart, Row }
 import ./loops { LoopId }
-import ./machine { Machine, Stitch }
+import ./machine { Machine }
 import ./needles { Bed, Needle }
+import ./stitches { Stitch }
 import ./styles { alarm, caution, muted, yarn_color }
 import ./window { Window }
 

@@ -1,8 +1,10 @@
 // Yarn that's laid in an empty needle has nothing below it. Inside the fabric that leaves a hole,
 // but when casting on or widening it doesn't. A hole that's meant to be there is an eyelet.
 import ./loops { LoopId, Loops, Place }
-import ./needles { Offset }
+import ./needles { Needle, Offset }
 import ./spans { along }
+import ./stitches { Stitch }
+import ./warnings { Problem }
 
 // What became of the loops that a needle gave up.
 pub type Fate =
@@ -21,6 +23,75 @@ pub data Edges { left: Int, right: Int }
 pub fn Edges.surround(self, position: Int) -> Bool { @left < position < @right }
 
 pub fn Edges.include(self, position: Int) -> Bool { @left <= position <= @right }
+
+// What the machine remembers in order to judge the yarn that it lays.
+pub type Holes {
+  // Where the fabric was as the latest pass began.
+  pub readonly edges: Edges? = none,
+  // When and how each needle last gave up its loops. Those that a shift passes through it aren't
+  // its own.
+  pub readonly emptied: Map<Needle, Emptying> = Map(),
+}
+
+pub fn Holes.new() -> Holes { Holes {} }
+
+pub fn Holes.begin_pass(edit self, loops: Loops, offset: Offset) {
+  @edges = fabric_edges(loops, offset)
+}
+
+pub fn Holes.note_emptied(edit self, needle: Needle, step: Size, fate: Fate) {
+  @emptied[needle] = Emptying { step, fate }
+}
+
+// `began_at` is the step where a hole or an eyelet began, if there's one under the loop.
+pub data Finding { fault: Problem?, began_at: Size?, is_eyelet: Bool }
+
+// Judges a loop that's about to be made, so `loops` and `stitches` don't have it yet.
+pub fn Holes.judge(
+  self,
+  new: Stitch,
+  is_marked: Bool,
+  loops: Loops,
+  stitches: [Stitch],
+) -> Finding {
+  expects_eyelet = is_marked and not @has_lost_its_loops(new.needle, loops)
+  fault = if expects_eyelet {
+    @eyelet_fault(new.needle, loops, stitches)
+  } else {
+    @hole_fault(new.needle, new.position, loops)
+  }
+
+  is_eyelet = expects_eyelet and fault is none
+  is_open = is_eyelet or fault is some(:hole(_, _) | :unfinished_eyelet(_, _, _))
+  began_at = if is_open { @emptied.get(new.needle)?.step else new.made_at } else { none }
+  Finding { fault, began_at, is_eyelet }
+}
+
+// Whether a needle is empty because its loops left the machine, which no mark makes an eyelet of.
+fn Holes.has_lost_its_loops(self, needle: Needle, loops: Loops) -> Bool {
+  loops.on(needle).is_empty() and @emptied.get(needle)?.fate == :off_needles
+}
+
+// What would be wrong with laying yarn in this needle, if no eyelet is expected there.
+fn Holes.hole_fault(self, needle: Needle, position: Int, loops: Loops) -> Problem? {
+  edges = try @edges
+  if not loops.on(needle).is_empty() { return none }
+
+  // An empty needle at an edge faces the outermost stitch. That's only widening if it's unused.
+  emptied_at = @emptied.get(needle)?.step
+  is_hole = if emptied_at is none { edges.surround(position) } else { edges.include(position) }
+  if is_hole { :hole(needle, emptied_at) } else { none }
+}
+
+// What would keep an eyelet from forming at this needle.
+fn Holes.eyelet_fault(self, needle: Needle, loops: Loops, stitches: [Stitch]) -> Problem? {
+  held = loops.on(needle).size
+  if held > 0 { return :no_eyelet(needle, held) }
+
+  Emptying { step, fate: :parked(id) } = (try @emptied.get(needle)) else return none
+  :on(now) = loops.places[id] else return none
+  if stitches[id].arrived_at() == step { :unfinished_eyelet(needle, step, now) } else { none }
+}
 
 pub spec fn is_between(edges: Edges?, position: Int) -> Bool {
   edges is some(both) and both.left < position < both.right
@@ -65,7 +136,7 @@ spec fn holder_position(place: Place, places: [Place], offset: Int) -> Int? {
 
 // Loops that have only been cast on don't count, since a cast-on often takes two passes, and the
 // second fills the gaps in the first.
-pub fn fabric_edges(loops: Loops, offset: Offset) -> Edges? {
+fn fabric_edges(loops: Loops, offset: Offset) -> Edges? {
   claim are_edges_of(result, loops.places, offset)
 
   positions = loops.hooks.filter_map((needle, hook) => {

@@ -1,47 +1,18 @@
 // The machine takes a program's steps, remembers what became of each loop, and warns of mistakes.
 part runs, step_rules
 
-import ./holes { Edges, Emptying, Fate, are_edges_of, has_stitch_at, is_at_or_between, is_between }
+import ./holes {
+  Edges, Emptying, Fate, Holes, are_edges_of, has_stitch_at, is_at_or_between, is_between,
+}
 import ./loops { LoopId, Loops, hangs_from }
 import ./misses { Held, Misses, Sweep, goes_over, has_loop_from, is_first_over, is_missed }
 import ./needles { Needle, Number, Offset, are_facing }
 import ./program { Action, Program, Step, Yarn, loops_made }
 import ./spans { Span, along, is_rounded_distance, pull, reaches }
+import ./stitches { Move, Stitch }
 import ./warnings {
   DropCause, Limits, Problem, Warning, reports_drop, reports_fastening, reports_held_loop,
   reports_hole, reports_overload, reports_span,
-}
-
-pub data Move { step: Size, to: Needle }
-
-// The history of one loop. Times are positions in the program's steps.
-pub data Stitch {
-  made_at: Size,
-  needle: Needle,
-  // Where that needle was along the machine when it made the loop.
-  position: Int,
-  yarn: Yarn,
-  is_tuck: Bool,
-  // If there's a hole under the loop, the step where that began.
-  hole_began_at: Size? = none,
-  // Whether that hole was meant, and has formed as it should.
-  is_eyelet: Bool = false,
-  moves: List<Move> = [],
-  // The loop that was drawn through this one. It stays set if both are dropped later.
-  holder: LoopId? = none,
-  // The loop that its yarn goes on to.
-  next: LoopId? = none,
-  dropped_at: Size? = none,
-  fastened_at: Size? = none,
-}
-
-pub fn Stitch.last_needle(self) -> Needle { @moves.last()?.to else @needle }
-
-// The step that last handed the loop over, or else made it.
-pub fn Stitch.arrived_at(self) -> Size { @moves.last()?.step else @made_at }
-
-pub spec fn Stitch.action(self) -> Action {
-  if @is_tuck { :tuck(@needle, @yarn) } else { :knit(@needle, @yarn) }
 }
 
 pub type Machine {
@@ -55,15 +26,12 @@ pub type Machine {
   pub readonly spans: List<Span?> = [],
   // The latest loop of each yarn that has been used and not cut.
   pub readonly yarn_ends: Map<Yarn, LoopId> = Map(),
+  pub readonly holes: Holes = Holes.new(),
   pub readonly misses: Misses = Misses.new(),
   // In the order that they arose.
   pub readonly warnings: List<Warning> = [],
-  // The pass of the latest step, and where the fabric was as that pass began.
+  // The pass of the latest step.
   pass: Size? = none,
-  edges: Edges? = none,
-  // When and how each needle last gave up its loops. Those that a shift passes through it aren't
-  // its own.
-  pub readonly emptied: Map<Needle, Emptying> = Map(),
 }
   claim @stitches.size == @loops.places.size == @spans.size == @misses.counts.size
   // A loop's history agrees with where it is, and with the span that leads on from it.
@@ -132,7 +100,7 @@ pub fn Machine.new(width: Number, limits: Limits) -> Machine {
   claim result.width == width and result.limits == limits
   claim result.steps_taken == 0 and result.offset == 0
   claim result.stitches.is_empty() and result.warnings.is_empty()
-  claim result.pass is none and result.emptied.is_empty()
+  claim result.pass is none and result.holes.emptied.is_empty()
 
   Machine { width, limits }
 }
@@ -259,7 +227,7 @@ pub fn Machine.apply(edit self, step: Step) {
   claim span_warnings_are_real(old self, step.action, self)
   claim notes_fabric(old self, step, self)
   claim if ends_a_stopover(step, old self) {
-    identical(@emptied, old @emptied)
+    identical(@holes.emptied, old @holes.emptied)
   } else {
     notes_emptied_needles(old self, self)
   }
@@ -273,7 +241,7 @@ pub fn Machine.apply(edit self, step: Step) {
 
   if @pass != step.pass {
     @pass = step.pass
-    @edges = holes.fabric_edges(@loops, @offset)
+    @holes.begin_pass(@loops, @offset)
     @misses.begin_pass()
   }
 
@@ -334,22 +302,11 @@ fn Machine.make_loop(edit self, needle: Needle, yarn: Yarn, is_tuck: Bool, is_ma
 
   span = @span_to(needle, yarn)
   position = needle.position(@offset)
-  expects_eyelet = is_marked and not @has_lost_its_loops(needle)
-  fault = if expects_eyelet { @eyelet_fault(needle) } else { @hole_fault(needle) }
-  is_eyelet = expects_eyelet and fault is none
-  is_open = is_eyelet or fault is some(:hole(_, _) | :unfinished_eyelet(_, _, _))
-  hole_began_at = if is_open { @emptied.get(needle)?.step else @steps_taken } else { none }
+  made = Stitch { made_at: @steps_taken, needle, position, yarn, is_tuck }
+  found = @holes.judge(made, is_marked, @loops, @stitches)
 
   id = if is_tuck { @loops.tuck(needle) } else { @loops.knit(needle) }
-  @stitches.push(Stitch {
-    made_at: @steps_taken,
-    needle,
-    position,
-    yarn,
-    is_tuck,
-    hole_began_at,
-    is_eyelet,
-  })
+  @stitches.push(Stitch { ..made, hole_began_at: found.began_at, is_eyelet: found.is_eyelet })
 
   for done, held in @loops.below[id] {
     invariant every each, place in @loops.places {
@@ -376,7 +333,7 @@ fn Machine.make_loop(edit self, needle: Needle, yarn: Yarn, is_tuck: Bool, is_ma
   @yarn_ends[yarn] = id
   @misses.add_loop(position)
 
-  if fault is some(problem) {
+  if found.fault is some(problem) {
     @warnings.push(Warning { step: @steps_taken, subject: id, problem })
   }
 
@@ -389,32 +346,6 @@ fn Machine.make_loop(edit self, needle: Needle, yarn: Yarn, is_tuck: Bool, is_ma
   }
 
   if overload(@loops, needle, @limits, @steps_taken) is some(warning) { @warnings.push(warning) }
-}
-
-// Whether a needle is empty because its loops left the machine, which no mark makes an eyelet of.
-fn Machine.has_lost_its_loops(self, needle: Needle) -> Bool {
-  @loops.on(needle).is_empty() and @emptied.get(needle)?.fate == :off_needles
-}
-
-// What would be wrong with laying yarn in this needle, if no eyelet is expected there.
-fn Machine.hole_fault(self, needle: Needle) -> Problem? {
-  edges = try @edges
-  if not @loops.on(needle).is_empty() { return none }
-
-  // An empty needle at an edge faces the outermost stitch. That's only widening if it's unused.
-  (position, emptied_at) = (needle.position(@offset), @emptied.get(needle)?.step)
-  is_hole = if emptied_at is none { edges.surround(position) } else { edges.include(position) }
-  if is_hole { :hole(needle, emptied_at) } else { none }
-}
-
-// What would keep an eyelet from forming at this needle.
-fn Machine.eyelet_fault(self, needle: Needle) -> Problem? {
-  held = @loops.on(needle).size
-  if held > 0 { return :no_eyelet(needle, held) }
-
-  Emptying { step, fate: :parked(id) } = (try @emptied.get(needle)) else return none
-  :on(now) = @loops.places[id] else return none
-  if @stitches[id].arrived_at() == step { :unfinished_eyelet(needle, step, now) } else { none }
 }
 
 // Measures the yarn from its latest loop to this needle, before the needle takes it. If that loop
@@ -552,7 +483,7 @@ fn Machine.transfer(edit self, from: Needle, expected: Needle?, is_stopover: Boo
   }
 
   claim if is_stopover and from.opposite(@offset, @width) is not none {
-    identical(@emptied, old @emptied)
+    identical(@holes.emptied, old @holes.emptied)
   } else {
     notes_emptied_needles(old self, self)
   }
@@ -600,7 +531,7 @@ fn Machine.transfer(edit self, from: Needle, expected: Needle?, is_stopover: Boo
   }
 
   @loops.hand_over(from, to)
-  if not is_stopover { @emptied[from] = Emptying { step: @steps_taken, fate } }
+  if not is_stopover { @holes.note_emptied(from, @steps_taken, fate) }
   if overload(@loops, to, @limits, @steps_taken) is some(warning) { @warnings.push(warning) }
 }
 
@@ -634,7 +565,7 @@ fn Machine.drop(edit self, needle: Needle, cause: DropCause) {
   }
 
   subject = lost.first() else return
-  @emptied[needle] = Emptying { step: @steps_taken, fate: :off_needles }
+  @holes.note_emptied(needle, @steps_taken, :off_needles)
   for done, id in lost {
     invariant every each, was in old @stitches {
       @stitches[each].dropped_at
@@ -663,7 +594,7 @@ fn Machine.fasten_off(edit self, needle: Needle, id: LoopId) {
   claim notes_emptied_needles(old self, self)
 
   @loops.fasten_off(needle)
-  @emptied[needle] = Emptying { step: @steps_taken, fate: :off_needles }
+  @holes.note_emptied(needle, @steps_taken, :off_needles)
   @stitches[id].fastened_at = @steps_taken
   @warnings.push(Warning { step: @steps_taken, subject: id, problem: :fastened_off(needle) })
 }

@@ -107,7 +107,7 @@ pub proof fn edges_are_from_the_start_of_the_pass(machine: Machine, steps: [Step
   require machine.has_taken(steps), steps.size > 0
   claim machine.pass == steps[steps.size - 1].pass
   claim state_after(machine.width, machine.limits, steps[..before_last_pass(steps)]) is some(began)
-    and are_edges_of(machine.edges, began.loops.places, began.offset)
+    and are_edges_of(machine.holes.edges, began.loops.places, began.offset)
 
   decreases steps.size
 
@@ -147,7 +147,7 @@ pub proof fn no_hole_hides_behind_a_stitch(
   require last.action is :knit(_, _) | :tuck(_, _) and last.action.needle() == needle
   require before.is_empty(needle) and not last.is_marked
 
-  claim if before.emptied.get(needle) is some(emptying) {
+  claim if before.holes.emptied.get(needle) is some(emptying) {
     raised(before, after).first()?.problem == :hole(needle, emptying.step)
   }
 
@@ -193,7 +193,13 @@ spec fn was_last_emptied(
 
 pub proof fn needles_know_when_they_were_emptied(machine: Machine, steps: [Step], needle: Needle) {
   require machine.has_taken(steps)
-  claim was_last_emptied(machine.emptied.get(needle)?.step, steps.size, needle, machine, steps)
+  claim was_last_emptied(
+    machine.holes.emptied.get(needle)?.step,
+    steps.size,
+    needle,
+    machine,
+    steps,
+  )
   decreases steps.size
 
   if steps.size > 0
@@ -237,7 +243,7 @@ pub proof fn holes_know_where_they_began(machine: Machine, steps: [Step], id: Lo
 // What a needle remembers of its loops is what became of them at the step that emptied it.
 pub proof fn needles_know_where_their_loops_went(machine: Machine, steps: [Step], needle: Needle) {
   require machine.has_taken(steps)
-  claim if machine.emptied.get(needle) is some(last) {
+  claim if machine.holes.emptied.get(needle) is some(last) {
     last.step < steps.size
       and state_after(machine.width, machine.limits, steps[..last.step]) is some(full)
       and state_after(machine.width, machine.limits, steps[..last.step + 1]) is some(empty)

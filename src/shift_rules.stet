@@ -56,7 +56,7 @@ pub proof fn shifts_keep_the_other_beds_history(
   require steps[start..].map(step => step.action) == beds.plan(shift)
   require every at in start..steps.size { steps[at].shifted_bed == shift.bed }
   require needle.bed != shift.bed
-  claim after.emptied.get(needle) == before.emptied.get(needle)
+  claim after.holes.emptied.get(needle) == before.holes.emptied.get(needle)
 
   actions = beds.plan(shift)
   if beds.is_route(actions, shift, beds.offset) {
@@ -368,7 +368,8 @@ proof fn steps_keep_history(
 
   spec spot = Spot { place: :dropped, offset: before.offset }
   claim if carried(spot, actions, after.width) is some(end) {
-    after.offset == end.offset and after.emptied.get(needle) == before.emptied.get(needle)
+    after.offset == end.offset
+      and after.holes.emptied.get(needle) == before.holes.emptied.get(needle)
   }
 
   decreases actions.size
@@ -393,7 +394,7 @@ proof fn a_step_keeps_history(before: Machine, step: Step, after: Machine, needl
 
   spec spot = Spot { place: :dropped, offset: before.offset }
   claim if carried_once(spot, step.action, before.width) is not none {
-    after.emptied.get(needle) == before.emptied.get(needle)
+    after.holes.emptied.get(needle) == before.holes.emptied.get(needle)
   }
 
   if before.loops.on(needle).first() is some(id) { a_step_carries_loops(before, step, after, id) }

@@ -251,9 +251,9 @@ spec fn span_warnings_are_real(before: Machine, action: Action, after: Machine) 
 spec fn notes_fabric(before: Machine, step: Step, after: Machine) -> Bool {
   after.pass == step.pass
     and if before.pass == step.pass {
-      after.edges == before.edges
+      after.holes.edges == before.holes.edges
     } else {
-      are_edges_of(after.edges, before.loops.places, before.offset)
+      are_edges_of(after.holes.edges, before.loops.places, before.offset)
     }
 }
 
@@ -269,11 +269,11 @@ spec fn ends_a_stopover(step: Step, machine: Machine) -> Bool {
 spec fn notes_emptied_needles(before: Machine, after: Machine) -> Bool {
   every needle: Needle {
     if after.is_empty(needle) and not before.is_empty(needle) {
-      after.emptied.get(needle) is some(last)
+      after.holes.emptied.get(needle) is some(last)
         and last.step == before.steps_taken
         and last.fate == fate_of(needle, before, after)
     } else {
-      after.emptied.get(needle) == before.emptied.get(needle)
+      after.holes.emptied.get(needle) == before.holes.emptied.get(needle)
     }
   }
 }
@@ -308,7 +308,7 @@ type Verdict = plain | eyelet | fault(Problem)
 // What comes of laying yarn in a needle. An empty one between the fabric's edges makes a hole, and
 // so does an emptied one at an edge, unless it's marked and its loops didn't leave the machine.
 spec fn verdict(needle: Needle, is_marked: Bool, machine: Machine, edges: Edges?) -> Verdict {
-  last = machine.emptied.get(needle)
+  last = machine.holes.emptied.get(needle)
   if not machine.is_empty(needle) {
     if is_marked { :fault(:no_eyelet(needle, machine.loops.on(needle).size)) } else { :plain }
   } else if not is_marked or last?.fate == :off_needles {
@@ -328,9 +328,9 @@ spec fn verdict(needle: Needle, is_marked: Bool, machine: Machine, edges: Edges?
 // flagged or noted as either.
 spec fn flags_just_holes(before: Machine, action: Action, is_marked: Bool, after: Machine) -> Bool {
   if action is :knit(needle, _) | :tuck(needle, _) {
-    found = verdict(needle, is_marked, before, after.edges)
+    found = verdict(needle, is_marked, before, after.holes.edges)
     is_open = before.is_empty(needle) and found is not :plain
-    began_at = before.emptied.get(needle)?.step else before.steps_taken
+    began_at = before.holes.emptied.get(needle)?.step else before.steps_taken
     after.stitches.get(before.stitches.size) is some(new)
       and new.is_eyelet == (found is :eyelet)
       and new.hole_began_at == (if is_open { began_at } else { none })
