@@ -308,19 +308,10 @@ fn Machine.make_loop(edit self, needle: Needle, yarn: Yarn, is_tuck: Bool, is_ma
   id = if is_tuck { @loops.tuck(needle) } else { @loops.knit(needle) }
   @stitches.push(Stitch { ..made, hole_began_at: found.began_at, is_eyelet: found.is_eyelet })
 
-  for done, held in @loops.below[id] {
-    invariant every each, place in @loops.places {
-      if place is :held_by(later) and (later != id or @loops.below[id][..done].has(each)) {
-        @stitches[each].holder == later
-      }
-    }
-
-    invariant every each, was in old @stitches {
-      @stitches[each].holder == if @loops.below[id][..done].has(each) { id } else { was.holder }
-    }
-
-    @stitches[held].holder = id
-  }
+  link_wale(edit @stitches, @loops.below[id], id)
+  link_yarn(edit @stitches, edit @spans, span)
+  @yarn_ends[yarn] = id
+  @misses.add_loop(position)
 
   // This step only shortens the search for a proof.
   prove every each, was in old @stitches {
@@ -328,24 +319,25 @@ fn Machine.make_loop(edit self, needle: Needle, yarn: Yarn, is_tuck: Bool, is_ma
       and @stitches[each].last_needle() == was.last_needle()
   }
 
-  if span is some(laid) { @stitches[laid.from].next = id }
-  @spans.push(span)
-  @yarn_ends[yarn] = id
-  @misses.add_loop(position)
+  flag(edit @warnings, @steps_taken, id, found.fault)
+  flag(edit @warnings, @steps_taken, id, laid_too_long(span, id, needle, @limits))
+  flag(edit @warnings, @steps_taken, id, overload(@loops, needle, @limits))
+}
 
-  if found.fault is some(problem) {
-    @warnings.push(Warning { step: @steps_taken, subject: id, problem })
+// Notes on each of the loops `below` that `new` was drawn through it.
+fn link_wale(edit stitches: List<Stitch>, below: [LoopId], new: LoopId) {
+  claim stitches.size == (old stitches).size
+  claim every id, was in old stitches {
+    stitches[id] == if below.has(id) { Stitch { ..was, holder: new } } else { was }
   }
 
-  if span is some(laid) and laid.length > @limits.span {
-    @warnings.push(Warning {
-      step: @steps_taken,
-      subject: id,
-      problem: :long_span(id, laid.length, :laid, (laid.start, needle)),
-    })
-  }
+  for id in below { stitches[id].holder = new }
+}
 
-  if overload(@loops, needle, @limits, @steps_taken) is some(warning) { @warnings.push(warning) }
+// Adds the span that leads to the newest loop, and notes that loop on the one that it leads from.
+fn link_yarn(edit stitches: List<Stitch>, edit spans: List<Span?>, span: Span?) {
+  if span is some(laid) { stitches[laid.from].next = spans.size }
+  spans.push(span)
 }
 
 // Measures the yarn from its latest loop to this needle, before the needle takes it. If that loop
@@ -532,7 +524,9 @@ fn Machine.transfer(edit self, from: Needle, expected: Needle?, is_stopover: Boo
 
   @loops.hand_over(from, to)
   if not is_stopover { @holes.note_emptied(from, @steps_taken, fate) }
-  if overload(@loops, to, @limits, @steps_taken) is some(warning) { @warnings.push(warning) }
+  if overload(@loops, to, @limits) is some(problem) {
+    @warnings.push(Warning { step: @steps_taken, subject: @loops.on(to).last(), problem })
+  }
 }
 
 fn Machine.refuse_shift(edit self, needle: Needle) {
@@ -599,8 +593,19 @@ fn Machine.fasten_off(edit self, needle: Needle, id: LoopId) {
   @warnings.push(Warning { step: @steps_taken, subject: id, problem: :fastened_off(needle) })
 }
 
-fn overload(loops: Loops, needle: Needle, limits: Limits, step: Size) -> Warning? {
-  hook = loops.on(needle)
-  if hook.size <= limits.loops { return none }
-  Warning { step, subject: hook.last(), problem: :overloaded(needle, hook.size) }
+// Raises a warning, if there is a fault.
+fn flag(edit warnings: List<Warning>, step: Size, subject: LoopId?, take fault: Problem?) {
+  if take fault is some(problem) { warnings.push(Warning { step, subject, problem }) }
+}
+
+// `span` has just been laid, and ends at the loop `to` on this needle.
+fn laid_too_long(span: Span?, to: LoopId, needle: Needle, limits: Limits) -> Problem? {
+  laid = try span
+  if laid.length <= limits.span { return none }
+  :long_span(to, laid.length, :laid, (laid.start, needle))
+}
+
+fn overload(loops: Loops, needle: Needle, limits: Limits) -> Problem? {
+  count = loops.on(needle).size
+  if count > limits.loops { :overloaded(needle, count) } else { none }
 }
