@@ -133,107 +133,44 @@ pub fn Machine.needle_after(self, id: LoopId, step: Size) -> Needle? {
   stitch.moves.last_where(move => move.step <= step)?.to else stitch.needle
 }
 
+// The rules that this claims are defined in step_rules.stet.
 pub fn Machine.apply(edit self, step: Step) {
   claim @steps_taken == old @steps_taken + 1
   claim @width == old @width and @limits == old @limits
-
-  // A knit or a tuck makes one loop, which remembers that step. No other step makes any.
-  claim if step.action is :knit(_, _) | :tuck(_, _) {
-    @stitches.size == (old @stitches).size + 1
-      and @stitches[(old @stitches).size].made_at == old @steps_taken
-      and @stitches[(old @stitches).size].action() == step.action
-  } else {
-    @stitches.size == (old @stitches).size
-  }
-
-  claim if step.action is :knit(needle, _) | :tuck(needle, _) {
-    @loops.places.last() == :on(needle)
-  }
-
-  // It leaves the loops on other needles where they are.
-  claim if step.action is :knit(needle, _) | :tuck(needle, _) {
-    every id, was in old @loops.places { was == :on(needle) or @loops.places[id] == was }
-  }
-
-  // A loop never forgets how it was made.
-  claim every id, was in old @stitches {
-    @stitches[id].made_at == was.made_at and @stitches[id].action() == was.action()
-  }
-
-  claim every id, was in old @stitches { @stitches[id].hole_began_at == was.hole_began_at }
-  claim every id, was in old @stitches { @stitches[id].is_eyelet == was.is_eyelet }
-
-  // A loop only ever changes needle by a transfer, to the needle opposite at the current offset.
-  claim every id, was in old @loops.places {
-    if @loops.places[id] is :on(now) and was != :on(now) {
-      step.action is :transfer(from, _) and was == :on(from) and are_facing(from, now, @offset)
-    }
-  }
-
-  // A transfer does move all of its loops there, unless the program expected another needle.
-  claim if step.action is :transfer(from, expected)
-      and from.opposite(@offset, @width) is some(to)
-      and (expected is none or expected == to) {
-    every id, was in old @loops.places {
-      if was == :on(from) { @loops.places[id] == :on(to) }
-    }
-  }
-
   claim @offset == if step.action is :rack(to) { to } else { old @offset }
-
-  // A new loop is joined by a span to the last loop of the same yarn.
-  claim if step.action is :knit(_, yarn) | :tuck(_, yarn) {
-    @yarn_ends.get(yarn) == (old @spans).size
-      and @spans[(old @spans).size]?.from == (old @yarn_ends).get(yarn)
-  }
-
-  // No span is forgotten, and a yarn's end stays where it is until that yarn is used or cut.
-  claim every id, was in old @spans { @spans[id]?.from == was?.from }
-  claim every yarn: Yarn {
-    step.action.yarn() == yarn or @yarn_ends.get(yarn) == (old @yarn_ends).get(yarn)
-  }
-
-  claim if step.action is :cut(yarn) { not @yarn_ends.has(yarn) }
-
-  // A loop's yarn goes on only to the next loop that's made with it before any cut.
-  claim every id, was in old @stitches {
-    @stitches[id].next
-      == if step.action is :knit(_, yarn) | :tuck(_, yarn) and (old @yarn_ends).get(yarn) == id {
-        (old @stitches).size
-      } else {
-        was.next
-      }
-  }
-
-  // Once a span is laid, it gets longer only by being pulled further than it has been.
-  claim every id, was in old @spans {
-    if was is some(yarn) {
-      @spans[id]?.length == max(yarn.length, pull(yarn.from, id, @loops.places, @offset))
-    }
-  }
-
-  // These say exactly which faults a step finds. They're defined in step_rules.stet.
   claim only_adds_warnings(old self, self)
-  claim overloads_are_real(raised(old self, self), old @loops, @loops, @limits.loops)
-  claim overloads_are_flagged(raised(old self, self), old @loops, @loops, @limits.loops)
+
+  // Making and moving loops.
+  claim makes_just_its_loop(old self, step.action, self)
+  claim remembers_how_loops_were_made(old self, self)
+  claim keeps_wales(old self, step.action, self)
+  claim moves_loops_only_across(old self, step.action, self)
+  claim transfers_every_loop(old self, step.action, self)
+  claim notes_arrivals(old self, self)
   claim refuses_just_wrong_targets(old self, step.action, self)
   claim flags_just_refused_shifts(old self, step.action, self)
+  claim overloads_are_real(old self, self)
+  claim overloads_are_flagged(old self, self)
+
+  // Letting loops go.
   claim drops_just_what_falls(old self, step.action, self)
   claim fastens_just_cut_ends(old self, step.action, self)
   claim fastening_harms_nothing(old self, step.action, self)
-  claim keeps_wales(old self, step.action, self)
+
+  // The yarn between loops.
+  claim tracks_yarn_ends(old self, step.action, self)
+  claim joins_loops_of_one_yarn(old self, step.action, self)
   claim measures_laid_span(old self, step.action, self)
   claim flags_just_long_laid_spans(old self, step.action, self)
+  claim keeps_or_stretches_spans(old self, self)
   claim span_warnings_are_real(old self, step.action, self)
-  claim notes_fabric(old self, step, self)
-  claim if ends_a_stopover(step, old self) {
-    identical(@holes.emptied, old @holes.emptied)
-  } else {
-    notes_emptied_needles(old self, self)
-  }
 
-  claim notes_arrivals(old self, self)
+  // Holes and eyelets.
+  claim notes_fabric(old self, step, self)
+  claim keeps_needles_history(old self, ends_a_stopover(step, old self), self)
   claim flags_just_holes(old self, step.action, step.is_marked, self)
+
+  // Loops that passes miss.
   claim notes_sweep(old self, step, self)
   claim counts_just_misses(old self, step, self)
   claim held_loops_are_real(old self, self)
@@ -261,44 +198,30 @@ pub fn Machine.apply(edit self, step: Step) {
 }
 
 fn Machine.make_loop(edit self, needle: Needle, yarn: Yarn, is_tuck: Bool, is_marked: Bool) {
-  claim @loops.stay_or_leave(old @loops)
-  claim @loops.places.last() == :on(needle)
-  claim every id, was in old @loops.places { was == :on(needle) or @loops.places[id] == was }
-  claim @misses.counts == old @misses.counts + [0]
-  claim widens(old @misses.sweep, @misses.sweep, (old @stitches).size, along(needle, @offset))
+  spec action = if is_tuck { Action.tuck(needle, yarn) } else { Action.knit(needle, yarn) }
+  claim only_adds_warnings(old self, self)
   claim every warning in raised(old self, self) {
     warning.problem is not :held_loop(_, _, _) | :not_opposite(_, _, _) | :shift_refused(_, _)
   }
 
-  claim @yarn_ends.get(yarn) == (old @spans).size
-  claim every other: Yarn {
-    other == yarn or @yarn_ends.get(other) == (old @yarn_ends).get(other)
-  }
-
-  claim @spans[(old @spans).size]?.from == (old @yarn_ends).get(yarn)
-  claim @stitches.size == (old @stitches).size + 1
-  claim @stitches.last() is some(new)
-    and new.made_at == @steps_taken
-    and (new.needle, new.yarn, new.is_tuck) == (needle, yarn, is_tuck)
-
-  claim every id, stitch in @stitches { stitch.dropped_at == (old @stitches).get(id)?.dropped_at }
-  claim fastens_nothing(old self, self)
-  claim every id, was in old @stitches {
-    @stitches[id].next
-      == if (old @yarn_ends).get(yarn) == id { (old @stitches).size } else { was.next }
-  }
-
-  spec action = if is_tuck { Action.tuck(needle, yarn) } else { Action.knit(needle, yarn) }
+  claim makes_just_its_loop(old self, action, self)
+  claim remembers_how_loops_were_made(old self, self)
   claim keeps_wales(old self, action, self)
+  claim @loops.stay_or_leave(old @loops)
+  claim notes_arrivals(old self, self)
+  claim overloads_are_real(old self, self)
+  claim overloads_are_flagged(old self, self)
+  claim drops_just_what_falls(old self, action, self)
+  claim fastens_nothing(old self, self)
+  claim tracks_yarn_ends(old self, action, self)
+  claim joins_loops_of_one_yarn(old self, action, self)
   claim measures_laid_span(old self, action, self)
   claim flags_just_long_laid_spans(old self, action, self)
   claim span_warnings_are_real(old self, action, self)
   claim notes_emptied_needles(old self, self)
-  claim notes_arrivals(old self, self)
   claim flags_just_holes(old self, action, is_marked, self)
-  claim only_adds_warnings(old self, self)
-  claim overloads_are_real(raised(old self, self), old @loops, @loops, @limits.loops)
-  claim overloads_are_flagged(raised(old self, self), old @loops, @loops, @limits.loops)
+  claim @misses.counts == old @misses.counts + [0]
+  claim widens(old @misses.sweep, @misses.sweep, (old @stitches).size, along(needle, @offset))
 
   span = @span_to(needle, yarn)
   position = needle.position(@offset)
@@ -420,12 +343,7 @@ fn Machine.rack(edit self, offset: Offset) {
   claim only_adds_warnings(old self, self)
   claim every warning in raised(old self, self) { warning.problem is :long_span(_, _, _, _) }
   claim span_warnings_are_real(old self, :rack(offset), self)
-  claim every id, was in old @spans { @spans[id]?.from == was?.from }
-  claim every id, was in old @spans {
-    if was is some(yarn) {
-      @spans[id]?.length == max(yarn.length, pull(yarn.from, id, @loops.places, offset))
-    }
-  }
+  claim keeps_or_stretches_spans(old self, self)
 
   pulled = @spans_at_needles()
   @offset = offset
@@ -461,37 +379,24 @@ fn Machine.rack(edit self, offset: Offset) {
 }
 
 fn Machine.transfer(edit self, from: Needle, expected: Needle?, is_stopover: Bool) {
-  claim if from.opposite(@offset, @width) is some(target)
-      and (expected is none or expected == target) {
-    every id, was in old @loops.places {
-      if was == :on(from) { @loops.places[id] == :on(target) }
-    }
-  }
-
-  claim every id, was in old @loops.places {
-    if @loops.places[id] is :on(now) and was != :on(now) {
-      was == :on(from) and are_facing(from, now, @offset)
-    }
-  }
-
-  claim if is_stopover and from.opposite(@offset, @width) is not none {
-    identical(@holes.emptied, old @holes.emptied)
-  } else {
-    notes_emptied_needles(old self, self)
-  }
-
-  claim notes_arrivals(old self, self)
+  spec action = Action.transfer(from, expected)
+  claim only_adds_warnings(old self, self)
   claim every warning in raised(old self, self) {
     warning.problem is :not_opposite(_, _, _) | :dropped(_, _, _, _) | :overloaded(_, _)
   }
 
-  claim refuses_just_wrong_targets(old self, :transfer(from, expected), self)
-  claim keeps_wales(old self, :transfer(from, expected), self)
-  claim drops_just_what_falls(old self, :transfer(from, expected), self)
+  claim keeps_wales(old self, action, self)
+  claim moves_loops_only_across(old self, action, self)
+  claim transfers_every_loop(old self, action, self)
+  claim notes_arrivals(old self, self)
+  claim refuses_just_wrong_targets(old self, action, self)
+  claim overloads_are_real(old self, self)
+  claim overloads_are_flagged(old self, self)
+  claim drops_just_what_falls(old self, action, self)
   claim fastens_nothing(old self, self)
-  claim only_adds_warnings(old self, self)
-  claim overloads_are_real(raised(old self, self), old @loops, @loops, @limits.loops)
-  claim overloads_are_flagged(raised(old self, self), old @loops, @loops, @limits.loops)
+
+  spec is_handed_back = is_stopover and from.opposite(old @offset, old @width) is not none
+  claim keeps_needles_history(old self, is_handed_back, self)
 
   opposite = from.opposite(@offset, @width)
   if expected is some(named) and opposite != named {

@@ -82,11 +82,16 @@ pub proof fn cut_ends_follow_the_program(machine: Machine, steps: [Step], id: Lo
   decreases steps.size
 
   loops_know_their_steps(machine, steps)
+  prove is_cut_end(id, machine)
+    == (stitch.next is none and machine.yarn_ends.get(stitch.yarn) != id)
   if steps.size > 0
       and state_after(machine.width, machine.limits, steps[..steps.size - 1]) is some(before) {
     loops_know_their_steps(before, steps[..steps.size - 1])
     if id < before.stitches.size {
       cut_ends_follow_the_program(before, steps[..steps.size - 1], id)
+      was = before.stitches[id]
+      prove stitch.yarn == was.yarn and stitch.made_at == was.made_at
+      prove is_cut_end(id, before) == (was.next is none and before.yarn_ends.get(was.yarn) != id)
     }
   }
 }

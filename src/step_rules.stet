@@ -12,24 +12,73 @@ spec fn raised(before: Machine, after: Machine) -> [Warning] {
   after.warnings[min(before.warnings.size, after.warnings.size)..]
 }
 
+// A knit or a tuck makes one loop, on its needle, which remembers that step. It leaves the loops on
+// other needles where they are. No other step makes any.
+spec fn makes_just_its_loop(before: Machine, action: Action, after: Machine) -> Bool {
+  if action is :knit(needle, _) | :tuck(needle, _) {
+    after.stitches.size == before.stitches.size + 1
+      and after.stitches[before.stitches.size].made_at == before.steps_taken
+      and after.stitches[before.stitches.size].action() == action
+      and after.loops.places.last() == :on(needle)
+      and every id, was in before.loops.places {
+        was == :on(needle) or after.loops.places[id] == was
+      }
+  } else {
+    after.stitches.size == before.stitches.size
+  }
+}
+
+// A loop never forgets how it was made.
+spec fn remembers_how_loops_were_made(before: Machine, after: Machine) -> Bool {
+  every id, was in before.stitches {
+    after.stitches.get(id) is some(now)
+      and now.made_at == was.made_at
+      and now.action() == was.action()
+      and now.hole_began_at == was.hole_began_at
+      and now.is_eyelet == was.is_eyelet
+  }
+}
+
+// A loop only ever changes needle by a transfer, to the needle opposite at the current offset.
+spec fn moves_loops_only_across(before: Machine, action: Action, after: Machine) -> Bool {
+  before.loops.places.size <= after.loops.places.size and every id, was in before.loops.places {
+    if after.loops.places[id] is :on(now) and was != :on(now) {
+      action is :transfer(from, _) and was == :on(from) and are_facing(from, now, after.offset)
+    }
+  }
+}
+
+// A transfer does move all of its loops there, unless the program expected another needle.
+spec fn transfers_every_loop(before: Machine, action: Action, after: Machine) -> Bool {
+  if action is :transfer(from, expected)
+      and from.opposite(after.offset, after.width) is some(to)
+      and (expected is none or expected == to) {
+    every id, was in before.loops.places {
+      if was == :on(from) { after.loops.places.get(id) == :on(to) }
+    }
+  }
+}
+
 // Each overload warning is of a needle that has just got a loop, and now holds too many.
-spec fn overloads_are_real(new: [Warning], before: Loops, after: Loops, limit: Int) -> Bool {
-  every warning in new {
+spec fn overloads_are_real(before: Machine, after: Machine) -> Bool {
+  every warning in raised(before, after) {
     if warning.problem is :overloaded(needle, count) {
-      count == after.on(needle).size
-        and count > limit
+      count == after.loops.on(needle).size
+        and count > after.limits.loops
         and warning.subject is some(id)
-        and after.places.get(id) == :on(needle)
-        and before.places.get(id) != :on(needle)
+        and after.loops.places.get(id) == :on(needle)
+        and before.loops.places.get(id) != :on(needle)
     }
   }
 }
 
 // A needle is flagged again for each step that gives it a loop and leaves it with too many.
-spec fn overloads_are_flagged(new: [Warning], before: Loops, after: Loops, limit: Int) -> Bool {
-  every id, place in after.places {
-    if place is :on(needle) and before.places.get(id) != place and after.on(needle).size > limit {
-      reports_overload(new, needle, after.on(needle).size)
+spec fn overloads_are_flagged(before: Machine, after: Machine) -> Bool {
+  every id, place in after.loops.places {
+    if place is :on(needle)
+        and before.loops.places.get(id) != place
+        and after.loops.on(needle).size > after.limits.loops {
+      reports_overload(raised(before, after), needle, after.loops.on(needle).size)
     }
   }
 }
@@ -198,6 +247,39 @@ pub proof fn wales_lead_to_their_needles(machine: Machine, id: LoopId) {
   if machine.loops.places[id] is :held_by(later) { wales_lead_to_their_needles(machine, later) }
 }
 
+// A yarn ends at its newest loop until it's cut. Every other yarn's end stays where it is.
+spec fn tracks_yarn_ends(before: Machine, action: Action, after: Machine) -> Bool {
+  (if action is :knit(_, yarn) | :tuck(_, yarn) { after.yarn_ends.get(yarn) == before.spans.size })
+    and (if action is :cut(yarn) { not after.yarn_ends.has(yarn) })
+    and every yarn: Yarn {
+      action.yarn() == yarn or after.yarn_ends.get(yarn) == before.yarn_ends.get(yarn)
+    }
+}
+
+// A new loop is joined by a span to the last loop of the same yarn. So a loop's yarn goes on only
+// to the next loop that's made with it before any cut.
+spec fn joins_loops_of_one_yarn(before: Machine, action: Action, after: Machine) -> Bool {
+  (if action is :knit(_, yarn) | :tuck(_, yarn) {
+    after.spans.get(before.spans.size) is some(span) and span?.from == before.yarn_ends.get(yarn)
+  })
+    and every id, was in before.stitches {
+      is_joined = action is :knit(_, yarn) | :tuck(_, yarn) and before.yarn_ends.get(yarn) == id
+      after.stitches.get(id) is some(now)
+        and now.next == if is_joined { before.stitches.size } else { was.next }
+    }
+}
+
+// No span is forgotten, and one gets longer only by being pulled further than it has been.
+spec fn keeps_or_stretches_spans(before: Machine, after: Machine) -> Bool {
+  every id, was in before.spans {
+    after.spans.get(id) is some(now)
+      and now?.from == was?.from
+      and if was is some(yarn) {
+        now?.length == max(yarn.length, pull(yarn.from, id, after.loops.places, after.offset))
+      }
+  }
+}
+
 // A new span is as long as the straight line from the yarn's last loop to the needle, rounded up.
 spec fn measures_laid_span(before: Machine, action: Action, after: Machine) -> Bool {
   if action is :knit(needle, yarn) | :tuck(needle, yarn)
@@ -258,14 +340,23 @@ spec fn notes_fabric(before: Machine, step: Step, after: Machine) -> Bool {
 }
 
 // Whether a step hands a shift's loops back to their own bed, from a needle that they were only
-// passing through. That leaves each needle's history as it was.
+// passing through.
 spec fn ends_a_stopover(step: Step, machine: Machine) -> Bool {
   step.action is :transfer(from, _)
     and from.opposite(machine.offset, machine.width) is some(to)
     and step.shifted_bed == to.bed
 }
 
-// Otherwise, a needle remembers the latest step that took its last loops, and what became of them.
+// Handing a shift's loops back leaves each needle's history as it was. Any other step adds to it.
+spec fn keeps_needles_history(before: Machine, is_handed_back: Bool, after: Machine) -> Bool {
+  if is_handed_back {
+    identical(after.holes.emptied, before.holes.emptied)
+  } else {
+    notes_emptied_needles(before, after)
+  }
+}
+
+// A needle remembers the latest step that took its last loops, and what became of them.
 spec fn notes_emptied_needles(before: Machine, after: Machine) -> Bool {
   every needle: Needle {
     if after.is_empty(needle) and not before.is_empty(needle) {
