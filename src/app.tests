@@ -1,13 +1,11 @@
 import ./generated { Draft }
-import ./parser
+import ./swatches { program_of }
 
 fn knitted(take whole: Program) -> App {
   var app = App.new("test.knit", whole, Limits {})
   app.timeline.seek(app.timeline.program.steps.size)
   app
 }
-
-fn after(passes: Str) -> App { knitted(parser.parse("needles 9\n{passes}")) }
 
 // The pass and the needle that made the stitch under the cursor.
 fn App.spot(self) -> Text {
@@ -16,7 +14,7 @@ fn App.spot(self) -> Text {
 }
 
 test "left and right don't depend on the way that the row was knitted" {
-  var app = after("{each("<", ">")} A knit f1-3 b2")
+  var app = knitted(program_of("needles 9; {each("<", ">")} A knit f1-3 b2"))
   app.move_across(1)
   app.move_across(-10)
   expect app.spot() == "1 f1"
@@ -27,7 +25,7 @@ test "left and right don't depend on the way that the row was knitted" {
 }
 
 test "the cursor comes back to its wale after a short row" {
-  var app = after("> A knit f1-4\n< B knit f1\n> A knit f1-4")
+  var app = knitted(program_of("needles 9; > A knit f1-4; < B knit f1; > A knit f1-4"))
   app.move_up(1)
   app.move_up(-1)
   expect app.spot() == "2 f1"
@@ -36,7 +34,8 @@ test "the cursor comes back to its wale after a short row" {
 }
 
 test "a loop can be followed through a transfer" {
-  var app = after("> A knit f1\ntransfer f1\nrack 1\ntransfer b1\n> A knit f2")
+  var app =
+    knitted(program_of("needles 9; > A knit f1; transfer f1; rack 1; transfer b1; > A knit f2"))
   app.move_up(1)
   for _ in 0..2 { app.follow_down() }
   expect app.spot() == "1 f1"
@@ -45,7 +44,7 @@ test "a loop can be followed through a transfer" {
 }
 
 test "there's no cursor on a stitch that hasn't been made" {
-  var app = after("> A knit f1")
+  var app = knitted(program_of("needles 9; > A knit f1"))
   app.move_up(1)
   app.timeline.seek(0)
   expect app.spot() == "nowhere"
@@ -68,7 +67,7 @@ test "selecting a stitch jumps to the pass that made it" (draft: Draft, choice: 
 }
 
 test "each warning of one step is visited in turn" {
-  var app = after("> A knit f1-2 b1-2\nrack 7")
+  var app = knitted(program_of("needles 9; > A knit f1-2 b1-2; rack 7"))
   expect app.timeline.finished.warnings.size == 3
   for index in [0, 1, 2, 0] {
     app.next_warning()
@@ -96,13 +95,13 @@ test "a fault begins where its needle was emptied" (draft: Draft) {
 }
 
 test "a reload keeps the limits, and the pass if it's still there" {
-  var app = after("> A knit f1\n< A knit f1")
+  var app = knitted(program_of("needles 9; > A knit f1; < A knit f1"))
   app.set_limits(Limits { span: 8 })
   app.move_up(1)
-  app.reload(parser.parse("needles 9\n> A knit f1-9\n< A knit f1-9\n> A knit f1-9"))
+  app.reload(program_of("needles 9; > A knit f1-9; < A knit f1-9; > A knit f1-9"))
   expect app.timeline.now.steps_taken == 18 and app.timeline.now.limits.span == 8
   expect app.spot() == "nowhere"
 
-  app.reload(parser.parse("needles 2\nrack 1"))
+  app.reload(program_of("needles 2; rack 1"))
   expect app.timeline.now == app.timeline.finished
 }

@@ -1,13 +1,10 @@
 import ./generated { Draft }
 import ./needles { back, front }
-import ./parser
-
-fn after(passes: Str) -> Machine { run(parser.parse("needles 9\n{passes}"), Limits {}) }
-
-fn problems(passes: Str) -> List<Problem> { after(passes).warnings.map(warning => warning.problem) }
+import ./swatches { machine_after, problems, two_rows_on }
 
 test "a loop is moved along its bed by two transfers and a rack" {
-  machine = after("> A knit f3\ntransfer f3\nrack 1\ntransfer b3>f4\n< A knit f4")
+  machine =
+    machine_after("needles 9; > A knit f3; transfer f3; rack 1; transfer b3>f4; < A knit f4")
   expect machine.warnings.is_empty() and machine.loops.places == [:held_by(1), :on(front(4))]
   expect machine.stitches[0].moves
     == [Move { step: 1, to: back(3) }, Move { step: 3, to: front(4) }]
@@ -15,16 +12,17 @@ test "a loop is moved along its bed by two transfers and a rack" {
 }
 
 test "a transfer that names the wrong needle is refused, and its loops stay" {
-  machine = after("> A knit f3\nrack 1\ntransfer f3>b3")
+  machine = machine_after("needles 9; > A knit f3; rack 1; transfer f3>b3")
   expect machine.loops.places == [:on(front(3))]
   expect machine.warnings
     == [Warning { step: 2, subject: 0, problem: :not_opposite(front(3), back(3), back(2)) }]
-  expect problems("transfer f3>f3") == [:not_opposite(front(3), front(3), back(3))]
-  expect problems("> A knit f1\nrack 1\ntransfer f1>b1") == [:not_opposite(front(1), back(1), none)]
+  expect problems("needles 9; transfer f3>f3") == [:not_opposite(front(3), front(3), back(3))]
+  expect problems("needles 9; > A knit f1; rack 1; transfer f1>b1")
+    == [:not_opposite(front(1), back(1), none)]
 }
 
 test "loops that are handed past the end of the other bed fall, and their stitch runs" {
-  machine = after("> A knit f1\n< A knit f1\n> A tuck f1\nrack 1\ntransfer f1")
+  machine = machine_after("needles 9; > A knit f1; < A knit f1; > A tuck f1; rack 1; transfer f1")
   expect machine.warnings == [
     Warning { step: 4, subject: 1, problem: :dropped(front(1), :nothing_opposite, 2, [1, 2, 0]) },
   ]
@@ -32,84 +30,83 @@ test "loops that are handed past the end of the other bed fall, and their stitch
 }
 
 test "a drop is reported only if the needle held something" {
-  expect problems("> A knit f1\ndrop f1-2") == [:dropped(front(1), :let_go, 1, [0])]
-  expect problems("rack 1\ntransfer f1-9").is_empty()
+  expect problems("needles 9; > A knit f1; drop f1-2") == [:dropped(front(1), :let_go, 1, [0])]
+  expect problems("needles 9; rack 1; transfer f1-9").is_empty()
 }
 
 test "a needle is flagged each time that it gains a loop over the limit" {
-  three = "> A knit f1\n< A tuck f1\n> A tuck f1\n"
+  three = "needles 9; > A knit f1; < A tuck f1; > A tuck f1;"
   expect problems(three).is_empty()
-  expect problems("{three}< A tuck f1\n> A tuck f1\n< A knit f1")
+  expect problems("{three} < A tuck f1; > A tuck f1; < A knit f1")
     == [:overloaded(front(1), 4), :overloaded(front(1), 5)]
 }
 
 test "a transfer can overload the needle that receives it" {
-  expect problems("> A knit f1 b1\n< A tuck f1 b1\ntransfer f1\ntransfer f1")
+  expect problems("needles 9; > A knit f1 b1; < A tuck f1 b1; transfer f1; transfer f1")
     == [:overloaded(back(1), 4)]
 }
 
-fn span_lengths(passes: Str) -> List<Size> {
-  problems(passes).filter_map(problem => {
+fn span_lengths(lines: Str) -> List<Size> {
+  problems(lines).filter_map(problem => {
     if problem is :long_span(_, length, _, _) { length } else { none }
   })
 }
 
 test "a float is flagged once it's longer than the limit" {
-  expect problems("> A knit f1 f5").is_empty()
-  expect problems("> A knit f1 f6") == [:long_span(1, 5, :laid, (front(1), front(6)))]
-  expect span_lengths("rack 3\n> A knit f1 b3") == [5]
+  expect problems("needles 9; > A knit f1 f5").is_empty()
+  expect problems("needles 9; > A knit f1 f6") == [:long_span(1, 5, :laid, (front(1), front(6)))]
+  expect span_lengths("needles 9; rack 3; > A knit f1 b3") == [5]
 }
 
 test "a span can lead from one pass to the next, unless the yarn is cut" {
-  expect span_lengths("> A knit f1-9\n> A knit f1-9") == [8]
-  expect span_lengths("> A knit f1-9\ncut A\n> A knit f1-9").is_empty()
-  expect span_lengths("> A knit f1-9\n> B knit f1-9").is_empty()
+  expect span_lengths("needles 9; > A knit f1-9; > A knit f1-9") == [8]
+  expect span_lengths("needles 9; > A knit f1-9; cut A; > A knit f1-9").is_empty()
+  expect span_lengths("needles 9; > A knit f1-9; > B knit f1-9").is_empty()
 }
 
 test "a span is measured from where its loop has been moved to" {
-  expect span_lengths("> A knit f1\ntransfer f1\nrack 6\ntransfer b1\n> A knit f1") == [6]
+  expect span_lengths("needles 9; > A knit f1; transfer f1; rack 6; transfer b1; > A knit f1")
+    == [6]
 }
 
 test "yarn that's carried up past rows is a span too" {
-  stripe = "> B knit f1\n"
-  expect span_lengths("> A knit f1\n{stripe.repeat(4)}> A knit f1").is_empty()
-  expect span_lengths("> A knit f1\n{stripe.repeat(5)}> A knit f1") == [5]
-  expect span_lengths("> A knit f1\n{stripe.repeat(3)}> A knit f4") == [5]
+  stripe = "> B knit f1;"
+  expect span_lengths("needles 9; > A knit f1; {stripe.repeat(4)} > A knit f1").is_empty()
+  expect span_lengths("needles 9; > A knit f1; {stripe.repeat(5)} > A knit f1") == [5]
+  expect span_lengths("needles 9; > A knit f1; {stripe.repeat(3)} > A knit f4") == [5]
 }
 
 test "racking flags a span between the beds each time that it's stretched further" {
-  expect problems("> A knit f1 b2\nrack 3\nrack 4\nrack 0\nrack 4\nrack -7") == [
+  expect problems("needles 9; > A knit f1 b2; rack 3; rack 4; rack 0; rack 4; rack -7") == [
     :long_span(1, 5, :racked, (front(1), back(2))),
     :long_span(1, 6, :racked, (front(1), back(2))),
   ]
-  expect span_lengths("> A knit f1-2\ntransfer f2\nrack 4") == [5]
+  expect span_lengths("needles 9; > A knit f1-2; transfer f2; rack 4") == [5]
 }
 
 test "racking doesn't stretch a fabric that's all on the back bed" {
-  expect problems("> A knit b1-3\n< A knit b1-3\nrack 9\n> A knit b1-3").is_empty()
+  expect problems("needles 9; > A knit b1-3; < A knit b1-3; rack 9; > A knit b1-3").is_empty()
 }
 
-// Two rows on five needles, which take ten steps.
-const swatch = "> A knit f1-5\n< A knit f1-5\n"
-
 test "a hole begins at the step that emptied its needle" {
-  machine = after("{swatch}transfer f3\ntransfer f3\n> A {each("knit", "tuck")} f1-5")
+  machine =
+    machine_after("{two_rows_on(9)} transfer f3; transfer f3; > A {each("knit", "tuck")} f1-5")
   expect machine.warnings == [Warning { step: 14, subject: 12, problem: :hole(front(3), 10) }]
   expect machine.stitches[12].hole_began_at == 10
-  expect problems("{swatch}drop f3\n> A knit f1-5").last() == :hole(front(3), 10)
+  expect problems("{two_rows_on(9)} drop f3; > A knit f1-5").last() == :hole(front(3), 10)
 }
 
 test "a needle that starts inside the fabric makes a hole there and then" {
-  machine = after("{swatch}> A knit f1-5 b3")
+  machine = machine_after("{two_rows_on(9)} > A knit f1-5 b3")
   expect machine.warnings == [Warning { step: 13, subject: 13, problem: :hole(back(3), none) }]
   expect machine.stitches[13].hole_began_at == 13
 }
 
 test "casting on, widening and bringing a loop back make no hole" {
-  expect problems("> A tuck f1-5/2\n< A tuck f2-4/2\n> A knit f1-5").is_empty()
-  expect problems("> A tuck f1-5/2\n< A knit f1-5").is_empty()
-  expect problems("{swatch}> A knit f1-7").is_empty()
-  expect problems("{swatch}transfer f3\ntransfer b3\n> A knit f1-5").is_empty()
+  expect problems("needles 9; > A tuck f1-5/2; < A tuck f2-4/2; > A knit f1-5").is_empty()
+  expect problems("needles 9; > A tuck f1-5/2; < A knit f1-5").is_empty()
+  expect problems("{two_rows_on(9)} > A knit f1-7").is_empty()
+  expect problems("{two_rows_on(9)} transfer f3; transfer b3; > A knit f1-5").is_empty()
 }
 
 fn Machine.other_warnings(self) -> List<Warning> {

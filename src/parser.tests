@@ -1,12 +1,9 @@
 import ./needles { back, front }
 import ./program { Pass }
+import ./swatches { actions_of, program_of }
 
-fn actions_of(passes: Str) -> List<Action> {
-  parse("needles 9\n{passes}").steps.map(step => step.action)
-}
-
-fn order_of(passes: Str) -> Text {
-  actions_of(passes).filter_map(action => action.needle()).map(needle => needle.name()).join(" ")
+fn order_of(lines: Str) -> Text {
+  actions_of(lines).filter_map(action => action.needle()).map(needle => needle.name()).join(" ")
 }
 
 fn complaint(text: Str) -> Text {
@@ -15,19 +12,20 @@ fn complaint(text: Str) -> Text {
 }
 
 test "each kind of pass is read" {
-  expect actions_of("> B tuck f2 knit f1") == [:knit(front(1), :b), :tuck(front(2), :b)]
-  expect actions_of("transfer b2 f3>b4") == [:transfer(back(2), none), :transfer(front(3), back(4))]
-  expect actions_of("transfer f1-3/2>b1-2")
+  expect actions_of("needles 9; > B tuck f2 knit f1") == [:knit(front(1), :b), :tuck(front(2), :b)]
+  expect actions_of("needles 9; transfer b2 f3>b4")
+    == [:transfer(back(2), none), :transfer(front(3), back(4))]
+  expect actions_of("needles 9; transfer f1-3/2>b1-2")
     == [:transfer(front(1), back(1)), :transfer(front(3), back(2))]
-  expect actions_of("rack -9\nrack +2\ndrop b9\ncut A H")
+  expect actions_of("needles 9; rack -9; rack +2; drop b9; cut A H")
     == [:rack(-9), :rack(2), :drop(back(9)), :cut(:a), :cut(:h)]
 }
 
 test "the carriage meets needles in its direction of travel, at the current offset" {
-  expect order_of("> A knit b1-2 f1-2") == "f1 b1 f2 b2"
-  expect order_of("< A knit b1-2 f1-2") == "b2 f2 b1 f1"
-  expect order_of("rack -2\n> A knit f1-2 b1-3") == "b1 b2 f1 b3 f2"
-  expect order_of("> A knit f1-8/3") == "f1 f4 f7"
+  expect order_of("needles 9; > A knit b1-2 f1-2") == "f1 b1 f2 b2"
+  expect order_of("needles 9; < A knit b1-2 f1-2") == "b2 f2 b1 f1"
+  expect order_of("needles 9; rack -2; > A knit f1-2 b1-3") == "b1 b2 f1 b3 f2"
+  expect order_of("needles 9; > A knit f1-8/3") == "f1 f4 f7"
 }
 
 test "eyelet goes wherever knit may, and marks steps without adding any" {
@@ -36,9 +34,9 @@ test "eyelet goes wherever knit may, and marks steps without adding any" {
     "< A eyelet f5 f2 knit f1-4 b2 tuck f5",
     "< A eyelet f5 knit f1-4 b2 eyelet f2 tuck f5",
   )
-  expect actions_of(line) == actions_of("< A knit f1-4 b2 tuck f5")
+  expect actions_of("needles 9; {line}") == actions_of("needles 9; < A knit f1-4 b2 tuck f5")
 
-  steps = parse("needles 9\n{line}\n> A knit f1-5").steps
+  steps = program_of("needles 9; {line}; > A knit f1-5").steps
   expect steps.filter(step => step.is_marked).map(step => step.action)
     == [:tuck(front(5), :a), :knit(front(2), :a)]
 }
@@ -91,7 +89,7 @@ test "a pass that can't be read is refused with its line and a reason" {
 }
 
 test "any numbers are refused or name needles on the bed" (first: Int, last: Int, stride: Int) {
-  actions = actions_of("drop f{first}-{last}/{stride}") catch _ { return }
+  actions = actions_of("needles 9; drop f{first}-{last}/{stride}") catch _ { return }
   expect actions.all(action => action is :drop(needle) and first <= needle.number <= min(last, 9))
 }
 

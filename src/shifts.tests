@@ -1,13 +1,8 @@
 import ./generated { Draft }
 import ./loops { Place }
 import ./machine { Machine }
-import ./parser
+import ./swatches { actions_of }
 import ./warnings { Limits }
-
-// Semicolons separate the passes.
-fn actions_of(passes: Str) -> List<Action> {
-  parser.parse("needles 6; {passes}".replace(";", "\n")).steps.map(step => step.action)
-}
 
 test "a shift takes the steps that she'd have written out" {
   (before, shift, written_out) = each(
@@ -17,7 +12,8 @@ test "a shift takes the steps that she'd have written out" {
     ("> A knit f1 b2", "shift 1 f1-2", "transfer f1; rack 1; transfer b1; rack 0"),
     ("> A knit f1 b2; rack 2", "shift 3 f2-3", "rack 2"),
   )
-  expect actions_of("{before}; {shift}") == actions_of("{before}; {written_out}")
+  expect actions_of("needles 6; {before}; {shift}")
+    == actions_of("needles 6; {before}; {written_out}")
 }
 
 test "a shift first racks to the nearest offset that has room, if this one has none" {
@@ -36,11 +32,13 @@ test "a shift first racks to the nearest offset that has room, if this one has n
       "rack -5; transfer f1; rack -4; transfer b6; rack -1",
     ),
   )
-  expect actions_of("{before}; {shift}") == actions_of("{before}; {written_out}")
+  expect actions_of("needles 6; {before}; {shift}")
+    == actions_of("needles 6; {before}; {written_out}")
 }
 
 test "a shift is refused whole if no one offset has room for all of its loops" {
-  expect actions_of("> A knit f1-6 b2-6/2; shift 1 f1-2").last() == :refuse_shift(needles.front(2))
+  expect actions_of("needles 6; > A knit f1-6 b2-6/2; shift 1 f1-2").last()
+    == :refuse_shift(needles.front(2))
 }
 
 test "a shift is refused if the only room is more than 4 away" {
@@ -49,7 +47,7 @@ test "a shift is refused if the only room is more than 4 away" {
     "> A knit f1 b1-5; rack 6; shift 1 f1",
     "> A knit f1 b1-5; shift 1 f1",
   )
-  expect actions_of(passes).last() == :refuse_shift(needles.front(1))
+  expect actions_of("needles 6; {passes}").last() == :refuse_shift(needles.front(1))
 }
 
 test "a shift moves just its own loops, or is refused, and keeps the offset" (draft: Draft) {

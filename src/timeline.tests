@@ -1,8 +1,8 @@
 import ./generated { Draft }
-import ./parser
+import ./swatches { program_of }
 
 fn two_passes() -> Timeline {
-  Timeline.new(parser.parse("needles 3\n> A knit f1-3\n< A knit f1-3"), Limits {})
+  Timeline.new(program_of("needles 3; > A knit f1-3; < A knit f1-3"), Limits {})
 }
 
 test "a pass that's under way is finished or taken back" {

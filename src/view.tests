@@ -3,16 +3,18 @@ import extra/tui { Frame }
 import ./generated { Draft }
 import ./machine
 import ./needles { Bed, Needle, Number }
-import ./parser
 import ./program { Program }
+import ./swatches { f3_onto_f4, mistakes, program_of, rib, tube, two_rows, two_rows_on, wide_rib }
 import ./warnings { Limits }
-
-const mistakes: Str = embed "../examples/mistakes.knit"
 
 type Bench { app: App, session: ui.Session }
 
-fn Bench.new(text: Str, size: (Int, Int) = (80, 24), limits: Limits = Limits {}) -> Bench {
-  Bench { app: App.new("test.knit", parser.parse(text), limits), session: ui.Session.new(size) }
+fn Bench.new(
+  take whole: Program,
+  size: (Int, Int) = (80, 24),
+  limits: Limits = Limits {},
+) -> Bench {
+  Bench { app: App.new("test.knit", whole, limits), session: ui.Session.new(size) }
 }
 
 fn Bench.frame(edit self) -> Frame {
@@ -41,7 +43,7 @@ fn Bench.is_dim(edit self, text: Str) -> Bool {
 }
 
 test "the keys step by passes and by needles" {
-  var bench = Bench.new(mistakes)
+  var bench = Bench.new(program_of(mistakes))
   expect bench.press("").contains("Ready to knit 23 passes")
   expect bench.press("n ").contains("Pass 2 of 23 (line 6), step 6 of 6: tuck f2 in A")
   expect bench.press("...,").contains("Pass 3 of 23 (line 7), step 2 of 12: knit f2 in A")
@@ -51,7 +53,7 @@ test "the keys step by passes and by needles" {
 }
 
 test "a click on a pass goes to its end" {
-  var bench = Bench.new(mistakes)
+  var bench = Bench.new(program_of(mistakes))
   expect bench.click("2 < A tuck").contains("Pass 2 of 23 (line 6), step 6 of 6")
   expect ui.highlighted_text(bench.frame()).contains("2 < A tuck f2-12/2")
 }
@@ -65,7 +67,8 @@ fn picture(screen: Str, rows: Size) -> Text {
 }
 
 test "the beds show what each needle holds, and the back bed slides" {
-  var bench = Bench.new("needles 4\n> A knit f1-3 b2\n< A tuck f2-3\n> A tuck f3\nrack 1")
+  var bench =
+    Bench.new(program_of("needles 4; > A knit f1-3 b2; < A tuck f2-3; > A tuck f3; rack 1"))
   expect picture(bench.press("G"), 4) == """
              1  2  3  4
     back     ·  ●  ·  ·
@@ -75,7 +78,7 @@ test "the beds show what each needle holds, and the back bed slides" {
 }
 
 test "an overloaded needle is marked" {
-  var bench = Bench.new("needles 4\n{"> A tuck f1\n".repeat(4)}")
+  var bench = Bench.new(program_of("needles 4; {"> A tuck f1;".repeat(4)}"))
   _ = bench.press("nnn")
   expect not bench.frame().runs()[4].any(run => run.text == "3" and run.style.color == :red)
   _ = bench.press("n")
@@ -90,23 +93,23 @@ test "an overloaded needle is marked" {
 
 test "a heap of more than 99 loops is shown as 99+" {
   (tucks, shown) = each((99, "front 99 ·"), (100, "front  99+·"))
-  var bench = Bench.of("needles 2; {"> A tuck f1;".repeat(tucks)}")
+  var bench = Bench.new(program_of("needles 2; {"> A tuck f1;".repeat(tucks)}"))
   expect picture(bench.press("G"), 4).lines()[2] == shown
 }
 
 test "the window follows the carriage along a wide bed" {
-  var bench = Bench.new("needles 400\n> A knit f1-301")
+  var bench = Bench.new(program_of("needles 400; > A knit f1-301"))
   expect bench.press("n").contains("299   301   303")
   expect bench.press(",").contains("298   300   302")
 }
 
 test "a four-digit needle at the window's edge has its whole number" {
-  var bench = Bench.new("needles 1200\n> A knit f1200")
+  var bench = Bench.new(program_of("needles 1200; > A knit f1200"))
   expect picture(bench.press("n"), 4).ends_with(" 1200")
 }
 
 test "the fabric shows each kind of stitch and mistake" {
-  var bench = Bench.new(mistakes, (80, 40))
+  var bench = Bench.new(program_of(mistakes), (80, 40))
   expect picture(bench.press("G"), 19) == """
           1  2  3  4  5  6  7  8  9  10 11 12
     back  ·  ·  ·  ·  ·  ·  ·  ·  ·  ·  ·  ·
@@ -131,7 +134,7 @@ test "the fabric shows each kind of stitch and mistake" {
 }
 
 test "a back stitch is drawn where its needle was, and a row grows a stitch at a time" {
-  var bench = Bench.new("needles 3\n> A knit f1 b2\nrack 1\n< A knit f1 b2")
+  var bench = Bench.new(program_of("needles 3; > A knit f1 b2; rack 1; < A knit f1 b2"))
   expect picture(bench.press("nn."), 6).ends_with("""
      3 A  │      ∩
      1 A  V───∩
@@ -139,15 +142,15 @@ test "a back stitch is drawn where its needle was, and a row grows a stitch at a
 }
 
 test "a long float is drawn from the needle that its wale has moved to" {
-  moved = "> A knit f9\n> B knit f9\ntransfer f9\nrack -8\ntransfer b9>f1\nrack 0"
-  var bench = Bench.new("needles 9\n{moved}\n> A knit f7", (100, 24))
+  moved = "> A knit f9; > B knit f9; transfer f9; rack -8; transfer b9>f1; rack 0"
+  var bench = Bench.new(program_of("needles 9; {moved}; > A knit f7"), (100, 24))
   screen = bench.press("G")
   expect screen.contains("Long span of A from f1 (pass 1) to f7")
   expect picture(screen, 5).ends_with(" │━━━━━━━━━━━━━━━━━V")
 }
 
 test "the arrows point at a stitch, Enter jumps to its pass, and b comes back" {
-  var bench = Bench.new(mistakes)
+  var bench = Bench.new(program_of(mistakes))
   screen = bench.press("G\x1b[AJ\x1b[B\x1b[Clll\x1b[D")
   expect screen.contains("Pass 23 of 23") and screen.contains("Loop: in the fabric")
   for line in [
@@ -166,7 +169,7 @@ test "the arrows point at a stitch, Enter jumps to its pass, and b comes back" {
 }
 
 test "a jump that stays on the same step needs no b of its own" {
-  var bench = Bench.of("needles 4; > A knit f1-4; < A knit f1-4")
+  var bench = Bench.new(program_of("needles 4; > A knit f1-4; < A knit f1-4"))
   screen = bench.press("Gkj\r\rb")
   expect screen.contains("Pass 2 of 2 (line 3), step 4 of 4")
   expect screen.contains("│1 knitted on f1 in A")
@@ -174,7 +177,7 @@ test "a jump that stays on the same step needs no b of its own" {
 
 test "Page Down and Page Up move ten rows, and Esc puts the cursor away" {
   (page_down, page_up) = ("\x1b[6~", "\x1b[5~")
-  var bench = Bench.of("needles 4; {"> A knit f1-4; < A knit f1-4;".repeat(15)}")
+  var bench = Bench.new(program_of("needles 4; {"> A knit f1-4; < A knit f1-4;".repeat(15)}"))
   screen = bench.press("Gk{page_down}")
   story = screen.cut_text("Loop: in the fabric").1 else panic("there's no story")
   expect story.lines()[1].starts_with("│20 knitted on f1 in A")
@@ -187,7 +190,7 @@ test "Page Down and Page Up move ten rows, and Esc puts the cursor away" {
 }
 
 test "a double click is two jumps" {
-  var bench = Bench.of("needles 4; {"> A knit f1-4; < A knit f1-4;".repeat(15)}")
+  var bench = Bench.new(program_of("needles 4; {"> A knit f1-4; < A knit f1-4;".repeat(15)}"))
   _ = bench.press("G")
   click = MouseEvent { act: :press(:left), column: 38, row: 10, mods: :plain }
   for pass in [26, 22] {
@@ -199,13 +202,13 @@ test "a double click is two jumps" {
 }
 
 test "a click on a stitch jumps to its pass" {
-  var bench = Bench.new(mistakes, (80, 30))
+  var bench = Bench.new(program_of(mistakes), (80, 30))
   _ = bench.press("G")
   expect bench.click("O──V").contains("Pass 9 of 23 (line 15), step 4 of 12: knit f4 in A")
 }
 
 test "a back stitch is clicked where it's drawn, though its bed has moved since" {
-  var bench = Bench.new("needles 4\nrack 1\n> A tuck b2 knit b1 b3\nrack -1")
+  var bench = Bench.new(program_of("needles 4; rack 1; > A tuck b2 knit b1 b3; rack -1"))
   _ = bench.press("G")
   expect bench.click("U──∩").contains("Pass 2 of 3 (line 3), step 2 of 3: tuck b2 in A")
 }
@@ -215,8 +218,7 @@ test "a click on any stitch jumps to the pass that its row is labeled with" (
   choice: (u8, u8),
 ) {
   whole = draft.program(15)
-  session = ui.Session.new((200, 40))
-  var bench = Bench { app: App.new("test.knit", whole, Limits {}), session }
+  var bench = Bench.new(whole, (200, 40))
   lines = bench.press("G").lines().map(line => "{line}")
 
   // The fabric starts on the seventh line, and has one for each pass that lays yarn.
@@ -243,8 +245,8 @@ test "a click on any stitch jumps to the pass that its row is labeled with" (
 }
 
 test "the fabric scrolls both ways to the cursor, and clicks follow it" {
-  rows = "< A knit f1-60\n> A knit f1-60\n".repeat(30)
-  var bench = Bench.new("needles 60\n> A knit f2-60 tuck f1\n{rows}")
+  rows = "< A knit f1-60; > A knit f1-60;".repeat(30)
+  var bench = Bench.new(program_of("needles 60; > A knit f2-60 tuck f1; {rows}"))
   expect not bench.press("G").contains("U──V")
   _ = bench.press("kJJJJJJHHHHHH")
   expect ui.highlighted_text(bench.frame()).contains("U")
@@ -252,7 +254,7 @@ test "the fabric scrolls both ways to the cursor, and clicks follow it" {
 }
 
 test "every warning is listed before it's reached, and its pass is marked" {
-  var bench = Bench.new(mistakes, (80, 40))
+  var bench = Bench.new(program_of(mistakes), (80, 40))
   screen = bench.press("")
   expect screen.contains("Warnings: 0 of 5 so far (limits: span 4, loops 3, misses 6)")
   expect screen.contains(" 9!> A knit") and screen.contains("10 < A knit")
@@ -269,8 +271,7 @@ test "every warning is listed before it's reached, and its pass is marked" {
 
 test "just the passes that raise a warning are marked" (draft: Draft) {
   whole = draft.program(15)
-  session = ui.Session.new((80, 40))
-  var bench = Bench { app: App.new("test.knit", whole, Limits {}), session }
+  var bench = Bench.new(whole, (80, 40))
   screen = bench.press("")
   flagged = machine.run(whole, Limits {}).warnings.map(raised => whole.steps[raised.step].pass)
   for pass in 0..whole.passes.size {
@@ -280,7 +281,7 @@ test "just the passes that raise a warning are marked" (draft: Draft) {
 }
 
 test "a warning, and each line of a loop's story, is dim until its step has been taken" {
-  var bench = Bench.new("needles 2\n> A knit f1\ntransfer f1\ndrop b1")
+  var bench = Bench.new(program_of("needles 2; > A knit f1; transfer f1; drop b1"))
   _ = bench.press("nk")
   expect not bench.is_dim("knitted on f1") and bench.is_dim("handed to b1")
   _ = bench.press("n")
@@ -291,19 +292,19 @@ test "a warning, and each line of a loop's story, is dim until its step has been
 
 test "the other warnings have words too" {
   (passes, line) = each(
-    ("> A knit f1 b2\nrack 4", "Long span of A from f1 to b2: racked to 5 needle spaces"),
-    ("> A knit f1\n< A tuck f1\ndrop f1", "Dropped stitch at f1: 2 loops let go  "),
-    ("> A knit f1-9\n> A knit f1", "Long span of A from f9 (pass 1) to f1: 8 needle spaces"),
-    ("rack 1\ntransfer f1>b1", "Transfer f1>b1 refused: no needle is opposite f1"),
-    ("> A knit f1 f3\n< A knit f1 f3\n> A knit f1-3", "Hole at f2: it begins here"),
+    ("> A knit f1 b2; rack 4", "Long span of A from f1 to b2: racked to 5 needle spaces"),
+    ("> A knit f1; < A tuck f1; drop f1", "Dropped stitch at f1: 2 loops let go  "),
+    ("> A knit f1-9; > A knit f1", "Long span of A from f9 (pass 1) to f1: 8 needle spaces"),
+    ("rack 1; transfer f1>b1", "Transfer f1>b1 refused: no needle is opposite f1"),
+    ("> A knit f1 f3; < A knit f1 f3; > A knit f1-3", "Hole at f2: it begins here"),
     ("> A knit f1", "This program has none."),
   )
-  var bench = Bench.new("needles 9\n{passes}")
+  var bench = Bench.new(program_of("needles 9; {passes}"))
   expect bench.press("wW").contains(line)
 }
 
 test "w and W go round the warnings, and a click goes to one" {
-  var bench = Bench.new(mistakes)
+  var bench = Bench.new(program_of(mistakes))
   expect bench.press("w").contains("step 4 of 12: knit f4 in A")
   expect bench.press("W").contains("step 2 of 2: transfer f1")
   expect bench.press("W").contains("step 1 of 2: transfer f10")
@@ -312,7 +313,7 @@ test "w and W go round the warnings, and a click goes to one" {
 }
 
 test "w goes on from where the machine is, and the list scrolls to that warning" {
-  var bench = Bench.new(mistakes)
+  var bench = Bench.new(program_of(mistakes))
   expect not bench.press("n".repeat(12)).contains("Dropped stitch")
   for words in ["Overloaded needle", "Transfer f10>b10 refused", "Dropped stitch", "Hole at f4"] {
     _ = bench.press("w")
@@ -321,8 +322,8 @@ test "w goes on from where the machine is, and the list scrolls to that warning"
 }
 
 test "w goes to the rack that overstretches a held stitch, and its row is marked from then on" {
-  rows = "> A knit f1-12\n< A knit f1-12\ntransfer f5\n> A knit f1-4 f6-12\n< A knit f1-4 f6-12"
-  var bench = Bench.new("needles 12\n{rows}\nrack 6\ntransfer b5>f11")
+  rows = "> A knit f1-12; < A knit f1-12; transfer f5; > A knit f1-4 f6-12; < A knit f1-4 f6-12"
+  var bench = Bench.new(program_of("needles 12; {rows}; rack 6; transfer b5>f11"))
   racked = bench.press("w")
   expect racked.contains("Pass 6 of 7 (line 7), step 1 of 1: rack to +6")
   expect racked.contains("6!rack 6") and racked.contains("2 A!") and racked.count("A!") == 1
@@ -336,7 +337,7 @@ test "w goes to the rack that overstretches a held stitch, and its row is marked
 }
 
 test "o goes to where a hole or a ladder begins" {
-  var bench = Bench.new(mistakes)
+  var bench = Bench.new(program_of(mistakes))
   hole = bench.press("wo")
   expect hole.contains("Pass 5 of 23") and hole.contains("Loop: on b4")
   ladder = bench.press("GJJHHo")
@@ -344,7 +345,7 @@ test "o goes to where a hole or a ladder begins" {
 }
 
 test "a new limit takes effect at once, and the machine stays where it is" {
-  var bench = Bench.new(mistakes)
+  var bench = Bench.new(program_of(mistakes))
   screen = bench.press("ww++")
   expect screen.contains("of 5 so far (limits: span 6, loops 3, misses 6)")
     and screen.contains("V━━│")
@@ -356,18 +357,18 @@ test "a new limit takes effect at once, and the machine stays where it is" {
 }
 
 test "a new limit can clear the warning that was jumped to" {
-  var bench = Bench.new("needles 9\n> A knit f1 f6")
+  var bench = Bench.new(program_of("needles 9; > A knit f1 f6"))
   expect bench.press("w+").contains("This program has none.")
 }
 
 test "= raises the limit on spans, as + does" {
-  var bench = Bench.of("needles 9; > A knit f1 f6")
+  var bench = Bench.new(program_of("needles 9; > A knit f1 f6"))
   screen = bench.press(each("=", "+"))
   expect screen.contains("(limits: span 5,") and screen.contains("This program has none.")
 }
 
 test "a notice stays until the next key" {
-  var bench = Bench.new(mistakes)
+  var bench = Bench.new(program_of(mistakes))
   bench.app.notice = "Reloaded"
   expect bench.press("").contains("Reloaded")
   screen = bench.press("n")
@@ -375,19 +376,19 @@ test "a notice stays until the next key" {
 }
 
 test "a notice that's wider than the screen is shown in full" {
-  var bench = Bench.new(mistakes)
+  var bench = Bench.new(program_of(mistakes))
   bench.app.notice = "Not reloaded: {"winter/".repeat(9)}cable.knit:36: f13 is off the bed"
   expect bench.press("").words().list().join("").contains("cable.knit:36:f13isoffthebed")
 }
 
 test "? lists the keys" {
-  var bench = Bench.new(mistakes)
+  var bench = Bench.new(program_of(mistakes))
   expect bench.press("?").contains("reload the file")
   expect not bench.press("?").contains("reload the file")
 }
 
 test "the list of keys stays up, and nothing steps, until Esc closes it" {
-  var bench = Bench.of("needles 4; > A knit f1-4; < A knit f1-4")
+  var bench = Bench.new(program_of("needles 4; > A knit f1-4; < A knit f1-4"))
   screen = bench.press("?n")
   expect screen.contains("reload the file") and screen.starts_with("Ready to knit 2 passes")
   closed = bench.press("\x1b")
@@ -417,7 +418,7 @@ test "any keys and clicks, on any screen, leave the machine at one of the progra
 ) {
   whole = draft.program(15)
   var limits = Limits { misses: 1 }  // Few loops in so short a program are missed seven times.
-  var bench = Bench { app: App.new("test.knit", whole, limits), session: ui.Session.new(size) }
+  var bench = Bench.new(whole, size, limits)
   _ = bench.press("G")
   keys = "np.,gGhjklHJKLud\rowWb+-[]\{}?"
   for input in inputs.first_items(20) {
@@ -446,7 +447,7 @@ test "any keys and clicks, on any screen, leave the machine at one of the progra
   expect now == machine.run(Program { ..whole, steps: whole.steps[..now.steps_taken] }, limits)
 
   // It looks as it would if she had gone straight there, and chosen the same warning and stitch.
-  var direct = Bench { app: App.new("test.knit", whole, limits), session: ui.Session.new(size) }
+  var direct = Bench.new(whole, size, limits)
   direct.app.timeline.seek(now.steps_taken)
   if bench.app.current_warning() is some(index) { direct.app.visit_warning(index) }
   if bench.app.watched_needle() is none { direct.app.point_at(bench.app.pointed()) }
@@ -458,7 +459,7 @@ test "any keys and clicks, on any screen, leave the machine at one of the progra
 const cable: Str = embed "../examples/cable.knit"
 
 test "a cable's stitches lean across each other, and the crossing stretches a span" {
-  var bench = Bench.new(cable)
+  var bench = Bench.new(program_of(cable))
   expect bench.press("G").contains("Long span of C from b4 to f7: racked to 5 needle spaces")
   screen = bench.press("+")
   expect screen.contains("Warnings: 0 of 0")
@@ -475,7 +476,7 @@ test "a stitch that ends on the back bed leans the way that it went" {
     ("knit b1-4; transfer b3; transfer f3; rack 1; > B knit b3", "∩──∩──∩──∩"),
     ("knit f1-4; rack 1; transfer f3>b2; > B knit b2", "V──V──V──V"),
   )
-  var bench = Bench.new("needles 4\n> A {passes.replace(";", "\n")}\nrack 0")
+  var bench = Bench.new(program_of("needles 4; > A {passes}; rack 0"))
   expect bench.press("G").contains(row)
 }
 
@@ -484,7 +485,7 @@ fn bound_off(ending: Str) -> Bench {
   eyelet = "transfer f2; rack 1; transfer b2; rack 0;"
   rows = "> A knit f1-4; < A knit f1-4;"
   chain = [1, 2, 3].map(n => "> A knit f{n}; transfer f{n}; rack 1; transfer b{n}; rack 0;")
-  Bench.new("needles 4;{rows}{eyelet}{rows}{chain.join("")}> A knit f4;{ending}".replace(";", "\n"))
+  Bench.new(program_of("needles 4;{rows}{eyelet}{rows}{chain.join("")}> A knit f4;{ending}"))
 }
 
 test "a bound-off piece can still be read once it's off the needles" {
@@ -537,13 +538,13 @@ test "a bind-off that's dropped before its yarn is cut runs" {
 
 test "a hole's own loop can be fastened off, and is still traced to where the hole begins" {
   passes = "> A knit f1-3; < A knit f1-3; transfer f2; > B knit f2; cut B; drop f2"
-  var bench = Bench.new("needles 3; {passes}".replace(";", "\n"))
+  var bench = Bench.new(program_of("needles 3; {passes}"))
   expect bench.press("Gk").contains(" 4 B  │  *│ │")
   expect bench.press("o").contains("Pass 3 of 6")
 }
 
 test "the key shows every symbol in full on a small screen" {
-  var bench = Bench.new(mistakes, (80, 24))
+  var bench = Bench.new(program_of(mistakes), (80, 24))
   screen = bench.press("")
   expect screen.contains("* fastened off")
   expect screen.contains(" o eyelet ")
@@ -551,7 +552,7 @@ test "the key shows every symbol in full on a small screen" {
 }
 
 test "the list of keys shows in full on a small screen" {
-  var bench = Bench.new(mistakes, (80, 24))
+  var bench = Bench.new(program_of(mistakes), (80, 24))
   screen = bench.press("?")
   for (keys, meaning) in key_list {
     expect screen.lines().any(line => line.contains("{keys} ") and line.contains(meaning))
@@ -561,9 +562,9 @@ test "the list of keys shows in full on a small screen" {
 // The loop that was made on f2 is handed to the needle that's `racked` to the right, and overloads
 // it.
 fn overloaded_from_afar(racked: Int) -> Bench {
-  rows = "> A knit f1-30\n< A knit f1-30"
-  text = "needles 30\n{rows}\ntransfer f2\nrack {racked}\ntransfer b2"
-  Bench.new(text, limits: Limits { span: 30, loops: 1 })
+  rows = "> A knit f1-30; < A knit f1-30"
+  text = "needles 30; {rows}; transfer f2; rack {racked}; transfer b2"
+  Bench.new(program_of(text), limits: Limits { span: 30, loops: 1 })
 }
 
 fn Bench.shows_overload(edit self) -> Bool {
@@ -661,15 +662,15 @@ test "on any screen, a jump shows any overloaded needle, and a cursor key then s
 ) {
   width = min(start.number + Int(spare), needles.max_needles)
   stops = journey(start, hops.first_items(4), width)
-  var text = "needles {width}\n> A knit {start.name()}"
+  var text = "needles {width}; > A knit {start.name()}"
   for at in 1..stops.size {
     (from, to) = (stops[at - 1], stops[at])
     offset = (from.number - to.number) * if from.bed is :front { 1 } else { -1 }
-    text.add("\nrack {offset}\ntransfer {from.name()}>{to.name()}")
+    text.add("; rack {offset}; transfer {from.name()}>{to.name()}")
   }
 
   // At this limit, the loop overloads each needle that it comes to.
-  var bench = Bench.new(text, (columns, 24), Limits { loops: 0 })
+  var bench = Bench.new(program_of(text), (columns, 24), Limits { loops: 0 })
   for at, needle in stops {
     screen = bench.press("w")
     offset = bench.app.timeline.now.offset
@@ -693,17 +694,9 @@ test "a click on an overload shows its needle too, and the other jumps show thei
   expect bench.press("\r").contains("knit f2 in A") and bench.cursors() == ["V"]
   expect bench.press("b").contains("transfer b2") and bench.cursors() == ["/"]
 
-  moved = "needles 30\n> A knit f2\ntransfer f2\nrack 18\ntransfer b2"
-  var other = Bench.new("{moved}\n{each("drop f20", "cut A\ndrop f20")}")
+  moved = "needles 30; > A knit f2; transfer f2; rack 18; transfer b2"
+  var other = Bench.new(program_of("{moved}; {each("drop f20", "cut A; drop f20")}"))
   expect other.press("w").contains("1 of 1 so far") and other.cursors().size == 1
-}
-
-const two_rows = "needles 5; > A knit f1-5; < A knit f1-5;"
-const move = "transfer f3; rack 1; transfer b3; rack 0;"
-
-// Semicolons separate the program's lines.
-fn Bench.of(lines: Str, limits: Limits = Limits {}) -> Bench {
-  Bench.new(lines.replace(";", "\n"), limits: limits)
 }
 
 fn Bench.top_row_has(edit self, glyph: Str, color: tui.Color) -> Bool {
@@ -711,7 +704,7 @@ fn Bench.top_row_has(edit self, glyph: Str, color: tui.Color) -> Bool {
 }
 
 test "an eyelet is an o in its yarn's color, and is traced like a hole" {
-  var bench = Bench.of("{two_rows}{move} > A knit f1-5 eyelet f3; < A knit f1-5")
+  var bench = Bench.new(program_of("{two_rows}{f3_onto_f4} > A knit f1-5 eyelet f3; < A knit f1-5"))
   screen = bench.press("G")
   expect screen.contains("This program has none.") and not screen.contains("!")
   expect picture(screen, 8).ends_with("""
@@ -731,9 +724,9 @@ test "an eyelet is an o in its yarn's color, and is traced like a hole" {
 test "an eyelet may be made by joining a back stitch, or straight after the cast-on" {
   lines = each(
     "needles 5; > A knit f1-5 b3; < A knit f1-5 b3; transfer f3; > A knit f1-5 b3 eyelet f3",
-    "needles 5; > A knit f1-5; {move} < A eyelet f3 knit f1-2 f4-5 tuck f3",
+    "needles 5; > A knit f1-5; {f3_onto_f4} < A eyelet f3 knit f1-2 f4-5 tuck f3",
   )
-  var bench = Bench.of(lines)
+  var bench = Bench.new(program_of(lines))
   expect picture(bench.press("G"), 5).contains(" A  V──V──o")
 }
 
@@ -743,7 +736,7 @@ test "an eyelet that fails is drawn and traced as a hole" {
     ("transfer f1; > A knit f1-5 eyelet f1", "4 A  O"),
     ("drop f3; > A knit f1-5 eyelet f3", "4 A  V──V──O"),
   )
-  var bench = Bench.of("{two_rows}{passes}")
+  var bench = Bench.new(program_of("{two_rows}{passes}"))
   expect bench.press("G").contains(row) and bench.top_row_has("O", :yellow)
   screen = bench.press("W")
   expect screen.contains("4!> A knit") and screen.contains("3 hole below it begins")
@@ -751,7 +744,7 @@ test "an eyelet that fails is drawn and traced as a hole" {
 }
 
 test "a jump to a missing eyelet goes to the new loop, which is a plain stitch" {
-  var bench = Bench.of("{two_rows}{move} > A knit f1-5 eyelet f4")
+  var bench = Bench.new(program_of("{two_rows}{f3_onto_f4} > A knit f1-5 eyelet f4"))
   screen = bench.click("No eyelet")
   expect screen.contains("step 4 of 5: knit f4 in A") and screen.contains("Warnings: 2 of 2")
   expect screen.contains("7 knitted on f4 in A") and bench.cursors() == ["V"]
@@ -759,7 +752,8 @@ test "a jump to a missing eyelet goes to the new loop, which is a plain stitch" 
 }
 
 test "w goes to a held loop at the end of its pass, and a new limit checks it again" {
-  var bench = Bench.of("{two_rows} transfer f1; {"> A knit f1-5; < A knit f1-5;".repeat(4)}")
+  var bench =
+    Bench.new(program_of("{two_rows} transfer f1; {"> A knit f1-5; < A knit f1-5;".repeat(4)}"))
   screen = bench.press("ww")  // The hole on f1 comes first.
   expect screen.contains("Pass 10 of 11 (line 11), step 5 of 5") and screen.contains("10!> A knit")
   expect screen.contains("2 knitted on f1 in A") and screen.contains("3 handed to b1")
@@ -774,13 +768,13 @@ test "w goes to a held loop at the end of its pass, and a new limit checks it ag
 
 test "the limit on misses stops at 0" {
   passes = "> A knit f1-3; < A knit f1-3; > A knit f1-5"
-  var bench = Bench.of("{two_rows}{passes}", Limits { misses: 0 })
+  var bench = Bench.new(program_of("{two_rows}{passes}"), limits: Limits { misses: 0 })
   expect bench.press(`{`).contains("0 of 0 so far (limits: span 4, loops 3, misses 0)")
 }
 
 test "a jump to a held loop shows its needle, until the cursor is moved" {
   passes = "> A knit f2; transfer f2; rack 18; transfer b2; > B knit f19 f21"
-  var bench = Bench.of("needles 30; {passes}", Limits { misses: 0 })
+  var bench = Bench.new(program_of("needles 30; {passes}"), limits: Limits { misses: 0 })
   screen = if each(true, false) { bench.press("w") } else { bench.click("Held loop on f20") }
   expect screen.contains("Loop: on f20") and bench.cursors().is_empty()
   expect hooks_on_screen(screen, :front, 18).get(20)?.trim() == "●"
@@ -792,13 +786,13 @@ test "a jump to a held loop shows its needle, until the cursor is moved" {
 const lace: Str = embed "../examples/lace.knit"
 
 test "the lace example lists just its slip" {
-  var bench = Bench.new(lace)
+  var bench = Bench.new(program_of(lace))
   screen = bench.press("n".repeat(14))
   expect screen.contains("Warnings: 1 of 2")
   expect screen.contains("13 Unfinished eyelet at f10: pass 9 left its stitch on b10")
   expect screen.contains("19 Held loop on b10: missed by 7 passes, and there since pass 9")
 
-  var mended = Bench.new(lace.replace("b2-6/4", "b2-10/4"))
+  var mended = Bench.new(program_of(lace.replace("b2-6/4", "b2-10/4")))
   expect mended.press("").contains("This program has none.")
 }
 
@@ -809,7 +803,7 @@ fn Bench.loads(self, bed: Bed) -> List<Size> {
 }
 
 test "a shift is one pass, and leaves a needle for an eyelet" {
-  var bench = Bench.of("{two_rows} shift 1 f3; > A knit f1-5 eyelet f3; < A knit f1-5")
+  var bench = Bench.new(program_of("{two_rows} shift 1 f3; > A knit f1-5 eyelet f3; < A knit f1-5"))
   shifted = bench.press("nnn")
   expect shifted.contains("Pass 3 of 5") and shifted.contains("This program has none.")
   expect shifted.count("3 shift 1 f3") == 1 and shifted.contains("bed offset 0")
@@ -824,7 +818,7 @@ test "a shift is one pass, and leaves a needle for an eyelet" {
 }
 
 test "an unmarked needle that a shift emptied makes a hole, which begins in that pass" {
-  var bench = Bench.of("{two_rows} shift -1 f3; > A knit f1-5")
+  var bench = Bench.new(program_of("{two_rows} shift -1 f3; > A knit f1-5"))
   screen = bench.press("G")
   expect screen.contains("Warnings: 1 of 1") and screen.contains(`V──V──\──V──V`)
   expect screen.contains("4 Hole at f3: it begins in pass 3, which emptied the needle")
@@ -832,7 +826,7 @@ test "an unmarked needle that a shift emptied makes a hole, which begins in that
 }
 
 test "a shift's loops all leave before any arrives, and p takes it all back" {
-  var bench = Bench.of("{two_rows} shift 1 {each("f1-3", "f3 f1-2")}")
+  var bench = Bench.new(program_of("{two_rows} shift 1 {each("f1-3", "f3 f1-2")}"))
   expect bench.press("G").contains("This program has none.")
   expect bench.loads(:front) == [0, 1, 1, 2, 1]
   _ = bench.press("p")
@@ -840,14 +834,14 @@ test "a shift's loops all leave before any arrives, and p takes it all back" {
 }
 
 test "a shift onto an empty needle finishes its eyelet" {
-  rows = "needles 6; > A knit f1-5; < A knit f1-5;"
-  var bench = Bench.of("{rows} shift 1 f4-5; > A knit f1-6 eyelet f4")
+  rows = two_rows_on(6)
+  var bench = Bench.new(program_of("{rows} shift 1 f4-5; > A knit f1-6 eyelet f4"))
   screen = bench.press("G")
   expect screen.contains("This program has none.") and screen.contains("4 A  V──V──V──o──V──V")
 }
 
 test "a shift finishes an eyelet if it takes the stitch that was left behind" {
-  var bench = Bench.of("{two_rows} transfer f3; shift 1 b3; > A knit f1-5 eyelet f3")
+  var bench = Bench.new(program_of("{two_rows} transfer f3; shift 1 b3; > A knit f1-5 eyelet f3"))
   screen = bench.press("G")
   expect screen.contains("This program has none.") and screen.contains("5 A     V──V──o──V│─V")
   expect bench.loads(:back) == [0, 0, 0, 1, 0]
@@ -855,12 +849,12 @@ test "a shift finishes an eyelet if it takes the stitch that was left behind" {
 
 test "stitches that can't be shifted together may go one at a time" {
   rows = "needles 8; > A knit f1-6 b1-6; < A knit f1-6 b1-6;"
-  var together = Bench.of("{rows} shift 1 f4-6")
+  var together = Bench.new(program_of("{rows} shift 1 f4-6"))
   refused = together.press("G")
   expect refused.contains("Warnings: 1 of 1")
   expect refused.contains("3 Shift refused: f4 faces loops on b4, and no nearby offset has room")
 
-  var in_turn = Bench.of("{rows} shift 1 f6; shift 1 f5; shift 1 f4")
+  var in_turn = Bench.new(program_of("{rows} shift 1 f6; shift 1 f5; shift 1 f4"))
   moved = in_turn.press("G")
   expect moved.contains("Warnings: 2 of 2") and in_turn.loads(:front) == [1, 1, 1, 0, 1, 1, 1, 0]
   expect moved.contains("5 Long span of A from f7 to b5: racked to 5 needle spaces")
@@ -868,7 +862,7 @@ test "stitches that can't be shifted together may go one at a time" {
 }
 
 test "a shift on the back bed goes by needle numbers, and keeps the offset" {
-  var bench = Bench.of("needles 5; > A knit b1-5; < A knit b1-5; rack 1; shift -1 b3")
+  var bench = Bench.new(program_of("needles 5; > A knit b1-5; < A knit b1-5; rack 1; shift -1 b3"))
   screen = bench.press("G")
   expect screen.contains("This program has none.") and screen.contains("bed offset +1")
   expect bench.loads(:back) == [1, 2, 0, 1, 1] and bench.loads(:front).sum() == 0
@@ -876,13 +870,13 @@ test "a shift on the back bed goes by needle numbers, and keeps the offset" {
 
 test "a shift misses no loop, and may name an empty needle" {
   lines = "needles 7; > A knit f1-4; < A knit f1-4; shift 2 f4-5"
-  var bench = Bench.of(lines, Limits { misses: 0 })
+  var bench = Bench.new(program_of(lines), limits: Limits { misses: 0 })
   expect bench.press("G").contains("This program has none.")
   expect bench.loads(:front) == [1, 1, 1, 0, 0, 1, 0]
 }
 
 test "w goes to a refused shift, which has moved nothing" {
-  var bench = Bench.of("needles 3; > A knit f1-3 b1-3; shift 1 f2")
+  var bench = Bench.new(program_of("needles 3; > A knit f1-3 b1-3; shift 1 f2"))
   screen = bench.press("w")
   expect screen.contains("step 1 of 1: can't shift f2") and screen.contains("2!shift 1 f2")
   expect screen.contains("Loop: on f2")
@@ -890,7 +884,7 @@ test "w goes to a refused shift, which has moved nothing" {
 }
 
 test "a row that follows a shift is drawn at the offset that the shift left" {
-  var bench = Bench.of("needles 3; > A knit f2 b2; shift 1 f2; < A knit f3 b2")
+  var bench = Bench.new(program_of("needles 3; > A knit f2 b2; shift 1 f2; < A knit f3 b2"))
   expect picture(bench.press("G"), 6).ends_with("""
      3 A         ∩─V
      1 A        /∩
@@ -900,7 +894,7 @@ test "a row that follows a shift is drawn at the offset that the shift left" {
 const shaped: Str = embed "../examples/shifts.knit"
 
 test "the shifts example has no fault, and ends fastened off" {
-  var bench = Bench.new(shaped, (80, 30))
+  var bench = Bench.new(program_of(shaped), (80, 30))
   screen = bench.press("G")
   expect screen.contains("Warnings: 1 of 1") and screen.contains("20 Fastened off at f6")
   expect picture(screen, 15).ends_with("""
@@ -918,12 +912,9 @@ test "the shifts example has no fault, and ends fastened off" {
     """)
 }
 
-const rib = "needles 6; > A knit f1-6 b1-6; < A knit f1-6 b1-6;"
-const tube = "needles 8; > A knit f1-6; < A knit b1-6; > A knit f1-6; < A knit b1-6;"
-
 test "widening both faces of a tube makes two eyelets, each traced to its own shift" {
   rows = "> A knit f1-7 eyelet f6; < A knit b1-7 eyelet b6"
-  var bench = Bench.of("{tube} shift 1 f6; shift 1 b6; {rows}")
+  var bench = Bench.new(program_of("{tube} shift 1 f6; shift 1 b6; {rows}"))
   screen = bench.press("G")
   expect screen.contains("This program has none.")
   expect picture(screen, 6).ends_with("""
@@ -938,7 +929,7 @@ test "widening both faces of a tube makes two eyelets, each traced to its own sh
 
 test "o goes to the drop that began a hole, and not to a shift through its needle" {
   marks = each("f4", "f4 b3")
-  var bench = Bench.of("{rib} drop b3; shift 1 f4; > A knit f1-6 b1-6 eyelet {marks}")
+  var bench = Bench.new(program_of("{rib} drop b3; shift 1 f4; > A knit f1-6 b1-6 eyelet {marks}"))
   expect bench.press("ww").contains("knit b3 in A")
   expect bench.press("o").contains("Pass 3 of 5 (line 4), step 1 of 1: drop b3")
 }
@@ -950,15 +941,13 @@ test "a hole that faces the outermost stitch is drawn and traced like any other"
     ("f6", "V∩─V∩─V∩─V∩─V∩─O∩"),
     ("b6", "V∩─V∩─V∩─V∩─V∩─VO"),
   )
-  var bench = Bench.of("{rib} transfer {needle}; > A knit f1-6 b1-6")
+  var bench = Bench.new(program_of("{rib} transfer {needle}; > A knit f1-6 b1-6"))
   expect bench.press("G").contains("4 A  {row}") and bench.top_row_has("O", :yellow)
   expect bench.press("wo").contains("Pass 3 of 4")
 }
 
-const wide = "needles 60; > A knit f11-50 b11-50; < A knit f11-50 b11-50;"
-
 test "a shift with no room nearby moves neither a loop nor the bed" {
-  var bench = Bench.of("{wide} shift {each("1 f30", "-1 f15")}")
+  var bench = Bench.new(program_of("{wide_rib} shift {each("1 f30", "-1 f15")}"))
   _ = bench.press("nn")
   before = copy bench.app.timeline.now.loops
   screen = bench.press("n")
@@ -968,13 +957,13 @@ test "a shift with no room nearby moves neither a loop nor the bed" {
 
 test "a shift with room within 4 moves its loops, however far it goes" {
   (lines, bed, emptied, doubled) = each(
-    ("{wide} shift -1 f14", Bed.front, 14, 13),
-    ("{wide} shift 1 f11-13; shift 1 b11-13", Bed.front, 11, 14),
-    ("{wide} shift 1 f11-13; shift 1 b11-13", Bed.back, 11, 14),
+    ("{wide_rib} shift -1 f14", Bed.front, 14, 13),
+    ("{wide_rib} shift 1 f11-13; shift 1 b11-13", Bed.front, 11, 14),
+    ("{wide_rib} shift 1 f11-13; shift 1 b11-13", Bed.back, 11, 14),
     ("needles 8; > A knit f1-5; < A knit f1-5; rack 4; shift 1 f1", Bed.front, 1, 2),
     ("needles 30; > A knit f1; > B knit f30; rack 4; shift 29 f1", Bed.front, 1, 30),
   )
-  var bench = Bench.of(lines)
+  var bench = Bench.new(program_of(lines))
   expect bench.press("G").contains("This program has none.")
   expect bench.loads(bed)[emptied - 1] == 0 and bench.loads(bed)[doubled - 1] == 2
 }
@@ -987,7 +976,7 @@ fn front_numbers(screen: Str) -> Text {
 }
 
 test "the picture slides just far enough to show a swatch that fits" {
-  var bench = Bench.of("needles 60; > A knit f21-32; < A knit f21-32")
+  var bench = Bench.new(program_of("needles 60; > A knit f21-32; < A knit f21-32"))
   expect front_numbers(bench.press("n")) == "21 to 34"
   expect front_numbers(bench.press("G")) == "19 to 32"
   expect bench.click("V──V").contains("Pass 2 of 2 (line 3), step 12 of 12: knit f21 in A")
@@ -995,17 +984,17 @@ test "the picture slides just far enough to show a swatch that fits" {
 
 test "the picture stays on the carriage if the swatch is a stitch too wide" {
   (last, shown) = each((34, "21 to 34"), (35, "14 to 27"))
-  var bench = Bench.of("needles 60; > A knit f21-{last}; < A knit f21-{last}")
+  var bench = Bench.new(program_of("needles 60; > A knit f21-{last}; < A knit f21-{last}"))
   expect front_numbers(bench.press("G")) == shown
 }
 
 test "sliding to the fabric can leave the carriage out of view" {
-  var bench = Bench.of("needles 60; > A knit f21-24; < A knit f21-24; drop f50")
+  var bench = Bench.new(program_of("needles 60; > A knit f21-24; < A knit f21-24; drop f50"))
   expect front_numbers(bench.press("G")) == "21 to 34"
 }
 
 test "a long rack leaves the fabric in view, along with the needles that hold it" {
-  var bench = Bench.of("needles 12; > A knit f1 b2; < B knit f1; > C knit b2; rack 9")
+  var bench = Bench.new(program_of("needles 12; > A knit f1 b2; < B knit f1; > C knit b2; rack 9"))
   expect picture(bench.press("G"), 7) == """
                                      1  2  3  4  5
     back                             ·  ●  ·  ·  ·
@@ -1039,8 +1028,11 @@ test "the picture slides no further than it must to show all the fabric, and onl
   choices: List<u8>,
   columns: Roomy,
 ) {
-  lines = passes.first_items(6).map(pass => pass.written()).join("\n")
-  var bench = Bench.new("needles 60\n> A knit f29-32\n{lines}", (columns, 24), Limits { loops: 1 })
+  lines = passes.first_items(6).map(pass => pass.written()).join("; ")
+  var bench = Bench.new(program_of("needles 60; > A knit f29-32; {lines}"), (columns, 24), Limits {
+    loops: 1,
+  })
+
   keys = "np.,GhjklHLw"
   chosen = choices.first_items(8).map(choice => keys[Int(choice) % keys.size])
   for key in concat(["gnnnnnnn", chosen]) {

@@ -1,13 +1,5 @@
-import ./parser
+import ./swatches { f3_onto_f4, listed, machine_after, rib, tube, two_rows, two_rows_on, wide_rib }
 import ./warnings { Limits }
-
-// All of a program's warnings, as the screen lists them. Semicolons separate its lines.
-fn listed(lines: Str, limits: Limits = Limits {}) -> List<Text> {
-  timeline = Timeline.new(parser.parse(lines.replace(";", "\n")), limits)
-  timeline.finished.warnings.map(raised => {
-    "{timeline.pass_number(raised.step)} {warning(raised, timeline)}"
-  })
-}
 
 // A stitch waits on b5, and the two loops beside it in the yarn are knitted off by `rows_past`.
 const parked = "needles 12; > A knit f1-12; < A knit f1-12; transfer f5;"
@@ -80,8 +72,7 @@ test "yarn that's laid from a knitted-off loop is named by the needle that its w
 }
 
 test "a loop's story says whether it fell or ran" {
-  whole = parser.parse("needles 1\n> A tuck f1\n< A knit f1\ndrop f1")
-  finished = machine.run(whole, Limits {})
+  finished = machine_after("needles 1; > A tuck f1; < A knit f1; drop f1")
   expect story(0, finished).map(event => "{event.step} {event.text}")
     == ["0 tucked on f1 in A", "1 held by a loop on f1", "2 runs in a ladder"]
   expect story(1, finished).map(event => "{event.step} {event.text}")
@@ -134,55 +125,53 @@ test "a dropped loop's two spans stay two" {
     == ["2 Dropped stitch at f5: 1 loop let go"]
 }
 
-const start = "needles 5; > A knit f1-5; < A knit f1-5;"
-const move = "transfer f3; rack 1; transfer b3; rack 0;"
 const marked_row = "> A knit f1-5 eyelet f3;"
 
 test "an eyelet that forms has no warning" {
   lines = each(
-    "{start}{move}{marked_row} < A knit f1-5",
+    "{two_rows}{f3_onto_f4}{marked_row} < A knit f1-5",
     "needles 5; > A knit f1-5 b3; < A knit f1-5 b3; transfer f3; > A knit f1-5 b3 eyelet f3",
-    "needles 5; > A knit f1-5; {move} < A eyelet f3 knit f1-2 f4-5 tuck f3",
-    "{start} > A knit f1-5 b3 eyelet b3",
+    "needles 5; > A knit f1-5; {f3_onto_f4} < A eyelet f3 knit f1-2 f4-5 tuck f3",
+    "{two_rows} > A knit f1-5 b3 eyelet b3",
   )
   expect listed(lines).is_empty()
 }
 
 test "a mark on a needle that holds loops is flagged, and so is the hole beside it" {
-  expect listed("{start}{move} > A knit f1-5 eyelet f4") == [
+  expect listed("{two_rows}{f3_onto_f4} > A knit f1-5 eyelet f4") == [
     "7 Hole at f3: it begins in pass 3, which emptied the needle",
     "7 No eyelet at f4: the needle already held 2 loops",
   ]
-  expect listed("{start}{marked_row}") == ["3 No eyelet at f3: the needle already held 1 loop"]
+  expect listed("{two_rows}{marked_row}") == ["3 No eyelet at f3: the needle already held 1 loop"]
 
   // An old drop is no excuse once the needle has been filled again.
-  expect listed("{start} drop f3; > A knit f1-5; {marked_row}").last()
+  expect listed("{two_rows} drop f3; > A knit f1-5; {marked_row}").last()
     == "5 No eyelet at f3: the needle already held 1 loop"
 }
 
 test "an eyelet is unfinished while its stitch stays where it was handed, even at the edge" {
   unfinished = "Unfinished eyelet at f3: pass 3 left its stitch on b3"
-  expect listed("{start} transfer f3; {marked_row}") == ["4 {unfinished}"]
-  expect listed("{start} transfer f1; > A knit f1-5 eyelet f1")
+  expect listed("{two_rows} transfer f3; {marked_row}") == ["4 {unfinished}"]
+  expect listed("{two_rows} transfer f1; > A knit f1-5 eyelet f1")
     == ["4 Unfinished eyelet at f1: pass 3 left its stitch on b1"]
 
   between = each("> B tuck b3", "rack 1", "transfer f3", "drop f3")
-  expect listed("{start} transfer f3; {between}; {marked_row}") == ["5 {unfinished}"]
+  expect listed("{two_rows} transfer f3; {between}; {marked_row}") == ["5 {unfinished}"]
 }
 
 test "an eyelet is finished once its stitch has left the needle that it was handed to" {
-  expect listed("{start} transfer f3; > B knit b3; {marked_row}").is_empty()
-  expect listed("{start} transfer f3; drop b3; {marked_row}")
+  expect listed("{two_rows} transfer f3; > B knit b3; {marked_row}").is_empty()
+  expect listed("{two_rows} transfer f3; drop b3; {marked_row}")
     == ["4 Dropped stitch at b3: 1 loop let go, and a ladder of 1"]
 
   // The stitch from f3 is back on b3, but only because f4 has now left it there.
   back_again = "transfer f3; rack 1; transfer b3; transfer f4; rack 0;"
-  expect listed("{start}{back_again} > A knit f1-5 eyelet f3-4")
+  expect listed("{two_rows}{back_again} > A knit f1-5 eyelet f3-4")
     == ["8 Unfinished eyelet at f4: pass 6 left its stitch on b3"]
 }
 
 test "a mark changes nothing where the needle's loops left the machine" {
-  expect listed("{start} drop f3; {marked_row}") == [
+  expect listed("{two_rows} drop f3; {marked_row}") == [
     "3 Dropped stitch at f3: 1 loop let go, and a ladder of 1",
     "4 Hole at f3: it begins in pass 3, which emptied the needle",
   ]
@@ -190,12 +179,12 @@ test "a mark changes nothing where the needle's loops left the machine" {
   needle = each("f1", "f3")
   loss =
     each("drop {needle}", "> B knit {needle}; cut B; drop {needle}", "rack 3; transfer {needle}")
-  unmarked = "{start}{loss}; > A knit f1-5"
+  unmarked = "{two_rows}{loss}; > A knit f1-5"
   expect listed("{unmarked} eyelet {needle}") == listed(unmarked)
 }
 
 test "a loop that's left behind is flagged once, by the pass that takes it over the limit" {
-  left = "{start} transfer f1; {"> A knit f1-5; < A knit f1-5;".repeat(4)}"
+  left = "{two_rows} transfer f1; {"> A knit f1-5; < A knit f1-5;".repeat(4)}"
   hole = "4 Hole at f1: it begins in pass 3, which emptied the needle"
   expect listed(left) == [hole, "10 Held loop on b1: missed by 7 passes, and there since pass 3"]
   expect listed(left, Limits { misses: 0 })
@@ -204,7 +193,7 @@ test "a loop that's left behind is flagged once, by the pass that takes it over 
 
 test "each loop keeps its own count of misses, through transfers and tucks" {
   passes = "> A knit f1 f4-5; transfer f3; < A knit f1 f4-5 tuck f2; > A knit f1 f4-5;"
-  expect listed("{start}{passes} < A knit f1 f4-5", Limits { misses: 1 }) == [
+  expect listed("{two_rows}{passes} < A knit f1 f4-5", Limits { misses: 1 }) == [
     "5 Held loop on b3: missed by 2 passes, and there since pass 4",
     "6 Held loop on f2: missed by 2 passes, and there since pass 2",
     "7 Held loop on f2: missed by 2 passes, and there since pass 5",
@@ -212,7 +201,7 @@ test "each loop keeps its own count of misses, through transfers and tucks" {
 }
 
 test "a short row doesn't miss the stitches that wait beside it" {
-  expect listed("{start} > A knit f1-3; < A knit f1-3; > A knit f1-5", Limits { misses: 0 })
+  expect listed("{two_rows} > A knit f1-3; < A knit f1-3; > A knit f1-5", Limits { misses: 0 })
     .is_empty()
 }
 
@@ -238,7 +227,7 @@ test "held loops come after their step's other warnings, from left to right and 
 }
 
 test "a shift can overload the needle that it ends on" {
-  expect listed("{start} shift 1 f2; shift -1 f4", Limits { loops: 2 })
+  expect listed("{two_rows} shift 1 f2; shift -1 f4", Limits { loops: 2 })
     == ["4 Overloaded needle: f3 holds 3 loops"]
 }
 
@@ -266,9 +255,6 @@ test "a shift takes the nearest room, even if another way would stretch the yarn
   expect listed("{rows} rack 3; transfer f7; rack 1; transfer b4; rack 0").is_empty()
 }
 
-const plain = "needles 8; > A knit f1-5; < A knit f1-5;"
-const rib = "needles 6; > A knit f1-6 b1-6; < A knit f1-6 b1-6;"
-
 test "a shift through a marked needle doesn't hide the stitch that was left behind" {
   rows = "needles 6; > A knit f1-6 b4-5; < A knit f1-6 b4-5;"
   expect listed("{rows} transfer f3; shift 1 b4; > A knit f1-6 b5 eyelet f3")
@@ -284,21 +270,19 @@ test "a shift through a dropped needle doesn't take the blame for its hole" {
 
 test "a needle is still unused after a shift through it, but not after written transfers" {
   row = "> A knit f1-5 b3"
-  expect listed("{plain} shift 1 f3; {row} eyelet f3")
+  expect listed("{two_rows_on(8)} shift 1 f3; {row} eyelet f3")
     == ["4 Hole at b3: it begins here, on a needle that was unused"]
-  expect listed("{plain}{move}{row} eyelet f3")
+  expect listed("{two_rows_on(8)}{f3_onto_f4}{row} eyelet f3")
     == ["7 Hole at b3: it begins in pass 5, which emptied the needle"]
-  expect listed("{plain} transfer f3 b3; {row}")
+  expect listed("{two_rows_on(8)} transfer f3 b3; {row}")
     == ["4 Hole at b3: it begins in pass 3, which emptied the needle"]
 }
-
-const tube = "needles 8; > A knit f1-6; < A knit b1-6; > A knit f1-6; < A knit b1-6;"
 
 test "an emptied needle makes a hole where it faces the outermost stitch" {
   (needle, work) = (each("f1", "b1", "f6", "b6"), each("knit", "tuck"))
   expect listed("{rib} transfer {needle}; > A {work} f1-6 b1-6")
     == ["4 Hole at {needle}: it begins in pass 3, which emptied the needle"]
-  expect listed("{plain} transfer f1; > A {work} f1-5")
+  expect listed("{two_rows_on(8)} transfer f1; > A {work} f1-5")
     == ["4 Hole at f1: it begins in pass 3, which emptied the needle"]
 }
 
@@ -320,23 +304,21 @@ test "a mark acts on a hole that faces the outermost stitch as on any other" {
 test "widening isn't a hole if the needle was unused, or faced no knitted stitch" {
   lines = each(
     "needles 6; > A knit f1-6 b1-5; < A knit f1-6 b1-5; > A knit f1-6 b1-6",
-    "{plain} shift 1 f1-2; > A knit f1-5 b2",
+    "{two_rows_on(8)} shift 1 f1-2; > A knit f1-5 b2",
     // The loop on f6 is only drawn through another after the last pass has begun.
-    "{plain} > C tuck b6; transfer b6; > B knit f1-6 b6",
+    "{two_rows_on(8)} > C tuck b6; transfer b6; > B knit f1-6 b6",
   )
   expect listed(lines).is_empty()
 }
 
-const wide = "needles 60; > A knit f11-50 b11-50; < A knit f11-50 b11-50;"
-
 test "a shift in a wide rib is refused, and doesn't tear the fabric to find room" {
   (distance, number) = each((1, 30), (-1, 15))
-  expect listed("{wide} shift {distance} f{number}", Limits { span: each(4, 100) })
+  expect listed("{wide_rib} shift {distance} f{number}", Limits { span: each(4, 100) })
     == ["3 Shift refused: f{number} faces loops on b{number}, and no nearby offset has room"]
 }
 
 test "a shift is refused if the other bed has been racked too far away" {
-  expect listed("{plain} rack 5; shift 1 f1")
+  expect listed("{two_rows_on(8)} rack 5; shift 1 f1")
     == ["4 Shift refused: f1 faces no needle, and no nearby offset has room"]
 }
 
@@ -354,7 +336,8 @@ test "widening the inner edge of one of two pieces is a hole, unless it's marked
 }
 
 test "a stitch that's left beyond the edge of every later pass isn't flagged as held" {
-  expect listed("{plain} transfer f1; {"> A knit f2-5; < A knit f2-5;".repeat(15)}").is_empty()
+  expect listed("{two_rows_on(8)} transfer f1; {"> A knit f2-5; < A knit f2-5;".repeat(15)}")
+    .is_empty()
 }
 
 test "carried yarn counts only the rows of the wale that it comes from" {
