@@ -1,46 +1,9 @@
-// A Session runs the view with no terminal.
-import extra/tui { Frame }
+import ./bench { Bench, picture }
 import ./generated { Draft }
 import ./machine
 import ./needles { Bed, Needle, Number }
 import ./program { Program }
 import ./swatches { f3_onto_f4, mistakes, program_of, rib, tube, two_rows, two_rows_on, wide_rib }
-import ./warnings { Limits }
-
-type Bench { app: App, session: ui.Session }
-
-fn Bench.new(
-  take whole: Program,
-  size: (Int, Int) = (80, 24),
-  limits: Limits = Limits {},
-) -> Bench {
-  Bench { app: App.new("test.knit", whole, limits), session: ui.Session.new(size) }
-}
-
-fn Bench.frame(edit self) -> Frame {
-  @session.render((edit provider) => with ui.View = edit provider { show(edit @app) })
-}
-
-// Returns the text on the screen after these keys are typed.
-fn Bench.press(edit self, keys: Str) -> Text {
-  @session.send_keys(keys)
-  @frame().text()
-}
-
-// Clicks the first cell of the first place where the screen shows `text`.
-fn Bench.click(edit self, text: Str) -> Text {
-  lines = @frame().text().lines().map(line => "{line}")
-  row = lines.find_where(line => line.contains(text)) else panic("{text} isn't on the screen")
-  column = lines[row].cut_text(text).0.char_count()
-  @session.send_event(:mouse(tui.MouseEvent { act: :press(:left), column, row, mods: :plain }))
-  @frame().text()
-}
-
-fn Bench.is_dim(edit self, text: Str) -> Bool {
-  runs = @frame().runs().flat_map(line => line)
-  run = runs.first_where(each => each.text.contains(text)) else panic("{text} isn't on the screen")
-  run.style.dim
-}
 
 test "the keys step by passes and by needles" {
   var bench = Bench.new(program_of(mistakes))
@@ -56,14 +19,6 @@ test "a click on a pass goes to its end" {
   var bench = Bench.new(program_of(mistakes))
   expect bench.click("2 < A tuck").contains("Pass 2 of 23 (line 6), step 6 of 6")
   expect ui.highlighted_text(bench.frame()).contains("2 < A tuck f2-12/2")
-}
-
-// Returns the first rows inside the machine's panel.
-fn picture(screen: Str, rows: Size) -> Text {
-  left = screen.lines()[1].cut_text("╭ Needles").0.char_count() + 1
-  lines =
-    screen.lines()[2..2 + rows].map(line => line.char_list()[left..].map(cell => "{cell}").join(""))
-  lines.map(line => line.trim_suffix("│").trim_end()).join("\n")
 }
 
 test "the beds show what each needle holds, and the back bed slides" {
@@ -192,12 +147,7 @@ test "Page Down and Page Up move ten rows, and Esc puts the cursor away" {
 test "a double click is two jumps" {
   var bench = Bench.new(program_of("needles 4; {"> A knit f1-4; < A knit f1-4;".repeat(15)}"))
   _ = bench.press("G")
-  click = MouseEvent { act: :press(:left), column: 38, row: 10, mods: :plain }
-  for pass in [26, 22] {
-    bench.session.send_event(:mouse(click))
-    expect bench.press("").contains("Pass {pass} of 30")
-  }
-
+  for pass in [26, 22] { expect bench.click_at(38, 10).contains("Pass {pass} of 30") }
   expect bench.press("b").contains("Pass 26 of 30")
 }
 
@@ -231,9 +181,7 @@ test "a click on any stitch jumps to the pass that its row is labeled with" (
   if whole.width > 12 and stitches.is_empty() { return }  // They're all outside the window.
 
   from_left = Int(choice.1) % stitches.size
-  column = left + stitches[from_left]
-  bench.session.send_event(:mouse(MouseEvent { act: :press(:left), column, row, mods: :plain }))
-  screen = bench.frame().text()
+  screen = bench.click_at(left + stitches[from_left], row)
   expect screen.contains("Pass {pass} of {whole.passes.size} ")
 
   // If the whole row is in sight, the stitch's place in it says which step made it.
@@ -426,21 +374,10 @@ test "any keys and clicks, on any screen, leave the machine at one of the progra
       :key(choice) => {
         key = Char(keys[Int(choice) % keys.size])
         if not bench.app.is_showing_keys { limits = limits_after(limits, key) }
-        bench.session.send_keys("{key}")
+        _ = bench.press("{key}")
       }
-      :click(column, row) => {
-        at = MouseEvent {
-          act: :press(:left),
-          column: Int(column) % 100,
-          row: Int(row) % 40,
-          mods: :plain,
-        }
-
-        bench.session.send_event(:mouse(at))
-      }
+      :click(column, row) => _ = bench.click_at(Int(column) % 100, Int(row) % 40)
     }
-
-    _ = bench.frame()
   }
 
   now = bench.app.timeline.now
@@ -569,14 +506,6 @@ fn overloaded_from_afar(racked: Int) -> Bench {
 
 fn Bench.shows_overload(edit self) -> Bool {
   @frame().runs()[4].any(run => run.text == "2" and run.style.color == :red)
-}
-
-// The stitches that are drawn with the cursor on them.
-fn Bench.cursors(edit self) -> List<Text> {
-  runs = @frame().runs()[6..].flat_map(line => line)
-  runs
-    .filter(run => run.style.reverse and Symbol.all.any(symbol => symbol.glyph == run.text))
-    .map(run => run.text)
 }
 
 test "a jump to an overload shows its needle, until the cursor is moved" {
