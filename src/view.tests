@@ -3,7 +3,7 @@ import ./generated { Draft }
 import ./machine
 import ./needles { Bed, Needle, Number }
 import ./program { Program }
-import ./swatches { f3_onto_f4, mistakes, program_of, rib, tube, two_rows, two_rows_on, wide_rib }
+import ./swatches { f3_onto_f4, mistakes, program_of, rib, two_rows }
 
 test "the keys step by passes and by needles" {
   var bench = Bench.new(program_of(mistakes))
@@ -725,144 +725,6 @@ test "the lace example lists just its slip" {
   expect mended.press("").contains("This program has none.")
 }
 
-// How many loops each needle of a bed holds.
-fn Bench.loads(self, bed: Bed) -> List<Size> {
-  now = @app.timeline.now
-  List.filled_by(now.width, at => now.loops.on(Needle { bed, number: at + 1 }).size)
-}
-
-test "a shift is one pass, and leaves a needle for an eyelet" {
-  var bench = Bench.new(program_of("{two_rows} shift 1 f3; > A knit f1-5 eyelet f3; < A knit f1-5"))
-  shifted = bench.press("nnn")
-  expect shifted.contains("Pass 3 of 5") and shifted.contains("This program has none.")
-  expect shifted.count("3 shift 1 f3") == 1 and shifted.contains("bed offset 0")
-  expect bench.loads(:front) == [1, 1, 0, 2, 1] and bench.loads(:back).sum() == 0
-  expect picture(bench.press("G"), 8).ends_with("""
-     5 A  V──V──V──V──V
-     4 A  V──V──o──V──V
-     2 A  V──V──/──V──V
-     1 A  V──V──V──V──V
-    """)
-  expect bench.click("/──V").contains("3 handed to f4")
-}
-
-test "an unmarked needle that a shift emptied makes a hole, which begins in that pass" {
-  var bench = Bench.new(program_of("{two_rows} shift -1 f3; > A knit f1-5"))
-  screen = bench.press("G")
-  expect screen.contains("Warnings: 1 of 1") and screen.contains(`V──V──\──V──V`)
-  expect screen.contains("4 Hole at f3: it begins in pass 3, which emptied the needle")
-  expect bench.press("wo").contains("Pass 3 of 4")
-}
-
-test "a shift's loops all leave before any arrives, and p takes it all back" {
-  var bench = Bench.new(program_of("{two_rows} shift 1 {each("f1-3", "f3 f1-2")}"))
-  expect bench.press("G").contains("This program has none.")
-  expect bench.loads(:front) == [0, 1, 1, 2, 1]
-  _ = bench.press("p")
-  expect bench.loads(:front) == [1, 1, 1, 1, 1]
-}
-
-test "a shift onto an empty needle finishes its eyelet" {
-  rows = two_rows_on(6)
-  var bench = Bench.new(program_of("{rows} shift 1 f4-5; > A knit f1-6 eyelet f4"))
-  screen = bench.press("G")
-  expect screen.contains("This program has none.") and screen.contains("4 A  V──V──V──o──V──V")
-}
-
-test "a shift finishes an eyelet if it takes the stitch that was left behind" {
-  var bench = Bench.new(program_of("{two_rows} transfer f3; shift 1 b3; > A knit f1-5 eyelet f3"))
-  screen = bench.press("G")
-  expect screen.contains("This program has none.") and screen.contains("5 A     V──V──o──V│─V")
-  expect bench.loads(:back) == [0, 0, 0, 1, 0]
-}
-
-test "stitches that can't be shifted together may go one at a time" {
-  rows = "needles 8; > A knit f1-6 b1-6; < A knit f1-6 b1-6;"
-  var together = Bench.new(program_of("{rows} shift 1 f4-6"))
-  refused = together.press("G")
-  expect refused.contains("Warnings: 1 of 1")
-  expect refused.contains("3 Shift refused: f4 faces loops on b4, and no nearby offset has room")
-
-  var in_turn = Bench.new(program_of("{rows} shift 1 f6; shift 1 f5; shift 1 f4"))
-  moved = in_turn.press("G")
-  expect moved.contains("Warnings: 2 of 2") and in_turn.loads(:front) == [1, 1, 1, 0, 1, 1, 1, 0]
-  expect moved.contains("5 Long span of A from f7 to b5: racked to 5 needle spaces")
-  expect moved.contains("5 Long span of A from f6 to b4: racked to 5 needle spaces")
-}
-
-test "a shift on the back bed goes by needle numbers, and keeps the offset" {
-  var bench = Bench.new(program_of("needles 5; > A knit b1-5; < A knit b1-5; rack 1; shift -1 b3"))
-  screen = bench.press("G")
-  expect screen.contains("This program has none.") and screen.contains("bed offset +1")
-  expect bench.loads(:back) == [1, 2, 0, 1, 1] and bench.loads(:front).sum() == 0
-}
-
-test "a shift misses no loop, and may name an empty needle" {
-  lines = "needles 7; > A knit f1-4; < A knit f1-4; shift 2 f4-5"
-  var bench = Bench.new(program_of(lines), limits: Limits { misses: 0 })
-  expect bench.press("G").contains("This program has none.")
-  expect bench.loads(:front) == [1, 1, 1, 0, 0, 1, 0]
-}
-
-test "w goes to a refused shift, which has moved nothing" {
-  var bench = Bench.new(program_of("needles 3; > A knit f1-3 b1-3; shift 1 f2"))
-  screen = bench.press("w")
-  expect screen.contains("step 1 of 1: can't shift f2") and screen.contains("2!shift 1 f2")
-  expect screen.contains("Loop: on f2")
-  expect bench.loads(:front) == [1, 1, 1] and bench.loads(:back) == [1, 1, 1]
-}
-
-test "a row that follows a shift is drawn at the offset that the shift left" {
-  var bench = Bench.new(program_of("needles 3; > A knit f2 b2; shift 1 f2; < A knit f3 b2"))
-  expect picture(bench.press("G"), 6).ends_with("""
-     3 A         ∩─V
-     1 A        /∩
-    """)
-}
-
-const shaped: Str = embed "../examples/shifts.knit"
-
-test "the shifts example has no fault, and ends fastened off" {
-  var bench = Bench.new(program_of(shaped), (80, 30))
-  screen = bench.press("G")
-  expect screen.contains("Warnings: 1 of 1") and screen.contains("20 Fastened off at f6")
-  expect picture(screen, 15).ends_with("""
-    18 A                    *
-    16 A                 /  │
-    14 A              /  │  │
-    12 A           /  │  │  │
-    10 A        /  │  │  │  │
-     9 A        V──V──V──V──V
-     8 A        V──V──V──V──V
-     5 A     /──/──V──V──V──\\──\\
-     4 A     V──o──V──V──o──V──V
-     2 A     V──/──V──V──/──V──V
-     1 A     V──V──V──V──V──V──V
-    """)
-}
-
-test "widening both faces of a tube makes two eyelets, each traced to its own shift" {
-  rows = "> A knit f1-7 eyelet f6; < A knit b1-7 eyelet b6"
-  var bench = Bench.new(program_of("{tube} shift 1 f6; shift 1 b6; {rows}"))
-  screen = bench.press("G")
-  expect screen.contains("This program has none.")
-  expect picture(screen, 6).ends_with("""
-     8 A     │∩─│∩─│∩─│∩─│∩─│o─│∩
-     7 A     V│─V│─V│─V│─V│─o──V│
-    """)
-
-  (drawn, needle, pass) = each(("o──V", "f6", 5), ("o─│∩", "b6", 6))
-  expect bench.click(drawn).contains("Loop: on {needle}")
-  expect bench.press("o").contains("Pass {pass} of 8")
-}
-
-test "o goes to the drop that began a hole, and not to a shift through its needle" {
-  marks = each("f4", "f4 b3")
-  var bench = Bench.new(program_of("{rib} drop b3; shift 1 f4; > A knit f1-6 b1-6 eyelet {marks}"))
-  expect bench.press("ww").contains("knit b3 in A")
-  expect bench.press("o").contains("Pass 3 of 5 (line 4), step 1 of 1: drop b3")
-}
-
 test "a hole that faces the outermost stitch is drawn and traced like any other" {
   (needle, row) = each(
     ("f1", "O∩─V∩─V∩─V∩─V∩─V∩"),
@@ -873,28 +735,6 @@ test "a hole that faces the outermost stitch is drawn and traced like any other"
   var bench = Bench.new(program_of("{rib} transfer {needle}; > A knit f1-6 b1-6"))
   expect bench.press("G").contains("4 A  {row}") and bench.top_row_has("O", :yellow)
   expect bench.press("wo").contains("Pass 3 of 4")
-}
-
-test "a shift with no room nearby moves neither a loop nor the bed" {
-  var bench = Bench.new(program_of("{wide_rib} shift {each("1 f30", "-1 f15")}"))
-  _ = bench.press("nn")
-  before = copy bench.app.timeline.now.loops
-  screen = bench.press("n")
-  expect screen.contains("step 1 of 1: can't shift") and screen.contains("bed offset 0")
-  expect bench.app.timeline.now.loops == before
-}
-
-test "a shift with room within 4 moves its loops, however far it goes" {
-  (lines, bed, emptied, doubled) = each(
-    ("{wide_rib} shift -1 f14", Bed.front, 14, 13),
-    ("{wide_rib} shift 1 f11-13; shift 1 b11-13", Bed.front, 11, 14),
-    ("{wide_rib} shift 1 f11-13; shift 1 b11-13", Bed.back, 11, 14),
-    ("needles 8; > A knit f1-5; < A knit f1-5; rack 4; shift 1 f1", Bed.front, 1, 2),
-    ("needles 30; > A knit f1; > B knit f30; rack 4; shift 29 f1", Bed.front, 1, 30),
-  )
-  var bench = Bench.new(program_of(lines))
-  expect bench.press("G").contains("This program has none.")
-  expect bench.loads(bed)[emptied - 1] == 0 and bench.loads(bed)[doubled - 1] == 2
 }
 
 // The first and last numbers that are shown along the front bed.

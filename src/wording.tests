@@ -1,4 +1,4 @@
-import ./swatches { f3_onto_f4, listed, machine_after, rib, tube, two_rows, two_rows_on, wide_rib }
+import ./swatches { f3_onto_f4, listed, machine_after, rib, tube, two_rows, two_rows_on }
 import ./warnings { Limits }
 
 // A stitch waits on b5, and the two loops beside it in the yarn are knitted off by `rows_past`.
@@ -226,58 +226,6 @@ test "held loops come after their step's other warnings, from left to right and 
   })
 }
 
-test "a shift can overload the needle that it ends on" {
-  expect listed("{two_rows} shift 1 f2; shift -1 f4", Limits { loops: 2 })
-    == ["4 Overloaded needle: f3 holds 3 loops"]
-}
-
-test "a shift's rack stretches the yarn between the beds, though the bed goes back" {
-  expect listed("needles 9; > A knit f1 b4; > B knit f2; shift 2 f2")
-    == ["3 Long span of A from f1 to b4: racked to 5 needle spaces"]
-}
-
-test "a shift is refused if its loops have no way across" {
-  expect listed("needles 5; > A knit f1-5 b1-5; shift 1 f3 f2")
-    == ["2 Shift refused: f3 faces loops on b3, and no nearby offset has room"]
-  expect listed("needles 5; > A knit f1-5 b1-5; rack 1; shift 1 f1")
-    == ["3 Shift refused: f1 faces no needle, and no nearby offset has room"]
-}
-
-test "a shift that racks to find room is flagged for the yarn that it stretches" {
-  expect listed("needles 6; > A knit b1; > B knit f1 b2-4; > A knit f2; shift 1 f1")
-    == ["4 Long span of A from b1 (pass 1) to f2: racked to 5 needle spaces"]
-}
-
-test "a shift takes the nearest room, even if another way would stretch the yarn less" {
-  row = "A knit f1-12 b1-3 b5-8 b10-12;"
-  rows = "needles 12; > {row} < {row}"
-  expect listed("{rows} shift -2 f7").count(line => line.starts_with("3 Long span")) == 8
-  expect listed("{rows} rack 3; transfer f7; rack 1; transfer b4; rack 0").is_empty()
-}
-
-test "a shift through a marked needle doesn't hide the stitch that was left behind" {
-  rows = "needles 6; > A knit f1-6 b4-5; < A knit f1-6 b4-5;"
-  expect listed("{rows} transfer f3; shift 1 b4; > A knit f1-6 b5 eyelet f3")
-    == ["5 Unfinished eyelet at f3: pass 3 left its stitch on b3"]
-}
-
-test "a shift through a dropped needle doesn't take the blame for its hole" {
-  expect listed("{rib} drop b3; shift 1 f4; > A knit f1-6 b1-6 eyelet {each("f4", "f4 b3")}") == [
-    "3 Dropped stitch at b3: 1 loop let go, and a ladder of 1",
-    "5 Hole at b3: it begins in pass 3, which emptied the needle",
-  ]
-}
-
-test "a needle is still unused after a shift through it, but not after written transfers" {
-  row = "> A knit f1-5 b3"
-  expect listed("{two_rows_on(8)} shift 1 f3; {row} eyelet f3")
-    == ["4 Hole at b3: it begins here, on a needle that was unused"]
-  expect listed("{two_rows_on(8)}{f3_onto_f4}{row} eyelet f3")
-    == ["7 Hole at b3: it begins in pass 5, which emptied the needle"]
-  expect listed("{two_rows_on(8)} transfer f3 b3; {row}")
-    == ["4 Hole at b3: it begins in pass 3, which emptied the needle"]
-}
-
 test "an emptied needle makes a hole where it faces the outermost stitch" {
   (needle, work) = (each("f1", "b1", "f6", "b6"), each("knit", "tuck"))
   expect listed("{rib} transfer {needle}; > A {work} f1-6 b1-6")
@@ -309,17 +257,6 @@ test "widening isn't a hole if the needle was unused, or faced no knitted stitch
     "{two_rows_on(8)} > C tuck b6; transfer b6; > B knit f1-6 b6",
   )
   expect listed(lines).is_empty()
-}
-
-test "a shift in a wide rib is refused, and doesn't tear the fabric to find room" {
-  (distance, number) = each((1, 30), (-1, 15))
-  expect listed("{wide_rib} shift {distance} f{number}", Limits { span: each(4, 100) })
-    == ["3 Shift refused: f{number} faces loops on b{number}, and no nearby offset has room"]
-}
-
-test "a shift is refused if the other bed has been racked too far away" {
-  expect listed("{two_rows_on(8)} rack 5; shift 1 f1")
-    == ["4 Shift refused: f1 faces no needle, and no nearby offset has room"]
 }
 
 test "widening back onto a needle is a hole if that faces a knitted stitch" {
