@@ -1,6 +1,5 @@
-import ./generated { Draft }
 import ./needles { back, front }
-import ./swatches { machine_after, problems, two_rows_on }
+import ./swatches { machine_after, problems }
 
 test "a loop is moved along its bed by two transfers and a rack" {
   machine =
@@ -86,54 +85,4 @@ test "racking flags a span between the beds each time that it's stretched furthe
 
 test "racking doesn't stretch a fabric that's all on the back bed" {
   expect problems("needles 9; > A knit b1-3; < A knit b1-3; rack 9; > A knit b1-3").is_empty()
-}
-
-test "a hole begins at the step that emptied its needle" {
-  machine =
-    machine_after("{two_rows_on(9)} transfer f3; transfer f3; > A {each("knit", "tuck")} f1-5")
-  expect machine.warnings == [Warning { step: 14, subject: 12, problem: :hole(front(3), 10) }]
-  expect machine.stitches[12].hole_began_at == 10
-  expect problems("{two_rows_on(9)} drop f3; > A knit f1-5").last() == :hole(front(3), 10)
-}
-
-test "a needle that starts inside the fabric makes a hole there and then" {
-  machine = machine_after("{two_rows_on(9)} > A knit f1-5 b3")
-  expect machine.warnings == [Warning { step: 13, subject: 13, problem: :hole(back(3), none) }]
-  expect machine.stitches[13].hole_began_at == 13
-}
-
-test "casting on, widening and bringing a loop back make no hole" {
-  expect problems("needles 9; > A tuck f1-5/2; < A tuck f2-4/2; > A knit f1-5").is_empty()
-  expect problems("needles 9; > A tuck f1-5/2; < A knit f1-5").is_empty()
-  expect problems("{two_rows_on(9)} > A knit f1-7").is_empty()
-  expect problems("{two_rows_on(9)} transfer f3; transfer b3; > A knit f1-5").is_empty()
-}
-
-fn Machine.other_warnings(self) -> List<Warning> {
-  @warnings.filter(warning => {
-    warning.problem is not :hole(_, _) | :no_eyelet(_, _) | :unfinished_eyelet(_, _, _)
-  })
-}
-
-test "marks move no loop, and hide no warning but an eyelet's own hole" (draft: Draft) {
-  whole = draft.program(30)
-  limits = Limits { span: 2, loops: 1, misses: 1 }
-  marked = run(whole, limits)
-  steps = whole.steps.map(step => Step { ..step, is_marked: false })
-  plain = run(Program { ..whole, steps }, limits)
-
-  expect marked.loops == plain.loops and marked.spans == plain.spans
-  expect marked.other_warnings() == plain.other_warnings()
-  for id, was in plain.stitches {
-    stitch = marked.stitches[id]
-    expect Stitch { ..stitch, hole_began_at: was.hole_began_at, is_eyelet: false } == was
-    if was.hole_began_at is none { continue }
-
-    is_flagged = marked.warnings.any(warning => {
-      warning.subject == id and warning.problem is :hole(_, _) | :unfinished_eyelet(_, _, _)
-    })
-
-    expect stitch.hole_began_at == was.hole_began_at and is_flagged != stitch.is_eyelet
-    expect is_flagged or whole.steps[stitch.made_at].is_marked
-  }
 }

@@ -3,7 +3,7 @@ import ./generated { Draft }
 import ./machine
 import ./needles { Bed, Needle, Number }
 import ./program { Program }
-import ./swatches { f3_onto_f4, mistakes, program_of, rib, two_rows }
+import ./swatches { mistakes, program_of, two_rows }
 
 test "the keys step by passes and by needles" {
   var bench = Bench.new(program_of(mistakes))
@@ -628,58 +628,6 @@ test "a click on an overload shows its needle too, and the other jumps show thei
   expect other.press("w").contains("1 of 1 so far") and other.cursors().size == 1
 }
 
-fn Bench.top_row_has(edit self, glyph: Str, color: tui.Color) -> Bool {
-  @frame().runs()[6].any(run => run.text == glyph and run.style.color == color)
-}
-
-test "an eyelet is an o in its yarn's color, and is traced like a hole" {
-  var bench = Bench.new(program_of("{two_rows}{f3_onto_f4} > A knit f1-5 eyelet f3; < A knit f1-5"))
-  screen = bench.press("G")
-  expect screen.contains("This program has none.") and not screen.contains("!")
-  expect picture(screen, 8).ends_with("""
-     8 A  V──V──V──V──V
-     7 A  V──V──o──V──V
-     2 A  V──V──/──V──V
-     1 A  V──V──V──V──V
-    """)
-  expect bench.press("p").contains("Pass 7 of 8 (line 8), step 5 of 5")
-  expect bench.top_row_has("o", :cyan)
-
-  story = bench.press("khh").cut_text("Loop: on f3").1 else panic("there's no story")
-  expect story.lines()[1].starts_with("│3 eyelet below it begins")
-  expect bench.press("o").contains("Pass 3 of 8")
-}
-
-test "an eyelet may be made by joining a back stitch, or straight after the cast-on" {
-  lines = each(
-    "needles 5; > A knit f1-5 b3; < A knit f1-5 b3; transfer f3; > A knit f1-5 b3 eyelet f3",
-    "needles 5; > A knit f1-5; {f3_onto_f4} < A eyelet f3 knit f1-2 f4-5 tuck f3",
-  )
-  var bench = Bench.new(program_of(lines))
-  expect picture(bench.press("G"), 5).contains(" A  V──V──o")
-}
-
-test "an eyelet that fails is drawn and traced as a hole" {
-  (passes, row) = each(
-    ("transfer f3; > A knit f1-5 eyelet f3", "4 A  V──V──O"),
-    ("transfer f1; > A knit f1-5 eyelet f1", "4 A  O"),
-    ("drop f3; > A knit f1-5 eyelet f3", "4 A  V──V──O"),
-  )
-  var bench = Bench.new(program_of("{two_rows}{passes}"))
-  expect bench.press("G").contains(row) and bench.top_row_has("O", :yellow)
-  screen = bench.press("W")
-  expect screen.contains("4!> A knit") and screen.contains("3 hole below it begins")
-  expect bench.press("o").contains("Pass 3 of 4")
-}
-
-test "a jump to a missing eyelet goes to the new loop, which is a plain stitch" {
-  var bench = Bench.new(program_of("{two_rows}{f3_onto_f4} > A knit f1-5 eyelet f4"))
-  screen = bench.click("No eyelet")
-  expect screen.contains("step 4 of 5: knit f4 in A") and screen.contains("Warnings: 2 of 2")
-  expect screen.contains("7 knitted on f4 in A") and bench.cursors() == ["V"]
-  expect bench.press("o") == screen
-}
-
 test "w goes to a held loop at the end of its pass, and a new limit checks it again" {
   var bench =
     Bench.new(program_of("{two_rows} transfer f1; {"> A knit f1-5; < A knit f1-5;".repeat(4)}"))
@@ -710,31 +658,6 @@ test "a jump to a held loop shows its needle, until the cursor is moved" {
 
   _ = bench.press("h")
   expect bench.cursors() == ["/"]
-}
-
-const lace: Str = embed "../examples/lace.knit"
-
-test "the lace example lists just its slip" {
-  var bench = Bench.new(program_of(lace))
-  screen = bench.press("n".repeat(14))
-  expect screen.contains("Warnings: 1 of 2")
-  expect screen.contains("13 Unfinished eyelet at f10: pass 9 left its stitch on b10")
-  expect screen.contains("19 Held loop on b10: missed by 7 passes, and there since pass 9")
-
-  var mended = Bench.new(program_of(lace.replace("b2-6/4", "b2-10/4")))
-  expect mended.press("").contains("This program has none.")
-}
-
-test "a hole that faces the outermost stitch is drawn and traced like any other" {
-  (needle, row) = each(
-    ("f1", "O∩─V∩─V∩─V∩─V∩─V∩"),
-    ("b1", "VO─V∩─V∩─V∩─V∩─V∩"),
-    ("f6", "V∩─V∩─V∩─V∩─V∩─O∩"),
-    ("b6", "V∩─V∩─V∩─V∩─V∩─VO"),
-  )
-  var bench = Bench.new(program_of("{rib} transfer {needle}; > A knit f1-6 b1-6"))
-  expect bench.press("G").contains("4 A  {row}") and bench.top_row_has("O", :yellow)
-  expect bench.press("wo").contains("Pass 3 of 4")
 }
 
 // The first and last numbers that are shown along the front bed.

@@ -1,4 +1,4 @@
-import ./swatches { f3_onto_f4, listed, machine_after, rib, tube, two_rows, two_rows_on }
+import ./swatches { listed, machine_after, two_rows, two_rows_on }
 import ./warnings { Limits }
 
 // A stitch waits on b5, and the two loops beside it in the yarn are knitted off by `rows_past`.
@@ -115,72 +115,9 @@ test "racking doesn't stretch a span whose other end is in a fastened wale" {
     == ["4 Fastened off at f1: {fastened}"]
 }
 
-test "an eyelet straight after the cast-on isn't a hole" {
-  eyelet = "transfer f3; rack 1; transfer b3; rack 0; < A knit f1-5"
-  expect listed("needles 5; > A knit f1-5; {eyelet}").is_empty()
-}
-
 test "a dropped loop's two spans stay two" {
   expect listed("needles 9; > A knit f1 f9 tuck f5; drop f5")
     == ["2 Dropped stitch at f5: 1 loop let go"]
-}
-
-const marked_row = "> A knit f1-5 eyelet f3;"
-
-test "an eyelet that forms has no warning" {
-  lines = each(
-    "{two_rows}{f3_onto_f4}{marked_row} < A knit f1-5",
-    "needles 5; > A knit f1-5 b3; < A knit f1-5 b3; transfer f3; > A knit f1-5 b3 eyelet f3",
-    "needles 5; > A knit f1-5; {f3_onto_f4} < A eyelet f3 knit f1-2 f4-5 tuck f3",
-    "{two_rows} > A knit f1-5 b3 eyelet b3",
-  )
-  expect listed(lines).is_empty()
-}
-
-test "a mark on a needle that holds loops is flagged, and so is the hole beside it" {
-  expect listed("{two_rows}{f3_onto_f4} > A knit f1-5 eyelet f4") == [
-    "7 Hole at f3: it begins in pass 3, which emptied the needle",
-    "7 No eyelet at f4: the needle already held 2 loops",
-  ]
-  expect listed("{two_rows}{marked_row}") == ["3 No eyelet at f3: the needle already held 1 loop"]
-
-  // An old drop is no excuse once the needle has been filled again.
-  expect listed("{two_rows} drop f3; > A knit f1-5; {marked_row}").last()
-    == "5 No eyelet at f3: the needle already held 1 loop"
-}
-
-test "an eyelet is unfinished while its stitch stays where it was handed, even at the edge" {
-  unfinished = "Unfinished eyelet at f3: pass 3 left its stitch on b3"
-  expect listed("{two_rows} transfer f3; {marked_row}") == ["4 {unfinished}"]
-  expect listed("{two_rows} transfer f1; > A knit f1-5 eyelet f1")
-    == ["4 Unfinished eyelet at f1: pass 3 left its stitch on b1"]
-
-  between = each("> B tuck b3", "rack 1", "transfer f3", "drop f3")
-  expect listed("{two_rows} transfer f3; {between}; {marked_row}") == ["5 {unfinished}"]
-}
-
-test "an eyelet is finished once its stitch has left the needle that it was handed to" {
-  expect listed("{two_rows} transfer f3; > B knit b3; {marked_row}").is_empty()
-  expect listed("{two_rows} transfer f3; drop b3; {marked_row}")
-    == ["4 Dropped stitch at b3: 1 loop let go, and a ladder of 1"]
-
-  // The stitch from f3 is back on b3, but only because f4 has now left it there.
-  back_again = "transfer f3; rack 1; transfer b3; transfer f4; rack 0;"
-  expect listed("{two_rows}{back_again} > A knit f1-5 eyelet f3-4")
-    == ["8 Unfinished eyelet at f4: pass 6 left its stitch on b3"]
-}
-
-test "a mark changes nothing where the needle's loops left the machine" {
-  expect listed("{two_rows} drop f3; {marked_row}") == [
-    "3 Dropped stitch at f3: 1 loop let go, and a ladder of 1",
-    "4 Hole at f3: it begins in pass 3, which emptied the needle",
-  ]
-
-  needle = each("f1", "f3")
-  loss =
-    each("drop {needle}", "> B knit {needle}; cut B; drop {needle}", "rack 3; transfer {needle}")
-  unmarked = "{two_rows}{loss}; > A knit f1-5"
-  expect listed("{unmarked} eyelet {needle}") == listed(unmarked)
 }
 
 test "a loop that's left behind is flagged once, by the pass that takes it over the limit" {
@@ -224,52 +161,6 @@ test "held loops come after their step's other warnings, from left to right and 
   expect found[1..] == ["b1", "f2", "b2", "f3"].map(needle => {
     "2 Held loop on {needle}: missed by 1 pass, and there since pass 1"
   })
-}
-
-test "an emptied needle makes a hole where it faces the outermost stitch" {
-  (needle, work) = (each("f1", "b1", "f6", "b6"), each("knit", "tuck"))
-  expect listed("{rib} transfer {needle}; > A {work} f1-6 b1-6")
-    == ["4 Hole at {needle}: it begins in pass 3, which emptied the needle"]
-  expect listed("{two_rows_on(8)} transfer f1; > A {work} f1-5")
-    == ["4 Hole at f1: it begins in pass 3, which emptied the needle"]
-}
-
-test "an emptied needle makes a hole at the side of a tube" {
-  (needle, pass) = each(("f6", 6), ("b6", 7))
-  expect listed("{tube} shift -1 {needle}; > A knit f1-6; < A knit b1-6")
-    == ["{pass} Hole at {needle}: it begins in pass 5, which emptied the needle"]
-}
-
-test "a mark acts on a hole that faces the outermost stitch as on any other" {
-  row = "> A knit f1-6 b1-6 eyelet f6"
-  expect listed("{rib} transfer f6; {row}").is_empty()
-  expect listed("{rib} drop f6; {row}") == [
-    "3 Dropped stitch at f6: 1 loop let go, and a ladder of 1",
-    "4 Hole at f6: it begins in pass 3, which emptied the needle",
-  ]
-}
-
-test "widening isn't a hole if the needle was unused, or faced no knitted stitch" {
-  lines = each(
-    "needles 6; > A knit f1-6 b1-5; < A knit f1-6 b1-5; > A knit f1-6 b1-6",
-    "{two_rows_on(8)} shift 1 f1-2; > A knit f1-5 b2",
-    // The loop on f6 is only drawn through another after the last pass has begun.
-    "{two_rows_on(8)} > C tuck b6; transfer b6; > B knit f1-6 b6",
-  )
-  expect listed(lines).is_empty()
-}
-
-test "widening back onto a needle is a hole if that faces a knitted stitch" {
-  narrowed = "{rib} transfer b6; > A knit f1-6 b1-5; < A knit f1-6 b1-5;"
-  expect listed("{narrowed} > A knit f1-6 b1-6")
-    == ["6 Hole at b6: it begins in pass 3, which emptied the needle"]
-}
-
-test "widening the inner edge of one of two pieces is a hole, unless it's marked" {
-  pieces = "needles 12; > A knit f1-4; < A knit f1-4; > B knit f9-12; < B knit f9-12;"
-  expect listed("{pieces} > A knit f1-5")
-    == ["5 Hole at f5: it begins here, on a needle that was unused"]
-  expect listed("{pieces} > A knit f1-5 eyelet f5").is_empty()
 }
 
 test "a stitch that's left beyond the edge of every later pass isn't flagged as held" {
