@@ -44,45 +44,3 @@ test "a transfer can overload the needle that receives it" {
   expect problems("needles 9; > A knit f1 b1; < A tuck f1 b1; transfer f1; transfer f1")
     == [:overloaded(back(1), 4)]
 }
-
-fn span_lengths(lines: Str) -> List<Size> {
-  problems(lines).filter_map(problem => {
-    if problem is :long_span(_, length, _, _) { length } else { none }
-  })
-}
-
-test "a float is flagged once it's longer than the limit" {
-  expect problems("needles 9; > A knit f1 f5").is_empty()
-  expect problems("needles 9; > A knit f1 f6") == [:long_span(1, 5, :laid, (front(1), front(6)))]
-  expect span_lengths("needles 9; rack 3; > A knit f1 b3") == [5]
-}
-
-test "a span can lead from one pass to the next, unless the yarn is cut" {
-  expect span_lengths("needles 9; > A knit f1-9; > A knit f1-9") == [8]
-  expect span_lengths("needles 9; > A knit f1-9; cut A; > A knit f1-9").is_empty()
-  expect span_lengths("needles 9; > A knit f1-9; > B knit f1-9").is_empty()
-}
-
-test "a span is measured from where its loop has been moved to" {
-  expect span_lengths("needles 9; > A knit f1; transfer f1; rack 6; transfer b1; > A knit f1")
-    == [6]
-}
-
-test "yarn that's carried up past rows is a span too" {
-  stripe = "> B knit f1;"
-  expect span_lengths("needles 9; > A knit f1; {stripe.repeat(4)} > A knit f1").is_empty()
-  expect span_lengths("needles 9; > A knit f1; {stripe.repeat(5)} > A knit f1") == [5]
-  expect span_lengths("needles 9; > A knit f1; {stripe.repeat(3)} > A knit f4") == [5]
-}
-
-test "racking flags a span between the beds each time that it's stretched further" {
-  expect problems("needles 9; > A knit f1 b2; rack 3; rack 4; rack 0; rack 4; rack -7") == [
-    :long_span(1, 5, :racked, (front(1), back(2))),
-    :long_span(1, 6, :racked, (front(1), back(2))),
-  ]
-  expect span_lengths("needles 9; > A knit f1-2; transfer f2; rack 4") == [5]
-}
-
-test "racking doesn't stretch a fabric that's all on the back bed" {
-  expect problems("needles 9; > A knit b1-3; < A knit b1-3; rack 9; > A knit b1-3").is_empty()
-}

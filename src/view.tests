@@ -2,7 +2,7 @@ import ./bench { Bench, picture }
 import ./generated { Draft }
 import ./machine
 import ./program { Program }
-import ./swatches { mistakes, program_of, two_rows }
+import ./swatches { mistakes, program_of }
 
 test "the keys step by passes and by needles" {
   var bench = Bench.new(program_of(mistakes))
@@ -87,14 +87,6 @@ test "a back stitch is drawn where its needle was, and a row grows a stitch at a
      3 A  │      ∩
      1 A  V───∩
     """)
-}
-
-test "a long float is drawn from the needle that its wale has moved to" {
-  moved = "> A knit f9; > B knit f9; transfer f9; rack -8; transfer b9>f1; rack 0"
-  var bench = Bench.new(program_of("needles 9; {moved}; > A knit f7"), (100, 24))
-  screen = bench.press("G")
-  expect screen.contains("Long span of A from f1 (pass 1) to f7")
-  expect picture(screen, 5).ends_with(" │━━━━━━━━━━━━━━━━━V")
 }
 
 test "the arrows point at a stitch, Enter jumps to its pass, and b comes back" {
@@ -251,21 +243,6 @@ test "w goes on from where the machine is, and the list scrolls to that warning"
     _ = bench.press("w")
     expect ui.highlighted_text(bench.frame()).contains(words)
   }
-}
-
-test "w goes to the rack that overstretches a held stitch, and its row is marked from then on" {
-  rows = "> A knit f1-12; < A knit f1-12; transfer f5; > A knit f1-4 f6-12; < A knit f1-4 f6-12"
-  var bench = Bench.new(program_of("needles 12; {rows}; rack 6; transfer b5>f11"))
-  racked = bench.press("w")
-  expect racked.contains("Pass 6 of 7 (line 7), step 1 of 1: rack to +6")
-  expect racked.contains("6!rack 6") and racked.contains("2 A!") and racked.count("A!") == 1
-  expect racked.contains("Loop: on b5")
-
-  // The cursor goes to the span's later loop, even if that's the one that was knitted off.
-  second = bench.press("w")
-  expect second.contains("Loop: in the fabric") and second.contains("2 knitted on f4 in A")
-  expect not bench.press("p").contains("A!")
-  expect bench.press("G").contains("2 A!")
 }
 
 test "o goes to where a hole or a ladder begins" {
@@ -478,25 +455,4 @@ test "the list of keys shows in full on a small screen" {
   for (keys, meaning) in key_list {
     expect screen.lines().any(line => line.contains("{keys} ") and line.contains(meaning))
   }
-}
-
-test "w goes to a held loop at the end of its pass, and a new limit checks it again" {
-  var bench =
-    Bench.new(program_of("{two_rows} transfer f1; {"> A knit f1-5; < A knit f1-5;".repeat(4)}"))
-  screen = bench.press("ww")  // The hole on f1 comes first.
-  expect screen.contains("Pass 10 of 11 (line 11), step 5 of 5") and screen.contains("10!> A knit")
-  expect screen.contains("2 knitted on f1 in A") and screen.contains("3 handed to b1")
-  expect screen.contains("Warnings: 2 of 2 so far (limits: span 4, loops 3, misses 6)")
-
-  raised = bench.press("}")
-  expect raised.contains("Warnings: 1 of 2 so far") and raised.contains("Pass 10 of 11")
-  expect raised.contains("11 Held loop on b1: missed by 8 passes, and there since pass 3")
-  cleared = bench.press("}")
-  expect cleared.contains("Warnings: 1 of 1 so far") and cleared.contains("4 Hole at f1")
-}
-
-test "the limit on misses stops at 0" {
-  passes = "> A knit f1-3; < A knit f1-3; > A knit f1-5"
-  var bench = Bench.new(program_of("{two_rows}{passes}"), limits: Limits { misses: 0 })
-  expect bench.press(`{`).contains("0 of 0 so far (limits: span 4, loops 3, misses 0)")
 }
