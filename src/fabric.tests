@@ -1,7 +1,66 @@
+import ./bench { Bench, picture }
 import ./generated { Draft }
+import ./swatches { mistakes, program_of }
 import ./timeline { Timeline }
 import ./warnings { Limits }
 import ./window { Reach }
+
+test "the fabric shows each kind of stitch and mistake" {
+  var bench = Bench.new(program_of(mistakes), (80, 40))
+  expect picture(bench.press("G"), 19) == """
+          1  2  3  4  5  6  7  8  9  10 11 12
+    back  ·  ·  ·  ·  ·  ·  ·  ·  ·  ·  ·  ·
+    front ●  ●  ●  ●  ●  ●  ●  ●  ●  ●  ●  ●
+          1  2  3  4  5  6  7  8  9  10 11 12
+    23 B  V──V──V──V──V──V──V──V──V──V──V──V
+    22 B  V──V──V──V──V──V──V──V──V──V──V──V
+    18 B  X──V──V──V──V──V──V──V──V──V──V──V
+    17 B  =──V──V──V──V──V──V──U──V──V──V──V
+    16 B  =──V──V──V──V──V──V──U──V──V──V──V
+    15 B  =──V──V──V──V──V──V──U──V──V──V──V
+    13 B  =──V──V──V──V──V──V──V──V──V──V──V
+    12 A  │  │  V──V──V──V──V──V  │  │  │  │
+    11 B! =──V━━│━━│━━│━━│━━│━━│━━V──V──V──V
+    10 A  =──V──V──V──V──V──V──V──V──V──V──V
+     9 A  =──V──V──O──V──V──V──V──V──V──V──V
+     4 A  =──V──V──/──V──V──V──V──V──V──V──V
+     3 A  =──V──V──V──V──V──V──V──V──V──V──V
+     2 A  │  U──│──U──│──U──│──U──│──U──│──U
+     1 A  =─────U─────U─────U─────U─────U
+    """
+}
+
+test "a back stitch is drawn where its needle was, and a row grows a stitch at a time" {
+  var bench = Bench.new(program_of("needles 3; > A knit f1 b2; rack 1; < A knit f1 b2"))
+  expect picture(bench.press("nn."), 6).ends_with("""
+     3 A  │      ∩
+     1 A  V───∩
+    """)
+}
+
+const cable: Str = embed "../examples/cable.knit"
+
+test "a cable's stitches lean across each other, and the crossing stretches a span" {
+  var bench = Bench.new(program_of(cable))
+  expect bench.press("G").contains("Long span of C from b4 to f7: racked to 5 needle spaces")
+  screen = bench.press("+")
+  expect screen.contains("Warnings: 0 of 0")
+  expect screen.contains(` 5 C        V──V───∩──∩─/──/──\──\───∩──∩─V──V`)
+}
+
+test "a stitch that ends on the back bed leans the way that it went" {
+  (passes, row) = each(
+    ("knit b1-4; transfer b3; rack 1; transfer f3>b2", `∩──∩──\──∩`),
+    ("knit b1-4; rack 1; transfer b3>f4; rack 2; transfer f4>b2", `∩──∩──\──∩`),
+    ("knit b1-4; rack 1; transfer b3>f4; transfer f4>b3", "∩──∩──∩──∩"),
+    ("knit f1-4; rack -1; transfer f3>b4", "V──V──/──V"),
+    // Racking alone doesn't move a stitch along its own bed, or one that's been knitted off.
+    ("knit b1-4; transfer b3; transfer f3; rack 1; > B knit b3", "∩──∩──∩──∩"),
+    ("knit f1-4; rack 1; transfer f3>b2; > B knit b2", "V──V──V──V"),
+  )
+  var bench = Bench.new(program_of("needles 4; > A {passes}; rack 0"))
+  expect bench.press("G").contains(row)
+}
 
 // The fabric as it's drawn now, newest row first. All of a narrow bed is in sight.
 type Picture { shown: Window, frame: Frame, lines: List<List<Char>> }

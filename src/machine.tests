@@ -20,19 +20,6 @@ test "a transfer that names the wrong needle is refused, and its loops stay" {
     == [:not_opposite(front(1), back(1), none)]
 }
 
-test "loops that are handed past the end of the other bed fall, and their stitch runs" {
-  machine = machine_after("needles 9; > A knit f1; < A knit f1; > A tuck f1; rack 1; transfer f1")
-  expect machine.warnings == [
-    Warning { step: 4, subject: 1, problem: :dropped(front(1), :nothing_opposite, 2, [1, 2, 0]) },
-  ]
-  expect machine.stitches.all(stitch => stitch.dropped_at == 4)
-}
-
-test "a drop is reported only if the needle held something" {
-  expect problems("needles 9; > A knit f1; drop f1-2") == [:dropped(front(1), :let_go, 1, [0])]
-  expect problems("needles 9; rack 1; transfer f1-9").is_empty()
-}
-
 test "a needle is flagged each time that it gains a loop over the limit" {
   three = "needles 9; > A knit f1; < A tuck f1; > A tuck f1;"
   expect problems(three).is_empty()

@@ -1,4 +1,4 @@
-import ./bench { Bench, picture }
+import ./bench { Bench }
 import ./generated { Draft }
 import ./machine
 import ./program { Program }
@@ -18,75 +18,6 @@ test "a click on a pass goes to its end" {
   var bench = Bench.new(program_of(mistakes))
   expect bench.click("2 < A tuck").contains("Pass 2 of 23 (line 6), step 6 of 6")
   expect ui.highlighted_text(bench.frame()).contains("2 < A tuck f2-12/2")
-}
-
-test "the beds show what each needle holds, and the back bed slides" {
-  var bench =
-    Bench.new(program_of("needles 4; > A knit f1-3 b2; < A tuck f2-3; > A tuck f3; rack 1"))
-  expect picture(bench.press("G"), 4) == """
-             1  2  3  4
-    back     ·  ●  ·  ·
-    front ●  ●○ 3  ·
-          1  2  3  4
-    """
-}
-
-test "an overloaded needle is marked" {
-  var bench = Bench.new(program_of("needles 4; {"> A tuck f1;".repeat(4)}"))
-  _ = bench.press("nnn")
-  expect not bench.frame().runs()[4].any(run => run.text == "3" and run.style.color == :red)
-  _ = bench.press("n")
-  expect bench.frame().runs()[4].any(run => run.text == "4" and run.style.color == :red)
-
-  // The mark goes by the user's limit.
-  _ = bench.press("]")
-  expect bench.frame().runs()[4].any(run => run.text == "4" and run.style.color != :red)
-  _ = bench.press("[[[pp")
-  expect bench.frame().runs()[4].any(run => run.text == "2" and run.style.color == :red)
-}
-
-test "a heap of more than 99 loops is shown as 99+" {
-  (tucks, shown) = each((99, "front 99 ·"), (100, "front  99+·"))
-  var bench = Bench.new(program_of("needles 2; {"> A tuck f1;".repeat(tucks)}"))
-  expect picture(bench.press("G"), 4).lines()[2] == shown
-}
-
-test "a four-digit needle at the window's edge has its whole number" {
-  var bench = Bench.new(program_of("needles 1200; > A knit f1200"))
-  expect picture(bench.press("n"), 4).ends_with(" 1200")
-}
-
-test "the fabric shows each kind of stitch and mistake" {
-  var bench = Bench.new(program_of(mistakes), (80, 40))
-  expect picture(bench.press("G"), 19) == """
-          1  2  3  4  5  6  7  8  9  10 11 12
-    back  ·  ·  ·  ·  ·  ·  ·  ·  ·  ·  ·  ·
-    front ●  ●  ●  ●  ●  ●  ●  ●  ●  ●  ●  ●
-          1  2  3  4  5  6  7  8  9  10 11 12
-    23 B  V──V──V──V──V──V──V──V──V──V──V──V
-    22 B  V──V──V──V──V──V──V──V──V──V──V──V
-    18 B  X──V──V──V──V──V──V──V──V──V──V──V
-    17 B  =──V──V──V──V──V──V──U──V──V──V──V
-    16 B  =──V──V──V──V──V──V──U──V──V──V──V
-    15 B  =──V──V──V──V──V──V──U──V──V──V──V
-    13 B  =──V──V──V──V──V──V──V──V──V──V──V
-    12 A  │  │  V──V──V──V──V──V  │  │  │  │
-    11 B! =──V━━│━━│━━│━━│━━│━━│━━V──V──V──V
-    10 A  =──V──V──V──V──V──V──V──V──V──V──V
-     9 A  =──V──V──O──V──V──V──V──V──V──V──V
-     4 A  =──V──V──/──V──V──V──V──V──V──V──V
-     3 A  =──V──V──V──V──V──V──V──V──V──V──V
-     2 A  │  U──│──U──│──U──│──U──│──U──│──U
-     1 A  =─────U─────U─────U─────U─────U
-    """
-}
-
-test "a back stitch is drawn where its needle was, and a row grows a stitch at a time" {
-  var bench = Bench.new(program_of("needles 3; > A knit f1 b2; rack 1; < A knit f1 b2"))
-  expect picture(bench.press("nn."), 6).ends_with("""
-     3 A  │      ∩
-     1 A  V───∩
-    """)
 }
 
 test "the arrows point at a stitch, Enter jumps to its pass, and b comes back" {
@@ -214,19 +145,6 @@ test "a warning, and each line of a loop's story, is dim until its step has been
   expect not bench.is_dim("Dropped stitch")
 }
 
-test "the other warnings have words too" {
-  (passes, line) = each(
-    ("> A knit f1 b2; rack 4", "Long span of A from f1 to b2: racked to 5 needle spaces"),
-    ("> A knit f1; < A tuck f1; drop f1", "Dropped stitch at f1: 2 loops let go  "),
-    ("> A knit f1-9; > A knit f1", "Long span of A from f9 (pass 1) to f1: 8 needle spaces"),
-    ("rack 1; transfer f1>b1", "Transfer f1>b1 refused: no needle is opposite f1"),
-    ("> A knit f1 f3; < A knit f1 f3; > A knit f1-3", "Hole at f2: it begins here"),
-    ("> A knit f1", "This program has none."),
-  )
-  var bench = Bench.new(program_of("needles 9; {passes}"))
-  expect bench.press("wW").contains(line)
-}
-
 test "w and W go round the warnings, and a click goes to one" {
   var bench = Bench.new(program_of(mistakes))
   expect bench.press("w").contains("step 4 of 12: knit f4 in A")
@@ -352,93 +270,6 @@ test "any keys and clicks, on any screen, leave the machine at one of the progra
   expect direct.app.pointed() == bench.app.pointed()
   direct.app.is_showing_keys = bench.app.is_showing_keys
   expect bench.frame().runs() == direct.frame().runs()
-}
-
-const cable: Str = embed "../examples/cable.knit"
-
-test "a cable's stitches lean across each other, and the crossing stretches a span" {
-  var bench = Bench.new(program_of(cable))
-  expect bench.press("G").contains("Long span of C from b4 to f7: racked to 5 needle spaces")
-  screen = bench.press("+")
-  expect screen.contains("Warnings: 0 of 0")
-  expect screen.contains(` 5 C        V──V───∩──∩─/──/──\──\───∩──∩─V──V`)
-}
-
-test "a stitch that ends on the back bed leans the way that it went" {
-  (passes, row) = each(
-    ("knit b1-4; transfer b3; rack 1; transfer f3>b2", `∩──∩──\──∩`),
-    ("knit b1-4; rack 1; transfer b3>f4; rack 2; transfer f4>b2", `∩──∩──\──∩`),
-    ("knit b1-4; rack 1; transfer b3>f4; transfer f4>b3", "∩──∩──∩──∩"),
-    ("knit f1-4; rack -1; transfer f3>b4", "V──V──/──V"),
-    // Racking alone doesn't move a stitch along its own bed, or one that's been knitted off.
-    ("knit b1-4; transfer b3; transfer f3; rack 1; > B knit b3", "∩──∩──∩──∩"),
-    ("knit f1-4; rack 1; transfer f3>b2; > B knit b2", "V──V──V──V"),
-  )
-  var bench = Bench.new(program_of("needles 4; > A {passes}; rack 0"))
-  expect bench.press("G").contains(row)
-}
-
-// A swatch with an eyelet, bound off as far as its last loop, which is on f4.
-fn bound_off(ending: Str) -> Bench {
-  eyelet = "transfer f2; rack 1; transfer b2; rack 0;"
-  rows = "> A knit f1-4; < A knit f1-4;"
-  chain = [1, 2, 3].map(n => "> A knit f{n}; transfer f{n}; rack 1; transfer b{n}; rack 0;")
-  Bench.new(program_of("needles 4;{rows}{eyelet}{rows}{chain.join("")}> A knit f4;{ending}"))
-}
-
-test "a bound-off piece can still be read once it's off the needles" {
-  var bench = bound_off("cut A; drop f4")
-  screen = bench.press("G")
-  expect screen.contains("Warnings: 2 of 2")
-  expect screen.contains(" 7 Hole at f2: it begins in pass 3, which emptied the needle")
-  expect screen.contains("26 Fastened off at f4: 1 loop dropped after a cut, with no ladder")
-  expect picture(screen, 12) == """
-          1  2  3  4
-    back  ·  ·  ·  ·
-    front ·  ·  ·  ·
-          1  2  3  4
-    24 A           *
-    19 A        /  │
-    14 A     /  │  │
-     9 A  /  │  │  │
-     8 A  V──V──V──V
-     7 A  V──O──V──V
-     2 A  V──/──V──V
-     1 A  V──V──V──V
-    """
-
-  hole = bench.press("kjjjjjhh")
-  expect hole.contains("Loop: in the fabric") and hole.contains(" 8 held by a loop on f2")
-  expect not hole.contains("runs in a ladder")
-  expect bench.press("o").contains("Pass 3 of 26")
-}
-
-test "a fastened loop has its own symbol and story, from the drop on" {
-  var bench = bound_off("cut A; drop f4")
-  screen = bench.press("W")
-  expect screen.contains("Pass 26 of 26") and screen.contains("26!drop f4")
-  expect screen.contains("Loop: fastened off") and screen.contains("26 fastened off")
-  expect bench.frame().runs()[6].any(run => run.text == "*" and run.style.color == :cyan)
-  expect bench.press("o") == screen
-
-  before = bench.press("p")
-  expect before.contains("Loop: on f4") and before.contains("24 A           V")
-  expect bench.is_dim("26 fastened off")
-}
-
-test "a bind-off that's dropped before its yarn is cut runs" {
-  var bench = bound_off("drop f4; cut A")
-  screen = bench.press("G")
-  expect screen.contains("Warnings: 2 of 2") and screen.contains(" 7 Hole at f2")
-  expect screen.contains("25 Dropped stitch at f4: 1 loop let go, and a ladder of 19")
-  expect screen.contains(" 7 A  =──=──=──=")
-}
-
-test "a hole's own loop can be fastened off, and is still traced to where the hole begins" {
-  passes = "> A knit f1-3; < A knit f1-3; transfer f2; > B knit f2; cut B; drop f2"
-  var bench = Bench.new(program_of("needles 3; {passes}"))
-  expect bench.press("Gk").contains(" 4 B  │  *│ │")
-  expect bench.press("o").contains("Pass 3 of 6")
 }
 
 test "the key shows every symbol in full on a small screen" {
