@@ -1,8 +1,11 @@
+// The keys, the clicks and the panels. How a fault looks is tested with its other rules.
 import ./bench { Bench }
 import ./generated { Draft }
 import ./machine
 import ./program { Program }
 import ./swatches { mistakes, program_of }
+
+// Stepping.
 
 test "the keys step by passes and by needles" {
   var bench = Bench.new(program_of(mistakes))
@@ -19,6 +22,8 @@ test "a click on a pass goes to its end" {
   expect bench.click("2 < A tuck").contains("Pass 2 of 23 (line 6), step 6 of 6")
   expect ui.highlighted_text(bench.frame()).contains("2 < A tuck f2-12/2")
 }
+
+// The cursor and its jumps.
 
 test "the arrows point at a stitch, Enter jumps to its pass, and b comes back" {
   var bench = Bench.new(program_of(mistakes))
@@ -39,13 +44,6 @@ test "the arrows point at a stitch, Enter jumps to its pass, and b comes back" {
   expect bench.press("b") == screen
 }
 
-test "a jump that stays on the same step needs no b of its own" {
-  var bench = Bench.new(program_of("needles 4; > A knit f1-4; < A knit f1-4"))
-  screen = bench.press("Gkj\r\rb")
-  expect screen.contains("Pass 2 of 2 (line 3), step 4 of 4")
-  expect screen.contains("│1 knitted on f1 in A")
-}
-
 test "Page Down and Page Up move ten rows, and Esc puts the cursor away" {
   (page_down, page_up) = ("\x1b[6~", "\x1b[5~")
   var bench = Bench.new(program_of("needles 4; {"> A knit f1-4; < A knit f1-4;".repeat(15)}"))
@@ -60,11 +58,19 @@ test "Page Down and Page Up move ten rows, and Esc puts the cursor away" {
   expect cleared.contains("Pass 30 of 30")
 }
 
-test "a double click is two jumps" {
-  var bench = Bench.new(program_of("needles 4; {"> A knit f1-4; < A knit f1-4;".repeat(15)}"))
-  _ = bench.press("G")
-  for pass in [26, 22] { expect bench.click_at(38, 10).contains("Pass {pass} of 30") }
-  expect bench.press("b").contains("Pass 26 of 30")
+test "a jump that stays on the same step needs no b of its own" {
+  var bench = Bench.new(program_of("needles 4; > A knit f1-4; < A knit f1-4"))
+  screen = bench.press("Gkj\r\rb")
+  expect screen.contains("Pass 2 of 2 (line 3), step 4 of 4")
+  expect screen.contains("│1 knitted on f1 in A")
+}
+
+test "o goes to where a hole or a ladder begins" {
+  var bench = Bench.new(program_of(mistakes))
+  hole = bench.press("wo")
+  expect hole.contains("Pass 5 of 23") and hole.contains("Loop: on b4")
+  ladder = bench.press("GJJHHo")
+  expect ladder.contains("step 2 of 2: transfer f1") and ladder.contains("18 knitted on f1 in B")
 }
 
 test "a click on a stitch jumps to its pass" {
@@ -77,6 +83,13 @@ test "a back stitch is clicked where it's drawn, though its bed has moved since"
   var bench = Bench.new(program_of("needles 4; rack 1; > A tuck b2 knit b1 b3; rack -1"))
   _ = bench.press("G")
   expect bench.click("U──∩").contains("Pass 2 of 3 (line 3), step 2 of 3: tuck b2 in A")
+}
+
+test "a double click is two jumps" {
+  var bench = Bench.new(program_of("needles 4; {"> A knit f1-4; < A knit f1-4;".repeat(15)}"))
+  _ = bench.press("G")
+  for pass in [26, 22] { expect bench.click_at(38, 10).contains("Pass {pass} of 30") }
+  expect bench.press("b").contains("Pass 26 of 30")
 }
 
 test "a click on any stitch jumps to the pass that its row is labeled with" (
@@ -107,6 +120,8 @@ test "a click on any stitch jumps to the pass that its row is labeled with" (
     expect screen.contains("step {step} of {stitches.size}:")
   }
 }
+
+// The list of warnings, and their limits.
 
 test "every warning is listed before it's reached, and its pass is marked" {
   var bench = Bench.new(program_of(mistakes), (80, 40))
@@ -163,14 +178,6 @@ test "w goes on from where the machine is, and the list scrolls to that warning"
   }
 }
 
-test "o goes to where a hole or a ladder begins" {
-  var bench = Bench.new(program_of(mistakes))
-  hole = bench.press("wo")
-  expect hole.contains("Pass 5 of 23") and hole.contains("Loop: on b4")
-  ladder = bench.press("GJJHHo")
-  expect ladder.contains("step 2 of 2: transfer f1") and ladder.contains("18 knitted on f1 in B")
-}
-
 test "a new limit takes effect at once, and the machine stays where it is" {
   var bench = Bench.new(program_of(mistakes))
   screen = bench.press("ww++")
@@ -194,6 +201,8 @@ test "= raises the limit on spans, as + does" {
   expect screen.contains("(limits: span 5,") and screen.contains("This program has none.")
 }
 
+// Notices and help.
+
 test "a notice stays until the next key" {
   var bench = Bench.new(program_of(mistakes))
   bench.app.notice = "Reloaded"
@@ -206,6 +215,14 @@ test "a notice that's wider than the screen is shown in full" {
   var bench = Bench.new(program_of(mistakes))
   bench.app.notice = "Not reloaded: {"winter/".repeat(9)}cable.knit:36: f13 is off the bed"
   expect bench.press("").words().list().join("").contains("cable.knit:36:f13isoffthebed")
+}
+
+test "the key shows every symbol in full on a small screen" {
+  var bench = Bench.new(program_of(mistakes), (80, 24))
+  screen = bench.press("")
+  expect screen.contains("* fastened off")
+  expect screen.contains(" o eyelet ")
+  for symbol in Symbol.all { expect screen.contains("{symbol.glyph} {symbol.meaning}") }
 }
 
 test "? lists the keys" {
@@ -221,6 +238,16 @@ test "the list of keys stays up, and nothing steps, until Esc closes it" {
   closed = bench.press("\x1b")
   expect not closed.contains("reload the file") and closed.starts_with("Ready to knit 2 passes")
 }
+
+test "the list of keys shows in full on a small screen" {
+  var bench = Bench.new(program_of(mistakes), (80, 24))
+  screen = bench.press("?")
+  for (keys, meaning) in key_list {
+    expect screen.lines().any(line => line.contains("{keys} ") and line.contains(meaning))
+  }
+}
+
+// All of them at random.
 
 type Input = key(u8) | click(column: u8, row: u8)
 type Columns = Int where 0 <= it <= 100
@@ -270,20 +297,4 @@ test "any keys and clicks, on any screen, leave the machine at one of the progra
   expect direct.app.pointed() == bench.app.pointed()
   direct.app.is_showing_keys = bench.app.is_showing_keys
   expect bench.frame().runs() == direct.frame().runs()
-}
-
-test "the key shows every symbol in full on a small screen" {
-  var bench = Bench.new(program_of(mistakes), (80, 24))
-  screen = bench.press("")
-  expect screen.contains("* fastened off")
-  expect screen.contains(" o eyelet ")
-  for symbol in Symbol.all { expect screen.contains("{symbol.glyph} {symbol.meaning}") }
-}
-
-test "the list of keys shows in full on a small screen" {
-  var bench = Bench.new(program_of(mistakes), (80, 24))
-  screen = bench.press("?")
-  for (keys, meaning) in key_list {
-    expect screen.lines().any(line => line.contains("{keys} ") and line.contains(meaning))
-  }
 }
