@@ -18,6 +18,17 @@ pub spec fn Machine.has_taken(self, steps: [Step]) -> Bool {
   state_after(@width, @limits, steps) is some(expected) and identical(self, expected)
 }
 
+// The machine as it was after the first `count` of its steps, if it has taken that many.
+pub spec fn Machine.as_of(self, count: Int, steps: [Step]) -> Machine? {
+  if 0 <= count <= steps.size { state_after(@width, @limits, steps[..count]) } else { none }
+}
+
+// The machine before the last of its steps, and the steps that it had taken by then. A proof about
+// a whole run is first made of these, and then follows that one step.
+pub spec fn Machine.one_step_back(self, steps: [Step]) -> (Machine, [Step])? {
+  (try @as_of(steps.size - 1, steps), steps[..steps.size - 1])
+}
+
 // Whether the step at `at` is the one that makes this loop: it's a knit or a tuck, and the steps
 // before it make just the earlier loops.
 pub spec fn makes(steps: [Step], at: Int, id: Int) -> Bool {
@@ -36,16 +47,15 @@ pub proof fn loops_know_their_steps(machine: Machine, steps: [Step]) {
 
   decreases steps.size
 
-  if steps.size > 0
-      and state_after(machine.width, machine.limits, steps[..steps.size - 1]) is some(before) {
-    loops_know_their_steps(before, steps[..steps.size - 1])
+  if machine.one_step_back(steps) is some((before, earlier)) {
+    loops_know_their_steps(before, earlier)
   }
 }
 
 // Whether this loop was on or below a needle until the step at `at`, which let that needle's fall.
 pub spec fn ladder_begins_at(at: Int, id: Int, machine: Machine, steps: [Step]) -> Bool {
   0 <= at < steps.size
-    and state_after(machine.width, machine.limits, steps[..at]) is some(before)
+    and machine.as_of(at, steps) is some(before)
     and loses(steps[at].action, id, before)
 }
 
@@ -55,10 +65,8 @@ pub proof fn ladders_know_where_they_began(machine: Machine, steps: [Step], id: 
   decreases steps.size
 
   loops_know_their_steps(machine, steps)
-  if steps.size > 0
-      and state_after(machine.width, machine.limits, steps[..steps.size - 1]) is some(before)
-      and id < before.stitches.size {
-    ladders_know_where_they_began(before, steps[..steps.size - 1], id)
+  if machine.one_step_back(steps) is some((before, earlier)) and id < before.stitches.size {
+    ladders_know_where_they_began(before, earlier, id)
   }
 }
 
@@ -84,11 +92,10 @@ pub proof fn cut_ends_follow_the_program(machine: Machine, steps: [Step], id: Lo
   loops_know_their_steps(machine, steps)
   prove is_cut_end(id, machine)
     == (stitch.next is none and machine.yarn_ends.get(stitch.yarn) != id)
-  if steps.size > 0
-      and state_after(machine.width, machine.limits, steps[..steps.size - 1]) is some(before) {
-    loops_know_their_steps(before, steps[..steps.size - 1])
+  if machine.one_step_back(steps) is some((before, earlier)) {
+    loops_know_their_steps(before, earlier)
     if id < before.stitches.size {
-      cut_ends_follow_the_program(before, steps[..steps.size - 1], id)
+      cut_ends_follow_the_program(before, earlier, id)
       was = before.stitches[id]
       prove stitch.yarn == was.yarn and stitch.made_at == was.made_at
       prove is_cut_end(id, before) == (was.next is none and before.yarn_ends.get(was.yarn) != id)
@@ -111,14 +118,13 @@ spec fn before_last_pass(steps: [Step]) -> Int {
 pub proof fn edges_are_from_the_start_of_the_pass(machine: Machine, steps: [Step]) {
   require machine.has_taken(steps), steps.size > 0
   claim machine.pass == steps[steps.size - 1].pass
-  claim state_after(machine.width, machine.limits, steps[..before_last_pass(steps)]) is some(began)
+  claim machine.as_of(before_last_pass(steps), steps) is some(began)
     and are_edges_of(machine.holes.edges, began.loops.places, began.offset)
 
   decreases steps.size
 
-  if steps.size > 1
-      and state_after(machine.width, machine.limits, steps[..steps.size - 1]) is some(before) {
-    edges_are_from_the_start_of_the_pass(before, steps[..steps.size - 1])
+  if machine.one_step_back(steps) is some((before, earlier)) and earlier.size > 0 {
+    edges_are_from_the_start_of_the_pass(before, earlier)
   }
 }
 
@@ -141,10 +147,8 @@ pub proof fn no_hole_hides_behind_a_stitch(
   needle: Needle,
 ) {
   require after.has_taken(steps), steps.size > 0
-  require state_after(after.width, after.limits, steps[..before_last_pass(steps)]) is some(first)
-    and identical(first, began)
-  require state_after(after.width, after.limits, steps[..steps.size - 1]) is some(latest)
-    and identical(latest, before)
+  require identical(after.as_of(before_last_pass(steps), steps), some(began))
+  require identical(after.as_of(steps.size - 1, steps), some(before))
   require before.offset == began.offset and faces_knitted_stitch(needle, began)
 
   spec last = steps[steps.size - 1]
@@ -163,16 +167,14 @@ pub proof fn no_hole_hides_behind_a_stitch(
 
 // Whether a needle held nothing after the first `count` steps.
 spec fn was_empty(needle: Needle, count: Int, machine: Machine, steps: [Step]) -> Bool {
-  0 <= count <= steps.size
-    and state_after(machine.width, machine.limits, steps[..count]) is some(then)
-    and then.is_empty(needle)
+  machine.as_of(count, steps) is some(then) and then.is_empty(needle)
 }
 
 // Whether the step at `at` took a needle's last loops, other than a shift's that were passing
 // through.
 spec fn empties(at: Int, needle: Needle, machine: Machine, steps: [Step]) -> Bool {
   0 <= at < steps.size
-    and state_after(machine.width, machine.limits, steps[..at]) is some(before)
+    and machine.as_of(at, steps) is some(before)
     and not before.is_empty(needle)
     and not ends_a_stopover(steps[at], before)
     and was_empty(needle, at + 1, machine, steps)
@@ -207,12 +209,11 @@ pub proof fn needles_know_when_they_were_emptied(machine: Machine, steps: [Step]
   )
   decreases steps.size
 
-  if steps.size > 0
-      and state_after(machine.width, machine.limits, steps[..steps.size - 1]) is some(before) {
-    loops_know_their_steps(before, steps[..steps.size - 1])
-    needles_know_when_they_were_emptied(before, steps[..steps.size - 1], needle)
-    prove every at in 0..steps.size - 1 {
-      empties(at, needle, machine, steps) == empties(at, needle, before, steps[..steps.size - 1])
+  if machine.one_step_back(steps) is some((before, earlier)) {
+    loops_know_their_steps(before, earlier)
+    needles_know_when_they_were_emptied(before, earlier, needle)
+    prove every at in 0..earlier.size {
+      empties(at, needle, machine, steps) == empties(at, needle, before, earlier)
     }
   }
 }
@@ -233,14 +234,13 @@ pub proof fn holes_know_where_they_began(machine: Machine, steps: [Step], id: Lo
 
   decreases steps.size
 
-  if steps.size > 0
-      and state_after(machine.width, machine.limits, steps[..steps.size - 1]) is some(before) {
-    loops_know_their_steps(before, steps[..steps.size - 1])
+  if machine.one_step_back(steps) is some((before, earlier)) {
+    loops_know_their_steps(before, earlier)
     needle = machine.stitches[id].needle
     if id < before.stitches.size {
-      holes_know_where_they_began(before, steps[..steps.size - 1], id)
+      holes_know_where_they_began(before, earlier, id)
     } else if before.is_empty(needle) {
-      needles_know_when_they_were_emptied(before, steps[..steps.size - 1], needle)
+      needles_know_when_they_were_emptied(before, earlier, needle)
     }
   }
 }
@@ -250,25 +250,22 @@ pub proof fn needles_know_where_their_loops_went(machine: Machine, steps: [Step]
   require machine.has_taken(steps)
   claim if machine.holes.emptied.get(needle) is some(last) {
     last.step < steps.size
-      and state_after(machine.width, machine.limits, steps[..last.step]) is some(full)
-      and state_after(machine.width, machine.limits, steps[..last.step + 1]) is some(empty)
+      and machine.as_of(last.step, steps) is some(full)
+      and machine.as_of(last.step + 1, steps) is some(empty)
       and last.fate == fate_of(needle, full, empty)
   }
 
   decreases steps.size
 
-  if steps.size > 0
-      and state_after(machine.width, machine.limits, steps[..steps.size - 1]) is some(before) {
-    loops_know_their_steps(before, steps[..steps.size - 1])
-    needles_know_where_their_loops_went(before, steps[..steps.size - 1], needle)
+  if machine.one_step_back(steps) is some((before, earlier)) {
+    loops_know_their_steps(before, earlier)
+    needles_know_where_their_loops_went(before, earlier, needle)
   }
 }
 
 // Whether a loop was on a needle after the first `count` steps.
 spec fn was_on(id: Int, needle: Needle, count: Int, machine: Machine, steps: [Step]) -> Bool {
-  0 <= count <= steps.size
-    and state_after(machine.width, machine.limits, steps[..count]) is some(then)
-    and then.loops.places.get(id) == :on(needle)
+  machine.as_of(count, steps) is some(then) and then.loops.places.get(id) == :on(needle)
 }
 
 // A loop came to its needle at the step that it remembers, and has stayed there ever since.
@@ -286,13 +283,12 @@ pub proof fn loops_know_when_they_arrived(
 
   decreases steps.size
 
-  if steps.size > 0
-      and state_after(machine.width, machine.limits, steps[..steps.size - 1]) is some(before) {
-    loops_know_their_steps(before, steps[..steps.size - 1])
+  if machine.one_step_back(steps) is some((before, earlier)) {
+    loops_know_their_steps(before, earlier)
     prove notes_arrivals(before, machine)
     if before.loops.places.get(id) == :on(needle) {
       prove before.stitches[id].arrived_at() == at
-      loops_know_when_they_arrived(before, steps[..steps.size - 1], id, needle)
+      loops_know_when_they_arrived(before, earlier, id, needle)
     }
   }
 }
@@ -323,12 +319,9 @@ pub proof fn sweeps_follow_the_program(machine: Machine, steps: [Step], needle: 
 
   decreases steps.size
 
-  if steps.size > 1
-      and state_after(machine.width, machine.limits, steps[..steps.size - 1]) is some(before) {
-    edges_are_from_the_start_of_the_pass(before, steps[..steps.size - 1])
+  if machine.one_step_back(steps) is some((before, earlier)) and earlier.size > 0 {
+    edges_are_from_the_start_of_the_pass(before, earlier)
     prove notes_sweep(before, steps[steps.size - 1], machine)
-    if start < steps.size - 1 {
-      sweeps_follow_the_program(before, steps[..steps.size - 1], needle)
-    }
+    if start < earlier.size { sweeps_follow_the_program(before, earlier, needle) }
   }
 }
