@@ -1,9 +1,8 @@
 // What a shift's steps do to the machine. Only claims use this.
 part of shifts
 
-// If the steps from `start` on are a shift's, they take its loops where it asks and leave all
-// others where they were. If no nearby offset has room they move nothing, and are flagged. The
-// offset is kept.
+// A shift's steps take its loops where it asks, and leave all others where they were. If no nearby
+// offset has room they move nothing, and are flagged. The offset is kept.
 pub proof fn shifts_do_as_asked(
   shift: Shift,
   beds: Occupancy,
@@ -12,11 +11,8 @@ pub proof fn shifts_do_as_asked(
   start: Size,
   after: Machine,
 ) {
-  require start <= steps.size and after.has_taken(steps)
-  require before.has_taken(steps[..start])
-  require before.width == after.width and before.limits == after.limits
   require beds.describes(before) and shift.fits(beds.width)
-  require steps[start..].map(step => step.action) == beds.plan(shift)
+  require ends_with_actions(before, steps, start, beds.plan(shift), after)
   claim after.offset == before.offset
   claim if beds.has_room_nearby(shift) {
     after.loops.places.size == before.loops.places.size
@@ -29,8 +25,8 @@ pub proof fn shifts_do_as_asked(
 
   actions = beds.plan(shift)
   if beds.is_route(actions, shift, beds.offset) {
-    prove beds.delivers(Spot { place: :dropped, offset: before.offset }, actions, shift)
-    steps_carry_loops(before, steps, start, actions, after, -1)
+    prove beds.delivers(bed_alone(before.offset), actions, shift)
+    steps_move_the_bed(before, steps, start, actions, after)
     prove every id, was in before.loops.places { shift.takes(was, after.loops.places[id]) } by {
       prove beds.delivers(Spot { place: was, offset: before.offset }, actions, shift)
       steps_carry_loops(before, steps, start, actions, after, id)
@@ -49,20 +45,33 @@ pub proof fn shifts_keep_the_other_beds_history(
   after: Machine,
   needle: Needle,
 ) {
-  require start <= steps.size and after.has_taken(steps)
-  require before.has_taken(steps[..start])
-  require before.width == after.width and before.limits == after.limits
   require beds.describes(before) and shift.fits(beds.width)
-  require steps[start..].map(step => step.action) == beds.plan(shift)
+  require ends_with_actions(before, steps, start, beds.plan(shift), after)
   require every at in start..steps.size { steps[at].shifted_bed == shift.bed }
   require needle.bed != shift.bed
   claim after.holes.emptied.get(needle) == before.holes.emptied.get(needle)
 
   actions = beds.plan(shift)
   if beds.is_route(actions, shift, beds.offset) {
-    prove beds.delivers(Spot { place: :dropped, offset: before.offset }, actions, shift)
+    prove beds.delivers(bed_alone(before.offset), actions, shift)
     steps_keep_history(before, steps, start, actions, after, needle)
   }
+}
+
+// Whether the steps from `start` on have these actions, and take the machine from `before` to
+// `after`.
+spec fn ends_with_actions(
+  before: Machine,
+  steps: [Step],
+  start: Size,
+  actions: [Action],
+  after: Machine,
+) -> Bool {
+  start + actions.size == steps.size
+    and (every at, action in actions { steps[start + at].action == action })
+    and after.has_taken(steps)
+    and before.width == after.width
+    and identical(after.as_of(start, steps), some(before))
 }
 
 // Whether a loop that was at one place is now where a shift asks for it to be.
@@ -173,6 +182,10 @@ proof fn a_needle_keeps_up(
 
 // Where a loop is, and the bed offset.
 spec data Spot { place: Place, offset: Offset }
+
+// For following just the offset. No step carries a dropped loop anywhere, so that stands in for
+// none.
+spec fn bed_alone(offset: Offset) -> Spot { Spot { place: :dropped, offset } }
 
 // Follows a loop through a step. It's none unless that step makes and loses no loop.
 spec fn carried_once(spot: Spot, action: Action, width: Number) -> Spot? {
@@ -299,50 +312,55 @@ proof fn carries_in_turn(spot: Spot, first: [Action], rest: [Action], width: Num
   if rest.size > 0 { carries_in_turn(spot, first, rest[..rest.size - 1], width) }
 }
 
-// The machine takes a loop where `carried` does, through the steps from `start` on.
+// The machine racks as `carried` does, and makes no loop.
+proof fn steps_move_the_bed(
+  before: Machine,
+  steps: [Step],
+  start: Size,
+  actions: [Action],
+  after: Machine,
+) {
+  require ends_with_actions(before, steps, start, actions, after)
+  claim if carried(bed_alone(before.offset), actions, after.width) is some(end) {
+    after.offset == end.offset and after.loops.places.size == before.loops.places.size
+  }
+
+  decreases actions.size
+
+  if actions.size > 0 and after.one_step_back(steps) is some((latest, earlier)) {
+    steps_move_the_bed(before, earlier, start, actions[..actions.size - 1], latest)
+  }
+}
+
+// The machine takes a loop where `carried` does.
 proof fn steps_carry_loops(
   before: Machine,
   steps: [Step],
   start: Size,
   actions: [Action],
   after: Machine,
-  id: Int,
+  id: LoopId,
 ) {
-  require start + actions.size == steps.size
-  require every at, action in actions { steps[start + at].action == action }
-  require after.has_taken(steps)
-  require state_after(after.width, after.limits, steps[..start]) is some(then)
-    and identical(then, before)
+  require ends_with_actions(before, steps, start, actions, after), id < before.loops.places.size
 
-  // Any place will do for following the offset.
-  spec spot = Spot { place: before.loops.places.get(id) else :dropped, offset: before.offset }
+  spec spot = Spot { place: before.loops.places[id], offset: before.offset }
   claim if carried(spot, actions, after.width) is some(end) {
-    after.offset == end.offset
-      and after.loops.places.size == before.loops.places.size
-      and (after.loops.places.get(id) else :dropped) == end.place
+    after.offset == end.offset and after.loops.places.get(id) == end.place
   }
 
   decreases actions.size
 
-  if actions.size > 0
-      and state_after(after.width, after.limits, steps[..steps.size - 1]) is some(latest) {
-    steps_carry_loops(
-      before,
-      steps[..steps.size - 1],
-      start,
-      actions[..actions.size - 1],
-      latest,
-      id,
-    )
-    if 0 <= id < latest.loops.places.size {
-      a_step_carries_loops(latest, steps[steps.size - 1], after, id)
+  if actions.size > 0 and after.one_step_back(steps) is some((latest, earlier)) {
+    steps_carry_loops(before, earlier, start, actions[..actions.size - 1], latest, id)
+    if id < latest.loops.places.size {
+      a_step_carries_loops(latest, steps[earlier.size], after, id)
     }
   }
 }
 
-proof fn a_step_carries_loops(before: Machine, step: Step, after: Machine, id: Int) {
+proof fn a_step_carries_loops(before: Machine, step: Step, after: Machine, id: LoopId) {
   require stepped(before, step) is some(next) and identical(next, after)
-  require 0 <= id < before.loops.places.size
+  require id < before.loops.places.size
 
   spec spot = Spot { place: before.loops.places[id], offset: before.offset }
   claim if carried_once(spot, step.action, before.width) is some(end) {
@@ -359,41 +377,25 @@ proof fn steps_keep_history(
   after: Machine,
   needle: Needle,
 ) {
-  require start + actions.size == steps.size
-  require every at, action in actions { steps[start + at].action == action }
+  require ends_with_actions(before, steps, start, actions, after)
   require every at in start..steps.size { steps[at].passes_through(needle) }
-  require after.has_taken(steps)
-  require state_after(after.width, after.limits, steps[..start]) is some(then)
-    and identical(then, before)
-
-  spec spot = Spot { place: :dropped, offset: before.offset }
-  claim if carried(spot, actions, after.width) is some(end) {
+  claim if carried(bed_alone(before.offset), actions, after.width) is some(end) {
     after.offset == end.offset
       and after.holes.emptied.get(needle) == before.holes.emptied.get(needle)
   }
 
   decreases actions.size
 
-  if actions.size > 0
-      and state_after(after.width, after.limits, steps[..steps.size - 1]) is some(latest) {
-    steps_keep_history(
-      before,
-      steps[..steps.size - 1],
-      start,
-      actions[..actions.size - 1],
-      latest,
-      needle,
-    )
-    a_step_keeps_history(latest, steps[steps.size - 1], after, needle)
+  if actions.size > 0 and after.one_step_back(steps) is some((latest, earlier)) {
+    steps_keep_history(before, earlier, start, actions[..actions.size - 1], latest, needle)
+    a_step_keeps_history(latest, steps[earlier.size], after, needle)
   }
 }
 
 proof fn a_step_keeps_history(before: Machine, step: Step, after: Machine, needle: Needle) {
   require stepped(before, step) is some(next) and identical(next, after)
   require step.passes_through(needle)
-
-  spec spot = Spot { place: :dropped, offset: before.offset }
-  claim if carried_once(spot, step.action, before.width) is not none {
+  claim if carried_once(bed_alone(before.offset), step.action, before.width) is not none {
     after.holes.emptied.get(needle) == before.holes.emptied.get(needle)
   }
 

@@ -2,8 +2,8 @@
 // bed, racks, hands them back, and racks to where it began.
 part shift_rules
 
-import ./loops { Place, hangs_from }
-import ./machine { Machine, loses, state_after, stepped }
+import ./loops { LoopId, Place, hangs_from }
+import ./machine { Machine, loses, stepped }
 import ./needles { Bed, Needle, Number, Offset }
 import ./program { Action, Step }
 
