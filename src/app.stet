@@ -1,4 +1,5 @@
 // The state of the interface, and what the user can do to it.
+import ./extents { Extent }
 import ./loops { LoopId }
 import ./machine {
   hole_begins_at, holes_know_where_they_began, ladder_begins_at, ladders_know_where_they_began,
@@ -8,7 +9,6 @@ import ./needles { Needle }
 import ./program { Program }
 import ./timeline { Origin, Timeline }
 import ./warnings { Limits }
-import ./window { Reach }
 import ./chart
 
 // Where the user was before a jump.
@@ -17,7 +17,7 @@ type Bookmark { steps_taken: Size, cursor: LoopId? }
 pub type App {
   pub readonly file_name: Text,
   pub timeline: Timeline,
-  pub readonly reach: Reach,
+  pub readonly reach: Extent,
   // This outlasts a step back to before its loop was made, so read it through `pointed`.
   cursor: LoopId? = none,
   // Moves up and down aim for this slot, so that a short row doesn't pull the cursor aside.
@@ -35,7 +35,7 @@ pub type App {
 pub fn App.new(file_name: Str, take whole: Program, limits: Limits) -> App {
   claim result.timeline.program == old whole and result.timeline.now.limits == limits
 
-  App { file_name, reach: Reach.of(whole), timeline: Timeline.new(whole, limits) }
+  App { file_name, reach: whole.reach(), timeline: Timeline.new(whole, limits) }
 }
 
 // Checks the program again. The same loops are made, so the user keeps her place.

@@ -1,8 +1,8 @@
 import ./bench { Bench, picture }
+import ./extents { Extent }
 import ./needles { Number }
 import ./swatches { program_of }
 import ./warnings { Limits }
-import ./window { Reach }
 
 test "the beds show what each needle holds, and the back bed slides" {
   var bench =
@@ -48,7 +48,7 @@ test "every label is the whole number of a needle that it's at, and the active n
   columns: Columns,
 ) {
   width = max(active.number, other)
-  shown = Window.around(active.number, Reach { left: 1, right: width }, 6, columns)
+  shown = Window.around(active.number, Extent { left: 1, right: width }, 6, columns)
   var frame = Frame.new((columns, rows))
   draw(edit frame, shown, Machine.new(width, Limits {}), active, none)
 

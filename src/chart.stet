@@ -1,11 +1,11 @@
 // Arranges the loops as a chart, with a row for each pass that lays yarn. It's built once from the
 // finished machine, and each question takes the machine as it is now.
+import ./extents { Extent }
 import ./loops { LoopId }
 import ./machine { Machine }
 import ./needles { Needle, Offset }
 import ./program { Program }
 import ./stitches { Stitch }
-import ./window { Reach }
 
 // A row has the loops from `start` up to `end`, which were made at this bed offset.
 pub data Row { pass: Size, offset: Offset, start: LoopId, end: LoopId }
@@ -14,7 +14,7 @@ pub data Row { pass: Size, offset: Offset, start: LoopId, end: LoopId }
 type Arrival { step: Size, id: LoopId }
 
 // A loop was made outside all of the earlier ones, and the fabric then reached this far.
-type Widening { id: LoopId, reach: Reach }
+type Widening { id: LoopId, reach: Extent }
 
 pub type Chart {
   // The oldest row is first.
@@ -54,7 +54,7 @@ fn find_widenings(stitches: [Stitch]) -> List<Widening> {
   var found = List<Widening>()
   for id, stitch in stitches {
     (at, so_far) = (stitch.position, found.last()?.reach)
-    reach = so_far?.including(at) else Reach { left: at, right: at }
+    reach = so_far?.widened_to(at) else Extent.at(at)
     if so_far != reach { found.push(Widening { id, reach }) }
   }
 
@@ -62,11 +62,11 @@ fn find_widenings(stitches: [Stitch]) -> List<Widening> {
 }
 
 // From the leftmost to the rightmost of the stitches made so far and the needles that hold loops.
-pub fn Chart.fabric_reach(self, now: Machine) -> Reach? {
+pub fn Chart.fabric_reach(self, now: Machine) -> Extent? {
   count = @widenings.partition_point(widening => widening.id < now.stitches.size)
   var reach = try @widenings.get(count - 1)?.reach
   for needle, hook in now.loops.hooks {
-    if not hook.is_empty() { reach = reach.including(needle.position(now.offset)) }
+    if not hook.is_empty() { reach = reach.widened_to(needle.position(now.offset)) }
   }
 
   reach

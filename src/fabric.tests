@@ -3,7 +3,6 @@ import ./generated { Draft }
 import ./swatches { mistakes, program_of }
 import ./timeline { Timeline }
 import ./warnings { Limits }
-import ./window { Reach }
 
 test "the fabric shows each kind of stitch and mistake" {
   var bench = Bench.new(program_of(mistakes), (80, 40))
@@ -68,7 +67,7 @@ type Picture { shown: Window, frame: Frame, lines: List<List<Char>> }
 fn Picture.of(timeline: Timeline) -> Picture {
   (columns, height) = (120, timeline.chart.height(timeline.now))
   gutter = label_width(timeline.program.passes.size)
-  shown = Window.around(1, Reach.of(timeline.program), gutter, columns)
+  shown = Window.around(1, timeline.program.reach(), gutter, columns)
   var frame = Frame.new((columns, height))
   draw(edit frame, shown, timeline.chart, timeline.now, height, none)
   Picture {

@@ -1,5 +1,6 @@
 // Yarn that's laid in an empty needle has nothing below it. Inside the fabric that leaves a hole,
 // but when casting on or widening it doesn't. A hole that's meant to be there is an eyelet.
+import ./extents { Extent }
 import ./loops { LoopId, Loops, Place }
 import ./needles { Needle, Offset }
 import ./spans { along }
@@ -17,17 +18,10 @@ pub type Fate =
 
 pub data Emptying { step: Size, fate: Fate }
 
-// The positions of the outermost knitted stitches on the needles.
-pub data Edges { left: Int, right: Int }
-
-pub fn Edges.surround(self, position: Int) -> Bool { @left < position < @right }
-
-pub fn Edges.include(self, position: Int) -> Bool { @left <= position <= @right }
-
 // What the machine remembers in order to judge the yarn that it lays.
 pub type Holes {
-  // Where the fabric was as the latest pass began.
-  pub readonly edges: Edges? = none,
+  // The positions of the outermost knitted stitches on the needles, as the latest pass began.
+  pub readonly edges: Extent? = none,
   // When and how each needle last gave up its loops. Those that a shift passes through it aren't
   // its own.
   pub readonly emptied: Map<Needle, Emptying> = Map(),
@@ -79,7 +73,7 @@ fn Holes.hole_fault(self, needle: Needle, position: Int, loops: Loops) -> Proble
 
   // An empty needle at an edge faces the outermost stitch. That's only widening if it's unused.
   emptied_at = @emptied.get(needle)?.step
-  is_hole = if emptied_at is none { edges.surround(position) } else { edges.include(position) }
+  is_hole = if emptied_at is none { edges.surrounds(position) } else { edges.covers(position) }
   if is_hole { :hole(needle, emptied_at) } else { none }
 }
 
@@ -93,11 +87,11 @@ fn Holes.eyelet_fault(self, needle: Needle, loops: Loops, stitches: [Stitch]) ->
   if stitches[id].arrived_at() == step { :unfinished_eyelet(needle, step, now) } else { none }
 }
 
-pub spec fn is_between(edges: Edges?, position: Int) -> Bool {
+pub spec fn is_between(edges: Extent?, position: Int) -> Bool {
   edges is some(both) and both.left < position < both.right
 }
 
-pub spec fn is_at_or_between(edges: Edges?, position: Int) -> Bool {
+pub spec fn is_at_or_between(edges: Extent?, position: Int) -> Bool {
   edges is some(both) and both.left <= position <= both.right
 }
 
@@ -118,7 +112,7 @@ pub spec fn has_stitch_at(places: [Place], offset: Int, position: Int) -> Bool {
 }
 
 // Whether these edges have just the inside of the fabric between them, and a stitch at each.
-pub spec fn are_edges_of(edges: Edges?, places: [Place], offset: Int) -> Bool {
+pub spec fn are_edges_of(edges: Extent?, places: [Place], offset: Int) -> Bool {
   opaque
 
   every position: Int {
@@ -136,7 +130,7 @@ spec fn holder_position(place: Place, places: [Place], offset: Int) -> Int? {
 
 // Loops that have only been cast on don't count, since a cast-on often takes two passes, and the
 // second fills the gaps in the first.
-fn fabric_edges(loops: Loops, offset: Offset) -> Edges? {
+fn fabric_edges(loops: Loops, offset: Offset) -> Extent? {
   claim are_edges_of(result, loops.places, offset)
 
   positions = loops.hooks.filter_map((needle, hook) => {
@@ -160,5 +154,5 @@ fn fabric_edges(loops: Loops, offset: Offset) -> Edges? {
     if holder_position(place, loops.places, offset) is some(at) { positions.has(at) }
   }
 
-  Edges { left: try positions.min(), right: try positions.max() }
+  Extent { left: try positions.min(), right: try positions.max() }
 }

@@ -1,9 +1,8 @@
 // The machine takes a program's steps, remembers what became of each loop, and warns of mistakes.
 part runs, step_rules
 
-import ./holes {
-  Edges, Emptying, Fate, Holes, are_edges_of, has_stitch_at, is_at_or_between, is_between,
-}
+import ./extents { Extent }
+import ./holes { Emptying, Fate, Holes, are_edges_of, has_stitch_at, is_at_or_between, is_between }
 import ./loops { LoopId, Loops, hangs_from }
 import ./misses { Held, Misses, Sweep, goes_over, has_loop_from, is_first_over, is_missed }
 import ./needles { Needle, Number, Offset, are_facing }

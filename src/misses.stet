@@ -1,11 +1,12 @@
 // A yarn pass misses the loops that it goes past without using their needle. A loop that's missed
 // too often has probably been left behind.
+import ./extents { Extent }
 import ./loops { LoopId, Loops, Place }
 import ./needles { Needle, Offset }
 import ./spans { along }
 
 // The first loop that a yarn pass made, and the positions of its outermost needles.
-pub data Sweep { first: LoopId, left: Int, right: Int }
+pub data Sweep { first: LoopId, extent: Extent }
 
 pub type Misses {
   // For each loop, how many passes have missed it.
@@ -22,8 +23,8 @@ pub fn Misses.new() -> Misses { Misses {} }
 pub fn Misses.begin_pass(edit self) { @sweep = none }
 
 pub fn Misses.add_loop(edit self, position: Int) {
-  so_far = @sweep else Sweep { first: @counts.size, left: position, right: position }
-  @sweep = Sweep { ..so_far, left: min(so_far.left, position), right: max(so_far.right, position) }
+  so_far = @sweep else Sweep { first: @counts.size, extent: Extent.at(position) }
+  @sweep = Sweep { ..so_far, extent: so_far.extent.widened_to(position) }
   @counts.push(0)
 }
 
@@ -31,7 +32,7 @@ pub fn Misses.add_loop(edit self, position: Int) {
 // says what that means in terms of the pass's steps.
 pub spec fn is_missed(id: Int, sweep: Sweep, places: [Place], offset: Int) -> Bool {
   places.get(id) is some(:on(needle))
-    and sweep.left <= along(needle, offset) <= sweep.right
+    and sweep.extent.left <= along(needle, offset) <= sweep.extent.right
     and not has_loop_from(sweep.first, needle, places)
 }
 
@@ -119,7 +120,7 @@ pub fn Misses.end_pass(edit self, loops: Loops, offset: Offset, limit: Size) -> 
 
 // A needle that the pass used has one of its loops, which a search from the end finds at once.
 fn Sweep.goes_past(self, position: Int, hook: [LoopId]) -> Bool {
-  @left <= position <= @right and hook.find_last_where(id => id >= @first) is none
+  @extent.covers(position) and hook.find_last_where(id => id >= @first) is none
 }
 
 // Returns the earliest of these loops that this miss takes over the limit.

@@ -1,4 +1,5 @@
 // A knitting program: passes, each made of steps that the machine takes one at a time.
+import ./extents { Extent }
 import ./needles { Bed, Needle, Number, Offset }
 
 // The machine's yarn carriers.
@@ -58,6 +59,18 @@ pub data Pass { line_number: Size, text: Text, start: Size, end: Size }
 
 // Each bed has `width` needles.
 pub data Program { width: Number, passes: List<Pass> = [], steps: List<Step> = [] }
+
+// The positions that any needle reaches during the program.
+pub fn Program.reach(self) -> Extent {
+  var reach = Extent { left: 1, right: @width }
+  for step in @steps {
+    if step.action is :rack(offset) {
+      reach = reach.widened_to(1 + offset).widened_to(@width + offset)
+    }
+  }
+
+  reach
+}
 
 pub fn Program.add_pass(
   edit self,

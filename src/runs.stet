@@ -306,12 +306,12 @@ pub proof fn sweeps_follow_the_program(machine: Machine, steps: [Step], needle: 
     and has_loop_from(sweep.first, needle, machine.loops.places)
       == any at in start..steps.size { steps[at].action.needle() == needle }
   claim machine.misses.sweep is some(sweep)
-    and (sweep.left <= position) == any at in start..steps.size {
+    and (sweep.extent.left <= position) == any at in start..steps.size {
       steps[at].action.needle() is some(used) and along(used, machine.offset) <= position
     }
 
   claim machine.misses.sweep is some(sweep)
-    and (sweep.right >= position) == any at in start..steps.size {
+    and (sweep.extent.right >= position) == any at in start..steps.size {
       steps[at].action.needle() is some(used) and along(used, machine.offset) >= position
     }
 

@@ -398,7 +398,7 @@ type Verdict = plain | eyelet | fault(Problem)
 
 // What comes of laying yarn in a needle. An empty one between the fabric's edges makes a hole, and
 // so does an emptied one at an edge, unless it's marked and its loops didn't leave the machine.
-spec fn verdict(needle: Needle, is_marked: Bool, machine: Machine, edges: Edges?) -> Verdict {
+spec fn verdict(needle: Needle, is_marked: Bool, machine: Machine, edges: Extent?) -> Verdict {
   last = machine.holes.emptied.get(needle)
   if not machine.is_empty(needle) {
     if is_marked { :fault(:no_eyelet(needle, machine.loops.on(needle).size)) } else { :plain }
@@ -449,9 +449,11 @@ spec fn notes_sweep(before: Machine, step: Step, after: Machine) -> Bool {
 spec fn widens(before: Sweep?, after: Sweep?, id: Int, at: Int) -> Bool {
   after is some(now)
     and if before is some(was) {
-      now.first == was.first and now.left == min(was.left, at) and now.right == max(was.right, at)
+      now.first == was.first
+        and now.extent.left == min(was.extent.left, at)
+        and now.extent.right == max(was.extent.right, at)
     } else {
-      now.first == id and now.left == now.right == at
+      now.first == id and now.extent.left == now.extent.right == at
     }
 }
 

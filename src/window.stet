@@ -1,6 +1,6 @@
 // Which part of the machine fits on the screen. The beds and the fabric share one window, so that
 // each wale hangs below its needle.
-import ./program { Program }
+import ./extents { Extent }
 
 // Each position has a cell for a front stitch, one for a back stitch, and a gap.
 pub const cells_per_position = 3
@@ -8,28 +8,7 @@ pub const cells_per_position = 3
 // `gutter` is the room for labels on the left. Then come `count` positions, from `first`.
 pub data Window { gutter: Size, first: Int, count: Size }
 
-// The positions from `left` to `right`, with both included.
-pub data Reach { left: Int, right: Int }
-
-pub fn Reach.including(self, position: Int) -> Reach {
-  Reach { left: min(@left, position), right: max(@right, position) }
-}
-
-// The positions that any needle reaches during a program.
-pub fn Reach.of(whole: Program) -> Reach {
-  var reach = Reach { left: 1, right: whole.width }
-  for step in whole.steps {
-    :rack(offset) = step.action else continue
-    reach = Reach {
-      left: min(reach.left, 1 + offset),
-      right: max(reach.right, whole.width + offset),
-    }
-  }
-
-  reach
-}
-
-pub fn Window.around(focus: Int, reach: Reach, gutter: Size, columns: Size) -> Window {
+pub fn Window.around(focus: Int, reach: Extent, gutter: Size, columns: Size) -> Window {
   positions = reach.right - reach.left + 1
   count = min(max(columns - gutter, 0) / cells_per_position, positions)
   Window { gutter, first: reach.left + start(positions, count, focus - reach.left), count }
@@ -51,7 +30,7 @@ pub fn Window.slid_to(self, position: Int) -> Window {
 }
 
 // Slides just far enough to show all of these positions, or stays put if they don't fit.
-pub fn Window.slid_over(self, wanted: Reach) -> Window {
+pub fn Window.slid_over(self, wanted: Extent) -> Window {
   require wanted.left <= wanted.right
   claim result.gutter == @gutter and result.count == @count
   claim if wanted.right - wanted.left < @count {
@@ -68,7 +47,7 @@ pub fn Window.slid_over(self, wanted: Reach) -> Window {
   @slid_to(wanted.left).slid_to(wanted.right)
 }
 
-spec fn covers(first: Int, count: Int, wanted: Reach) -> Bool {
+spec fn covers(first: Int, count: Int, wanted: Extent) -> Bool {
   first <= wanted.left and wanted.right < first + count
 }
 
