@@ -201,15 +201,7 @@ fn machine_panel(edit app: App) {
   ui.panel("Needles: bed offset {wording.signed(app.timeline.now.offset)}", width: :fill, () => {
     ui.with_size((columns, _) => {
       gutter = max("front ".size, fabric.label_width(app.timeline.program.passes.size))
-      var shown = Window.around(app.focus(), app.reach, gutter, columns)
-      if app.watched_needle() is some(needle) {
-        shown = shown.slid_to(needle.position(app.timeline.now.offset))
-      }
-
-      if app.timeline.chart.fabric_reach(app.timeline.now) is some(reach) {
-        shown = shown.slid_over(reach)
-      }
-
+      shown = Window.placed(app, gutter, columns)
       active = app.timeline.latest_step()?.action.needle()
       ui.canvas(height: :fixed(beds.rows), (edit frame) => {
         beds.draw(edit frame, shown, app.timeline.now, active, app.pointed())

@@ -1,5 +1,6 @@
 // Which part of the machine fits on the screen. The beds and the fabric share one window, so that
 // each wale hangs below its needle.
+import ./app { App }
 import ./extents { Extent }
 
 // Each position has a cell for a front stitch, one for a back stitch, and a gap.
@@ -7,6 +8,16 @@ pub const cells_per_position = 3
 
 // `gutter` is the room for labels on the left. Then come `count` positions, from `first`.
 pub data Window { gutter: Size, first: Int, count: Size }
+
+// Where the picture goes. It's centered on the cursor or the carriage. From there it slides to show
+// the needle of a warning that was jumped to, and then all of the fabric if that fits.
+pub fn Window.placed(app: App, gutter: Size, columns: Size) -> Window {
+  now = app.timeline.now
+  var shown = Window.around(app.focus(), app.reach, gutter, columns)
+  if app.watched_needle() is some(needle) { shown = shown.slid_to(needle.position(now.offset)) }
+  if app.timeline.chart.fabric_reach(now) is some(fabric) { shown = shown.slid_over(fabric) }
+  shown
+}
 
 pub fn Window.around(focus: Int, reach: Extent, gutter: Size, columns: Size) -> Window {
   positions = reach.right - reach.left + 1
@@ -19,7 +30,7 @@ pub fn Window.end(self) -> Int { @first + @count }
 pub fn Window.shows(self, position: Int) -> Bool { @first <= position < @end() }
 
 // Slides just far enough to show a position, so that whatever fits beside it stays in view.
-pub fn Window.slid_to(self, position: Int) -> Window {
+fn Window.slid_to(self, position: Int) -> Window {
   claim result.gutter == @gutter and result.count == @count
   claim if @count > 0 { result.first <= position < result.first + @count }
   claim every other in @first..@first + @count {
@@ -30,7 +41,7 @@ pub fn Window.slid_to(self, position: Int) -> Window {
 }
 
 // Slides just far enough to show all of these positions, or stays put if they don't fit.
-pub fn Window.slid_over(self, wanted: Extent) -> Window {
+fn Window.slid_over(self, wanted: Extent) -> Window {
   require wanted.left <= wanted.right
   claim result.gutter == @gutter and result.count == @count
   claim if wanted.right - wanted.left < @count {
