@@ -1,15 +1,12 @@
 // Reads the text of a knitting program. README.md describes the format.
 import ./needles { Bed, Needle, Number, Offset, max_needles }
-import ./program { Action, Program, Yarn }
+import ./program { Action, Plan, Program, Yarn }
 import ./shifts { Occupancy, Shift }
 
 // `line_number` is none if no one line is at fault.
 pub data Unreadable { line_number: Size?, message: Text }
 
 type BadLine { message: Text }
-
-// `marks` has the needles where the pass is meant to make eyelets.
-type ParsedPass { actions: List<Action>, marks: Set<Needle>, shifted_bed: Bed? = none }
 
 pub fn parse(text: Str) -> Program {
   var started: (Program, Occupancy)? = none
@@ -19,9 +16,9 @@ pub fn parse(text: Str) -> Program {
 
     {
       if edit started is some((so_far, beds)) {
-        ParsedPass { actions, marks, shifted_bed } = parse_pass(words, beds)
-        for action in actions { beds.follow(action) }
-        so_far.add_pass(index + 1, words.join(" "), actions, marks, shifted_bed)
+        plan = parse_pass(words, beds)
+        for action in plan.actions { beds.follow(action) }
+        so_far.add_pass(index + 1, words.join(" "), plan)
       } else {
         width = parse_width(words)
         started = (Program { width }, Occupancy.new(width))
@@ -43,56 +40,36 @@ fn parse_width(words: [Str]) -> Number {
   fail refusal("a bed has from 1 to {max_needles} needles")
 }
 
-fn parse_pass(words: [Str], beds: Occupancy) -> ParsedPass {
+fn parse_pass(words: [Str], beds: Occupancy) -> Plan {
   (rest, width, offset) = (words[1..], beds.width, beds.offset)
-  var marks = Set<Needle>()
-  actions: List<Action> = match words[0] {
-    ">" => parse_yarn_pass(rest, width, offset, edit marks)
-    "<" => parse_yarn_pass(rest, width, offset, edit marks).reversed()
-    "transfer" => rest.flat_map(word => parse_transfers(word, width))
-    "shift" => {
-      shift = parse_shift(rest, width)
-      return ParsedPass { actions: beds.plan(shift), marks, shifted_bed: shift.bed }
-    }
-    "drop" => rest.flat_map(word => parse_needles(word, width)).map(needle => Action.drop(needle))
-    "rack" => [:rack(parse_offset(rest, width))]
-    "cut" => rest.map(word => Action.cut(parse_yarn(word)))
+  plan = match words[0] {
+    ">" => parse_yarn_pass(rest, width, offset, is_leftward: false)
+    "<" => parse_yarn_pass(rest, width, offset, is_leftward: true)
+    "transfer" => parse_transfer_pass(rest, width)
+    "shift" => parse_shift_pass(rest, beds)
+    "drop" => parse_drop_pass(rest, width)
+    "rack" => Plan { actions: [:rack(parse_offset(rest, width))] }
+    "cut" => Plan { actions: rest.map(word => Action.cut(parse_yarn(word))) }
     else =>
       fail refusal("a pass begins with >, <, transfer, shift, rack, drop or cut, not {words[0]}")
   }
 
-  used = used_once(actions.filter_map(action => action.needle()))
-  for needle in marks {
-    if not used.has(needle) {
-      fail refusal("eyelet {needle.name()} isn't knitted or tucked in this pass")
-    }
-  }
-
-  if actions.is_empty() { fail refusal("this pass does nothing") }
-  ParsedPass { actions, marks }
+  if plan.actions.is_empty() { fail refusal("this pass does nothing") }
+  plan
 }
 
-// Refuses a pass that names a needle twice.
-fn used_once(named: [Needle]) -> Set<Needle> {
-  var used = Set<Needle>()
+fn refuse_repeats(named: [Needle]) {
+  var seen = Set<Needle>()
   for needle in named {
-    if used.has(needle) { fail refusal("{needle.name()} is used twice in one pass") }
-    used.add(needle)
+    if not seen.add(needle) { fail refusal("{needle.name()} is used twice in one pass") }
   }
-
-  used
 }
 
-// Returns the knits and tucks from left to right. Of two needles that face each other, the front
-// one is a little to the left. The needles that follow `eyelet` are added to `marks`.
-fn parse_yarn_pass(
-  words: [Str],
-  width: Number,
-  offset: Offset,
-  edit marks: Set<Needle>,
-) -> List<Action> {
+// The carriage meets needles in its direction of travel. Of two that face each other, the front one
+// is a little to the left.
+fn parse_yarn_pass(words: [Str], width: Number, offset: Offset, is_leftward: Bool) -> Plan {
   yarn = parse_yarn(words.first() else fail refusal("name a yarn, as in: > A knit f1-8"))
-  var stitches = List<(Needle, Action)>(), verb: Str? = none
+  var stitches = List<(Needle, Action)>(), marks = Set<Needle>(), verb: Str? = none
   for at in 1..words.size {
     word = words[at]
     if is_verb(word) {
@@ -104,8 +81,7 @@ fn parse_yarn_pass(
     if verb is none { fail refusal("expected knit or tuck, not {word}") }
     for needle in parse_needles(word, width) {
       if verb == "eyelet" {
-        if marks.has(needle) { fail refusal("eyelet {needle.name()} is marked twice") }
-        marks.add(needle)
+        if not marks.add(needle) { fail refusal("eyelet {needle.name()} is marked twice") }
       } else {
         action: Action = if verb == "knit" { :knit(needle, yarn) } else { :tuck(needle, yarn) }
         stitches.push((needle, action))
@@ -114,7 +90,23 @@ fn parse_yarn_pass(
   }
 
   stitches.sort_by(((needle, _)) => (needle.position(offset), Int(needle.bed)))
-  stitches.map(((_, action)) => action)
+  if is_leftward { stitches.reverse() }
+
+  worked = stitches.map(((needle, _)) => needle)
+  refuse_repeats(worked)
+  refuse_stray_marks(marks, worked)
+  Plan { actions: stitches.map(((_, action)) => action), marks }
+}
+
+// A mark makes no loop, so the pass has to work its needle too.
+fn refuse_stray_marks(marks: Set<Needle>, worked: [Needle]) {
+  var stray = copy marks
+  for needle in worked { stray.swap_remove(needle) }
+  for needle in marks {
+    if stray.has(needle) {
+      fail refusal("eyelet {needle.name()} isn't knitted or tucked in this pass")
+    }
+  }
 }
 
 fn is_verb(word: Str) -> Bool { word == "knit" or word == "tuck" or word == "eyelet" }
@@ -132,6 +124,17 @@ fn parse_offset(words: [Str], width: Number) -> Offset {
   fail refusal("rack takes one offset from -{width} to {width}")
 }
 
+fn parse_drop_pass(words: [Str], width: Number) -> Plan {
+  named = words.flat_map(word => parse_needles(word, width))
+  refuse_repeats(named)
+  Plan { actions: named.map(needle => Action.drop(needle)) }
+}
+
+fn parse_shift_pass(words: [Str], beds: Occupancy) -> Plan {
+  shift = parse_shift(words, beds.width)
+  Plan { actions: beds.plan(shift), shifted_bed: shift.bed }
+}
+
 fn parse_shift(words: [Str], width: Number) -> Shift {
   distance = words.first()?.to_int()
     else fail refusal("shift takes a whole number of needles, as in: shift -1 f3")
@@ -139,7 +142,8 @@ fn parse_shift(words: [Str], width: Number) -> Shift {
 
   named = words[1..].flat_map(word => parse_needles(word, width))
   first = named.first() else fail refusal("shift needs needles")
-  for needle in used_once(named) {
+  refuse_repeats(named)
+  for needle in named {
     if needle.bed != first.bed { fail refusal("a shift's needles have to be on one bed") }
     if not (1 - needle.number <= distance <= width - needle.number) {
       fail refusal("{needle.name()} would be shifted off the bed, which has 1 to {width}")
@@ -147,6 +151,12 @@ fn parse_shift(words: [Str], width: Number) -> Shift {
   }
 
   Shift { bed: first.bed, numbers: named.map(needle => needle.number), distance }
+}
+
+fn parse_transfer_pass(words: [Str], width: Number) -> Plan {
+  actions = words.flat_map(word => parse_transfers(word, width))
+  refuse_repeats(actions.filter_map(action => action.needle()))
+  Plan { actions }
 }
 
 // Reads needles such as f3-5, or needles and where they're expected to go, such as f3-5>b2-4.

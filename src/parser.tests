@@ -72,6 +72,11 @@ test "a pass that can't be read is refused with its line and a reason" {
     ("> A", "this pass does nothing"),
     ("transfer", "this pass does nothing"),
     ("> A knit f1-4 tuck f3", "f3 is used twice in one pass"),
+    ("transfer f1-3 f2>b2", "f2 is used twice in one pass"),
+    ("drop b1-3 b3", "b3 is used twice in one pass"),
+    // Of several faults, repeats come first, in the carriage's order, and then marks, as written.
+    ("< A eyelet f9 knit f1-4 tuck f2-3", "f3 is used twice in one pass"),
+    ("> A eyelet f1 f3 f2 knit f1", "eyelet f3 isn't knitted or tucked in this pass"),
     ("drop f0", "f0 is off the bed, which has 1 to 9"),
     ("drop b8-10", "b8-10 is off the bed, which has 1 to 9"),
     ("drop f5-2", "write f5-2 with its lower number first"),

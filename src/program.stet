@@ -72,21 +72,27 @@ pub fn Program.reach(self) -> Extent {
   reach
 }
 
-pub fn Program.add_pass(
-  edit self,
-  line_number: Size,
-  text: Str,
-  actions: [Action],
-  marks: Set<Needle>,
-  shifted_bed: Bed?,
-) {
-  require not actions.is_empty()
+// What one line asks of the machine.
+pub data Plan {
+  actions: List<Action>,
+  // The needles where the pass is meant to make eyelets.
+  marks: Set<Needle> = Set(),
+  // If the pass is a shift, the bed that it moves loops along.
+  shifted_bed: Bed? = none,
+}
+
+pub fn Program.add_pass(edit self, line_number: Size, text: Str, plan: Plan) {
+  require not plan.actions.is_empty()
 
   start = @steps.size
-  for at, action in actions {
-    is_marked = action.needle() is some(needle) and marks.has(needle)
-    ends_pass = at + 1 == actions.size
-    @steps.push(Step { pass: @passes.size, action, is_marked, ends_pass, shifted_bed })
+  for at, action in plan.actions {
+    @steps.push(Step {
+      pass: @passes.size,
+      action,
+      is_marked: action.needle() is some(needle) and plan.marks.has(needle),
+      ends_pass: at + 1 == plan.actions.size,
+      shifted_bed: plan.shifted_bed,
+    })
   }
 
   @passes.push(Pass { line_number, text, start, end: @steps.size })
