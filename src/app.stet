@@ -74,12 +74,12 @@ pub fn App.focus(self) -> Int {
   @timeline.now.stitches[id].position
 }
 
-// The needle of the overload or held loop that the user jumped to. It has to be in view, even if
+// The needle of the overload or overdue loop that the user jumped to. It has to be in view, even if
 // the cursor can't be.
 pub fn App.watched_needle(self) -> Needle? {
   problem = @timeline.finished.warnings[try @current_warning()].problem
   if not @is_cursor_at_warning { return none }
-  if problem is :overloaded(needle, _) | :held_loop(needle, _, _) { needle } else { none }
+  if problem is :overloaded(needle, _) | :overdue(needle, _, _) { needle } else { none }
 }
 
 pub fn App.point_at(edit self, id: LoopId?) {

@@ -79,8 +79,8 @@ fn Holes.hole_fault(self, needle: Needle, position: Int, loops: Loops) -> Proble
 
 // What would keep an eyelet from forming at this needle.
 fn Holes.eyelet_fault(self, needle: Needle, loops: Loops, stitches: [Stitch]) -> Problem? {
-  held = loops.on(needle).size
-  if held > 0 { return :no_eyelet(needle, held) }
+  count = loops.on(needle).size
+  if count > 0 { return :no_eyelet(needle, count) }
 
   Emptying { step, fate: :parked(id) } = (try @emptied.get(needle)) else return none
   :on(now) = loops.places[id] else return none

@@ -101,7 +101,7 @@ pub fn Loops.on_needles(self) -> List<LoopId> {
   @hooks.values().flat_map(hook => hook)
 }
 
-// The needle that a loop is on or hangs from, if there still is one. A stitch may be held for
+// The needle that a loop is on or hangs from, if there still is one. A stitch may wait for
 // thousands of rows and racks, so each search lengthens the shortcuts that it takes.
 pub fn Loops.find_needle(edit self, id: LoopId) -> Needle? {
   claim result == hangs_from(@places, id)

@@ -4,13 +4,13 @@ part runs, step_rules
 import ./extents { Extent }
 import ./holes { Emptying, Fate, Holes, are_edges_of, has_stitch_at, is_at_or_between, is_between }
 import ./loops { LoopId, Loops, hangs_from }
-import ./misses { Held, Misses, Sweep, goes_over, has_loop_from, is_first_over, is_missed }
+import ./misses { Misses, Overdue, Sweep, goes_over, has_loop_from, is_first_over, is_missed }
 import ./needles { Needle, Number, Offset, are_facing }
 import ./program { Action, Program, Step, Yarn, loops_made }
 import ./spans { Span, along, is_rounded_distance, pull, reaches }
 import ./stitches { Move, Stitch }
 import ./warnings {
-  DropCause, Limits, Problem, Warning, reports_drop, reports_fastening, reports_held_loop,
+  DropCause, Limits, Problem, Warning, reports_drop, reports_fastening, reports_overdue_loop,
   reports_hole, reports_overload, reports_span,
 }
 
@@ -172,8 +172,8 @@ pub fn Machine.apply(edit self, step: Step) {
   // Loops that passes miss.
   claim notes_sweep(old self, step, self)
   claim counts_just_misses(old self, step, self)
-  claim held_loops_are_real(old self, self)
-  claim held_loops_are_flagged(old self, self)
+  claim overdue_loops_are_real(old self, self)
+  claim overdue_loops_are_flagged(old self, self)
 
   if @pass != step.pass {
     @pass = step.pass
@@ -192,7 +192,7 @@ pub fn Machine.apply(edit self, step: Step) {
     :refuse_shift(needle) => @refuse_shift(needle)
   }
 
-  if step.ends_pass and step.action is :knit(_, _) | :tuck(_, _) { @flag_held_loops() }
+  if step.ends_pass and step.action is :knit(_, _) | :tuck(_, _) { @flag_overdue_loops() }
   @steps_taken += 1
 }
 
@@ -200,7 +200,7 @@ fn Machine.make_loop(edit self, needle: Needle, yarn: Yarn, is_tuck: Bool, is_ma
   spec action = if is_tuck { Action.tuck(needle, yarn) } else { Action.knit(needle, yarn) }
   claim only_adds_warnings(old self, self)
   claim every warning in raised(old self, self) {
-    warning.problem is not :held_loop(_, _, _) | :not_opposite(_, _, _) | :shift_refused(_, _)
+    warning.problem is not :overdue(_, _, _) | :not_opposite(_, _, _) | :shift_refused(_, _)
   }
 
   claim makes_just_its_loop(old self, action, self)
@@ -296,11 +296,11 @@ fn Machine.span_to(self, needle: Needle, yarn: Yarn) -> Span? {
   Span { from, start, length: spans.length(start.distance(needle, @offset), rows) }
 }
 
-fn Machine.flag_held_loops(edit self) {
+fn Machine.flag_overdue_loops(edit self) {
   claim only_adds_warnings(old self, self)
-  claim every warning in raised(old self, self) { warning.problem is :held_loop(_, _, _) }
-  claim held_loops_are_real(old self, self)
-  claim held_loops_are_flagged(old self, self)
+  claim every warning in raised(old self, self) { warning.problem is :overdue(_, _, _) }
+  claim overdue_loops_are_real(old self, self)
+  claim overdue_loops_are_flagged(old self, self)
   claim every id, was in old @misses.counts {
     @misses.counts[id]
       == if @misses.sweep is some(sweep) and is_missed(id, sweep, @loops.places, @offset) {
@@ -311,10 +311,14 @@ fn Machine.flag_held_loops(edit self) {
   }
 
   found = @misses.end_pass(@loops, @offset, @limits.misses)
-  @warnings.append(found.map(held => Warning {
+  @warnings.append(found.map(overdue => Warning {
     step: @steps_taken,
-    subject: held.id,
-    problem: :held_loop(held.needle, @misses.counts[held.id], @stitches[held.id].arrived_at()),
+    subject: overdue.id,
+    problem: :overdue(
+      overdue.needle,
+      @misses.counts[overdue.id],
+      @stitches[overdue.id].arrived_at(),
+    ),
   }))
 }
 
@@ -454,7 +458,7 @@ fn Machine.drop(edit self, needle: Needle, cause: DropCause) {
   claim keeps_wales(old self, :drop(needle), self)
   claim notes_emptied_needles(old self, self)
 
-  held = @loops.on(needle).size
+  count = @loops.on(needle).size
   lost = @loops.drop(needle)
 
   // This step only shortens the search for a proof.
@@ -476,7 +480,7 @@ fn Machine.drop(edit self, needle: Needle, cause: DropCause) {
   @warnings.push(Warning {
     step: @steps_taken,
     subject,
-    problem: :dropped(needle, cause, held, lost),
+    problem: :dropped(needle, cause, count, lost),
   })
 }
 

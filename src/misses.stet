@@ -1,5 +1,6 @@
 // A yarn pass misses the loops that it goes past without using their needle. A loop that's missed
-// too often has probably been left behind.
+// too often is overdue, and has probably been left behind. The screen calls that a "Held loop", but
+// in the code a held loop is one that a later loop was drawn through.
 import ./extents { Extent }
 import ./loops { LoopId, Loops, Place }
 import ./needles { Needle, Offset }
@@ -16,7 +17,7 @@ pub type Misses {
 }
 
 // The earliest loop on a needle that has just gone over the limit.
-pub data Held { needle: Needle, id: LoopId }
+pub data Overdue { needle: Needle, id: LoopId }
 
 pub fn Misses.new() -> Misses { Misses {} }
 
@@ -47,21 +48,21 @@ pub spec fn goes_over(id: Int, before: [Size], after: [Size], limit: Int) -> Boo
 
 // Whether this loop goes over the limit on this needle, and no earlier one does.
 pub spec fn is_first_over(
-  held: Held,
+  overdue: Overdue,
   places: [Place],
   before: [Size],
   after: [Size],
   limit: Int,
 ) -> Bool {
-  places.get(held.id) == :on(held.needle)
-    and goes_over(held.id, before, after, limit)
+  places.get(overdue.id) == :on(overdue.needle)
+    and goes_over(overdue.id, before, after, limit)
     and every id, place in places {
-      if place == :on(held.needle) and goes_over(id, before, after, limit) { held.id <= id }
+      if place == :on(overdue.needle) and goes_over(id, before, after, limit) { overdue.id <= id }
     }
 }
 
 // Counts the pass's misses, and returns those that took a loop over the limit, from left to right.
-pub fn Misses.end_pass(edit self, loops: Loops, offset: Offset, limit: Size) -> List<Held> {
+pub fn Misses.end_pass(edit self, loops: Loops, offset: Offset, limit: Size) -> List<Overdue> {
   require @counts.size == loops.places.size
   claim @counts.size == (old @counts).size
   claim every id, was in old @counts {
@@ -73,18 +74,18 @@ pub fn Misses.end_pass(edit self, loops: Loops, offset: Offset, limit: Size) -> 
       }
   }
 
-  claim every held in result {
-    is_first_over(held, loops.places, old @counts, @counts, limit)
+  claim every overdue in result {
+    is_first_over(overdue, loops.places, old @counts, @counts, limit)
   }
 
   claim every id, place in loops.places {
     if goes_over(id, old @counts, @counts, limit) {
-      any held in result { place == :on(held.needle) }
+      any overdue in result { place == :on(overdue.needle) }
     }
   }
 
   sweep = @sweep else return []
-  var found = List<Held>()
+  var found = List<Overdue>()
   for needle, hook in loops.hooks {
     invariant @counts.size == (old @counts).size
     invariant every id, was in old @counts {
@@ -93,13 +94,14 @@ pub fn Misses.end_pass(edit self, loops: Loops, offset: Offset, limit: Size) -> 
         == if is_done and is_missed(id, sweep, loops.places, offset) { was + 1 } else { was }
     }
 
-    invariant every held in found {
-      not _rest.has(held.needle) and is_first_over(held, loops.places, old @counts, @counts, limit)
+    invariant every overdue in found {
+      not _rest.has(overdue.needle)
+        and is_first_over(overdue, loops.places, old @counts, @counts, limit)
     }
 
     invariant every id, place in loops.places {
       if goes_over(id, old @counts, @counts, limit) {
-        any held in found { place == :on(held.needle) }
+        any overdue in found { place == :on(overdue.needle) }
       }
     }
 
@@ -112,10 +114,10 @@ pub fn Misses.end_pass(edit self, loops: Loops, offset: Offset, limit: Size) -> 
     if not sweep.goes_past(needle.position(offset), hook) { continue }
 
     earliest = add_miss(edit @counts, hook, limit) else continue
-    found.push(Held { needle, id: earliest })
+    found.push(Overdue { needle, id: earliest })
   }
 
-  found.sorted_by(held => (held.needle.position(offset), Int(held.needle.bed)))
+  found.sorted_by(overdue => (overdue.needle.position(offset), Int(overdue.needle.bed)))
 }
 
 // A needle that the pass used has one of its loops, which a search from the end finds at once.

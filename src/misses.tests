@@ -1,4 +1,4 @@
-// Held loops, which too many passes have missed.
+// Loops that too many passes have missed, which the screen calls held loops.
 import ./bench { Bench }
 import ./swatches { listed, program_of, two_rows, two_rows_on }
 import ./warnings { Limits }

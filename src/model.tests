@@ -112,8 +112,8 @@ fn Model.miss_all_but(edit self, worked: [Needle]) {
   }
 
   for id in over.sorted_by(each => @half_spaces(@loops[each].needle)) {
-    held = @loops[id]
-    @note(id, "held {held.needle.name()} {held.misses} {held.arrived_at.0}")
+    overdue = @loops[id]
+    @note(id, "overdue {overdue.needle.name()} {overdue.misses} {overdue.arrived_at.0}")
   }
 }
 
@@ -322,7 +322,7 @@ fn Model.let_go(edit self, needle: Needle) {
 
 fn Model.drop(edit self, needle: Needle, cause: Str) {
   var lost = @on(needle)
-  held = lost.size
+  count = lost.size
   for id in lost { @loops[id].left_needles.push((needle, @time)) }
   for id in reverse 0..@loops.size {
     if @loops[id].holder is some(later) and lost.has(later) { lost.push(id) }
@@ -330,7 +330,7 @@ fn Model.drop(edit self, needle: Needle, cause: Str) {
 
   for id in lost { @loops[id].dropped_at = @time }
   if not lost.is_empty() {
-    @note(lost[0], "drop {needle.name()} {cause} {held} {lost.sorted()}")
+    @note(lost[0], "drop {needle.name()} {cause} {count} {lost.sorted()}")
   }
 }
 
@@ -344,17 +344,17 @@ fn shift_refusal(from: Needle, opposite: Needle?) -> Text {
 
 fn logged(warning: Warning) -> Text {
   text = match warning.problem {
-    :dropped(needle, cause, held, lost) =>
-      "drop {needle.name()} {cause.name} {held} {lost.sorted()}"
+    :dropped(needle, cause, count, lost) =>
+      "drop {needle.name()} {cause.name} {count} {lost.sorted()}"
     :fastened_off(needle) => "fastened {needle.name()}"
     :not_opposite(from, named, opposite) => refusal(from, named, opposite)
     :shift_refused(needle, opposite) => shift_refusal(needle, opposite)
     :overloaded(needle, count) => "overload {needle.name()} {count}"
     :hole(needle, emptied_at) => "hole {needle.name()} {emptied_at else -1}"
-    :no_eyelet(needle, held) => "no eyelet {needle.name()} {held}"
+    :no_eyelet(needle, count) => "no eyelet {needle.name()} {count}"
     :unfinished_eyelet(needle, emptied_at, left_on) =>
       "unfinished {needle.name()} {emptied_at} {left_on.name()}"
-    :held_loop(needle, misses, since) => "held {needle.name()} {misses} {since}"
+    :overdue(needle, misses, since) => "overdue {needle.name()} {misses} {since}"
     :long_span(id, length, cause, (from, to)) =>
       "span {id} {length} {cause.name} {from.name()} {to.name()}"
   }

@@ -165,7 +165,7 @@ pub proof fn no_hole_hides_behind_a_stitch(
   prove flags_just_holes(before, last.action, false, after)
 }
 
-// Whether a needle held nothing after the first `count` steps.
+// Whether a needle was empty after the first `count` steps.
 spec fn was_empty(needle: Needle, count: Int, machine: Machine, steps: [Step]) -> Bool {
   machine.as_of(count, steps) is some(then) and then.is_empty(needle)
 }

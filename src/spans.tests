@@ -108,9 +108,9 @@ test "rows that are knitted past a held stitch add nothing to its spans" {
 test "racking a half Milano rib stretches each span of its last rib row" {
   rows = "> A knit f1-41/2 b2-40/2; < A knit f1-41/2;"
   expect listed("needles 41; {rows.repeat(4)} rack 8")
-    == List.filled_by(20, i => 2 * i + 2).flat_map(held => [
-      "9 Long span of A from f{held - 1} to b{held}: racked to 9 needle spaces",
-      "9 Long span of A from b{held} to f{held + 1}: racked to 7 needle spaces",
+    == List.filled_by(20, i => 2 * i + 2).flat_map(number => [
+      "9 Long span of A from f{number - 1} to b{number}: racked to 9 needle spaces",
+      "9 Long span of A from b{number} to f{number + 1}: racked to 7 needle spaces",
     ])
 }
 

@@ -473,14 +473,14 @@ spec fn counts_just_misses(before: Machine, step: Step, after: Machine) -> Bool 
   }
 }
 
-// A held loop's warning points at the earliest loop on its needle that this step took over the
+// An overdue loop's warning points at the earliest loop on its needle that this step took over the
 // limit, and gives that loop's count and the step that put it there.
-spec fn held_loops_are_real(before: Machine, after: Machine) -> Bool {
+spec fn overdue_loops_are_real(before: Machine, after: Machine) -> Bool {
   every warning in raised(before, after) {
-    if warning.problem is :held_loop(needle, count, since) {
+    if warning.problem is :overdue(needle, count, since) {
       warning.subject is some(id)
         and is_first_over(
-          Held { needle, id },
+          Overdue { needle, id },
           after.loops.places,
           before.misses.counts,
           after.misses.counts,
@@ -493,10 +493,10 @@ spec fn held_loops_are_real(before: Machine, after: Machine) -> Bool {
 }
 
 // A needle is flagged whenever one of its loops goes over the limit on misses.
-spec fn held_loops_are_flagged(before: Machine, after: Machine) -> Bool {
+spec fn overdue_loops_are_flagged(before: Machine, after: Machine) -> Bool {
   every id, place in after.loops.places {
     if goes_over(id, before.misses.counts, after.misses.counts, after.limits.misses) {
-      place is :on(needle) and reports_held_loop(raised(before, after), needle)
+      place is :on(needle) and reports_overdue_loop(raised(before, after), needle)
     }
   }
 }

@@ -16,8 +16,8 @@ pub type DropCause = let_go | nothing_opposite
 pub type SpanCause = laid | racked
 
 pub type Problem =
-  // `lost` has the `held` loops that were on the needle, and then those that ran below them.
-  | dropped(Needle, cause: DropCause, held: Size, lost: List<LoopId>)
+  // `lost` has the `count` loops that were on the needle, and then those that ran below them.
+  | dropped(Needle, cause: DropCause, count: Size, lost: List<LoopId>)
   // The loop is the warning's subject.
   | fastened_off(Needle)
   | not_opposite(from: Needle, expected: Needle, opposite: Needle?)
@@ -26,12 +26,13 @@ pub type Problem =
   | overloaded(Needle, count: Size)
   // `emptied_at` is the step that took the needle's last loops, or none if it never had any.
   | hole(Needle, emptied_at: Size?)
-  // A needle that's marked as an eyelet already held loops.
-  | no_eyelet(Needle, held: Size)
+  // A needle that's marked as an eyelet already had `count` loops.
+  | no_eyelet(Needle, count: Size)
   // The step that emptied a marked needle handed its loops to an empty one, where they've stayed.
   | unfinished_eyelet(Needle, emptied_at: Size, left_on: Needle)
-  // The loop is the warning's subject, and `since` is the step that put it on this needle.
-  | held_loop(Needle, misses: Size, since: Size)
+  // The user's "Held loop". It's the warning's subject, and `since` is the step that put it on this
+  // needle.
+  | overdue(Needle, misses: Size, since: Size)
   // The span that ends at the loop `to`. `ends` are the needles that it was measured between, with
   // its earlier loop's first.
   | long_span(to: LoopId, length: Size, cause: SpanCause, ends: (Needle, Needle))
@@ -72,6 +73,6 @@ pub spec fn reports_hole(warnings: [Warning]) -> Bool {
   }
 }
 
-pub spec fn reports_held_loop(warnings: [Warning], needle: Needle) -> Bool {
-  any warning in warnings { warning.problem is :held_loop(at, _, _) and at == needle }
+pub spec fn reports_overdue_loop(warnings: [Warning], needle: Needle) -> Bool {
+  any warning in warnings { warning.problem is :overdue(at, _, _) and at == needle }
 }

@@ -76,14 +76,14 @@ pub fn place(at: Place) -> Text {
 
 pub fn warning(raised: Warning, timeline: Timeline) -> Text {
   match raised.problem {
-    :dropped(needle, cause, held, lost) => {
+    :dropped(needle, cause, count, lost) => {
       why = match cause {
         :let_go => "let go"
         :nothing_opposite => "handed to no needle"
       }
 
-      ladder = if lost.size > held { ", and a ladder of {lost.size - held}" } else { "" }
-      "Dropped stitch at {needle.name()}: {held.with_noun("loop", "loops")} {why}{ladder}"
+      ladder = if lost.size > count { ", and a ladder of {lost.size - count}" } else { "" }
+      "Dropped stitch at {needle.name()}: {count.with_noun("loop", "loops")} {why}{ladder}"
     }
     :fastened_off(needle) =>
       "Fastened off at {needle.name()}: 1 loop dropped after a cut, with no ladder"
@@ -99,13 +99,13 @@ pub fn warning(raised: Warning, timeline: Timeline) -> Text {
       "Overloaded needle: {needle.name()} holds {count.with_noun("loop", "loops")}"
     :hole(needle, some(step)) => "Hole at {needle.name()}: it begins in pass {timeline.pass_number(step)}, which emptied the needle"
     :hole(needle, none) => "Hole at {needle.name()}: it begins here, on a needle that was unused"
-    :no_eyelet(needle, held) =>
-      "No eyelet at {needle.name()}: the needle already held {held.with_noun("loop", "loops")}"
+    :no_eyelet(needle, count) =>
+      "No eyelet at {needle.name()}: the needle already held {count.with_noun("loop", "loops")}"
     :unfinished_eyelet(needle, step, left_on) => {
       "Unfinished eyelet at {needle.name()}: "
         + "pass {timeline.pass_number(step)} left its stitch on {left_on.name()}"
     }
-    :held_loop(needle, misses, since) => {
+    :overdue(needle, misses, since) => {
       "Held loop on {needle.name()}: missed by {misses.with_noun("pass", "passes")}, "
         + "and there since pass {timeline.pass_number(since)}"
     }
