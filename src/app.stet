@@ -2,8 +2,8 @@
 import ./extents { Extent }
 import ./loops { LoopId }
 import ./machine {
-  hole_begins_at, holes_know_where_they_began, ladder_begins_at, ladders_know_where_they_began,
-  loops_know_their_steps, makes,
+  ladder_begins_at, ladders_know_where_they_began, loops_know_their_steps, makes, opening_begins_at,
+  openings_know_where_they_began,
 }
 import ./needles { Needle }
 import ./program { Program }
@@ -68,7 +68,8 @@ pub fn App.pointed(self) -> LoopId? {
   if @cursor is some(id) and id < @timeline.now.stitches.size { id } else { none }
 }
 
-// The position that the screen is centered on.
+// The position of the cursor, or else of the carriage. The picture starts from there, but may slide
+// until it's out of view.
 pub fn App.focus(self) -> Int {
   id = @pointed() else return @timeline.carriage_position()
   @timeline.now.stitches[id].position
@@ -134,7 +135,7 @@ pub fn App.select(edit self, id: LoopId) {
   proof loops_know_their_steps(@timeline.now, @timeline.program.steps[..@timeline.now.steps_taken])
 }
 
-// Where the hole or the ladder under the cursor begins.
+// Where the hole, eyelet or ladder under the cursor begins.
 pub fn App.origin(self) -> Origin? { @timeline.origin(try @pointed()) }
 
 pub fn App.visit_origin(edit self) {
@@ -144,14 +145,14 @@ pub fn App.visit_origin(edit self) {
     latest = @timeline.now.steps_taken - 1
     if was.loops.places[id] == :dropped {
       ladder_begins_at(latest, id, was, steps)
-    } else if was.stitches[id].hole_began_at is not none {
-      latest >= 0 and hole_begins_at(latest, was.stitches[id], was, steps)
+    } else if was.stitches[id].opening_began_at is not none {
+      latest >= 0 and opening_begins_at(latest, was.stitches[id], was, steps)
     }
   }
 
   proof if @pointed() is some(id) {
     ladders_know_where_they_began(was, steps, id)
-    holes_know_where_they_began(was, steps, id)
+    openings_know_where_they_began(was, steps, id)
   }
 
   if @origin() is some(found) { @jump(found.step, found.subject) }

@@ -81,7 +81,7 @@ test "a fault begins where its needle was emptied" (draft: Draft) {
   for id, stitch in finished.timeline.now.stitches {
     var app = copy finished
     app.point_at(id)
-    is_faulty = stitch.dropped_at is not none or stitch.hole_began_at is not none
+    is_faulty = stitch.dropped_at is not none or stitch.opening_began_at is not none
     expect (app.origin() is not none) == is_faulty
     found = app.origin() else continue
     if found.step == stitch.made_at { continue }

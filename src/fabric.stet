@@ -30,7 +30,7 @@ fn symbol(stitch: Stitch, now: Machine) -> Symbol {
 
   if stitch.fastened_at is not none { return :fastened_off }
   if stitch.is_eyelet { return :eyelet }
-  if stitch.hole_began_at is not none { return :hole }
+  if stitch.opening_began_at is not none { return :hole }
 
   lean = lean_of(stitch, now)
   if lean != 0 {

@@ -118,7 +118,7 @@ test "a stitch leans toward where its wale goes on, if the bed is where it was" 
 
       line = picture.lines[layout.height(now) - 1 - row]
       expect match line[cell(picture.shown, stitch.position, stitch.needle.bed)] {
-        'O' => stitch.hole_began_at is not none and not stitch.is_eyelet
+        'O' => stitch.opening_began_at is not none and not stitch.is_eyelet
         'o' => stitch.is_eyelet
         '\\' => above.position(offset) < stitch.position
         '/' => above.position(offset) > stitch.position

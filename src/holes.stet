@@ -1,5 +1,7 @@
-// Yarn that's laid in an empty needle has nothing below it. Inside the fabric that leaves a hole,
-// but when casting on or widening it doesn't. A hole that's meant to be there is an eyelet.
+// Yarn that's laid in an empty needle has nothing below it. That leaves a hole if the needle is
+// inside the fabric, or was emptied and faces a knitted stitch. Casting on doesn't, and nor does
+// widening onto an unused needle at an outer edge. A hole that's meant to be there, and forms as it
+// should, is an eyelet. An opening is either of them.
 import ./extents { Extent }
 import ./loops { LoopId, Loops, Place }
 import ./needles { Needle, Offset }
@@ -37,7 +39,7 @@ pub fn Holes.note_emptied(edit self, needle: Needle, step: Size, fate: Fate) {
   @emptied[needle] = Emptying { step, fate }
 }
 
-// `began_at` is the step where a hole or an eyelet began, if there's one under the loop.
+// `began_at` is the step where an opening began, if there's one under the loop.
 pub data Finding { fault: Problem?, began_at: Size?, is_eyelet: Bool }
 
 // Judges a loop that's about to be made, so `loops` and `stitches` don't have it yet.

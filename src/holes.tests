@@ -16,14 +16,14 @@ test "a hole begins at the step that emptied its needle" {
   knitted =
     machine_after("{two_rows_on(9)} transfer f3; transfer f3; > A {each("knit", "tuck")} f1-5")
   expect knitted.warnings == [Warning { step: 14, subject: 12, problem: :hole(front(3), 10) }]
-  expect knitted.stitches[12].hole_began_at == 10
+  expect knitted.stitches[12].opening_began_at == 10
   expect problems("{two_rows_on(9)} drop f3; > A knit f1-5").last() == :hole(front(3), 10)
 }
 
 test "a needle that starts inside the fabric makes a hole there and then" {
   knitted = machine_after("{two_rows_on(9)} > A knit f1-5 b3")
   expect knitted.warnings == [Warning { step: 13, subject: 13, problem: :hole(back(3), none) }]
-  expect knitted.stitches[13].hole_began_at == 13
+  expect knitted.stitches[13].opening_began_at == 13
 }
 
 test "casting on, widening and bringing a loop back make no hole" {
@@ -163,14 +163,14 @@ test "marks move no loop, and hide no warning but an eyelet's own hole" (draft: 
   expect marked.other_warnings() == plain.other_warnings()
   for id, was in plain.stitches {
     stitch = marked.stitches[id]
-    expect Stitch { ..stitch, hole_began_at: was.hole_began_at, is_eyelet: false } == was
-    if was.hole_began_at is none { continue }
+    expect Stitch { ..stitch, opening_began_at: was.opening_began_at, is_eyelet: false } == was
+    if was.opening_began_at is none { continue }
 
     is_flagged = marked.warnings.any(warning => {
       warning.subject == id and warning.problem is :hole(_, _) | :unfinished_eyelet(_, _, _)
     })
 
-    expect stitch.hole_began_at == was.hole_began_at and is_flagged != stitch.is_eyelet
+    expect stitch.opening_began_at == was.opening_began_at and is_flagged != stitch.is_eyelet
     expect is_flagged or whole.steps[stitch.made_at].is_marked
   }
 }

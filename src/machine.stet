@@ -11,7 +11,7 @@ import ./spans { Span, along, is_rounded_distance, pull, reaches }
 import ./stitches { Move, Stitch }
 import ./warnings {
   DropCause, Limits, Problem, Warning, reports_drop, reports_fastening, reports_overdue_loop,
-  reports_hole, reports_overload, reports_span,
+  reports_opening_fault, reports_overload, reports_span,
 }
 
 pub type Machine {
@@ -166,8 +166,8 @@ pub fn Machine.apply(edit self, step: Step) {
 
   // Holes and eyelets.
   claim notes_fabric(old self, step, self)
-  claim keeps_needles_history(old self, ends_a_stopover(step, old self), self)
-  claim flags_just_holes(old self, step.action, step.is_marked, self)
+  claim keeps_needles_history(old self, ends_passing_through(step, old self), self)
+  claim judges_openings(old self, step.action, step.is_marked, self)
 
   // Loops that passes miss.
   claim notes_sweep(old self, step, self)
@@ -184,7 +184,8 @@ pub fn Machine.apply(edit self, step: Step) {
   match step.action {
     :knit(needle, yarn) => @make_loop(needle, yarn, is_tuck: false, is_marked: step.is_marked)
     :tuck(needle, yarn) => @make_loop(needle, yarn, is_tuck: true, is_marked: step.is_marked)
-    :transfer(from, expected) => @transfer(from, expected, is_stopover: step.passes_through(from))
+    :transfer(from, expected) =>
+      @transfer(from, expected, is_passing_through: step.passes_through(from))
     :drop(needle) if @loops.on(needle) is [id] and @is_knitted_end(id) => @fasten_off(needle, id)
     :drop(needle) => @drop(needle, :let_go)
     :rack(offset) => @rack(offset)
@@ -218,7 +219,7 @@ fn Machine.make_loop(edit self, needle: Needle, yarn: Yarn, is_tuck: Bool, is_ma
   claim flags_just_long_laid_spans(old self, action, self)
   claim span_warnings_are_real(old self, action, self)
   claim notes_emptied_needles(old self, self)
-  claim flags_just_holes(old self, action, is_marked, self)
+  claim judges_openings(old self, action, is_marked, self)
   claim @misses.counts == old @misses.counts + [0]
   claim widens(old @misses.sweep, @misses.sweep, (old @stitches).size, along(needle, @offset))
 
@@ -228,7 +229,7 @@ fn Machine.make_loop(edit self, needle: Needle, yarn: Yarn, is_tuck: Bool, is_ma
   found = @holes.judge(made, is_marked, @loops, @stitches)
 
   id = if is_tuck { @loops.tuck(needle) } else { @loops.knit(needle) }
-  @stitches.push(Stitch { ..made, hole_began_at: found.began_at, is_eyelet: found.is_eyelet })
+  @stitches.push(Stitch { ..made, opening_began_at: found.began_at, is_eyelet: found.is_eyelet })
 
   link_wale(edit @stitches, @loops.below[id], id)
   link_yarn(edit @stitches, edit @spans, span)
@@ -381,7 +382,7 @@ fn Machine.rack(edit self, offset: Offset) {
   }
 }
 
-fn Machine.transfer(edit self, from: Needle, expected: Needle?, is_stopover: Bool) {
+fn Machine.transfer(edit self, from: Needle, expected: Needle?, is_passing_through: Bool) {
   spec action = Action.transfer(from, expected)
   claim only_adds_warnings(old self, self)
   claim every warning in raised(old self, self) {
@@ -398,7 +399,7 @@ fn Machine.transfer(edit self, from: Needle, expected: Needle?, is_stopover: Boo
   claim drops_just_what_falls(old self, action, self)
   claim fastens_nothing(old self, self)
 
-  spec is_handed_back = is_stopover and from.opposite(old @offset, old @width) is not none
+  spec is_handed_back = is_passing_through and from.opposite(old @offset, old @width) is not none
   claim keeps_needles_history(old self, is_handed_back, self)
 
   opposite = from.opposite(@offset, @width)
@@ -431,7 +432,7 @@ fn Machine.transfer(edit self, from: Needle, expected: Needle?, is_stopover: Boo
   }
 
   @loops.hand_over(from, to)
-  if not is_stopover { @holes.note_emptied(from, @steps_taken, fate) }
+  if not is_passing_through { @holes.note_emptied(from, @steps_taken, fate) }
   if overload(@loops, to, @limits) is some(problem) {
     @warnings.push(Warning { step: @steps_taken, subject: @loops.on(to).last(), problem })
   }

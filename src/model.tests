@@ -11,7 +11,7 @@ type Loop {
   holder: Size? = none,
   dropped_at: Size? = none,
   fastened_at: Size? = none,
-  hole_began_at: Size? = none,
+  opening_began_at: Size? = none,
   is_eyelet: Bool = false,
   // When it came to the needle that it's on, and how many loops came ahead of it in that step.
   arrived_at: (Size, Size),
@@ -232,7 +232,7 @@ fn Model.lay(edit self, needle: Needle, yarn: Yarn, is_marked: Bool, releases: B
   emptied_at = departures.map(((_, time)) => time).max()
   gone = @loops.filter(each => each.left_needles.any(((_, time)) => time == emptied_at))
 
-  var hole_began_at: Size? = none, is_eyelet = false
+  var opening_began_at: Size? = none, is_eyelet = false
   if not @on(needle).is_empty() {
     if is_marked { @note(new, "no eyelet {needle.name()} {@on(needle).size}") }
   } else if not is_marked
@@ -240,16 +240,16 @@ fn Model.lay(edit self, needle: Needle, yarn: Yarn, is_marked: Bool, releases: B
     is_between = @fabric.any(other => @x(other) < x) and @fabric.any(other => @x(other) > x)
     faces_stitch = @facing(needle, @offset) is some(opposite) and @fabric.has(opposite)
     if is_between or (faces_stitch and emptied_at is not none) {
-      hole_began_at = emptied_at else @time
+      opening_began_at = emptied_at else @time
       @note(new, "hole {needle.name()} {emptied_at else -1}")
     }
   } else if emptied_at is some(time)
       and @handed_to_empty.has(time)
       and gone.all(each => each.is_live() and each.arrived_at.0 == time) {
-    hole_began_at = time
+    opening_began_at = time
     @note(new, "unfinished {needle.name()} {time} {gone[0].needle.name()}")
   } else {
-    hole_began_at = emptied_at else @time
+    opening_began_at = emptied_at else @time
     is_eyelet = true
   }
 
@@ -272,7 +272,7 @@ fn Model.lay(edit self, needle: Needle, yarn: Yarn, is_marked: Bool, releases: B
     yarn,
     is_knitted: releases,
     previous,
-    hole_began_at,
+    opening_began_at,
     is_eyelet,
     arrived_at: (@time, 0),
   })
@@ -382,7 +382,7 @@ test "the machine agrees with the model" (draft: Draft, span: Small, loops: Smal
     expect real.stitches[id].holder == plain.holder
     expect real.stitches[id].dropped_at == plain.dropped_at
     expect real.stitches[id].fastened_at == plain.fastened_at
-    expect real.stitches[id].hole_began_at == plain.hole_began_at
+    expect real.stitches[id].opening_began_at == plain.opening_began_at
     expect real.stitches[id].is_eyelet == plain.is_eyelet
     expect real.misses.counts[id] == plain.misses
     expect real.spans[id]?.from == plain.previous and (real.spans[id]?.length else 0) == plain.span

@@ -162,7 +162,7 @@ pub proof fn no_hole_hides_behind_a_stitch(
 
   edges_are_from_the_start_of_the_pass(after, steps)
   prove has_stitch_at(began.loops.places, began.offset, along(needle, began.offset))
-  prove flags_just_holes(before, last.action, false, after)
+  prove judges_openings(before, last.action, false, after)
 }
 
 // Whether a needle was empty after the first `count` steps.
@@ -176,7 +176,7 @@ spec fn empties(at: Int, needle: Needle, machine: Machine, steps: [Step]) -> Boo
   0 <= at < steps.size
     and machine.as_of(at, steps) is some(before)
     and not before.is_empty(needle)
-    and not ends_a_stopover(steps[at], before)
+    and not ends_passing_through(steps[at], before)
     and was_empty(needle, at + 1, machine, steps)
 }
 
@@ -219,17 +219,17 @@ pub proof fn needles_know_when_they_were_emptied(machine: Machine, steps: [Step]
 }
 
 // Whether the step at `at` is the last that emptied a loop's needle before the loop was made. If
-// that needle was unused, the hole begins at the loop's own step.
-pub spec fn hole_begins_at(at: Size, stitch: Stitch, machine: Machine, steps: [Step]) -> Bool {
+// that needle was unused, the opening begins at the loop's own step.
+pub spec fn opening_begins_at(at: Size, stitch: Stitch, machine: Machine, steps: [Step]) -> Bool {
   emptied_at = if at == stitch.made_at { none } else { at }
   was_empty(stitch.needle, stitch.made_at, machine, steps)
     and was_last_emptied(emptied_at, stitch.made_at, stitch.needle, machine, steps)
 }
 
-pub proof fn holes_know_where_they_began(machine: Machine, steps: [Step], id: LoopId) {
+pub proof fn openings_know_where_they_began(machine: Machine, steps: [Step], id: LoopId) {
   require machine.has_taken(steps), id < machine.stitches.size
-  claim if machine.stitches[id].hole_began_at is some(at) {
-    hole_begins_at(at, machine.stitches[id], machine, steps)
+  claim if machine.stitches[id].opening_began_at is some(at) {
+    opening_begins_at(at, machine.stitches[id], machine, steps)
   }
 
   decreases steps.size
@@ -238,7 +238,7 @@ pub proof fn holes_know_where_they_began(machine: Machine, steps: [Step], id: Lo
     loops_know_their_steps(before, earlier)
     needle = machine.stitches[id].needle
     if id < before.stitches.size {
-      holes_know_where_they_began(before, earlier, id)
+      openings_know_where_they_began(before, earlier, id)
     } else if before.is_empty(needle) {
       needles_know_when_they_were_emptied(before, earlier, needle)
     }

@@ -330,9 +330,9 @@ fn told_of(needle: Needle, is_marked: Bool, take now: Machine) -> Told {
   new = now.stitches[id]
   problem = now.warnings.get(earlier)?.problem
   Told {
-    is_open: new.hole_began_at is not none,
+    is_open: new.opening_began_at is not none,
     is_eyelet: new.is_eyelet,
-    emptied_at: if new.hole_began_at == new.made_at { none } else { new.hole_began_at },
+    emptied_at: if new.opening_began_at == new.made_at { none } else { new.opening_began_at },
     left_on: if problem is some(:unfinished_eyelet(_, _, there)) { there } else { none },
   }
 }

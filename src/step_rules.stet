@@ -34,7 +34,7 @@ spec fn remembers_how_loops_were_made(before: Machine, after: Machine) -> Bool {
     after.stitches.get(id) is some(now)
       and now.made_at == was.made_at
       and now.action() == was.action()
-      and now.hole_began_at == was.hole_began_at
+      and now.opening_began_at == was.opening_began_at
       and now.is_eyelet == was.is_eyelet
   }
 }
@@ -341,7 +341,7 @@ spec fn notes_fabric(before: Machine, step: Step, after: Machine) -> Bool {
 
 // Whether a step hands a shift's loops back to their own bed, from a needle that they were only
 // passing through.
-spec fn ends_a_stopover(step: Step, machine: Machine) -> Bool {
+spec fn ends_passing_through(step: Step, machine: Machine) -> Bool {
   step.action is :transfer(from, _)
     and from.opposite(machine.offset, machine.width) is some(to)
     and step.shifted_bed == to.bed
@@ -417,24 +417,24 @@ spec fn verdict(needle: Needle, is_marked: Bool, machine: Machine, edges: Extent
 
 // A new loop's fault is flagged once, and a hole or an eyelet is noted on its loop. Nothing else is
 // flagged or noted as either.
-spec fn flags_just_holes(before: Machine, action: Action, is_marked: Bool, after: Machine) -> Bool {
+spec fn judges_openings(before: Machine, action: Action, is_marked: Bool, after: Machine) -> Bool {
   if action is :knit(needle, _) | :tuck(needle, _) {
     found = verdict(needle, is_marked, before, after.holes.edges)
     is_open = before.is_empty(needle) and found is not :plain
     began_at = before.holes.emptied.get(needle)?.step else before.steps_taken
     after.stitches.get(before.stitches.size) is some(new)
       and new.is_eyelet == (found is :eyelet)
-      and new.hole_began_at == (if is_open { began_at } else { none })
+      and new.opening_began_at == (if is_open { began_at } else { none })
       and if found is :fault(problem) {
         raised(before, after).first() is some(warning)
           and warning.subject == before.stitches.size
           and warning.problem == problem
-          and not reports_hole(raised(before, after)[1..])
+          and not reports_opening_fault(raised(before, after)[1..])
       } else {
-        not reports_hole(raised(before, after))
+        not reports_opening_fault(raised(before, after))
       }
   } else {
-    not reports_hole(raised(before, after))
+    not reports_opening_fault(raised(before, after))
   }
 }
 

@@ -13,9 +13,9 @@ pub data Stitch {
   position: Int,
   yarn: Yarn,
   is_tuck: Bool,
-  // If there's a hole under the loop, the step where that began.
-  hole_began_at: Size? = none,
-  // Whether that hole was meant, and has formed as it should.
+  // If there's a hole or an eyelet under the loop, the step where that began.
+  opening_began_at: Size? = none,
+  // Whether that opening was meant, and has formed as it should.
   is_eyelet: Bool = false,
   moves: List<Move> = [],
   // The loop that was drawn through this one. It stays set if both are dropped later.

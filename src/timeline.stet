@@ -55,12 +55,13 @@ pub fn Timeline.has_warning(self, pass: Size) -> Bool {
   @finished.warnings.get(first) is some(warning) and warning.step < steps.end
 }
 
-// The step where a fault began, and the loop that it happened to.
+// The step where a ladder or an opening began, and the loop that it happened to.
 pub data Origin { step: Size, subject: LoopId }
 
-// Traces a ladder up to the loop that fell, or a hole back to the loop that left its needle.
+// Traces a ladder up to the loop that fell, or a hole or an eyelet back to the loop that left its
+// needle. On an unused needle, it begins at its own loop.
 pub fn Timeline.origin(self, id: LoopId) -> Origin? {
-  claim result?.step == (@now.stitches[id].dropped_at else @now.stitches[id].hole_began_at)
+  claim result?.step == (@now.stitches[id].dropped_at else @now.stitches[id].opening_began_at)
   claim if @now.loops.places[id] == :dropped { result?.subject == wale_top(@now.stitches, id) }
 
   stitch = @now.stitches[id]
@@ -70,7 +71,7 @@ pub fn Timeline.origin(self, id: LoopId) -> Origin? {
     return Origin { step, subject: top }
   }
 
-  step = try stitch.hole_began_at
+  step = try stitch.opening_began_at
   if step == stitch.made_at { return Origin { step, subject: id } }
   left = @chart.loop_after(step - 1, stitch.needle, @now) else panic("that step emptied the needle")
   Origin { step, subject: left }

@@ -250,7 +250,7 @@ fn warnings_panel(edit app: App) {
     if count == 0 { return ui.label("This program has none.", style: muted) }
     scrolled_lines(count, current else max(reached - 1, 0), at => {
       raised = app.timeline.finished.warnings[at]
-      color = if raised.problem.is_about_hole() { caution.color } else { alarm.color }
+      color = if raised.problem.is_opening_fault() { caution.color } else { alarm.color }
       style = Style { color, dim: at >= reached, reverse: current == at }
       number = pass_label(app, app.timeline.pass_number(raised.step))
       ui.label("{number} {wording.warning(raised, app.timeline)}", style: style, width: :fill)

@@ -24,7 +24,8 @@ pub type Problem =
   // A shift moved nothing. `opposite` is the needle that's in the way, if there is one.
   | shift_refused(Needle, opposite: Needle?)
   | overloaded(Needle, count: Size)
-  // `emptied_at` is the step that took the needle's last loops, or none if it never had any.
+  // `emptied_at` is the step that took the needle's last loops, or none if it was unused. A
+  // shift's loops may have passed through it either way, and they don't count.
   | hole(Needle, emptied_at: Size?)
   // A needle that's marked as an eyelet already had `count` loops.
   | no_eyelet(Needle, count: Size)
@@ -37,7 +38,8 @@ pub type Problem =
   // its earlier loop's first.
   | long_span(to: LoopId, length: Size, cause: SpanCause, ends: (Needle, Needle))
 
-pub fn Problem.is_about_hole(self) -> Bool {
+// Whether it's about a hole or an eyelet.
+pub fn Problem.is_opening_fault(self) -> Bool {
   self is :hole(_, _) | :no_eyelet(_, _) | :unfinished_eyelet(_, _, _)
 }
 
@@ -66,8 +68,7 @@ pub spec fn reports_span(warnings: [Warning], id: Int, length: Int) -> Bool {
   }
 }
 
-// A warning about an eyelet counts too.
-pub spec fn reports_hole(warnings: [Warning]) -> Bool {
+pub spec fn reports_opening_fault(warnings: [Warning]) -> Bool {
   any warning in warnings {
     warning.problem is :hole(_, _) | :no_eyelet(_, _) | :unfinished_eyelet(_, _, _)
   }

@@ -9,7 +9,7 @@ pub const cells_per_position = 3
 // `gutter` is the room for labels on the left. Then come `count` positions, from `first`.
 pub data Window { gutter: Size, first: Int, count: Size }
 
-// Where the picture goes. It's centered on the cursor or the carriage. From there it slides to show
+// Where the picture goes. It starts around the cursor or the carriage. From there it slides to show
 // the needle of a warning that was jumped to, and then all of the fabric if that fits.
 pub fn Window.placed(app: App, gutter: Size, columns: Size) -> Window {
   now = app.timeline.now

@@ -38,7 +38,7 @@ pub data Event { step: Size, text: Text }
 pub fn story(id: LoopId, finished: Machine) -> List<Event> {
   stitch = finished.stitches[id]
   var events = List<Event>()
-  if stitch.hole_began_at is some(step) {
+  if stitch.opening_began_at is some(step) {
     opening = if stitch.is_eyelet { "eyelet" } else { "hole" }
     events.push(Event { step, text: "{opening} below it begins" })
   }
