@@ -60,6 +60,7 @@ fn parse_pass(words: [Str], beds: Occupancy) -> Plan {
 
 fn refuse_repeats(named: [Needle]) {
   var seen = Set<Needle>()
+  seen.reserve(min(named.size, 2 * max_needles))
   for needle in named {
     if not seen.add(needle) { fail refusal("{needle.name()} is used twice in one pass") }
   }
