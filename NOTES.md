@@ -79,7 +79,8 @@ None.
 - A held loop's warning belongs to its pass's last step, after the others. They go from left to
   right whichever way the carriage went, and front before back.
 - If several loops on a needle go over the limit on misses together, one warning names the earliest
-  made, with its count and the pass that put it there. A loop there that goes over later has its own.
+  made, with its count and the pass that put it there. A loop there that goes over later has its
+  own.
 
 ### The screen
 - A long span is drawn on its later loop's row, between the needles that it was laid between.
@@ -87,11 +88,12 @@ None.
   it leans toward where it was knitted off, or until then toward where its needle is now.
 - The whole program's warnings, and a loop's whole story, are shown from the start. What the machine
   hasn't reached is dim.
-- Dropped stitches count toward whether the fabric fits the picture. Sliding to show it all can leave
-  the carriage out of view, if that's at an empty needle.
+- Dropped stitches count toward whether the fabric fits the picture. Sliding to show it all can
+  leave the carriage out of view, if that's at an empty needle.
 - A jump to a stitch stops partway through its pass, just as that stitch is made.
 - A jump to an overload or a held loop, by a key or a click, slides the view just far enough to show
   its needle. That lasts while the machine is at that step, until another jump, a new limit, Esc or
   a cursor key, even one that has nowhere to go.
 - A jump that stays on the same step only moves the cursor, and `b` doesn't undo it.
+- While the keys are listed, the machine doesn't step. Esc or `?` closes the list, and `q` quits.
 - A reload keeps the limits and the pass number, and forgets the cursor and earlier jumps.

@@ -1,41 +1,72 @@
 # Loops on the Needles
 
-Steps a knitting program across two needle beds, and follows every loop to find where a hole or a
-dropped stitch begins, before any yarn is spent on a sample.
+This program lets a knitwear technician catch mistakes before she spends yarn on a sample. It steps
+through a knitting program in the terminal, and follows every loop to find where a hole or a dropped
+stitch begins.
+
+The machine is an invented one, with a front and a back bed of needles that face each other. A
+needle can *knit* a new loop through its old ones, *tuck* a new loop in beside them, or *transfer*
+them to the needle opposite. To *rack* is to slide the back bed sideways, so that other needles are
+opposite. A *wale* is a column of loops, each drawn through the one below it. A *span* is the yarn
+from one loop to the next, and a *float* is a span that runs loose past needles that it skips.
+
+## Finding a mistake
+
+Build the program, and open an example in a terminal of at least 80 columns and 24 rows:
 
     stet build
     tmp/main examples/mistakes.knit
-    tmp/main examples/cable.knit --max-span 5 --max-loops 2
-    tmp/main examples/lace.knit --max-misses 4
-    tmp/main examples/shifts.knit
 
-Press `w` to jump to the first warning, which is a hole, and then `o` to see where it begins. The
-screen needs about 80 columns and 24 rows. The fabric hangs below the needles, newest row first:
+Press `w` to jump to the first warning, which is a hole. At 80 by 24, the screen is then:
 
-          1  2  3  4  5  6  7  8  9  10 11 12
-    back  ·  ·  ·  ·  ·  ·  ·  ·  ·  ·  ·  ·
-    front ●  ●  ●  ●  ●  ●  ●  ●  ●  ●  ●  ●
-          1  2  3  4  5  6  7  8  9  10 11 12
-    11 B! V──V━━│━━│━━│━━│━━│━━│━━V──V──V──V
-    10 A  V──V──V──V──V──V──V──V──V──V──V──V
-     9 A  V──V──V──O──V──V──V──V──V──V──V──V
-     4 A  V──V──V──/──V──V──V──V──V──V──V──V
+    Pass 9 of 23 (line 15), step 4 of 12: knit f4 in A        examples/mistakes.knit
+    ╭ Passes ────────────────────╮╭ Needles: bed offset 0 ─────────────────────────╮
+    │ 6 rack 1                   ││      1  2  3  4  5  6  7  8  9  10 11 12       │
+    │ 7 transfer b4>f5           ││back  ·  ·  ·  ·  ·  ·  ·  ·  ·  ·  ·  ·        │
+    │ 8 rack 0                   ││front ●  ●  ●  ●  ●● ●  ●  ●  ●  ●  ●  ●        │
+    │ 9!> A knit f1-12           ││      1  2  3  4  5  6  7  8  9  10 11 12       │
+    │10 < A knit f1-12           ││ 9 A  V──V──V──O  │  │  │  │  │  │  │  │        │
+    │11!> B knit f1-2 f9-12      ││ 4 A  V──V──V──/──V──V──V──V──V──V──V──V        │
+    ╰────────────────────────────╯│ 3 A  V──V──V──V──V──V──V──V──V──V──V──V        │
+    ╭ Loop: on f4 ───────────────╮│ 2 A  │  U──│──U──│──U──│──U──│──U──│──U        │
+    │ 5 hole below it begins     ││ 1 A  U─────U─────U─────U─────U─────U           │
+    │ 9 knitted on f4 in A       ││                                                │
+    │10 held by a loop on f4     ││                                                │
+    │                            ││                                                │
+    │                            ││                                                │
+    │                            ││                                                │
+    ╰────────────────────────────╯╰────────────────────────────────────────────────╯
+    ╭ Warnings: 1 of 5 so far (limits: span 4, loops 3, misses 6) ─────────────────╮
+    │ 9 Hole at f4: it begins in pass 5, which emptied the needle                  │
+    │11 Long span of B from f2 to f9: 7 needle spaces                              │
+    │17 Overloaded needle: f8 holds 4 loops                                        │
+    │20 Transfer f10>b10 refused: b9 is opposite f10                               │
+    ╰──────────────────────────────────────────────────────────────────────────────╯
+    n next  p previous  enter its pass  o origin  b back  w warning  q quit  ? keys
 
-On a needle, `●` is a knitted loop, `○` is a tuck, and a number counts a heap of them, in red if it's
-too many. The screen has a key to the fabric's symbols.
+The fabric hangs below the needles, with its newest row first, and the hole is the `O` in row 9. Now
+press `o` to see where it begins. That goes back to pass 5, `transfer f4`, which emptied the needle.
+Press `q` to quit.
+
+On a needle, `●` is a knitted loop and `○` is a tuck. A number counts a heap of them, up to `99+`,
+and is red if that's too many. When there's no cursor, a key to the fabric's symbols takes the place
+of the loop's story.
+
+The options `--max-span`, `--max-loops` and `--max-misses` each take a number, and set the limits
+that the keys below can change. The folder examples/ also has a cable, some lace and a shaped piece.
 
 | Keys | What they do |
 |-|-|
 | `n` or Space, `p` | Next or previous pass |
 | `.` `,` | Next or previous needle |
 | `g` `G`, Home, End | The start or the end |
-| Arrows, `h` `j` `k` `l` | Move over the stitches, and show each loop's story. Capitals move by ten |
+| Arrows, `h` `j` `k` `l` | Move over the stitches, and show each loop's story. Capitals, Page Up and Page Down move by ten |
 | `u` `d` | Follow a loop up or down its wale, through any transfers |
 | Enter, or a click | Jump to the pass that made a stitch |
 | `o` | Jump to where the hole, eyelet or ladder under the cursor begins |
 | `w` `W` | Jump to the next or previous warning |
 | `b` | Go back from a jump |
-| `+` `-`, `]` `[` | Change the limit on spans (4 at first), or on a needle's loops (3) |
+| `+` (or `=`) `-`, `]` `[` | Change the limit on spans (4 at first), or on a needle's loops (3) |
 | `}` `{` | Change the limit on how many passes may miss a loop (6) |
 | `r` | Reload the file after you've edited it |
 | Esc, `?`, `q` | Put the cursor away, list the keys, quit |
@@ -48,7 +79,7 @@ the cursor to be in view as well. Moving the cursor brings it back.
 
 ## Writing a program
 
-The first line gives the needles in each bed, up to 9,999. Each line after it is one pass.
+The first line gives the number of needles in each bed, up to 9,999. Each line after it is one pass.
 
     needles 8                  # f1 to f8 in front, b1 to b8 behind
     > A tuck f1-7/2            # left to right in yarn A (of A to H), on every second needle
@@ -73,8 +104,8 @@ To finish a piece, bind it off until one loop is left. Then cut the yarn, and dr
 ### Shifts
 
 `shift` takes a distance, and then needles of one bed, written as for `drop`. It moves their loops
-that many needles along that bed, toward higher numbers if it's positive, to join any that are there.
-They all leave before any arrives, and an empty needle is left out. This is from
+that many needles along that bed, toward higher numbers if it's positive, to join any that are
+there. They all leave before any arrives, and an empty needle is left out. This is from
 examples/shifts.knit:
 
     shift 1 f2-5/3              # f2 goes onto f3, and f5 onto f6
@@ -90,8 +121,8 @@ has the steps `transfer f3`, `rack 1`, `transfer b3` and `rack 0`, which `.` and
 time. They have their usual warnings, so a shift can stretch the yarn between the beds.
 
 A needle that the loops only pass through, here b3, keeps its own history. A hole or a mark there
-goes by whatever last emptied it before, and if it was unused, it still is. A transfer that you write
-out always counts as emptying its needle.
+goes by whatever last emptied it before, and if it was unused, it still is. A transfer that you
+write out always counts as emptying its needle.
 
 The loops need empty needles to cross to. If one of them faces loops, or no needle, the shift first
 racks to the nearest offset at which all of them face empty needles. It looks only within 4 of the
@@ -117,7 +148,7 @@ examples/lace.knit:
     > A knit f1-12 eyelet f2-10/4
 
 An eyelet is drawn as `o`, and has no warning. So just the slip is listed, at once and again six
-rows later:
+rows later. These are four of the fabric's rows, and both warnings:
 
     13 A  V──o──V──V──V──o──V──V──V──O│─V──V
      8 A  V──\──V──V──V──\──V──V──V──V──V──V
@@ -133,33 +164,35 @@ unless it has one of the two warnings about eyelets below.
 
 ## Warnings
 
-- **Dropped stitch:** loops were let go, or handed past the end of the other bed. All the loops
+- **Dropped stitch.** Loops were let go, or handed past the end of the other bed. All the loops
   below them run too, in a ladder.
-- **Fastened off:** a `drop` let go of a loop that was alone on its needle, was made by `knit`, and
+- **Fastened off.** A `drop` let go of a loop that was alone on its needle, was made by `knit`, and
   was the last that its yarn made before an earlier `cut`. Other passes may come between. No ladder
   runs, and the loop is drawn as `*`.
-- **Hole:** yarn went into an empty needle between knitted stitches, or into one that had been
+- **Hole.** Yarn went into an empty needle between knitted stitches, or into one that had been
   emptied and faced a knitted stitch, and didn't make an eyelet. It begins at the pass that emptied
   the needle.
-- **No eyelet:** a marked needle already held loops.
-- **Unfinished eyelet:** a marked needle was last emptied by a transfer to an empty needle, and those
-  loops have stayed there ever since. It's drawn and traced as a hole, even at the fabric's edge.
-- **Held loop:** more passes have missed a loop than the limit. A yarn pass misses the loops on each
+- **No eyelet.** A marked needle already held loops.
+- **Unfinished eyelet.** A marked needle was last emptied by a transfer to an empty needle, and
+  those loops have stayed there ever since. It's drawn and traced as a hole, even at the fabric's
+  edge.
+- **Held loop.** More passes have missed a loop than the limit. A yarn pass misses the loops on each
   needle that it doesn't use, on either bed, that's level with or between its outermost needles. So
   short rows don't miss the stitches beside them. A loop keeps its count through transfers and
   tucks, and goes over only once.
-- **Long span:** the yarn from one loop to the next is over the limit. From f1 to f6 is five needle
+- **Long span.** The yarn from one loop to the next is over the limit. From f1 to f6 is five needle
   spaces. Rows that the yarn is carried past count too, and so does stretching by a rack.
-- **Overloaded needle:** it holds more loops than the limit.
-- **Transfer refused:** it named a needle that isn't opposite, so its loops stayed where they were.
-- **Shift refused:** at no offset within 4 of the bed's do all of its loops face empty needles, so
-  none of them moved.
+- **Overloaded needle.** A needle holds more loops than the limit.
+- **Transfer refused.** A transfer named a needle that isn't opposite, so its loops stayed where
+  they were.
+- **Shift refused.** At no offset within 4 of the bed's do all of a shift's loops face empty
+  needles, so none of them moved.
 
 Racking stretches a span while at least one of its loops is on a needle, and neither is in a wale
 that's been dropped or fastened off. A loop that's been knitted off hangs from the needle that now
 holds the top of its wale, through any transfers. The racked length is the distance along the
 machine between the needles that the two ends are on or hang from, and the warning names those
-needles. Rows knitted since add nothing.
+needles. Rows add nothing to it, whether the yarn was carried past them or they were knitted since.
 
 Once both of its loops are knitted off, a span is in the fabric. Racking no longer stretches it, so
 no rack is flagged for it, however far the beds move.
@@ -184,102 +217,51 @@ no rack is flagged for it, however far the beds move.
 - A shift's loops all cross together, at the nearest offset with room, even where another way would
   stretch the yarn less. If it's refused, shifting the stitches one at a time may still move them.
 - A double click is two jumps. The first moves the fabric, so the second may select another stitch.
+- Stepping back knits again from the start. For a panel of 300,000 loops that takes about 50 ms, and
+  the program uses about 190 MB.
 - Many racks over needles that only ever tuck make stepping slow.
 
 ## What's proved, and what's tested
 
 The proofs start from a program's steps, once its file has been read, and stop short of the screen.
-These are proved of the machine, after every step of any program:
+They're about calls that return, so nothing proves that the program can't crash. The indexes and
+sums that the compiler can't show to be safe are checked as it runs.
 
-- **Loops.** Every loop is on exactly one needle, or held by a later loop that hasn't been dropped,
-  or named in a warning that it was dropped or fastened off. No other loop is named in one. A step
-  drops just the loops that are on, or hang from, a needle that it drops or hands to no needle,
-  unless it fastens off.
-- **Fastening off.** A step fastens a loop off just when it's a `drop` of a needle that has only
-  that loop, a knit made the loop, and the next thing that was done with its yarn was to cut it. The
-  step raises that one warning. Every other loop keeps its place and its history, and every span its
-  length.
-- **Transfers.** A loop changes needle only by a transfer, and only to the needle opposite at the
-  current offset. A transfer that has a needle opposite, and doesn't name another, moves all of its
-  loops. One that names any other needle is flagged, and moves nothing. No other step has that
-  warning. A shift's own transfers and racks are steps like any others, so all of these rules hold
-  of them.
-- **Shifts.** If there's an offset within 4 of the bed's at which all of a shift's loops face empty
-  needles, they end up on the needles that it asks for, and every other loop stays where it was. It
-  racks no further than that, but for its own distance. If there isn't, it's flagged and moves
-  nothing. Either way, the bed offset ends as it began, and each needle of the other bed keeps its
-  record of the step that last emptied it, and of where that step sent its loops. This assumes that
-  every earlier step was taken into account when the shift's line was read, and that its steps are
-  labeled with its bed. Both are only tested.
-- **Laying a span.** Its length is the straight line from the yarn's last loop to the needle,
-  counting the rows that the yarn is carried past, and rounded up. It's flagged then if that's over
-  the limit, and only if it is. A cut yarn starts a new end.
-- **Racking a span.** If the yarn to or from a loop on a needle is pulled over the limit, that span
-  has a warning, unless its other end is in a wale that's been dropped or fastened off. A span has a
-  warning only if it was over the limit when it was laid, or has been pulled over it since. A pull is
-  measured along the machine only, so it leaves out any rows that the yarn was carried past.
-- **A span's warning** names the two needles that its length was measured between.
-- **Overloads.** A needle is flagged, with the number that it holds, at each step that gives it a
-  loop and leaves it over the limit, and at no other.
-- **Holes.** A step flags a hole just when it lays yarn in an empty needle that had knitted stitches
-  on both sides as the pass began, or in an emptied one that was level with a knitted stitch at that
-  time. A knitted stitch is a loop that was drawn through another, so a first row doesn't count, even
-  one made with `knit`. The warning names the step that last emptied that needle, if any did, not
-  counting a shift's loops on their way through. A mark changes this only as the next rule says.
-- **Eyelets.** A marked needle that holds loops is flagged, with their number. If it's empty because
-  its loops left the machine, it's judged as if it had no mark. If they went to an empty needle, and
-  the first of them has stayed there ever since, it's flagged as unfinished in place of any hole,
-  with that step and that needle. Any other mark makes an eyelet, which has no hole warning. Nothing
-  else makes an eyelet, or has a warning about one.
-- **Held loops.** A loop's count of misses starts at 0, and goes up by one at the last step of each
-  yarn pass that misses it. Nothing else changes it. A step flags a needle just when it takes one of
-  that needle's loops over the limit. The warning points at the earliest such loop, and gives its
-  count and the step that put it on that needle.
+These are **proved** for every step of any program:
 
-These are proved of moving through a program:
+- **No loop goes missing.** Each is on exactly one needle, held by a later loop that hasn't been
+  dropped, or reported as dropped or fastened off. Just the loops described above run or are
+  fastened off, and fastening off harms no other.
+- **Loops move only by transfer,** and only to the needle opposite. If there is one, a transfer
+  moves all of its loops there. One that names any other needle is flagged, and moves nothing.
+- **Spans** are flagged when they're laid or stretched over the limit, as described above, and never
+  unless they've been over it. The warning gives the right length, and the needles at its ends.
+- **Overloads, holes, faulty eyelets and held loops** are flagged just when their rules say so,
+  above and in NOTES.md.
+- **A shift** takes its loops where it asks and moves no others, or is refused if there's no room
+  within 4. It racks no further than that plus its own distance, puts the bed back, and leaves the
+  other bed's history alone. This assumes that every earlier step was taken into account when its
+  line was read, and that its steps are labeled with its bed. Both are only tested.
+- **Stepping** to a place gives the same machine and warnings as knitting straight there, and the
+  list of warnings is that of one whole run. The width and the limits stay as they were given, even
+  through a reload. A new limit checks the whole program again, and stays at the same step.
+- **A jump** to a stitch stops just after the step that made it, with the cursor on it. A jump to an
+  origin stops just after the step where the hole, eyelet or ladder began.
+- **The picture slides** as little as it can to cover the fabric's two ends, and not at all if they
+  don't fit. Finding those ends is only tested.
 
-- **Stepping.** However a step is reached, the machine and its warnings are exactly as if the
-  program had been knitted straight to it. The list of all its warnings is that of one whole run.
-- **Selecting a stitch** stops just after the knit or tuck that made it, with the cursor on it.
-- **Origins.** The jump from a ladder stops just after the step that let its wale fall. The jump
-  from a hole or an eyelet stops just after the step that last emptied its needle, or at its own
-  loop if that needle was unused. One that has since been dropped counts as a ladder.
-- **Limits.** A new machine, a whole run and any stepping keep the program's width and the limits
-  that they were given. A reload keeps the limits. Changing them checks the whole program again
-  with the new ones, and stays at the same step.
-- **Sliding the picture.** Given the fabric's two ends, the picture slides as little as it can to
-  cover both, and not at all if they don't fit. Finding those ends, and drawing, are only tested.
+The rest is **only tested**, by examples and on generated programs of up to 31 passes. Those keep
+near the ends of a wide bed. Their steps and warnings are compared with a separate, plain machine's.
 
-The rest is only tested:
-
-- **Reading the file,** and so which pass each step belongs to, which step ends it, and which are
-  marked. Generated programs are written out and read back, and compared with steps that were worked
-  out without the parser. They have beds of up to 9,999 needles, racks as long as the bed, all eight
-  yarns, ranges, marks and shifts. Their passes number at most 31, and keep near the ends of a wide
-  bed.
-- **Which way a shift goes:** that it crosses at the nearest offset with room, that its only
-  warnings on the way are of spans and overloads, and which needle a refusal names.
-- **That a mark is judged the same after a shift through its needle,** unless the shift moves the
-  very stitch that was left behind. Yarn is laid there before and after each shift of those programs.
-- **The other details of warnings:** their order within a step, the loop that they point at, a
-  drop's needle, cause and count, and that a step flags a needle's held loops only once. Each
-  warning is compared in full with a separate, plain machine's, on those programs. Apart from a
-  fastening's own, they're also compared with those of a machine in which every drop runs. Their
+- Reading the file is tested, and so which pass a step belongs to, which ends it, and which are
+  marked.
+- The details of warnings are tested: their order within a step, the loop that they point at, a
+  drop's needle, cause and count, and that a step flags a needle's held loops only once. Their
   wording has only examples.
-- **That marks change nothing else.** The proofs above hold whatever is marked, but don't compare
-  two runs. Those programs are run with and without their marks, and have the same loops, spans and
-  warnings, but for those about holes and eyelets.
-- **The options, keys and clicks:** which limits they ask for, which step a key goes to, which
-  stitch is under a click, and where the cursor lands at an origin.
-- **All that's drawn.** After random keys and clicks, the screen is compared with one that went
-  straight to the same step. On generated programs, long floats are drawn where their warnings say,
-  stitches lean toward where their wales go on, and just the passes with warnings are marked.
-  Fastening off changes only its own loop in the picture. Needle numbers are checked on beds of any
-  width, and so is what a jump to an overload shows. The picture's position is checked on generated
-  swatches, after any of a dozen keys. The rest of the screen has only examples.
-
-The proofs are about calls that return, so nothing proves that the program can't crash. The indexes
-and sums that the compiler can't show to be safe are checked as it runs.
-
-Stepping back knits again from the start. For a panel of 300,000 loops that took about 35 ms, and
-the program used about 190 MB.
+- It's tested that a shift crosses at the nearest offset with room, has no warnings on the way but
+  of spans and overloads, and names the right needle if it's refused.
+- Comparisons of two runs are tested: that marks change only holes and eyelets, that fastening off
+  changes no other warning, and that a mark is judged the same after a shift through its needle,
+  unless the shift moves the very stitch that was left behind.
+- The options, keys and clicks are tested, as are where the cursor lands at an origin, and all
+  that's drawn. Some of the screen has only examples, such as the one above.

@@ -247,6 +247,18 @@ test "the list of keys shows in full on a small screen" {
   }
 }
 
+const readme: Str = embed "../README.md"
+
+test "the example in README.md runs as shown" {
+  var bench = Bench.new(program_of(mistakes))
+  lines = bench.press("w").lines().map(line => "    {line.trim_end()}\n")
+
+  // The top line ends with the file's name, which is another here.
+  expect readme.contains(lines[0].trim_suffix("test.knit\n").trim_end())
+  expect readme.contains(lines[1..].join(""))
+  expect bench.press("o").starts_with("Pass 5 of 23 (line 11), step 1 of 1: transfer f4")
+}
+
 // All of them at random.
 
 type Input = key(u8) | click(column: u8, row: u8)
