@@ -243,8 +243,8 @@ These are **proved** for every step of any program:
   other bed's history alone. This assumes that every earlier step was taken into account when its
   line was read, and that its steps are labeled with its bed. Both are only tested.
 - **Stepping** to a place gives the same machine and warnings as knitting straight there, and the
-  list of warnings is that of one whole run. The width and the limits stay as they were given, even
-  through a reload. A new limit checks the whole program again, and stays at the same step.
+  list of warnings is that of one whole run. It keeps the width and the limits, and a reload keeps
+  the limits. A new limit checks the whole program again, and stays at the same step.
 - **A jump** to a stitch stops just after the step that made it, with the cursor on it. A jump to an
   origin stops just after the step where the hole, eyelet or ladder began.
 - **The picture slides** as little as it can to cover the fabric's two ends, and not at all if they
