@@ -25,7 +25,6 @@ pub proof fn shifts_do_as_asked(
 
   actions = beds.plan(shift)
   if beds.is_route(actions, shift, beds.offset) {
-    prove beds.delivers(bed_alone(before.offset), actions, shift)
     steps_move_the_bed(before, steps, start, actions, after)
     prove every id, was in before.loops.places { shift.takes(was, after.loops.places[id]) } by {
       prove beds.delivers(Spot { place: was, offset: before.offset }, actions, shift)
